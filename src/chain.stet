@@ -1,0 +1,73 @@
+// What the chain supplies: its levels, return windows and stylists, and the visits to them.
+import csv
+import json { Json }
+import time { Date }
+
+pub type Name = Text where not it.is_blank(), "can't be blank"
+pub type Money = Decimal(2)
+pub type Price = Money where it >= 0
+pub type Percent = Int where 0 <= it <= 100
+pub type Count = Int where it >= 1
+pub type Days = Int where 1 <= it <= 3_652_425  // The calendar has this many, in 10,000 years.
+
+pub data Chain {
+  branches: List<Name>,
+  return_windows: Map<Text, Days>,  // By the service of a client's first visit.
+  evidence_months: Count,
+  levels: List<Level>,  // Lowest first.
+  old_price: OldPriceRule,
+  stylists: List<Stylist>,
+}
+
+// It takes `min_return_percent` both to reach a level and to hold it without a review. Neither is
+// decided on fewer than `min_clients`.
+pub data Level { name: Name, price: Price, min_clients: Count, min_return_percent: Percent }
+
+// A client is longtime if they saw the stylist on `min_visits` days before a promotion, the first
+// of them at least `min_days` before it. They keep the old price for `keep_days`.
+pub data OldPriceRule { min_visits: Count, min_days: Days, keep_days: Days }
+
+pub data Stylist {
+  name: Name,
+  branch: Name,  // Where they were before any transfer.
+  level: Name,   // The level that the chain gave them on `since`.
+  since: Date,
+  leave: List<Leave> = [],
+  transfers: List<Transfer> = [],
+}
+
+// Both days are included. Leave with no `to` has no end yet.
+pub data Leave { from: Date, to: Date? = none }
+
+// `date` is the first day at the new branch.
+pub data Transfer { date: Date, branch: Name }
+
+pub data Visit {
+  date: Date,
+  client: Name,
+  stylist: Name,
+  branch: Name,
+  service: Name,
+  requested: Name? = none,  // Who the client asked for, which needn't be who they saw.
+}
+
+pub Chain is Json
+pub Visit is csv.Csv
+
+// A misspelled field is refused, since skipping a stylist's "leave" would count against them.
+pub fn read_chain(text: Str) -> Chain { json.decode_strict<Chain>(text) }
+
+pub fn read_visits(text: Str) -> List<Visit> {
+  csv.decode<Visit>(text, ',', csv.RecordOptions { trim_cells: true })
+}
+
+pub fn Leave.covers(self, date: Date) -> Bool {
+  @from <= date and (@to is none or @to is some(last) and date <= last)
+}
+
+pub fn Stylist.is_on_leave(self, date: Date) -> Bool { @leave.any(leave => leave.covers(date)) }
+
+pub fn Stylist.branch_on(self, date: Date) -> Text {
+  past = @transfers.filter(transfer => transfer.date <= date)
+  past.max_by(transfer => transfer.date)?.branch else @branch
+}

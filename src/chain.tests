@@ -1,0 +1,77 @@
+import ./samples { chain_of, date, junior, leave, visit }
+
+const chain_json = `
+  {
+    "branches": ["North", "South"],
+    "return_windows": {"cut": 30, "color": 60},
+    "evidence_months": 2,
+    "levels": [
+      {"name": "Junior", "price": 30, "min_clients": 2, "min_return_percent": 0},
+      {"name": "Senior", "price": 40.00, "min_clients": 2, "min_return_percent": 50},
+      {"name": "Master", "price": 55, "min_clients": 3, "min_return_percent": 75}
+    ],
+    "old_price": {"min_visits": 2, "min_days": 60, "keep_days": 100},
+    "stylists": [
+      {"name": "Ann", "branch": "North", "level": "Junior", "since": "2026-01-01",
+       "leave": [{"from": "2026-03-01", "to": "2026-03-10"}]}
+    ]
+  }
+  `
+
+test "a chain is read from JSON" {
+  ann = Stylist { ..junior("Ann"), leave: [leave("2026-03-01", "2026-03-10")] }
+  expect read_chain(chain_json) == chain_of([ann])
+}
+
+test "a misspelled field or a number out of range is refused" {
+  (good, bad) = each(
+    (`"leave"`, `"laeve"`),
+    (`"cut": 30`, `"cut": 0`),
+    ("75", "101"),
+    ("40.00", "-1"),
+    ("40.00", "40.001"),
+    (`"min_clients": 3`, `"min_clients": 0`),
+    ("2026-03-10", "2026-02-30"),
+    (`"Ann"`, `" "`),
+  )
+  expect read_chain(chain_json.replace(good, bad)) fails json.Error { .. }
+}
+
+const header = "date,client,stylist,branch,service,requested\n"
+
+test "visits are read from CSV, with or without a request" {
+  visits = read_visits("{header}2026-01-05,cy,Ann,North,cut,\n2026-01-20, cy ,Bo,North,cut,Ann\n")
+  expect visits == [
+    visit("2026-01-05", "cy", "Ann"),
+    Visit { ..visit("2026-01-20", "cy", "Bo"), requested: "Ann" },
+  ]
+}
+
+test "a visit needs a date and a client" {
+  row = each("2026-13-05,cy,Ann,North,cut,", "2026-01-05,,Ann,North,cut,")
+  expect read_visits(header + row) fails csv.RecordError { line: 2, .. }
+}
+
+test "leave includes its first and last days, and may have no end" {
+  ann = Stylist {
+    ..junior("Ann"),
+    leave: [Leave { from: date("2026-06-01") }, leave("2026-03-01", "2026-03-10")],
+  }
+
+  expect ann.is_on_leave(date(each("2026-03-01", "2026-03-10", "2026-06-01", "9999-12-31")))
+  expect not ann.is_on_leave(date(each("2026-02-28", "2026-03-11", "2026-05-31")))
+}
+
+test "a stylist is at the branch of their latest transfer, in whatever order they're listed" {
+  ann = Stylist {
+    ..junior("Ann"),
+    transfers: [
+      Transfer { date: date("2026-09-01"), branch: "West" },
+      Transfer { date: date("2026-03-01"), branch: "South" },
+    ],
+  }
+
+  expect ann.branch_on(date("2026-02-28")) == "North"
+  expect ann.branch_on(date("2026-03-01")) == "South"
+  expect ann.branch_on(date("2026-09-01")) == "West"
+}

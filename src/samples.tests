@@ -1,0 +1,30 @@
+// Sample values that the tests share.
+import time { Date }
+import ./chain { Chain, Leave, Level, OldPriceRule, Stylist, Visit }
+
+pub fn date(text: Str) -> Date { Date.parse(text) else panic("a test's date is valid") }
+
+pub fn leave(from: Str, to: Str) -> Leave { Leave { from: date(from), to: date(to) } }
+
+pub fn junior(name: Str) -> Stylist {
+  Stylist { name, branch: "North", level: "Junior", since: date("2026-01-01") }
+}
+
+pub fn chain_of(stylists: [Stylist]) -> Chain {
+  Chain {
+    branches: ["North", "South"],
+    return_windows: Map.of_pairs([("cut", 30), ("color", 60)]),
+    evidence_months: 2,
+    levels: [
+      Level { name: "Junior", price: 30, min_clients: 2, min_return_percent: 0 },
+      Level { name: "Senior", price: 40, min_clients: 2, min_return_percent: 50 },
+      Level { name: "Master", price: 55, min_clients: 3, min_return_percent: 75 },
+    ],
+    old_price: OldPriceRule { min_visits: 2, min_days: 60, keep_days: 100 },
+    stylists: stylists.list(),
+  }
+}
+
+pub fn visit(day: Str, client: Str, stylist: Str) -> Visit {
+  Visit { date: date(day), client, stylist, branch: "North", service: "cut" }
+}
