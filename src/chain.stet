@@ -38,6 +38,7 @@ pub data Stylist {
 
 // Both days are included. Leave with no `to` has no end yet.
 pub data Leave { from: Date, to: Date? = none }
+  where to is none or to is some(last) and from <= last, "leave can't end before it starts"
 
 // `date` is the first day at the new branch.
 pub data Transfer { date: Date, branch: Name }

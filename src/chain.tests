@@ -32,6 +32,7 @@ test "a misspelled field or a number out of range is refused" {
     ("40.00", "40.001"),
     (`"min_clients": 3`, `"min_clients": 0`),
     ("2026-03-10", "2026-02-30"),
+    ("2026-03-10", "2026-02-28"),
     (`"Ann"`, `" "`),
   )
   expect read_chain(chain_json.replace(good, bad)) fails json.Error { .. }

@@ -1,0 +1,85 @@
+// How long a new client has to come back.
+import time { Date }
+import ./chain { Days, Leave }
+
+// Days are day numbers here, since leave with no end takes a window past the last date.
+pub type Window { pub readonly last_day: Int }
+
+// Starts the day after `first_visit`, and lasts for `days` on which the stylist isn't on leave.
+// The leave may overlap, and be in any order.
+pub fn Window.new(first_visit: Date, days: Days, leave: [Leave]) -> Window {
+  // Leave never shortens a window.
+  claim result.last_day >= first_visit.day_number() + days
+  claim days_at_work(leave, first_visit.day_number(), result.last_day) == days
+  claim not is_away(leave, result.last_day)
+
+  start = first_visit.day_number()
+  in_order = leave.sorted_by(absence => first_day_of(absence))
+  var day: Int = start, days_left: Int = days
+  for at, absence in in_order {
+    invariant day >= start and days_left >= 1 and day + days_left >= start + days
+    invariant days_at_work(leave, start, day) + days_left == days
+    invariant every done in in_order[..at] { last_day_of(done) <= day }
+
+    if last_day_of(absence) <= day { continue }
+    days_before = max(first_day_of(absence) - day - 1, 0)
+    if days_before >= days_left { break }
+
+    if days_before > 0 {
+      proof all_at_work(leave, start, day, day + days_before)
+    }
+
+    proof all_away(leave, start, day + days_before, last_day_of(absence))
+    days_left -= days_before
+    day = last_day_of(absence)
+  }
+
+  proof all_at_work(leave, start, day, day + days_left)
+  Window { last_day: day + days_left }
+}
+
+// A window is still open on its last day.
+pub fn Window.is_open(self, on: Date) -> Bool { on.day_number() <= @last_day }
+
+// Returns none if the stylist's leave has no end.
+pub fn Window.last_date(self) -> Date? { Date.from_day_number(try time.DayNumber.of(@last_day)) }
+
+const last_calendar_day = 2_932_896  // 9999-12-31
+
+fn first_day_of(absence: Leave) -> Int { absence.from.day_number() }
+fn last_day_of(absence: Leave) -> Int { absence.to?.day_number() else last_calendar_day }
+
+spec fn is_away(leave: [Leave], day: Int) -> Bool {
+  any absence in leave { first_day_of(absence) <= day <= last_day_of(absence) }
+}
+
+spec fn days_at_work(leave: [Leave], after: Int, through: Int) -> Int {
+  decreases max(through - after, 0)
+
+  if through <= after { return 0 }
+  days_at_work(leave, after, through - 1) + if is_away(leave, through) { 0 } else { 1 }
+}
+
+proof fn all_at_work(leave: [Leave], start: Int, after: Int, through: Int) {
+  require start <= after <= through
+  require every absence in leave {
+    last_day_of(absence) <= after or through < first_day_of(absence)
+  }
+
+  claim days_at_work(leave, start, through) == days_at_work(leave, start, after) + through - after
+  decreases through - after
+
+  if through > after { all_at_work(leave, start, after, through - 1) }
+}
+
+proof fn all_away(leave: [Leave], start: Int, after: Int, through: Int) {
+  require start <= after <= through
+  require any absence in leave {
+    first_day_of(absence) <= after + 1 and through <= last_day_of(absence)
+  }
+
+  claim days_at_work(leave, start, through) == days_at_work(leave, start, after)
+  decreases through - after
+
+  if through > after { all_away(leave, start, after, through - 1) }
+}
