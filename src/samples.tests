@@ -28,3 +28,5 @@ pub fn chain_of(stylists: [Stylist]) -> Chain {
 pub fn visit(day: Str, client: Str, stylist: Str) -> Visit {
   Visit { date: date(day), client, stylist, branch: "North", service: "cut" }
 }
+
+pub fn asking_for(name: Str, take visit: Visit) -> Visit { Visit { ..visit, requested: name } }

@@ -1,0 +1,127 @@
+// Decides what became of one new client, and who earned their return.
+import time { Date }
+import ./chain { Days, Stylist, Visit }
+import ./window { Window }
+
+// What a new client means for one stylist.
+pub type Outcome =
+  | waiting              // Their window is open.
+  | kept                 // They came back for the stylist of their first visit.
+  | won                  // They started with someone else, and came back asking for this stylist.
+  | excused_by_leave     // They saw someone else during the stylist's leave.
+  | excused_by_transfer  // They came back to a branch that the stylist had left.
+  | lost
+
+pub type NewClient {
+  pub readonly first_visit: Visit,
+  pub readonly stylist: Frozen<Stylist>,  // Who they saw then.
+  pub readonly window: Window,
+  visits: List<Visit>,
+}
+
+// `visits` are all of one client's, in order of date, and `stylist` gave the first.
+pub fn NewClient.new(
+  take visits: List<Visit>,
+  take stylist: Frozen<Stylist>,
+  days: Days,
+) -> NewClient {
+  require not visits.is_empty()
+  claim result.visits == old visits and result.first_visit == (old visits)[0]
+  claim result.stylist.value == (old stylist).value
+  claim result.window.last_day >= result.first_visit.date.day_number() + days
+
+  first_visit = visits[0]
+  window = Window.new(first_visit.date, days, stylist.leave)
+  NewClient { first_visit, stylist, window, visits }
+}
+
+// Returns none if this client is nothing to the stylist called `name`.
+pub fn NewClient.outcome_for(self, name: Str, on: Date) -> Outcome? {
+  // Nothing is decided while the window is open, and everything is afterward.
+  claim if on.day_number() <= @window.last_day { result is none or result == :waiting }
+  claim if on.day_number() > @window.last_day { result != :waiting }
+  claim if name == @stylist.name { result is not none } else { result is none or result == :won }
+
+  // Seeing someone else during the stylist's leave never counts against them.
+  claim if @saw_someone_else_during_leave(on) { result != :lost }
+
+  // A client who came back for their stylist is kept, and one who never came back is no credit.
+  claim if name == @stylist.name and on.day_number() > @window.last_day {
+    (result == :kept) == any visit in @visits {
+      @first_visit.date < visit.date
+        and visit.date.day_number() <= @window.last_day
+        and (visit.requested is some(asked) and asked == name
+          or visit.requested is none and visit.stylist == name)
+    }
+  }
+
+  claim if result == :won {
+    any visit in @visits {
+      @is_return(visit) and visit.requested is some(asked) and asked == name
+    }
+  }
+
+  is_own = name == @stylist.name
+  if @window.is_open(on) {
+    return if is_own { :waiting } else { none }
+  }
+
+  if @earner() is some(earner) and earner == name {
+    return if is_own { :kept } else { :won }
+  }
+
+  if not is_own { return none }
+
+  // This looks past the end of the window, since such a client must never count against them.
+  if @visits.any(visit => visit.date <= on and @is_cover_for_leave(visit)) {
+    return :excused_by_leave
+  }
+
+  if @visits.any(visit => @is_return(visit) and @is_left_behind(visit)) {
+    return :excused_by_transfer
+  }
+
+  :lost
+}
+
+// Who gets the credit once the window has closed: the client's own stylist if any return was for
+// them, or else the first other stylist that the client asked for.
+pub fn NewClient.earner(self) -> Text? {
+  if @visits.any(visit => @is_return(visit) and came_for(visit) == @stylist.name) {
+    return @stylist.name
+  }
+
+  @visits.first_where(visit => @is_return(visit) and visit.requested is not none)?.requested
+}
+
+fn came_for(visit: Visit) -> Str { visit.requested else visit.stylist }
+
+// A second service on the first day isn't a return.
+fn NewClient.is_return(self, visit: Visit) -> Bool {
+  @first_visit.date < visit.date and @window.is_open(visit.date)
+}
+
+fn NewClient.is_cover_for_leave(self, visit: Visit) -> Bool {
+  visit.stylist != @stylist.name and @stylist.is_on_leave(visit.date)
+}
+
+fn NewClient.is_left_behind(self, visit: Visit) -> Bool {
+  visit.branch == @stylist.branch_on(@first_visit.date)
+    and visit.branch != @stylist.branch_on(visit.date)
+}
+
+// Reads the leave's own dates, so that it shares no helper with the code that it checks.
+pub spec fn NewClient.saw_someone_else_during_leave(self, on: Date) -> Bool {
+  any visit in @visits {
+    visit.date <= on and visit.stylist != @stylist.name and any leave in @stylist.leave {
+      leave.from <= visit.date and not (leave.to is some(last) and last < visit.date)
+    }
+  }
+}
+
+pub proof fn at_most_one_is_credited(client: NewClient, one: Str, other: Str, on: Date) {
+  claim if client.outcome_for(one, on) is some(:kept | :won)
+      and client.outcome_for(other, on) is some(:kept | :won) {
+    one == other
+  }
+}
