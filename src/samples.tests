@@ -1,6 +1,7 @@
 // Sample values that the tests share.
 import time { Date }
 import ./chain { Chain, Leave, Level, OldPriceRule, Stylist, Visit }
+import ./returns { NewClient }
 
 pub fn date(text: Str) -> Date { Date.parse(text) else panic("a test's date is valid") }
 
@@ -30,3 +31,13 @@ pub fn visit(day: Str, client: Str, stylist: Str) -> Visit {
 }
 
 pub fn asking_for(name: Str, take visit: Visit) -> Visit { Visit { ..visit, requested: name } }
+
+// New clients with 30 days to return, of whom `kept` come back the next day and `lost` never do.
+pub fn new_clients(stylist: Stylist, day: Str, kept: Size, lost: Size) -> List<Frozen<NewClient>> {
+  List.filled_by(kept + lost, number => {
+    var visits: List<Visit> = [visit(day, "{day}/{number}", stylist.name)]
+    next_day = date(day).plus_days(1) else panic("a test's date isn't the last")
+    if number < kept { visits.push(Visit { ..visits[0], date: next_day }) }
+    Frozen.of(NewClient.new(visits, Frozen.of(stylist), 30))
+  })
+}
