@@ -94,6 +94,12 @@ pub fn NewClient.earner(self) -> Text? {
   @visits.first_where(visit => @is_return(visit) and visit.requested is not none)?.requested
 }
 
+// A day number after which this client's outcome stays the same, at least until `on`.
+pub fn NewClient.last_event(self, on: Date) -> Int {
+  last_visit = (@visits.last() else panic("a client has a first visit")).date.day_number()
+  if @window.is_open(on) { last_visit } else { max(last_visit, @window.last_day) }
+}
+
 fn came_for(visit: Visit) -> Str { visit.requested else visit.stylist }
 
 // A second service on the first day isn't a return.

@@ -1,0 +1,51 @@
+import ./returns { NewClient }
+import ./samples { chain_of, date, junior, new_clients }
+
+fn anns(day: Str, kept: Size, lost: Size) -> List<Frozen<NewClient>> {
+  new_clients(junior("Ann"), day, kept, lost)
+}
+
+fn career(clients: [Frozen<NewClient>], on: Str) -> Career {
+  Career.of(junior("Ann"), evidence.group_by_month(clients), chain_of([]).levels, 2, date(on))
+}
+
+test "a senior's status depends on how many were judged, and how many came back" {
+  [_, senior, master] = chain_of([]).levels else panic("there are three levels")
+  expect status_of(Tally { lost: 1, waiting: 9, excused: 9 }, senior, master)
+    == :needs_clients(master)
+  expect status_of(Tally { kept: 2 }, senior, master) == :needs_clients(master)
+  expect status_of(Tally { kept: 1, lost: 2 }, senior, master) == :under_review
+  expect status_of(Tally { kept: 2, lost: 2 }, senior, master) == :needs_returns(master)
+  expect status_of(Tally { kept: 2, won: 1, lost: 1 }, senior, master) == :promotion_due
+  expect status_of(Tally { kept: 3 }, master, none) == :top_level
+}
+
+test "a promotion starts with the month after its evidence is in" {
+  clients = anns("2026-01-10", 1, 1)
+  expect career(clients, "2026-02-09").status is :needs_clients(_)
+  expect career(clients, "2026-02-10").status == :promotion_due
+  expect career(clients, "2026-02-28").level.name == "Junior"
+
+  promoted = career(clients, each("2026-03-01", "9999-12-31"))
+  expect promoted.level.name == "Senior" and promoted.since == date("2026-03-01")
+}
+
+test "the next level takes clients who came at the new price" {
+  early = anns("2026-01-10", 9, 0) + anns("2026-02-10", 9, 0)
+  expect career(early, "2026-12-31").level.name == "Senior"
+  expect career(early + anns("2026-03-01", 3, 0), "2026-12-31").promotions
+      .map(each_one => each_one.date)
+    == [date("2026-03-01"), date("2026-05-01")]
+}
+
+test "a review keeps the level, and ends when the returns recover" {
+  clients = anns("2026-01-10", 2, 0) + anns("2026-03-10", 0, 2) + anns("2026-06-10", 2, 0)
+  reviewed = career(clients, each("2026-04-10", "2026-07-10"))
+  expect reviewed.status == :under_review and reviewed.level.name == "Senior"
+  expect career(clients, "2026-07-11").status is :needs_returns(_)
+}
+
+test "a stylist with no clients stays where they are" {
+  idle = career([], each("0000-01-01", "9999-12-31"))
+  expect idle.level.name == "Junior" and idle.status is :needs_clients(_)
+}
