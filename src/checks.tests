@@ -1,0 +1,43 @@
+import ./chain { Transfer }
+import ./samples { asking_for, chain_of, date, junior, visit }
+
+fn refusal(rules: Chain, visits: [Visit] = []) -> Text {
+  check_names(rules, visits) catch problem { return "{problem}" }
+  "accepted"
+}
+
+fn moving_to(branches: [Str]) -> Chain {
+  transfers = branches.map(branch => Transfer { date: date("2026-03-01"), branch })
+  chain_of([Stylist { ..junior("Ann"), transfers }])
+}
+
+test "names in the chain are known, and not repeated" {
+  rules = chain_of([junior("Ann")])
+  expect refusal(rules) == "accepted"
+  expect refusal(Chain { ..rules, levels: rules.levels + rules.levels })
+    == `two levels are called "Junior"`
+  expect refusal(Chain { ..rules, levels: [] }) == `Ann's level "Junior" isn't one of the levels`
+  expect refusal(Chain { ..rules, branches: ["South"] })
+    == `Ann's branch "North" isn't one of the branches`
+  expect refusal(chain_of([junior("Ann"), junior("Ann")])) == `two stylists are called "Ann"`
+}
+
+test "a transfer is to one known branch" {
+  expect refusal(moving_to(["South"])) == "accepted"
+  expect refusal(moving_to(["West"])) == `Ann's branch "West" isn't one of the branches`
+  expect refusal(moving_to(["South", "North"])) == "Ann has two transfers on 2026-03-01"
+}
+
+test "a visit names only what the chain has" {
+  rules = chain_of([junior("Ann")])
+  good = visit("2026-01-05", "cy", "Ann")
+  expect refusal(rules, [good, asking_for("Ann", good)]) == "accepted"
+
+  (bad, complaint) = each(
+    (Visit { ..good, stylist: "Anne" }, `"Anne" isn't one of the stylists`),
+    (asking_for("ann", good), `"ann" isn't one of the stylists`),
+    (Visit { ..good, branch: "West" }, `"West" isn't one of the branches`),
+    (Visit { ..good, service: "perm" }, `"perm" has no return window`),
+  )
+  expect refusal(rules, [good, bad]) == "cy's visit on 2026-01-05: {complaint}"
+}
