@@ -1,0 +1,151 @@
+// The library's front door. Make a History once, and then ask it about any date.
+import time { Date, YearMonth }
+import ./chain { Chain, Level, Price, Stylist, Visit }
+import ./checks
+import ./evidence { Cohort, Tally }
+import ./levels { Career }
+import ./prices { Quote }
+import ./returns { NewClient, Outcome }
+
+pub type History { rules: Chain, books: Map<Text, Book> }
+
+// One stylist's part of the history, from every branch.
+type Book {
+  stylist: Frozen<Stylist>,
+  ladder: List<Level>,
+  cohorts: List<Cohort> = [],
+  visit_days: Map<Text, List<Date>> = Map(),  // By client.
+}
+
+pub data Standing {
+  name: Text,
+  branch: Text,
+  is_on_leave: Bool,
+  career: Career,
+  old_prices: List<OldPrice>,  // In order of the client's name.
+}
+
+// `until` is the last day of the price, or none if that's past the end of the calendar.
+pub data OldPrice { client: Text, price: Price, until: Date? }
+
+pub data Month { month: YearMonth, is_closed: Bool, tally: Tally, clients: List<Client> }
+
+// `window_ends` is none during leave that has no end.
+pub data Client { name: Text, first_visit: Date, window_ends: Date?, outcome: Outcome }
+
+// The visits may be in any order, though of a client's visits on one day, the first listed is
+// taken as the earliest. Fails with a `checks.Problem`.
+pub fn History.new(take rules: Chain, take visits: List<Visit>) -> History {
+  checks.check_names(rules, visits)
+  var books =
+    Map.of(rules.stylists, stylist => (Text(stylist.name), Book.new(stylist, rules.levels)))
+  var new_clients = Map<Text, List<Frozen<NewClient>>>()
+
+  for client_visits in take group_by_client(visits) {
+    for visit in client_visits { books[visit.stylist].add_visit(visit) }
+
+    first = client_visits[0]
+    days = rules.return_windows[first.service]
+    client = Frozen.of(NewClient.new(client_visits, books[first.stylist].stylist, days))
+    for name in client.stylists_concerned() {
+      if client.first_visit.date >= books[name].stylist.since {
+        new_clients.get_or_insert(name, []).push(client)
+      }
+    }
+  }
+
+  for name, clients in new_clients { books[name].cohorts = evidence.group_by_month(clients) }
+
+  History { rules, books }
+}
+
+// Returns every stylist, in the order that the chain lists them. Here and below, visits after `on`
+// make no difference.
+pub fn History.standings(self, on: Date) -> List<Standing> {
+  @books.map((_, book) => book.standing(@rules, on))
+}
+
+// Here and below, the result is none if the chain has no such stylist.
+pub fn History.standing(self, stylist: Str, on: Date) -> Standing? {
+  (try @books.get(stylist)).standing(@rules, on)
+}
+
+// A client who isn't in the history pays the regular price.
+pub fn History.quote(self, stylist: Str, client: Str, on: Date) -> Quote? {
+  book = try @books.get(stylist)
+  career = book.career(@rules, on)
+  visit_days = book.visit_days.get(client) else return :regular(career.level.price)
+  prices.quote(career, visit_days, @rules.old_price, on)
+}
+
+// Returns the stylist's new clients, oldest first.
+pub fn History.months(self, stylist: Str, on: Date) -> List<Month>? {
+  (try @books.get(stylist)).cohorts.filter_map(cohort => month_so_far(cohort, stylist, on))
+}
+
+fn month_so_far(cohort: Cohort, stylist: Str, on: Date) -> Month? {
+  met = cohort.clients.filter(client => client.first_visit.date <= on)
+  clients = met.filter_map(client => Client {
+    name: client.first_visit.client,
+    first_visit: client.first_visit.date,
+    window_ends: client.window.last_date(),
+    outcome: try client.outcome_for(stylist, on),
+  })
+
+  if clients.is_empty() { return none }
+
+  Month {
+    month: cohort.month,
+    is_closed: cohort.is_closed(stylist, on),
+    tally: Tally.of(met, stylist, on),
+    clients,
+  }
+}
+
+// Each client's visits are in order of date, and the clients are in order of their first visit.
+fn group_by_client(take visits: List<Visit>) -> List<List<Visit>> {
+  visits.sort_by_int(visit => visit.date.day_number())
+  var positions = Map<Text, Size>(), groups = List<List<Visit>>()
+  for visit in take visits {
+    position = positions.get_or_insert(visit.client, groups.size)
+    if position == groups.size { groups.push([]) }
+    groups[position].push(visit)
+  }
+
+  groups
+}
+
+fn Book.new(stylist: Stylist, all_levels: [Level]) -> Book {
+  start =
+    all_levels.find_where(level => level.name == stylist.level) else panic("the names were checked")
+  Book { stylist: Frozen.of(stylist), ladder: all_levels[start..].list() }
+}
+
+// A client's visits have to be added in order of date.
+fn Book.add_visit(edit self, visit: Visit) {
+  edit days = @visit_days.get_or_insert(visit.client, [])
+  if days.last() != visit.date { days.push(visit.date) }
+}
+
+fn Book.career(self, rules: Chain, on: Date) -> Career {
+  Career.of(@stylist.value, @cohorts, @ladder, rules.evidence_months, on)
+}
+
+fn Book.standing(self, rules: Chain, on: Date) -> Standing {
+  career = @career(rules, on)
+  var old_prices = List<OldPrice>()
+  for client, days in @visit_days {
+    if prices.quote(career, days, rules.old_price, on) is :protected(price, until) {
+      old_prices.push(OldPrice { client, price, until })
+    }
+  }
+
+  old_prices.sort_by(entry => entry.client[..])
+  Standing {
+    name: @stylist.name,
+    branch: @stylist.branch_on(on),
+    is_on_leave: @stylist.is_on_leave(on),
+    career,
+    old_prices,
+  }
+}
