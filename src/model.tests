@@ -1,0 +1,312 @@
+// Compares History with a slow, plain reading of the rules, on small chains made from a seed. The
+// model steps through the calendar a day at a time, and calls none of the library's functions.
+import random
+import time { Date }
+import ./chain { Chain, Leave, Level, OldPriceRule, Stylist, Transfer, Visit }
+import ./history { History, Standing }
+import ./samples { chain_of, date }
+
+data World { rules: Chain, visits: List<Visit> }
+
+const names: List<Text> = ["Ann", "Bo", "Di"]
+const branches: List<Text> = ["North", "South"]
+const days_of_visits = 300
+
+fn later(day: Date, days: Int) -> Date { day.plus_days(days) else panic("the date is near 2026") }
+fn day(number: Int) -> Date { later(date("2026-01-01"), number) }
+fn pick(edit rng: random.Rng, choices: [Text]) -> Text { choices[rng.below(choices.size)] }
+
+fn random_stylist(edit rng: random.Rng, name: Str) -> Stylist {
+  var stylist = Stylist {
+    name,
+    branch: pick(edit rng, branches),
+    level: pick(edit rng, ["Junior", "Junior", "Senior"]),
+    since: day(rng.below(50)),
+  }
+
+  for _ in 0..rng.below(4) {
+    from = day(rng.below(days_of_visits))
+    stylist.leave.push(Leave {
+      from,
+      to: if rng.below(12) == 0 { none } else { later(from, rng.below(30)) },
+    })
+  }
+
+  for number in reverse 0..rng.below(3) {
+    stylist.transfers.push(Transfer {
+      date: day(number * 150 + rng.below(150)),
+      branch: pick(edit rng, branches),
+    })
+  }
+
+  stylist
+}
+
+fn random_world(seed: u64) -> World {
+  var rng = random.new(seed), visits = List<Visit>()
+  for client in 0..rng.below(80) {
+    usual = pick(edit rng, names)
+    var number = rng.below(days_of_visits)
+    for _ in 0..=rng.below(5) {
+      visits.push(Visit {
+        date: day(number),
+        client: "c{client}",
+        stylist: if rng.below(4) == 0 { pick(edit rng, names) } else { usual },
+        branch: pick(edit rng, branches),
+        service: pick(edit rng, ["cut", "color"]),
+        requested: if rng.below(5) == 0 { pick(edit rng, names) } else { none },
+      })
+
+      number += rng.below(45)
+    }
+  }
+
+  rng.shuffle(edit visits)
+  rules = Chain {
+    ..chain_of(names.map(name => random_stylist(edit rng, name))),
+    evidence_months: 1 + rng.below(3),
+    old_price: OldPriceRule {
+      min_visits: 1 + rng.below(3),
+      min_days: 1 + rng.below(60),
+      keep_days: 1 + rng.below(200),
+    },
+  }
+
+  World { rules, visits }
+}
+
+fn is_away(stylist: Stylist, on: Date) -> Bool {
+  stylist.leave.any(leave => leave.from <= on <= (leave.to else on))
+}
+
+fn base(stylist: Stylist, on: Date) -> Text {
+  var branch = stylist.branch
+  for transfer in stylist.transfers.sorted_by(transfer => transfer.date) {
+    if transfer.date <= on { branch = transfer.branch }
+  }
+
+  branch
+}
+
+// One new client, as known on some day.
+data Case { client: Text, first: Date, own: Text, outcome: Text, earner: Text? = none }
+
+fn judge(rules: Chain, visits: [Visit], on: Date) -> Case {
+  first = visits[0]
+  own = rules.stylists.first_where(stylist => stylist.name == first.stylist) else panic("known")
+  case = Case { client: first.client, first: first.date, own: own.name, outcome: "waiting" }
+
+  var last = first.date, days_left: Int = rules.return_windows[first.service]
+  while days_left > 0 {
+    last = later(last, 1)
+    if last >= on { return case }
+    if not is_away(own, last) { days_left -= 1 }
+  }
+
+  returns = visits.filter(visit => first.date < visit.date <= last)
+  if returns.any(visit => (visit.requested else visit.stylist) == own.name) {
+    return Case { ..case, outcome: "kept", earner: own.name }
+  }
+
+  outcome = if visits.any(visit => visit.stylist != own.name and is_away(own, visit.date)) {
+    "excused_by_leave"
+  } else if returns.any(
+    visit => base(own, first.date) == visit.branch and base(own, visit.date) != visit.branch
+  ) {
+    "excused_by_transfer"
+  } else {
+    "lost"
+  }
+
+  Case { ..case, outcome, earner: returns.filter_map(visit => visit.requested).first() }
+}
+
+fn cases(world: World, on: Date) -> List<Case> {
+  known = world.visits.filter(visit => visit.date <= on).sorted_by(visit => visit.date)
+  known.group_by(visit => visit.client).map((_, visits) => judge(world.rules, visits, on))
+}
+
+// Returns how many clients came back and how many were judged.
+fn score(world: World, name: Str, since: Date, on: Date) -> (Int, Int) {
+  counted = cases(world, on).filter(case => case.first >= since)
+  var returned = 0, judged = 0, months = 0
+  for month in reverse since.year_month().through(on.year_month()) {
+    group = counted.filter(case => case.first.year_month() == month)
+    if month == on.year_month() or months == world.rules.evidence_months { continue }
+    if group.any(case => case.own == name and case.outcome == "waiting") { continue }
+
+    earned = group.count(case => case.earner == name)
+    lost = group.count(case => case.own == name and case.outcome == "lost")
+    returned += earned
+    judged += earned + lost
+    if earned + lost > 0 { months += 1 }
+  }
+
+  (returned, judged)
+}
+
+fn status(levels: [Level], rank: Int, tally: (Int, Int)) -> Text {
+  (returned, judged) = tally
+  if judged >= levels[rank].min_clients
+      and returned * 100 / judged < levels[rank].min_return_percent {
+    return "review"
+  }
+
+  next = levels.get(rank + 1) else return "top"
+  if judged < next.min_clients { return "clients" }
+  if returned * 100 / judged < next.min_return_percent { "returns" } else { "due" }
+}
+
+data Summary {
+  branch: Text,
+  level: Text,
+  status: Text,
+  score: (Int, Int),
+  promoted: List<Date>,
+  old_prices: List<Text>,
+}
+
+fn expected_summary(world: World, stylist: Stylist, on: Date) -> Summary {
+  levels = world.rules.levels
+  var rank = levels.find_where(level => level.name == stylist.level) else panic("known")
+  var since = stylist.since, promoted = List<Date>(), old_prices = Map<Text, Text>()
+  for today in stylist.since.through(on) {
+    if today.day != 1 or today == stylist.since { continue }
+    if status(levels, rank, score(world, stylist.name, since, later(today, -1))) != "due" {
+      continue
+    }
+
+    rule = world.rules.old_price
+    until = later(today, rule.keep_days - 1)
+    before = world.visits.filter(visit => visit.stylist == stylist.name and visit.date < today)
+    for client, visits in before.group_by(visit => visit.client) {
+      is_longtime = Set.of(visits.map(visit => visit.date)).size >= rule.min_visits
+        and visits.any(visit => later(visit.date, rule.min_days) <= today)
+      if is_longtime and on <= until and not old_prices.has(client) {
+        old_prices[client] = "{client} {levels[rank].price} {until}"
+      }
+    }
+
+    rank += 1
+    since = today
+    promoted.push(today)
+  }
+
+  tally = score(world, stylist.name, since, on)
+  Summary {
+    branch: base(stylist, on),
+    level: levels[rank].name,
+    status: status(levels, rank, tally),
+    score: tally,
+    promoted,
+    old_prices: old_prices.values().sorted(),
+  }
+}
+
+fn summary(standing: Standing) -> Summary {
+  career = standing.career
+  tally = career.evidence.tally
+  Summary {
+    branch: standing.branch,
+    level: career.level.name,
+    status: match career.status {
+      :under_review => "review"
+      :promotion_due => "due"
+      :needs_clients(_) => "clients"
+      :needs_returns(_) => "returns"
+      :top_level => "top"
+    },
+    score: (tally.kept + tally.won, tally.kept + tally.won + tally.lost),
+    promoted: career.promotions.map(promotion => promotion.date),
+    old_prices: standing.old_prices.map(
+      entry => "{entry.client} {entry.price} {entry.until else panic("it ends")}"
+    ),
+  }
+}
+
+// Lists every outcome that any stylist is shown, as (client, stylist, outcome).
+fn outcomes(history: History, on: Date) -> List<(Text, Text, Text)> {
+  var all = List<(Text, Text, Text)>()
+  for name in names {
+    for month in history.months(name, on) else panic("known") {
+      for client in month.clients { all.push((client.name, name, client.outcome.name)) }
+    }
+  }
+
+  all.sorted()
+}
+
+fn expected_outcomes(world: World, on: Date) -> List<(Text, Text, Text)> {
+  var all = List<(Text, Text, Text)>()
+  for case in cases(world, on) {
+    for stylist in world.rules.stylists {
+      if case.first < stylist.since { continue }
+      if case.own == stylist.name {
+        all.push((case.client, stylist.name, case.outcome))
+      } else if case.earner == stylist.name {
+        all.push((case.client, stylist.name, "won"))
+      }
+    }
+  }
+
+  all.sorted()
+}
+
+type DayNumber = Int where 0 <= it <= 600
+
+fn compare(world: World, on: Date) -> History {
+  history = History.new(world.rules, world.visits)
+  expect outcomes(history, on) == expected_outcomes(world, on)
+  expect history.standings(on).map(standing => summary(standing))
+    == world.rules.stylists.map(stylist => expected_summary(world, stylist, on))
+  history
+}
+
+test "History agrees with the model" (seed: u64, number: DayNumber) {
+  _ = compare(random_world(seed), day(number))
+}
+
+test "the seeded chains reach every outcome and status" {
+  var seen = Set<Text>()
+  for seed in 0..100 {
+    on = day(150 + seed * 3)
+    history = compare(random_world(u64(seed)), on)
+    for (_, _, outcome) in outcomes(history, on) { seen.add(outcome) }
+    for standing in history.standings(on) {
+      seen.add(summary(standing).status)
+      if standing.career.promotions.size == 2 { seen.add("two promotions") }
+      if not standing.old_prices.is_empty() { seen.add("old price") }
+    }
+  }
+
+  expect seen == Set.of(
+    [
+      "waiting", "kept", "won", "excused_by_leave", "excused_by_transfer", "lost", "review", "due",
+      "clients", "returns", "top", "two promotions", "old price",
+    ].map(word => Text(word))
+  )
+}
+
+test "no client is credited twice, anywhere in the chain" (seed: u64, number: DayNumber) {
+  world = random_world(seed)
+  var credited = Set<Text>()
+  for (client, _, outcome) in outcomes(History.new(world.rules, world.visits), day(number)) {
+    if outcome == "kept" or outcome == "won" { expect credited.add(client) }
+  }
+}
+
+test "later visits, leave and transfers never change a promotion" (seed: u64, number: DayNumber) {
+  world = random_world(seed)
+  on = day(number)
+  var known = world.rules
+  for edit stylist in known.stylists {
+    stylist.leave.retain(leave => leave.from <= on)
+    stylist.transfers.retain(transfer => transfer.date <= on)
+  }
+
+  earlier = History.new(known, world.visits.filter(visit => visit.date <= on)).standings(on)
+  for at, standing in History.new(world.rules, world.visits).standings(date("9999-12-31")) {
+    expect standing.career.promotions.filter(promotion => promotion.date <= on)
+      == earlier[at].career.promotions
+  }
+}
