@@ -1,0 +1,162 @@
+// Puts the library's answers into words and tables.
+import time { Date }
+import unicode
+import ./evidence { Tally }
+import ./history { Month, Standing }
+import ./levels { Career }
+import ./prices { Quote }
+import ./returns { Outcome }
+
+pub fn all_stylists(standings: [Standing], on: Date) -> Text {
+  "Levels on {on}\n{level_table(standings)}{old_price_section(standings)}"
+}
+
+pub fn one_stylist(standing: Standing, months: [Month], on: Date) -> Text {
+  all_stylists([standing], on)
+    + promotion_section(standing.career)
+    + month_section(months, standing.career)
+    + client_section(months)
+}
+
+pub fn price(quote: Quote) -> Text {
+  match quote {
+    :regular(amount) => "{amount}\n"
+    :protected(amount, until) => "{amount} (old price, last day: {last_day(until)})\n"
+  }
+}
+
+fn level_table(standings: [Standing]) -> Text {
+  rows = standings.map(standing => level_row(standing))
+  table_of(["Stylist", "Branch", "Level", "Price", "Since", "Returned", "Status"], rows, [
+    :left,
+    :left,
+    :left,
+    :right,
+  ])
+}
+
+fn level_row(standing: Standing) -> List<Text> {
+  career = standing.career
+  [
+    if standing.is_on_leave { "{standing.name} (on leave)" } else { standing.name },
+    standing.branch,
+    career.level.name,
+    "{career.level.price}",
+    "{career.since}",
+    return_rate(career.evidence.tally),
+    status(career),
+  ]
+}
+
+fn status(career: Career) -> Text {
+  match career.status {
+    :under_review => "REVIEW: {career.level.name} takes {career.level.min_return_percent}%"
+    :promotion_due => "on course for promotion next month"
+    :needs_clients(next) => "{next.name} takes {next.min_clients.with_noun("client", "clients")}"
+    :needs_returns(next) => "{next.name} takes {next.min_return_percent}%"
+    :top_level => "top level"
+  }
+}
+
+// Rounds down, so that a rate never seems to meet a requirement that it misses.
+fn return_rate(tally: Tally) -> Text {
+  judged = tally.judged()
+  if judged == 0 {
+    "-"
+  } else {
+    "{tally.returns()} of {judged} ({tally.returns() * 100 / judged}%)"
+  }
+}
+
+fn old_price_section(standings: [Standing]) -> Text {
+  var rows = List<List<Text>>()
+  for standing in standings {
+    for entry in standing.old_prices {
+      rows.push([standing.name, entry.client, "{entry.price}", last_day(entry.until)])
+    }
+  }
+
+  section("Old prices", ["Stylist", "Client", "Price", "Last day"], rows, [:left, :left, :right])
+}
+
+fn promotion_section(career: Career) -> Text {
+  var rows = List<List<Text>>()
+  for promotion in career.promotions {
+    months = promotion.evidence.months.map(month => "{month}").join(", ")
+    rows.push([
+      "{promotion.date}",
+      promotion.to.name,
+      return_rate(promotion.evidence.tally),
+      months,
+    ])
+  }
+
+  section("Promotions", ["Date", "To", "Returned", "Months"], rows)
+}
+
+fn month_section(months: [Month], career: Career) -> Text {
+  var rows = List<List<Text>>()
+  for month in months {
+    tally = month.tally
+    counts = [tally.kept, tally.won, tally.lost, tally.excused, tally.waiting].map(n => "{n}")
+    state = if career.evidence.months.has(month.month) {
+      "evidence"
+    } else if month.is_closed {
+      "closed"
+    } else {
+      "open"
+    }
+
+    rows.push(["{month.month}", Text(state)] + counts)
+  }
+
+  section(
+    "New clients by month",
+    ["Month", "State", "Kept", "Won", "Lost", "Excused", "Waiting"],
+    rows,
+    [:left, :left, :right, :right, :right, :right, :right],
+  )
+}
+
+fn client_section(months: [Month]) -> Text {
+  var rows = List<List<Text>>()
+  for month in months {
+    for client in month.clients {
+      rows.push([
+        client.name,
+        "{client.first_visit}",
+        last_day(client.window_ends),
+        in_words(client.outcome),
+      ])
+    }
+  }
+
+  section("New clients", ["Client", "First visit", "Window ends", "Outcome"], rows)
+}
+
+table in_words(outcome: Outcome) -> Str {
+  :waiting             => "waiting"
+  :kept                => "kept"
+  :won                 => "won by request"
+  :excused_by_leave    => "excused by leave"
+  :excused_by_transfer => "excused by transfer"
+  :lost                => "lost"
+}
+
+fn last_day(date: Date?) -> Text {
+  if date is some(day) { "{day}" } else { "no end" }
+}
+
+// A section with no rows is left out.
+fn section(
+  title: Str,
+  headings: [Text],
+  rows: [List<Text>],
+  alignments: [unicode.Align] = [],
+) -> Text {
+  if rows.is_empty() { "" } else { "\n{title}\n{table_of(headings, rows, alignments)}" }
+}
+
+fn table_of(headings: [Text], rows: [List<Text>], alignments: [unicode.Align]) -> Text {
+  unicode.format_table([headings.list()] + rows, alignments)
+}
