@@ -27,6 +27,8 @@ pub fn group_by_month(clients: [Frozen<NewClient>]) -> List<Cohort> {
 
 // Counts what these clients mean for the stylist called `name`.
 pub fn Tally.of(clients: [Frozen<NewClient>], name: Str, on: Date) -> Tally {
+  claim result.waiting
+    == clients.count(client => client.stylist.name == name and client.window.is_open(on))
   claim result.lost == clients.count(client => client.outcome_for(name, on) == :lost)
   claim result.returns()
     == clients.count(client => client.outcome_for(name, on) is some(:kept | :won))
@@ -70,6 +72,8 @@ pub fn Evidence.of(
   limit: Count,
   on: Date,
 ) -> Evidence {
+  claim result.tally.waiting == 0 and result.months.size <= limit
+
   chosen = fair_cohorts(cohorts, name, first_month, limit, on)
   Evidence {
     months: chosen.map(cohort => cohort.month),

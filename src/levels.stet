@@ -58,6 +58,8 @@ pub fn Career.of(
       and earns(promotion.evidence.tally, promotion.to)
   }
 
+  claim every promotion in result.promotions { promotion.evidence.tally.waiting == 0 }
+  claim result.evidence.tally.waiting == 0
   claim (result.status is :under_review) == falls_short(result.evidence.tally, result.level)
 
   last_event = cohorts.flat_map(cohort => cohort.clients.map(client => client.last_event(on))).max()
