@@ -14,3 +14,20 @@
 5. A stylist who transfers keeps their level and their evidence.
 6. A longtime client keeps the old price for the whole time promised, and never pays more than a stranger.
 7. What happens later never changes a promotion that has been made.
+
+## Other rules
+- Names are compared exactly, apart from spaces around a CSV cell. Two clients with one name are one client, so use an id.
+- An unknown stylist, branch, service, level or JSON field refuses the whole input, even in a visit after the report's date. So do a repeated stylist or level, and two transfers of one stylist on one day.
+- If a client has several visits on their first day, the first one listed decides their stylist and window. The others aren't returns.
+- A new client belongs to the stylist who served them, whoever they asked for.
+- A client whose first visit was before a stylist's `since` never counts for or against that stylist.
+- A won client joins the winner's month of their first visit when their window closes, and doesn't hold that month open until then.
+- A closed month in which no client counts doesn't use up one of the `evidence_months`. Months needn't close in order.
+- After a promotion, only clients who first came on or after it are evidence. A stylist under review isn't promoted.
+- Spells of leave may overlap, and a visit to a stylist who is on leave is accepted.
+- Leave with no end keeps open every window that it interrupts. A stylist who has left the chain can be recorded that way.
+- A level has one price, whatever the service. An old price is only for the promoted stylist, at any branch.
+- After two promotions, a client pays the lowest price that's still promised, and then the next.
+- Only promotions that the program works out give old prices, so moving a stylist's `since` past one ends them.
+- Before a stylist's `since`, they're shown at the level that the chain gave them.
+- Rates are compared exactly, and shown rounded down.
