@@ -29,6 +29,7 @@ pub fn NewClient.new(
   claim result.visits == old visits and result.first_visit == (old visits)[0]
   claim result.stylist.value == (old stylist).value
   claim result.window.last_day >= result.first_visit.date.day_number() + days
+  claim result.window == Window.new(result.first_visit.date, days, result.stylist.leave)
 
   first_visit = visits[0]
   window = Window.new(first_visit.date, days, stylist.leave)
