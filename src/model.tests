@@ -2,25 +2,43 @@
 // model steps through the calendar a day at a time, and calls none of the library's functions.
 import random
 import time { Date }
-import ./chain { Chain, Leave, Level, OldPriceRule, Stylist, Transfer, Visit }
-import ./history { History, Standing }
+import ./chain { Chain, Days, Leave, Level, OldPriceRule, Price, Stylist, Transfer, Visit }
+import ./history { History, OldPrice, Standing }
 import ./samples { chain_of, date }
 
 data World { rules: Chain, visits: List<Visit> }
 
 const names: List<Text> = ["Ann", "Bo", "Di"]
 const branches: List<Text> = ["North", "South"]
+const services: List<Text> = ["cut", "color", "trim"]
+const prices: List<Price> = [0, 30, 40, 55]
 const days_of_visits = 300
 
 fn later(day: Date, days: Int) -> Date { day.plus_days(days) else panic("the date is near 2026") }
 fn day(number: Int) -> Date { later(date("2026-01-01"), number) }
 fn pick(edit rng: random.Rng, choices: [Text]) -> Text { choices[rng.below(choices.size)] }
 
-fn random_stylist(edit rng: random.Rng, name: Str) -> Stylist {
+// Any level may be easier or cheaper than the one below it, or just the same.
+fn random_levels(edit rng: random.Rng) -> List<Level> {
+  if rng.below(4) == 0 { return chain_of([]).levels }
+
+  List.filled_by(1 + rng.below(5), rank => Level {
+    name: "level {rank}",
+    price: prices[rng.below(prices.size)],
+    min_clients: 1 + rng.below(4),
+    min_return_percent: [0, 25 * rng.below(5), rng.below(101)][rng.below(3)],
+  })
+}
+
+fn random_window(edit rng: random.Rng) -> Days {
+  if rng.below(2) == 0 { [1, 7, 30, 60][rng.below(4)] } else { 1 + rng.below(100) }
+}
+
+fn random_stylist(edit rng: random.Rng, name: Str, levels: [Level]) -> Stylist {
   var stylist = Stylist {
     name,
     branch: pick(edit rng, branches),
-    level: pick(edit rng, ["Junior", "Junior", "Senior"]),
+    level: levels[if rng.below(2) == 0 { 0 } else { rng.below(levels.size) }].name,
     since: day(rng.below(50)),
   }
 
@@ -53,7 +71,7 @@ fn random_world(seed: u64) -> World {
         client: "c{client}",
         stylist: if rng.below(4) == 0 { pick(edit rng, names) } else { usual },
         branch: pick(edit rng, branches),
-        service: pick(edit rng, ["cut", "color"]),
+        service: pick(edit rng, services),
         requested: if rng.below(5) == 0 { pick(edit rng, names) } else { none },
       })
 
@@ -62,13 +80,16 @@ fn random_world(seed: u64) -> World {
   }
 
   rng.shuffle(edit visits)
+  levels = random_levels(edit rng)
   rules = Chain {
-    ..chain_of(names.map(name => random_stylist(edit rng, name))),
+    ..chain_of(names.map(name => random_stylist(edit rng, name, levels))),
+    levels,
+    return_windows: Map.of(services, service => (service, random_window(edit rng))),
     evidence_months: 1 + rng.below(3),
     old_price: OldPriceRule {
       min_visits: 1 + rng.below(3),
       min_days: 1 + rng.below(60),
-      keep_days: 1 + rng.below(200),
+      keep_days: 1 + rng.below(400),
     },
   }
 
@@ -163,13 +184,26 @@ data Summary {
   status: Text,
   score: (Int, Int),
   promoted: List<Date>,
-  old_prices: List<Text>,
+  old_prices: List<OldPrice>,
+}
+
+// Each client gets their lowest promise, and of two at one price, the longer. A promise that's no
+// lower than what a stranger pays isn't an old price. `promises` are oldest first.
+fn best_promises(promises: [OldPrice], regular: Price) -> List<OldPrice> {
+  var best = Map<Text, OldPrice>()
+  for promise in promises {
+    if promise.price < regular and promise.price <= (best.get(promise.client)?.price else regular) {
+      best[promise.client] = promise
+    }
+  }
+
+  best.values().sorted_by(promise => promise.client)
 }
 
 fn expected_summary(world: World, stylist: Stylist, on: Date) -> Summary {
   levels = world.rules.levels
   var rank = levels.find_where(level => level.name == stylist.level) else panic("known")
-  var since = stylist.since, promoted = List<Date>(), old_prices = Map<Text, Text>()
+  var since = stylist.since, promoted = List<Date>(), promises = List<OldPrice>()
   for today in stylist.since.through(on) {
     if today.day != 1 or today == stylist.since { continue }
     if status(levels, rank, score(world, stylist.name, since, later(today, -1))) != "due" {
@@ -182,8 +216,8 @@ fn expected_summary(world: World, stylist: Stylist, on: Date) -> Summary {
     for client, visits in before.group_by(visit => visit.client) {
       is_longtime = Set.of(visits.map(visit => visit.date)).size >= rule.min_visits
         and visits.any(visit => later(visit.date, rule.min_days) <= today)
-      if is_longtime and on <= until and not old_prices.has(client) {
-        old_prices[client] = "{client} {levels[rank].price} {until}"
+      if is_longtime and on <= until {
+        promises.push(OldPrice { client, price: levels[rank].price, until })
       }
     }
 
@@ -199,7 +233,7 @@ fn expected_summary(world: World, stylist: Stylist, on: Date) -> Summary {
     status: status(levels, rank, tally),
     score: tally,
     promoted,
-    old_prices: old_prices.values().sorted(),
+    old_prices: best_promises(promises, levels[rank].price),
   }
 }
 
@@ -218,9 +252,7 @@ fn summary(standing: Standing) -> Summary {
     },
     score: (tally.kept + tally.won, tally.kept + tally.won + tally.lost),
     promoted: career.promotions.map(promotion => promotion.date),
-    old_prices: standing.old_prices.map(
-      entry => "{entry.client} {entry.price} {entry.until else panic("it ends")}"
-    ),
+    old_prices: standing.old_prices,
   }
 }
 
@@ -254,6 +286,22 @@ fn expected_outcomes(world: World, on: Date) -> List<(Text, Text, Text)> {
 
 type DayNumber = Int where 0 <= it <= 600
 
+// A quote has to agree with the list of old prices, which is compared with the model's.
+fn compare_quotes(world: World, history: History, on: Date) {
+  clients = Set.of(world.visits.map(visit => Text(visit.client)) + ["stranger"])
+  for standing in history.standings(on) {
+    expect history.standing(standing.name, on) == standing
+    for client in clients {
+      quote = history.quote(standing.name, client, on)
+      if standing.old_prices.first_where(entry => entry.client == client) is some(entry) {
+        expect quote == :protected(entry.price, entry.until)
+      } else {
+        expect quote == :regular(standing.career.level.price)
+      }
+    }
+  }
+}
+
 fn compare(world: World, on: Date) -> History {
   history = History.new(world.rules, world.visits)
   expect outcomes(history, on) == expected_outcomes(world, on)
@@ -263,26 +311,70 @@ fn compare(world: World, on: Date) -> History {
 }
 
 test "History agrees with the model" (seed: u64, number: DayNumber) {
-  _ = compare(random_world(seed), day(number))
+  world = random_world(seed)
+  on = day(number)
+  compare_quotes(world, compare(world, on), on)
+}
+
+// Names what an uneven ladder of levels has done to this stylist.
+fn oddities(standing: Standing, levels: [Level], rule: OldPriceRule, on: Date) -> List<Text> {
+  career = standing.career
+  tally = career.evidence.tally
+  rank = levels.find(career.level) else panic("known")
+  var found = List<Text>()
+  if career.promotions.any(promotion => promotion.to.price < promotion.from.price) {
+    found.push("cheaper level")
+  }
+
+  if career.status is :under_review
+      and levels.get(rank + 1) is some(next)
+      and tally.judged() >= next.min_clients
+      and tally.returns() * 100 >= next.min_return_percent * tally.judged() {
+    found.push("review holds back an easier level")
+  }
+
+  running = career.promotions.filter(promotion => on < later(promotion.date, rule.keep_days))
+  if running.first() is some(earliest)
+      and standing.old_prices.any(entry => entry.price < earliest.from.price) {
+    found.push("later promise is lower")
+  }
+
+  found
 }
 
 test "the seeded chains reach every outcome and status" {
   var seen = Set<Text>()
-  for seed in 0..100 {
-    on = day(150 + seed * 3)
-    history = compare(random_world(u64(seed)), on)
+  for seed in 0..300 {
+    on = day(150 + seed)
+    world = random_world(u64(seed))
+    history = compare(world, on)
     for (_, _, outcome) in outcomes(history, on) { seen.add(outcome) }
     for standing in history.standings(on) {
       seen.add(summary(standing).status)
       if standing.career.promotions.size == 2 { seen.add("two promotions") }
       if not standing.old_prices.is_empty() { seen.add("old price") }
+      seen.extend(oddities(standing, world.rules.levels, world.rules.old_price, on))
     }
   }
 
   expect seen == Set.of(
     [
-      "waiting", "kept", "won", "excused_by_leave", "excused_by_transfer", "lost", "review", "due",
-      "clients", "returns", "top", "two promotions", "old price",
+      "waiting",
+      "kept",
+      "won",
+      "excused_by_leave",
+      "excused_by_transfer",
+      "lost",
+      "review",
+      "due",
+      "clients",
+      "returns",
+      "top",
+      "two promotions",
+      "old price",
+      "cheaper level",
+      "review holds back an easier level",
+      "later promise is lower",
     ].map(word => Text(word))
   )
 }

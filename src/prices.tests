@@ -1,10 +1,16 @@
 import ./evidence { Evidence, Tally }
 import ./samples { chain_of, date }
 
-// What a client pays a stylist who went from 30 to 40 to 55 on these dates. It takes two visits,
-// one of them 60 days earlier, to keep a price for 100 days.
-fn quote_after(promoted: [Str], visit_days: [Str], on: Str) -> Quote {
-  rules = chain_of([])
+// What a client pays a stylist who went through `prices` on these dates. It takes two visits, one
+// of them 60 days earlier, to keep a price for 100 days.
+fn quote_after(
+  promoted: [Str],
+  visit_days: [Str],
+  on: Str,
+  prices: [Price; 3] = [30, 40, 55],
+) -> Quote {
+  var rules = chain_of([])
+  for rank, price in prices { rules.levels[rank].price = price }
   no_evidence = Evidence { months: [], tally: Tally {} }
   career = Career {
     level: rules.levels[promoted.size],
@@ -41,6 +47,19 @@ test "a second promotion doesn't cut the first one's promise short" {
   expect quote_after(promoted, visit_days, "2026-08-08") == :protected(30, date("2026-08-08"))
   expect quote_after(promoted, visit_days, "2026-08-09") == :protected(40, date("2026-10-08"))
   expect quote_after(promoted, visit_days, "2026-10-09") == :regular(55)
+}
+
+test "levels needn't rise in price" {
+  promoted = ["2026-05-01", "2026-07-01"]
+  visit_days = ["2026-01-01", "2026-02-01"]
+
+  // The lowest promise is quoted, and of two at one price, the longer.
+  expect quote_after(promoted, visit_days, "2026-07-01", each([40, 30, 55], [30, 30, 55]))
+    == :protected(30, date("2026-10-08"))
+
+  // An old price that's no lower than the new one isn't kept.
+  expect quote_after(promoted, visit_days, "2026-07-01", each([55, 40, 30], [30, 30, 30]))
+    == :regular(30)
 }
 
 test "a promise may run past the end of the calendar" {
