@@ -66,9 +66,31 @@ pub fn Leave.covers(self, date: Date) -> Bool {
   @from <= date and (@to is none or @to is some(last) and date <= last)
 }
 
-pub fn Stylist.is_on_leave(self, date: Date) -> Bool { @leave.any(leave => leave.covers(date)) }
+pub fn Stylist.is_on_leave(self, date: Date) -> Bool {
+  claim result == @is_away(date)
+
+  @leave.any(leave => leave.covers(date))
+}
 
 pub fn Stylist.branch_on(self, date: Date) -> Text {
+  // They're where their latest transfer took them, in whatever order the transfers are listed.
+  claim if every transfer in @transfers { date < transfer.date } {
+    result == @branch
+  } else {
+    any latest in @transfers {
+      latest.date <= date
+        and result == latest.branch
+        and every other in @transfers { other.date <= latest.date or date < other.date }
+    }
+  }
+
   past = @transfers.filter(transfer => transfer.date <= date)
   past.max_by(transfer => transfer.date)?.branch else @branch
+}
+
+// Reads the leave's own dates, so that it shares no helper with the code that it checks.
+pub spec fn Stylist.is_away(self, date: Date) -> Bool {
+  any leave in @leave {
+    leave.from <= date and not (leave.to is some(last) and last < date)
+  }
 }

@@ -38,6 +38,8 @@ pub fn NewClient.new(
 
 // Returns none if this client is nothing to the stylist called `name`.
 pub fn NewClient.outcome_for(self, name: Str, on: Date) -> Outcome? {
+  claim result == @outcome_by_rule(name, on)
+
   // Nothing is decided while the window is open, and everything is afterward.
   claim if on.day_number() <= @window.last_day { result is none or result == :waiting }
   claim if on.day_number() > @window.last_day { result != :waiting }
@@ -61,6 +63,10 @@ pub fn NewClient.outcome_for(self, name: Str, on: Date) -> Outcome? {
       @is_return(visit) and visit.requested is some(asked) and asked == name
     }
   }
+
+  // Nobody is let off for leave or a transfer that they never had.
+  claim if @stylist.leave.is_empty() { result != :excused_by_leave }
+  claim if @stylist.transfers.is_empty() { result != :excused_by_transfer }
 
   is_own = name == @stylist.name
   if @window.is_open(on) {
@@ -88,10 +94,17 @@ pub fn NewClient.outcome_for(self, name: Str, on: Date) -> Outcome? {
 // Who gets the credit once the window has closed: the client's own stylist if any return was for
 // them, or else the first other stylist that the client asked for.
 pub fn NewClient.earner(self) -> Text? {
+  claim result == @earner_by_rule()
+
   if @visits.any(visit => @is_return(visit) and came_for(visit) == @stylist.name) {
     return @stylist.name
   }
 
+  proof first_of_two_filters(
+    @visits,
+    visit => @first_visit.date < visit.date and visit.date.day_number() <= @window.last_day,
+    visit => visit.requested is not none,
+  )
   @visits.first_where(visit => @is_return(visit) and visit.requested is not none)?.requested
 }
 
@@ -124,12 +137,48 @@ fn NewClient.is_left_behind(self, visit: Visit) -> Bool {
     and visit.branch != @stylist.branch_on(visit.date)
 }
 
-// Reads the leave's own dates, so that it shares no helper with the code that it checks.
+// The rules as README.md gives them. They share only `branch_on` with the code that they check, and
+// that has a claim of its own.
+pub spec fn NewClient.outcome_by_rule(self, name: Str, on: Date) -> Outcome? {
+  opaque
+
+  is_open = on.day_number() <= @window.last_day
+  if name != @stylist.name {
+    return if not is_open and @earner_by_rule() == name { :won } else { none }
+  }
+
+  if is_open { return :waiting }
+  if @earner_by_rule() == name { return :kept }
+  if @saw_someone_else_during_leave(on) { return :excused_by_leave }
+  if @came_back_to_old_branch() { :excused_by_transfer } else { :lost }
+}
+
+// The visits from the day after the first through the last day of the window.
+pub spec fn NewClient.returns(self) -> [Visit] {
+  @visits.filter(
+    visit => @first_visit.date < visit.date and visit.date.day_number() <= @window.last_day
+  )
+}
+
+pub spec fn NewClient.earner_by_rule(self) -> Text? {
+  came_back = any visit in @returns() {
+    visit.requested == @stylist.name or visit.requested is none and visit.stylist == @stylist.name
+  }
+
+  if came_back { return @stylist.name }
+  (try @returns().filter(visit => visit.requested is not none).first()).requested
+}
+
 pub spec fn NewClient.saw_someone_else_during_leave(self, on: Date) -> Bool {
   any visit in @visits {
-    visit.date <= on and visit.stylist != @stylist.name and any leave in @stylist.leave {
-      leave.from <= visit.date and not (leave.to is some(last) and last < visit.date)
-    }
+    visit.date <= on and visit.stylist != @stylist.name and @stylist.is_away(visit.date)
+  }
+}
+
+pub spec fn NewClient.came_back_to_old_branch(self) -> Bool {
+  any visit in @returns() {
+    visit.branch == @stylist.branch_on(@first_visit.date)
+      and visit.branch != @stylist.branch_on(visit.date)
   }
 }
 
@@ -138,4 +187,9 @@ pub proof fn at_most_one_is_credited(client: NewClient, one: Str, other: Str, on
       and client.outcome_for(other, on) is some(:kept | :won) {
     one == other
   }
+}
+
+proof fn first_of_two_filters(visits: [Visit], one: fn(Visit) -> Bool, other: fn(Visit) -> Bool) {
+  claim visits.filter(one).filter(other).first()
+    == visits.first_where(visit => one(visit) and other(visit))
 }

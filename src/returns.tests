@@ -93,3 +93,18 @@ test "after a transfer, a client who follows is kept and one who stays behind is
     == (:lost, none)
   expect outcomes(ann, []) == (:lost, none)
 }
+
+test "only the branch of the client's first day is left behind, and only until the stylist is back" {
+  ann = Stylist {
+    ..junior("Ann"),
+    transfers: [
+      Transfer { date: date("2026-01-20"), branch: "North" },
+      Transfer { date: date("2026-01-10"), branch: "South" },
+    ],
+  }
+
+  expect outcomes(ann, [visit("2026-01-19", "cy", "Bo")]) == (:excused_by_transfer, none)
+  expect outcomes(ann, [visit("2026-01-20", "cy", "Bo")]) == (:lost, none)
+  expect outcomes(ann, [Visit { ..visit("2026-01-25", "cy", "Bo"), branch: "South" }])
+    == (:lost, none)
+}
