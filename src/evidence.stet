@@ -1,10 +1,31 @@
 // Groups a stylist's new clients by month, and picks the months that it's fair to judge them on.
 import time { Date, YearMonth }
 import ./chain { Count }
-import ./returns { NewClient }
+import ./returns { NewClient, Outcome }
+
+part proofs/evidence
 
 // The clients whose first visit was in one month.
 pub data Cohort { month: YearMonth, clients: List<Frozen<NewClient>> }
+
+// Each of `clients` is in exactly one cohort, and the oldest month comes first.
+pub type Cohorts {
+  pub readonly months: List<Cohort>,
+  pub readonly clients: ProofOnly<List<Frozen<NewClient>>>,
+}
+  claim every later in 0..@months.size {
+    every at in 0..later {
+      month_number(@months[at].month) < month_number(@months[later].month)
+    }
+  }
+  claim every cohort in @months {
+    identical(cohort.clients, clients_of_month(@clients, month_number(cohort.month)))
+  }
+  claim every client in @clients {
+    any cohort in @months {
+      month_number(cohort.month) == month_of(client.first_visit.date)
+    }
+  }
 
 pub data Tally {
   waiting: Size = 0,
@@ -17,21 +38,27 @@ pub data Tally {
 // The months are listed oldest first.
 pub data Evidence { months: List<YearMonth>, tally: Tally }
 
-// Returns the oldest month first.
-pub fn group_by_month(clients: [Frozen<NewClient>]) -> List<Cohort> {
+pub fn group_by_month(clients: [Frozen<NewClient>]) -> Cohorts {
+  claim identical(result.clients, clients)
+
   by_month = clients.group_by(client => client.first_visit.date.year_month())
-  by_month
+  proof groups_are_months(clients)
+  months = by_month
     .map((month, group) => Cohort { month, clients: group })
     .sorted_by(cohort => cohort.month.first_day())
+  Cohorts { months, clients: proof_only(clients) }
 }
 
 // Counts what these clients mean for the stylist called `name`.
 pub fn Tally.of(clients: [Frozen<NewClient>], name: Str, on: Date) -> Tally {
   claim result.waiting
     == clients.count(client => client.stylist.name == name and client.window.is_open(on))
-  claim result.lost == clients.count(client => client.outcome_for(name, on) == :lost)
-  claim result.returns()
-    == clients.count(client => client.outcome_for(name, on) is some(:kept | :won))
+  claim result.kept == count_with(:kept, clients, name, on)
+  claim result.won == count_with(:won, clients, name, on)
+  claim result.lost == count_with(:lost, clients, name, on)
+  claim result.excused
+    == count_with(:excused_by_leave, clients, name, on)
+      + count_with(:excused_by_transfer, clients, name, on)
 
   // Neither an open window nor a visit during leave adds to the losses.
   claim result.lost <= clients.count(
@@ -39,7 +66,15 @@ pub fn Tally.of(clients: [Frozen<NewClient>], name: Str, on: Date) -> Tally {
   )
 
   var tally = Tally {}
-  for client in clients {
+  for at, client in clients {
+    invariant tally.waiting == count_with(:waiting, clients[..at], name, on)
+    invariant tally.kept == count_with(:kept, clients[..at], name, on)
+    invariant tally.won == count_with(:won, clients[..at], name, on)
+    invariant tally.lost == count_with(:lost, clients[..at], name, on)
+    invariant tally.excused
+      == count_with(:excused_by_leave, clients[..at], name, on)
+        + count_with(:excused_by_transfer, clients[..at], name, on)
+
     match client.outcome_for(name, on) else continue {
       :waiting => tally.waiting += 1
       :kept => tally.kept += 1
@@ -49,6 +84,8 @@ pub fn Tally.of(clients: [Frozen<NewClient>], name: Str, on: Date) -> Tally {
     }
   }
 
+  proof open_windows_are_waiting(clients, name, on)
+  proof losses_are_fair(clients, name, on)
   tally
 }
 
@@ -59,6 +96,10 @@ pub fn Tally.judged(self) -> Int { @returns() + @lost }
 
 // Whether the month is over, and so is the window of each of this stylist's own clients.
 pub fn Cohort.is_closed(self, name: Str, on: Date) -> Bool {
+  claim result
+    == (month_number(@month) < month_of(on) and count_with(:waiting, @clients, name, on) == 0)
+
+  proof open_windows_are_waiting(@clients, name, on)
   @month.last_day() < on
     and not @clients.any(client => client.stylist.name == name and client.window.is_open(on))
 }
@@ -66,15 +107,17 @@ pub fn Cohort.is_closed(self, name: Str, on: Date) -> Bool {
 // Returns the latest `limit` closed months from `first_month` on. A month in which no client counts
 // is passed over, so that excused clients can't push a good month out.
 pub fn Evidence.of(
-  cohorts: [Cohort],
+  cohorts: Cohorts,
   name: Str,
   first_month: YearMonth,
   limit: Count,
   on: Date,
 ) -> Evidence {
   claim result.tally.waiting == 0 and result.months.size <= limit
+  claim result.is_drawn_from(cohorts.clients, name, month_number(first_month), limit, on)
 
   chosen = fair_cohorts(cohorts, name, first_month, limit, on)
+  proof totals_of_cohorts(cohorts.clients, chosen, name, on)
   Evidence {
     months: chosen.map(cohort => cohort.month),
     tally: Tally.of(chosen.flat_map(cohort => cohort.clients), name, on),
@@ -82,7 +125,7 @@ pub fn Evidence.of(
 }
 
 fn fair_cohorts(
-  cohorts: [Cohort],
+  cohorts: Cohorts,
   name: Str,
   first_month: YearMonth,
   limit: Count,
@@ -100,13 +143,100 @@ fn fair_cohorts(
     }
   }
 
+  claim result.map(cohort => month_number(cohort.month))
+    == evidence_months(cohorts.clients, name, month_number(first_month), limit, on)
+  claim every cohort in result {
+    identical(cohort.clients, clients_of_month(cohorts.clients, month_number(cohort.month)))
+  }
+
+  spec first = month_number(first_month)
   var chosen = List<Cohort>()
-  for cohort in reverse cohorts {
-    if chosen.size == limit or cohort.month.first_day() < first_month.first_day() { break }
+  for at, cohort in reverse cohorts.months {
+    invariant chosen.size <= limit
+    invariant identical(chosen.reversed(), usable(cohorts.months[at..], name, first, on))
+
+    if chosen.size == limit or cohort.month.first_day() < first_month.first_day() {
+      proof usable_ends_here(cohorts, at + 1, name, first, limit, on)
+      break
+    }
+
+    proof usable_from(cohorts.months, at, name, first, on)
     if cohort.is_closed(name, on) and Tally.of(cohort.clients, name, on).judged() > 0 {
       chosen.push(cohort)
     }
   }
 
+  prove identical(chosen.reversed(), latest(usable(cohorts.months, name, first, on), limit))
+  proof latest_usable_are_evidence(cohorts, chosen.reversed(), name, first, limit, on)
   chosen.reversed()
+}
+
+// The rest says what evidence is, from a plain list of clients. It numbers the months in order.
+
+pub spec fn month_number(month: YearMonth) -> Int { 12 * month.year + month.month }
+pub spec fn month_of(date: Date) -> Int { 12 * date.year + date.month }
+
+pub spec fn clients_of_month(clients: [Frozen<NewClient>], month: Int) -> [Frozen<NewClient>] {
+  clients.filter(client => month_of(client.first_visit.date) == month)
+}
+
+pub spec fn count_with(outcome: Outcome, clients: [Frozen<NewClient>], name: Str, on: Date) -> Int {
+  clients.count(client => client.outcome_by_rule(name, on) == outcome)
+}
+
+// Whether none of a month's clients is waiting, and at least one counts.
+pub spec fn can_be_judged(clients: [Frozen<NewClient>], name: Str, on: Date) -> Bool {
+  count_with(:waiting, clients, name, on) == 0
+    and count_with(:kept, clients, name, on)
+        + count_with(:won, clients, name, on)
+        + count_with(:lost, clients, name, on)
+      > 0
+}
+
+pub spec fn latest<T: Exact>(items: [T], limit: Int) -> [T] {
+  items[items.size - max(min(limit, items.size), 0)..]
+}
+
+// The latest `limit` months, from `first` on, that are over and can be judged.
+pub spec fn evidence_months(
+  clients: [Frozen<NewClient>],
+  name: Str,
+  first: Int,
+  limit: Int,
+  on: Date,
+) -> [Int] {
+  past = range_list(first, month_of(on))
+  latest(past.filter(month => can_be_judged(clients_of_month(clients, month), name, on)), limit)
+}
+
+pub spec fn total_with(
+  outcome: Outcome,
+  clients: [Frozen<NewClient>],
+  months: [Int],
+  name: Str,
+  on: Date,
+) -> Int {
+  months.sum(month => count_with(outcome, clients_of_month(clients, month), name, on))
+}
+
+// Whether this has just the right months, and counts each of their clients once.
+pub spec fn Evidence.is_drawn_from(
+  self,
+  clients: [Frozen<NewClient>],
+  name: Str,
+  first: Int,
+  limit: Int,
+  on: Date,
+) -> Bool {
+  opaque
+
+  months = evidence_months(clients, name, first, limit, on)
+  @months.map(month => month_number(month)) == months
+    and @tally.waiting == 0
+    and @tally.kept == total_with(:kept, clients, months, name, on)
+    and @tally.won == total_with(:won, clients, months, name, on)
+    and @tally.lost == total_with(:lost, clients, months, name, on)
+    and @tally.excused
+      == total_with(:excused_by_leave, clients, months, name, on)
+        + total_with(:excused_by_transfer, clients, months, name, on)
 }

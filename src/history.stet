@@ -2,7 +2,7 @@
 import time { Date, YearMonth }
 import ./chain { Chain, Level, Price, Stylist, Visit }
 import ./checks
-import ./evidence { Cohort, Tally }
+import ./evidence { Cohort, Cohorts, Tally }
 import ./levels { Career }
 import ./prices { Quote }
 import ./returns { NewClient, Outcome }
@@ -13,7 +13,7 @@ pub type History { rules: Chain, books: Map<Text, Book> }
 type Book {
   stylist: Frozen<Stylist>,
   ladder: List<Level>,
-  cohorts: List<Cohort> = [],
+  cohorts: Cohorts = evidence.group_by_month([]),
   visit_days: Map<Text, List<Date>> = Map(),  // By client.
 }
 
@@ -80,7 +80,7 @@ pub fn History.quote(self, stylist: Str, client: Str, on: Date) -> Quote? {
 
 // Returns the stylist's new clients, oldest first.
 pub fn History.months(self, stylist: Str, on: Date) -> List<Month>? {
-  (try @books.get(stylist)).cohorts.filter_map(cohort => month_so_far(cohort, stylist, on))
+  (try @books.get(stylist)).cohorts.months.filter_map(cohort => month_so_far(cohort, stylist, on))
 }
 
 fn month_so_far(cohort: Cohort, stylist: Str, on: Date) -> Month? {

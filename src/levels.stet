@@ -1,7 +1,7 @@
 // Turns a stylist's evidence into promotions and reviews.
 import time { Date }
 import ./chain { Count, Level, Stylist }
-import ./evidence { Cohort, Evidence, Tally }
+import ./evidence { Cohorts, Evidence, Tally }
 
 pub type Status =
   | under_review  // Too few clients return for the level that they hold.
@@ -45,7 +45,7 @@ fn has_returns_for(tally: Tally, level: Level) -> Bool {
 // above it. Each promotion is decided on the last day of a month, from what was known on that day.
 pub fn Career.of(
   stylist: Stylist,
-  cohorts: [Cohort],
+  cohorts: Cohorts,
   ladder: [Level],
   evidence_months: Count,
   on: Date,
@@ -62,7 +62,8 @@ pub fn Career.of(
   claim result.evidence.tally.waiting == 0
   claim (result.status is :under_review) == falls_short(result.evidence.tally, result.level)
 
-  last_event = cohorts.flat_map(cohort => cohort.clients.map(client => client.last_event(on))).max()
+  last_event =
+    cohorts.months.flat_map(cohort => cohort.clients.map(client => client.last_event(on))).max()
   var promotions = List<Promotion>(), since = stylist.since, month = stylist.since.year_month()
   while month.last_day() < on and promotions.size + 1 < ladder.size {
     from = ladder[promotions.size]
