@@ -53,6 +53,7 @@ pub fn group_by_month(clients: [Frozen<NewClient>]) -> Cohorts {
 pub fn Tally.of(clients: [Frozen<NewClient>], name: Str, on: Date) -> Tally {
   claim result.waiting
     == clients.count(client => client.stylist.name == name and client.window.is_open(on))
+  claim result.waiting == count_with(:waiting, clients, name, on)
   claim result.kept == count_with(:kept, clients, name, on)
   claim result.won == count_with(:won, clients, name, on)
   claim result.lost == count_with(:lost, clients, name, on)
@@ -118,6 +119,7 @@ pub fn Evidence.of(
 
   chosen = fair_cohorts(cohorts, name, first_month, limit, on)
   proof totals_of_cohorts(cohorts.clients, chosen, name, on)
+  proof nobody_waits_in_evidence(cohorts.clients, name, month_number(first_month), limit, on)
   Evidence {
     months: chosen.map(cohort => cohort.month),
     tally: Tally.of(chosen.flat_map(cohort => cohort.clients), name, on),

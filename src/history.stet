@@ -104,9 +104,19 @@ fn month_so_far(cohort: Cohort, stylist: Str, on: Date) -> Month? {
 
 // Each client's visits are in order of date, and the clients are in order of their first visit.
 fn group_by_client(take visits: List<Visit>) -> List<List<Visit>> {
+  claim every group in result { returns.is_in_order(group) }
+
   visits.sort_by_int(visit => visit.date.day_number())
+  spec ordered = visits
   var positions = Map<Text, Size>(), groups = List<List<Visit>>()
-  for visit in take visits {
+  for at, visit in take visits {
+    invariant every group in groups { returns.is_in_order(group) }
+    invariant every group in groups {
+      every done in group {
+        every rest in ordered[at..] { done.date.day_number() <= rest.date.day_number() }
+      }
+    }
+
     position = positions.get_or_insert(visit.client, groups.size)
     if position == groups.size { groups.push([]) }
     groups[position].push(visit)

@@ -1,7 +1,10 @@
 // Turns a stylist's evidence into promotions and reviews.
-import time { Date }
+import time { Date, YearMonth }
 import ./chain { Count, Level, Stylist }
-import ./evidence { Cohorts, Evidence, Tally }
+import ./evidence { Cohorts, Evidence, Tally, month_number, month_of }
+import ./returns { NewClient }
+
+part proofs/levels
 
 pub type Status =
   | under_review  // Too few clients return for the level that they hold.
@@ -25,6 +28,9 @@ pub fn status_of(tally: Tally, level: Level, next: Level?) -> Status {
   claim (result is :under_review) == falls_short(tally, level)
   claim (result is :promotion_due)
     == (not falls_short(tally, level) and next is some(above) and earns(tally, above))
+  claim if result is :top_level { next is none }
+  claim if result is :needs_clients(goal) { next == goal and tally.judged() < goal.min_clients }
+  claim if result is :needs_returns(goal) { next == goal and falls_short(tally, goal) }
 
   // Nobody faces a review without losing a client, however many are waiting or excused.
   claim if tally.lost == 0 { result is not :under_review }
@@ -61,36 +67,166 @@ pub fn Career.of(
   claim every promotion in result.promotions { promotion.evidence.tally.waiting == 0 }
   claim result.evidence.tally.waiting == 0
   claim (result.status is :under_review) == falls_short(result.evidence.tally, result.level)
+  claim result.follows_from(
+    Facts {
+      name: stylist.name,
+      since: stylist.since,
+      ladder,
+      evidence_months,
+      clients: cohorts.clients,
+    },
+    on,
+  )
+
+  // A stylist under review isn't promoted, even to an easier level.
+  claim every promotion in result.promotions {
+    not falls_short(promotion.evidence.tally, promotion.from)
+  }
+
+  spec facts = Facts {
+    name: stylist.name,
+    since: stylist.since,
+    ladder,
+    evidence_months,
+    clients: cohorts.clients,
+  }
 
   last_event =
     cohorts.months.flat_map(cohort => cohort.clients.map(client => client.last_event(on))).max()
+  prove every cohort in cohorts.months {
+    every client in cohort.clients { last_event is some(day) and client.last_event(on) <= day }
+  }
+
+  proof cohorts.has_every_client()
+  prove every client in cohorts.clients { last_event is some(day) and client.last_event(on) <= day }
   var promotions = List<Promotion>(), since = stylist.since, month = stylist.since.year_month()
   while month.last_day() < on and promotions.size + 1 < ladder.size {
+    invariant promotions.size < ladder.size and since == facts.start_of(promotions, promotions.size)
+    invariant month_of(since) <= month_number(month)
+    invariant facts.were_earned(promotions, on)
+    invariant facts.is_never_due(promotions.size, month_of(since), month_number(month))
+
+    spec before = promotions
+    spec start = month_of(since)
     from = ladder[promotions.size]
     to = ladder[promotions.size + 1]
     evidence =
       Evidence.of(cohorts, stylist.name, since.year_month(), evidence_months, month.last_day())
     next_month = month.plus_months(1) else panic("`on` is in a later month")
+    proof month_end_is_last_day(month)
+    proof status_is_due(facts, promotions.size, start, month_number(month), evidence)
     if status_of(evidence.tally, from, to) is :promotion_due {
       since = next_month.first_day()
       promotions.push(Promotion { date: since, from, to, evidence })
+      proof one_more_earned(facts, before, promotions, on)
     }
 
     // With nothing left to happen, every later month would be decided like this one.
-    if not (last_event is some(day) and month.first_day().day_number() <= day) { break }
+    if not (last_event is some(day) and month.first_day().day_number() <= day) {
+      proof never_due_again(facts, promotions.size, month_of(since), month, on)
+      break
+    }
+
     month = next_month
   }
 
+  prove promotions.size + 1 == ladder.size
+    or facts.is_never_due(promotions.size, month_of(since), month_of(on))
   level = ladder[promotions.size]
   evidence = Evidence.of(cohorts, stylist.name, since.year_month(), evidence_months, on)
   status = status_of(evidence.tally, level, ladder.get(promotions.size + 1))
   Career { level, since, promotions, evidence, status }
 }
 
+// All that a career depends on. There's no branch here, so a career follows its stylist.
+pub spec data Facts {
+  name: Text,
+  since: Date,
+  ladder: List<Level>,
+  evidence_months: Count,
+  clients: List<Frozen<NewClient>>,
+}
+
+// Whether the stylist has had every promotion that was due by `on`, and no other, and is judged on
+// their own clients since the last.
+pub spec fn Career.follows_from(self, facts: Facts, on: Date) -> Bool {
+  opaque
+
+  rank = @promotions.size
+  rank < facts.ladder.size
+    and facts.were_earned(@promotions, on)
+    and (rank + 1 == facts.ladder.size or facts.is_never_due(rank, month_of(@since), month_of(on)))
+    and @level == facts.ladder[rank]
+    and @since == facts.start_of(@promotions, rank)
+    and @evidence.is_drawn_from(
+      facts.clients,
+      facts.name,
+      month_of(@since),
+      facts.evidence_months,
+      on,
+    )
+    and @status == status_of(@evidence.tally, @level, facts.ladder.get(rank + 1))
+}
+
+pub spec fn Facts.were_earned(self, promotions: [Promotion], on: Date) -> Bool {
+  every rank, promotion in promotions {
+    promotion.date <= on and @was_earned(promotion, rank, month_of(@start_of(promotions, rank)))
+  }
+}
+
+// The first day at the level that's `rank` steps up the ladder.
+pub spec fn Facts.start_of(self, promotions: [Promotion], rank: Int) -> Date {
+  promotions.get(rank - 1)?.date else @since
+}
+
+// Whether this came the day after the first month, from `first` on, at whose end it was due.
+pub spec fn Facts.was_earned(self, promotion: Promotion, rank: Int, first: Int) -> Bool {
+  opaque
+
+  month = month_of(promotion.date) - 1
+  promotion.date.day == 1
+    and first <= month
+    and @ladder.get(rank) == promotion.from
+    and @ladder.get(rank + 1) == promotion.to
+    and @is_due(rank, first, month)
+    and @is_never_due(rank, first, month)
+    and promotion.evidence.is_drawn_from(@clients, @name, first, @evidence_months, month_end(month))
+}
+
+pub spec fn Facts.is_never_due(self, rank: Int, first: Int, until: Int) -> Bool {
+  every month in first..until { not @is_due(rank, first, month) }
+}
+
+// Whether, on the last day of `month`, the clients who came from `first` on earn the next level and
+// put the present one under no review.
+pub spec fn Facts.is_due(self, rank: Int, first: Int, month: Int) -> Bool {
+  opaque
+
+  level = @ladder.get(rank) else return false
+  next = @ladder.get(rank + 1) else return false
+  on = month_end(month)
+  months = evidence.evidence_months(@clients, @name, first, @evidence_months, on)
+  returned = evidence.total_with(:kept, @clients, months, @name, on)
+    + evidence.total_with(:won, @clients, months, @name, on)
+  judged = returned + evidence.total_with(:lost, @clients, months, @name, on)
+  meets(returned, judged, next) and (judged < level.min_clients or meets(returned, judged, level))
+}
+
+pub spec fn month_end(month: Int) -> Date {
+  opaque
+
+  claim if 1 <= month <= 120_000 { month_of(result) == month }
+
+  index = max(min(month, 120_000), 1) - 1  // The calendar has 120,000 months.
+  YearMonth { year: index / 12, month: index % 12 + 1 }.last_day()
+}
+
+spec fn meets(returned: Int, judged: Int, level: Level) -> Bool {
+  judged >= level.min_clients and 100 * returned >= level.min_return_percent * judged
+}
+
 spec fn earns(tally: Tally, level: Level) -> Bool {
-  clients = tally.kept + tally.won + tally.lost
-  clients >= level.min_clients
-    and 100 * (tally.kept + tally.won) >= level.min_return_percent * clients
+  meets(tally.kept + tally.won, tally.kept + tally.won + tally.lost, level)
 }
 
 spec fn falls_short(tally: Tally, level: Level) -> Bool {

@@ -16,8 +16,9 @@ pub type NewClient {
   pub readonly first_visit: Visit,
   pub readonly stylist: Frozen<Stylist>,  // Who they saw then.
   pub readonly window: Window,
-  visits: List<Visit>,
+  pub readonly visits: List<Visit>,
 }
+  claim @visits.size > 0 and @first_visit == @visits[0] and is_in_order(@visits)
 
 // `visits` are all of one client's, in order of date, and `stylist` gave the first.
 pub fn NewClient.new(
@@ -26,6 +27,7 @@ pub fn NewClient.new(
   days: Days,
 ) -> NewClient {
   require not visits.is_empty()
+  proved require is_in_order(visits)
   claim result.visits == old visits and result.first_visit == (old visits)[0]
   claim result.stylist.value == (old stylist).value
   claim result.window.last_day >= result.first_visit.date.day_number() + days
@@ -117,6 +119,9 @@ pub fn NewClient.stylists_concerned(self) -> List<Text> {
 
 // A day number after which this client's outcome stays the same, at least until `on`.
 pub fn NewClient.last_event(self, on: Date) -> Int {
+  claim every visit in @visits { visit.date.day_number() <= result }
+  claim @window.last_day <= result or on.day_number() <= @window.last_day
+
   last_visit = (@visits.last() else panic("a client has a first visit")).date.day_number()
   if @window.is_open(on) { last_visit } else { max(last_visit, @window.last_day) }
 }
@@ -135,6 +140,10 @@ fn NewClient.is_cover_for_leave(self, visit: Visit) -> Bool {
 fn NewClient.is_left_behind(self, visit: Visit) -> Bool {
   visit.branch == @stylist.branch_on(@first_visit.date)
     and visit.branch != @stylist.branch_on(visit.date)
+}
+
+pub spec fn is_in_order(visits: [Visit]) -> Bool {
+  visits.sorted((one, other) => one.date.day_number() < other.date.day_number())
 }
 
 // The rules as README.md gives them. They share only `branch_on` with the code that they check, and
@@ -187,6 +196,17 @@ pub proof fn at_most_one_is_credited(client: NewClient, one: Str, other: Str, on
       and client.outcome_for(other, on) is some(:kept | :won) {
     one == other
   }
+}
+
+pub proof fn nothing_changes_after_last_event(
+  client: NewClient,
+  name: Str,
+  day: Date,
+  later: Date,
+  on: Date,
+) {
+  require client.last_event(on) < day.day_number() <= later.day_number() <= on.day_number()
+  claim client.outcome_by_rule(name, day) == client.outcome_by_rule(name, later)
 }
 
 proof fn first_of_two_filters(visits: [Visit], one: fn(Visit) -> Bool, other: fn(Visit) -> Bool) {

@@ -126,3 +126,82 @@ proof fn totals_of_cohorts(clients: [Frozen<NewClient>], chosen: [Cohort], name:
       == total_with(outcome, clients, chosen.map(cohort => month_number(cohort.month)), name, on)
   }
 }
+
+proof fn nobody_waits_in_evidence(
+  clients: [Frozen<NewClient>],
+  name: Str,
+  first: Int,
+  limit: Int,
+  on: Date,
+) {
+  claim total_with(:waiting, clients, evidence_months(clients, name, first, limit, on), name, on)
+    == 0
+
+  prove every month in evidence_months(clients, name, first, limit, on) {
+    can_be_judged(clients_of_month(clients, month), name, on)
+  }
+}
+
+// Evidence depends only on how many clients of each month have each outcome.
+pub proof fn same_counts_same_evidence(
+  clients: [Frozen<NewClient>],
+  on: Date,
+  others: [Frozen<NewClient>],
+  later: Date,
+  name: Str,
+  first: Int,
+  limit: Int,
+) {
+  require month_of(on) <= month_of(later)
+  require every month in first..month_of(on) {
+    every outcome: Outcome {
+      count_with(outcome, clients_of_month(clients, month), name, on)
+        == count_with(outcome, clients_of_month(others, month), name, later)
+    }
+  }
+
+  require every month in month_of(on)..month_of(later) { clients_of_month(others, month).size == 0 }
+  claim evidence_months(clients, name, first, limit, on)
+    == evidence_months(others, name, first, limit, later)
+  claim every outcome: Outcome {
+    total_with(outcome, clients, evidence_months(clients, name, first, limit, on), name, on)
+      == total_with(
+        outcome,
+        others,
+        evidence_months(others, name, first, limit, later),
+        name,
+        later,
+      )
+  }
+
+  past = range_list(first, month_of(on))
+  filter_same(
+    past,
+    month => can_be_judged(clients_of_month(clients, month), name, on),
+    month => can_be_judged(clients_of_month(others, month), name, later),
+  )
+  rest = range_list(max(first, month_of(on)), month_of(later))
+  prove identical(range_list(first, month_of(later)), past + rest)
+  filter_none(rest, month => can_be_judged(clients_of_month(others, month), name, later))
+  filter_join(past, rest, month => can_be_judged(clients_of_month(others, month), name, later))
+  months = evidence_months(clients, name, first, limit, on)
+  prove every month in months { first <= month < month_of(on) }
+  prove every outcome: Outcome {
+    total_with(outcome, clients, months, name, on)
+      == total_with(outcome, others, months, name, later)
+  } by {
+    sum_same(
+      months,
+      month => count_with(outcome, clients_of_month(clients, month), name, on),
+      month => count_with(outcome, clients_of_month(others, month), name, later),
+    )
+  }
+}
+
+pub proof fn Cohorts.has_every_client(self) {
+  claim every client in @clients {
+    any cohort in @months {
+      any other in cohort.clients { identical(other, client) }
+    }
+  }
+}
