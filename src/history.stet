@@ -2,6 +2,7 @@
 import time { Date, YearMonth }
 import ./chain { Chain, Level, Price, Stylist, Visit }
 import ./checks
+import ./clients
 import ./evidence { Cohort, Cohorts, Tally }
 import ./levels { Career }
 import ./prices { Quote }
@@ -41,12 +42,10 @@ pub fn History.new(take rules: Chain, take visits: List<Visit>) -> History {
     Map.of(rules.stylists, stylist => (Text(stylist.name), Book.new(stylist, rules.levels)))
   var new_clients = Map<Text, List<Frozen<NewClient>>>()
 
-  for client_visits in take group_by_client(visits) {
-    for visit in client_visits { books[visit.stylist].add_visit(visit) }
+  clients.sort_by_date(edit visits)
+  for client in clients.from_visits(rules, visits) {
+    for visit in client.visits { books[visit.stylist].add_visit(visit) }
 
-    first = client_visits[0]
-    days = rules.return_windows[first.service]
-    client = Frozen.of(NewClient.new(client_visits, books[first.stylist].stylist, days))
     for name in client.stylists_concerned() {
       if client.first_visit.date >= books[name].stylist.since {
         new_clients.get_or_insert(name, []).push(client)
@@ -54,7 +53,7 @@ pub fn History.new(take rules: Chain, take visits: List<Visit>) -> History {
     }
   }
 
-  for name, clients in new_clients { books[name].cohorts = evidence.group_by_month(clients) }
+  for name, own in new_clients { books[name].cohorts = evidence.group_by_month(own) }
 
   History { rules, books }
 }
@@ -85,44 +84,21 @@ pub fn History.months(self, stylist: Str, on: Date) -> List<Month>? {
 
 fn month_so_far(cohort: Cohort, stylist: Str, on: Date) -> Month? {
   met = cohort.clients.filter(client => client.first_visit.date <= on)
-  clients = met.filter_map(client => Client {
+  shown = met.filter_map(client => Client {
     name: client.first_visit.client,
     first_visit: client.first_visit.date,
     window_ends: client.window.last_date(),
     outcome: try client.outcome_for(stylist, on),
   })
 
-  if clients.is_empty() { return none }
+  if shown.is_empty() { return none }
 
   Month {
     month: cohort.month,
     is_closed: cohort.is_closed(stylist, on),
     tally: Tally.of(met, stylist, on),
-    clients,
+    clients: shown,
   }
-}
-
-// Each client's visits are in order of date, and the clients are in order of their first visit.
-fn group_by_client(take visits: List<Visit>) -> List<List<Visit>> {
-  claim every group in result { returns.is_in_order(group) }
-
-  visits.sort_by_int(visit => visit.date.day_number())
-  spec ordered = visits
-  var positions = Map<Text, Size>(), groups = List<List<Visit>>()
-  for at, visit in take visits {
-    invariant every group in groups { returns.is_in_order(group) }
-    invariant every group in groups {
-      every done in group {
-        every rest in ordered[at..] { done.date.day_number() <= rest.date.day_number() }
-      }
-    }
-
-    position = positions.get_or_insert(visit.client, groups.size)
-    if position == groups.size { groups.push([]) }
-    groups[position].push(visit)
-  }
-
-  groups
 }
 
 fn Book.new(stylist: Stylist, all_levels: [Level]) -> Book {

@@ -32,6 +32,7 @@ pub fn NewClient.new(
   claim result.stylist.value == (old stylist).value
   claim result.window.last_day >= result.first_visit.date.day_number() + days
   claim result.window == Window.new(result.first_visit.date, days, result.stylist.leave)
+  claim result.window.lasts(days, result.first_visit.date, result.stylist.leave)
 
   first_visit = visits[0]
   window = Window.new(first_visit.date, days, stylist.leave)

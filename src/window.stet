@@ -10,8 +10,7 @@ pub type Window { pub readonly last_day: Int }
 pub fn Window.new(first_visit: Date, days: Days, leave: [Leave]) -> Window {
   // Leave never shortens a window.
   claim result.last_day >= first_visit.day_number() + days
-  claim days_at_work(leave, first_visit.day_number(), result.last_day) == days
-  claim not is_away(leave, result.last_day)
+  claim result.lasts(days, first_visit, leave)
 
   start = first_visit.day_number()
   in_order = leave.sorted_by(absence => first_day_of(absence))
@@ -48,6 +47,11 @@ const last_calendar_day = 2_932_896  // 9999-12-31
 
 fn first_day_of(absence: Leave) -> Int { absence.from.day_number() }
 fn last_day_of(absence: Leave) -> Int { absence.to?.day_number() else last_calendar_day }
+
+// Whether this window ends on the stylist's `days`th day at work after `first_visit`.
+pub spec fn Window.lasts(self, days: Int, first_visit: Date, leave: [Leave]) -> Bool {
+  days_at_work(leave, first_visit.day_number(), @last_day) == days and not is_away(leave, @last_day)
+}
 
 spec fn is_away(leave: [Leave], day: Int) -> Bool {
   any absence in leave { first_day_of(absence) <= day <= last_day_of(absence) }

@@ -1,0 +1,120 @@
+// Sorts the chain's visits to their clients.
+import ./chain { Chain, Stylist, Visit }
+import ./returns { NewClient, is_in_order }
+
+part proofs/clients
+
+// Of the visits on one day, the first listed stays first.
+pub fn sort_by_date(edit visits: List<Visit>) {
+  claim identical(visits, by_date(old visits))
+  claim is_in_order(visits) and is_permutation(visits, old visits)
+
+  spec listed = visits
+  visits.sort_by_int(visit => visit.date.day_number())
+  proof by_date_is_the_stable_sort(listed, visits)
+}
+
+// Returns every client once, in order of their first visit. The names have to have been checked.
+pub fn from_visits(rules: Chain, take visits: List<Visit>) -> List<Frozen<NewClient>> {
+  proved require is_in_order(visits)
+  claim are_the_clients(result, rules, old visits)
+
+  spec all_visits = visits
+  spec firsts = first_visits(visits)
+  stylists = Map.of(rules.stylists, stylist => (Text(stylist.name), Frozen.of(stylist)))
+  var clients = List<Frozen<NewClient>>()
+  for at, client_visits in take group_by_client(visits) {
+    invariant clients.size == at
+    invariant every done, client in clients {
+      client.first_visit == firsts[done] and is_a_client(client.value, rules, all_visits)
+    }
+
+    proof one_clients_visits_are_in_order(all_visits, firsts[at].client)
+    prove identical(client_visits, visits_of(all_visits, firsts[at].client))
+    first = client_visits[0]
+    days = rules.return_windows[first.service]
+    clients.push(Frozen.of(NewClient.new(client_visits, stylists[first.stylist], days)))
+  }
+
+  clients
+}
+
+fn group_by_client(take visits: List<Visit>) -> List<List<Visit>> {
+  claim result.size == first_visits(old visits).size
+  claim every at, first in first_visits(old visits) {
+    identical(result[at], visits_of(old visits, first.client))
+  }
+
+  spec all_visits = visits
+  var positions = Map<Text, Size>(), groups = List<List<Visit>>()
+  for at, visit in take visits {
+    invariant groups.size == first_visits(all_visits[..at]).size
+    invariant every place, first in first_visits(all_visits[..at]) {
+      positions.get(first.client) == place
+        and identical(groups[place], visits_of(all_visits[..at], first.client))
+    }
+
+    invariant every client, place in positions {
+      place < groups.size and first_visits(all_visits[..at])[place].client == client
+    }
+
+    proof one_more_visit(all_visits, at)
+    position = positions.get_or_insert(visit.client, groups.size)
+    if position == groups.size { groups.push([]) }
+    groups[position].push(visit)
+  }
+
+  groups
+}
+
+// Whether there's just one of these for each client in `visits`.
+pub spec fn are_the_clients(clients: [Frozen<NewClient>], rules: Chain, visits: [Visit]) -> Bool {
+  opaque
+
+  identical(clients.map(client => client.first_visit), first_visits(visits))
+    and every client in clients { is_a_client(client.value, rules, visits) }
+}
+
+// Whether this client has all of their own visits and nobody else's, the stylist of the first, and
+// the window for its service, paused by that stylist's leave.
+pub spec fn is_a_client(client: NewClient, rules: Chain, visits: [Visit]) -> Bool {
+  first = client.first_visit
+  identical(client.visits, visits_of(visits, first.client))
+    and client.stylist.name == first.stylist
+    and (any stylist in rules.stylists { identical(stylist, client.stylist.value) })
+    and rules.return_windows.get(first.service) is some(days)
+    and client.window.lasts(days, first.date, client.stylist.leave)
+}
+
+pub spec fn visits_of(visits: [Visit], client: Str) -> [Visit] {
+  visits.filter(visit => visit.client == client)
+}
+
+pub spec fn first_visits(visits: [Visit]) -> [Visit] {
+  // Nobody is new twice, and nobody is left out.
+  claim result.all_distinct(first => first.client)
+  claim every visit in visits {
+    any first in result { first.client == visit.client }
+  }
+
+  claim every first in result { visits_of(visits, first.client).first() == first }
+
+  last = visits.last() else return []
+  before = visits[..visits.size - 1]
+  first_visits(before) + if visits_of(before, last.client).size == 0 { [last] } else { [] }
+}
+
+// Puts each visit after those that are on the same day or earlier, and were listed before it.
+pub spec fn by_date(visits: [Visit]) -> [Visit] {
+  last = visits.last() else return []
+  before = by_date(visits[..visits.size - 1])
+  up_to(before, last.date.day_number()) + [last] + beyond(before, last.date.day_number())
+}
+
+pub spec fn up_to(visits: [Visit], day: Int) -> [Visit] {
+  visits.filter(visit => visit.date.day_number() <= day)
+}
+
+spec fn beyond(visits: [Visit], day: Int) -> [Visit] {
+  visits.filter(visit => visit.date.day_number() > day)
+}
