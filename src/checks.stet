@@ -33,19 +33,43 @@ Problem is Shown {
 fn describe(visit: Visit) -> Text { "{visit.client}'s visit on {visit.date}" }
 
 pub fn check_names(rules: Chain, visits: [Visit]) {
+  claim succeeds == names_agree(rules, visits)
+
   var levels = Set<Text>(), stylists = Set<Text>(), branches = Set<Text>()
-  for branch in rules.branches { branches.add(branch) }
-  for level in rules.levels {
+  for at, branch in rules.branches {
+    invariant every name: Text {
+      branches.has(name) == any done in rules.branches[..at] { done == name }
+    }
+
+    branches.add(branch)
+  }
+
+  for at, level in rules.levels {
+    invariant every name: Text {
+      levels.has(name) == any done in rules.levels[..at] { done.name == name }
+    }
+
+    invariant rules.levels[..at].all_distinct(done => done.name)
+
     if not levels.add(level.name) { fail Problem.repeated_level(level.name) }
   }
 
-  for stylist in rules.stylists {
+  for at, stylist in rules.stylists {
+    invariant every name: Text {
+      stylists.has(name) == any done in rules.stylists[..at] { done.name == name }
+    }
+
+    invariant rules.stylists[..at].all_distinct(done => done.name)
+    invariant every done in rules.stylists[..at] { stylist_agrees(rules, done) }
+
     if not stylists.add(stylist.name) { fail Problem.repeated_stylist(stylist.name) }
     if not levels.has(stylist.level) { fail Problem.unknown_level(stylist.name, stylist.level) }
     check_branches(stylist, branches)
   }
 
-  for visit in visits {
+  for at, visit in visits {
+    invariant every done in visits[..at] { visit_agrees(rules, done) }
+
     if not stylists.has(visit.stylist) { fail Problem.unknown_stylist(visit, visit.stylist) }
     if visit.requested is some(name) and not stylists.has(name) {
       fail Problem.unknown_stylist(visit, name)
@@ -57,14 +81,48 @@ pub fn check_names(rules: Chain, visits: [Visit]) {
 }
 
 fn check_branches(stylist: Stylist, branches: Set<Text>) {
+  claim succeeds
+    == (branches.has(stylist.branch)
+      and (every transfer in stylist.transfers { branches.has(transfer.branch) })
+      and stylist.transfers.all_distinct(transfer => transfer.date))
+
   if not branches.has(stylist.branch) { fail Problem.unknown_branch(stylist.name, stylist.branch) }
 
   var dates = Set<Date>()
-  for transfer in stylist.transfers {
+  for at, transfer in stylist.transfers {
+    invariant every date: Date {
+      dates.has(date) == any done in stylist.transfers[..at] { done.date == date }
+    }
+
+    invariant stylist.transfers[..at].all_distinct(done => done.date)
+    invariant every done in stylist.transfers[..at] { branches.has(done.branch) }
+
     if not branches.has(transfer.branch) {
       fail Problem.unknown_branch(stylist.name, transfer.branch)
     }
 
     if not dates.add(transfer.date) { fail Problem.two_transfers(stylist.name, transfer.date) }
   }
+}
+
+pub spec fn names_agree(rules: Chain, visits: [Visit]) -> Bool {
+  rules.levels.all_distinct(level => level.name)
+    and rules.stylists.all_distinct(stylist => stylist.name)
+    and (every stylist in rules.stylists { stylist_agrees(rules, stylist) })
+    and every visit in visits { visit_agrees(rules, visit) }
+}
+
+spec fn stylist_agrees(rules: Chain, stylist: Stylist) -> Bool {
+  (any level in rules.levels { level.name == stylist.level })
+    and rules.branches.has(stylist.branch)
+    and (every transfer in stylist.transfers { rules.branches.has(transfer.branch) })
+    and stylist.transfers.all_distinct(transfer => transfer.date)
+}
+
+spec fn visit_agrees(rules: Chain, visit: Visit) -> Bool {
+  (any stylist in rules.stylists { stylist.name == visit.stylist })
+    and (visit.requested is none
+      or any stylist in rules.stylists { visit.requested == stylist.name })
+    and rules.branches.has(visit.branch)
+    and rules.return_windows.has(visit.service)
 }
