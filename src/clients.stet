@@ -75,6 +75,26 @@ pub spec fn are_the_clients(clients: [Frozen<NewClient>], rules: Chain, visits: 
     and every client in clients { is_a_client(client.value, rules, visits) }
 }
 
+// Whether each visit belongs to exactly one of these clients, the one that it names.
+pub spec fn share_out(clients: [Frozen<NewClient>], visits: [Visit]) -> Bool {
+  clients.all_distinct(client => client.first_visit.client)
+    and (every client in clients {
+      identical(client.visits, visits_of(visits, client.first_visit.client))
+    })
+    and every visit in visits {
+      any client in clients { client.first_visit.client == visit.client }
+    }
+}
+
+pub proof fn no_visit_is_lost_or_shared(
+  clients: [Frozen<NewClient>],
+  rules: Chain,
+  visits: [Visit],
+) {
+  require are_the_clients(clients, rules, visits)
+  claim share_out(clients, visits)
+}
+
 // Whether this client has all of their own visits and nobody else's, the stylist of the first, and
 // the window for its service, paused by that stylist's leave.
 pub spec fn is_a_client(client: NewClient, rules: Chain, visits: [Visit]) -> Bool {

@@ -5,17 +5,16 @@ import ./checks
 import ./clients
 import ./evidence { Cohort, Cohorts, Tally }
 import ./levels { Career }
-import ./prices { Quote }
+import ./prices { OldPrice, Quote, VisitDays }
 import ./returns { NewClient, Outcome }
 
-pub type History { rules: Chain, books: Map<Text, Book> }
+pub type History { rules: Chain, books: Map<Text, Book>, visit_days: VisitDays }
 
 // One stylist's part of the history, from every branch.
 type Book {
   stylist: Frozen<Stylist>,
   ladder: List<Level>,
   cohorts: Cohorts = evidence.group_by_month([]),
-  visit_days: Map<Text, List<Date>> = Map(),  // By client.
 }
 
 pub data Standing {
@@ -25,9 +24,6 @@ pub data Standing {
   career: Career,
   old_prices: List<OldPrice>,  // In order of the client's name.
 }
-
-// `until` is the last day of the price, or none if that's past the end of the calendar.
-pub data OldPrice { client: Text, price: Price, until: Date? }
 
 pub data Month { month: YearMonth, is_closed: Bool, tally: Tally, clients: List<Client> }
 
@@ -43,9 +39,11 @@ pub fn History.new(take rules: Chain, take visits: List<Visit>) -> History {
   var new_clients = Map<Text, List<Frozen<NewClient>>>()
 
   clients.sort_by_date(edit visits)
-  for client in clients.from_visits(rules, visits) {
-    for visit in client.visits { books[visit.stylist].add_visit(visit) }
-
+  spec ordered = visits
+  all_clients = clients.from_visits(rules, visits)
+  proof clients.no_visit_is_lost_or_shared(all_clients, rules, ordered)
+  visit_days = VisitDays.of(all_clients, proof_only(ordered))
+  for client in all_clients {
     for name in client.stylists_concerned() {
       if client.first_visit.date >= books[name].stylist.since {
         new_clients.get_or_insert(name, []).push(client)
@@ -55,26 +53,24 @@ pub fn History.new(take rules: Chain, take visits: List<Visit>) -> History {
 
   for name, own in new_clients { books[name].cohorts = evidence.group_by_month(own) }
 
-  History { rules, books }
+  History { rules, books, visit_days }
 }
 
 // Returns every stylist, in the order that the chain lists them. Here and below, visits after `on`
 // make no difference.
 pub fn History.standings(self, on: Date) -> List<Standing> {
-  @books.map((_, book) => book.standing(@rules, on))
+  @books.map((_, book) => book.standing(@rules, @visit_days, on))
 }
 
 // Here and below, the result is none if the chain has no such stylist.
 pub fn History.standing(self, stylist: Str, on: Date) -> Standing? {
-  (try @books.get(stylist)).standing(@rules, on)
+  (try @books.get(stylist)).standing(@rules, @visit_days, on)
 }
 
 // A client who isn't in the history pays the regular price.
 pub fn History.quote(self, stylist: Str, client: Str, on: Date) -> Quote? {
   book = try @books.get(stylist)
-  career = book.career(@rules, on)
-  visit_days = book.visit_days.get(client) else return :regular(career.level.price)
-  prices.quote(career, visit_days, @rules.old_price, on)
+  @visit_days.quote(stylist, client, book.career(@rules, on), @rules.old_price, on)
 }
 
 // Returns the stylist's new clients, oldest first.
@@ -107,26 +103,13 @@ fn Book.new(stylist: Stylist, all_levels: [Level]) -> Book {
   Book { stylist: Frozen.of(stylist), ladder: all_levels[start..].list() }
 }
 
-// A client's visits have to be added in order of date.
-fn Book.add_visit(edit self, visit: Visit) {
-  edit days = @visit_days.get_or_insert(visit.client, [])
-  if days.last() != visit.date { days.push(visit.date) }
-}
-
 fn Book.career(self, rules: Chain, on: Date) -> Career {
   Career.of(@stylist.value, @cohorts, @ladder, rules.evidence_months, on)
 }
 
-fn Book.standing(self, rules: Chain, on: Date) -> Standing {
+fn Book.standing(self, rules: Chain, visit_days: VisitDays, on: Date) -> Standing {
   career = @career(rules, on)
-  var old_prices = List<OldPrice>()
-  for client, days in @visit_days {
-    if prices.quote(career, days, rules.old_price, on) is :protected(price, until) {
-      old_prices.push(OldPrice { client, price, until })
-    }
-  }
-
-  old_prices.sort_by(entry => entry.client[..])
+  old_prices = visit_days.old_prices(@stylist.name, career, rules.old_price, on)
   Standing {
     name: @stylist.name,
     branch: @stylist.branch_on(on),

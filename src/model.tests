@@ -3,7 +3,8 @@
 import random
 import time { Date }
 import ./chain { Chain, Days, Leave, Level, OldPriceRule, Price, Stylist, Transfer, Visit }
-import ./history { History, OldPrice, Standing }
+import ./history { History, Standing }
+import ./prices { OldPrice }
 import ./samples { chain_of, date }
 
 data World { rules: Chain, visits: List<Visit> }
@@ -11,7 +12,7 @@ data World { rules: Chain, visits: List<Visit> }
 const names: List<Text> = ["Ann", "Bo", "Di"]
 const branches: List<Text> = ["North", "South"]
 const services: List<Text> = ["cut", "color", "trim"]
-const prices: List<Price> = [0, 30, 40, 55]
+const level_prices: List<Price> = [0, 30, 40, 55]
 const days_of_visits = 300
 
 fn later(day: Date, days: Int) -> Date { day.plus_days(days) else panic("the date is near 2026") }
@@ -24,7 +25,7 @@ fn random_levels(edit rng: random.Rng) -> List<Level> {
 
   List.filled_by(1 + rng.below(5), rank => Level {
     name: "level {rank}",
-    price: prices[rng.below(prices.size)],
+    price: level_prices[rng.below(level_prices.size)],
     min_clients: 1 + rng.below(4),
     min_return_percent: [0, 25 * rng.below(5), rng.below(101)][rng.below(3)],
   })

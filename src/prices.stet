@@ -1,11 +1,148 @@
 // What a client pays a stylist who has been promoted.
 import time { Date }
-import ./chain { OldPriceRule, Price }
+import ./chain { OldPriceRule, Price, Visit }
+import ./clients
 import ./levels { Career, Promotion }
+import ./returns { NewClient }
+
+part proofs/prices
 
 pub type Quote =
   | regular(Price)
   | protected(Price, Date?)  // With its last day, unless that's past the end of the calendar.
+
+// `until` is the last day of the price, or none if that's past the end of the calendar.
+pub data OldPrice { client: Text, price: Price, until: Date? }
+
+// The days on which each client saw each stylist, at any branch.
+pub type VisitDays {
+  by_stylist: Map<Text, Map<Text, List<Date>>>,  // And then by client.
+  pub readonly visits: ProofOnly<List<Visit>>,
+}
+  claim returns.is_in_order(@visits)
+  claim every stylist: Text {
+    every client: Text {
+      days_in(@by_stylist, stylist, client) == days_seen(@visits, stylist, client)
+    }
+  }
+
+pub fn VisitDays.of(all_clients: [Frozen<NewClient>], visits: ProofOnly<List<Visit>>) -> VisitDays {
+  proved require returns.is_in_order(visits) and clients.share_out(all_clients, visits)
+  claim identical(result.visits, visits)
+
+  var by_stylist = Map<Text, Map<Text, List<Date>>>()
+  for at, next in all_clients {
+    invariant every stylist: Text {
+      every client: Text {
+        days_in(by_stylist, stylist, client)
+          == if is_among(client, all_clients[..at]) {
+            days_seen(visits, stylist, client)
+          } else {
+            []
+          }
+      }
+    }
+
+    proof one_more_client(all_clients, visits, at)
+    add_client(edit by_stylist, next.first_visit.client, next.visits)
+  }
+
+  proof strangers_have_no_days(all_clients, visits)
+  VisitDays { by_stylist, visits }
+}
+
+fn add_client(edit by_stylist: Map<Text, Map<Text, List<Date>>>, name: Str, visits: [Visit]) {
+  proved require every visit in visits { visit.client == name }
+  proved require every stylist: Text { days_in(by_stylist, stylist, name).size == 0 }
+  claim every stylist: Text {
+    every client: Text {
+      days_in(by_stylist, stylist, client)
+        == if client == name {
+          days_seen(visits, stylist, client)
+        } else {
+          days_in(old by_stylist, stylist, client)
+        }
+    }
+  }
+
+  for at, visit in visits {
+    invariant every stylist: Text {
+      every client: Text {
+        days_in(by_stylist, stylist, client)
+          == if client == name {
+            days_seen(visits[..at], stylist, client)
+          } else {
+            days_in(old by_stylist, stylist, client)
+          }
+      }
+    }
+
+    spec before = by_stylist
+    edit days = by_stylist.get_or_insert(visit.stylist, Map()).get_or_insert(name, [])
+    if days.last() != visit.date { days.push(visit.date) }
+    prove every stylist: Text {
+      every client: Text {
+        days_in(by_stylist, stylist, client)
+          == with_visit(days_in(before, stylist, client), visit, stylist, client)
+      }
+    }
+
+    proof one_more_visit(visits, at)
+  }
+}
+
+pub fn VisitDays.quote(
+  self,
+  stylist: Str,
+  client: Str,
+  career: Career,
+  rule: OldPriceRule,
+  on: Date,
+) -> Quote {
+  claim result.keeps_promises(career, days_seen(@visits, stylist, client), rule, on)
+
+  prove days_in(@by_stylist, stylist, client) == days_seen(@visits, stylist, client)
+  by_client = @by_stylist.get(stylist) else return :regular(career.level.price)
+  days = by_client.get(client) else return :regular(career.level.price)
+  quote(career, days, rule, on)
+}
+
+// Returns them in order of the client's name.
+pub fn VisitDays.old_prices(
+  self,
+  stylist: Str,
+  career: Career,
+  rule: OldPriceRule,
+  on: Date,
+) -> List<OldPrice> {
+  claim are_the_old_prices(result, @visits, stylist, career, rule, on)
+
+  prove every client: Text {
+    days_in(@by_stylist, stylist, client) == days_seen(@visits, stylist, client)
+  }
+
+  var found = List<OldPrice>()
+  by_client = @by_stylist.get(stylist) else return found
+  for client, days in by_client {
+    invariant every entry in found {
+      Quote.protected(entry.price, entry.until)
+        .keeps_promises(career, days_in(@by_stylist, stylist, entry.client), rule, on)
+    }
+
+    invariant every done, its_days in by_client {
+      _rest.has(done)
+        or (any entry in found { entry.client == done })
+        or Quote.regular(career.level.price).keeps_promises(career, its_days, rule, on)
+    }
+
+    if quote(career, days, rule, on) is :protected(price, until) {
+      found.push(OldPrice { client, price, until })
+    }
+  }
+
+  found.sort_by(entry => entry.client[..])
+  found
+}
 
 pub fn Quote.price(self) -> Price {
   match self {
@@ -15,16 +152,7 @@ pub fn Quote.price(self) -> Price {
 
 // `visit_days` are the days on which the client saw this stylist, with none repeated.
 pub fn quote(career: Career, visit_days: [Date], rule: OldPriceRule, on: Date) -> Quote {
-  // Nobody pays more than a stranger, or more than any price that they were promised.
-  claim result.price() <= career.level.price
-  claim every promotion in career.promotions {
-    if is_promised(promotion, visit_days, rule, on) { result.price() <= promotion.from.price }
-  }
-
-  // Nobody gets a lower price without a promise.
-  claim result.price() == career.level.price or any promotion in career.promotions {
-    is_promised(promotion, visit_days, rule, on) and result.price() == promotion.from.price
-  }
+  claim result.keeps_promises(career, visit_days, rule, on)
 
   var best = Quote.regular(career.level.price)
 
@@ -44,6 +172,77 @@ pub fn quote(career: Career, visit_days: [Date], rule: OldPriceRule, on: Date) -
 fn is_longtime(visit_days: [Date], rule: OldPriceRule, on: Date) -> Bool {
   visit_days.count(day => day < on) >= rule.min_visits
     and visit_days.any(day => time.days_between(day, on) >= rule.min_days)
+}
+
+pub spec fn Quote.keeps_promises(
+  self,
+  career: Career,
+  visit_days: [Date],
+  rule: OldPriceRule,
+  on: Date,
+) -> Bool {
+  // Nobody pays more than a stranger, or more than any price that they were promised.
+  is_low_enough = @price() <= career.level.price and every promotion in career.promotions {
+    if is_promised(promotion, visit_days, rule, on) { @price() <= promotion.from.price }
+  }
+
+  // Nobody gets a lower price without a promise, and the last day shown is that promise's.
+  is_low_enough and match self {
+    :regular(price) => price == career.level.price
+    :protected(price, until) => price < career.level.price and any promotion in career.promotions {
+      is_promised(promotion, visit_days, rule, on)
+        and price == promotion.from.price
+        and until == promotion.date.plus_days(rule.keep_days - 1)
+    }
+  }
+}
+
+// Whether each of these is its client's price, and everyone else's is the regular one.
+pub spec fn are_the_old_prices(
+  listed: [OldPrice],
+  visits: [Visit],
+  stylist: Str,
+  career: Career,
+  rule: OldPriceRule,
+  on: Date,
+) -> Bool {
+  opaque
+
+  (every entry in listed {
+    Quote.protected(entry.price, entry.until)
+      .keeps_promises(career, days_seen(visits, stylist, entry.client), rule, on)
+  })
+    and every client: Text {
+      (any entry in listed { entry.client == client })
+        or Quote.regular(career.level.price)
+          .keeps_promises(career, days_seen(visits, stylist, client), rule, on)
+    }
+}
+
+pub spec fn days_seen(visits: [Visit], stylist: Str, client: Str) -> [Date] {
+  visits
+    .filter(visit => visit.stylist == stylist and visit.client == client)
+    .map(visit => visit.date)
+    .deduped()
+}
+
+// Two services on one day are one visit toward an old price.
+pub proof fn each_day_is_seen_once(log: VisitDays, stylist: Str, client: Str, day: Date) {
+  claim days_seen(log.visits, stylist, client).all_distinct(seen => seen)
+  claim days_seen(log.visits, stylist, client).has(day) == any visit in log.visits {
+    visit.stylist == stylist and visit.client == client and visit.date == day
+  }
+
+  dates = log.visits
+    .filter(visit => visit.stylist == stylist and visit.client == client)
+    .map(visit => visit.date)
+  prove dates.sorted((one, other) => one.day_number() < other.day_number())
+  sorted_days_dedup(dates)
+}
+
+spec fn days_in(by_stylist: Map<Text, Map<Text, List<Date>>>, stylist: Str, client: Str) -> [Date] {
+  by_client = by_stylist.get(stylist) else return []
+  by_client.get(client) else []
 }
 
 spec fn is_promised(
