@@ -39,6 +39,27 @@ pub fn from_visits(rules: Chain, take visits: List<Visit>) -> List<Frozen<NewCli
   clients
 }
 
+// Lists, for each stylist, the clients who started with them or whose return they earned.
+pub fn by_stylist(clients: [Frozen<NewClient>]) -> Map<Text, List<Frozen<NewClient>>> {
+  claim every name: Text {
+    identical(listed_for(result, name), concerning(clients, name))
+  }
+
+  var lists = Map<Text, List<Frozen<NewClient>>>()
+  for at, client in clients {
+    invariant every name: Text {
+      identical(listed_for(lists, name), concerning(clients[..at], name))
+    }
+
+    lists.get_or_insert(client.stylist.name, []).push(client)
+    if client.earner() is some(earner) and earner != client.stylist.name {
+      lists.get_or_insert(earner, []).push(client)
+    }
+  }
+
+  lists
+}
+
 fn group_by_client(take visits: List<Visit>) -> List<List<Visit>> {
   claim result.size == first_visits(old visits).size
   claim every at, first in first_visits(old visits) {
@@ -104,6 +125,17 @@ pub spec fn is_a_client(client: NewClient, rules: Chain, visits: [Visit]) -> Boo
     and (any stylist in rules.stylists { identical(stylist, client.stylist.value) })
     and rules.return_windows.get(first.service) is some(days)
     and client.window.lasts(days, first.date, client.stylist.leave)
+}
+
+pub spec fn concerning(clients: [Frozen<NewClient>], name: Str) -> [Frozen<NewClient>] {
+  clients.filter(client => client.stylist.name == name or client.earner_by_rule() == name)
+}
+
+pub spec fn listed_for(
+  lists: Map<Text, List<Frozen<NewClient>>>,
+  name: Str,
+) -> [Frozen<NewClient>] {
+  lists.get(name) else []
 }
 
 pub spec fn visits_of(visits: [Visit], client: Str) -> [Visit] {

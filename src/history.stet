@@ -4,18 +4,30 @@ import ./chain { Chain, Level, Price, Stylist, Visit }
 import ./checks
 import ./clients
 import ./evidence { Cohort, Cohorts, Tally }
-import ./levels { Career }
+import ./levels { Career, Facts }
 import ./prices { OldPrice, Quote, VisitDays }
 import ./returns { NewClient, Outcome }
 
-pub type History { rules: Chain, books: Map<Text, Book>, visit_days: VisitDays }
+pub type History {
+  pub readonly rules: Chain,
+  books: Map<Text, Book>,
+  visit_days: VisitDays,
+  pub readonly visits: ProofOnly<List<Visit>>,  // As they were given.
+  pub readonly clients: ProofOnly<List<Frozen<NewClient>>>,
+}
+  claim @rules.stylists.all_distinct(stylist => stylist.name)
+
+  // Each client is here once, with all of their visits, their stylist and their window.
+  claim clients.are_the_clients(@clients, @rules, clients.by_date(@visits))
+  claim identical(@visit_days.visits, clients.by_date(@visits))
+
+  claim @books.size == @rules.stylists.size and every at, entry in @books.entry_list() {
+    entry.key == @rules.stylists[at].name
+      and entry.value.is_for(@rules.stylists[at], @rules, @clients)
+  }
 
 // One stylist's part of the history, from every branch.
-type Book {
-  stylist: Frozen<Stylist>,
-  ladder: List<Level>,
-  cohorts: Cohorts = evidence.group_by_month([]),
-}
+type Book { stylist: Stylist, ladder: List<Level>, cohorts: Cohorts }
 
 pub data Standing {
   name: Text,
@@ -33,44 +45,60 @@ pub data Client { name: Text, first_visit: Date, window_ends: Date?, outcome: Ou
 // The visits may be in any order, though of a client's visits on one day, the first listed is
 // taken as the earliest. Fails with a `checks.Problem`.
 pub fn History.new(take rules: Chain, take visits: List<Visit>) -> History {
-  checks.check_names(rules, visits)
-  var books =
-    Map.of(rules.stylists, stylist => (Text(stylist.name), Book.new(stylist, rules.levels)))
-  var new_clients = Map<Text, List<Frozen<NewClient>>>()
-
-  clients.sort_by_date(edit visits)
-  spec ordered = visits
-  all_clients = clients.from_visits(rules, visits)
-  proof clients.no_visit_is_lost_or_shared(all_clients, rules, ordered)
-  visit_days = VisitDays.of(all_clients, proof_only(ordered))
-  for client in all_clients {
-    for name in client.stylists_concerned() {
-      if client.first_visit.date >= books[name].stylist.since {
-        new_clients.get_or_insert(name, []).push(client)
-      }
-    }
+  claim succeeds == checks.names_agree(old rules, old visits)
+  claim if succeeds {
+    identical(result.rules, old rules) and identical(result.visits, old visits)
   }
 
-  for name, own in new_clients { books[name].cohorts = evidence.group_by_month(own) }
-
-  History { rules, books, visit_days }
+  checks.check_names(rules, visits)
+  spec given = visits
+  clients.sort_by_date(edit visits)
+  spec ordered = visits
+  everyone = clients.from_visits(rules, visits)
+  proof clients.no_visit_is_lost_or_shared(everyone, rules, ordered)
+  visit_days = VisitDays.of(everyone, proof_only(ordered))
+  books = open_books(rules, everyone)
+  History { rules, books, visit_days, visits: proof_only(given), clients: proof_only(everyone) }
 }
 
 // Returns every stylist, in the order that the chain lists them. Here and below, visits after `on`
 // make no difference.
 pub fn History.standings(self, on: Date) -> List<Standing> {
+  claim result.size == @rules.stylists.size
+  claim every at, standing in result { @is_standing(standing, @rules.stylists[at], on) }
+
   @books.map((_, book) => book.standing(@rules, @visit_days, on))
 }
 
 // Here and below, the result is none if the chain has no such stylist.
 pub fn History.standing(self, stylist: Str, on: Date) -> Standing? {
+  claim (result is none) == (@stylist_called(stylist) is none)
+  claim if result is some(standing) and @stylist_called(stylist) is some(found) {
+    @is_standing(standing, found, on)
+  }
+
+  proof @finds_the_book(stylist)
   (try @books.get(stylist)).standing(@rules, @visit_days, on)
 }
 
 // A client who isn't in the history pays the regular price.
 pub fn History.quote(self, stylist: Str, client: Str, on: Date) -> Quote? {
-  book = try @books.get(stylist)
-  @visit_days.quote(stylist, client, book.career(@rules, on), @rules.old_price, on)
+  claim (result is none) == (@stylist_called(stylist) is none)
+  claim if result is some(quote) and @stylist_called(stylist) is some(found) {
+    any career: Career {
+      career.follows_from(@facts(found), on)
+        and quote.keeps_promises(
+          career,
+          prices.days_seen(clients.by_date(@visits), stylist, client),
+          @rules.old_price,
+          on,
+        )
+    }
+  }
+
+  proof @finds_the_book(stylist)
+  career = (try @books.get(stylist)).career(@rules, on)
+  @visit_days.quote(stylist, client, career, @rules.old_price, on)
 }
 
 // Returns the stylist's new clients, oldest first.
@@ -97,14 +125,39 @@ fn month_so_far(cohort: Cohort, stylist: Str, on: Date) -> Month? {
   }
 }
 
-fn Book.new(stylist: Stylist, all_levels: [Level]) -> Book {
+fn open_books(rules: Chain, everyone: [Frozen<NewClient>]) -> Map<Text, Book> {
+  proved require rules.stylists.all_distinct(stylist => stylist.name)
+  claim result.size == rules.stylists.size and every at, entry in result.entry_list() {
+    entry.key == rules.stylists[at].name and entry.value.is_for(rules.stylists[at], rules, everyone)
+  }
+
+  lists = clients.by_stylist(everyone)
+  var books = Map<Text, Book>()
+  for at, stylist in rules.stylists {
+    invariant books.size == at and every done, entry in books.entry_list() {
+      entry.key == rules.stylists[done].name
+        and entry.value.is_for(rules.stylists[done], rules, everyone)
+    }
+
+    prove identical(
+      clients.listed_for(lists, stylist.name),
+      clients.concerning(everyone, stylist.name),
+    )
+    books[stylist.name] = Book.new(stylist, rules.levels, lists.get(stylist.name) else [])
+  }
+
+  books
+}
+
+fn Book.new(stylist: Stylist, all_levels: [Level], concerned: [Frozen<NewClient>]) -> Book {
   start =
     all_levels.find_where(level => level.name == stylist.level) else panic("the names were checked")
-  Book { stylist: Frozen.of(stylist), ladder: all_levels[start..].list() }
+  counted = concerned.filter(client => client.first_visit.date >= stylist.since)
+  Book { stylist, ladder: all_levels[start..].list(), cohorts: evidence.group_by_month(counted) }
 }
 
 fn Book.career(self, rules: Chain, on: Date) -> Career {
-  Career.of(@stylist.value, @cohorts, @ladder, rules.evidence_months, on)
+  Career.of(@stylist, @cohorts, @ladder, rules.evidence_months, on)
 }
 
 fn Book.standing(self, rules: Chain, visit_days: VisitDays, on: Date) -> Standing {
@@ -116,5 +169,57 @@ fn Book.standing(self, rules: Chain, visit_days: VisitDays, on: Date) -> Standin
     is_on_leave: @stylist.is_on_leave(on),
     career,
     old_prices,
+  }
+}
+
+pub spec fn History.stylist_called(self, name: Str) -> Stylist? {
+  @rules.stylists.first_where(stylist => stylist.name == name)
+}
+
+pub spec fn History.is_standing(self, standing: Standing, stylist: Stylist, on: Date) -> Bool {
+  standing.name == stylist.name
+    and standing.branch == stylist.branch_on(on)
+    and standing.is_on_leave == stylist.is_away(on)
+    and standing.career.follows_from(@facts(stylist), on)
+    and prices.are_the_old_prices(
+      standing.old_prices,
+      clients.by_date(@visits),
+      stylist.name,
+      standing.career,
+      @rules.old_price,
+      on,
+    )
+}
+
+pub spec fn History.facts(self, stylist: Stylist) -> Facts {
+  Facts {
+    name: stylist.name,
+    since: stylist.since,
+    ladder: ladder_of(stylist, @rules.levels),
+    evidence_months: @rules.evidence_months,
+    clients: clients_of(stylist, @clients),
+  }
+}
+
+pub spec fn ladder_of(stylist: Stylist, all_levels: [Level]) -> [Level] {
+  start = all_levels.find_where(level => level.name == stylist.level) else return []
+  all_levels[start..]
+}
+
+pub spec fn clients_of(stylist: Stylist, everyone: [Frozen<NewClient>]) -> [Frozen<NewClient>] {
+  clients.concerning(everyone, stylist.name)
+    .filter(client => client.first_visit.date >= stylist.since)
+}
+
+spec fn Book.is_for(self, stylist: Stylist, rules: Chain, everyone: [Frozen<NewClient>]) -> Bool {
+  identical(@stylist, stylist)
+    and identical(@ladder, ladder_of(stylist, rules.levels))
+    and identical(@cohorts.clients, clients_of(stylist, everyone))
+}
+
+proof fn History.finds_the_book(self, name: Str) {
+  claim @books.has(name) == (@stylist_called(name) is not none)
+  claim if @books.get(name) is some(book) and @stylist_called(name) is some(stylist) {
+    stylist.name == name and book.is_for(stylist, @rules, @clients)
   }
 }

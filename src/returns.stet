@@ -111,13 +111,6 @@ pub fn NewClient.earner(self) -> Text? {
   @visits.first_where(visit => @is_return(visit) and visit.requested is not none)?.requested
 }
 
-// The stylists for whom this client has an outcome, or will have.
-pub fn NewClient.stylists_concerned(self) -> List<Text> {
-  var names: List<Text> = [@stylist.name]
-  if @earner() is some(earner) { names.push_unique(earner) }
-  names
-}
-
 // A day number after which this client's outcome stays the same, at least until `on`.
 pub fn NewClient.last_event(self, on: Date) -> Int {
   claim every visit in @visits { visit.date.day_number() <= result }
