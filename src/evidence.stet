@@ -53,13 +53,7 @@ pub fn group_by_month(clients: [Frozen<NewClient>]) -> Cohorts {
 pub fn Tally.of(clients: [Frozen<NewClient>], name: Str, on: Date) -> Tally {
   claim result.waiting
     == clients.count(client => client.stylist.name == name and client.window.is_open(on))
-  claim result.waiting == count_with(:waiting, clients, name, on)
-  claim result.kept == count_with(:kept, clients, name, on)
-  claim result.won == count_with(:won, clients, name, on)
-  claim result.lost == count_with(:lost, clients, name, on)
-  claim result.excused
-    == count_with(:excused_by_leave, clients, name, on)
-      + count_with(:excused_by_transfer, clients, name, on)
+  claim result.is_count_of(clients, name, on)
 
   // Neither an open window nor a visit during leave adds to the losses.
   claim result.lost <= clients.count(
@@ -68,13 +62,7 @@ pub fn Tally.of(clients: [Frozen<NewClient>], name: Str, on: Date) -> Tally {
 
   var tally = Tally {}
   for at, client in clients {
-    invariant tally.waiting == count_with(:waiting, clients[..at], name, on)
-    invariant tally.kept == count_with(:kept, clients[..at], name, on)
-    invariant tally.won == count_with(:won, clients[..at], name, on)
-    invariant tally.lost == count_with(:lost, clients[..at], name, on)
-    invariant tally.excused
-      == count_with(:excused_by_leave, clients[..at], name, on)
-        + count_with(:excused_by_transfer, clients[..at], name, on)
+    invariant tally.is_count_of(clients[..at], name, on)
 
     match client.outcome_for(name, on) else continue {
       :waiting => tally.waiting += 1
@@ -184,6 +172,16 @@ pub spec fn clients_of_month(clients: [Frozen<NewClient>], month: Int) -> [Froze
 
 pub spec fn count_with(outcome: Outcome, clients: [Frozen<NewClient>], name: Str, on: Date) -> Int {
   clients.count(client => client.outcome_by_rule(name, on) == outcome)
+}
+
+pub spec fn Tally.is_count_of(self, clients: [Frozen<NewClient>], name: Str, on: Date) -> Bool {
+  @waiting == count_with(:waiting, clients, name, on)
+    and @kept == count_with(:kept, clients, name, on)
+    and @won == count_with(:won, clients, name, on)
+    and @lost == count_with(:lost, clients, name, on)
+    and @excused
+      == count_with(:excused_by_leave, clients, name, on)
+        + count_with(:excused_by_transfer, clients, name, on)
 }
 
 // Whether none of a month's clients is waiting, and at least one counts.

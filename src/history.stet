@@ -3,10 +3,12 @@ import time { Date, YearMonth }
 import ./chain { Chain, Level, Price, Stylist, Visit }
 import ./checks
 import ./clients
-import ./evidence { Cohort, Cohorts, Tally }
+import ./evidence { Cohort, Cohorts, Tally, month_number, month_of }
 import ./levels { Career, Facts }
 import ./prices { OldPrice, Quote, VisitDays }
 import ./returns { NewClient, Outcome }
+
+part guarantees, proofs/history
 
 pub type History {
   pub readonly rules: Chain,
@@ -103,20 +105,74 @@ pub fn History.quote(self, stylist: Str, client: Str, on: Date) -> Quote? {
 
 // Returns the stylist's new clients, oldest first.
 pub fn History.months(self, stylist: Str, on: Date) -> List<Month>? {
-  (try @books.get(stylist)).cohorts.months.filter_map(cohort => month_so_far(cohort, stylist, on))
+  claim (result is none) == (@stylist_called(stylist) is none)
+  claim if result is some(months) and @stylist_called(stylist) is some(found) {
+    are_the_months(months, clients_of(found, @clients), stylist, on)
+  }
+
+  proof @finds_the_book(stylist)
+  months_so_far((try @books.get(stylist)).cohorts, stylist, on)
+}
+
+fn months_so_far(cohorts: Cohorts, stylist: Str, on: Date) -> List<Month> {
+  claim are_the_months(result, cohorts.clients, stylist, on)
+
+  var months = List<Month>()
+  for at, cohort in cohorts.months {
+    invariant months.strictly_sorted(
+      (one, other) => month_number(one.month) < month_number(other.month)
+    )
+    invariant every month in months {
+      any done in cohorts.months[..at] { done.month == month.month }
+    }
+
+    invariant every month in months {
+      month.shows(
+        evidence.clients_of_month(cohorts.clients, month_number(month.month)),
+        stylist,
+        on,
+      )
+    }
+
+    invariant every done in cohorts.months[..at] {
+      known_to(done.clients, stylist, on).size == 0
+        or any month in months { month.month == done.month }
+    }
+
+    if month_so_far(cohort, stylist, on) is some(month) { months.push(month) }
+  }
+
+  proof known_clients_have_a_cohort(cohorts, stylist, on)
+  months
 }
 
 fn month_so_far(cohort: Cohort, stylist: Str, on: Date) -> Month? {
-  met = cohort.clients.filter(client => client.first_visit.date <= on)
-  shown = met.filter_map(client => Client {
-    name: client.first_visit.client,
-    first_visit: client.first_visit.date,
-    window_ends: client.window.last_date(),
-    outcome: try client.outcome_for(stylist, on),
-  })
+  claim (result is none) == (known_to(cohort.clients, stylist, on).size == 0)
+  claim if result is some(month) {
+    month.month == cohort.month and month.shows(cohort.clients, stylist, on)
+  }
+
+  var shown = List<Client>()
+  for at, client in cohort.clients {
+    invariant shown.size == known_to(cohort.clients[..at], stylist, on).size
+    invariant every done, row in shown {
+      row.shows(known_to(cohort.clients[..at], stylist, on)[done].value, stylist, on)
+    }
+
+    if client.first_visit.date <= on and client.outcome_for(stylist, on) is some(outcome) {
+      first = client.first_visit
+      shown.push(Client {
+        name: first.client,
+        first_visit: first.date,
+        window_ends: client.window.last_date(),
+        outcome,
+      })
+    }
+  }
 
   if shown.is_empty() { return none }
 
+  met = cohort.clients.filter(client => client.first_visit.date <= on)
   Month {
     month: cohort.month,
     is_closed: cohort.is_closed(stylist, on),
@@ -217,9 +273,42 @@ spec fn Book.is_for(self, stylist: Stylist, rules: Chain, everyone: [Frozen<NewC
     and identical(@cohorts.clients, clients_of(stylist, everyone))
 }
 
-proof fn History.finds_the_book(self, name: Str) {
-  claim @books.has(name) == (@stylist_called(name) is not none)
-  claim if @books.get(name) is some(book) and @stylist_called(name) is some(stylist) {
-    stylist.name == name and book.is_for(stylist, @rules, @clients)
-  }
+// Whether these show each of `own` who has an outcome once, in the month of their first visit.
+pub spec fn are_the_months(months: [Month], own: [Frozen<NewClient>], name: Str, on: Date) -> Bool {
+  opaque
+
+  months.strictly_sorted((one, other) => month_number(one.month) < month_number(other.month))
+    and (every month in months {
+      month.shows(evidence.clients_of_month(own, month_number(month.month)), name, on)
+    })
+    and every client in known_to(own, name, on) {
+      any month in months {
+        month_number(month.month) == month_of(client.first_visit.date)
+      }
+    }
+}
+
+pub spec fn Month.shows(self, cohort: [Frozen<NewClient>], name: Str, on: Date) -> Bool {
+  opaque
+
+  known = known_to(cohort, name, on)
+  @clients.size == known.size
+    and (every at, client in @clients { client.shows(known[at].value, name, on) })
+    and @tally.is_count_of(cohort.filter(client => client.first_visit.date <= on), name, on)
+    and @is_closed
+      == (month_number(@month) < month_of(on)
+        and evidence.count_with(:waiting, cohort, name, on) == 0)
+}
+
+pub spec fn Client.shows(self, client: NewClient, name: Str, on: Date) -> Bool {
+  @name == client.first_visit.client
+    and @first_visit == client.first_visit.date
+    and @window_ends == client.window.last_date()
+    and client.outcome_by_rule(name, on) == @outcome
+}
+
+pub spec fn known_to(own: [Frozen<NewClient>], name: Str, on: Date) -> [Frozen<NewClient>] {
+  own.filter(
+    client => client.first_visit.date <= on and client.outcome_by_rule(name, on) is not none
+  )
 }

@@ -19,6 +19,7 @@ pub type NewClient {
   pub readonly visits: List<Visit>,
 }
   claim @visits.size > 0 and @first_visit == @visits[0] and is_in_order(@visits)
+  claim @first_visit.date.day_number() < @window.last_day
 
 // `visits` are all of one client's, in order of date, and `stylist` gave the first.
 pub fn NewClient.new(

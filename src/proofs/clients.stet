@@ -97,3 +97,9 @@ proof fn by_date_is_the_stable_sort(listed: [Visit], sorted: [Visit]) {
     (one, other) => one.date.day_number() < other.date.day_number(),
   )
 }
+
+pub proof fn by_date_has_every_visit(visits: [Visit]) {
+  claim every visit in visits { by_date(visits).has(visit) }
+
+  if visits.size > 0 { by_date_has_every_visit(visits[..visits.size - 1]) }
+}
