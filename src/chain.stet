@@ -94,3 +94,12 @@ pub spec fn Stylist.is_away(self, date: Date) -> Bool {
     leave.from <= date and not (leave.to is some(last) and last < date)
   }
 }
+
+// Whether two records of a stylist have the same leave through `day`, and the same branch before
+// it.
+pub spec fn Stylist.has_the_past_of(self, other: Stylist, day: Date) -> Bool {
+  every date: Date {
+    (day < date or @is_away(date) == other.is_away(date))
+      and (day <= date or @branch_on(date) == other.branch_on(date))
+  }
+}

@@ -1,6 +1,8 @@
 // Sorts the chain's visits to their clients.
+import time { Date }
 import ./chain { Chain, Stylist, Visit }
 import ./returns { NewClient, is_in_order }
+import ./window
 
 part proofs/clients
 

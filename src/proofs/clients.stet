@@ -103,3 +103,195 @@ pub proof fn by_date_has_every_visit(visits: [Visit]) {
 
   if visits.size > 0 { by_date_has_every_visit(visits[..visits.size - 1]) }
 }
+
+// Sorting doesn't let later visits change the order of earlier ones.
+pub proof fn by_date_up_to(visits: [Visit], day: Int) {
+  claim identical(up_to(by_date(visits), day), by_date(up_to(visits, day)))
+
+  if visits.last() is some(last) {
+    before = visits[..visits.size - 1]
+    by_date_up_to(before, day)
+    by_date_is_stable(before)
+    ordered = by_date(before)
+    cut = last.date.day_number()
+    filter_join(
+      up_to(ordered, cut) + [last],
+      beyond(ordered, cut),
+      visit => visit.date.day_number() <= day,
+    )
+    filter_join(up_to(ordered, cut), [last], visit => visit.date.day_number() <= day)
+    cuts_commute(ordered, cut, day)
+    if cut <= day {
+      prove identical(up_to(visits, day), up_to(before, day) + [last])
+    } else {
+      splits_at_a_day(ordered, cut)
+      filter_join(
+        up_to(ordered, cut),
+        beyond(ordered, cut),
+        visit => visit.date.day_number() <= day,
+      )
+    }
+  }
+}
+
+proof fn cuts_commute(visits: [Visit], cut: Int, day: Int) {
+  claim identical(up_to(up_to(visits, cut), day), up_to(up_to(visits, day), cut))
+  claim identical(up_to(beyond(visits, cut), day), beyond(up_to(visits, day), cut))
+}
+
+proof fn visits_of_up_to(visits: [Visit], client: Str, day: Int) {
+  claim identical(up_to(visits_of(visits, client), day), visits_of(up_to(visits, day), client))
+}
+
+proof fn first_visits_up_to(visits: [Visit], day: Int) {
+  require is_in_order(visits)
+  claim identical(up_to(first_visits(visits), day), first_visits(up_to(visits, day)))
+
+  if visits.last() is some(last) {
+    before = visits[..visits.size - 1]
+    first_visits_up_to(before, day)
+    if last.date.day_number() <= day {
+      filter_all(visits, visit => visit.date.day_number() <= day)
+      filter_all(first_visits(visits), visit => visit.date.day_number() <= day)
+    } else {
+      prove identical(up_to(visits, day), up_to(before, day))
+      prove identical(up_to(first_visits(visits), day), up_to(first_visits(before), day))
+    }
+  }
+}
+
+pub spec fn met_by(clients: [Frozen<NewClient>], day: Int) -> [Frozen<NewClient>] {
+  clients.filter(client => client.first_visit.date.day_number() <= day)
+}
+
+pub proof fn first_visits_of_those_met(
+  clients: [Frozen<NewClient>],
+  rules: Chain,
+  visits: [Visit],
+  day: Int,
+) {
+  require are_the_clients(clients, rules, by_date(visits))
+  claim identical(
+    met_by(clients, day).map(client => client.first_visit),
+    first_visits(by_date(up_to(visits, day))),
+  )
+  claim every client in met_by(clients, day) { is_a_client(client.value, rules, by_date(visits)) }
+
+  by_date_is_stable(visits)
+  by_date_up_to(visits, day)
+  first_visits_up_to(by_date(visits), day)
+  met_by_their_first_visits(clients, day)
+}
+
+proof fn met_by_their_first_visits(clients: [Frozen<NewClient>], day: Int) {
+  claim identical(
+    met_by(clients, day).map(client => client.first_visit),
+    up_to(clients.map(client => client.first_visit), day),
+  )
+}
+
+// Whether two chains, with their visits, tell the same story through `day`.
+pub spec fn share_a_past(
+  rules: Chain,
+  visits: [Visit],
+  other: Chain,
+  other_visits: [Visit],
+  day: Date,
+) -> Bool {
+  identical(up_to(visits, day.day_number()), up_to(other_visits, day.day_number()))
+    and rules.return_windows == other.return_windows
+    and every stylist in rules.stylists {
+      every same in other.stylists {
+        stylist.name != same.name or stylist.has_the_past_of(same, day)
+      }
+    }
+}
+
+pub proof fn same_past_same_outcome(
+  client: NewClient,
+  rules: Chain,
+  visits: [Visit],
+  same: NewClient,
+  other: Chain,
+  other_visits: [Visit],
+  day: Date,
+  name: Str,
+  on: Date,
+) {
+  require share_a_past(rules, visits, other, other_visits, day) and on <= day
+  require is_a_client(client, rules, by_date(visits))
+    and is_a_client(same, other, by_date(other_visits))
+  require client.first_visit == same.first_visit
+  claim client.outcome_by_rule(name, on) == same.outcome_by_rule(name, on)
+
+  number = day.day_number()
+  by_date_up_to(visits, number)
+  by_date_up_to(other_visits, number)
+  visits_of_up_to(by_date(visits), client.first_visit.client, number)
+  visits_of_up_to(by_date(other_visits), client.first_visit.client, number)
+  prove client.stylist.has_the_past_of(same.stylist.value, day)
+  if rules.return_windows.get(client.first_visit.service) is some(days) {
+    window.later_leave_is_ignored(
+      client.window, client.stylist.value, same.window, same.stylist.value, client.first_visit.date,
+      days, day,
+    )
+  }
+
+  later_events_are_ignored(client, same, day, name, on)
+}
+
+proof fn later_events_are_ignored(
+  client: NewClient,
+  same: NewClient,
+  day: Date,
+  name: Str,
+  on: Date,
+) {
+  require on <= day and client.first_visit == same.first_visit
+  require identical(up_to(client.visits, day.day_number()), up_to(same.visits, day.day_number()))
+  require client.stylist.name == same.stylist.name
+    and client.stylist.has_the_past_of(same.stylist.value, day)
+  require client.window.last_day == same.window.last_day
+    or day.day_number() < min(client.window.last_day, same.window.last_day)
+  claim client.outcome_by_rule(name, on) == same.outcome_by_rule(name, on)
+
+  if client.window.last_day < on.day_number() {
+    returns_are_known(
+      client.visits,
+      client.first_visit.date,
+      client.window.last_day,
+      day.day_number(),
+    )
+    returns_are_known(
+      same.visits,
+      client.first_visit.date,
+      client.window.last_day,
+      day.day_number(),
+    )
+    prove identical(client.returns(), same.returns())
+    prove client.earner_by_rule() == same.earner_by_rule()
+    prove client.first_visit.date < day and every visit in client.returns() { visit.date < day }
+    prove client.came_back_to_old_branch() == same.came_back_to_old_branch()
+    cover_is_known(client, day, on)
+    cover_is_known(same, day, on)
+    prove client.saw_someone_else_during_leave(on) == same.saw_someone_else_during_leave(on)
+  }
+}
+
+proof fn returns_are_known(visits: [Visit], first: Date, last_day: Int, day: Int) {
+  require last_day <= day
+  claim identical(
+    visits.filter(visit => first < visit.date and visit.date.day_number() <= last_day),
+    up_to(visits, day).filter(visit => first < visit.date and visit.date.day_number() <= last_day),
+  )
+}
+
+proof fn cover_is_known(client: NewClient, day: Date, on: Date) {
+  require on <= day
+  claim client.saw_someone_else_during_leave(on)
+    == any visit in up_to(client.visits, day.day_number()) {
+      visit.date <= on
+        and visit.stylist != client.stylist.name
+        and client.stylist.is_away(visit.date)
+    }
+}
