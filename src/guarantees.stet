@@ -78,3 +78,75 @@ pub proof fn leave_never_costs_a_client(
     cover_excuses(history, client.value, stylist, visit, on)
   }
 }
+
+// Whether these histories have the same visits, leave and branches through `day`, and judge the
+// stylist called `name` by the same rules. Afterward they may differ in any way.
+pub spec fn History.shares_a_past(self, other: History, name: Str, day: Date) -> Bool {
+  clients.share_a_past(@rules, @visits, other.rules, other.visits, day)
+    and @rules.levels == other.rules.levels
+    and @rules.evidence_months == other.rules.evidence_months
+    and @stylist_called(name) is some(stylist)
+    and other.stylist_called(name) is some(same)
+    and stylist.level == same.level
+    and stylist.since == same.since
+}
+
+// Rule 7. A promotion keeps its date, its levels and its evidence, whatever happens from its first
+// day on, and whenever it's asked about.
+pub proof fn a_promotion_never_changes(
+  history: History,
+  on: Date,
+  standing: Standing,
+  other: History,
+  other_on: Date,
+  same: Standing,
+  name: Str,
+  day: Date,
+  rank: Int,
+) {
+  require history.standing(name, on) == standing and other.standing(name, other_on) == same
+  require history.shares_a_past(other, name, day)
+  require standing.career.promotions.get(rank) is some(promotion)
+    and promotion.date.day_number() <= day.day_number() + 1
+    and promotion.date <= other_on
+  claim same.career.promotions.get(rank) == standing.career.promotions[rank]
+
+  same_past_same_facts(history, other, name, day)
+  if history.stylist_called(name) is some(stylist) and other.stylist_called(name) is some(twin) {
+    levels.same_facts_same_promotion(
+      standing.career,
+      history.facts(stylist),
+      on,
+      same.career,
+      other.facts(twin),
+      other_on,
+      day,
+      rank,
+    )
+  }
+}
+
+// Nothing that happens after `day` changes a stylist's level, evidence or review on that day.
+pub proof fn a_career_depends_only_on_the_past(
+  history: History,
+  standing: Standing,
+  other: History,
+  same: Standing,
+  name: Str,
+  day: Date,
+) {
+  require history.standing(name, day) == standing and other.standing(name, day) == same
+  require history.shares_a_past(other, name, day)
+  claim standing.career == same.career
+
+  same_past_same_facts(history, other, name, day)
+  if history.stylist_called(name) is some(stylist) and other.stylist_called(name) is some(twin) {
+    levels.same_facts_same_career(
+      standing.career,
+      history.facts(stylist),
+      same.career,
+      other.facts(twin),
+      day,
+    )
+  }
+}

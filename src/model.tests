@@ -388,13 +388,22 @@ test "no client is credited twice, anywhere in the chain" (seed: u64, number: Da
   }
 }
 
-test "later visits, leave and transfers never change a promotion" (seed: u64, number: DayNumber) {
+test "later visits, leave and transfers never change a promotion" (
+  seed: u64,
+  number: DayNumber,
+  is_end_unknown: Bool,
+) {
   world = random_world(seed)
   on = day(number)
   var known = world.rules
   for edit stylist in known.stylists {
     stylist.leave.retain(leave => leave.from <= on)
     stylist.transfers.retain(transfer => transfer.date <= on)
+
+    // The end of a leave may not have been known yet.
+    for edit leave in stylist.leave {
+      if is_end_unknown and leave.to is some(last) and last >= on { leave.to = none }
+    }
   }
 
   earlier = History.new(known, world.visits.filter(visit => visit.date <= on)).standings(on)

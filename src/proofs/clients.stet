@@ -139,6 +139,11 @@ proof fn cuts_commute(visits: [Visit], cut: Int, day: Int) {
   claim identical(up_to(beyond(visits, cut), day), beyond(up_to(visits, day), cut))
 }
 
+pub proof fn up_to_twice(visits: [Visit], day: Int, earlier: Int) {
+  require earlier <= day
+  claim identical(up_to(up_to(visits, day), earlier), up_to(visits, earlier))
+}
+
 proof fn visits_of_up_to(visits: [Visit], client: Str, day: Int) {
   claim identical(up_to(visits_of(visits, client), day), visits_of(up_to(visits, day), client))
 }

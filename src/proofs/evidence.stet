@@ -205,3 +205,41 @@ pub proof fn Cohorts.has_every_client(self) {
     }
   }
 }
+
+pub proof fn evidence_is_unique(
+  one: Evidence,
+  clients: [Frozen<NewClient>],
+  other: Evidence,
+  others: [Frozen<NewClient>],
+  name: Str,
+  first: Int,
+  limit: Int,
+  on: Date,
+) {
+  require one.is_drawn_from(clients, name, first, limit, on)
+  require other.is_drawn_from(others, name, first, limit, on)
+  require count_alike(clients, others, name, first, on)
+  claim one == other
+
+  same_counts_same_evidence(clients, on, others, on, name, first, limit)
+  map_is(one.months, month => month_number(month))
+  map_is(other.months, month => month_number(month))
+  prove one.months.size == other.months.size
+  prove every at, month in one.months { month == other.months[at] }
+  prove one.tally == other.tally
+}
+
+pub spec fn count_alike(
+  clients: [Frozen<NewClient>],
+  others: [Frozen<NewClient>],
+  name: Str,
+  first: Int,
+  on: Date,
+) -> Bool {
+  every month in first..month_of(on) {
+    every outcome: Outcome {
+      count_with(outcome, clients_of_month(clients, month), name, on)
+        == count_with(outcome, clients_of_month(others, month), name, on)
+    }
+  }
+}

@@ -61,3 +61,167 @@ proof fn cover_excuses(
     prove client.saw_someone_else_during_leave(on)
   }
 }
+
+spec fn is_counted(
+  client: NewClient,
+  stylist: Stylist,
+  month: Int,
+  outcome: Outcome,
+  on: Date,
+) -> Bool {
+  client.first_visit.date >= stylist.since
+    and month_of(client.first_visit.date) == month
+    and client.outcome_by_rule(stylist.name, on) == outcome
+}
+
+// A stylist's counts leave out nobody: the clients whom they don't concern have no outcome for
+// them.
+proof fn count_among_those_met(
+  everyone: [Frozen<NewClient>],
+  stylist: Stylist,
+  month: Int,
+  outcome: Outcome,
+  on: Date,
+) {
+  require month < month_of(on)
+  claim evidence.count_with(
+    outcome,
+    evidence.clients_of_month(clients_of(stylist, everyone), month),
+    stylist.name,
+    on,
+  )
+    == clients.met_by(everyone, on.day_number())
+      .count(client => is_counted(client.value, stylist, month, outcome, on))
+
+  if everyone.last() is some(last) {
+    count_among_those_met(everyone[..everyone.size - 1], stylist, month, outcome, on)
+    prove if month_of(last.first_visit.date) == month {
+      last.first_visit.date.day_number() <= on.day_number()
+    }
+
+    prove if last.outcome_by_rule(stylist.name, on) == outcome {
+      last.stylist.name == stylist.name or last.earner_by_rule() == stylist.name
+    }
+  }
+}
+
+proof fn alike_clients_count_alike(
+  met: [Frozen<NewClient>],
+  others: [Frozen<NewClient>],
+  stylist: Stylist,
+  same: Stylist,
+  month: Int,
+  outcome: Outcome,
+  on: Date,
+) {
+  require met.size == others.size and stylist.name == same.name and stylist.since == same.since
+  require every at, client in met {
+    client.first_visit == others[at].first_visit
+      and client.outcome_by_rule(stylist.name, on) == others[at].outcome_by_rule(stylist.name, on)
+  }
+
+  claim met.count(client => is_counted(client.value, stylist, month, outcome, on))
+    == others.count(client => is_counted(client.value, same, month, outcome, on))
+
+  if met.size > 0 {
+    alike_clients_count_alike(
+      met[..met.size - 1],
+      others[..met.size - 1],
+      stylist,
+      same,
+      month,
+      outcome,
+      on,
+    )
+  }
+}
+
+proof fn same_past_same_counts(
+  history: History,
+  stylist: Stylist,
+  other: History,
+  same: Stylist,
+  day: Date,
+  on: Date,
+) {
+  require clients.share_a_past(history.rules, history.visits, other.rules, other.visits, day)
+  require on <= day and stylist.name == same.name and stylist.since == same.since
+  claim evidence.count_alike(
+    clients_of(stylist, history.clients),
+    clients_of(same, other.clients),
+    stylist.name,
+    0,
+    on,
+  )
+
+  number = on.day_number()
+  met = clients.met_by(history.clients, number)
+  others = clients.met_by(other.clients, number)
+  clients.first_visits_of_those_met(history.clients, history.rules, history.visits, number)
+  clients.first_visits_of_those_met(other.clients, other.rules, other.visits, number)
+  clients.up_to_twice(history.visits, day.day_number(), number)
+  clients.up_to_twice(other.visits, day.day_number(), number)
+  map_is(met, client => client.first_visit)
+  map_is(others, client => client.first_visit)
+  prove met.size == others.size
+  prove every at, client in met { client.first_visit == others[at].first_visit }
+  prove every at, client in met {
+    client.outcome_by_rule(stylist.name, on) == others[at].outcome_by_rule(stylist.name, on)
+  } by {
+    clients.same_past_same_outcome(
+      client.value,
+      history.rules,
+      history.visits,
+      others[at].value,
+      other.rules,
+      other.visits,
+      day,
+      stylist.name,
+      on,
+    )
+  }
+
+  prove every month in 0..month_of(on) {
+    every outcome: Outcome {
+      evidence.count_with(
+        outcome,
+        evidence.clients_of_month(clients_of(stylist, history.clients), month),
+        stylist.name,
+        on,
+      )
+        == evidence.count_with(
+          outcome,
+          evidence.clients_of_month(clients_of(same, other.clients), month),
+          stylist.name,
+          on,
+        )
+    }
+  } by {
+    count_among_those_met(history.clients, stylist, month, outcome, on)
+    count_among_those_met(other.clients, same, month, outcome, on)
+    alike_clients_count_alike(met, others, stylist, same, month, outcome, on)
+  }
+}
+
+proof fn same_past_same_facts(history: History, other: History, name: Str, day: Date) {
+  require history.shares_a_past(other, name, day)
+  claim history.stylist_called(name) is some(stylist)
+    and other.stylist_called(name) is some(same)
+    and history.facts(stylist).agree_through(other.facts(same), day)
+
+  if history.stylist_called(name) is some(stylist) and other.stylist_called(name) is some(same) {
+    prove every on: Date {
+      if on <= day {
+        evidence.count_alike(
+          clients_of(stylist, history.clients),
+          clients_of(same, other.clients),
+          stylist.name,
+          0,
+          on,
+        )
+      }
+    } by {
+      same_past_same_counts(history, stylist, other, same, day, on)
+    }
+  }
+}

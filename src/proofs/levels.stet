@@ -74,3 +74,127 @@ proof fn quiet_months_are_alike(
     facts.clients, day, facts.clients, later_day, facts.name, first, facts.evidence_months,
   )
 }
+
+// Whether, on every date through `day`, each month has as many clients with each outcome.
+pub spec fn Facts.agree_through(self, other: Facts, day: Date) -> Bool {
+  @name == other.name
+    and @since == other.since
+    and @ladder == other.ladder
+    and @evidence_months == other.evidence_months
+    and every on: Date {
+      day < on or evidence.count_alike(@clients, other.clients, @name, 0, on)
+    }
+}
+
+proof fn due_alike(facts: Facts, other: Facts, day: Date, rank: Int, first: Int, month: Int) {
+  require facts.agree_through(other, day) and 1 <= first <= month and month_end(month) <= day
+  claim facts.is_due(rank, first, month) == other.is_due(rank, first, month)
+
+  on = month_end(month)
+  prove evidence.count_alike(facts.clients, other.clients, facts.name, 0, on)
+  evidence.same_counts_same_evidence(
+    facts.clients, on, other.clients, on, facts.name, first, facts.evidence_months,
+  )
+}
+
+proof fn month_ends_before(date: Date, day: Date, month: Int) {
+  require 1 <= month < month_of(date) and date.day_number() <= day.day_number() + 1
+  claim month_end(month) <= day
+
+  prove month_end(month) < date
+}
+
+// Careers that agree on the day before a promotion both have it, and all those before it.
+pub proof fn same_facts_same_promotion(
+  career: Career,
+  facts: Facts,
+  on: Date,
+  same: Career,
+  other: Facts,
+  other_on: Date,
+  day: Date,
+  rank: Int,
+) {
+  require career.follows_from(facts, on) and same.follows_from(other, other_on)
+  require facts.agree_through(other, day) and 0 <= rank < career.promotions.size
+  require career.promotions[rank].date <= other_on
+  require career.promotions[rank].date.day_number() <= day.day_number() + 1
+  claim same.promotions.get(rank) == career.promotions[rank]
+  decreases rank
+
+  promotion = career.promotions[rank]
+  first = month_of(facts.start_of(career.promotions, rank))
+  month = month_of(promotion.date) - 1
+  prove facts.was_earned(promotion, rank, first)
+  prove first <= month
+  if rank > 0 {
+    prove career.promotions[rank - 1].date < promotion.date
+    same_facts_same_promotion(career, facts, on, same, other, other_on, day, rank - 1)
+  }
+
+  prove rank <= same.promotions.size and month_of(other.start_of(same.promotions, rank)) == first
+  prove every past in first..month + 1 {
+    facts.is_due(rank, first, past) == other.is_due(rank, first, past)
+  } by {
+    month_ends_before(promotion.date, day, past)
+    due_alike(facts, other, day, rank, first, past)
+  }
+
+  prove other.is_due(rank, first, month) and other.is_never_due(rank, first, month)
+  prove rank + 1 < other.ladder.size and month < month_of(other_on)
+  prove rank < same.promotions.size
+  twin = same.promotions[rank]
+  prove other.was_earned(twin, rank, first)
+  prove twin.date == promotion.date
+  month_ends_before(promotion.date, day, month)
+  prove evidence.count_alike(facts.clients, other.clients, facts.name, 0, month_end(month))
+  evidence.evidence_is_unique(
+    promotion.evidence,
+    facts.clients,
+    twin.evidence,
+    other.clients,
+    facts.name,
+    first,
+    facts.evidence_months,
+    month_end(month),
+  )
+}
+
+pub proof fn same_facts_same_career(
+  career: Career,
+  facts: Facts,
+  same: Career,
+  other: Facts,
+  on: Date,
+) {
+  require career.follows_from(facts, on) and same.follows_from(other, on)
+  require facts.agree_through(other, on)
+  claim career == same
+
+  prove other.agree_through(facts, on)
+  prove every rank, promotion in career.promotions { same.promotions.get(rank) == promotion } by {
+    same_facts_same_promotion(career, facts, on, same, other, on, on, rank)
+  }
+
+  if same.promotions.size > career.promotions.size {
+    same_facts_same_promotion(same, other, on, career, facts, on, on, career.promotions.size)
+  }
+
+  prove if career.promotions.size > 0 {
+    same.promotions.get(career.promotions.size - 1) is not none
+  }
+
+  prove career.promotions == same.promotions
+  prove career.since == same.since
+  prove evidence.count_alike(facts.clients, other.clients, facts.name, 0, on)
+  evidence.evidence_is_unique(
+    career.evidence,
+    facts.clients,
+    same.evidence,
+    other.clients,
+    facts.name,
+    month_of(career.since),
+    facts.evidence_months,
+    on,
+  )
+}
