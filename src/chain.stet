@@ -103,3 +103,30 @@ pub spec fn Stylist.has_the_past_of(self, other: Stylist, day: Date) -> Bool {
       and (day <= date or @branch_on(date) == other.branch_on(date))
   }
 }
+
+// Whether all that sets two records of a stylist apart is transfers on or after `day`.
+pub spec fn Stylist.differs_by_transfers(self, other: Stylist, day: Date) -> Bool {
+  other == Stylist { ..self, transfers: other.transfers }
+    and @transfers.filter(transfer => transfer.date < day)
+      == other.transfers.filter(transfer => transfer.date < day)
+}
+
+pub proof fn Stylist.keeps_the_past(self, other: Stylist, day: Date) {
+  require @differs_by_transfers(other, day)
+  claim @has_the_past_of(other, day)
+
+  prove every date: Date {
+    if date < day { @branch_on(date) == other.branch_on(date) }
+  } by {
+    earlier_transfers(@transfers, date, day)
+    earlier_transfers(other.transfers, date, day)
+  }
+}
+
+proof fn earlier_transfers(transfers: [Transfer], date: Date, day: Date) {
+  require date < day
+  claim identical(
+    transfers.filter(transfer => transfer.date <= date),
+    transfers.filter(transfer => transfer.date < day).filter(transfer => transfer.date <= date),
+  )
+}

@@ -150,3 +150,73 @@ pub proof fn a_career_depends_only_on_the_past(
     )
   }
 }
+
+// Whether all that sets these histories apart is transfers on or after `day`.
+pub spec fn History.differs_by_transfers(self, other: History, day: Date) -> Bool {
+  identical(@visits, other.visits)
+    and other.rules == Chain { ..@rules, stylists: other.rules.stylists }
+    and @rules.stylists.size == other.rules.stylists.size
+    and every at, stylist in @rules.stylists {
+      stylist.differs_by_transfers(other.rules.stylists[at], day)
+    }
+}
+
+// Rule 5. On their first day at a new branch, a stylist has the level, promotions, evidence and
+// review that they'd have had by staying. By rule 7, they keep those promotions from then on.
+pub proof fn a_transfer_keeps_the_career(
+  stayed: History,
+  standing: Standing,
+  moved: History,
+  same: Standing,
+  name: Str,
+  day: Date,
+) {
+  require stayed.standing(name, day) == standing and moved.standing(name, day) == same
+  require stayed.differs_by_transfers(moved, day)
+  claim standing.career == same.career and stayed.shares_a_past(moved, name, day)
+
+  transfers_leave_the_past_alone(stayed, moved, name, day)
+  a_career_depends_only_on_the_past(stayed, standing, moved, same, name, day)
+}
+
+// Nor does a transfer take a return away later, or touch a client whose window had closed. All that
+// it can decide is whether a client who didn't come back for the stylist is lost or excused.
+pub proof fn a_transfer_keeps_the_returns(
+  stayed: History,
+  client: NewClient,
+  moved: History,
+  same: NewClient,
+  day: Date,
+  name: Str,
+  on: Date,
+) {
+  require stayed.differs_by_transfers(moved, day)
+  require any one in stayed.clients { identical(one.value, client) }
+  require any one in moved.clients { identical(one.value, same) }
+  require client.first_visit.client == same.first_visit.client
+  claim client.outcome_by_rule(name, on) == same.outcome_by_rule(name, on)
+    or day.day_number() <= client.window.last_day
+      and client.outcome_by_rule(name, on) is some(:lost | :excused_by_transfer)
+      and same.outcome_by_rule(name, on) is some(:lost | :excused_by_transfer)
+
+  prove clients.is_a_client(client, stayed.rules, clients.by_date(stayed.visits))
+  prove clients.is_a_client(same, moved.rules, clients.by_date(stayed.visits))
+  prove identical(client.visits, same.visits) and client.first_visit == same.first_visit
+
+  namesakes_differ_by_transfers(stayed, moved, day)
+  prove client.stylist.differs_by_transfers(same.stylist.value, day)
+  client.stylist.keeps_the_past(same.stylist.value, day)
+  if stayed.rules.return_windows.get(client.first_visit.service) is some(days) {
+    window.is_unique(
+      client.window, same.window, client.first_visit.date, days, client.stylist.leave,
+    )
+  }
+
+  prove identical(client.returns(), same.returns())
+  prove client.earner_by_rule() == same.earner_by_rule()
+  prove client.saw_someone_else_during_leave(on) == same.saw_someone_else_during_leave(on)
+  if client.window.last_day < day.day_number() {
+    prove client.first_visit.date < day and every visit in client.returns() { visit.date < day }
+    prove client.came_back_to_old_branch() == same.came_back_to_old_branch()
+  }
+}

@@ -7,6 +7,7 @@ import ./evidence { Cohort, Cohorts, Tally, month_number, month_of }
 import ./levels { Career, Facts }
 import ./prices { OldPrice, Quote, VisitDays }
 import ./returns { NewClient, Outcome }
+import ./window
 
 part guarantees, proofs/history
 

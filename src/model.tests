@@ -412,3 +412,16 @@ test "later visits, leave and transfers never change a promotion" (
       == earlier[at].career.promotions
   }
 }
+
+test "a stylist has the same career on the day of a transfer as if they had stayed" (seed: u64) {
+  world = random_world(seed)
+  history = History.new(world.rules, world.visits)
+  for at, stylist in world.rules.stylists {
+    for transfer in stylist.transfers {
+      var stayed = world.rules
+      stayed.stylists[at].transfers.retain(earlier => earlier.date < transfer.date)
+      unmoved = History.new(stayed, world.visits).standings(transfer.date)[at]
+      expect history.standings(transfer.date)[at] == Standing { ..unmoved, branch: transfer.branch }
+    }
+  }
+}

@@ -120,6 +120,20 @@ pub proof fn later_leave_is_ignored(
   }
 }
 
+pub proof fn is_unique(one: Window, other: Window, first_visit: Date, days: Days, leave: [Leave]) {
+  require one.lasts(days, first_visit, leave) and other.lasts(days, first_visit, leave)
+  claim one.last_day == other.last_day
+
+  if one.last_day != other.last_day {
+    work_adds_up(
+      leave,
+      first_visit.day_number(),
+      min(one.last_day, other.last_day),
+      max(one.last_day, other.last_day) - 1,
+    )
+  }
+}
+
 proof fn away_by_number(stylist: Stylist, date: Date) {
   claim is_away(stylist.leave, date.day_number()) == stylist.is_away(date)
 }

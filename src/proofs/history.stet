@@ -225,3 +225,27 @@ proof fn same_past_same_facts(history: History, other: History, name: Str, day: 
     }
   }
 }
+
+proof fn namesakes_differ_by_transfers(stayed: History, moved: History, day: Date) {
+  require stayed.differs_by_transfers(moved, day)
+  claim every stylist in stayed.rules.stylists {
+    every same in moved.rules.stylists {
+      stylist.name != same.name or stylist.differs_by_transfers(same, day)
+    }
+  }
+}
+
+proof fn transfers_leave_the_past_alone(stayed: History, moved: History, name: Str, day: Date) {
+  require stayed.differs_by_transfers(moved, day)
+  require stayed.stylist_called(name) is not none and moved.stylist_called(name) is not none
+  claim stayed.shares_a_past(moved, name, day)
+
+  namesakes_differ_by_transfers(stayed, moved, day)
+  prove every stylist in stayed.rules.stylists {
+    every same in moved.rules.stylists {
+      if stylist.name == same.name { stylist.has_the_past_of(same, day) }
+    }
+  } by {
+    stylist.keeps_the_past(same, day)
+  }
+}
