@@ -16,9 +16,9 @@ pub fn sort_by_date(edit visits: List<Visit>) {
   proof by_date_is_the_stable_sort(listed, visits)
 }
 
-// Returns every client once, in order of their first visit. The names have to have been checked.
+// Returns every client once, in order of their first visit. The visits have to be in order of date,
+// and their names have to have been checked.
 pub fn from_visits(rules: Chain, take visits: List<Visit>) -> List<Frozen<NewClient>> {
-  proved require is_in_order(visits)
   claim are_the_clients(result, rules, old visits)
 
   spec all_visits = visits
@@ -31,7 +31,6 @@ pub fn from_visits(rules: Chain, take visits: List<Visit>) -> List<Frozen<NewCli
       client.first_visit == firsts[done] and is_a_client(client.value, rules, all_visits)
     }
 
-    proof one_clients_visits_are_in_order(all_visits, firsts[at].client)
     prove identical(client_visits, visits_of(all_visits, firsts[at].client))
     first = client_visits[0]
     days = rules.return_windows[first.service]

@@ -26,7 +26,10 @@ pub type VisitDays {
     }
   }
 
-pub fn VisitDays.of(all_clients: [Frozen<NewClient>], visits: ProofOnly<List<Visit>>) -> VisitDays {
+internal fn VisitDays.of(
+  all_clients: [Frozen<NewClient>],
+  visits: ProofOnly<List<Visit>>,
+) -> VisitDays {
   proved require returns.is_in_order(visits) and clients.share_out(all_clients, visits)
   claim identical(result.visits, visits)
 

@@ -28,13 +28,14 @@ pub fn NewClient.new(
   days: Days,
 ) -> NewClient {
   require not visits.is_empty()
-  proved require is_in_order(visits)
+  require every at in 1..visits.size { visits[at - 1].date <= visits[at].date }
   claim result.visits == old visits and result.first_visit == (old visits)[0]
   claim result.stylist.value == (old stylist).value
   claim result.window.last_day >= result.first_visit.date.day_number() + days
   claim result.window == Window.new(result.first_visit.date, days, result.stylist.leave)
   claim result.window.lasts(days, result.first_visit.date, result.stylist.leave)
 
+  proof neighbors_put_all_in_order(visits)
   first_visit = visits[0]
   window = Window.new(first_visit.date, days, stylist.leave)
   NewClient { first_visit, stylist, window, visits }
@@ -207,4 +208,11 @@ pub proof fn nothing_changes_after_last_event(
 proof fn first_of_two_filters(visits: [Visit], one: fn(Visit) -> Bool, other: fn(Visit) -> Bool) {
   claim visits.filter(one).filter(other).first()
     == visits.first_where(visit => one(visit) and other(visit))
+}
+
+proof fn neighbors_put_all_in_order(visits: [Visit]) {
+  require every at in 1..visits.size { visits[at - 1].date <= visits[at].date }
+  claim is_in_order(visits)
+
+  if visits.size > 1 { neighbors_put_all_in_order(visits[..visits.size - 1]) }
 }

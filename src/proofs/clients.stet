@@ -12,11 +12,6 @@ proof fn one_more_visit(visits: [Visit], at: Int) {
     == every first in first_visits(visits[..at]) { first.client != visits[at].client }
 }
 
-proof fn one_clients_visits_are_in_order(visits: [Visit], client: Str) {
-  require is_in_order(visits)
-  claim is_in_order(visits_of(visits, client))
-}
-
 proof fn splits_at_a_day(visits: [Visit], day: Int) {
   require is_in_order(visits)
   claim identical(visits, up_to(visits, day) + beyond(visits, day))
