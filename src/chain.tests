@@ -53,6 +53,14 @@ test "a visit needs a date and a client" {
   expect read_visits(header + row) fails csv.RecordError { line: 2, .. }
 }
 
+test "a misspelled column is refused, since every request would be lost with it" {
+  misspelled = header.replace("requested", "requsted")
+  expect read_visits("{misspelled}2026-01-20,cy,Bo,North,cut,Ann\n") fails csv.RecordError {
+    line: 1,
+    ..,
+  }
+}
+
 test "leave includes its first and last days, and may have no end" {
   ann = Stylist {
     ..junior("Ann"),

@@ -81,6 +81,22 @@ test "leave and a coming promotion are shown" with scenarios {
   })
 }
 
+test "a rate that's too low, the top level and leave with no end are shown" with scenarios {
+  with_examples(() => {
+    write_file(
+      "chain.json",
+      example_chain
+        .replace(`"min_clients": 4`, `"min_clients": 2`)
+        .replace(`"min_return_percent": 50`, `"min_return_percent": 30`),
+    )
+    expect ask("stylist Ben").stdout.contains("1 of 3 (33%)  Master takes 75%\n")
+    expect ask("stylist Cleo", on: "2026-08-01").stdout.contains("top level\n")
+
+    write_file("chain.json", example_chain.replace(`, "to": "2026-04-30"`, ""))
+    expect ask("stylist Cleo").stdout.contains("Mia     2026-02-06   no end       waiting\n")
+  })
+}
+
 test "price shows what one client pays" with scenarios {
   with_examples(() => {
     expect ask("price Ana Dora")

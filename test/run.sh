@@ -39,3 +39,9 @@ ask --on 2026-01-01 stylist s1 > out
 expect 'lost clients' 200 "$(grep -c 'lost$' out)"
 
 expect price '28.00 (old price, last day: 2016-12-27)' "$(ask --on 2016-07-01 price s0 c0-0)"
+
+if [ -w /dev/full ]; then
+  code=0
+  ask --on 2026-01-01 levels > /dev/full 2> /dev/null || code=$?
+  expect 'exit code for lost output' 3 "$code"
+fi
