@@ -3,6 +3,8 @@ import csv
 import json { Json }
 import time { Date }
 
+part proofs/chain
+
 pub type Name = Text where not it.is_blank(), "can't be blank"
 pub type Money = Decimal(2)
 pub type Price = Money where it >= 0
@@ -109,24 +111,4 @@ pub spec fn Stylist.differs_by_transfers(self, other: Stylist, day: Date) -> Boo
   other == Stylist { ..self, transfers: other.transfers }
     and @transfers.filter(transfer => transfer.date < day)
       == other.transfers.filter(transfer => transfer.date < day)
-}
-
-pub proof fn Stylist.keeps_the_past(self, other: Stylist, day: Date) {
-  require @differs_by_transfers(other, day)
-  claim @has_the_past_of(other, day)
-
-  prove every date: Date {
-    if date < day { @branch_on(date) == other.branch_on(date) }
-  } by {
-    earlier_transfers(@transfers, date, day)
-    earlier_transfers(other.transfers, date, day)
-  }
-}
-
-proof fn earlier_transfers(transfers: [Transfer], date: Date, day: Date) {
-  require date < day
-  claim identical(
-    transfers.filter(transfer => transfer.date <= date),
-    transfers.filter(transfer => transfer.date < day).filter(transfer => transfer.date <= date),
-  )
 }

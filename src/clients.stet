@@ -157,6 +157,23 @@ pub spec fn first_visits(visits: [Visit]) -> [Visit] {
   first_visits(before) + if visits_of(before, last.client).size == 0 { [last] } else { [] }
 }
 
+// Whether two chains, with their visits, tell the same story through `day`.
+pub spec fn share_a_past(
+  rules: Chain,
+  visits: [Visit],
+  other: Chain,
+  other_visits: [Visit],
+  day: Date,
+) -> Bool {
+  identical(up_to(visits, day.day_number()), up_to(other_visits, day.day_number()))
+    and rules.return_windows == other.return_windows
+    and every stylist in rules.stylists {
+      every same in other.stylists {
+        stylist.name != same.name or stylist.has_the_past_of(same, day)
+      }
+    }
+}
+
 // Puts each visit after those that are on the same day or earlier, and were listed before it.
 pub spec fn by_date(visits: [Visit]) -> [Visit] {
   last = visits.last() else return []

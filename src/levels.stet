@@ -138,7 +138,7 @@ pub fn Career.of(
   Career { level, since, promotions, evidence, status }
 }
 
-// All that a career depends on. There's no branch here, so a career follows its stylist.
+// All that a career depends on.
 pub spec data Facts {
   name: Text,
   since: Date,

@@ -3,6 +3,8 @@ import time { Date }
 import ./chain { Days, Stylist, Visit }
 import ./window { Window }
 
+part proofs/returns
+
 // What a new client means for one stylist.
 pub type Outcome =
   | waiting              // Their window is open.
@@ -192,27 +194,4 @@ pub proof fn at_most_one_is_credited(client: NewClient, one: Str, other: Str, on
       and client.outcome_for(other, on) is some(:kept | :won) {
     one == other
   }
-}
-
-pub proof fn nothing_changes_after_last_event(
-  client: NewClient,
-  name: Str,
-  day: Date,
-  later: Date,
-  on: Date,
-) {
-  require client.last_event(on) < day.day_number() <= later.day_number() <= on.day_number()
-  claim client.outcome_by_rule(name, day) == client.outcome_by_rule(name, later)
-}
-
-proof fn first_of_two_filters(visits: [Visit], one: fn(Visit) -> Bool, other: fn(Visit) -> Bool) {
-  claim visits.filter(one).filter(other).first()
-    == visits.first_where(visit => one(visit) and other(visit))
-}
-
-proof fn neighbors_put_all_in_order(visits: [Visit]) {
-  require every at in 1..visits.size { visits[at - 1].date <= visits[at].date }
-  claim is_in_order(visits)
-
-  if visits.size > 1 { neighbors_put_all_in_order(visits[..visits.size - 1]) }
 }

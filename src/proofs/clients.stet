@@ -190,23 +190,6 @@ proof fn met_by_their_first_visits(clients: [Frozen<NewClient>], day: Int) {
   )
 }
 
-// Whether two chains, with their visits, tell the same story through `day`.
-pub spec fn share_a_past(
-  rules: Chain,
-  visits: [Visit],
-  other: Chain,
-  other_visits: [Visit],
-  day: Date,
-) -> Bool {
-  identical(up_to(visits, day.day_number()), up_to(other_visits, day.day_number()))
-    and rules.return_windows == other.return_windows
-    and every stylist in rules.stylists {
-      every same in other.stylists {
-        stylist.name != same.name or stylist.has_the_past_of(same, day)
-      }
-    }
-}
-
 pub proof fn same_past_same_outcome(
   client: NewClient,
   rules: Chain,

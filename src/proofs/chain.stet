@@ -1,0 +1,22 @@
+// Lemmas for the claims in chain.stet.
+part of chain
+
+pub proof fn Stylist.keeps_the_past(self, other: Stylist, day: Date) {
+  require @differs_by_transfers(other, day)
+  claim @has_the_past_of(other, day)
+
+  prove every date: Date {
+    if date < day { @branch_on(date) == other.branch_on(date) }
+  } by {
+    earlier_transfers(@transfers, date, day)
+    earlier_transfers(other.transfers, date, day)
+  }
+}
+
+proof fn earlier_transfers(transfers: [Transfer], date: Date, day: Date) {
+  require date < day
+  claim identical(
+    transfers.filter(transfer => transfer.date <= date),
+    transfers.filter(transfer => transfer.date < day).filter(transfer => transfer.date <= date),
+  )
+}

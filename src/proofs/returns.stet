@@ -1,0 +1,25 @@
+// Lemmas for the claims in returns.stet.
+part of returns
+
+pub proof fn nothing_changes_after_last_event(
+  client: NewClient,
+  name: Str,
+  day: Date,
+  later: Date,
+  on: Date,
+) {
+  require client.last_event(on) < day.day_number() <= later.day_number() <= on.day_number()
+  claim client.outcome_by_rule(name, day) == client.outcome_by_rule(name, later)
+}
+
+proof fn first_of_two_filters(visits: [Visit], one: fn(Visit) -> Bool, other: fn(Visit) -> Bool) {
+  claim visits.filter(one).filter(other).first()
+    == visits.first_where(visit => one(visit) and other(visit))
+}
+
+proof fn neighbors_put_all_in_order(visits: [Visit]) {
+  require every at in 1..visits.size { visits[at - 1].date <= visits[at].date }
+  claim is_in_order(visits)
+
+  if visits.size > 1 { neighbors_put_all_in_order(visits[..visits.size - 1]) }
+}
