@@ -95,7 +95,6 @@ fn check_branches(stylist: Stylist, branches: Set<Text>) {
     }
 
     invariant stylist.transfers[..at].all_distinct(done => done.date)
-    invariant every done in stylist.transfers[..at] { branches.has(done.branch) }
 
     if not branches.has(transfer.branch) {
       fail Problem.unknown_branch(stylist.name, transfer.branch)

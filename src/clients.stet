@@ -31,7 +31,6 @@ pub fn from_visits(rules: Chain, take visits: List<Visit>) -> List<Frozen<NewCli
       client.first_visit == firsts[done] and is_a_client(client.value, rules, all_visits)
     }
 
-    prove identical(client_visits, visits_of(all_visits, firsts[at].client))
     first = client_visits[0]
     days = rules.return_windows[first.service]
     clients.push(Frozen.of(NewClient.new(client_visits, stylists[first.stylist], days)))

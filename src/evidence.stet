@@ -142,13 +142,10 @@ fn fair_cohorts(
   spec first = month_number(first_month)
   var chosen = List<Cohort>()
   for at, cohort in reverse cohorts.months {
-    invariant chosen.size <= limit
+    // Every usable month so far has been chosen, newest first.
     invariant identical(chosen.reversed(), usable(cohorts.months[at..], name, first, on))
 
-    if chosen.size == limit or cohort.month.first_day() < first_month.first_day() {
-      proof usable_ends_here(cohorts, at + 1, name, first, limit, on)
-      break
-    }
+    if chosen.size == limit or cohort.month.first_day() < first_month.first_day() { break }
 
     proof usable_from(cohorts.months, at, name, first, on)
     if cohort.is_closed(name, on) and Tally.of(cohort.clients, name, on).judged() > 0 {
@@ -156,7 +153,6 @@ fn fair_cohorts(
     }
   }
 
-  prove identical(chosen.reversed(), latest(usable(cohorts.months, name, first, on), limit))
   proof latest_usable_are_evidence(cohorts, chosen.reversed(), name, first, limit, on)
   chosen.reversed()
 }

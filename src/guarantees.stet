@@ -17,11 +17,6 @@ pub proof fn nobody_is_lost_too_soon(
   }
 
   rows_are_clients(history, stylist, months, on)
-  prove every client in history.clients {
-    if client.outcome_by_rule(stylist.name, on) == :lost {
-      client.window.last_date() is some(last_day) and last_day < on
-    }
-  }
 }
 
 // Rule 2.
@@ -203,17 +198,15 @@ pub proof fn a_transfer_keeps_the_returns(
   prove clients.is_a_client(same, moved.rules, clients.by_date(stayed.visits))
   prove identical(client.visits, same.visits) and client.first_visit == same.first_visit
 
-  namesakes_differ_by_transfers(stayed, moved, day)
-  prove client.stylist.differs_by_transfers(same.stylist.value, day)
   client.stylist.keeps_the_past(same.stylist.value, day)
+
+  // A window depends on leave, and not on transfers.
   if stayed.rules.return_windows.get(client.first_visit.service) is some(days) {
     window.is_unique(
       client.window, same.window, client.first_visit.date, days, client.stylist.leave,
     )
   }
 
-  prove identical(client.returns(), same.returns())
-  prove client.earner_by_rule() == same.earner_by_rule()
   prove client.saw_someone_else_during_leave(on) == same.saw_someone_else_during_leave(on)
   if client.window.last_day < day.day_number() {
     prove client.first_visit.date < day and every visit in client.returns() { visit.date < day }

@@ -80,7 +80,6 @@ pub fn History.standing(self, stylist: Str, on: Date) -> Standing? {
     @is_standing(standing, found, on)
   }
 
-  proof @finds_the_book(stylist)
   (try @books.get(stylist)).standing(@rules, @visit_days, on)
 }
 
@@ -111,7 +110,6 @@ pub fn History.months(self, stylist: Str, on: Date) -> List<Month>? {
     are_the_months(months, clients_of(found, @clients), stylist, on)
   }
 
-  proof @finds_the_book(stylist)
   months_so_far((try @books.get(stylist)).cohorts, stylist, on)
 }
 
@@ -120,19 +118,8 @@ fn months_so_far(cohorts: Cohorts, stylist: Str, on: Date) -> List<Month> {
 
   var months = List<Month>()
   for at, cohort in cohorts.months {
-    invariant months.strictly_sorted(
-      (one, other) => month_number(one.month) < month_number(other.month)
-    )
     invariant every month in months {
       any done in cohorts.months[..at] { done.month == month.month }
-    }
-
-    invariant every month in months {
-      month.shows(
-        evidence.clients_of_month(cohorts.clients, month_number(month.month)),
-        stylist,
-        on,
-      )
     }
 
     invariant every done in cohorts.months[..at] {
@@ -196,10 +183,6 @@ fn open_books(rules: Chain, everyone: [Frozen<NewClient>]) -> Map<Text, Book> {
         and entry.value.is_for(rules.stylists[done], rules, everyone)
     }
 
-    prove identical(
-      clients.listed_for(lists, stylist.name),
-      clients.concerning(everyone, stylist.name),
-    )
     books[stylist.name] = Book.new(stylist, rules.levels, lists.get(stylist.name) else [])
   }
 

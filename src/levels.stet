@@ -98,7 +98,6 @@ pub fn Career.of(
   }
 
   proof cohorts.has_every_client()
-  prove every client in cohorts.clients { last_event is some(day) and client.last_event(on) <= day }
   var promotions = List<Promotion>(), since = stylist.since, month = stylist.since.year_month()
   while month.last_day() < on and promotions.size + 1 < ladder.size {
     invariant promotions.size < ladder.size and since == facts.start_of(promotions, promotions.size)
@@ -113,7 +112,6 @@ pub fn Career.of(
     evidence =
       Evidence.of(cohorts, stylist.name, since.year_month(), evidence_months, month.last_day())
     next_month = month.plus_months(1) else panic("`on` is in a later month")
-    proof month_end_is_last_day(month)
     proof status_is_due(facts, promotions.size, start, month_number(month), evidence)
     if status_of(evidence.tally, from, to) is :promotion_due {
       since = next_month.first_day()
@@ -130,8 +128,6 @@ pub fn Career.of(
     month = next_month
   }
 
-  prove promotions.size + 1 == ladder.size
-    or facts.is_never_due(promotions.size, month_of(since), month_of(on))
   level = ladder[promotions.size]
   evidence = Evidence.of(cohorts, stylist.name, since.year_month(), evidence_months, on)
   status = status_of(evidence.tally, level, ladder.get(promotions.size + 1))

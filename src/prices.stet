@@ -50,7 +50,6 @@ internal fn VisitDays.of(
     add_client(edit by_stylist, next.first_visit.client, next.visits)
   }
 
-  proof strangers_have_no_days(all_clients, visits)
   VisitDays { by_stylist, visits }
 }
 
@@ -104,7 +103,6 @@ pub fn VisitDays.quote(
 ) -> Quote {
   claim result.keeps_promises(career, days_seen(@visits, stylist, client), rule, on)
 
-  prove days_in(@by_stylist, stylist, client) == days_seen(@visits, stylist, client)
   by_client = @by_stylist.get(stylist) else return :regular(career.level.price)
   days = by_client.get(client) else return :regular(career.level.price)
   quote(career, days, rule, on)

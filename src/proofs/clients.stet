@@ -152,10 +152,8 @@ proof fn first_visits_up_to(visits: [Visit], day: Int) {
     first_visits_up_to(before, day)
     if last.date.day_number() <= day {
       filter_all(visits, visit => visit.date.day_number() <= day)
-      filter_all(first_visits(visits), visit => visit.date.day_number() <= day)
     } else {
       prove identical(up_to(visits, day), up_to(before, day))
-      prove identical(up_to(first_visits(visits), day), up_to(first_visits(before), day))
     }
   }
 }
@@ -251,7 +249,6 @@ proof fn later_events_are_ignored(
       client.window.last_day,
       day.day_number(),
     )
-    prove identical(client.returns(), same.returns())
     prove client.earner_by_rule() == same.earner_by_rule()
     prove client.first_visit.date < day and every visit in client.returns() { visit.date < day }
     prove client.came_back_to_old_branch() == same.came_back_to_old_branch()

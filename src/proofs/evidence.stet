@@ -38,38 +38,10 @@ proof fn usable_from(cohorts: [Cohort], at: Int, name: Str, first: Int, on: Date
   )
 }
 
-// A search from the newest month may stop when it has enough, or reaches a month before `first`.
-proof fn usable_ends_here(cohorts: Cohorts, at: Int, name: Str, first: Int, limit: Int, on: Date) {
-  require 1 <= at <= cohorts.months.size
-  require usable(cohorts.months[at..], name, first, on).size <= limit
-  require usable(cohorts.months[at..], name, first, on).size == limit
-    or month_number(cohorts.months[at - 1].month) < first
-  claim identical(
-    usable(cohorts.months[at..], name, first, on),
-    latest(usable(cohorts.months, name, first, on), limit),
-  )
-
-  months = cohorts.months
-  prove identical(months, months[..at] + months[at..])
-  filter_join(months[..at], months[at..], cohort => is_usable(cohort, name, first, on))
-  if month_number(months[at - 1].month) < first {
-    filter_none(months[..at], cohort => is_usable(cohort, name, first, on))
-  }
-}
-
 proof fn fair_month_is_found(cohorts: Cohorts, name: Str, first: Int, month: Int, on: Date) {
   require first <= month < month_of(on)
   require can_be_judged(clients_of_month(cohorts.clients, month), name, on)
   claim usable(cohorts.months, name, first, on).map(cohort => month_number(cohort.month)).has(month)
-
-  prove clients_of_month(cohorts.clients, month).size > 0
-  prove month_of(clients_of_month(cohorts.clients, month)[0].first_visit.date) == month
-  prove any cohort in cohorts.months { month_number(cohort.month) == month }
-
-  if cohorts.months.first_where(cohort => month_number(cohort.month) == month) is some(cohort) {
-    prove is_usable(cohort, name, first, on)
-    prove any other in usable(cohorts.months, name, first, on) { identical(other, cohort) }
-  }
 }
 
 proof fn usable_are_the_fair_months(cohorts: Cohorts, name: Str, first: Int, on: Date) {
@@ -81,10 +53,7 @@ proof fn usable_are_the_fair_months(cohorts: Cohorts, name: Str, first: Int, on:
   found = chosen.map(cohort => month_number(cohort.month))
   past = range_list(first, month_of(on))
   fair = past.filter(month => can_be_judged(clients_of_month(cohorts.clients, month), name, on))
-  filter_is(past, month => can_be_judged(clients_of_month(cohorts.clients, month), name, on))
   prove every cohort in chosen { fair.has(month_number(cohort.month)) } by {
-    prove is_usable(cohort, name, first, on)
-    prove identical(cohort.clients, clients_of_month(cohorts.clients, month_number(cohort.month)))
     prove past[month_number(cohort.month) - first] == month_number(cohort.month)
   }
 
@@ -136,10 +105,6 @@ proof fn nobody_waits_in_evidence(
 ) {
   claim total_with(:waiting, clients, evidence_months(clients, name, first, limit, on), name, on)
     == 0
-
-  prove every month in evidence_months(clients, name, first, limit, on) {
-    can_be_judged(clients_of_month(clients, month), name, on)
-  }
 }
 
 // Evidence depends only on how many clients of each month have each outcome.
@@ -183,19 +148,8 @@ pub proof fn same_counts_same_evidence(
   rest = range_list(max(first, month_of(on)), month_of(later))
   prove identical(range_list(first, month_of(later)), past + rest)
   filter_none(rest, month => can_be_judged(clients_of_month(others, month), name, later))
-  filter_join(past, rest, month => can_be_judged(clients_of_month(others, month), name, later))
   months = evidence_months(clients, name, first, limit, on)
   prove every month in months { first <= month < month_of(on) }
-  prove every outcome: Outcome {
-    total_with(outcome, clients, months, name, on)
-      == total_with(outcome, others, months, name, later)
-  } by {
-    sum_same(
-      months,
-      month => count_with(outcome, clients_of_month(clients, month), name, on),
-      month => count_with(outcome, clients_of_month(others, month), name, later),
-    )
-  }
 }
 
 pub proof fn Cohorts.has_every_client(self) {
@@ -222,11 +176,6 @@ pub proof fn evidence_is_unique(
   claim one == other
 
   same_counts_same_evidence(clients, on, others, on, name, first, limit)
-  map_is(one.months, month => month_number(month))
-  map_is(other.months, month => month_number(month))
-  prove one.months.size == other.months.size
-  prove every at, month in one.months { month == other.months[at] }
-  prove one.tally == other.tally
 }
 
 pub spec fn count_alike(

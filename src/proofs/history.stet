@@ -35,9 +35,6 @@ proof fn rows_are_clients(history: History, stylist: Stylist, months: [Month], o
   } by {
     cohort = evidence.clients_of_month(own, month_number(month.month))
     prove month.shows(cohort, stylist.name, on)
-    prove every known in known_to(cohort, stylist.name, on) {
-      any client in history.clients { identical(client, known) }
-    }
   }
 }
 
@@ -54,12 +51,6 @@ proof fn cover_excuses(
   require visit.stylist != stylist.name and stylist.is_away(visit.date)
   claim client.first_visit.client != visit.client
     or client.outcome_by_rule(stylist.name, on) != :lost
-
-  if client.first_visit.client == visit.client and client.stylist.name == stylist.name {
-    prove client.stylist.value == stylist
-    prove client.visits.has(visit)
-    prove client.saw_someone_else_during_leave(on)
-  }
 }
 
 spec fn is_counted(
@@ -161,10 +152,6 @@ proof fn same_past_same_counts(
   clients.first_visits_of_those_met(other.clients, other.rules, other.visits, number)
   clients.up_to_twice(history.visits, day.day_number(), number)
   clients.up_to_twice(other.visits, day.day_number(), number)
-  map_is(met, client => client.first_visit)
-  map_is(others, client => client.first_visit)
-  prove met.size == others.size
-  prove every at, client in met { client.first_visit == others[at].first_visit }
   prove every at, client in met {
     client.outcome_by_rule(stylist.name, on) == others[at].outcome_by_rule(stylist.name, on)
   } by {

@@ -1,10 +1,6 @@
 // Lemmas for the claims in levels.stet.
 part of levels
 
-proof fn month_end_is_last_day(month: YearMonth) {
-  claim month_end(month_number(month)) == month.last_day()
-}
-
 proof fn status_is_due(facts: Facts, rank: Int, first: Int, month: Int, found: Evidence) {
   require 0 <= rank and rank + 1 < facts.ladder.size
   require found.is_drawn_from(
@@ -36,7 +32,6 @@ proof fn never_due_again(facts: Facts, rank: Int, first: Int, quiet: YearMonth, 
   require facts.is_never_due(rank, first, month_number(quiet) + 1)
   claim facts.is_never_due(rank, first, month_of(on))
 
-  prove not facts.is_due(rank, first, month_number(quiet))
   prove every month in month_number(quiet)..month_of(on) {
     not facts.is_due(rank, first, month)
   } by {
@@ -58,11 +53,6 @@ proof fn quiet_months_are_alike(
 
   day = month_end(month_number(quiet))
   later_day = month_end(later)
-  month_end_is_last_day(quiet)
-  prove quiet.first_day().day_number()
-    <= day.day_number()
-    <= later_day.day_number()
-    <= on.day_number()
   prove every client in facts.clients {
     client.outcome_by_rule(facts.name, day) == client.outcome_by_rule(facts.name, later_day)
   } by {
@@ -91,7 +81,6 @@ proof fn due_alike(facts: Facts, other: Facts, day: Date, rank: Int, first: Int,
   claim facts.is_due(rank, first, month) == other.is_due(rank, first, month)
 
   on = month_end(month)
-  prove evidence.count_alike(facts.clients, other.clients, facts.name, 0, on)
   evidence.same_counts_same_evidence(
     facts.clients, on, other.clients, on, facts.name, first, facts.evidence_months,
   )
@@ -126,13 +115,10 @@ pub proof fn same_facts_same_promotion(
   first = month_of(facts.start_of(career.promotions, rank))
   month = month_of(promotion.date) - 1
   prove facts.was_earned(promotion, rank, first)
-  prove first <= month
   if rank > 0 {
-    prove career.promotions[rank - 1].date < promotion.date
     same_facts_same_promotion(career, facts, on, same, other, other_on, day, rank - 1)
   }
 
-  prove rank <= same.promotions.size and month_of(other.start_of(same.promotions, rank)) == first
   prove every past in first..month + 1 {
     facts.is_due(rank, first, past) == other.is_due(rank, first, past)
   } by {
@@ -140,14 +126,10 @@ pub proof fn same_facts_same_promotion(
     due_alike(facts, other, day, rank, first, past)
   }
 
-  prove other.is_due(rank, first, month) and other.is_never_due(rank, first, month)
-  prove rank + 1 < other.ladder.size and month < month_of(other_on)
-  prove rank < same.promotions.size
   twin = same.promotions[rank]
   prove other.was_earned(twin, rank, first)
   prove twin.date == promotion.date
   month_ends_before(promotion.date, day, month)
-  prove evidence.count_alike(facts.clients, other.clients, facts.name, 0, month_end(month))
   evidence.evidence_is_unique(
     promotion.evidence,
     facts.clients,
@@ -171,7 +153,6 @@ pub proof fn same_facts_same_career(
   require facts.agree_through(other, on)
   claim career == same
 
-  prove other.agree_through(facts, on)
   prove every rank, promotion in career.promotions { same.promotions.get(rank) == promotion } by {
     same_facts_same_promotion(career, facts, on, same, other, on, on, rank)
   }
@@ -180,13 +161,6 @@ pub proof fn same_facts_same_career(
     same_facts_same_promotion(same, other, on, career, facts, on, on, career.promotions.size)
   }
 
-  prove if career.promotions.size > 0 {
-    same.promotions.get(career.promotions.size - 1) is not none
-  }
-
-  prove career.promotions == same.promotions
-  prove career.since == same.since
-  prove evidence.count_alike(facts.clients, other.clients, facts.name, 0, on)
   evidence.evidence_is_unique(
     career.evidence,
     facts.clients,

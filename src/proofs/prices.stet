@@ -38,7 +38,6 @@ proof fn one_more_client(all_clients: [Frozen<NewClient>], visits: [Visit], at: 
   }
 
   name = all_clients[at].first_visit.client
-  prove identical(all_clients[at].visits, clients.visits_of(visits, name))
   prove every stylist: Text {
     days_seen(clients.visits_of(visits, name), stylist, name) == days_seen(visits, stylist, name)
   } by {
@@ -52,13 +51,4 @@ proof fn only_own_visits_matter(visits: [Visit], stylist: Str, client: Str) {
       .filter(visit => visit.stylist == stylist and visit.client == client),
     visits.filter(visit => visit.stylist == stylist and visit.client == client),
   )
-}
-
-proof fn strangers_have_no_days(all_clients: [Frozen<NewClient>], visits: [Visit]) {
-  require clients.share_out(all_clients, visits)
-  claim every stylist: Text {
-    every client: Text {
-      is_among(client, all_clients) or days_seen(visits, stylist, client).size == 0
-    }
-  }
 }

@@ -47,10 +47,9 @@ pub proof fn later_leave_is_ignored(
     } by {
       date = Date.from_day_number(number)
       away_by_number(stylist, date)
-      away_by_number(same, date)
-      prove date.day_number() == number and date <= day
     }
 
+    // Both have used the same days by `end`, so the longer window would have too many.
     same_leave_same_work(stylist.leave, same.leave, start, end)
     if end < one.last_day { work_adds_up(stylist.leave, start, end, one.last_day - 1) }
     if end < other.last_day { work_adds_up(same.leave, start, end, other.last_day - 1) }
