@@ -5,6 +5,7 @@
 - **Does leave excuse a client whose window had already closed?** The spec says "never", so it does: from the day that a lost client sees someone else during the stylist's leave, they stop counting against that stylist. Earlier months' promotions aren't decided again.
 - **Does a client who waits out a stylist's leave get longer to return?** Here they do: days of leave don't use up a window. Otherwise a long leave would lose every client who waited for that stylist.
 - **Is a client lost if their stylist transfers and they never come back at all?** Here they are. Only those who came back to the branch that the stylist left are excused, since excusing all would leave only the returns to count.
+- **Should excusing a client be able to delay a promotion?** Here it can. A stylist with one kept client and one lost meets "50% of 2 clients". If leave or a transfer excuses the lost one, only one client is left, which is too few until another is judged.
 
 ## Rules that must always hold
 1. A client isn't counted as lost while their return window is open.
@@ -20,6 +21,7 @@
 - An unknown stylist, branch, service, level or JSON field refuses the whole input, even in a visit after the report's date. So do a repeated stylist or level, and two transfers of one stylist on one day.
 - If a client has several visits on their first day, the first one listed decides their stylist and window. The others aren't returns.
 - A new client belongs to the stylist who served them, whoever they asked for.
+- The branch that a stylist has left is the one that they were based at on the client's first day. A return to it is excused only while they're based elsewhere.
 - A client whose first visit was before a stylist's `since` never counts for or against that stylist.
 - A won client joins the winner's month of their first visit when their window closes, and doesn't hold that month open until then.
 - A closed month in which no client counts doesn't use up one of the `evidence_months`. Months needn't close in order.
@@ -27,7 +29,8 @@
 - Spells of leave may overlap, and a visit to a stylist who is on leave is accepted.
 - Leave with no end keeps open every window that it interrupts. A stylist who has left the chain can be recorded that way.
 - A level has one price, whatever the service. An old price is only for the promoted stylist, at any branch.
-- After two promotions, a client pays the lowest price that's still promised, and then the next.
+- After two promotions, a client pays the lowest price that's still promised, and then the next. Of two promises of one price, the longer is shown.
+- A level may be easier or cheaper than the one below it. An old price that's no lower than the present one isn't shown.
 - Only promotions that the program works out give old prices, so moving a stylist's `since` past one ends them.
 - Before a stylist's `since`, they're shown at the level that the chain gave them.
 - Rates are compared exactly, and shown rounded down.

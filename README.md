@@ -61,20 +61,31 @@ Start at [src/history.stet](src/history.stet). The library reads no files and no
 A History also has `standing`, `months` and `quote`, for one stylist. You can build the `Chain` and its `Visit`s as plain records, in place of reading them.
 
 ## What's proved, and what's tested
-Proved, for any one client's visits and their stylist's leave:
-- A client isn't counted as lost while their window is open. A window has exactly its number of days outside the stylist's leave.
-- A client's return is credited to at most one stylist. They're kept exactly when they came back for their stylist in time.
-- A client who saw someone else during the stylist's leave isn't counted as lost.
+The proofs run from the `Chain` and `Visit`s that a History is given to the answers that it returns, for any chain and any date.
 
-Proved, for the months and visits that a stylist is given:
-- No promotion or review rests on too few clients, or on a month in which a client is still waiting. Promotions go up one level at a time, each on evidence that meets that level's requirements.
-- A stylist is under review exactly when their evidence falls short of their level.
-- A client pays no more than the level's price or any old price that they're still promised, and pays less only by such a promise.
+Proved, of those answers:
+- Input is refused exactly when a name is unknown, a stylist or level is repeated, or a stylist has two transfers on one day.
+- Each client is judged once, on all of their own visits, with the stylist and the service's window of their first. A window has exactly its number of days outside that stylist's leave.
+- Who is waiting, kept, won, excused or lost is exactly as "How it decides" says. `months` shows each of a stylist's clients in the month of their first visit, with the right counts.
+- Evidence is exactly the latest closed months, at the present level, in which a client counts. Its counts are those of the stylist's real clients.
+- A stylist moves up one level the day after each month that ends with them meeting its requirements and facing no review, and at no other time. They're under review exactly when their evidence has enough clients and falls short of their level.
+- A client pays the lowest of the level's price and the old prices that they're still promised, going by the days on which they saw that stylist. The last day shown is that of a promise of that price. Everyone with an old price is listed, and nobody else.
+- A stylist is shown at the branch of their latest transfer, and as on leave exactly when they are.
 
-Only tested, mostly against a day-by-day model on generated chains:
-- Sorting visits to their clients, stylists and months, and picking the latest months as evidence.
-- That a promotion comes when it's due, and that later events never change one.
-- Everything about transfers, which other stylist wins a client, and the last day shown for an old price.
-- Reading the files, refusing unknown names, and what the command prints.
+Also proved, in [src/guarantees.stet](src/guarantees.stet):
+- Nobody is shown as lost until the last day of their window has passed.
+- No client is shown as kept or won for two stylists.
+- A client who has seen someone else during a stylist's leave isn't shown as lost to that stylist.
+- A promotion keeps its date, levels and evidence, whatever visits, leave or transfers are dated from its first day on. This doesn't cover backdated records, or a change to the levels, the windows, `evidence_months` or that stylist's `level` or `since`, any of which can change it.
+- On the day of a transfer, a stylist has the level, evidence and review that they'd have had by staying. Afterward, given the same visits, it can only decide whether a client whose window hadn't closed is lost or excused. Excused clients aren't counted, so that can bring a later promotion forward or put it off.
 
-Numbers' ranges and the order of a leave's dates are checked as they're read.
+The proofs cover calls that return, and don't rule out a panic. They take Stet's own library as correct.
+
+Only tested:
+- Reading the two files, and what the command prints and exits with.
+- The order of old prices and of a month's clients, that nobody's old price is listed twice, and that of two promises of one price, the longer is shown.
+- That nothing panics, on generated chains, damaged files and a million visits.
+
+The tests also compare History with a day-by-day model that shares no code with it or its claims, on generated chains whose levels may be easier or cheaper than those below.
+
+Checked at run time: numbers' ranges and the order of a leave's dates, as they're read, and that the visits given to `NewClient.new` are in order.

@@ -42,6 +42,19 @@ test "a stylist takes their evidence, level and old prices to a new branch" {
     == Standing { ..stayed, branch: "South" }
 }
 
+test "a client who is excused by a transfer can leave too few for a promotion" {
+  visits: List<Visit> = [
+    visit("2026-01-05", "cy", "Ann"),
+    visit("2026-01-10", "cy", "Ann"),
+    visit("2026-01-05", "di", "Ann"),
+    visit("2026-01-25", "di", "Bo"),
+  ]
+  transfers: List<Transfer> = [Transfer { date: date("2026-01-20"), branch: "South" }]
+  (ann, level) = each((junior("Ann"), "Senior"), (Stylist { ..junior("Ann"), transfers }, "Junior"))
+  history = History.new(chain_of([ann, junior("Bo")]), visits)
+  expect standing_of(history, "Ann", "2026-03-01").career.level.name == level
+}
+
 test "a client is new only once, at whatever branch and with whichever stylist" {
   visits: List<Visit> = [
     visit("2025-12-31", "cy", "Ann"),
