@@ -106,6 +106,22 @@ test "price shows what one client pays" with scenarios {
   })
 }
 
+test "a no-break space after a client's name doesn't make them someone else" with scenarios {
+  with_examples(() => {
+    expected = ask("levels")
+    write_file("visits.csv", example_visits.replace("02-12,Eli,", "02-12,Eli\u{a0},"))
+    expect ask("levels") == expected
+  })
+}
+
+test "price finds a client by the same padded name that their visits have" with scenarios {
+  with_examples(() => {
+    write_file("visits.csv", example_visits.replace("Dora", "Dora  "))
+    expect ask("price Ana 'Dora  '")
+      == CommandResult { stdout: "28.00 (old price, last day: 2026-09-27)\n" }
+  })
+}
+
 test "bad input exits with 1, and says where it is" with scenarios {
   with_examples(() => {
     expect ask(each("stylist Zed", "price Zed Dora"))
