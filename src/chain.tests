@@ -1,4 +1,4 @@
-import ./samples { chain_of, date, junior, leave, visit }
+import ./samples { chain_of, date, every_space, junior, leave, visit }
 
 const chain_json = `
   {
@@ -46,6 +46,17 @@ test "visits are read from CSV, with or without a request" {
     visit("2026-01-05", "cy", "Ann"),
     Visit { ..visit("2026-01-20", "cy", "Bo"), requested: "Ann" },
   ]
+}
+
+test "any space is dropped around each name in a visit, and kept inside it" {
+  for space in every_space() {
+    client = "cy{space}lee"
+    for (before, after) in [(space[..], ""), ("", space[..]), (" {space}", "{space} {space}")] {
+      cells = [client[..], "Bo", "North", "cut", "Ann"].map(name => "\"{before}{name}{after}\"")
+      expect read_visits("{header}2026-01-20,{cells.join(",")}\n")
+        == [Visit { ..visit("2026-01-20", client, "Bo"), requested: "Ann" }]
+    }
+  }
 }
 
 test "a visit needs a date and a client" {

@@ -1,5 +1,6 @@
 // These tests run the real main on a simulated machine, with the files in examples/.
 import server/scenarios { CommandResult, run_command, write_file }
+import ./samples { every_space }
 
 const example_chain: [u8] = embed "../examples/chain.json"
 const example_visits: [u8] = embed "../examples/visits.csv"
@@ -119,6 +120,15 @@ test "price finds a client by the same padded name that their visits have" with 
     write_file("visits.csv", example_visits.replace("Dora", "Dora  "))
     expect ask("price Ana 'Dora  '")
       == CommandResult { stdout: "28.00 (old price, last day: 2026-09-27)\n" }
+  })
+}
+
+test "price finds a client with any space around their name" with scenarios {
+  with_examples(() => {
+    for space in every_space() {
+      expect ask("price Ana '{space}Dora{space}'")
+        == CommandResult { stdout: "28.00 (old price, last day: 2026-09-27)\n" }
+    }
   })
 }
 

@@ -7,6 +7,16 @@ pub fn date(text: Str) -> Date { Date.parse(text) else panic("a test's date is v
 
 pub fn leave(from: Str, to: Str) -> Leave { Leave { from: date(from), to: date(to) } }
 
+// Each character that Unicode calls white space. The last of them is U+3000.
+pub fn every_space() -> List<Text> {
+  var spaces = List<Text>()
+  for code in 0..=0x3000 {
+    if Char.of(u32(code)) is some(char) and char.is_space() { spaces.push("{char}") }
+  }
+
+  spaces
+}
+
 pub fn junior(name: Str) -> Stylist {
   Stylist { name, branch: "North", level: "Junior", since: date("2026-01-01") }
 }
