@@ -17,7 +17,7 @@
 7. What happens later never changes a promotion that has been made.
 
 ## Other rules
-- Names are compared exactly, apart from spaces around a CSV cell. Two clients with one name are one client, so use an id.
+- Names are compared exactly, apart from spaces, including no-break ones, around a name in the CSV or the client given to `price`. Two clients with one name are one client, so use an id.
 - An unknown stylist, branch, service, level or JSON field refuses the whole input, even in a visit after the report's date. So do a repeated stylist or level, and two transfers of one stylist on one day.
 - If a client has several visits on their first day, the first one listed decides their stylist and window. The others aren't returns.
 - A new client belongs to the stylist who served them, whoever they asked for.

@@ -2,6 +2,7 @@
 import csv
 import json { Json }
 import time { Date }
+import unicode
 
 part proofs/chain
 
@@ -61,7 +62,24 @@ pub Visit is csv.Csv
 pub fn read_chain(text: Str) -> Chain { json.decode_strict<Chain>(text) }
 
 pub fn read_visits(text: Str) -> List<Visit> {
-  csv.decode<Visit>(text, ',', csv.RecordOptions { trim_cells: true })
+  var visits = csv.decode<Visit>(text, ',', csv.RecordOptions { trim_cells: true })
+  for edit visit in visits {
+    trim(edit visit.client)
+    trim(edit visit.stylist)
+    trim(edit visit.branch)
+    trim(edit visit.service)
+    if edit visit.requested is some(name) { trim(edit name) }
+  }
+
+  visits
+}
+
+// `trim_cells` only knows plain spaces and tabs, and a no-break space would make one client two.
+fn trim(edit name: Name) {
+  trimmed = unicode.trim(name)
+
+  // allow(slow-guard): it's only run on a name that was padded, and what's left isn't blank.
+  if trimmed.size < name.size { name = Text(trimmed) }
 }
 
 pub fn Leave.covers(self, date: Date) -> Bool {

@@ -3,6 +3,7 @@ import cli
 import io
 import system
 import time { Date }
+import unicode
 import ./chain
 import ./history { History }
 import ./report
@@ -54,8 +55,11 @@ fn answer(history: History, command: Command, on: Date) -> Text {
       months = history.months(name, on) else fail no_such_stylist(name)
       report.one_stylist(standing, months, on)
     }
-    :price(stylist, client) =>
-      report.price(history.quote(stylist, client, on) else fail no_such_stylist(stylist))
+    :price(stylist, client) => {
+      // The visits' names were trimmed, and a client who isn't among them pays the regular price.
+      quote = history.quote(stylist, unicode.trim(client), on) else fail no_such_stylist(stylist)
+      report.price(quote)
+    }
   }
 }
 
