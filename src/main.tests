@@ -159,6 +159,15 @@ test "a missing file or date exits with 2" with scenarios {
   })
 }
 
+test "an option that's given twice is refused, and isn't dropped for the second" with scenarios {
+  with_examples(() => {
+    write_file("market.csv", "date,client,stylist,branch,service,requested\n")
+    (option, value) =
+      each(("--visits", "market.csv"), ("--chain", "chain.json"), ("--on", "2026-01-01"))
+    expect ask("{option} {value} levels") == refused(2, "{option} was given twice (see --help)")
+  })
+}
+
 // Changes one byte of a file, or cuts it off there.
 fn damaged(file: [u8], position: u16, new_byte: u8?) -> List<u8> {
   var bytes = file.list()
