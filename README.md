@@ -18,7 +18,7 @@ Build it with `stet build`, and try the example chain:
 
 In place of `levels`, `stylist Ana` shows her promotions, her months and what became of each new client, and `price Ana Dora` shows what Dora pays her. `--on` has no default, because with an old export and today's date, clients who have since come back would count as lost.
 
-It exits with 1 for a mistake in the data or an unknown stylist, 2 for a wrong option or an unreadable file, and 3 if output was lost. A million visits take about 2 seconds and 500 MB.
+It exits with 1 for a mistake in the data or an unknown stylist, 2 for a wrong or repeated option or an unreadable file, and 3 if output was lost. A million visits take about 2 seconds and 500 MB.
 
 ## What the chain supplies
 [examples/chain.json](examples/chain.json) has:

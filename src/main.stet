@@ -71,7 +71,10 @@ fn run(options: Options) {
 }
 
 fn main() -> u8 {
-  options = cli.read<Options>("stylist-levels") catch e { return cli.report(e) }
+  options = cli.read<Options>("stylist-levels", reject_repeats: true) catch e {
+    return cli.report(e)
+  }
+
   run(options) catch failure {
     return io.report(
       failure.cause.exit_code,
