@@ -1,0 +1,33 @@
+#!/bin/sh
+# Adds this project to another as a package, and calls it from there as README.md says to.
+set -eu
+
+project=$(cd "$(dirname "$0")/.." && pwd)
+work=$(mktemp -d)
+trap 'rm -rf "$work"' EXIT
+
+stet new "$work/caller" tool empty
+cd "$work/caller"
+stet add "$project" salon/stylist_levels
+cp "$project/examples/chain.json" "$project/examples/visits.csv" src/
+
+cat > src/main.stet <<'END'
+import time { Date }
+import salon/stylist_levels { History, read_chain, read_visits }
+
+const example_chain: Str = embed "chain.json"
+const example_visits: Str = embed "visits.csv"
+
+fn under_review(chain_json: Str, visits_csv: Str, on: Date) -> List<Text> {
+  history = History.new(read_chain(chain_json), read_visits(visits_csv))
+  history.standings(on).filter(one => one.career.status is :under_review).map(one => one.name)
+}
+
+fn main() {
+  on = Date { year: 2026, month: 7, day: 1 }
+  Console.print(under_review(example_chain, example_visits, on).join(", "))
+}
+END
+
+reviewed=$(stet run src/main.stet)
+[ "$reviewed" = Ben ] || { echo "under review: expected 'Ben', but got '$reviewed'"; exit 1; }
