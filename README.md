@@ -47,18 +47,17 @@ If they weren't kept, the first other stylist that they asked for in the window 
 New clients are grouped by the month of their first visit. A month closes when it's over and none of its clients is waiting, and the evidence is the latest closed months at the stylist's present level. If it meets the next level's requirements on the last day of a month, the stylist moves up the next day. They face a review for as long as it falls short of their own level's. [NOTES.md](NOTES.md) has the finer points and the open questions.
 
 ## Using the library
-Start at [src/history.stet](src/history.stet). The library reads no files and no clock.
+In your own Stet project, run `stet add DIR salon/stylist_levels`, where DIR is this folder. [stylist_levels.stet](stylist_levels.stet) lists what you can import. The library reads no files and no clock.
 
     import time { Date }
-    import ./chain
-    import ./history { History }
+    import salon/stylist_levels { History, read_chain, read_visits }
 
     fn under_review(chain_json: Str, visits_csv: Str, on: Date) -> List<Text> {
-      history = History.new(chain.read_chain(chain_json), chain.read_visits(visits_csv))
+      history = History.new(read_chain(chain_json), read_visits(visits_csv))
       history.standings(on).filter(one => one.career.status is :under_review).map(one => one.name)
     }
 
-A History also has `standing`, `months` and `quote`, for one stylist. You can build the `Chain` and its `Visit`s as plain records, in place of reading them.
+A History also has `standing`, `months` and `quote`, for one stylist, in [src/history.stet](src/history.stet). You can build the `Chain` and its `Visit`s as plain records, in place of reading them.
 
 ## What's proved, and what's tested
 The proofs run from the `Chain` and `Visit`s that a History is given to the answers that it returns, for any chain and any date.

@@ -50,7 +50,7 @@ pub fn group_by_month(clients: [Frozen<NewClient>]) -> Cohorts {
 }
 
 // Counts what these clients mean for the stylist called `name`.
-pub fn Tally.of(clients: [Frozen<NewClient>], name: Str, on: Date) -> Tally {
+internal fn Tally.of(clients: [Frozen<NewClient>], name: Str, on: Date) -> Tally {
   claim result.waiting
     == clients.count(client => client.stylist.name == name and client.window.is_open(on))
   claim result.is_count_of(clients, name, on)
@@ -95,7 +95,7 @@ pub fn Cohort.is_closed(self, name: Str, on: Date) -> Bool {
 
 // Returns the latest `limit` closed months from `first_month` on. A month in which no client counts
 // is passed over, so that excused clients can't push a good month out.
-pub fn Evidence.of(
+internal fn Evidence.of(
   cohorts: Cohorts,
   name: Str,
   first_month: YearMonth,
@@ -170,7 +170,12 @@ pub spec fn count_with(outcome: Outcome, clients: [Frozen<NewClient>], name: Str
   clients.count(client => client.outcome_by_rule(name, on) == outcome)
 }
 
-pub spec fn Tally.is_count_of(self, clients: [Frozen<NewClient>], name: Str, on: Date) -> Bool {
+internal spec fn Tally.is_count_of(
+  self,
+  clients: [Frozen<NewClient>],
+  name: Str,
+  on: Date,
+) -> Bool {
   @waiting == count_with(:waiting, clients, name, on)
     and @kept == count_with(:kept, clients, name, on)
     and @won == count_with(:won, clients, name, on)
@@ -216,7 +221,7 @@ pub spec fn total_with(
 }
 
 // Whether this has just the right months, and counts each of their clients once.
-pub spec fn Evidence.is_drawn_from(
+internal spec fn Evidence.is_drawn_from(
   self,
   clients: [Frozen<NewClient>],
   name: Str,

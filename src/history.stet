@@ -1,4 +1,4 @@
-// The library's front door. Make a History once, and then ask it about any date.
+// Puts the rules together. Make a History once, and then ask it about any date.
 import time { Date, YearMonth }
 import ./chain { Chain, Level, Price, Stylist, Visit }
 import ./checks
@@ -16,7 +16,7 @@ pub type History {
   books: Map<Text, Book>,
   visit_days: VisitDays,
   pub readonly visits: ProofOnly<List<Visit>>,  // As they were given.
-  pub readonly clients: ProofOnly<List<Frozen<NewClient>>>,
+  internal readonly clients: ProofOnly<List<Frozen<NewClient>>>,
 }
   claim @rules.stylists.all_distinct(stylist => stylist.name)
 
@@ -46,8 +46,8 @@ pub data Month { month: YearMonth, is_closed: Bool, tally: Tally, clients: List<
 pub data Client { name: Text, first_visit: Date, window_ends: Date?, outcome: Outcome }
 
 // The visits may be in any order, though of a client's visits on one day, the first listed is
-// taken as the earliest. Fails with a `checks.Problem`.
-pub fn History.new(take rules: Chain, take visits: List<Visit>) -> History {
+// taken as the earliest.
+pub fn History.new(take rules: Chain, take visits: List<Visit>) -> History fails checks.Problem {
   claim succeeds == checks.names_agree(old rules, old visits)
   claim if succeeds {
     identical(result.rules, old rules) and identical(result.visits, old visits)
@@ -231,7 +231,7 @@ pub spec fn History.is_standing(self, standing: Standing, stylist: Stylist, on: 
     )
 }
 
-pub spec fn History.facts(self, stylist: Stylist) -> Facts {
+internal spec fn History.facts(self, stylist: Stylist) -> Facts {
   Facts {
     name: stylist.name,
     since: stylist.since,
@@ -272,7 +272,7 @@ pub spec fn are_the_months(months: [Month], own: [Frozen<NewClient>], name: Str,
     }
 }
 
-pub spec fn Month.shows(self, cohort: [Frozen<NewClient>], name: Str, on: Date) -> Bool {
+internal spec fn Month.shows(self, cohort: [Frozen<NewClient>], name: Str, on: Date) -> Bool {
   opaque
 
   known = known_to(cohort, name, on)
@@ -284,7 +284,7 @@ pub spec fn Month.shows(self, cohort: [Frozen<NewClient>], name: Str, on: Date) 
         and evidence.count_with(:waiting, cohort, name, on) == 0)
 }
 
-pub spec fn Client.shows(self, client: NewClient, name: Str, on: Date) -> Bool {
+internal spec fn Client.shows(self, client: NewClient, name: Str, on: Date) -> Bool {
   @name == client.first_visit.client
     and @first_visit == client.first_visit.date
     and @window_ends == client.window.last_date()

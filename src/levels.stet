@@ -49,7 +49,7 @@ fn has_returns_for(tally: Tally, level: Level) -> Bool {
 
 // Follows a stylist from their `since` to `on`. `ladder` is the level that they had then, and those
 // above it. Each promotion is decided on the last day of a month, from what was known on that day.
-pub fn Career.of(
+internal fn Career.of(
   stylist: Stylist,
   cohorts: Cohorts,
   ladder: [Level],
@@ -145,7 +145,7 @@ pub spec data Facts {
 
 // Whether the stylist has had every promotion that was due by `on`, and no other, and is judged on
 // their own clients since the last.
-pub spec fn Career.follows_from(self, facts: Facts, on: Date) -> Bool {
+internal spec fn Career.follows_from(self, facts: Facts, on: Date) -> Bool {
   opaque
 
   rank = @promotions.size
