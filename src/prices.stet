@@ -146,6 +146,10 @@ pub fn VisitDays.old_prices(
 }
 
 pub fn Quote.price(self) -> Price {
+  // `keeps_promises` reads a quote through this, so a slip here would otherwise hide in both.
+  claim if self is :regular(amount) { result == amount }
+  claim if self is :protected(amount, _) { result == amount }
+
   match self {
     :regular(price) | :protected(price, _) => price
   }
