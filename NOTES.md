@@ -1,6 +1,12 @@
 # Notes
 
 ## Open questions
+- **Should promotions and old prices survive an edit to the chain's file?** Here they don't, since all is worked out afresh, so rules 6 and 7 hold only while the levels, the rules and `since` stay the same. In the example, Dora is promised 28.00 until September 27. Moving Ana's `since` to July, as after a review, makes it 38.00, and raising Junior's price to 31 makes it 31.00. Raising Senior's requirement to 80% undoes Ana's promotion. The alternative is for the chain to date its rules, or to record past promotions.
+- **Which window does a client get who had two services on their first day?** Here it's that of the first row. With a cut (60 days) and a color (90), a client who comes back on day 74 is lost or kept by the order of the export. The alternative is the longest of that day's windows with that stylist.
+- **May a client who was excused or won bring on a review?** Here they may. Excusing a month's only client brings an older month into the evidence, which can turn 2 of 3 into 2 of 6. Winning a client can turn 0 of 2, which is too few to judge, into 1 of 3. The alternative is to review a stylist only if they'd fall short without that change too.
+- **Should a report be refused when the visits stop long before `--on`?** Here it's given with no warning, and clients whose returns are missing count as lost. The alternative is for the export to say which day it's complete up to.
+- **Should names that only look alike be one client?** Here "Dora" and "dora" are two, as are names that differ by an invisible character, and `price` quotes the regular price for a name that it doesn't know. The alternative is to match them loosely, or to say that the client is unknown.
+- **How is a stylist who has left the chain recorded?** Here it's as leave with no end, so their last new clients wait forever, and a colleague that they ask for never wins them. The alternative is a leaving date that lets those windows close.
 - **Should a review ever lower a level by itself?** The spec names reviews but no demotions, so the program only flags the stylist. The chain records what it decides by changing that stylist's `level` and `since`.
 - **Does leave excuse a client whose window had already closed?** The spec says "never", so it does: from the day that a lost client sees someone else during the stylist's leave, they stop counting against that stylist. Earlier months' promotions aren't decided again.
 - **Does a client who waits out a stylist's leave get longer to return?** Here they do: days of leave don't use up a window. Otherwise a long leave would lose every client who waited for that stylist.
@@ -20,6 +26,7 @@
 - Names are compared exactly, apart from spaces, including no-break ones, around a name in the CSV or the client given to `price`. Two clients with one name are one client, so use an id.
 - An unknown stylist, branch, service, level or JSON field refuses the whole input, even in a visit after the report's date. So do a repeated stylist or level, and two transfers of one stylist on one day.
 - If a client has several visits on their first day, the first one listed decides their stylist and window. The others aren't returns.
+- If a client asks for two other stylists on one day, the first listed wins them.
 - A new client belongs to the stylist who served them, whoever they asked for.
 - The branch that a stylist has left is the one that they were based at on the client's first day. A return to it is excused only while they're based elsewhere.
 - A client whose first visit was before a stylist's `since` never counts for or against that stylist.

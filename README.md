@@ -18,7 +18,7 @@ Build it with `stet build`, and try the example chain:
 
 In place of `levels`, `stylist Ana` shows her promotions, her months and what became of each new client, and `price Ana Dora` shows what Dora pays her. `--on` has no default, because with an old export and today's date, clients who have since come back would count as lost.
 
-It exits with 1 for a mistake in the data or an unknown stylist, 2 for a wrong or repeated option or an unreadable file, and 3 if output was lost. A million visits take about 2 seconds and 500 MB.
+It exits with 1 for a mistake in the data or an unknown stylist, 2 for a wrong or repeated option or an unreadable file, and 3 if the report couldn't be written, or 141 if its pipe was closed. A million visits take about 2 seconds and 500 MB.
 
 ## What the chain supplies
 [examples/chain.json](examples/chain.json) has:
@@ -32,7 +32,7 @@ It exits with 1 for a mistake in the data or an unknown stylist, 2 for a wrong o
 | `old_price` | A client who saw the stylist on `min_visits` days before a promotion, the first at least `min_days` before it, keeps the old price for `keep_days`. |
 | `stylists` | Each one's first `branch`, the `level` that the chain gave them on `since`, and any `leave` and `transfers`. Leave includes both its dates, and may have no `to`. |
 
-[examples/visits.csv](examples/visits.csv) has a row for each visit, in any order. `requested` is the stylist that the client asked for, if any. Include visits from before `since`, or regulars will be taken for new clients.
+[examples/visits.csv](examples/visits.csv) has a row for each visit, in any order, except that of a client's visits on one day, the first listed counts as the earliest. `requested` is the stylist that the client asked for, if any. Include visits from before `since`, or regulars will be taken for new clients.
 
 ## How it decides
 A client is new once, at their first visit to any branch. They're **waiting** through the last day of their window, which pauses during their stylist's leave. After that, the first of these applies to that stylist:
@@ -68,20 +68,21 @@ Proved, of those answers:
 - Who is waiting, kept, won, excused or lost is exactly as "How it decides" says. `months` shows each of a stylist's clients in the month of their first visit, with the right counts.
 - Evidence is exactly the latest closed months, at the present level, in which a client counts. Its counts are those of the stylist's real clients.
 - A stylist moves up one level the day after each month that ends with them meeting its requirements and facing no review, and at no other time. They're under review exactly when their evidence has enough clients and falls short of their level.
-- A client pays the lowest of the level's price and the old prices that they're still promised, going by the days on which they saw that stylist. The last day shown is that of a promise of that price. Everyone with an old price is listed, and nobody else.
+- A client pays the lowest of the level's price and the old prices that they're still promised, going by the days on which they saw that stylist. The last day shown is that of a promise of that price. Everyone with an old price is listed, and nobody else. Promises are worked out from the chain as it is now, so editing a price or a stylist's `since` can change or end them.
 - A stylist is shown at the branch of their latest transfer, and as on leave exactly when they are.
 
 Also proved, in [src/guarantees.stet](src/guarantees.stet):
 - Nobody is shown as lost until the last day of their window has passed.
 - No client is shown as kept or won for two stylists.
-- A client who has seen someone else during a stylist's leave isn't shown as lost to that stylist.
+- A client who has seen someone else during a stylist's leave isn't shown as lost to that stylist. Excusing them can still delay a promotion or bring on a review, by changing which clients are evidence.
 - A promotion keeps its date, levels and evidence, whatever visits, leave or transfers are dated from its first day on. This doesn't cover backdated records, or a change to the levels, the windows, `evidence_months` or that stylist's `level` or `since`, any of which can change it.
 - On the day of a transfer, a stylist has the level, evidence and review that they'd have had by staying. Afterward, given the same visits, it can only decide whether a client whose window hadn't closed is lost or excused. Excused clients aren't counted, so that can bring a later promotion forward or put it off.
 
 The proofs cover calls that return, and don't rule out a panic. They take Stet's own library as correct.
 
 Only tested:
-- Reading the two files, and what the command prints and exits with.
+- Reading the two files and the command line, and what the command prints and exits with.
+- That another project can add the library and call it.
 - The order of old prices and of a month's clients, that nobody's old price is listed twice, and that of two promises of one price, the longer is shown.
 - That nothing panics, on generated chains, damaged files and a million visits.
 
