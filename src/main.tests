@@ -132,6 +132,44 @@ test "price finds a client with any space around their name" with scenarios {
   })
 }
 
+test "a client with two services on their first day has the longer window" with scenarios {
+  cut = "2026-01-05,Zoe,Ben,Harbor,cut,"
+  color = "2026-01-05,Zoe,Ben,Harbor,color,"
+  (first, second) = each((cut, color), (color, cut))
+  visits = """
+    date,client,stylist,branch,service,requested
+    {first}
+    {second}
+    2026-01-06,Yan,Ben,Harbor,cut,
+    2026-01-06,Yan,Ana,Harbor,color,
+    2026-01-07,Xia,Ben,Harbor,cut,
+    2026-01-08,Xia,Ana,Harbor,color,
+    2026-03-20,Zoe,Ben,Harbor,color,Ben
+    2026-04-02,Wes,Ana,Market,cut,
+
+    """
+  expected = """
+    Levels on 2026-04-06
+    Stylist  Branch  Level   Price  Since       Returned  Status
+    Ben      Harbor  Senior  38.00  2026-01-01  -         Master takes 4 clients
+
+    New clients by month
+    Month    State  Kept  Won  Lost  Excused  Waiting
+    2026-01  open      1    0     1        0        1
+
+    New clients
+    Client  First visit  Window ends  Outcome
+    Zoe     2026-01-05   2026-04-05   kept
+    Yan     2026-01-06   2026-04-06   waiting
+    Xia     2026-01-07   2026-03-08   lost
+
+    """
+  with_examples(() => {
+    write_file("visits.csv", visits)
+    expect ask("stylist Ben", on: "2026-04-06") == CommandResult { stdout: expected }
+  })
+}
+
 test "bad input exits with 1, and says where it is" with scenarios {
   with_examples(() => {
     expect ask(each("stylist Zed", "price Zed Dora"))
