@@ -19,6 +19,35 @@ pub proof fn nobody_is_lost_too_soon(
   rows_are_clients(history, stylist, months, on)
 }
 
+// Nor are they lost while the window of any service from their first day is open, wherever its row
+// is listed, and whoever gave it.
+pub proof fn every_first_service_has_its_window(
+  history: History,
+  stylist: Stylist,
+  months: [Month],
+  visit: Visit,
+  its_window: window.Window,
+  on: Date,
+) {
+  require history.stylist_called(stylist.name) == stylist
+    and history.months(stylist.name, on) == months
+  require history.visits.has(visit)
+    and history.rules.return_windows.get(visit.service) is some(days)
+    and its_window.lasts(days, visit.date, stylist.leave)
+  claim every month in months {
+    every client in month.clients {
+      if client.name == visit.client
+          and client.first_visit == visit.date
+          and client.outcome is :lost {
+        its_window.last_day < on.day_number()
+      }
+    }
+  }
+
+  rows_are_clients(history, stylist, months, on)
+  clients.by_date_has_every_visit(history.visits)
+}
+
 // Rule 2.
 pub proof fn no_return_is_credited_twice(
   history: History,

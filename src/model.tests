@@ -118,11 +118,13 @@ fn judge(rules: Chain, visits: [Visit], on: Date) -> Case {
   own = rules.stylists.first_where(stylist => stylist.name == first.stylist) else panic("known")
   case = Case { client: first.client, first: first.date, own: own.name, outcome: "waiting" }
 
-  var last = first.date, days_left: Int = rules.return_windows[first.service]
-  while days_left > 0 {
+  // Each service of the first day has its own window, and the client waits while any is open.
+  first_day = visits.filter(visit => visit.date == first.date)
+  var last = first.date, days_used = 0
+  while first_day.any(visit => days_used < rules.return_windows[visit.service]) {
     last = later(last, 1)
     if last >= on { return case }
-    if not is_away(own, last) { days_left -= 1 }
+    if not is_away(own, last) { days_used += 1 }
   }
 
   returns = visits.filter(visit => first.date < visit.date <= last)
