@@ -2,7 +2,6 @@
 
 ## Open questions
 - **Should promotions and old prices survive an edit to the chain's file?** Here they don't, since all is worked out afresh, so rules 6 and 7 hold only while the levels, the rules and `since` stay the same. In the example, Dora is promised 28.00 until September 27. Moving Ana's `since` to July, as after a review, makes it 38.00, and raising Junior's price to 31 makes it 31.00. Raising Senior's requirement to 80% undoes Ana's promotion. The alternative is for the chain to date its rules, or to record past promotions.
-- **Which window does a client get who had two services on their first day?** Here it's that of the first row. With a cut (60 days) and a color (90), a client who comes back on day 74 is lost or kept by the order of the export. The alternative is the longest of that day's windows with that stylist.
 - **May a client who was excused or won bring on a review?** Here they may. Excusing a month's only client brings an older month into the evidence, which can turn 2 of 3 into 2 of 6. Winning a client can turn 0 of 2, which is too few to judge, into 1 of 3. The alternative is to review a stylist only if they'd fall short without that change too.
 - **Should a report be refused when the visits stop long before `--on`?** Here it's given with no warning, and clients whose returns are missing count as lost. The alternative is for the export to say which day it's complete up to.
 - **Should names that only look alike be one client?** Here "Dora" and "dora" are two, as are names that differ by an invisible character, and `price` quotes the regular price for a name that it doesn't know. The alternative is to match them loosely, or to say that the client is unknown.
@@ -14,7 +13,7 @@
 - **Should excusing a client be able to delay a promotion?** Here it can. A stylist with one kept client and one lost meets "50% of 2 clients". If leave or a transfer excuses the lost one, only one client is left, which is too few until another is judged.
 
 ## Rules that must always hold
-1. A client isn't counted as lost while their return window is open.
+1. A client isn't counted as lost while their return window is open, which is while that of any service from their first day is.
 2. Each return is credited to at most one stylist.
 3. A client who saw someone else during a stylist's leave never counts against that stylist.
 4. Nobody is promoted or reviewed on too few clients, or on a month whose clients can still return.
@@ -25,7 +24,7 @@
 ## Other rules
 - Names are compared exactly, apart from spaces, including no-break ones, around a name in the CSV or the client given to `price`. Two clients with one name are one client, so use an id.
 - An unknown stylist, branch, service, level or JSON field refuses the whole input, even in a visit after the report's date. So do a repeated stylist or level, and two transfers of one stylist on one day.
-- If a client has several visits on their first day, the first one listed decides their stylist and window. The others aren't returns.
+- If a client has several visits on their first day, the first one listed decides their stylist, and so whose leave pauses the window. The others aren't returns.
 - If a client asks for two other stylists on one day, the first listed wins them.
 - A new client belongs to the stylist who served them, whoever they asked for.
 - The branch that a stylist has left is the one that they were based at on the client's first day. A return to it is excused only while they're based elsewhere.

@@ -35,7 +35,7 @@ It exits with 1 for a mistake in the data or an unknown stylist, 2 for a wrong o
 [examples/visits.csv](examples/visits.csv) has a row for each visit, in any order, except that of a client's visits on one day, the first listed counts as the earliest. `requested` is the stylist that the client asked for, if any. Include visits from before `since`, or regulars will be taken for new clients.
 
 ## How it decides
-A client is new once, at their first visit to any branch. They're **waiting** through the last day of their window, which pauses during their stylist's leave. After that, the first of these applies to that stylist:
+A client is new once, at their first visit to any branch. Their window is the longest among that day's services, whoever gave them, and pauses during their stylist's leave. They're **waiting** through its last day. After that, the first of these applies to that stylist:
 
 1. **Kept:** on a later day in the window, at any branch, they asked for the stylist, or saw them without asking for anyone.
 2. **Excused by leave:** they have seen someone else during the stylist's leave.
@@ -64,7 +64,7 @@ The proofs run from the `Chain` and `Visit`s that a History is given to the answ
 
 Proved, of those answers:
 - Input is refused exactly when a name is unknown, a stylist or level is repeated, or a stylist has two transfers on one day.
-- Each client is judged once, on all of their own visits, with the stylist and the service's window of their first. A window has exactly its number of days outside that stylist's leave.
+- Each client is judged once, on all of their own visits, with the stylist of their first, and the longest window among that day's services. A window has exactly its number of days outside that stylist's leave.
 - Who is waiting, kept, won, excused or lost is exactly as "How it decides" says. `months` shows each of a stylist's clients in the month of their first visit, with the right counts.
 - Evidence is exactly the latest closed months, at the present level, in which a client counts. Its counts are those of the stylist's real clients.
 - A stylist moves up one level the day after each month that ends with them meeting its requirements and facing no review, and at no other time. They're under review exactly when their evidence has enough clients and falls short of their level.
@@ -72,7 +72,7 @@ Proved, of those answers:
 - A stylist is shown at the branch of their latest transfer, and as on leave exactly when they are.
 
 Also proved, in [src/guarantees.stet](src/guarantees.stet):
-- Nobody is shown as lost until the last day of their window has passed.
+- Nobody is shown as lost until the last day of their window has passed, and that of every service from their first day.
 - No client is shown as kept or won for two stylists.
 - A client who has seen someone else during a stylist's leave isn't shown as lost to that stylist. Excusing them can still delay a promotion or bring on a review, by changing which clients are evidence.
 - A promotion keeps its date, levels and evidence, whatever visits, leave or transfers are dated from its first day on. This doesn't cover backdated records, or a change to the levels, the windows, `evidence_months` or that stylist's `level` or `since`, any of which can change it.

@@ -15,7 +15,7 @@ pub type Days = Int where 1 <= it <= 3_652_425  // The calendar has this many, i
 
 pub data Chain {
   branches: List<Name>,
-  return_windows: Map<Text, Days>,  // By the service of a client's first visit.
+  return_windows: Map<Text, Days>,  // By service. The longest of a client's first day is theirs.
   evidence_months: Count,
   levels: List<Level>,  // Lowest first.
   old_price: OldPriceRule,

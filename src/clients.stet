@@ -1,6 +1,6 @@
 // Sorts the chain's visits to their clients.
 import time { Date }
-import ./chain { Chain, Stylist, Visit }
+import ./chain { Chain, Days, Stylist, Visit }
 import ./returns { NewClient, is_in_order }
 import ./window
 
@@ -32,11 +32,24 @@ pub fn from_visits(rules: Chain, take visits: List<Visit>) -> List<Frozen<NewCli
     }
 
     first = client_visits[0]
-    days = rules.return_windows[first.service]
+    days = longest_window(rules, client_visits)
     clients.push(Frozen.of(NewClient.new(client_visits, stylists[first.stylist], days)))
   }
 
   clients
+}
+
+// `visits` are one client's, earliest first.
+fn longest_window(rules: Chain, visits: [Visit]) -> Days {
+  claim is_longest_window(result, rules, visits, visits[0].date)
+
+  first = visits[0]
+  var longest = rules.return_windows[first.service]
+  for visit in visits[1..] {
+    if visit.date == first.date { longest = max(longest, rules.return_windows[visit.service]) }
+  }
+
+  longest
 }
 
 // Lists, for each stylist, the clients who started with them or whose return they earned.
@@ -117,14 +130,26 @@ pub proof fn no_visit_is_lost_or_shared(
 }
 
 // Whether this client has all of their own visits and nobody else's, the stylist of the first, and
-// the window for its service, paused by that stylist's leave.
+// the longest window of that day's services, paused by that stylist's leave.
 pub spec fn is_a_client(client: NewClient, rules: Chain, visits: [Visit]) -> Bool {
   first = client.first_visit
   identical(client.visits, visits_of(visits, first.client))
     and client.stylist.name == first.stylist
     and (any stylist in rules.stylists { identical(stylist, client.stylist.value) })
-    and rules.return_windows.get(first.service) is some(days)
-    and client.window.lasts(days, first.date, client.stylist.leave)
+    and any days: Days {
+      is_longest_window(days, rules, client.visits, first.date)
+        and client.window.lasts(days, first.date, client.stylist.leave)
+    }
+}
+
+// Whether one of the services on `day` has a window of `days`, and none has a longer one.
+pub spec fn is_longest_window(days: Int, rules: Chain, visits: [Visit], day: Date) -> Bool {
+  (any visit in visits {
+    visit.date == day and rules.return_windows.get(visit.service) is some(its) and its == days
+  })
+    and every visit in visits {
+      visit.date != day or rules.return_windows.get(visit.service) is some(its) and its <= days
+    }
 }
 
 pub spec fn concerning(clients: [Frozen<NewClient>], name: Str) -> [Frozen<NewClient>] {

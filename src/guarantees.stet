@@ -46,6 +46,15 @@ pub proof fn every_first_service_has_its_window(
 
   rows_are_clients(history, stylist, months, on)
   clients.by_date_has_every_visit(history.visits)
+  prove every client in history.clients {
+    if client.first_visit.client == visit.client
+        and client.first_visit.date == visit.date
+        and client.stylist.name == stylist.name {
+      its_window.last_day <= client.window.last_day
+    }
+  } by {
+    no_service_outlasts_the_window(history, client.value, stylist, visit, its_window)
+  }
 }
 
 // Rule 2.
@@ -230,9 +239,13 @@ pub proof fn a_transfer_keeps_the_returns(
   client.stylist.keeps_the_past(same.stylist.value, day)
 
   // A window depends on leave, and not on transfers.
-  if stayed.rules.return_windows.get(client.first_visit.service) is some(days) {
-    window.is_unique(
-      client.window, same.window, client.first_visit.date, days, client.stylist.leave,
+  prove every days: Days {
+    if clients.is_longest_window(days, stayed.rules, client.visits, client.first_visit.date) {
+      client.window.last_day == same.window.last_day
+    }
+  } by {
+    window.ends_in_order(
+      client.window, days, same.window, days, client.first_visit.date, client.stylist.leave,
     )
   }
 

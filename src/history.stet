@@ -1,6 +1,6 @@
 // Puts the rules together. Make a History once, and then ask it about any date.
 import time { Date, YearMonth }
-import ./chain { Chain, Level, Price, Stylist, Visit }
+import ./chain { Chain, Days, Level, Price, Stylist, Visit }
 import ./checks
 import ./clients
 import ./evidence { Cohort, Cohorts, Tally, month_number, month_of }

@@ -202,7 +202,7 @@ pub proof fn same_past_same_outcome(
   require share_a_past(rules, visits, other, other_visits, day) and on <= day
   require is_a_client(client, rules, by_date(visits))
     and is_a_client(same, other, by_date(other_visits))
-  require client.first_visit == same.first_visit
+  require client.first_visit == same.first_visit and client.first_visit.date <= day
   claim client.outcome_by_rule(name, on) == same.outcome_by_rule(name, on)
 
   number = day.day_number()
@@ -211,14 +211,28 @@ pub proof fn same_past_same_outcome(
   visits_of_up_to(by_date(visits), client.first_visit.client, number)
   visits_of_up_to(by_date(other_visits), client.first_visit.client, number)
   prove client.stylist.has_the_past_of(same.stylist.value, day)
-  if rules.return_windows.get(client.first_visit.service) is some(days) {
+  first_day = client.first_visit.date
+  prove every days: Days {
+    if is_longest_window(days, rules, client.visits, first_day) {
+      client.window.last_day == same.window.last_day
+        or number < min(client.window.last_day, same.window.last_day)
+    }
+  } by {
+    first_day_is_known(days, rules, client.visits, first_day, number)
+    first_day_is_known(days, other, same.visits, first_day, number)
+    prove is_longest_window(days, other, same.visits, first_day)
     window.later_leave_is_ignored(
-      client.window, client.stylist.value, same.window, same.stylist.value, client.first_visit.date,
-      days, day,
+      client.window, client.stylist.value, same.window, same.stylist.value, first_day, days, day,
     )
   }
 
   later_events_are_ignored(client, same, day, name, on)
+}
+
+proof fn first_day_is_known(days: Int, rules: Chain, visits: [Visit], first: Date, day: Int) {
+  require first.day_number() <= day
+  claim is_longest_window(days, rules, visits, first)
+    == is_longest_window(days, rules, up_to(visits, day), first)
 }
 
 proof fn later_events_are_ignored(

@@ -38,6 +38,34 @@ proof fn rows_are_clients(history: History, stylist: Stylist, months: [Month], o
   }
 }
 
+proof fn no_service_outlasts_the_window(
+  history: History,
+  client: NewClient,
+  stylist: Stylist,
+  visit: Visit,
+  its_window: window.Window,
+) {
+  require clients.is_a_client(client, history.rules, clients.by_date(history.visits))
+  require history.stylist_called(stylist.name) == stylist and client.stylist.name == stylist.name
+  require clients.by_date(history.visits).has(visit)
+  require client.first_visit.client == visit.client and client.first_visit.date == visit.date
+  require history.rules.return_windows.get(visit.service) is some(days)
+    and its_window.lasts(days, visit.date, stylist.leave)
+  claim its_window.last_day <= client.window.last_day
+
+  prove client.visits.has(visit) and identical(client.stylist.value, stylist)
+
+  if history.rules.return_windows.get(visit.service) is some(days) {
+    prove every longest: Days {
+      if days <= longest and client.window.lasts(longest, visit.date, stylist.leave) {
+        its_window.last_day <= client.window.last_day
+      }
+    } by {
+      window.ends_in_order(its_window, days, client.window, longest, visit.date, stylist.leave)
+    }
+  }
+}
+
 proof fn cover_excuses(
   history: History,
   client: NewClient,

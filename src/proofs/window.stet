@@ -56,9 +56,18 @@ pub proof fn later_leave_is_ignored(
   }
 }
 
-pub proof fn is_unique(one: Window, other: Window, first_visit: Date, days: Days, leave: [Leave]) {
-  require one.lasts(days, first_visit, leave) and other.lasts(days, first_visit, leave)
-  claim one.last_day == other.last_day
+// A window of more days ends later, and two of as many days end together.
+pub proof fn ends_in_order(
+  one: Window,
+  days: Days,
+  other: Window,
+  other_days: Days,
+  first_visit: Date,
+  leave: [Leave],
+) {
+  require one.lasts(days, first_visit, leave) and other.lasts(other_days, first_visit, leave)
+  claim (one.last_day < other.last_day) == (days < other_days)
+  claim (one.last_day == other.last_day) == (days == other_days)
 
   if one.last_day != other.last_day {
     work_adds_up(
