@@ -189,6 +189,19 @@ test "bad input exits with 1, and says where it is" with scenarios {
   })
 }
 
+test "stray quotes that would swallow visits are refused, at the row's first line" with scenarios {
+  with_examples(() => {
+    write_file(
+      "visits.csv",
+      example_visits.replace("02-12,Eli,", `02-12,"Eli,`).replace("02-21,Kim,", `02-21,Kim",`),
+    )
+    expect ask("levels") == refused(
+      1,
+      "visits.csv: client: can't have a line break (look for a stray quote), on line 13",
+    )
+  })
+}
+
 test "a missing file or date exits with 2" with scenarios {
   with_examples(() => {
     expect run_command("--chain x --visits visits.csv --on 2026-07-01 levels")
