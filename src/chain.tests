@@ -59,6 +59,29 @@ test "any space is dropped around each name in a visit, and kept inside it" {
   }
 }
 
+// Puts a row's cells in another order, so that any column may come first or last.
+fn rotated(cells: [Text], places: Int) -> Text {
+  (cells[places..].list() + cells[..places].list()).join(",")
+}
+
+test "two stray quotes never make rows one, in any column that's read" {
+  (column, places, line_end) = (each(0..6), each(0..7), each("\n", "\r\n"))
+  (rows_apart, are_cells_empty) = (each(1, 2), each(false, true))
+  names: List<Text> = ["date", "client", "stylist", "branch", "service", "requested", "note"]
+  var rows = List<List<Text>>.filled(4, ["2026-01-20", "cy", "Bo", "North", "cut", "Ann", ""])
+
+  // An ignored column may have a line break, which puts the second row on line 4.
+  rows[0][6] = "\"late,{line_end}again\""
+  lines = ([names] + rows).map(cells => rotated(cells, places))
+  expect read_visits(lines.join(line_end)).size == 4
+
+  cell = if are_cells_empty { "" } else { copy rows[1][column] }
+  rows[1][column] = "\"{cell}"
+  rows[1 + rows_apart][column] = "{cell}\""
+  damaged = ([names] + rows).map(cells => rotated(cells, places))
+  expect read_visits(damaged.join(line_end)) fails csv.RecordError { line: 4, .. }
+}
+
 test "a visit needs a date and a client" {
   row = each("2026-13-05,cy,Ann,North,cut,", "2026-01-05,,Ann,North,cut,")
   expect read_visits(header + row) fails csv.RecordError { line: 2, .. }
