@@ -23,6 +23,7 @@
 
 ## Other rules
 - Names are compared exactly, apart from spaces, including no-break ones, around a name in the CSV or the client given to `price`. Two clients with one name are one client, so use an id.
+- In the CSV, a line break is LF or CR. One before or after a name is dropped like any other space, unless the cell has a comma too. Then it may hold a swallowed row, and is refused.
 - An unknown stylist, branch, service, level or JSON field refuses the whole input, even in a visit after the report's date. So do a repeated stylist or level, and two transfers of one stylist on one day.
 - If a client has several visits on their first day, the first one listed decides their stylist, and so whose leave pauses the window. The others aren't returns.
 - If a client asks for two other stylists on one day, the first listed wins them.

@@ -34,6 +34,8 @@ It exits with 1 for a mistake in the data or an unknown stylist, 2 for a wrong o
 
 [examples/visits.csv](examples/visits.csv) has a row for each visit, in any order, except that of a client's visits on one day, the first listed counts as the earliest. `requested` is the stylist that the client asked for, if any. Include visits from before `since`, or regulars will be taken for new clients.
 
+A name with a line break inside it is refused, at the line where its row starts, since two stray quotes would otherwise make one name of the rows between them. Other columns are ignored and may hold line breaks, so two stray quotes in one of those still swallow the rows between them, unnoticed.
+
 ## How it decides
 A client is new once, at their first visit to any branch. Their window is the longest among that day's services, whoever gave them, and pauses during their stylist's leave. They're **waiting** through its last day. After that, the first of these applies to that stylist:
 

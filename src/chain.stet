@@ -61,25 +61,46 @@ pub Visit is csv.Csv
 // A misspelled field is refused, since skipping a stylist's "leave" would count against them.
 pub fn read_chain(text: Str) -> Chain { json.decode_strict<Chain>(text) }
 
+// A name as the CSV has it. Two stray quotes are valid CSV, and make one cell of the rows between.
+type Cell = Name where is_one_line(it), "can't have a line break (look for a stray quote)"
+
+data Row { date: Date, client: Cell, stylist: Cell, branch: Cell, service: Cell, requested: Cell? }
+
+Row is csv.Csv
+
 pub fn read_visits(text: Str) -> List<Visit> {
-  var visits = csv.decode<Visit>(text, ',', csv.RecordOptions { trim_cells: true })
-  for edit visit in visits {
-    trim(edit visit.client)
-    trim(edit visit.stylist)
-    trim(edit visit.branch)
-    trim(edit visit.service)
-    if edit visit.requested is some(name) { trim(edit name) }
+  rows = csv.decode<Row>(text, ',', csv.RecordOptions { trim_cells: true })
+  var visits = List<Visit>()
+  visits.reserve(rows.size)
+  for row in take rows {
+    Row { date, client, stylist, branch, service, requested } = take row
+    visits.push(Visit {
+      date,
+      client: trimmed(client),
+      stylist: trimmed(stylist),
+      branch: trimmed(branch),
+      service: trimmed(service),
+      requested: if take requested is some(name) { trimmed(name) } else { none },
+    })
   }
 
   visits
 }
 
+const line_breaks = ascii_set("\r\n")
+
+// A line break around a name is only padding, unless commas show that a row may have come with it.
+fn is_one_line(cell: Str) -> Bool {
+  cell.find_in(line_breaks) is none
+    or not cell.has(',') and unicode.trim(cell).find_in(line_breaks) is none
+}
+
 // `trim_cells` only knows plain spaces and tabs, and a no-break space would make one client two.
-fn trim(edit name: Name) {
-  trimmed = unicode.trim(name)
+fn trimmed(take name: Name) -> Name {
+  inner = unicode.trim(name)
 
   // allow(slow-guard): it's only run on a name that was padded, and what's left isn't blank.
-  if trimmed.size < name.size { name = Text(trimmed) }
+  if inner.size < name.size { Text(inner) } else { name }
 }
 
 pub fn Leave.covers(self, date: Date) -> Bool {

@@ -48,15 +48,26 @@ test "visits are read from CSV, with or without a request" {
   ]
 }
 
-test "any space is dropped around each name in a visit, and kept inside it" {
+test "any space is dropped around each name in a visit, and all but a line break are kept inside it" {
   for space in every_space() {
-    client = "cy{space}lee"
+    client = if space == "\n" or space == "\r" { "cy lee" } else { "cy{space}lee" }
     for (before, after) in [(space[..], ""), ("", space[..]), (" {space}", "{space} {space}")] {
       cells = [client[..], "Bo", "North", "cut", "Ann"].map(name => "\"{before}{name}{after}\"")
       expect read_visits("{header}2026-01-20,{cells.join(",")}\n")
         == [Visit { ..visit("2026-01-20", client, "Bo"), requested: "Ann" }]
     }
   }
+}
+
+test "a line break inside a name is refused" {
+  var cells: List<Text> = ["cy", "Bo", "North", "cut", "Ann"]
+  cells[each(0..5)] = "\"a{each("\n", "\r", "\r\n")}b\""
+  expect read_visits("{header}2026-01-20,{cells.join(",")}\n") fails csv.RecordError { line: 2, .. }
+}
+
+test "a name may have a comma or a quote" {
+  expect read_visits(header + `2026-01-20,"Lee, ""Cy""",Bo,North,cut,`)
+    == [visit("2026-01-20", `Lee, "Cy"`, "Bo")]
 }
 
 // Puts a row's cells in another order, so that any column may come first or last.
