@@ -21,6 +21,8 @@ fn refused(exit_code: u8, message: Str) -> CommandResult {
   CommandResult { exit_code, stderr: "stylist-levels: {message}\n" }
 }
 
+fn warning(message: Str) -> Text { "stylist-levels: warning: {message}\n" }
+
 test "levels shows every level, review and old price" with scenarios {
   expected = """
     Levels on 2026-07-01
@@ -199,6 +201,15 @@ test "stray quotes that would swallow visits are refused, at the row's first lin
       1,
       "visits.csv: client: can't have a line break (look for a stray quote), on line 13",
     )
+  })
+}
+
+test "an export that stops long before --on gets its answer, and a warning" with scenarios {
+  with_examples(() => {
+    expect ask("price Ana Dora", on: "2026-07-03") == CommandResult {
+      stdout: "28.00 (old price, last day: 2026-09-27)\n",
+      stderr: warning("the visits stop on 2026-06-18"),
+    }
   })
 }
 
