@@ -3,7 +3,6 @@
 ## Open questions
 - **Should promotions and old prices survive an edit to the chain's file?** Here they don't, since all is worked out afresh, so rules 6 and 7 hold only while the levels, the rules and `since` stay the same. In the example, Dora is promised 28.00 until September 27. Moving Ana's `since` to July, as after a review, makes it 38.00, and raising Junior's price to 31 makes it 31.00. Raising Senior's requirement to 80% undoes Ana's promotion. The alternative is for the chain to date its rules, or to record past promotions.
 - **May a client who was excused or won bring on a review?** Here they may. Excusing a month's only client brings an older month into the evidence, which can turn 2 of 3 into 2 of 6. Winning a client can turn 0 of 2, which is too few to judge, into 1 of 3. The alternative is to review a stylist only if they'd fall short without that change too.
-- **Should a report be refused when the visits stop long before `--on`?** Here it's given with no warning, and clients whose returns are missing count as lost. The alternative is for the export to say which day it's complete up to.
 - **Should names that only look alike be one client?** Here "Dora" and "dora" are two, as are names that differ by an invisible character, and `price` quotes the regular price for a name that it doesn't know. The alternative is to match them loosely, or to say that the client is unknown.
 - **How is a stylist who has left the chain recorded?** Here it's as leave with no end, so their last new clients wait forever, and a colleague that they ask for never wins them. The alternative is a leaving date that lets those windows close.
 - **Should a review ever lower a level by itself?** The spec names reviews but no demotions, so the program only flags the stylist. The chain records what it decides by changing that stylist's `level` and `since`.
@@ -41,3 +40,4 @@
 - Only promotions that the program works out give old prices, so moving a stylist's `since` past one ends them.
 - Before a stylist's `since`, they're shown at the level that the chain gave them.
 - Rates are compared exactly, and shown rounded down.
+- The warning about an old export goes by the latest visit at any branch, so one branch's missing rows aren't noticed. It comes before the report, and is given even if that can't be written.

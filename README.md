@@ -16,7 +16,7 @@ Build it with `stet build`, and try the example chain:
     Stylist  Client  Price  Last day
     Ana      Dora    28.00  2026-09-27
 
-In place of `levels`, `stylist Ana` shows her promotions, her months and what became of each new client, and `price Ana Dora` shows what Dora pays her. `--on` has no default, because with an old export and today's date, clients who have since come back would count as lost.
+In place of `levels`, `stylist Ana` shows her promotions, her months and what became of each new client, and `price Ana Dora` shows what Dora pays her. `--on` has no default, because with an old export and today's date, clients who have since come back would count as lost. If it's more than 14 days after the file's latest visit, the answer and the exit code are as usual, and standard error gets `stylist-levels: warning: the visits stop on 2026-06-18`, or with no visits at all, `stylist-levels: warning: there are no visits`. A run that's refused gives no warning, and nor does the library.
 
 It exits with 1 for a mistake in the data or an unknown stylist, 2 for a wrong or repeated option or an unreadable file, and 3 if the report couldn't be written, or 141 if its pipe was closed. A million visits take about 2 seconds and 500 MB.
 

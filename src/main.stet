@@ -37,12 +37,25 @@ fn read_file(file: cli.File) -> Text {
 
 fn bad_input(message: Str) -> Failure { Failure { cause: :bad_input, message } }
 
-fn load(options: Options) -> History {
+// Also returns the date of the latest visit, if there is one.
+fn load(options: Options) -> (History, Date?) {
   chain_text = read_file(options.chain)
   rules = chain.read_chain(chain_text) catch e { fail bad_input("{options.chain.text()}: {e}") }
   visits_text = read_file(options.visits)
   visits = chain.read_visits(visits_text) catch e { fail bad_input("{options.visits.text()}: {e}") }
-  History.new(rules, visits) catch problem { fail bad_input(problem.text()) }
+  last_visit = visits.max_by(visit => visit.date)?.date
+  history = History.new(rules, visits) catch problem { fail bad_input(problem.text()) }
+  (history, last_visit)
+}
+
+const max_days_without_visits = 14
+
+// Clients who have come back since the export was made would count as lost.
+fn warn_if_export_is_old(last_visit: Date?, on: Date) {
+  last = last_visit else return Log.line("stylist-levels: warning: there are no visits")
+  if time.days_between(last, on) > max_days_without_visits {
+    Log.line("stylist-levels: warning: the visits stop on {last}")
+  }
 }
 
 fn no_such_stylist(name: Str) -> Failure { bad_input("\"{name}\" isn't one of the stylists") }
@@ -64,7 +77,11 @@ fn answer(history: History, command: Command, on: Date) -> Text {
 }
 
 fn run(options: Options) {
-  output = answer(load(options), options.command, options.on)
+  (history, last_visit) = load(options)
+  output = answer(history, options.command, options.on)
+
+  // By now the run can't be refused. After the report, a closed pipe would lose the warning.
+  warn_if_export_is_old(last_visit, options.on)
   io.with_stdout(printer => printer(output)) catch e {
     fail Failure { cause: :write_failed, message: "the output is incomplete: {e.text()}" }
   }

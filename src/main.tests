@@ -104,7 +104,8 @@ test "price shows what one client pays" with scenarios {
   with_examples(() => {
     expect ask("price Ana Dora")
       == CommandResult { stdout: "28.00 (old price, last day: 2026-09-27)\n" }
-    expect ask("price Ana Dora", on: "2026-09-28") == CommandResult { stdout: "38.00\n" }
+    expect ask("price Ana Dora", on: "2026-09-28")
+      == CommandResult { stdout: "38.00\n", stderr: warning("the visits stop on 2026-06-18") }
     expect ask("price Ana Eli") == CommandResult { stdout: "38.00\n" }
   })
 }

@@ -31,11 +31,12 @@ expect() {
   [ "$2" = "$3" ] || { echo "$1: expected '$2', but got '$3'"; exit 1; }
 }
 
-ask --on 9999-12-31 levels > out
+ask --on 9999-12-31 levels > out 2> err
+expect warning 'stylist-levels: warning: the visits stop on 2025-08-10' "$(cat err)"
 expect promotions 500 "$(grep -c 'Senior  38.00  2016-07-01' out)"
 expect reviews 500 "$(grep -c 'REVIEW: Junior takes 30%' out)"
 
-ask --on 2026-01-01 stylist s1 > out
+ask --on 2026-01-01 stylist s1 > out 2> err
 expect 'lost clients' 200 "$(grep -c 'lost$' out)"
 
 expect price '28.00 (old price, last day: 2016-12-27)' "$(ask --on 2016-07-01 price s0 c0-0)"
