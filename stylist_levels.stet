@@ -15,6 +15,7 @@ import ./src/returns
 // What the chain supplies.
 pub type Chain = chain.Chain
 pub type Level = chain.Level
+pub type LevelChange = chain.LevelChange
 pub type OldPriceRule = chain.OldPriceRule
 pub type Stylist = chain.Stylist
 pub type Leave = chain.Leave

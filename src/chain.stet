@@ -23,8 +23,22 @@ pub data Chain {
 }
 
 // It takes `min_return_percent` both to reach a level and to hold it without a review. Neither is
-// decided on fewer than `min_clients`.
-pub data Level { name: Name, price: Price, min_clients: Count, min_return_percent: Percent }
+// decided on fewer than `min_clients`. These terms hold until they're changed.
+pub data Level {
+  name: Name,
+  price: Price,
+  min_clients: Count,
+  min_return_percent: Percent,
+  changes: List<LevelChange> = [],  // In any order.
+}
+
+// `from` is its first day. What it leaves out stays as it was the day before.
+pub data LevelChange {
+  from: Date,
+  price: Price? = none,
+  min_clients: Count? = none,
+  min_return_percent: Percent? = none,
+}
 
 // A client is longtime if they saw the stylist on `min_visits` days before a promotion, the first
 // of them at least `min_days` before it. They keep the old price for `keep_days`.
@@ -103,6 +117,33 @@ fn trimmed(take name: Name) -> Name {
   if inner.size < name.size { Text(inner) } else { name }
 }
 
+// Returns the level with the terms in force on `date`, and with no changes of its own.
+pub fn Level.on(self, date: Date) -> Level {
+  claim result.name == @name and result.changes.is_empty()
+  claim is_in_force(result.price, @price, @changes, change => change.price, date)
+  claim is_in_force(result.min_clients, @min_clients, @changes, change => change.min_clients, date)
+  claim is_in_force(
+    result.min_return_percent,
+    @min_return_percent,
+    @changes,
+    change => change.min_return_percent,
+    date,
+  )
+
+  past = @changes.filter(change => change.from <= date)
+  Level {
+    name: @name,
+    price: latest(past, change => change.price) else @price,
+    min_clients: latest(past, change => change.min_clients) else @min_clients,
+    min_return_percent: latest(past, change => change.min_return_percent) else @min_return_percent,
+  }
+}
+
+// Returns one term, from the latest change that gives it.
+fn latest<T: Plain>(changes: [LevelChange], term: fn(LevelChange) -> T?) -> T? {
+  term(try changes.filter(change => term(change) is not none).max_by(change => change.from))
+}
+
 pub fn Leave.covers(self, date: Date) -> Bool {
   @from <= date and (@to is none or @to is some(last) and date <= last)
 }
@@ -127,6 +168,23 @@ pub fn Stylist.branch_on(self, date: Date) -> Text {
 
   past = @transfers.filter(transfer => transfer.date <= date)
   past.max_by(transfer => transfer.date)?.branch else @branch
+}
+
+// Whether `value` is what some change has set a term to by `date`, with none setting it since, or
+// else the level's `own` value, with no change having set it.
+pub spec fn is_in_force<T: Exact>(
+  value: T,
+  own: T,
+  changes: [LevelChange],
+  term: fn(LevelChange) -> T?,
+  date: Date,
+) -> Bool {
+  if every change in changes { date < change.from or term(change) is none } { return value == own }
+  any change in changes {
+    change.from <= date and term(change) == value and every other in changes {
+      other.from <= change.from or date < other.from or term(other) is none
+    }
+  }
 }
 
 // Reads the leave's own dates, so that it shares no helper with the code that it checks.

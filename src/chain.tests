@@ -38,6 +38,39 @@ test "a misspelled field or a number out of range is refused" {
   expect read_chain(chain_json.replace(good, bad)) fails json.Error { .. }
 }
 
+fn senior_with(changes: Str) -> Level {
+  read_chain(chain_json.replace(`"Senior"`, `"Senior", "changes": [` + changes + "]")).levels[1]
+}
+
+test "a change holds from its first day, and keeps what it leaves out from the day before" {
+  changes = `
+    {"from": "2027-01-01", "price": 0, "min_clients": 5},
+    {"from": "2026-03-01", "price": 42.50, "min_return_percent": 60},
+    {"from": "2026-09-01"},
+    {"from": "2026-07-01", "min_return_percent": 0}
+    `
+  senior = senior_with(changes)
+  own = chain_of([]).levels[1]
+  expect senior.on(date(each("0000-01-01", "2026-02-28"))) == own
+  expect senior.on(date("2026-03-01")) == Level { ..own, price: 42.50, min_return_percent: 60 }
+  expect senior.on(date("2026-12-31")) == Level { ..own, price: 42.50, min_return_percent: 0 }
+  expect senior.on(date("2027-01-01"))
+    == Level { name: "Senior", price: 0, min_clients: 5, min_return_percent: 0 }
+}
+
+test "a change needs a date, and has only a level's terms, in their ranges" {
+  change = each(
+    `{"price": 42}`,
+    `{"from": "2026-02-30"}`,
+    `{"from": "2026-07-01", "name": "Lead"}`,
+    `{"from": "2026-07-01", "price": -1}`,
+    `{"from": "2026-07-01", "price": 42.001}`,
+    `{"from": "2026-07-01", "min_clients": 0}`,
+    `{"from": "2026-07-01", "min_return_percent": 101}`,
+  )
+  expect senior_with(change) fails json.Error { .. }
+}
+
 const header = "date,client,stylist,branch,service,requested\n"
 
 test "visits are read from CSV, with or without a request" {

@@ -1,10 +1,11 @@
 // Refuses a chain and visits that don't agree. A misspelled name would otherwise cost a stylist a
 // return, with nothing to show for it.
 import time { Date }
-import ./chain { Chain, Stylist, Visit }
+import ./chain { Chain, Level, Stylist, Visit }
 
 pub type Problem =
   | repeated_level(Text)
+  | two_changes(level: Text, date: Date)
   | repeated_stylist(Text)
   | unknown_level(stylist: Text, level: Text)
   | unknown_branch(stylist: Text, branch: Text)
@@ -17,6 +18,7 @@ Problem is Shown {
   fn text(self) -> Text {
     match self {
       :repeated_level(name) => "two levels are called \"{name}\""
+      :two_changes(level, date) => "the level \"{level}\" has two changes on {date}"
       :repeated_stylist(name) => "two stylists are called \"{name}\""
       :unknown_level(stylist, level) => "{stylist}'s level \"{level}\" isn't one of the levels"
       :unknown_branch(stylist, branch) =>
@@ -50,8 +52,10 @@ pub fn check_names(rules: Chain, visits: [Visit]) {
     }
 
     invariant rules.levels[..at].all_distinct(done => done.name)
+    invariant every done in rules.levels[..at] { done.changes.all_distinct(change => change.from) }
 
     if not levels.add(level.name) { fail Problem.repeated_level(level.name) }
+    check_changes(level)
   }
 
   for at, stylist in rules.stylists {
@@ -77,6 +81,21 @@ pub fn check_names(rules: Chain, visits: [Visit]) {
 
     if not branches.has(visit.branch) { fail Problem.unknown_visit_branch(visit) }
     if not rules.return_windows.has(visit.service) { fail Problem.unknown_service(visit) }
+  }
+}
+
+fn check_changes(level: Level) {
+  claim succeeds == level.changes.all_distinct(change => change.from)
+
+  var dates = Set<Date>()
+  for at, change in level.changes {
+    invariant every date: Date {
+      dates.has(date) == any done in level.changes[..at] { done.from == date }
+    }
+
+    invariant level.changes[..at].all_distinct(done => done.from)
+
+    if not dates.add(change.from) { fail Problem.two_changes(level.name, change.from) }
   }
 }
 
@@ -106,6 +125,7 @@ fn check_branches(stylist: Stylist, branches: Set<Text>) {
 
 pub spec fn names_agree(rules: Chain, visits: [Visit]) -> Bool {
   rules.levels.all_distinct(level => level.name)
+    and (every level in rules.levels { level.changes.all_distinct(change => change.from) })
     and rules.stylists.all_distinct(stylist => stylist.name)
     and (every stylist in rules.stylists { stylist_agrees(rules, stylist) })
     and every visit in visits { visit_agrees(rules, visit) }

@@ -1,4 +1,4 @@
-import ./chain { Transfer }
+import ./chain { LevelChange, Transfer }
 import ./samples { asking_for, chain_of, date, junior, visit }
 
 fn refusal(rules: Chain, visits: [Visit] = []) -> Text {
@@ -20,6 +20,19 @@ test "names in the chain are known, and not repeated" {
   expect refusal(Chain { ..rules, branches: ["South"] })
     == `Ann's branch "North" isn't one of the branches`
   expect refusal(chain_of([junior("Ann"), junior("Ann")])) == `two stylists are called "Ann"`
+}
+
+test "a level has at most one change on a date, which another level may share" {
+  var rules = chain_of([junior("Ann")])
+  july = LevelChange { from: date("2026-07-01"), price: 42 }
+  for edit level in rules.levels {
+    level.changes = [july, LevelChange { from: date("2026-03-01") }]
+  }
+
+  expect refusal(rules) == "accepted"
+
+  rules.levels[2].changes.push(each(july, LevelChange { from: july.from, min_clients: 5 }))
+  expect refusal(rules) == `the level "Master" has two changes on 2026-07-01`
 }
 
 test "a transfer is to one known branch" {
