@@ -2,7 +2,9 @@
 // model steps through the calendar a day at a time, and calls none of the library's functions.
 import random
 import time { Date }
-import ./chain { Chain, Days, Leave, Level, OldPriceRule, Price, Stylist, Transfer, Visit }
+import ./chain {
+  Chain, Days, Leave, Level, LevelChange, OldPriceRule, Price, Stylist, Transfer, Visit,
+}
 import ./history { History, Standing }
 import ./prices { OldPrice }
 import ./samples { chain_of, date }
@@ -29,6 +31,22 @@ fn random_levels(edit rng: random.Rng) -> List<Level> {
     min_clients: 1 + rng.below(4),
     min_return_percent: [0, 25 * rng.below(5), rng.below(101)][rng.below(3)],
   })
+}
+
+// Most are on a month's first or last day, and some are long after the last visit.
+fn random_changes(edit rng: random.Rng) -> List<LevelChange> {
+  var changes = Map<Date, LevelChange>()
+  for _ in 0..rng.below(6) {
+    near = day(rng.below(800) - 30)
+    from = [near, near.year_month().first_day(), near.year_month().last_day()][rng.below(3)]
+    var change = LevelChange { from }
+    if rng.below(2) == 0 { change.price = level_prices[rng.below(level_prices.size)] }
+    if rng.below(2) == 0 { change.min_clients = 1 + rng.below(4) }
+    if rng.below(2) == 0 { change.min_return_percent = 25 * rng.below(5) }
+    changes[from] = change
+  }
+
+  changes.values()
 }
 
 fn random_window(edit rng: random.Rng) -> Days {
@@ -82,7 +100,7 @@ fn random_world(seed: u64) -> World {
 
   rng.shuffle(edit visits)
   levels = random_levels(edit rng)
-  rules = Chain {
+  var rules = Chain {
     ..chain_of(names.map(name => random_stylist(edit rng, name, levels))),
     levels,
     return_windows: Map.of(services, service => (service, random_window(edit rng))),
@@ -94,7 +112,26 @@ fn random_world(seed: u64) -> World {
     },
   }
 
+  if rng.below(4) > 0 {
+    for edit level in rules.levels { level.changes = random_changes(edit rng) }
+  }
+
   World { rules, visits }
+}
+
+// Makes each change in turn, up to `on`.
+fn levels_on(world: World, on: Date) -> List<Level> {
+  var levels = world.rules.levels
+  for edit level in levels {
+    for change in replace(edit level.changes, []).sorted_by(change => change.from) {
+      if change.from > on { break }
+      if change.price is some(price) { level.price = price }
+      if change.min_clients is some(count) { level.min_clients = count }
+      if change.min_return_percent is some(percent) { level.min_return_percent = percent }
+    }
+  }
+
+  levels
 }
 
 fn is_away(stylist: Stylist, on: Date) -> Bool {
@@ -183,7 +220,7 @@ fn status(levels: [Level], rank: Int, tally: (Int, Int)) -> Text {
 
 data Summary {
   branch: Text,
-  level: Text,
+  level: Level,
   status: Text,
   score: (Int, Int),
   promoted: List<Date>,
@@ -204,12 +241,14 @@ fn best_promises(promises: [OldPrice], regular: Price) -> List<OldPrice> {
 }
 
 fn expected_summary(world: World, stylist: Stylist, on: Date) -> Summary {
-  levels = world.rules.levels
+  levels = levels_on(world, on)
   var rank = levels.find_where(level => level.name == stylist.level) else panic("known")
   var since = stylist.since, promoted = List<Date>(), promises = List<OldPrice>()
   for today in stylist.since.through(on) {
     if today.day != 1 or today == stylist.since { continue }
-    if status(levels, rank, score(world, stylist.name, since, later(today, -1))) != "due" {
+    yesterday = later(today, -1)
+    earlier_levels = levels_on(world, yesterday)
+    if status(earlier_levels, rank, score(world, stylist.name, since, yesterday)) != "due" {
       continue
     }
 
@@ -220,7 +259,7 @@ fn expected_summary(world: World, stylist: Stylist, on: Date) -> Summary {
       is_longtime = Set.of(visits.map(visit => visit.date)).size >= rule.min_visits
         and visits.any(visit => later(visit.date, rule.min_days) <= today)
       if is_longtime and on <= until {
-        promises.push(OldPrice { client, price: levels[rank].price, until })
+        promises.push(OldPrice { client, price: earlier_levels[rank].price, until })
       }
     }
 
@@ -232,7 +271,7 @@ fn expected_summary(world: World, stylist: Stylist, on: Date) -> Summary {
   tally = score(world, stylist.name, since, on)
   Summary {
     branch: base(stylist, on),
-    level: levels[rank].name,
+    level: levels[rank],
     status: status(levels, rank, tally),
     score: tally,
     promoted,
@@ -245,7 +284,7 @@ fn summary(standing: Standing) -> Summary {
   tally = career.evidence.tally
   Summary {
     branch: standing.branch,
-    level: career.level.name,
+    level: career.level,
     status: match career.status {
       :under_review => "review"
       :promotion_due => "due"
@@ -287,7 +326,7 @@ fn expected_outcomes(world: World, on: Date) -> List<(Text, Text, Text)> {
   all.sorted()
 }
 
-type DayNumber = Int where 0 <= it <= 600
+type DayNumber = Int where 0 <= it <= 850
 
 // A quote has to agree with the list of old prices, which is compared with the model's.
 fn compare_quotes(world: World, history: History, on: Date) {
@@ -323,7 +362,7 @@ test "History agrees with the model" (seed: u64, number: DayNumber) {
 fn oddities(standing: Standing, levels: [Level], rule: OldPriceRule, on: Date) -> List<Text> {
   career = standing.career
   tally = career.evidence.tally
-  rank = levels.find(career.level) else panic("known")
+  rank = levels.find_where(level => level.name == career.level.name) else panic("known")
   var found = List<Text>()
   if career.promotions.any(promotion => promotion.to.price < promotion.from.price) {
     found.push("cheaper level")
@@ -356,7 +395,7 @@ test "the seeded chains reach every outcome and status" {
       seen.add(summary(standing).status)
       if standing.career.promotions.size == 2 { seen.add("two promotions") }
       if not standing.old_prices.is_empty() { seen.add("old price") }
-      seen.extend(oddities(standing, world.rules.levels, world.rules.old_price, on))
+      seen.extend(oddities(standing, levels_on(world, on), world.rules.old_price, on))
     }
   }
 
@@ -424,6 +463,54 @@ test "a stylist has the same career on the day of a transfer as if they had stay
       stayed.stylists[at].transfers.retain(earlier => earlier.date < transfer.date)
       unmoved = History.new(stayed, world.visits).standings(transfer.date)[at]
       expect history.standings(transfer.date)[at] == Standing { ..unmoved, branch: transfer.branch }
+    }
+  }
+}
+
+// The chain as it was before anyone had planned a change from `first_day` on.
+fn without_changes_from(first_day: Date, world: World) -> History {
+  var rules = world.rules
+  for edit level in rules.levels { level.changes.retain(change => change.from < first_day) }
+  History.new(rules, world.visits)
+}
+
+test "a change alters no answer before its first day, and no promotion up to it" (seed: u64) {
+  world = random_world(seed)
+  history = History.new(world.rules, world.visits)
+  for change in world.rules.levels.flat_map(level => level.changes) {
+    unchanged = without_changes_from(change.from, world)
+    eve = later(change.from, -1)
+    expect history.standings(eve) == unchanged.standings(eve)
+
+    earlier = unchanged.standings(change.from)
+    for at, standing in history.standings(date("9999-12-31")) {
+      expect standing.career.promotions.filter(promotion => promotion.date <= change.from)
+        == earlier[at].career.promotions
+    }
+  }
+}
+
+test "no change after a promotion costs a client more than their promise, or a stranger" (
+  seed: u64,
+) {
+  world = random_world(seed)
+  history = History.new(world.rules, world.visits)
+  for standing in history.standings(date("9999-12-31")) {
+    for promotion in standing.career.promotions {
+      announced =
+        without_changes_from(promotion.date, world).standing(standing.name, promotion.date)
+      for promise in (announced else panic("known")).old_prices {
+        last_day = promise.until else panic("the date is near 2026")
+        for on in [
+          promotion.date,
+          later(promotion.date, time.days_between(promotion.date, last_day) / 2),
+          last_day,
+        ] {
+          quote = history.quote(standing.name, promise.client, on) else panic("known")
+          regular = history.quote(standing.name, "stranger", on) else panic("known")
+          expect quote.price() <= promise.price and quote.price() <= regular.price()
+        }
+      }
     }
   }
 }
