@@ -1,7 +1,6 @@
 # Notes
 
 ## Open questions
-- **Should promotions and old prices survive an edit to the chain's file?** Here they don't, since all is worked out afresh, so rules 6 and 7 hold only while the levels, the rules and `since` stay the same. In the example, Dora is promised 28.00 until September 27. Moving Ana's `since` to July, as after a review, makes it 38.00, and raising Junior's price to 31 makes it 31.00. Raising Senior's requirement to 80% undoes Ana's promotion. The alternative is for the chain to date its rules, or to record past promotions.
 - **May a client who was excused or won bring on a review?** Here they may. Excusing a month's only client brings an older month into the evidence, which can turn 2 of 3 into 2 of 6. Winning a client can turn 0 of 2, which is too few to judge, into 1 of 3. The alternative is to review a stylist only if they'd fall short without that change too.
 - **Should names that only look alike be one client?** Here "Dora" and "dora" are two, as are names that differ by an invisible character, and `price` quotes the regular price for a name that it doesn't know. The alternative is to match them loosely, or to say that the client is unknown.
 - **How is a stylist who has left the chain recorded?** Here it's as leave with no end, so their last new clients wait forever, and a colleague that they ask for never wins them. The alternative is a leaving date that lets those windows close.
@@ -17,8 +16,9 @@
 3. A client who saw someone else during a stylist's leave never counts against that stylist.
 4. Nobody is promoted or reviewed on too few clients, or on a month whose clients can still return.
 5. A stylist who transfers keeps their level and their evidence.
-6. A longtime client keeps the old price for the whole time promised, and never pays more than a stranger.
+6. A longtime client keeps the old price for the whole time promised, and never pays more than they were promised or more than a stranger, whatever changes follow the promotion.
 7. What happens later never changes a promotion that has been made.
+8. A change to a level alters no answer for a day before its `from`, and no promotion dated on or before that day.
 
 ## Other rules
 - Names are compared exactly, apart from spaces, including no-break ones, around a name in the CSV or the client given to `price`. Two clients with one name are one client, so use an id.
@@ -36,7 +36,9 @@
 - Leave with no end keeps open every window that it interrupts. A stylist who has left the chain can be recorded that way.
 - A level has one price, whatever the service. An old price is only for the promoted stylist, at any branch.
 - After two promotions, a client pays the lowest price that's still promised, and then the next. Of two promises of one price, the longer is shown.
-- A level may be easier or cheaper than the one below it. An old price that's no lower than the present one isn't shown.
+- A level may be easier or cheaper than the one below it. An old price that's no lower than the present one isn't shown. It's still promised, so it appears if a change takes the present price above it.
+- A change may give no terms at all, and a term that's `null` counts as left out.
+- "On course for promotion" goes by the terms on `--on`, even if a change later that month will stop the promotion.
 - Only promotions that the program works out give old prices, so moving a stylist's `since` past one ends them.
 - Before a stylist's `since`, they're shown at the level that the chain gave them.
 - Rates are compared exactly, and shown rounded down.

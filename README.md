@@ -28,9 +28,15 @@ It exits with 1 for a mistake in the data or an unknown stylist, 2 for a wrong o
 | `branches` | The branches' names. |
 | `return_windows` | For each service, the days that a new client has to come back. |
 | `evidence_months` | How many months of new clients a stylist is judged on, at most. |
-| `levels` | Lowest first. Each has a `price`, and the `min_return_percent` that it takes to reach and to hold it, which is only judged on `min_clients` or more. |
-| `old_price` | A client who saw the stylist on `min_visits` days before a promotion, the first at least `min_days` before it, keeps the old price for `keep_days`. |
+| `levels` | Lowest first. Each has a `price`, and the `min_return_percent` that it takes to reach and to hold it, which is only judged on `min_clients` or more. It may have `changes`, as below. |
+| `old_price` | A client who saw the stylist on `min_visits` days before a promotion, the first at least `min_days` before it, keeps the old price for `keep_days`. That's the lower level's price on the day before the promotion. |
 | `stylists` | Each one's first `branch`, the `level` that the chain gave them on `since`, and any `leave` and `transfers`. Leave includes both its dates, and may have no `to`. |
+
+To change a level's terms, add to its `changes`. Editing its own fields would rewrite past promotions and old prices.
+
+    "changes": [{"from": "2026-07-01", "price": 42, "min_return_percent": 60}]
+
+A change has `from`, its first day, and any of `price`, `min_clients` and `min_return_percent`. What it leaves out stays as it was the day before. Changes may be in any order, but a level can't have two on one date. A change gives nobody an old price, and doesn't restart anyone's evidence.
 
 [examples/visits.csv](examples/visits.csv) has a row for each visit, in any order, except that of a client's visits on one day, the first listed counts as the earliest. `requested` is the stylist that the client asked for, if any. Include visits from before `since`, or regulars will be taken for new clients.
 
@@ -46,7 +52,7 @@ A client is new once, at their first visit to any branch. Their window is the lo
 
 If they weren't kept, the first other stylist that they asked for in the window has **won** them. A stylist's return rate is kept and won, out of kept, won and lost.
 
-New clients are grouped by the month of their first visit. A month closes when it's over and none of its clients is waiting, and the evidence is the latest closed months at the stylist's present level. If it meets the next level's requirements on the last day of a month, the stylist moves up the next day. They face a review for as long as it falls short of their own level's. [NOTES.md](NOTES.md) has the finer points and the open questions.
+New clients are grouped by the month of their first visit. A month closes when it's over and none of its clients is waiting, and the evidence is the latest closed months at the stylist's present level. If on the last day of a month it meets the next level's requirements for that day, the stylist moves up the next day. They face a review for as long as it falls short of their own level's. The price, review and status shown go by the terms in force on `--on`. [NOTES.md](NOTES.md) has the finer points and the open questions.
 
 ## Using the library
 In your own Stet project, run `stet add DIR salon/stylist_levels`, where DIR is this folder. [stylist_levels.stet](stylist_levels.stet) lists what you can import. The library reads no files and no clock.
@@ -59,7 +65,7 @@ In your own Stet project, run `stet add DIR salon/stylist_levels`, where DIR is 
       history.standings(on).filter(one => one.career.status is :under_review).map(one => one.name)
     }
 
-A History also has `standing`, `months` and `quote`, for one stylist, in [src/history.stet](src/history.stet). You can build the `Chain` and its `Visit`s as plain records, in place of reading them.
+A History also has `standing`, `months` and `quote`, for one stylist, in [src/history.stet](src/history.stet). You can build the `Chain` and its `Visit`s as plain records, in place of reading them, with a `LevelChange` for each change. A `Level` in an answer has the terms of one day, and no `changes`: the day that you asked about, or in a `Promotion`, the day before it.
 
 ## What's proved, and what's tested
 The proofs run from the `Chain` and `Visit`s that a History is given to the answers that it returns, for any chain and any date.

@@ -13,9 +13,10 @@ pub type Status =
   | needs_returns(Level)  // Enough have been judged, but too few of them came back.
   | top_level
 
-// `date` is the first day at the new level.
+// `date` is the first day at the new level. Both levels have their terms of the day before.
 pub data Promotion { date: Date, from: Level, to: Level, evidence: Evidence }
 
+// The level and the status go by the terms in force on the day that was asked about.
 pub data Career {
   level: Level,
   since: Date,
@@ -48,7 +49,8 @@ fn has_returns_for(tally: Tally, level: Level) -> Bool {
 }
 
 // Follows a stylist from their `since` to `on`. `ladder` is the level that they had then, and those
-// above it. Each promotion is decided on the last day of a month, from what was known on that day.
+// above it. Each promotion is decided on the last day of a month, from what was known on that day,
+// by that day's terms.
 internal fn Career.of(
   stylist: Stylist,
   cohorts: Cohorts,
@@ -57,10 +59,12 @@ internal fn Career.of(
   on: Date,
 ) -> Career {
   require not ladder.is_empty()
-  claim result.promotions.size < ladder.size and result.level == ladder[result.promotions.size]
+  claim result.promotions.size < ladder.size
+    and result.level == ladder[result.promotions.size].on(on)
   claim every step, promotion in result.promotions {
-    promotion.from == ladder[step]
-      and promotion.to == ladder[step + 1]
+    eve = month_end(month_of(promotion.date) - 1)
+    promotion.from == ladder[step].on(eve)
+      and promotion.to == ladder[step + 1].on(eve)
       and earns(promotion.evidence.tally, promotion.to)
   }
 
@@ -107,10 +111,10 @@ internal fn Career.of(
 
     spec before = promotions
     spec start = month_of(since)
-    from = ladder[promotions.size]
-    to = ladder[promotions.size + 1]
-    evidence =
-      Evidence.of(cohorts, stylist.name, since.year_month(), evidence_months, month.last_day())
+    last_day = month.last_day()
+    from = ladder[promotions.size].on(last_day)
+    to = ladder[promotions.size + 1].on(last_day)
+    evidence = Evidence.of(cohorts, stylist.name, since.year_month(), evidence_months, last_day)
     next_month = month.plus_months(1) else panic("`on` is in a later month")
     proof status_is_due(facts, promotions.size, start, month_number(month), evidence)
     if status_of(evidence.tally, from, to) is :promotion_due {
@@ -119,19 +123,37 @@ internal fn Career.of(
       proof one_more_earned(facts, before, promotions, on)
     }
 
-    // With nothing left to happen, every later month would be decided like this one.
-    if not (last_event is some(day) and month.first_day().day_number() <= day) {
-      proof never_due_again(facts, promotions.size, month_of(since), month, on)
-      break
+    if last_event is some(day) and month.first_day().day_number() <= day {
+      month = next_month
+    } else {
+      // With nothing left to happen to a client, months are decided alike until a level changes.
+      until = next_change(ladder, last_day, on)
+      proof not_due_until(facts, promotions.size, month_of(since), month, until, on)
+      month = until.year_month()
     }
-
-    month = next_month
   }
 
-  level = ladder[promotions.size]
+  level = ladder[promotions.size].on(on)
   evidence = Evidence.of(cohorts, stylist.name, since.year_month(), evidence_months, on)
-  status = status_of(evidence.tally, level, ladder.get(promotions.size + 1))
+  status = status_of(evidence.tally, level, ladder.get(promotions.size + 1)?.on(on))
   Career { level, since, promotions, evidence, status }
+}
+
+// Returns the first day of the next change to any of these levels, or `limit` if that's sooner.
+fn next_change(ladder: [Level], after: Date, limit: Date) -> Date {
+  claim result <= limit and (after < result or result == limit)
+  claim every level in ladder {
+    every change in level.changes { change.from <= after or result <= change.from }
+  }
+
+  var next = limit
+  for level in ladder {
+    for change in level.changes {
+      if after < change.from < next { next = change.from }
+    }
+  }
+
+  next
 }
 
 // All that a career depends on.
@@ -143,6 +165,9 @@ pub spec data Facts {
   clients: List<Frozen<NewClient>>,
 }
 
+// The level that's `rank` steps up the ladder, with its terms on `day`.
+pub spec fn Facts.level_on(self, rank: Int, day: Date) -> Level? { (try @ladder.get(rank)).on(day) }
+
 // Whether the stylist has had every promotion that was due by `on`, and no other, and is judged on
 // their own clients since the last.
 internal spec fn Career.follows_from(self, facts: Facts, on: Date) -> Bool {
@@ -152,7 +177,7 @@ internal spec fn Career.follows_from(self, facts: Facts, on: Date) -> Bool {
   rank < facts.ladder.size
     and facts.were_earned(@promotions, on)
     and (rank + 1 == facts.ladder.size or facts.is_never_due(rank, month_of(@since), month_of(on)))
-    and @level == facts.ladder[rank]
+    and facts.level_on(rank, on) == @level
     and @since == facts.start_of(@promotions, rank)
     and @evidence.is_drawn_from(
       facts.clients,
@@ -161,7 +186,7 @@ internal spec fn Career.follows_from(self, facts: Facts, on: Date) -> Bool {
       facts.evidence_months,
       on,
     )
-    and @status == status_of(@evidence.tally, @level, facts.ladder.get(rank + 1))
+    and @status == status_of(@evidence.tally, @level, facts.level_on(rank + 1, on))
 }
 
 pub spec fn Facts.were_earned(self, promotions: [Promotion], on: Date) -> Bool {
@@ -182,8 +207,8 @@ pub spec fn Facts.was_earned(self, promotion: Promotion, rank: Int, first: Int) 
   month = month_of(promotion.date) - 1
   promotion.date.day == 1
     and first <= month
-    and @ladder.get(rank) == promotion.from
-    and @ladder.get(rank + 1) == promotion.to
+    and @level_on(rank, month_end(month)) == promotion.from
+    and @level_on(rank + 1, month_end(month)) == promotion.to
     and @is_due(rank, first, month)
     and @is_never_due(rank, first, month)
     and promotion.evidence.is_drawn_from(@clients, @name, first, @evidence_months, month_end(month))
@@ -198,9 +223,9 @@ pub spec fn Facts.is_never_due(self, rank: Int, first: Int, until: Int) -> Bool 
 pub spec fn Facts.is_due(self, rank: Int, first: Int, month: Int) -> Bool {
   opaque
 
-  level = @ladder.get(rank) else return false
-  next = @ladder.get(rank + 1) else return false
   on = month_end(month)
+  level = @level_on(rank, on) else return false
+  next = @level_on(rank + 1, on) else return false
   months = evidence.evidence_months(@clients, @name, first, @evidence_months, on)
   returned = evidence.total_with(:kept, @clients, months, @name, on)
     + evidence.total_with(:won, @clients, months, @name, on)

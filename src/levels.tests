@@ -1,3 +1,4 @@
+import ./chain { LevelChange }
 import ./returns { NewClient }
 import ./samples { chain_of, date, junior, new_clients }
 
@@ -43,6 +44,21 @@ test "a review keeps the level, and ends when the returns recover" {
   reviewed = career(clients, each("2026-04-10", "2026-07-10"))
   expect reviewed.status == :under_review and reviewed.level.name == "Senior"
   expect career(clients, "2026-07-11").status is :needs_returns(_)
+}
+
+test "an easier requirement promotes on the old evidence, however long after the last visit" {
+  (from, promoted_on) = each(
+    ("2026-02-28", "2026-03-01"),
+    ("2026-03-01", "2026-04-01"),
+    ("2031-06-30", "2031-07-01"),
+    ("9999-11-01", "9999-12-01"),
+  )
+  var ladder = chain_of([]).levels
+  ladder[0].changes = [LevelChange { from: date("2026-02-01"), price: 31 }]
+  ladder[1].changes = [LevelChange { from: date(from), min_return_percent: 25 }]
+  cohorts = evidence.group_by_month(anns("2026-01-10", 1, 3))
+  promoted = Career.of(junior("Ann"), cohorts, ladder, 2, date("9999-12-31"))
+  expect promoted.level.name == "Senior" and promoted.since == date(promoted_on)
 }
 
 test "a stylist with no clients stays where they are" {

@@ -20,3 +20,10 @@ proof fn earlier_transfers(transfers: [Transfer], date: Date, day: Date) {
     transfers.filter(transfer => transfer.date < day).filter(transfer => transfer.date <= date),
   )
 }
+
+pub proof fn Level.stays_until_changed(self, day: Date, later: Date) {
+  require day <= later and every change in @changes { change.from <= day or later < change.from }
+  claim @on(day) == @on(later)
+
+  filter_same(@changes, change => change.from <= day, change => change.from <= later)
+}

@@ -11,8 +11,8 @@ proof fn status_is_due(facts: Facts, rank: Int, first: Int, month: Int, found: E
     month_end(month),
   )
   claim facts.is_due(rank, first, month)
-    == (earns(found.tally, facts.ladder[rank + 1])
-      and not falls_short(found.tally, facts.ladder[rank]))
+    == (earns(found.tally, facts.ladder[rank + 1].on(month_end(month)))
+      and not falls_short(found.tally, facts.ladder[rank].on(month_end(month))))
 }
 
 proof fn one_more_earned(facts: Facts, before: [Promotion], after: [Promotion], on: Date) {
@@ -26,15 +26,35 @@ proof fn one_more_earned(facts: Facts, before: [Promotion], after: [Promotion], 
   claim facts.were_earned(after, on)
 }
 
-// This is why `Career.of` may stop at the first month that starts after every client's last event.
-proof fn never_due_again(facts: Facts, rank: Int, first: Int, quiet: YearMonth, on: Date) {
+// This is why `Career.of` may skip from a month that starts after every client's last event to the
+// next in which a level changes.
+proof fn not_due_until(
+  facts: Facts,
+  rank: Int,
+  first: Int,
+  quiet: YearMonth,
+  until: Date,
+  on: Date,
+) {
+  require until <= on and every level in facts.ladder {
+    every change in level.changes { change.from <= quiet.last_day() or until <= change.from }
+  }
+
   require every client in facts.clients { client.last_event(on) < quiet.first_day().day_number() }
   require facts.is_never_due(rank, first, month_number(quiet) + 1)
-  claim facts.is_never_due(rank, first, month_of(on))
+  claim facts.is_never_due(rank, first, month_of(until))
 
-  prove every month in month_number(quiet)..month_of(on) {
+  prove every month in month_number(quiet)..month_of(until) {
     not facts.is_due(rank, first, month)
   } by {
+    prove month_end(month_number(quiet)) == quiet.last_day()
+    prove quiet.last_day() <= month_end(month) < until
+    prove every level in facts.ladder {
+      level.on(quiet.last_day()) == level.on(month_end(month))
+    } by {
+      level.stays_until_changed(quiet.last_day(), month_end(month))
+    }
+
     quiet_months_are_alike(facts, rank, first, quiet, month, on)
   }
 }
@@ -49,6 +69,10 @@ proof fn quiet_months_are_alike(
 ) {
   require every client in facts.clients { client.last_event(on) < quiet.first_day().day_number() }
   require month_number(quiet) <= later < month_of(on)
+  require every level in facts.ladder {
+    level.on(month_end(month_number(quiet))) == level.on(month_end(later))
+  }
+
   claim facts.is_due(rank, first, later) == facts.is_due(rank, first, month_number(quiet))
 
   day = month_end(month_number(quiet))
