@@ -71,29 +71,33 @@ A History also has `standing`, `months` and `quote`, for one stylist, in [src/hi
 The proofs run from the `Chain` and `Visit`s that a History is given to the answers that it returns, for any chain and any date.
 
 Proved, of those answers:
-- Input is refused exactly when a name is unknown, a stylist or level is repeated, or a stylist has two transfers on one day.
+- Input is refused exactly when a name is unknown, a stylist or level is repeated, a stylist has two transfers on one day, or a level has two changes on one day.
 - Each client is judged once, on all of their own visits, with the stylist of their first, and the longest window among that day's services. A window has exactly its number of days outside that stylist's leave.
 - Who is waiting, kept, won, excused or lost is exactly as "How it decides" says. `months` shows each of a stylist's clients in the month of their first visit, with the right counts.
 - Evidence is exactly the latest closed months, at the present level, in which a client counts. Its counts are those of the stylist's real clients.
-- A stylist moves up one level the day after each month that ends with them meeting its requirements and facing no review, and at no other time. They're under review exactly when their evidence has enough clients and falls short of their level.
-- A client pays the lowest of the level's price and the old prices that they're still promised, going by the days on which they saw that stylist. The last day shown is that of a promise of that price. Everyone with an old price is listed, and nobody else. Promises are worked out from the chain as it is now, so editing a price or a stylist's `since` can change or end them.
+- On any day, each of a level's terms is that of the latest change so far that gives it, or else the level's own.
+- A stylist moves up one level the day after each month that ends with them meeting its requirements and facing no review, by that last day's terms, and at no other time. They're under review exactly when their evidence has enough clients and falls short of their level's present terms.
+- A client pays the lowest of the level's present price and the old prices that they're still promised, going by the days on which they saw that stylist. Each is the lower level's price on the day before a promotion. The last day shown is that of a promise of that price. Everyone with an old price is listed, and nobody else. Promises are worked out from the chain as it is now, so a backdated change, or an edit to a level's own fields, `old_price` or a stylist's `since`, can change or end them.
 - A stylist is shown at the branch of their latest transfer, and as on leave exactly when they are.
 
 Also proved, in [src/guarantees.stet](src/guarantees.stet):
 - Nobody is shown as lost until the last day of their window has passed, and that of every service from their first day.
 - No client is shown as kept or won for two stylists.
 - A client who has seen someone else during a stylist's leave isn't shown as lost to that stylist. Excusing them can still delay a promotion or bring on a review, by changing which clients are evidence.
-- A promotion keeps its date, levels and evidence, whatever visits, leave or transfers are dated from its first day on. This doesn't cover backdated records, or a change to the levels, the windows, `evidence_months` or that stylist's `level` or `since`, any of which can change it.
+- A promotion keeps its date, levels and evidence, whatever visits, leave, transfers or changes to levels are dated from its first day on. This doesn't cover backdated records, or an edit to the list of levels, their own fields, the windows, `evidence_months` or that stylist's `level` or `since`, any of which can change it.
+- On a day before a change's `from`, each stylist has the level, terms, promotions, evidence and review that they'd have had without it, and each client pays the same.
+- Whatever changes are dated from a promotion's first day on, a longtime client pays no more than it promised them while that runs, and no more than the level's present price.
 - On the day of a transfer, a stylist has the level, evidence and review that they'd have had by staying. Afterward, given the same visits, it can only decide whether a client whose window hadn't closed is lost or excused. Excused clients aren't counted, so that can bring a later promotion forward or put it off.
 
 The proofs cover calls that return, and don't rule out a panic. They take Stet's own library as correct.
 
 Only tested:
-- Reading the two files and the command line, and what the command prints and exits with.
+- Reading the two files and the command line, including the refusal of line breaks, and what the command prints, warns of and exits with.
+- That a change alters nothing else in the `standings` of an earlier day, such as an old price's last day.
 - That another project can add the library and call it.
 - The order of old prices and of a month's clients, that nobody's old price is listed twice, and that of two promises of one price, the longer is shown.
 - That nothing panics, on generated chains, damaged files and a million visits.
 
-The tests also compare History with a day-by-day model that shares no code with it or its claims, on generated chains whose levels may be easier or cheaper than those below.
+The tests also compare History with a day-by-day model that shares no code with it or its claims, on generated chains whose levels may be easier or cheaper than those below, and change over time.
 
 Checked at run time: numbers' ranges and the order of a leave's dates, as they're read, and that the visits given to `NewClient.new` are in order.

@@ -187,6 +187,23 @@ pub spec fn is_in_force<T: Exact>(
   }
 }
 
+// Whether two records of a level have the same terms through `day`.
+pub spec fn Level.has_the_past_of(self, other: Level, day: Date) -> Bool {
+  @name == other.name and every date: Date { day < date or @on(date) == other.on(date) }
+}
+
+// Whether all that sets two records of a level apart is changes from `day` on.
+pub spec fn Level.differs_by_changes(self, other: Level, day: Date) -> Bool {
+  other == Level { ..self, changes: other.changes }
+    and @changes.filter(change => change.from < day)
+      == other.changes.filter(change => change.from < day)
+}
+
+pub spec fn have_the_same_past(levels: [Level], others: [Level], day: Date) -> Bool {
+  levels.size == others.size
+    and every at, level in levels { level.has_the_past_of(others[at], day) }
+}
+
 // Reads the leave's own dates, so that it shares no helper with the code that it checks.
 pub spec fn Stylist.is_away(self, date: Date) -> Bool {
   any leave in @leave {

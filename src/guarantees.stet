@@ -112,11 +112,11 @@ pub proof fn leave_never_costs_a_client(
   }
 }
 
-// Whether these histories have the same visits, leave and branches through `day`, and judge the
-// stylist called `name` by the same rules. Afterward they may differ in any way.
+// Whether these histories have the same visits, leave, branches and terms through `day`, and judge
+// the stylist called `name` by the same rules. Afterward they may differ in any way.
 pub spec fn History.shares_a_past(self, other: History, name: Str, day: Date) -> Bool {
   clients.share_a_past(@rules, @visits, other.rules, other.visits, day)
-    and @rules.levels == other.rules.levels
+    and chain.have_the_same_past(@rules.levels, other.rules.levels, day)
     and @rules.evidence_months == other.rules.evidence_months
     and @stylist_called(name) is some(stylist)
     and other.stylist_called(name) is some(same)
@@ -254,4 +254,97 @@ pub proof fn a_transfer_keeps_the_returns(
     prove client.first_visit.date < day and every visit in client.returns() { visit.date < day }
     prove client.came_back_to_old_branch() == same.came_back_to_old_branch()
   }
+}
+
+// Whether all that sets these histories apart is changes to levels from `day` on.
+pub spec fn History.differs_by_changes(self, other: History, day: Date) -> Bool {
+  identical(@visits, other.visits)
+    and other.rules == Chain { ..@rules, levels: other.rules.levels }
+    and @rules.levels.size == other.rules.levels.size
+    and every at, level in @rules.levels { level.differs_by_changes(other.rules.levels[at], day) }
+}
+
+// Rule 8. Before a change's first day, a stylist has the career that they'd have had without it,
+// and any client pays what they would have.
+pub proof fn a_change_keeps_earlier_days(
+  history: History,
+  standing: Standing,
+  quote: Quote,
+  changed: History,
+  same: Standing,
+  same_quote: Quote,
+  name: Str,
+  client: Str,
+  from: Date,
+  on: Date,
+) {
+  require history.standing(name, on) == standing and history.quote(name, client, on) == quote
+  require changed.standing(name, on) == same and changed.quote(name, client, on) == same_quote
+  require history.differs_by_changes(changed, from) and on < from
+  claim standing.career == same.career and quote.price() == same_quote.price()
+
+  changes_leave_the_past_alone(history, changed, name, from, on)
+  a_career_depends_only_on_the_past(history, standing, changed, same, name, on)
+  quote_follows_standing(history, standing, quote, name, client, on)
+  quote_follows_standing(changed, same, same_quote, name, client, on)
+}
+
+// Nor does it touch a promotion that's dated on or before that day, whenever it's asked about.
+pub proof fn a_change_keeps_earlier_promotions(
+  history: History,
+  on: Date,
+  standing: Standing,
+  changed: History,
+  other_on: Date,
+  same: Standing,
+  name: Str,
+  from: Date,
+  rank: Int,
+) {
+  require history.standing(name, on) == standing and changed.standing(name, other_on) == same
+  require history.differs_by_changes(changed, from)
+  require standing.career.promotions.get(rank) is some(promotion)
+    and promotion.date <= from
+    and promotion.date <= other_on
+  claim same.career.promotions.get(rank) == standing.career.promotions[rank]
+
+  eve = levels.month_end(month_of(standing.career.promotions[rank].date) - 1)
+  if history.stylist_called(name) is some(stylist) {
+    levels.is_earned_the_day_before(standing.career, history.facts(stylist), on, rank)
+  }
+
+  changes_leave_the_past_alone(history, changed, name, from, eve)
+  a_promotion_never_changes(history, on, standing, changed, other_on, same, name, eve, rank)
+}
+
+// Rule 6. Whatever changes follow a promotion, a client to whom it promised a price pays no more
+// than that while it runs, and no more than the level's present price, which a stranger pays.
+pub proof fn a_promise_outlasts_any_change(
+  history: History,
+  standing: Standing,
+  changed: History,
+  same: Standing,
+  quote: Quote,
+  name: Str,
+  client: Str,
+  promotion: Promotion,
+  rank: Int,
+  on: Date,
+) {
+  require history.standing(name, promotion.date) == standing
+    and standing.career.promotions.get(rank) == promotion
+  require prices.is_promised(
+    promotion,
+    prices.days_seen(clients.by_date(history.visits), name, client),
+    history.rules.old_price,
+    on,
+  )
+  require history.differs_by_changes(changed, promotion.date)
+  require changed.standing(name, on) == same and changed.quote(name, client, on) == quote
+  claim quote.price() <= promotion.from.price and quote.price() <= same.career.level.price
+
+  a_change_keeps_earlier_promotions(
+    history, promotion.date, standing, changed, on, same, name, promotion.date, rank,
+  )
+  quote_follows_standing(changed, same, quote, name, client, on)
 }

@@ -4,7 +4,7 @@ import ./chain { Chain, Days, Level, Price, Stylist, Visit }
 import ./checks
 import ./clients
 import ./evidence { Cohort, Cohorts, Tally, month_number, month_of }
-import ./levels { Career, Facts }
+import ./levels { Career, Facts, Promotion }
 import ./prices { OldPrice, Quote, VisitDays }
 import ./returns { NewClient, Outcome }
 import ./window

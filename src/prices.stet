@@ -250,7 +250,7 @@ spec fn days_in(by_stylist: Map<Text, Map<Text, List<Date>>>, stylist: Str, clie
   by_client.get(client) else []
 }
 
-spec fn is_promised(
+pub spec fn is_promised(
   promotion: Promotion,
   visit_days: [Date],
   rule: OldPriceRule,

@@ -27,3 +27,23 @@ pub proof fn Level.stays_until_changed(self, day: Date, later: Date) {
 
   filter_same(@changes, change => change.from <= day, change => change.from <= later)
 }
+
+pub proof fn Level.keeps_the_past(self, other: Level, from: Date, day: Date) {
+  require @differs_by_changes(other, from) and day < from
+  claim @has_the_past_of(other, day)
+
+  prove every date: Date {
+    if date <= day { @on(date) == other.on(date) }
+  } by {
+    earlier_changes(@changes, date, from)
+    earlier_changes(other.changes, date, from)
+  }
+}
+
+proof fn earlier_changes(changes: [LevelChange], date: Date, day: Date) {
+  require date < day
+  claim identical(
+    changes.filter(change => change.from <= date),
+    changes.filter(change => change.from < day).filter(change => change.from <= date),
+  )
+}

@@ -218,6 +218,20 @@ proof fn same_past_same_counts(
   }
 }
 
+proof fn same_past_same_ladder(
+  stylist: Stylist,
+  all: [Level],
+  same: Stylist,
+  others: [Level],
+  day: Date,
+) {
+  require stylist.level == same.level and chain.have_the_same_past(all, others, day)
+  claim chain.have_the_same_past(ladder_of(stylist, all), ladder_of(same, others), day)
+
+  prove all.find_where(level => level.name == stylist.level)
+    == others.find_where(level => level.name == same.level)
+}
+
 proof fn same_past_same_facts(history: History, other: History, name: Str, day: Date) {
   require history.shares_a_past(other, name, day)
   claim history.stylist_called(name) is some(stylist)
@@ -225,6 +239,7 @@ proof fn same_past_same_facts(history: History, other: History, name: Str, day: 
     and history.facts(stylist).agree_through(other.facts(same), day)
 
   if history.stylist_called(name) is some(stylist) and other.stylist_called(name) is some(same) {
+    same_past_same_ladder(stylist, history.rules.levels, same, other.rules.levels, day)
     prove every on: Date {
       if on <= day {
         evidence.count_alike(
@@ -262,5 +277,49 @@ proof fn transfers_leave_the_past_alone(stayed: History, moved: History, name: S
     }
   } by {
     stylist.keeps_the_past(same, day)
+  }
+}
+
+proof fn changes_leave_the_past_alone(
+  history: History,
+  changed: History,
+  name: Str,
+  from: Date,
+  day: Date,
+) {
+  require history.differs_by_changes(changed, from) and day < from
+  require history.stylist_called(name) is not none
+  claim history.shares_a_past(changed, name, day)
+
+  prove every at, level in history.rules.levels {
+    level.has_the_past_of(changed.rules.levels[at], day)
+  } by {
+    level.keeps_the_past(changed.rules.levels[at], from, day)
+  }
+}
+
+proof fn quote_follows_standing(
+  history: History,
+  standing: Standing,
+  quote: Quote,
+  name: Str,
+  client: Str,
+  on: Date,
+) {
+  require history.standing(name, on) == standing and history.quote(name, client, on) == quote
+  claim quote.keeps_promises(
+    standing.career,
+    prices.days_seen(clients.by_date(history.visits), name, client),
+    history.rules.old_price,
+    on,
+  )
+
+  if history.stylist_called(name) is some(stylist) {
+    facts = history.facts(stylist)
+    prove every career: Career {
+      if career.follows_from(facts, on) { career == standing.career }
+    } by {
+      levels.same_facts_same_career(career, facts, standing.career, facts, on)
+    }
   }
 }

@@ -89,15 +89,22 @@ proof fn quiet_months_are_alike(
   )
 }
 
-// Whether, on every date through `day`, each month has as many clients with each outcome.
+// Whether, on every date through `day`, the levels have the same terms, and each month has as many
+// clients with each outcome.
 pub spec fn Facts.agree_through(self, other: Facts, day: Date) -> Bool {
   @name == other.name
     and @since == other.since
-    and @ladder == other.ladder
+    and chain.have_the_same_past(@ladder, other.ladder, day)
     and @evidence_months == other.evidence_months
     and every on: Date {
       day < on or evidence.count_alike(@clients, other.clients, @name, 0, on)
     }
+}
+
+proof fn levels_alike(facts: Facts, other: Facts, day: Date, rank: Int, on: Date) {
+  require chain.have_the_same_past(facts.ladder, other.ladder, day) and on <= day
+  claim facts.level_on(rank, on) == other.level_on(rank, on)
+  claim facts.level_on(rank + 1, on) == other.level_on(rank + 1, on)
 }
 
 proof fn due_alike(facts: Facts, other: Facts, day: Date, rank: Int, first: Int, month: Int) {
@@ -105,6 +112,7 @@ proof fn due_alike(facts: Facts, other: Facts, day: Date, rank: Int, first: Int,
   claim facts.is_due(rank, first, month) == other.is_due(rank, first, month)
 
   on = month_end(month)
+  levels_alike(facts, other, day, rank, on)
   evidence.same_counts_same_evidence(
     facts.clients, on, other.clients, on, facts.name, first, facts.evidence_months,
   )
@@ -115,6 +123,18 @@ proof fn month_ends_before(date: Date, day: Date, month: Int) {
   claim month_end(month) <= day
 
   prove month_end(month) < date
+}
+
+pub proof fn is_earned_the_day_before(career: Career, facts: Facts, on: Date, rank: Int) {
+  require career.follows_from(facts, on) and 0 <= rank < career.promotions.size
+  claim month_end(month_of(career.promotions[rank].date) - 1).day_number() + 1
+    == career.promotions[rank].date.day_number()
+
+  prove facts.was_earned(
+    career.promotions[rank],
+    rank,
+    month_of(facts.start_of(career.promotions, rank)),
+  )
 }
 
 // Careers that agree on the day before a promotion both have it, and all those before it.
@@ -154,6 +174,7 @@ pub proof fn same_facts_same_promotion(
   prove other.was_earned(twin, rank, first)
   prove twin.date == promotion.date
   month_ends_before(promotion.date, day, month)
+  levels_alike(facts, other, day, rank, month_end(month))
   evidence.evidence_is_unique(
     promotion.evidence,
     facts.clients,
@@ -185,6 +206,7 @@ pub proof fn same_facts_same_career(
     same_facts_same_promotion(same, other, on, career, facts, on, on, career.promotions.size)
   }
 
+  levels_alike(facts, other, on, career.promotions.size, on)
   evidence.evidence_is_unique(
     career.evidence,
     facts.clients,
