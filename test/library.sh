@@ -13,7 +13,7 @@ cp "$project/examples/chain.json" "$project/examples/visits.csv" src/
 
 cat > src/main.stet <<'END'
 import time { Date }
-import salon/stylist_levels { History, read_chain, read_visits }
+import salon/stylist_levels { History, LevelChange, read_chain, read_visits }
 
 const example_chain: Str = embed "chain.json"
 const example_visits: Str = embed "visits.csv"
@@ -26,8 +26,14 @@ fn under_review(chain_json: Str, visits_csv: Str, on: Date) -> List<Text> {
 fn main() {
   on = Date { year: 2026, month: 7, day: 1 }
   Console.print(under_review(example_chain, example_visits, on).join(", "))
+
+  var rules = read_chain(example_chain)
+  rules.levels[1].changes.push(LevelChange { from: on, price: 42 })
+  history = History.new(rules, read_visits(example_visits))
+  Console.print("{history.standings(on)[0].career.level.price}")
 }
 END
 
-reviewed=$(stet run src/main.stet)
-[ "$reviewed" = Ben ] || { echo "under review: expected 'Ben', but got '$reviewed'"; exit 1; }
+answers=$(stet run src/main.stet)
+[ "$answers" = "Ben
+42.00" ] || { echo "expected Ben under review and a price of 42.00, but got '$answers'"; exit 1; }

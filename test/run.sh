@@ -46,3 +46,17 @@ if [ -w /dev/full ]; then
   ask --on 2026-01-01 levels > /dev/full 2> /dev/null || code=$?
   expect 'exit code for lost output' 3 "$code"
 fi
+
+# Senior's price rises every January for a century. In the calendar's last year, both levels become
+# easy enough for the odd stylists, who have had no visits for millennia.
+easier='{"from": "9999-06-30", "min_return_percent": 0}'
+yearly=$(awk 'BEGIN {
+  for (n = 1; n <= 100; n++) printf "{\"from\": \"%d-01-01\", \"price\": %d}, ", 2016 + n, 38 + n
+}')
+sed -e "s/\"Junior\", \"price\": 28/&, \"changes\": [$easier]/" \
+  -e "s/\"Senior\", \"price\": 38/&, \"changes\": [$yearly$easier]/" chain.json > changed.json
+mv changed.json chain.json
+
+ask --on 9999-12-31 levels > out 2> err
+expect 'unchanged promotions' 500 "$(grep -c 'Senior  138.00  2016-07-01' out)"
+expect 'late promotions' 500 "$(grep -c 'Senior  138.00  9999-07-01' out)"
