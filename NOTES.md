@@ -1,14 +1,8 @@
 # Notes
 
 ## Open questions
-- **May a client who was excused or won bring on a review?** Here they may. Excusing a month's only client brings an older month into the evidence, which can turn 2 of 3 into 2 of 6. Winning a client can turn 0 of 2, which is too few to judge, into 1 of 3. The alternative is to review a stylist only if they'd fall short without that change too.
-- **Should names that only look alike be one client?** Here "Dora" and "dora" are two, as are names that differ by an invisible character, and `price` quotes the regular price for a name that it doesn't know. The alternative is to match them loosely, or to say that the client is unknown.
+- **How is a review's result recorded?** Here the chain edits that stylist's `level` and `since`. All is worked out afresh from those, so rules 6 and 7 don't survive the edit. In the example, Dora is promised 28.00 until September 27, and moving Ana's `since` to July makes it 38.00. The alternative is a dated list of the levels that the chain has given each stylist.
 - **How is a stylist who has left the chain recorded?** Here it's as leave with no end, so their last new clients wait forever, and a colleague that they ask for never wins them. The alternative is a leaving date that lets those windows close.
-- **Should a review ever lower a level by itself?** The spec names reviews but no demotions, so the program only flags the stylist. The chain records what it decides by changing that stylist's `level` and `since`.
-- **Does leave excuse a client whose window had already closed?** The spec says "never", so it does: from the day that a lost client sees someone else during the stylist's leave, they stop counting against that stylist. Earlier months' promotions aren't decided again.
-- **Does a client who waits out a stylist's leave get longer to return?** Here they do: days of leave don't use up a window. Otherwise a long leave would lose every client who waited for that stylist.
-- **Is a client lost if their stylist transfers and they never come back at all?** Here they are. Only those who came back to the branch that the stylist left are excused, since excusing all would leave only the returns to count.
-- **Should excusing a client be able to delay a promotion?** Here it can. A stylist with one kept client and one lost meets "50% of 2 clients". If leave or a transfer excuses the lost one, only one client is left, which is too few until another is judged.
 
 ## Rules that must always hold
 1. A client isn't counted as lost while their return window is open, which is while that of any service from their first day is.
@@ -21,6 +15,11 @@
 8. A change to a level alters no answer for a day before its `from`, and no promotion dated on or before that day.
 
 ## Other rules
+- A review never lowers a level by itself.
+- Leave pauses a window, and excuses a client even after it has closed: from the day that a lost client sees someone else during the stylist's leave, they stop counting against that stylist. Earlier months' promotions aren't decided again.
+- A transfer excuses only those who came back to the old branch. A client who never comes back at all is lost.
+- An excused client isn't evidence, and a won one is, even where that delays a promotion or brings on a review.
+- Names that only look alike, such as "Dora" and "dora", are different clients, and an unknown client pays the regular price.
 - Names are compared exactly, apart from spaces, including no-break ones, around a name in the CSV or the client given to `price`. Two clients with one name are one client, so use an id.
 - In the CSV, a line break is LF or CR. One before or after a name is dropped like any other space, unless the cell has a comma too. Then it may hold a swallowed row, and is refused.
 - An unknown stylist, branch, service, level or JSON field refuses the whole input, even in a visit after the report's date. So do a repeated stylist or level, and two transfers of one stylist on one day.

@@ -54,6 +54,10 @@ If they weren't kept, the first other stylist that they asked for in the window 
 
 New clients are grouped by the month of their first visit. A month closes when it's over and none of its clients is waiting, and the evidence is the latest closed months at the stylist's present level. If on the last day of a month it meets the next level's requirements for that day, the stylist moves up the next day. They face a review for as long as it falls short of their own level's. The price, review and status shown go by the terms in force on `--on`. [NOTES.md](NOTES.md) has the finer points and the open questions.
 
+## What it can't record
+- **A review's result.** A review never lowers a level by itself. To demote a stylist, edit their `level` and `since`. That discards their earlier promotions, ends the old prices that those promised, and changes the answers for earlier days.
+- **That a stylist has left.** Give them leave with no `to`. They're still listed, their last new clients wait forever, and no colleague can win those clients.
+
 ## Using the library
 In your own Stet project, run `stet add DIR salon/stylist_levels`, where DIR is this folder. [stylist_levels.stet](stylist_levels.stet) lists what you can import. The library reads no files and no clock.
 
