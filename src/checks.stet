@@ -93,8 +93,6 @@ fn check_changes(level: Level) {
       dates.has(date) == any done in level.changes[..at] { done.from == date }
     }
 
-    invariant level.changes[..at].all_distinct(done => done.from)
-
     if not dates.add(change.from) { fail Problem.two_changes(level.name, change.from) }
   }
 }
@@ -112,8 +110,6 @@ fn check_branches(stylist: Stylist, branches: Set<Text>) {
     invariant every date: Date {
       dates.has(date) == any done in stylist.transfers[..at] { done.date == date }
     }
-
-    invariant stylist.transfers[..at].all_distinct(done => done.date)
 
     if not branches.has(transfer.branch) {
       fail Problem.unknown_branch(stylist.name, transfer.branch)

@@ -210,7 +210,6 @@ pub proof fn same_past_same_outcome(
   by_date_up_to(other_visits, number)
   visits_of_up_to(by_date(visits), client.first_visit.client, number)
   visits_of_up_to(by_date(other_visits), client.first_visit.client, number)
-  prove client.stylist.has_the_past_of(same.stylist.value, day)
   first_day = client.first_visit.date
   prove every days: Days {
     if is_longest_window(days, rules, client.visits, first_day) {
@@ -264,11 +263,9 @@ proof fn later_events_are_ignored(
       day.day_number(),
     )
     prove client.earner_by_rule() == same.earner_by_rule()
-    prove client.first_visit.date < day and every visit in client.returns() { visit.date < day }
     prove client.came_back_to_old_branch() == same.came_back_to_old_branch()
     cover_is_known(client, day, on)
     cover_is_known(same, day, on)
-    prove client.saw_someone_else_during_leave(on) == same.saw_someone_else_during_leave(on)
   }
 }
 

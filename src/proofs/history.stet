@@ -53,8 +53,6 @@ proof fn no_service_outlasts_the_window(
     and its_window.lasts(days, visit.date, stylist.leave)
   claim its_window.last_day <= client.window.last_day
 
-  prove client.visits.has(visit) and identical(client.stylist.value, stylist)
-
   if history.rules.return_windows.get(visit.service) is some(days) {
     prove every longest: Days {
       if days <= longest and client.window.lasts(longest, visit.date, stylist.leave) {
@@ -227,9 +225,6 @@ proof fn same_past_same_ladder(
 ) {
   require stylist.level == same.level and chain.have_the_same_past(all, others, day)
   claim chain.have_the_same_past(ladder_of(stylist, all), ladder_of(same, others), day)
-
-  prove all.find_where(level => level.name == stylist.level)
-    == others.find_where(level => level.name == same.level)
 }
 
 proof fn same_past_same_facts(history: History, other: History, name: Str, day: Date) {
@@ -313,13 +308,4 @@ proof fn quote_follows_standing(
     history.rules.old_price,
     on,
   )
-
-  if history.stylist_called(name) is some(stylist) {
-    facts = history.facts(stylist)
-    prove every career: Career {
-      if career.follows_from(facts, on) { career == standing.career }
-    } by {
-      levels.same_facts_same_career(career, facts, standing.career, facts, on)
-    }
-  }
 }

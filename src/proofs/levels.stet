@@ -47,8 +47,6 @@ proof fn not_due_until(
   prove every month in month_number(quiet)..month_of(until) {
     not facts.is_due(rank, first, month)
   } by {
-    prove month_end(month_number(quiet)) == quiet.last_day()
-    prove quiet.last_day() <= month_end(month) < until
     prove every level in facts.ladder {
       level.on(quiet.last_day()) == level.on(month_end(month))
     } by {
@@ -80,6 +78,7 @@ proof fn quiet_months_are_alike(
   prove every client in facts.clients {
     client.outcome_by_rule(facts.name, day) == client.outcome_by_rule(facts.name, later_day)
   } by {
+    // Both days are after the client's last event.
     returns.nothing_changes_after_last_event(client.value, facts.name, day, later_day, on)
   }
 
@@ -206,7 +205,6 @@ pub proof fn same_facts_same_career(
     same_facts_same_promotion(same, other, on, career, facts, on, on, career.promotions.size)
   }
 
-  levels_alike(facts, other, on, career.promotions.size, on)
   evidence.evidence_is_unique(
     career.evidence,
     facts.clients,
