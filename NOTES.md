@@ -1,7 +1,6 @@
 # Notes
 
 ## Open questions
-- **How is a review's result recorded?** Here the chain edits that stylist's `level` and `since`. All is worked out afresh from those, so rules 6 and 7 don't survive the edit. In the example, Dora is promised 28.00 until September 27, and moving Ana's `since` to July makes it 38.00. The alternative is a dated list of the levels that the chain has given each stylist.
 - **How is a stylist who has left the chain recorded?** Here it's as leave with no end, so their last new clients wait forever, and a colleague that they ask for never wins them. The alternative is a leaving date that lets those windows close.
 
 ## Rules that must always hold
@@ -13,16 +12,24 @@
 6. A longtime client keeps the old price for the whole time promised, and never pays more than they were promised or more than a stranger, whatever changes follow the promotion.
 7. What happens later never changes a promotion that has been made.
 8. A change to a level alters no answer for a day before its `from`, and no promotion dated on or before that day.
+9. No decision is due until the stylist has had all of their `review_days` outside leave, nor while they don't fall short.
+10. A decision alters no answer for an earlier day, and no promotion dated on or before it. It never shortens or raises an old price promised by then.
+11. No client who first came before a decision is evidence for that stylist from then on.
 
 ## Other rules
-- A review never lowers a level by itself.
-- Leave pauses a window, and excuses a client even after it has closed: from the day that a lost client sees someone else during the stylist's leave, they stop counting against that stylist. Earlier months' promotions aren't decided again.
+- A review is opened or cleared only on the first of a month, by the day before's evidence and terms. It never changes a level by itself, and only a decision closes it at any other time.
+- A review is cleared whenever a month ends without the stylist falling short, even if that's only because too few clients now count. If they fall short again, the new review has all of its days.
+- A review's last day goes by all of the stylist's leave, including leave that's still to come or that began after the review closed. One past the end of the calendar is `no end`.
+- A review that opens on the day of a decision is listed, as decided that day.
+- A decision is a move up if its level is later in `levels`, whatever the prices. On the day of a promotion, the level that it leaves is the one just reached, and the promotion's old prices stand.
+- Clients who first came before a decision, or in the rest of its month, are still listed by `stylist`, though they aren't evidence.
+- Leave pauses a window, and excuses a client even after it has closed: from the day that a lost client sees someone else during the stylist's leave, they stop counting against that stylist. Earlier months' promotions and reviews aren't decided again.
 - A transfer excuses only those who came back to the old branch. A client who never comes back at all is lost.
 - An excused client isn't evidence, and a won one is, even where that delays a promotion or brings on a review.
 - Names that only look alike, such as "Dora" and "dora", are different clients, and an unknown client pays the regular price.
 - Names are compared exactly, apart from spaces, including no-break ones, around a name in the CSV or the client given to `price`. Two clients with one name are one client, so use an id.
 - In the CSV, a line break is LF or CR. One before or after a name is dropped like any other space, unless the cell has a comma too. Then it may hold a swallowed row, and is refused.
-- An unknown stylist, branch, service, level or JSON field refuses the whole input, even in a visit after the report's date. So do a repeated stylist or level, and two transfers of one stylist on one day.
+- An unknown stylist, branch, service, level or JSON field refuses the whole input, even in a visit or a decision after the report's date. So do a repeated stylist or level, two transfers or two decisions for one stylist on one day, and a decision on or before their `since`.
 - If a client has several visits on their first day, the first one listed decides their stylist, and so whose leave pauses the window. The others aren't returns.
 - If a client asks for two other stylists on one day, the first listed wins them.
 - A new client belongs to the stylist who served them, whoever they asked for.
@@ -30,15 +37,15 @@
 - A client whose first visit was before a stylist's `since` never counts for or against that stylist.
 - A won client joins the winner's month of their first visit when their window closes, and doesn't hold that month open until then.
 - A closed month in which no client counts doesn't use up one of the `evidence_months`. Months needn't close in order.
-- After a promotion, only clients who first came on or after it are evidence. A stylist under review isn't promoted.
+- After a promotion, only clients who first came on or after it are evidence. A stylist who falls short isn't promoted, even to an easier level.
 - Spells of leave may overlap, and a visit to a stylist who is on leave is accepted.
 - Leave with no end keeps open every window that it interrupts. A stylist who has left the chain can be recorded that way.
 - A level has one price, whatever the service. An old price is only for the promoted stylist, at any branch.
-- After two promotions, a client pays the lowest price that's still promised, and then the next. Of two promises of one price, the longer is shown.
-- A level may be easier or cheaper than the one below it. An old price that's no lower than the present one isn't shown. It's still promised, so it appears if a change takes the present price above it.
-- A change may give no terms at all, and a term that's `null` counts as left out.
-- "On course for promotion" goes by the terms on `--on`, even if a change later that month will stop the promotion.
-- Only promotions that the program works out give old prices, so moving a stylist's `since` past one ends them.
+- After two promotions or moves up, a client pays the lowest price that's still promised, and then the next. Of two promises of one price, the longer is shown.
+- A level may be easier or cheaper than the one below it. An old price that's no lower than the present one isn't shown. It's still promised, so it appears if a change, a promotion or a decision takes the present price above it.
+- A change may give no terms at all, and a term that's `null` counts as left out, as does a `review_days` that's `null`.
+- Each "on course" status goes by the evidence and terms on `--on`, even if a change or a decision later that month will stop it.
+- Only promotions that the program works out, and moves up by a decision, give old prices, so moving a stylist's `since` past one ends them.
 - Before a stylist's `since`, they're shown at the level that the chain gave them.
 - Rates are compared exactly, and shown rounded down.
 - The warning about an old export goes by the latest visit at any branch, so one branch's missing rows aren't noticed. It comes before the report, and is given even if that can't be written.
