@@ -11,6 +11,7 @@ import ./src/history
 import ./src/levels
 import ./src/prices
 import ./src/returns
+import ./src/reviews
 
 // What the chain supplies.
 pub type Chain = chain.Chain
@@ -42,6 +43,8 @@ pub type Standing = history.Standing
 pub type Career = levels.Career
 pub type Status = levels.Status
 pub type Promotion = levels.Promotion
+pub type Review = reviews.Review
+pub type ReviewResult = reviews.ReviewResult
 pub type Evidence = evidence.Evidence
 pub type Tally = evidence.Tally
 pub type Month = history.Month

@@ -3,12 +3,17 @@ import time { Date, YearMonth }
 import ./chain { Count, Level, Stylist }
 import ./evidence { Cohorts, Evidence, Tally, month_number, month_of }
 import ./returns { NewClient }
+import ./reviews { Review }
 
 part proofs/levels
 
+// A stylist falls short when too few clients return for the level that they hold. What's due comes
+// next month, if that's still so on the last day of this one.
 pub type Status =
-  | under_review  // Too few clients return for the level that they hold.
-  | promotion_due  // They move up next month, if that's still so on the last day of this one.
+  | review_due            // They fall short, and have no open review.
+  | under_review          // They fall short, and have one.
+  | promotion_due         // They meet the next level's requirements, and don't fall short.
+  | clearing_due          // They have an open review, but don't fall short.
   | needs_clients(Level)  // Too few clients have been judged for this level, which is their next.
   | needs_returns(Level)  // Enough have been judged, but too few of them came back.
   | top_level
@@ -21,25 +26,45 @@ pub data Career {
   level: Level,
   since: Date,
   promotions: List<Promotion>,  // Oldest first.
+  reviews: List<Review>,        // Oldest first.
   evidence: Evidence,           // At the present level.
   status: Status,
 }
 
-pub fn status_of(tally: Tally, level: Level, next: Level?) -> Status {
-  claim (result is :under_review) == falls_short(tally, level)
+pub fn Career.open_review(self) -> Review? { reviews.still_open(@reviews) }
+
+// `review` is the one that's open, if any.
+pub fn status_of(tally: Tally, level: Level, next: Level?, review: Review?) -> Status {
+  claim (result is :review_due) == (falls_short(tally, level) and review is none)
+  claim (result is :under_review) == (falls_short(tally, level) and review is not none)
   claim (result is :promotion_due)
     == (not falls_short(tally, level) and next is some(above) and earns(tally, above))
+  claim (result is :clearing_due)
+    == (review is not none and not falls_short(tally, level) and result is not :promotion_due)
   claim if result is :top_level { next is none }
   claim if result is :needs_clients(goal) { next == goal and tally.judged() < goal.min_clients }
   claim if result is :needs_returns(goal) { next == goal and falls_short(tally, goal) }
 
   // Nobody faces a review without losing a client, however many are waiting or excused.
-  claim if tally.lost == 0 { result is not :under_review }
+  claim if tally.lost == 0 { result is not (:review_due | :under_review) }
 
-  if has_clients_for(tally, level) and not has_returns_for(tally, level) { return :under_review }
+  if is_short_of(tally, level) {
+    return if review is none { :review_due } else { :under_review }
+  }
+
+  if next is some(goal) and is_enough_for(tally, goal) { return :promotion_due }
+  if review is not none { return :clearing_due }
+
   goal = next else return :top_level
-  if not has_clients_for(tally, goal) { return :needs_clients(goal) }
-  if has_returns_for(tally, goal) { :promotion_due } else { :needs_returns(goal) }
+  if has_clients_for(tally, goal) { :needs_returns(goal) } else { :needs_clients(goal) }
+}
+
+fn is_short_of(tally: Tally, level: Level) -> Bool {
+  has_clients_for(tally, level) and not has_returns_for(tally, level)
+}
+
+fn is_enough_for(tally: Tally, level: Level) -> Bool {
+  has_clients_for(tally, level) and has_returns_for(tally, level)
 }
 
 fn has_clients_for(tally: Tally, level: Level) -> Bool { tally.judged() >= level.min_clients }
@@ -49,8 +74,8 @@ fn has_returns_for(tally: Tally, level: Level) -> Bool {
 }
 
 // Follows a stylist from their `since` to `on`. `ladder` is the level that they had then, and those
-// above it. Each promotion is decided on the last day of a month, from what was known on that day,
-// by that day's terms.
+// above it. Each promotion and review is decided on the last day of a month, from what was known on
+// that day, by that day's terms.
 internal fn Career.of(
   stylist: Stylist,
   cohorts: Cohorts,
@@ -70,7 +95,8 @@ internal fn Career.of(
 
   claim every promotion in result.promotions { promotion.evidence.tally.waiting == 0 }
   claim result.evidence.tally.waiting == 0
-  claim (result.status is :under_review) == falls_short(result.evidence.tally, result.level)
+  claim (result.status is :review_due | :under_review)
+    == falls_short(result.evidence.tally, result.level)
   claim result.follows_from(
     Facts {
       name: stylist.name,
@@ -82,7 +108,7 @@ internal fn Career.of(
     on,
   )
 
-  // A stylist under review isn't promoted, even to an easier level.
+  // A stylist who falls short isn't promoted, even to an easier level.
   claim every promotion in result.promotions {
     not falls_short(promotion.evidence.tally, promotion.from)
   }
@@ -103,7 +129,8 @@ internal fn Career.of(
 
   proof cohorts.has_every_client()
   var promotions = List<Promotion>(), since = stylist.since, month = stylist.since.year_month()
-  while month.last_day() < on and promotions.size + 1 < ladder.size {
+  var held = List<Review>()
+  while month.last_day() < on {
     invariant promotions.size < ladder.size and since == facts.start_of(promotions, promotions.size)
     invariant month_of(since) <= month_number(month)
     invariant facts.were_earned(promotions, on)
@@ -113,14 +140,21 @@ internal fn Career.of(
     spec start = month_of(since)
     last_day = month.last_day()
     from = ladder[promotions.size].on(last_day)
-    to = ladder[promotions.size + 1].on(last_day)
     evidence = Evidence.of(cohorts, stylist.name, since.year_month(), evidence_months, last_day)
     next_month = month.plus_months(1) else panic("`on` is in a later month")
     proof status_is_due(facts, promotions.size, start, month_number(month), evidence)
-    if status_of(evidence.tally, from, to) is :promotion_due {
-      since = next_month.first_day()
-      promotions.push(Promotion { date: since, from, to, evidence })
-      proof one_more_earned(facts, before, promotions, on)
+    if is_short_of(evidence.tally, from) {
+      if reviews.still_open(held) is none {
+        held.push(Review { opened: next_month.first_day(), level: from, evidence, result: :open })
+      }
+    } else {
+      reviews.close(edit held, :cleared(next_month.first_day()))
+      if ladder.get(promotions.size + 1)?.on(last_day) is some(to)
+          and is_enough_for(evidence.tally, to) {
+        since = next_month.first_day()
+        promotions.push(Promotion { date: since, from, to, evidence })
+        proof one_more_earned(facts, before, promotions, on)
+      }
     }
 
     if last_event is some(day) and month.first_day().day_number() <= day {
@@ -135,8 +169,9 @@ internal fn Career.of(
 
   level = ladder[promotions.size].on(on)
   evidence = Evidence.of(cohorts, stylist.name, since.year_month(), evidence_months, on)
-  status = status_of(evidence.tally, level, ladder.get(promotions.size + 1)?.on(on))
-  Career { level, since, promotions, evidence, status }
+  next = ladder.get(promotions.size + 1)?.on(on)
+  status = status_of(evidence.tally, level, next, reviews.still_open(held))
+  Career { level, since, promotions, reviews: held, evidence, status }
 }
 
 // Returns the first day of the next change to any of these levels, or `limit` if that's sooner.
@@ -186,7 +221,7 @@ internal spec fn Career.follows_from(self, facts: Facts, on: Date) -> Bool {
       facts.evidence_months,
       on,
     )
-    and @status == status_of(@evidence.tally, @level, facts.level_on(rank + 1, on))
+    and @status == status_of(@evidence.tally, @level, facts.level_on(rank + 1, on), @open_review())
 }
 
 pub spec fn Facts.were_earned(self, promotions: [Promotion], on: Date) -> Bool {

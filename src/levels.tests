@@ -12,13 +12,13 @@ fn career(clients: [Frozen<NewClient>], on: Str) -> Career {
 
 test "a senior's status depends on how many were judged, and how many came back" {
   [_, senior, master] = chain_of([]).levels else panic("there are three levels")
-  expect status_of(Tally { lost: 1, waiting: 9, excused: 9 }, senior, master)
+  expect status_of(Tally { lost: 1, waiting: 9, excused: 9 }, senior, master, none)
     == :needs_clients(master)
-  expect status_of(Tally { kept: 2 }, senior, master) == :needs_clients(master)
-  expect status_of(Tally { kept: 1, lost: 2 }, senior, master) == :under_review
-  expect status_of(Tally { kept: 2, lost: 2 }, senior, master) == :needs_returns(master)
-  expect status_of(Tally { kept: 2, won: 1, lost: 1 }, senior, master) == :promotion_due
-  expect status_of(Tally { kept: 3 }, master, none) == :top_level
+  expect status_of(Tally { kept: 2 }, senior, master, none) == :needs_clients(master)
+  expect status_of(Tally { kept: 1, lost: 2 }, senior, master, none) == :review_due
+  expect status_of(Tally { kept: 2, lost: 2 }, senior, master, none) == :needs_returns(master)
+  expect status_of(Tally { kept: 2, won: 1, lost: 1 }, senior, master, none) == :promotion_due
+  expect status_of(Tally { kept: 3 }, master, none, none) == :top_level
 }
 
 test "a promotion starts with the month after its evidence is in" {
@@ -39,11 +39,52 @@ test "the next level takes clients who came at the new price" {
     == [date("2026-03-01"), date("2026-05-01")]
 }
 
-test "a review keeps the level, and ends when the returns recover" {
-  clients = anns("2026-01-10", 2, 0) + anns("2026-03-10", 0, 2) + anns("2026-06-10", 2, 0)
-  reviewed = career(clients, each("2026-04-10", "2026-07-10"))
+// Ann is a Senior from March 1, and falls short from April 10 through July 10.
+fn a_bad_march() -> List<Frozen<NewClient>> {
+  anns("2026-01-10", 2, 0) + anns("2026-03-10", 0, 2) + anns("2026-06-10", 2, 0)
+}
+
+fn results(of: Career) -> List<(Date, reviews.ReviewResult)> {
+  of.reviews.map(review => (review.opened, review.result))
+}
+
+test "a review opens after a month that ends short, and keeps the level" {
+  warned = career(a_bad_march(), each("2026-04-10", "2026-04-30"))
+  expect warned.status == :review_due and warned.reviews == []
+
+  reviewed = career(a_bad_march(), each("2026-05-01", "2026-07-10"))
   expect reviewed.status == :under_review and reviewed.level.name == "Senior"
-  expect career(clients, "2026-07-11").status is :needs_returns(_)
+  expect results(reviewed) == [(date("2026-05-01"), :open)]
+  expect reviewed.reviews[0].evidence.tally == Tally { lost: 2 }
+}
+
+test "a review is cleared after a month that ends with the returns recovered" {
+  expect career(a_bad_march(), each("2026-07-11", "2026-07-31")).status == :clearing_due
+
+  cleared = career(a_bad_march(), each("2026-08-01", "9999-12-31"))
+  expect cleared.status is :needs_returns(_)
+  expect results(cleared) == [(date("2026-05-01"), :cleared(date("2026-08-01")))]
+}
+
+test "a stylist can be promoted on the day that their review is cleared" {
+  clients = a_bad_march() + anns("2026-06-10", 4, 0)
+  expect career(clients, "2026-07-31").status == :promotion_due
+
+  promoted = career(clients, "2026-08-01")
+  expect promoted.level.name == "Master"
+  expect results(promoted) == [(date("2026-05-01"), :cleared(date("2026-08-01")))]
+}
+
+test "the top level is reviewed too, however long after the last visit its terms change" {
+  var ladder = chain_of([]).levels[..1].list()
+  ladder[0].changes = [
+    LevelChange { from: date("2031-06-30"), min_return_percent: 50 },
+    LevelChange { from: date("2040-01-01"), min_clients: 5 },
+    LevelChange { from: date("9999-11-01"), min_clients: 4 },
+  ]
+  cohorts = evidence.group_by_month(anns("2026-01-10", 1, 3))
+  expect results(Career.of(junior("Ann"), cohorts, ladder, 2, date("9999-12-31")))
+    == [(date("2031-07-01"), :cleared(date("2040-02-01"))), (date("9999-12-01"), :open)]
 }
 
 test "an easier requirement promotes on the old evidence, however long after the last visit" {

@@ -74,11 +74,17 @@ test "stylist shows the evidence" with scenarios {
   })
 }
 
-test "leave and a coming promotion are shown" with scenarios {
+test "leave, a coming promotion and a coming review are shown" with scenarios {
+  expected = """
+    Levels on 2026-03-31
+    Stylist          Branch  Level   Price  Since       Returned      Status
+    Ana              Market  Junior  28.00  2026-01-01  2 of 3 (66%)  on course for promotion next month
+    Ben              Harbor  Senior  38.00  2026-01-01  1 of 3 (33%)  on course for review next month
+    Cleo (on leave)  Market  Senior  38.00  2026-01-01  -             Master takes 4 clients
+
+    """
   with_examples(() => {
-    march = ask("levels", on: "2026-03-31").stdout
-    expect march.contains("Cleo (on leave)")
-    expect march.contains("2 of 3 (66%)  on course for promotion next month")
+    expect ask("levels", on: "2026-03-31") == CommandResult { stdout: expected }
     expect ask("stylist Cleo").stdout.contains("2026-02  evidence")
     expect ask("stylist Cleo").stdout.contains("2026-06-07   excused by leave")
   })
@@ -206,12 +212,12 @@ test "changes from a promotion's first day on leave it and its old price alone" 
   })
 }
 
-test "a promotion is judged on its month's last day, and a review on --on" with scenarios {
+test "a promotion is judged on its month's last day, and a status on --on" with scenarios {
   expected = """
     Levels on 2026-07-01
     Stylist  Branch  Level   Price  Since       Returned       Status
     Ana      Market  Junior  28.00  2026-01-01  3 of 4 (75%)   Senior takes 80%
-    Ben      Harbor  Senior  38.00  2026-01-01  1 of 3 (33%)   Master takes 4 clients
+    Ben      Harbor  Senior  38.00  2026-01-01  1 of 3 (33%)   on course to clear review
     Cleo     Market  Senior  38.00  2026-01-01  2 of 2 (100%)  Master takes 4 clients
 
     """

@@ -5,8 +5,10 @@ import time { Date }
 import ./chain {
   Chain, Days, Leave, Level, LevelChange, OldPriceRule, Price, Stylist, Transfer, Visit,
 }
+import ./evidence { Tally }
 import ./history { History, Standing }
 import ./prices { OldPrice }
+import ./reviews { ReviewResult }
 import ./samples { chain_of, date }
 
 data World { rules: Chain, visits: List<Visit> }
@@ -210,7 +212,7 @@ fn status(levels: [Level], rank: Int, tally: (Int, Int)) -> Text {
   (returned, judged) = tally
   if judged >= levels[rank].min_clients
       and returned * 100 / judged < levels[rank].min_return_percent {
-    return "review"
+    return "short"
   }
 
   next = levels.get(rank + 1) else return "top"
@@ -218,12 +220,24 @@ fn status(levels: [Level], rank: Int, tally: (Int, Int)) -> Text {
   if returned * 100 / judged < next.min_return_percent { "returns" } else { "due" }
 }
 
+// The same, for a stylist who may have an open review.
+fn status_with(review: Hearing?, otherwise: Str) -> Text {
+  if review is none {
+    return if otherwise == "short" { "review due" } else { otherwise }
+  }
+
+  if otherwise == "short" { "review" } else if otherwise == "due" { "due" } else { "clearing" }
+}
+
+data Hearing { opened: Date, level: Level, score: (Int, Int), result: ReviewResult = :open }
+
 data Summary {
   branch: Text,
   level: Level,
   status: Text,
   score: (Int, Int),
   promoted: List<Date>,
+  reviews: List<Hearing>,
   old_prices: List<OldPrice>,
 }
 
@@ -244,13 +258,20 @@ fn expected_summary(world: World, stylist: Stylist, on: Date) -> Summary {
   levels = levels_on(world, on)
   var rank = levels.find_where(level => level.name == stylist.level) else panic("known")
   var since = stylist.since, promoted = List<Date>(), promises = List<OldPrice>()
+  var closed = List<Hearing>(), open: Hearing? = none
   for today in stylist.since.through(on) {
     if today.day != 1 or today == stylist.since { continue }
     yesterday = later(today, -1)
     earlier_levels = levels_on(world, yesterday)
-    if status(earlier_levels, rank, score(world, stylist.name, since, yesterday)) != "due" {
-      continue
+    earlier_score = score(world, stylist.name, since, yesterday)
+    verdict = status(earlier_levels, rank, earlier_score)
+    if verdict == "short" {
+      open = open else Hearing { opened: today, level: earlier_levels[rank], score: earlier_score }
+    } else if open.take() is some(review) {
+      closed.push(Hearing { ..review, result: :cleared(today) })
     }
+
+    if verdict != "due" { continue }
 
     rule = world.rules.old_price
     until = later(today, rule.keep_days - 1)
@@ -272,28 +293,40 @@ fn expected_summary(world: World, stylist: Stylist, on: Date) -> Summary {
   Summary {
     branch: base(stylist, on),
     level: levels[rank],
-    status: status(levels, rank, tally),
+    status: status_with(open, status(levels, rank, tally)),
     score: tally,
     promoted,
+    reviews: if open is some(review) { closed + [review] } else { closed },
     old_prices: best_promises(promises, levels[rank].price),
   }
 }
 
+fn score_of(tally: Tally) -> (Int, Int) {
+  (tally.kept + tally.won, tally.kept + tally.won + tally.lost)
+}
+
 fn summary(standing: Standing) -> Summary {
   career = standing.career
-  tally = career.evidence.tally
   Summary {
     branch: standing.branch,
     level: career.level,
     status: match career.status {
+      :review_due => "review due"
       :under_review => "review"
+      :clearing_due => "clearing"
       :promotion_due => "due"
       :needs_clients(_) => "clients"
       :needs_returns(_) => "returns"
       :top_level => "top"
     },
-    score: (tally.kept + tally.won, tally.kept + tally.won + tally.lost),
+    score: score_of(career.evidence.tally),
     promoted: career.promotions.map(promotion => promotion.date),
+    reviews: career.reviews.map(review => Hearing {
+      opened: review.opened,
+      level: review.level,
+      score: score_of(review.evidence.tally),
+      result: review.result,
+    }),
     old_prices: standing.old_prices,
   }
 }
@@ -394,6 +427,7 @@ test "the seeded chains reach every outcome and status" {
     for standing in history.standings(on) {
       seen.add(summary(standing).status)
       if standing.career.promotions.size == 2 { seen.add("two promotions") }
+      if standing.career.reviews.size == 2 { seen.add("two reviews") }
       if not standing.old_prices.is_empty() { seen.add("old price") }
       seen.extend(oddities(standing, levels_on(world, on), world.rules.old_price, on))
     }
@@ -407,7 +441,10 @@ test "the seeded chains reach every outcome and status" {
       "excused_by_leave",
       "excused_by_transfer",
       "lost",
+      "review due",
       "review",
+      "clearing",
+      "two reviews",
       "due",
       "clients",
       "returns",

@@ -21,6 +21,7 @@ fn quote_after(
       to: rules.levels[step + 1],
       evidence: no_evidence,
     }),
+    reviews: [],
     evidence: no_evidence,
     status: :top_level,
   }

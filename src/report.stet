@@ -50,8 +50,10 @@ fn level_row(standing: Standing) -> List<Text> {
 
 fn status(career: Career) -> Text {
   match career.status {
+    :review_due => "on course for review next month"
     :under_review => "REVIEW: {career.level.name} takes {career.level.min_return_percent}%"
     :promotion_due => "on course for promotion next month"
+    :clearing_due => "on course to clear review"
     :needs_clients(next) => "{next.name} takes {next.min_clients.with_noun("client", "clients")}"
     :needs_returns(next) => "{next.name} takes {next.min_return_percent}%"
     :top_level => "top level"
