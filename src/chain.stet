@@ -20,6 +20,7 @@ pub data Chain {
   levels: List<Level>,  // Lowest first.
   old_price: OldPriceRule,
   stylists: List<Stylist>,
+  review_days: Days? = none,  // Outside the stylist's leave. Without it, a review has no end.
 }
 
 // It takes `min_return_percent` both to reach a level and to hold it without a review. Neither is

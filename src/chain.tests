@@ -38,6 +38,16 @@ test "a misspelled field or a number out of range is refused" {
   expect read_chain(chain_json.replace(good, bad)) fails json.Error { .. }
 }
 
+fn review_days_of(value: Str) -> Days? {
+  read_chain(chain_json.replace(`"levels"`, `"review_days": ` + value + `, "levels"`)).review_days
+}
+
+test "review_days may be left out, and has a window's range" {
+  expect review_days_of("1") == 1 and review_days_of("3652425") == 3_652_425
+  expect review_days_of("null") is none
+  expect review_days_of(each("0", "-1", "3652426", "1.5")) fails json.Error { .. }
+}
+
 fn senior_with(changes: Str) -> Level {
   read_chain(chain_json.replace(`"Senior"`, `"Senior", "changes": [` + changes + "]")).levels[1]
 }

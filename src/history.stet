@@ -197,7 +197,7 @@ fn Book.new(stylist: Stylist, all_levels: [Level], concerned: [Frozen<NewClient>
 }
 
 fn Book.career(self, rules: Chain, on: Date) -> Career {
-  Career.of(@stylist, @cohorts, @ladder, rules.evidence_months, on)
+  Career.of(@stylist, @cohorts, @ladder, rules.evidence_months, rules.review_days, on)
 }
 
 fn Book.standing(self, rules: Chain, visit_days: VisitDays, on: Date) -> Standing {

@@ -1,6 +1,6 @@
 // Turns a stylist's evidence into promotions and reviews.
 import time { Date, YearMonth }
-import ./chain { Count, Level, Stylist }
+import ./chain { Count, Days, Level, Stylist }
 import ./evidence { Cohorts, Evidence, Tally, month_number, month_of }
 import ./returns { NewClient }
 import ./reviews { Review }
@@ -12,6 +12,7 @@ part proofs/levels
 pub type Status =
   | review_due            // They fall short, and have no open review.
   | under_review          // They fall short, and have one.
+  | decision_due          // They fall short, and its last day has passed.
   | promotion_due         // They meet the next level's requirements, and don't fall short.
   | clearing_due          // They have an open review, but don't fall short.
   | needs_clients(Level)  // Too few clients have been judged for this level, which is their next.
@@ -34,9 +35,12 @@ pub data Career {
 pub fn Career.open_review(self) -> Review? { reviews.still_open(@reviews) }
 
 // `review` is the one that's open, if any.
-pub fn status_of(tally: Tally, level: Level, next: Level?, review: Review?) -> Status {
+pub fn status_of(tally: Tally, level: Level, next: Level?, review: Review?, on: Date) -> Status {
   claim (result is :review_due) == (falls_short(tally, level) and review is none)
-  claim (result is :under_review) == (falls_short(tally, level) and review is not none)
+  claim (result is :under_review | :decision_due)
+    == (falls_short(tally, level) and review is not none)
+  claim (result is :decision_due)
+    == (falls_short(tally, level) and review?.last_day is some(last_day) and last_day < on)
   claim (result is :promotion_due)
     == (not falls_short(tally, level) and next is some(above) and earns(tally, above))
   claim (result is :clearing_due)
@@ -46,10 +50,11 @@ pub fn status_of(tally: Tally, level: Level, next: Level?, review: Review?) -> S
   claim if result is :needs_returns(goal) { next == goal and falls_short(tally, goal) }
 
   // Nobody faces a review without losing a client, however many are waiting or excused.
-  claim if tally.lost == 0 { result is not (:review_due | :under_review) }
+  claim if tally.lost == 0 { result is not (:review_due | :under_review | :decision_due) }
 
   if is_short_of(tally, level) {
-    return if review is none { :review_due } else { :under_review }
+    open = review else return :review_due
+    return if open.is_overdue(on) { :decision_due } else { :under_review }
   }
 
   if next is some(goal) and is_enough_for(tally, goal) { return :promotion_due }
@@ -81,6 +86,7 @@ internal fn Career.of(
   cohorts: Cohorts,
   ladder: [Level],
   evidence_months: Count,
+  review_days: Days?,
   on: Date,
 ) -> Career {
   require not ladder.is_empty()
@@ -95,7 +101,7 @@ internal fn Career.of(
 
   claim every promotion in result.promotions { promotion.evidence.tally.waiting == 0 }
   claim result.evidence.tally.waiting == 0
-  claim (result.status is :review_due | :under_review)
+  claim (result.status is :review_due | :under_review | :decision_due)
     == falls_short(result.evidence.tally, result.level)
   claim result.follows_from(
     Facts {
@@ -145,7 +151,13 @@ internal fn Career.of(
     proof status_is_due(facts, promotions.size, start, month_number(month), evidence)
     if is_short_of(evidence.tally, from) {
       if reviews.still_open(held) is none {
-        held.push(Review { opened: next_month.first_day(), level: from, evidence, result: :open })
+        held.push(Review {
+          opened: next_month.first_day(),
+          level: from,
+          evidence,
+          last_day: reviews.deadline(last_day, review_days, stylist.leave),
+          result: :open,
+        })
       }
     } else {
       reviews.close(edit held, :cleared(next_month.first_day()))
@@ -170,7 +182,7 @@ internal fn Career.of(
   level = ladder[promotions.size].on(on)
   evidence = Evidence.of(cohorts, stylist.name, since.year_month(), evidence_months, on)
   next = ladder.get(promotions.size + 1)?.on(on)
-  status = status_of(evidence.tally, level, next, reviews.still_open(held))
+  status = status_of(evidence.tally, level, next, reviews.still_open(held), on)
   Career { level, since, promotions, reviews: held, evidence, status }
 }
 
@@ -221,7 +233,8 @@ internal spec fn Career.follows_from(self, facts: Facts, on: Date) -> Bool {
       facts.evidence_months,
       on,
     )
-    and @status == status_of(@evidence.tally, @level, facts.level_on(rank + 1, on), @open_review())
+    and @status
+      == status_of(@evidence.tally, @level, facts.level_on(rank + 1, on), @open_review(), on)
 }
 
 pub spec fn Facts.were_earned(self, promotions: [Promotion], on: Date) -> Bool {

@@ -1,24 +1,25 @@
-import ./chain { LevelChange }
+import ./chain { Leave, LevelChange }
 import ./returns { NewClient }
-import ./samples { chain_of, date, junior, new_clients }
+import ./samples { chain_of, date, junior, leave, new_clients }
 
 fn anns(day: Str, kept: Size, lost: Size) -> List<Frozen<NewClient>> {
   new_clients(junior("Ann"), day, kept, lost)
 }
 
 fn career(clients: [Frozen<NewClient>], on: Str) -> Career {
-  Career.of(junior("Ann"), evidence.group_by_month(clients), chain_of([]).levels, 2, date(on))
+  Career.of(junior("Ann"), evidence.group_by_month(clients), chain_of([]).levels, 2, none, date(on))
 }
 
 test "a senior's status depends on how many were judged, and how many came back" {
   [_, senior, master] = chain_of([]).levels else panic("there are three levels")
-  expect status_of(Tally { lost: 1, waiting: 9, excused: 9 }, senior, master, none)
+  on = date("2026-07-01")
+  expect status_of(Tally { lost: 1, waiting: 9, excused: 9 }, senior, master, none, on)
     == :needs_clients(master)
-  expect status_of(Tally { kept: 2 }, senior, master, none) == :needs_clients(master)
-  expect status_of(Tally { kept: 1, lost: 2 }, senior, master, none) == :review_due
-  expect status_of(Tally { kept: 2, lost: 2 }, senior, master, none) == :needs_returns(master)
-  expect status_of(Tally { kept: 2, won: 1, lost: 1 }, senior, master, none) == :promotion_due
-  expect status_of(Tally { kept: 3 }, master, none, none) == :top_level
+  expect status_of(Tally { kept: 2 }, senior, master, none, on) == :needs_clients(master)
+  expect status_of(Tally { kept: 1, lost: 2 }, senior, master, none, on) == :review_due
+  expect status_of(Tally { kept: 2, lost: 2 }, senior, master, none, on) == :needs_returns(master)
+  expect status_of(Tally { kept: 2, won: 1, lost: 1 }, senior, master, none, on) == :promotion_due
+  expect status_of(Tally { kept: 3 }, master, none, none, on) == :top_level
 }
 
 test "a promotion starts with the month after its evidence is in" {
@@ -66,6 +67,36 @@ test "a review is cleared after a month that ends with the returns recovered" {
   expect results(cleared) == [(date("2026-05-01"), :cleared(date("2026-08-01")))]
 }
 
+// The review of that March opens on May 1, and lasts for ten days.
+fn with_deadline(absences: [Leave], on: Str) -> Career {
+  ann = Stylist { ..junior("Ann"), leave: absences.list() }
+  Career.of(ann, evidence.group_by_month(a_bad_march()), chain_of([]).levels, 2, 10, date(on))
+}
+
+test "a decision is due after the last day, for as long as the stylist falls short" {
+  expect with_deadline([], "2026-05-10").status == :under_review
+  expect with_deadline([], each("2026-05-11", "2026-07-10")).status == :decision_due
+  expect with_deadline([], "2026-07-11").status == :clearing_due
+}
+
+test "a review counts the day that it opens, and no day of leave" {
+  (absence, last_day) = each(
+    (leave("2026-04-01", "2026-04-30"), "2026-05-10"),
+    (leave("2026-04-01", "2026-05-01"), "2026-05-11"),
+    (leave("2026-05-10", "2026-05-31"), "2026-06-01"),
+    (Leave { from: date("2026-05-11") }, "2026-05-10"),
+  )
+  expect with_deadline([absence], "2026-05-01").reviews[0].last_day == date(last_day)
+}
+
+test "a review has no end without review_days, or when endless leave interrupts it" {
+  endless = each(
+    career(a_bad_march(), "2026-07-10"),
+    with_deadline([Leave { from: date("2026-05-10") }], "2026-07-10"),
+  )
+  expect endless.status == :under_review and endless.reviews[0].last_day is none
+}
+
 test "a stylist can be promoted on the day that their review is cleared" {
   clients = a_bad_march() + anns("2026-06-10", 4, 0)
   expect career(clients, "2026-07-31").status == :promotion_due
@@ -83,7 +114,7 @@ test "the top level is reviewed too, however long after the last visit its terms
     LevelChange { from: date("9999-11-01"), min_clients: 4 },
   ]
   cohorts = evidence.group_by_month(anns("2026-01-10", 1, 3))
-  expect results(Career.of(junior("Ann"), cohorts, ladder, 2, date("9999-12-31")))
+  expect results(Career.of(junior("Ann"), cohorts, ladder, 2, none, date("9999-12-31")))
     == [(date("2031-07-01"), :cleared(date("2040-02-01"))), (date("9999-12-01"), :open)]
 }
 
@@ -98,7 +129,7 @@ test "an easier requirement promotes on the old evidence, however long after the
   ladder[0].changes = [LevelChange { from: date("2026-02-01"), price: 31 }]
   ladder[1].changes = [LevelChange { from: date(from), min_return_percent: 25 }]
   cohorts = evidence.group_by_month(anns("2026-01-10", 1, 3))
-  promoted = Career.of(junior("Ann"), cohorts, ladder, 2, date("9999-12-31"))
+  promoted = Career.of(junior("Ann"), cohorts, ladder, 2, none, date("9999-12-31"))
   expect promoted.level.name == "Senior" and promoted.since == date(promoted_on)
 }
 

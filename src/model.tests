@@ -118,6 +118,8 @@ fn random_world(seed: u64) -> World {
     for edit level in rules.levels { level.changes = random_changes(edit rng) }
   }
 
+  if rng.below(4) > 0 { rules.review_days = random_window(edit rng) }
+
   World { rules, visits }
 }
 
@@ -221,15 +223,33 @@ fn status(levels: [Level], rank: Int, tally: (Int, Int)) -> Text {
 }
 
 // The same, for a stylist who may have an open review.
-fn status_with(review: Hearing?, otherwise: Str) -> Text {
-  if review is none {
-    return if otherwise == "short" { "review due" } else { otherwise }
+fn status_with(review: Hearing?, otherwise: Str, on: Date) -> Text {
+  open = review else return if otherwise == "short" { "review due" } else { otherwise }
+  if otherwise == "short" {
+    return if on <= (open.last_day else on) { "review" } else { "decision" }
   }
 
-  if otherwise == "short" { "review" } else if otherwise == "due" { "due" } else { "clearing" }
+  if otherwise == "due" { "due" } else { "clearing" }
 }
 
-data Hearing { opened: Date, level: Level, score: (Int, Int), result: ReviewResult = :open }
+data Hearing {
+  opened: Date,
+  level: Level,
+  score: (Int, Int),
+  last_day: Date?,
+  result: ReviewResult = :open,
+}
+
+fn last_day_of_review(rules: Chain, stylist: Stylist, opened: Date) -> Date? {
+  var today = opened, days_left: Int = try rules.review_days
+  while not stylist.leave.any(leave => leave.from <= today and leave.to is none) {
+    if not is_away(stylist, today) { days_left -= 1 }
+    if days_left == 0 { return today }
+    today = later(today, 1)
+  }
+
+  none
+}
 
 data Summary {
   branch: Text,
@@ -266,7 +286,12 @@ fn expected_summary(world: World, stylist: Stylist, on: Date) -> Summary {
     earlier_score = score(world, stylist.name, since, yesterday)
     verdict = status(earlier_levels, rank, earlier_score)
     if verdict == "short" {
-      open = open else Hearing { opened: today, level: earlier_levels[rank], score: earlier_score }
+      open = open else Hearing {
+        opened: today,
+        level: earlier_levels[rank],
+        score: earlier_score,
+        last_day: last_day_of_review(world.rules, stylist, today),
+      }
     } else if open.take() is some(review) {
       closed.push(Hearing { ..review, result: :cleared(today) })
     }
@@ -293,7 +318,7 @@ fn expected_summary(world: World, stylist: Stylist, on: Date) -> Summary {
   Summary {
     branch: base(stylist, on),
     level: levels[rank],
-    status: status_with(open, status(levels, rank, tally)),
+    status: status_with(open, status(levels, rank, tally), on),
     score: tally,
     promoted,
     reviews: if open is some(review) { closed + [review] } else { closed },
@@ -313,6 +338,7 @@ fn summary(standing: Standing) -> Summary {
     status: match career.status {
       :review_due => "review due"
       :under_review => "review"
+      :decision_due => "decision"
       :clearing_due => "clearing"
       :promotion_due => "due"
       :needs_clients(_) => "clients"
@@ -325,6 +351,7 @@ fn summary(standing: Standing) -> Summary {
       opened: review.opened,
       level: review.level,
       score: score_of(review.evidence.tally),
+      last_day: review.last_day,
       result: review.result,
     }),
     old_prices: standing.old_prices,
@@ -401,7 +428,7 @@ fn oddities(standing: Standing, levels: [Level], rule: OldPriceRule, on: Date) -
     found.push("cheaper level")
   }
 
-  if career.status is :under_review
+  if career.status is :review_due | :under_review | :decision_due
       and levels.get(rank + 1) is some(next)
       and tally.judged() >= next.min_clients
       and tally.returns() * 100 >= next.min_return_percent * tally.judged() {
@@ -443,6 +470,7 @@ test "the seeded chains reach every outcome and status" {
       "lost",
       "review due",
       "review",
+      "decision",
       "clearing",
       "two reviews",
       "due",
@@ -463,6 +491,28 @@ test "no client is credited twice, anywhere in the chain" (seed: u64, number: Da
   var credited = Set<Text>()
   for (client, _, outcome) in outcomes(History.new(world.rules, world.visits), day(number)) {
     if outcome == "kept" or outcome == "won" { expect credited.add(client) }
+  }
+}
+
+test "no decision is due before all of a review's days at work, or without falling short" (
+  seed: u64,
+) {
+  world = random_world(seed)
+  history = History.new(world.rules, world.visits)
+  for number in 0..500 by 3 {
+    for at, standing in history.standings(day(number)) {
+      career = standing.career
+      if career.status is not :decision_due { continue }
+
+      review = career.open_review() else panic("a decision is due on a review")
+      days_at_work = review.opened.through(day(number - 1))
+        .count(today => not is_away(world.rules.stylists[at], today))
+      expect world.rules.review_days is some(days) and days_at_work >= days
+
+      (returned, judged) = score_of(career.evidence.tally)
+      expect judged >= career.level.min_clients
+      expect returned * 100 < career.level.min_return_percent * judged
+    }
   }
 }
 

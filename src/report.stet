@@ -1,6 +1,7 @@
 // Puts the library's answers into words and tables.
 import time { Date }
 import unicode
+import ./chain { Level }
 import ./evidence { Tally }
 import ./history { Month, Standing }
 import ./levels { Career }
@@ -51,14 +52,17 @@ fn level_row(standing: Standing) -> List<Text> {
 fn status(career: Career) -> Text {
   match career.status {
     :review_due => "on course for review next month"
-    :under_review => "REVIEW: {career.level.name} takes {career.level.min_return_percent}%"
+    :under_review => "REVIEW: {rate_needed(career.level)}"
+    :decision_due => "DECISION DUE: {rate_needed(career.level)}"
     :promotion_due => "on course for promotion next month"
     :clearing_due => "on course to clear review"
     :needs_clients(next) => "{next.name} takes {next.min_clients.with_noun("client", "clients")}"
-    :needs_returns(next) => "{next.name} takes {next.min_return_percent}%"
+    :needs_returns(next) => rate_needed(next)
     :top_level => "top level"
   }
 }
+
+fn rate_needed(level: Level) -> Text { "{level.name} takes {level.min_return_percent}%" }
 
 // Rounds down, so that a rate never seems to meet a requirement that it misses.
 fn return_rate(tally: Tally) -> Text {

@@ -1,12 +1,26 @@
 // The record of a time when too few of a stylist's clients came back.
 import time { Date }
-import ./chain { Level }
+import ./chain { Days, Leave, Level }
 import ./evidence { Evidence }
+import ./window { Window }
 
 pub type ReviewResult = open | cleared(Date)
 
-// `opened` is its first day. The level's terms and the evidence are those of the day before.
-pub data Review { opened: Date, level: Level, evidence: Evidence, result: ReviewResult }
+// The level's terms and the evidence are those of the day before it opened.
+pub data Review {
+  opened: Date,  // Its first day.
+  level: Level,
+  evidence: Evidence,
+  last_day: Date?,  // None if it has no end. It stays open past this day.
+  result: ReviewResult,
+}
+
+// Returns the last day of a review that opens on the day after `eve`.
+pub fn deadline(eve: Date, review_days: Days?, leave: [Leave]) -> Date? {
+  Window.new(eve, try review_days, leave).last_date()
+}
+
+pub fn Review.is_overdue(self, on: Date) -> Bool { @last_day is some(day) and day < on }
 
 // `reviews` are oldest first, and only the last can be open.
 pub fn still_open(reviews: [Review]) -> Review? {

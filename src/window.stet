@@ -1,4 +1,4 @@
-// How long a new client has to come back.
+// How long a new client has to come back, or a stylist under review has to recover.
 import time { Date }
 import ./chain { Days, Leave, Stylist }
 
@@ -7,14 +7,14 @@ part proofs/window
 // Days are day numbers here, since leave with no end takes a window past the last date.
 pub type Window { pub readonly last_day: Int }
 
-// Starts the day after `first_visit`, and lasts for `days` on which the stylist isn't on leave.
+// Starts the day after `eve`, and lasts for `days` on which the stylist isn't on leave.
 // The leave may overlap, and be in any order.
-pub fn Window.new(first_visit: Date, days: Days, leave: [Leave]) -> Window {
+pub fn Window.new(eve: Date, days: Days, leave: [Leave]) -> Window {
   // Leave never shortens a window.
-  claim result.last_day >= first_visit.day_number() + days
-  claim result.lasts(days, first_visit, leave)
+  claim result.last_day >= eve.day_number() + days
+  claim result.lasts(days, eve, leave)
 
-  start = first_visit.day_number()
+  start = eve.day_number()
   in_order = leave.sorted_by(absence => first_day_of(absence))
   var day: Int = start, days_left: Int = days
   for at, absence in in_order {
@@ -54,9 +54,9 @@ const last_calendar_day = 2_932_896  // 9999-12-31
 fn first_day_of(absence: Leave) -> Int { absence.from.day_number() }
 fn last_day_of(absence: Leave) -> Int { absence.to?.day_number() else last_calendar_day }
 
-// Whether this window ends on the stylist's `days`th day at work after `first_visit`.
-pub spec fn Window.lasts(self, days: Int, first_visit: Date, leave: [Leave]) -> Bool {
-  days_at_work(leave, first_visit.day_number(), @last_day) == days and not is_away(leave, @last_day)
+// Whether this window ends on the stylist's `days`th day at work after `eve`.
+pub spec fn Window.lasts(self, days: Int, eve: Date, leave: [Leave]) -> Bool {
+  days_at_work(leave, eve.day_number(), @last_day) == days and not is_away(leave, @last_day)
 }
 
 spec fn is_away(leave: [Leave], day: Int) -> Bool {
