@@ -73,6 +73,18 @@ pub fn History.standings(self, on: Date) -> List<Standing> {
   @books.map((_, book) => book.standing(@rules, @visit_days, on))
 }
 
+// Returns the stylists who have an open review. The earliest last day comes first and those with no
+// end come last, with ties in the chain's order.
+pub fn History.open_reviews(self, on: Date) -> List<Standing> {
+  @standings(on)
+    .filter(standing => standing.career.open_review() is not none)
+    .sorted_by(standing => urgency(standing.career.open_review()?.last_day))
+}
+
+fn urgency(last_day: Date?) -> Int {
+  if last_day is some(day) { day.day_number() } else { Int.max_value() }
+}
+
 // Here and below, the result is none if the chain has no such stylist.
 pub fn History.standing(self, stylist: Str, on: Date) -> Standing? {
   claim (result is none) == (@stylist_called(stylist) is none)

@@ -18,6 +18,7 @@ data Options {
 
 type Command =
   | levels                              // show every level, review and old price
+  | reviews                             // show the open reviews, and their last days
   | stylist(name: Text)                 // show the evidence behind one stylist's level
   | price(stylist: Text, client: Text)  // show what a client pays a stylist
 
@@ -63,6 +64,7 @@ fn no_such_stylist(name: Str) -> Failure { bad_input("\"{name}\" isn't one of th
 fn answer(history: History, command: Command, on: Date) -> Text {
   match command {
     :levels => report.all_stylists(history.standings(on), on)
+    :reviews => report.open_reviews(history.open_reviews(on), on)
     :stylist(name) => {
       standing = history.standing(name, on) else fail no_such_stylist(name)
       months = history.months(name, on) else fail no_such_stylist(name)

@@ -256,6 +256,97 @@ test "two changes of one level on one date are refused" with scenarios {
   })
 }
 
+// Gives the example chain reviews of 90 days, and these stylists more fields.
+fn chain_with(extras: [(Str, Str)]) -> List<u8> {
+  var text = example_chain.replace(`"levels"`, `"review_days": 90, "levels"`)
+  for (name, fields) in extras {
+    text = text.replace("\"name\": \"{name}\"", "\"name\": \"{name}\", {fields}")
+  }
+
+  text
+}
+
+// Adds Dev at the end of the chain, with three January clients who never come back.
+fn write_with_dev(rules: [u8], leave: Str = "") {
+  dev = `{"name": "Dev", "branch": "Harbor", "level": "Senior", "since": "2026-01-01", "leave": [`
+  write_file("chain.json", rules.replace("\n  ]\n}", ", {dev}{leave}]}]}"))
+  add_visits(
+    "2026-01-10,Uma,Dev,Harbor,cut,\n2026-01-11,Vic,Dev,Harbor,cut,\n2026-01-12,Wes,Dev,Harbor,cut,\n"
+  )
+}
+
+fn add_visits(rows: Str) { write_file("visits.csv", concat([example_visits, rows])) }
+
+const pia_returns = "2026-03-02,Pia,Ben,Harbor,cut,\n2026-03-30,Pia,Ben,Harbor,cut,Ben\n"
+
+test "reviews lists the earliest last day first, through leave and a transfer" with scenarios {
+  expected = """
+    Reviews on 2026-06-30
+    Stylist  Branch  Opened      Last day    Returned      Status
+    Dev      Harbor  2026-04-01  2026-06-29  0 of 3 (0%)   DECISION DUE: Senior takes 50%
+    Ben      Market  2026-04-01  2026-06-30  1 of 3 (33%)  REVIEW: Senior takes 50%
+
+    """
+  with_examples(() => {
+    write_with_dev(chain_with([
+      ("Ben", `"leave": [{"from": "2026-05-01", "to": "2026-05-01"}]`),
+      ("Ben", `"transfers": [{"date": "2026-06-01", "branch": "Market"}]`),
+    ]))
+    expect ask("reviews", on: "2026-06-30") == CommandResult { stdout: expected }
+  })
+}
+
+fn first_column(answer: CommandResult) -> List<Text> {
+  answer.stdout.lines()[2..].map(row => Text(row.cut_text("  ").0))
+}
+
+test "reviews lists no end last, and ties in the chain's order" with scenarios {
+  endless = `{"from": "2026-05-01"}`
+  ben_away = chain_with([("Ben", `"leave": [` + endless + "]")])
+  with_examples(() => {
+    write_with_dev(chain_with([]))
+    expect first_column(ask("reviews")) == ["Ben", "Dev"]
+
+    write_with_dev(ben_away)
+    expect first_column(ask("reviews")) == ["Dev", "Ben (on leave)"]
+
+    write_with_dev(ben_away, leave: endless)
+    expect first_column(ask("reviews")) == ["Ben (on leave)", "Dev (on leave)"]
+  })
+}
+
+test "reviews shows one that's about to be cleared, and says when there are none" with scenarios {
+  expected = """
+    Reviews on 2026-05-31
+    Stylist  Branch  Opened      Last day  Returned      Status
+    Ben      Harbor  2026-04-01  no end    2 of 4 (50%)  on course to clear review
+
+    """
+  with_examples(() => {
+    add_visits(pia_returns)
+    expect ask("reviews", on: "2026-05-31") == CommandResult { stdout: expected }
+
+    on = each("2026-03-31", "2026-06-01")
+    expect ask("reviews", on) == CommandResult { stdout: "No open reviews on {on}\n" }
+  })
+}
+
+test "stylist shows each review, with the evidence that opened it" with scenarios {
+  expected = """
+    Reviews
+    Opened      Level   Returned      Last day    Result
+    2026-04-01  Senior  1 of 3 (33%)  2026-06-29  cleared 2026-06-01
+    2026-07-01  Senior  2 of 5 (40%)  2026-09-28  open
+
+    New clients by month
+    """
+  with_examples(() => {
+    write_file("chain.json", chain_with([]))
+    add_visits(pia_returns + "2026-04-20,Quinn,Ben,Harbor,cut,\n")
+    expect ask("stylist Ben").stdout.contains(expected)
+  })
+}
+
 test "bad input exits with 1, and says where it is" with scenarios {
   with_examples(() => {
     expect ask(each("stylist Zed", "price Zed Dora"))
@@ -317,7 +408,7 @@ test "every command warns exactly when --on is over 14 days after the latest vis
   with_examples(() => {
     write_visits(days)
     for gap in [14, 15, Int(drawn_gap)] {
-      for command in ["levels", "stylist Ben", "price Ben c0"] {
+      for command in ["levels", "reviews", "stylist Ben", "price Ben c0"] {
         answer = ask(command, on: "{day_of_2026(latest + gap)}")
         expect answer.exit_code == 0 and not answer.stdout.is_empty()
         expect answer.stderr
@@ -330,8 +421,10 @@ test "every command warns exactly when --on is over 14 days after the latest vis
 test "every command warns when there are no visits" with scenarios {
   with_examples(() => {
     write_visits([])
-    answer =
-      ask(each("levels", "stylist Ben", "price Ben Jon"), on: each("0000-01-01", "9999-12-31"))
+    answer = ask(
+      each("levels", "reviews", "stylist Ben", "price Ben Jon"),
+      on: each("0000-01-01", "9999-12-31"),
+    )
     expect answer.exit_code == 0 and not answer.stdout.is_empty()
     expect answer.stderr == warning("there are no visits")
   })

@@ -404,11 +404,20 @@ fn compare_quotes(world: World, history: History, on: Date) {
   }
 }
 
+// Goes through the last days in order, and through the chain for each.
+fn expected_open_reviews(standings: [Standing]) -> List<Standing> {
+  open = standings.filter(one => one.career.reviews.any(review => review.result is :open))
+  last_days = Set.of(open.filter_map(one => one.career.reviews.last()?.last_day)).keys().sorted()
+  last_days.flat_map(date => open.filter(one => one.career.reviews.last()?.last_day == date))
+    + open.filter(one => one.career.reviews.last()?.last_day is none)
+}
+
 fn compare(world: World, on: Date) -> History {
   history = History.new(world.rules, world.visits)
   expect outcomes(history, on) == expected_outcomes(world, on)
   expect history.standings(on).map(standing => summary(standing))
     == world.rules.stylists.map(stylist => expected_summary(world, stylist, on))
+  expect history.open_reviews(on) == expected_open_reviews(history.standings(on))
   history
 }
 

@@ -7,14 +7,24 @@ import ./history { Month, Standing }
 import ./levels { Career }
 import ./prices { Quote }
 import ./returns { Outcome }
+import ./reviews { ReviewResult }
 
 pub fn all_stylists(standings: [Standing], on: Date) -> Text {
   "Levels on {on}\n{level_table(standings)}{old_price_section(standings)}"
 }
 
+// Each of these stylists has an open review.
+pub fn open_reviews(standings: [Standing], on: Date) -> Text {
+  if standings.is_empty() { return "No open reviews on {on}\n" }
+
+  headings: List<Text> = ["Stylist", "Branch", "Opened", "Last day", "Returned", "Status"]
+  "Reviews on {on}\n{table_of(headings, standings.map(standing => review_row(standing)), [])}"
+}
+
 pub fn one_stylist(standing: Standing, months: [Month], on: Date) -> Text {
   all_stylists([standing], on)
     + promotion_section(standing.career)
+    + review_section(standing.career)
     + month_section(months, standing.career)
     + client_section(months)
 }
@@ -39,7 +49,7 @@ fn level_table(standings: [Standing]) -> Text {
 fn level_row(standing: Standing) -> List<Text> {
   career = standing.career
   [
-    if standing.is_on_leave { "{standing.name} (on leave)" } else { standing.name },
+    name_of(standing),
     standing.branch,
     career.level.name,
     "{career.level.price}",
@@ -47,6 +57,23 @@ fn level_row(standing: Standing) -> List<Text> {
     return_rate(career.evidence.tally),
     status(career),
   ]
+}
+
+fn review_row(standing: Standing) -> List<Text> {
+  career = standing.career
+  review = career.open_review() else panic("only stylists with an open review are listed")
+  [
+    name_of(standing),
+    standing.branch,
+    "{review.opened}",
+    last_day(review.last_day),
+    return_rate(career.evidence.tally),
+    status(career),
+  ]
+}
+
+fn name_of(standing: Standing) -> Text {
+  if standing.is_on_leave { "{standing.name} (on leave)" } else { standing.name }
 }
 
 fn status(career: Career) -> Text {
@@ -98,6 +125,28 @@ fn promotion_section(career: Career) -> Text {
   }
 
   section("Promotions", ["Date", "To", "Returned", "Months"], rows)
+}
+
+fn review_section(career: Career) -> Text {
+  var rows = List<List<Text>>()
+  for review in career.reviews {
+    rows.push([
+      "{review.opened}",
+      review.level.name,
+      return_rate(review.evidence.tally),
+      last_day(review.last_day),
+      review_result(review.result),
+    ])
+  }
+
+  section("Reviews", ["Opened", "Level", "Returned", "Last day", "Result"], rows)
+}
+
+fn review_result(outcome: ReviewResult) -> Text {
+  match outcome {
+    :open => "open"
+    :cleared(date) => "cleared {date}"
+  }
 }
 
 fn month_section(months: [Month], career: Career) -> Text {
