@@ -21,6 +21,7 @@ pub type OldPriceRule = chain.OldPriceRule
 pub type Stylist = chain.Stylist
 pub type Leave = chain.Leave
 pub type Transfer = chain.Transfer
+pub type Decision = chain.Decision
 pub type Visit = chain.Visit
 pub type Name = chain.Name
 pub type Money = chain.Money

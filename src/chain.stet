@@ -52,6 +52,7 @@ pub data Stylist {
   since: Date,
   leave: List<Leave> = [],
   transfers: List<Transfer> = [],
+  decisions: List<Decision> = [],  // In any order.
 }
 
 // Both days are included. Leave with no `to` has no end yet.
@@ -60,6 +61,9 @@ pub data Leave { from: Date, to: Date? = none }
 
 // `date` is the first day at the new branch.
 pub data Transfer { date: Date, branch: Name }
+
+// The chain gives a stylist this level from `date`, whatever their evidence.
+pub data Decision { date: Date, level: Name }
 
 pub data Visit {
   date: Date,
@@ -203,6 +207,12 @@ pub spec fn Level.differs_by_changes(self, other: Level, day: Date) -> Bool {
 pub spec fn have_the_same_past(levels: [Level], others: [Level], day: Date) -> Bool {
   levels.size == others.size
     and every at, level in levels { level.has_the_past_of(others[at], day) }
+}
+
+// Whether each decision has a day of its own, after `since`.
+pub spec fn Stylist.has_sound_decisions(self) -> Bool {
+  @decisions.all_distinct(decision => decision.date)
+    and every decision in @decisions { @since < decision.date }
 }
 
 // Reads the leave's own dates, so that it shares no helper with the code that it checks.

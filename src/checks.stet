@@ -10,6 +10,9 @@ pub type Problem =
   | unknown_level(stylist: Text, level: Text)
   | unknown_branch(stylist: Text, branch: Text)
   | two_transfers(stylist: Text, date: Date)
+  | unknown_decision_level(stylist: Text, date: Date, level: Text)
+  | two_decisions(stylist: Text, date: Date)
+  | early_decision(stylist: Text, date: Date)
   | unknown_stylist(visit: Visit, name: Text)
   | unknown_visit_branch(Visit)
   | unknown_service(Visit)
@@ -24,6 +27,10 @@ Problem is Shown {
       :unknown_branch(stylist, branch) =>
         "{stylist}'s branch \"{branch}\" isn't one of the branches"
       :two_transfers(stylist, date) => "{stylist} has two transfers on {date}"
+      :unknown_decision_level(stylist, date, level) =>
+        "{stylist}'s decision on {date}: \"{level}\" isn't one of the levels"
+      :two_decisions(stylist, date) => "{stylist} has two decisions on {date}"
+      :early_decision(stylist, date) => "{stylist}'s decision on {date} isn't after their \"since\""
       :unknown_stylist(visit, name) => "{describe(visit)}: \"{name}\" isn't one of the stylists"
       :unknown_visit_branch(visit) =>
         "{describe(visit)}: \"{visit.branch}\" isn't one of the branches"
@@ -69,6 +76,7 @@ pub fn check_names(rules: Chain, visits: [Visit]) {
     if not stylists.add(stylist.name) { fail Problem.repeated_stylist(stylist.name) }
     if not levels.has(stylist.level) { fail Problem.unknown_level(stylist.name, stylist.level) }
     check_branches(stylist, branches)
+    check_decisions(stylist, levels)
   }
 
   for at, visit in visits {
@@ -119,6 +127,26 @@ fn check_branches(stylist: Stylist, branches: Set<Text>) {
   }
 }
 
+fn check_decisions(stylist: Stylist, levels: Set<Text>) {
+  claim succeeds
+    == ((every decision in stylist.decisions { levels.has(decision.level) })
+      and stylist.has_sound_decisions())
+
+  var dates = Set<Date>()
+  for at, decision in stylist.decisions {
+    invariant every date: Date {
+      dates.has(date) == any done in stylist.decisions[..at] { done.date == date }
+    }
+
+    if not levels.has(decision.level) {
+      fail Problem.unknown_decision_level(stylist.name, decision.date, decision.level)
+    }
+
+    if decision.date <= stylist.since { fail Problem.early_decision(stylist.name, decision.date) }
+    if not dates.add(decision.date) { fail Problem.two_decisions(stylist.name, decision.date) }
+  }
+}
+
 pub spec fn names_agree(rules: Chain, visits: [Visit]) -> Bool {
   rules.levels.all_distinct(level => level.name)
     and (every level in rules.levels { level.changes.all_distinct(change => change.from) })
@@ -132,6 +160,10 @@ spec fn stylist_agrees(rules: Chain, stylist: Stylist) -> Bool {
     and rules.branches.has(stylist.branch)
     and (every transfer in stylist.transfers { rules.branches.has(transfer.branch) })
     and stylist.transfers.all_distinct(transfer => transfer.date)
+    and (every decision in stylist.decisions {
+      any level in rules.levels { level.name == decision.level }
+    })
+    and stylist.has_sound_decisions()
 }
 
 spec fn visit_agrees(rules: Chain, visit: Visit) -> Bool {

@@ -1,5 +1,5 @@
 import ./chain { LevelChange, Transfer }
-import ./samples { asking_for, chain_of, date, junior, visit }
+import ./samples { asking_for, chain_of, date, junior, visit, with_decisions }
 
 fn refusal(rules: Chain, visits: [Visit] = []) -> Text {
   check_names(rules, visits) catch problem { return "{problem}" }
@@ -39,6 +39,25 @@ test "a transfer is to one known branch" {
   expect refusal(moving_to(["South"])) == "accepted"
   expect refusal(moving_to(["West"])) == `Ann's branch "West" isn't one of the branches`
   expect refusal(moving_to(["South", "North"])) == "Ann has two transfers on 2026-03-01"
+}
+
+fn deciding(decisions: [(Str, Str)]) -> Chain {
+  bo = with_decisions(junior("Bo"), [("2026-03-01", "Senior")])
+  chain_of([bo, with_decisions(junior("Ann"), decisions)])
+}
+
+test "a decision has a known level, and a day of its own after the stylist's since" {
+  expect refusal(deciding([("2026-03-01", "Master"), ("2026-01-02", "Junior")])) == "accepted"
+  expect refusal(deciding([("9999-12-31", "Lead")]))
+    == `Ann's decision on 9999-12-31: "Lead" isn't one of the levels`
+
+  early = each("2026-01-01", "0000-01-01")
+  expect refusal(deciding([(early, "Senior")]))
+    == "Ann's decision on {early} isn't after their \"since\""
+
+  again = ("2026-03-01", each("Junior", "Senior"))
+  expect refusal(deciding([("2026-03-01", "Junior"), ("2026-05-01", "Junior"), again]))
+    == "Ann has two decisions on 2026-03-01"
 }
 
 test "a visit names only what the chain has" {

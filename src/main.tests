@@ -347,6 +347,20 @@ test "stylist shows each review, with the evidence that opened it" with scenario
   })
 }
 
+// A stylist's field, with a decision for each date and level.
+fn decisions(list: [(Str, Str)]) -> Text {
+  entries = list.map(((day, level)) => "\{\"date\": \"{day}\", \"level\": \"{level}\"}")
+  "\"decisions\": [{entries.join(", ")}]"
+}
+
+test "two decisions on one date are refused, even after --on" with scenarios {
+  twice = decisions([("2026-08-14", "Junior"), ("2026-08-14", "Senior")])
+  with_examples(() => {
+    write_file("chain.json", chain_with([("Ben", twice)]))
+    expect ask("reviews") == refused(1, "Ben has two decisions on 2026-08-14")
+  })
+}
+
 test "bad input exits with 1, and says where it is" with scenarios {
   with_examples(() => {
     expect ask(each("stylist Zed", "price Zed Dora"))

@@ -1,6 +1,6 @@
 // Sample values that the tests share.
 import time { Date }
-import ./chain { Chain, Leave, Level, OldPriceRule, Stylist, Visit }
+import ./chain { Chain, Decision, Leave, Level, OldPriceRule, Stylist, Visit }
 import ./returns { NewClient }
 
 pub fn date(text: Str) -> Date { Date.parse(text) else panic("a test's date is valid") }
@@ -19,6 +19,14 @@ pub fn every_space() -> List<Text> {
 
 pub fn junior(name: Str) -> Stylist {
   Stylist { name, branch: "North", level: "Junior", since: date("2026-01-01") }
+}
+
+// Gives the stylist a decision for each date and level.
+pub fn with_decisions(stylist: Stylist, decisions: [(Str, Str)]) -> Stylist {
+  Stylist {
+    ..stylist,
+    decisions: decisions.map(((day, level)) => Decision { date: date(day), level }),
+  }
 }
 
 pub fn chain_of(stylists: [Stylist]) -> Chain {
