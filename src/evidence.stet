@@ -93,37 +93,31 @@ pub fn Cohort.is_closed(self, name: Str, on: Date) -> Bool {
     and not @clients.any(client => client.stylist.name == name and client.window.is_open(on))
 }
 
-// Returns the latest `limit` closed months from `first_month` on. A month in which no client counts
-// is passed over, so that excused clients can't push a good month out.
+// Returns the latest `limit` closed months that begin on or after `from`. A month in which no
+// client counts is passed over, so that excused clients can't push a good month out.
 internal fn Evidence.of(
   cohorts: Cohorts,
   name: Str,
-  first_month: YearMonth,
+  from: Date,
   limit: Count,
   on: Date,
 ) -> Evidence {
   claim result.tally.waiting == 0 and result.months.size <= limit
-  claim result.is_drawn_from(cohorts.clients, name, month_number(first_month), limit, on)
+  claim result.is_drawn_from(cohorts.clients, name, first_month_from(from), limit, on)
 
-  chosen = fair_cohorts(cohorts, name, first_month, limit, on)
+  chosen = fair_cohorts(cohorts, name, from, limit, on)
   proof totals_of_cohorts(cohorts.clients, chosen, name, on)
-  proof nobody_waits_in_evidence(cohorts.clients, name, month_number(first_month), limit, on)
+  proof nobody_waits_in_evidence(cohorts.clients, name, first_month_from(from), limit, on)
   Evidence {
     months: chosen.map(cohort => cohort.month),
     tally: Tally.of(chosen.flat_map(cohort => cohort.clients), name, on),
   }
 }
 
-fn fair_cohorts(
-  cohorts: Cohorts,
-  name: Str,
-  first_month: YearMonth,
-  limit: Count,
-  on: Date,
-) -> List<Cohort> {
+fn fair_cohorts(cohorts: Cohorts, name: Str, from: Date, limit: Count, on: Date) -> List<Cohort> {
   claim result.size <= limit
   claim every cohort in result {
-    first_month.first_day() <= cohort.month.first_day() and cohort.month.last_day() < on
+    from <= cohort.month.first_day() and cohort.month.last_day() < on
   }
 
   // No month is used while one of the stylist's clients from it can still return.
@@ -134,18 +128,18 @@ fn fair_cohorts(
   }
 
   claim result.map(cohort => month_number(cohort.month))
-    == evidence_months(cohorts.clients, name, month_number(first_month), limit, on)
+    == evidence_months(cohorts.clients, name, first_month_from(from), limit, on)
   claim every cohort in result {
     identical(cohort.clients, clients_of_month(cohorts.clients, month_number(cohort.month)))
   }
 
-  spec first = month_number(first_month)
+  spec first = first_month_from(from)
   var chosen = List<Cohort>()
   for at, cohort in reverse cohorts.months {
     // Every usable month so far has been chosen, newest first.
     invariant identical(chosen.reversed(), usable(cohorts.months[at..], name, first, on))
 
-    if chosen.size == limit or cohort.month.first_day() < first_month.first_day() { break }
+    if chosen.size == limit or cohort.month.first_day() < from { break }
 
     proof usable_from(cohorts.months, at, name, first, on)
     if cohort.is_closed(name, on) and Tally.of(cohort.clients, name, on).judged() > 0 {
@@ -161,6 +155,11 @@ fn fair_cohorts(
 
 pub spec fn month_number(month: YearMonth) -> Int { 12 * month.year + month.month }
 pub spec fn month_of(date: Date) -> Int { 12 * date.year + date.month }
+
+// The first month that begins on or after `date`.
+pub spec fn first_month_from(date: Date) -> Int {
+  month_of(date) + if date.day == 1 { 0 } else { 1 }
+}
 
 pub spec fn clients_of_month(clients: [Frozen<NewClient>], month: Int) -> [Frozen<NewClient>] {
   clients.filter(client => month_of(client.first_visit.date) == month)

@@ -7,8 +7,8 @@ fn anns(day: Str, kept: Size, lost: Size) -> List<Frozen<NewClient>> {
   new_clients(junior("Ann"), day, kept, lost)
 }
 
-fn evidence(clients: [Frozen<NewClient>], on: Str, first_month: time.Month = 1) -> Evidence {
-  Evidence.of(group_by_month(clients), "Ann", month(first_month), 2, date(on))
+fn evidence(clients: [Frozen<NewClient>], on: Str, from: Str = "2026-01-01") -> Evidence {
+  Evidence.of(group_by_month(clients), "Ann", date(from), 2, date(on))
 }
 
 test "a month waits for its last client's window" {
@@ -29,7 +29,8 @@ test "only the latest months at the present level are evidence" {
   clients = anns("2026-03-05", 4, 0) + anns("2026-01-05", 1, 0) + anns("2026-02-05", 2, 0)
   expect evidence(clients, "2026-12-01")
     == Evidence { months: [month(2), month(3)], tally: Tally { kept: 6 } }
-  expect evidence(clients, "2026-12-01", first_month: 3).months == [month(3)]
+  expect evidence(clients, "2026-12-01", from: each("2026-02-02", "2026-03-01")).months
+    == [month(3)]
 }
 
 test "a month of excused clients doesn't push out a good one" {

@@ -25,12 +25,11 @@ pub type History {
   claim identical(@visit_days.visits, clients.by_date(@visits))
 
   claim @books.size == @rules.stylists.size and every at, entry in @books.entry_list() {
-    entry.key == @rules.stylists[at].name
-      and entry.value.is_for(@rules.stylists[at], @rules, @clients)
+    entry.key == @rules.stylists[at].name and entry.value.is_for(@rules.stylists[at], @clients)
   }
 
 // One stylist's part of the history, from every branch.
-type Book { stylist: Stylist, ladder: List<Level>, cohorts: Cohorts }
+type Book { stylist: Stylist, cohorts: Cohorts }
 
 pub data Standing {
   name: Text,
@@ -184,33 +183,28 @@ fn month_so_far(cohort: Cohort, stylist: Str, on: Date) -> Month? {
 fn open_books(rules: Chain, everyone: [Frozen<NewClient>]) -> Map<Text, Book> {
   proved require rules.stylists.all_distinct(stylist => stylist.name)
   claim result.size == rules.stylists.size and every at, entry in result.entry_list() {
-    entry.key == rules.stylists[at].name and entry.value.is_for(rules.stylists[at], rules, everyone)
+    entry.key == rules.stylists[at].name and entry.value.is_for(rules.stylists[at], everyone)
   }
 
   lists = clients.by_stylist(everyone)
   var books = Map<Text, Book>()
   for at, stylist in rules.stylists {
     invariant books.size == at and every done, entry in books.entry_list() {
-      entry.key == rules.stylists[done].name
-        and entry.value.is_for(rules.stylists[done], rules, everyone)
+      entry.key == rules.stylists[done].name and entry.value.is_for(rules.stylists[done], everyone)
     }
 
-    books[stylist.name] = Book.new(stylist, rules.levels, lists.get(stylist.name) else [])
+    books[stylist.name] = Book.new(stylist, lists.get(stylist.name) else [])
   }
 
   books
 }
 
-fn Book.new(stylist: Stylist, all_levels: [Level], concerned: [Frozen<NewClient>]) -> Book {
-  start =
-    all_levels.find_where(level => level.name == stylist.level) else panic("the names were checked")
+fn Book.new(stylist: Stylist, concerned: [Frozen<NewClient>]) -> Book {
   counted = concerned.filter(client => client.first_visit.date >= stylist.since)
-  Book { stylist, ladder: all_levels[start..].list(), cohorts: evidence.group_by_month(counted) }
+  Book { stylist, cohorts: evidence.group_by_month(counted) }
 }
 
-fn Book.career(self, rules: Chain, on: Date) -> Career {
-  Career.of(@stylist, @cohorts, @ladder, rules.evidence_months, rules.review_days, on)
-}
+fn Book.career(self, rules: Chain, on: Date) -> Career { Career.of(@stylist, @cohorts, rules, on) }
 
 fn Book.standing(self, rules: Chain, visit_days: VisitDays, on: Date) -> Standing {
   career = @career(rules, on)
@@ -263,10 +257,8 @@ pub spec fn clients_of(stylist: Stylist, everyone: [Frozen<NewClient>]) -> [Froz
     .filter(client => client.first_visit.date >= stylist.since)
 }
 
-spec fn Book.is_for(self, stylist: Stylist, rules: Chain, everyone: [Frozen<NewClient>]) -> Bool {
-  identical(@stylist, stylist)
-    and identical(@ladder, ladder_of(stylist, rules.levels))
-    and identical(@cohorts.clients, clients_of(stylist, everyone))
+spec fn Book.is_for(self, stylist: Stylist, everyone: [Frozen<NewClient>]) -> Bool {
+  identical(@stylist, stylist) and identical(@cohorts.clients, clients_of(stylist, everyone))
 }
 
 // Whether these show each of `own` who has an outcome once, in the month of their first visit.

@@ -1,6 +1,6 @@
-// Turns a stylist's evidence into promotions and reviews.
+// Turns a stylist's evidence into promotions and reviews, and applies the chain's decisions.
 import time { Date, YearMonth }
-import ./chain { Count, Days, Level, Stylist }
+import ./chain { Chain, Count, Decision, Level, Stylist }
 import ./evidence { Cohorts, Evidence, Tally, month_number, month_of }
 import ./returns { NewClient }
 import ./reviews { Review }
@@ -22,13 +22,18 @@ pub type Status =
 // `date` is the first day at the new level. Both levels have their terms of the day before.
 pub data Promotion { date: Date, from: Level, to: Level, evidence: Evidence }
 
-// The level and the status go by the terms in force on the day that was asked about.
+// A decision that has taken effect. Here too, both levels have their terms of the day before.
+pub data AppliedDecision { date: Date, from: Level, to: Level }
+
+// The level and the status go by the terms in force on the day that was asked about. Each list is
+// oldest first.
 pub data Career {
   level: Level,
   since: Date,
-  promotions: List<Promotion>,  // Oldest first.
-  reviews: List<Review>,        // Oldest first.
-  evidence: Evidence,           // At the present level.
+  promotions: List<Promotion>,
+  reviews: List<Review>,
+  decisions: List<AppliedDecision>,
+  evidence: Evidence,  // Since the latest promotion or decision.
   status: Status,
 }
 
@@ -78,18 +83,10 @@ fn has_returns_for(tally: Tally, level: Level) -> Bool {
   tally.returns() * 100 >= level.min_return_percent * tally.judged()
 }
 
-// Follows a stylist from their `since` to `on`. `ladder` is the level that they had then, and those
-// above it. Each promotion and review is decided on the last day of a month, from what was known on
-// that day, by that day's terms.
-internal fn Career.of(
-  stylist: Stylist,
-  cohorts: Cohorts,
-  ladder: [Level],
-  evidence_months: Count,
-  review_days: Days?,
-  on: Date,
-) -> Career {
-  require not ladder.is_empty()
+// Follows a stylist from their `since` to `on`. The names have to have been checked.
+internal fn Career.of(stylist: Stylist, cohorts: Cohorts, rules: Chain, on: Date) -> Career {
+  spec ladder = rules.levels[rank_of(stylist.level, rules.levels)..]
+
   claim result.promotions.size < ladder.size
     and result.level == ladder[result.promotions.size].on(on)
   claim every step, promotion in result.promotions {
@@ -108,7 +105,7 @@ internal fn Career.of(
       name: stylist.name,
       since: stylist.since,
       ladder,
-      evidence_months,
+      evidence_months: rules.evidence_months,
       clients: cohorts.clients,
     },
     on,
@@ -119,14 +116,45 @@ internal fn Career.of(
     not falls_short(promotion.evidence.tally, promotion.from)
   }
 
-  spec facts = Facts {
-    name: stylist.name,
+  sources = Sources.new(stylist, cohorts, rules, on)
+  var progress = Progress {
+    rank: rank_of(stylist.level, rules.levels),
     since: stylist.since,
-    ladder,
-    evidence_months,
-    clients: cohorts.clients,
+    evidence_from: stylist.since.year_month().first_day(),
   }
 
+  past = stylist.decisions.filter(decision => decision.date <= on)
+  for decision in past.sorted_by(decision => decision.date) {
+    progress.pass_months(sources, decision.date)
+    progress.decide(decision, rules.levels)
+  }
+
+  progress.pass_months(sources, on)
+
+  level = rules.levels[progress.rank].on(on)
+  next = rules.levels.get(progress.rank + 1)?.on(on)
+  evidence = sources.evidence(progress.evidence_from, on)
+  status = status_of(evidence.tally, level, next, reviews.still_open(progress.reviews), on)
+  Career {
+    level,
+    since: progress.since,
+    promotions: progress.promotions,
+    reviews: progress.reviews,
+    decisions: progress.decisions,
+    evidence,
+    status,
+  }
+}
+
+fn rank_of(name: Str, levels: [Level]) -> Size {
+  levels.find_where(level => level.name == name) else panic("the names were checked")
+}
+
+// What a career is worked out from. No client's outcome changes from `last_event` up to the day
+// that was asked about.
+type Sources { stylist: read Stylist, cohorts: read Cohorts, rules: read Chain, last_event: Int? }
+
+fn Sources.new(stylist: Stylist, cohorts: Cohorts, rules: Chain, on: Date) -> Sources {
   last_event =
     cohorts.months.flat_map(cohort => cohort.clients.map(client => client.last_event(on))).max()
   prove every cohort in cohorts.months {
@@ -134,56 +162,73 @@ internal fn Career.of(
   }
 
   proof cohorts.has_every_client()
-  var promotions = List<Promotion>(), since = stylist.since, month = stylist.since.year_month()
-  var held = List<Review>()
-  while month.last_day() < on {
-    invariant promotions.size < ladder.size and since == facts.start_of(promotions, promotions.size)
-    invariant month_of(since) <= month_number(month)
-    invariant facts.were_earned(promotions, on)
-    invariant facts.is_never_due(promotions.size, month_of(since), month_number(month))
+  Sources { stylist, cohorts, rules, last_event }
+}
 
-    spec before = promotions
-    spec start = month_of(since)
-    last_day = month.last_day()
-    from = ladder[promotions.size].on(last_day)
-    evidence = Evidence.of(cohorts, stylist.name, since.year_month(), evidence_months, last_day)
-    next_month = month.plus_months(1) else panic("`on` is in a later month")
-    proof status_is_due(facts, promotions.size, start, month_number(month), evidence)
-    if is_short_of(evidence.tally, from) {
-      if reviews.still_open(held) is none {
-        held.push(Review {
-          opened: next_month.first_day(),
-          level: from,
-          evidence,
-          last_day: reviews.deadline(last_day, review_days, stylist.leave),
-          result: :open,
-        })
-      }
-    } else {
-      reviews.close(edit held, :cleared(next_month.first_day()))
-      if ladder.get(promotions.size + 1)?.on(last_day) is some(to)
-          and is_enough_for(evidence.tally, to) {
-        since = next_month.first_day()
-        promotions.push(Promotion { date: since, from, to, evidence })
-        proof one_more_earned(facts, before, promotions, on)
-      }
-    }
+fn Sources.evidence(self, from: Date, on: Date) -> Evidence {
+  Evidence.of(@cohorts, @stylist.name, from, @rules.evidence_months, on)
+}
 
-    if last_event is some(day) and month.first_day().day_number() <= day {
+// A career so far.
+type Progress {
+  rank: Size,  // The level's place in the chain's list.
+  since: Date,
+  evidence_from: Date,  // A month that begins before this isn't evidence.
+  promotions: List<Promotion> = [],
+  reviews: List<Review> = [],
+  decisions: List<AppliedDecision> = [],
+}
+
+// Ends each month, from the one that `since` is in, whose last day is before `until`.
+fn Progress.pass_months(edit self, sources: Sources, until: Date) {
+  var month = @since.year_month()
+  while month.last_day() < until {
+    next_month = month.plus_months(1) else panic("`until` is in a later month")
+    @end_month(sources, month.last_day(), next_month.first_day())
+    if sources.last_event is some(day) and month.first_day().day_number() <= day {
       month = next_month
     } else {
       // With nothing left to happen to a client, months are decided alike until a level changes.
-      until = next_change(ladder, last_day, on)
-      proof not_due_until(facts, promotions.size, month_of(since), month, until, on)
-      month = until.year_month()
+      month = next_change(sources.rules.levels[@rank..], month.last_day(), until).year_month()
     }
   }
+}
 
-  level = ladder[promotions.size].on(on)
-  evidence = Evidence.of(cohorts, stylist.name, since.year_month(), evidence_months, on)
-  next = ladder.get(promotions.size + 1)?.on(on)
-  status = status_of(evidence.tally, level, next, reviews.still_open(held), on)
-  Career { level, since, promotions, reviews: held, evidence, status }
+// Goes by what was known on a month's last day, `eve`, and by that day's terms. What it decides
+// takes effect the next day, `date`.
+fn Progress.end_month(edit self, sources: Sources, eve: Date, date: Date) {
+  level = sources.rules.levels[@rank].on(eve)
+  evidence = sources.evidence(@evidence_from, eve)
+  if is_short_of(evidence.tally, level) {
+    if reviews.still_open(@reviews) is none {
+      last_day = reviews.deadline(eve, sources.rules.review_days, sources.stylist.leave)
+      @reviews.push(Review { opened: date, level, evidence, last_day, result: :open })
+    }
+
+    return
+  }
+
+  reviews.close(edit @reviews, :cleared(date))
+  next = sources.rules.levels.get(@rank + 1)?.on(eve) else return
+  if is_enough_for(evidence.tally, next) {
+    @promotions.push(Promotion { date, from: level, to: next, evidence })
+    @move_to(@rank + 1, date)
+  }
+}
+
+fn Progress.decide(edit self, decision: Decision, levels: [Level]) {
+  date = decision.date
+  eve = date.plus_days(-1) else panic("a decision comes after `since`")
+  rank = rank_of(decision.level, levels)
+  reviews.close(edit @reviews, :decided(date))
+  @decisions.push(AppliedDecision { date, from: levels[@rank].on(eve), to: levels[rank].on(eve) })
+  @move_to(rank, date)
+}
+
+fn Progress.move_to(edit self, rank: Size, date: Date) {
+  @rank = rank
+  @since = date
+  @evidence_from = date
 }
 
 // Returns the first day of the next change to any of these levels, or `limit` if that's sooner.

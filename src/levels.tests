@@ -1,13 +1,13 @@
 import ./chain { Leave, LevelChange }
 import ./returns { NewClient }
-import ./samples { chain_of, date, junior, leave, new_clients }
+import ./samples { chain_of, date, junior, leave, new_clients, with_decisions }
 
 fn anns(day: Str, kept: Size, lost: Size) -> List<Frozen<NewClient>> {
   new_clients(junior("Ann"), day, kept, lost)
 }
 
 fn career(clients: [Frozen<NewClient>], on: Str) -> Career {
-  Career.of(junior("Ann"), evidence.group_by_month(clients), chain_of([]).levels, 2, none, date(on))
+  Career.of(junior("Ann"), evidence.group_by_month(clients), chain_of([]), date(on))
 }
 
 test "a senior's status depends on how many were judged, and how many came back" {
@@ -70,7 +70,8 @@ test "a review is cleared after a month that ends with the returns recovered" {
 // The review of that March opens on May 1, and lasts for ten days.
 fn with_deadline(absences: [Leave], on: Str) -> Career {
   ann = Stylist { ..junior("Ann"), leave: absences.list() }
-  Career.of(ann, evidence.group_by_month(a_bad_march()), chain_of([]).levels, 2, 10, date(on))
+  rules = Chain { ..chain_of([]), review_days: 10 }
+  Career.of(ann, evidence.group_by_month(a_bad_march()), rules, date(on))
 }
 
 test "a decision is due after the last day, for as long as the stylist falls short" {
@@ -107,14 +108,15 @@ test "a stylist can be promoted on the day that their review is cleared" {
 }
 
 test "the top level is reviewed too, however long after the last visit its terms change" {
-  var ladder = chain_of([]).levels[..1].list()
-  ladder[0].changes = [
+  var rules = chain_of([])
+  rules.levels.truncate(1)
+  rules.levels[0].changes = [
     LevelChange { from: date("2031-06-30"), min_return_percent: 50 },
     LevelChange { from: date("2040-01-01"), min_clients: 5 },
     LevelChange { from: date("9999-11-01"), min_clients: 4 },
   ]
   cohorts = evidence.group_by_month(anns("2026-01-10", 1, 3))
-  expect results(Career.of(junior("Ann"), cohorts, ladder, 2, none, date("9999-12-31")))
+  expect results(Career.of(junior("Ann"), cohorts, rules, date("9999-12-31")))
     == [(date("2031-07-01"), :cleared(date("2040-02-01"))), (date("9999-12-01"), :open)]
 }
 
@@ -125,15 +127,54 @@ test "an easier requirement promotes on the old evidence, however long after the
     ("2031-06-30", "2031-07-01"),
     ("9999-11-01", "9999-12-01"),
   )
-  var ladder = chain_of([]).levels
-  ladder[0].changes = [LevelChange { from: date("2026-02-01"), price: 31 }]
-  ladder[1].changes = [LevelChange { from: date(from), min_return_percent: 25 }]
+  var rules = chain_of([])
+  rules.levels[0].changes = [LevelChange { from: date("2026-02-01"), price: 31 }]
+  rules.levels[1].changes = [LevelChange { from: date(from), min_return_percent: 25 }]
   cohorts = evidence.group_by_month(anns("2026-01-10", 1, 3))
-  promoted = Career.of(junior("Ann"), cohorts, ladder, 2, none, date("9999-12-31"))
+  promoted = Career.of(junior("Ann"), cohorts, rules, date("9999-12-31"))
   expect promoted.level.name == "Senior" and promoted.since == date(promoted_on)
 }
 
 test "a stylist with no clients stays where they are" {
   idle = career([], each("0000-01-01", "9999-12-31"))
   expect idle.level.name == "Junior" and idle.status is :needs_clients(_)
+}
+
+fn decided(decisions: [(Str, Str)], clients: [Frozen<NewClient>], on: Str) -> Career {
+  ann = with_decisions(junior("Ann"), decisions)
+  Career.of(ann, evidence.group_by_month(clients), chain_of([]), date(on))
+}
+
+test "a decision gives any level from its date, closes a review, and isn't a promotion" {
+  level = each("Junior", "Senior", "Master")
+  decisions = [("2026-05-20", level)]
+  expect decided(decisions, a_bad_march(), "2026-05-19") == career(a_bad_march(), "2026-05-19")
+
+  moved = decided(decisions, a_bad_march(), "2026-05-20")
+  expect moved.level.name == level and moved.since == date("2026-05-20")
+  expect moved.promotions.size == 1 and moved.evidence.months == []
+  expect results(moved) == [(date("2026-05-01"), :decided(date("2026-05-20")))]
+}
+
+test "after a decision, the months that begin on or after it lead to promotions as usual" {
+  (day, level) = each(("2026-06-01", "Senior"), ("2026-06-02", "Junior"))
+  expect decided([(day, "Junior")], a_bad_march(), "2026-08-01").level.name == level
+}
+
+test "a decision on the first of a month comes after that day's promotion, opening or clearing" {
+  promoted = decided([("2026-03-01", "Junior")], a_bad_march(), "2026-03-01")
+  expect promoted.promotions == career(a_bad_march(), "2026-03-01").promotions
+  expect promoted.decisions[0].from.name == "Senior" and promoted.level.name == "Junior"
+
+  may = date("2026-05-01")
+  expect results(decided([("2026-05-01", "Senior")], a_bad_march(), "2026-05-01"))
+    == [(may, :decided(may))]
+  expect results(decided([("2026-08-01", "Senior")], a_bad_march(), "2026-08-01"))
+    == [(may, :cleared(date("2026-08-01")))]
+}
+
+test "decisions may be in any order, and as late as the calendar's last day" {
+  late = decided([("9999-12-31", "Junior"), ("9999-12-02", "Master")], a_bad_march(), "9999-12-31")
+  expect late.decisions.map(one => (one.from.name[..], one.to.name[..]))
+    == [("Senior", "Master"), ("Master", "Junior")]
 }

@@ -22,6 +22,7 @@ fn quote_after(
       evidence: no_evidence,
     }),
     reviews: [],
+    decisions: [],
     evidence: no_evidence,
     status: :top_level,
   }

@@ -25,6 +25,7 @@ pub fn one_stylist(standing: Standing, months: [Month], on: Date) -> Text {
   all_stylists([standing], on)
     + promotion_section(standing.career)
     + review_section(standing.career)
+    + decision_section(standing.career)
     + month_section(months, standing.career)
     + client_section(months)
 }
@@ -146,7 +147,17 @@ fn review_result(outcome: ReviewResult) -> Text {
   match outcome {
     :open => "open"
     :cleared(date) => "cleared {date}"
+    :decided(date) => "decided {date}"
   }
+}
+
+fn decision_section(career: Career) -> Text {
+  var rows = List<List<Text>>()
+  for decision in career.decisions {
+    rows.push(["{decision.date}", decision.from.name, decision.to.name])
+  }
+
+  section("Decisions", ["Date", "From", "To"], rows)
 }
 
 fn month_section(months: [Month], career: Career) -> Text {

@@ -4,7 +4,7 @@ import ./chain { Days, Leave, Level }
 import ./evidence { Evidence }
 import ./window { Window }
 
-pub type ReviewResult = open | cleared(Date)
+pub type ReviewResult = open | cleared(Date) | decided(Date)
 
 // The level's terms and the evidence are those of the day before it opened.
 pub data Review {

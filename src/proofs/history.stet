@@ -4,7 +4,7 @@ part of history
 proof fn History.finds_the_book(self, name: Str) {
   claim @books.has(name) == (@stylist_called(name) is not none)
   claim if @books.get(name) is some(book) and @stylist_called(name) is some(stylist) {
-    stylist.name == name and book.is_for(stylist, @rules, @clients)
+    stylist.name == name and book.is_for(stylist, @clients)
   }
 }
 
