@@ -45,6 +45,7 @@ pub type Career = levels.Career
 pub type Status = levels.Status
 pub type Promotion = levels.Promotion
 pub type AppliedDecision = levels.AppliedDecision
+pub type Promise = levels.Promise
 pub type Review = reviews.Review
 pub type ReviewResult = reviews.ReviewResult
 pub type Evidence = evidence.Evidence

@@ -334,7 +334,7 @@ pub proof fn a_promise_outlasts_any_change(
   require history.standing(name, promotion.date) == standing
     and standing.career.promotions.get(rank) == promotion
   require prices.is_promised(
-    promotion,
+    levels.Promise { date: promotion.date, price: promotion.from.price },
     prices.days_seen(clients.by_date(history.visits), name, client),
     history.rules.old_price,
     on,

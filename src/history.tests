@@ -1,5 +1,5 @@
-import ./chain { Transfer }
-import ./samples { asking_for, chain_of, date, junior, visit }
+import ./chain { LevelChange, Transfer }
+import ./samples { asking_for, chain_of, date, junior, visit, with_decisions }
 
 // These earn Ann a promotion on April 1. Only Cy has known her for 60 days by then.
 fn two_returns() -> List<Visit> {
@@ -89,4 +89,33 @@ test "a won client appears for the winner once their window has closed" {
   january = YearMonth { year: 2026, month: 1 }
   expect history.months("Bo", date("2026-02-05"))
     == [Month { month: january, is_closed: true, tally: Tally { won: 1 }, clients: [cy] }]
+}
+
+test "only a move up gives an old price, which is the day before's at the level that's left" {
+  (level, quote) = each(
+    ("Master", Quote.protected(41, date("2026-07-23"))),
+    ("Senior", Quote.regular(60)),
+    ("Junior", Quote.regular(60)),
+  )
+  ann = with_decisions(Stylist { ..junior("Ann"), level: "Senior" }, [("2026-04-15", level)])
+  var rules = chain_of([ann])
+  for edit one in rules.levels {
+    one.changes = [
+      LevelChange { from: date("2026-04-14"), price: if one.name == "Senior" { 41 } else { 50 } },
+      LevelChange { from: date("2026-04-15"), price: 60 },
+    ]
+  }
+
+  expect History.new(rules, two_returns()).quote("Ann", "cy", date("2026-04-15")) == quote
+}
+
+test "a promotion's old price outlasts a move down, and comes back with a move up" {
+  ann = with_decisions(junior("Ann"), [("2026-04-01", "Junior"), ("2026-05-01", "Master")])
+  var rules = chain_of([ann])
+  rules.levels[0].changes = [LevelChange { from: date("2026-04-20"), price: 35 }]
+  history = History.new(rules, two_returns())
+  expect history.quote("Ann", "cy", date("2026-04-01")) == :regular(30)
+  expect history.quote("Ann", "cy", date(each("2026-04-20", "2026-07-09")))
+    == :protected(30, date("2026-07-09"))
+  expect history.quote("Ann", "cy", date("2026-07-10")) == :protected(35, date("2026-08-08"))
 }

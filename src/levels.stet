@@ -1,6 +1,6 @@
 // Turns a stylist's evidence into promotions and reviews, and applies the chain's decisions.
 import time { Date, YearMonth }
-import ./chain { Chain, Count, Decision, Level, Stylist }
+import ./chain { Chain, Count, Decision, Level, Price, Stylist }
 import ./evidence { Cohorts, Evidence, Tally, month_number, month_of }
 import ./returns { NewClient }
 import ./reviews { Review }
@@ -25,6 +25,10 @@ pub data Promotion { date: Date, from: Level, to: Level, evidence: Evidence }
 // A decision that has taken effect. Here too, both levels have their terms of the day before.
 pub data AppliedDecision { date: Date, from: Level, to: Level }
 
+// A promotion or a move up on `date` promises longtime clients `price`, which the level that was
+// left had the day before.
+pub data Promise { date: Date, price: Price }
+
 // The level and the status go by the terms in force on the day that was asked about. Each list is
 // oldest first.
 pub data Career {
@@ -33,6 +37,7 @@ pub data Career {
   promotions: List<Promotion>,
   reviews: List<Review>,
   decisions: List<AppliedDecision>,
+  promises: List<Promise>,
   evidence: Evidence,  // Since the latest promotion or decision.
   status: Status,
 }
@@ -141,6 +146,7 @@ internal fn Career.of(stylist: Stylist, cohorts: Cohorts, rules: Chain, on: Date
     promotions: progress.promotions,
     reviews: progress.reviews,
     decisions: progress.decisions,
+    promises: progress.promises,
     evidence,
     status,
   }
@@ -177,6 +183,7 @@ type Progress {
   promotions: List<Promotion> = [],
   reviews: List<Review> = [],
   decisions: List<AppliedDecision> = [],
+  promises: List<Promise> = [],
 }
 
 // Ends each month, from the one that `since` is in, whose last day is before `until`.
@@ -212,7 +219,7 @@ fn Progress.end_month(edit self, sources: Sources, eve: Date, date: Date) {
   next = sources.rules.levels.get(@rank + 1)?.on(eve) else return
   if is_enough_for(evidence.tally, next) {
     @promotions.push(Promotion { date, from: level, to: next, evidence })
-    @move_to(@rank + 1, date)
+    @move_to(@rank + 1, date, old_price: level.price)
   }
 }
 
@@ -221,11 +228,13 @@ fn Progress.decide(edit self, decision: Decision, levels: [Level]) {
   eve = date.plus_days(-1) else panic("a decision comes after `since`")
   rank = rank_of(decision.level, levels)
   reviews.close(edit @reviews, :decided(date))
-  @decisions.push(AppliedDecision { date, from: levels[@rank].on(eve), to: levels[rank].on(eve) })
-  @move_to(rank, date)
+  from = levels[@rank].on(eve)
+  @decisions.push(AppliedDecision { date, from, to: levels[rank].on(eve) })
+  @move_to(rank, date, old_price: from.price)
 }
 
-fn Progress.move_to(edit self, rank: Size, date: Date) {
+fn Progress.move_to(edit self, rank: Size, date: Date, old_price: Price) {
+  if rank > @rank { @promises.push(Promise { date, price: old_price }) }
   @rank = rank
   @since = date
   @evidence_from = date

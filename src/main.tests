@@ -445,6 +445,18 @@ test "a review that's decided on the day that it opens doesn't come back" with s
   })
 }
 
+test "a move up's old price takes over when a promotion's ends" with scenarios {
+  with_examples(() => {
+    write_file("chain.json", chain_with([("Ana", decisions([("2026-07-10", "Master")]))]))
+    expect ask("price Ana Dora", on: "2026-09-27").stdout
+      == "28.00 (old price, last day: 2026-09-27)\n"
+    expect ask("price Ana Dora", on: "2026-09-28") == CommandResult {
+      stdout: "38.00 (old price, last day: 2027-01-05)\n",
+      stderr: warning("the visits stop on 2026-06-18"),
+    }
+  })
+}
+
 test "bad input exits with 1, and says where it is" with scenarios {
   with_examples(() => {
     expect ask(each("stylist Zed", "price Zed Dora"))

@@ -1,8 +1,8 @@
-// What a client pays a stylist who has been promoted.
+// What a client pays a stylist who has been promoted or moved up.
 import time { Date }
 import ./chain { OldPriceRule, Price, Visit }
 import ./clients
-import ./levels { Career, Promotion }
+import ./levels { Career, Promise }
 import ./returns { NewClient }
 
 part proofs/prices
@@ -162,12 +162,10 @@ pub fn quote(career: Career, visit_days: [Date], rule: OldPriceRule, on: Date) -
   var best = Quote.regular(career.level.price)
 
   // The newest comes first, so that of two promises of one price, the longer is quoted.
-  for promotion in reverse career.promotions {
-    is_running = 0 <= time.days_between(promotion.date, on) < rule.keep_days
-    if is_running
-        and promotion.from.price < best.price()
-        and is_longtime(visit_days, rule, promotion.date) {
-      best = :protected(promotion.from.price, promotion.date.plus_days(rule.keep_days - 1))
+  for promise in reverse career.promises {
+    is_running = 0 <= time.days_between(promise.date, on) < rule.keep_days
+    if is_running and promise.price < best.price() and is_longtime(visit_days, rule, promise.date) {
+      best = :protected(promise.price, promise.date.plus_days(rule.keep_days - 1))
     }
   }
 
@@ -187,17 +185,17 @@ pub spec fn Quote.keeps_promises(
   on: Date,
 ) -> Bool {
   // Nobody pays more than a stranger, or more than any price that they were promised.
-  is_low_enough = @price() <= career.level.price and every promotion in career.promotions {
-    if is_promised(promotion, visit_days, rule, on) { @price() <= promotion.from.price }
+  is_low_enough = @price() <= career.level.price and every promise in career.promises {
+    if is_promised(promise, visit_days, rule, on) { @price() <= promise.price }
   }
 
   // Nobody gets a lower price without a promise, and the last day shown is that promise's.
   is_low_enough and match self {
     :regular(price) => price == career.level.price
-    :protected(price, until) => price < career.level.price and any promotion in career.promotions {
-      is_promised(promotion, visit_days, rule, on)
-        and price == promotion.from.price
-        and until == promotion.date.plus_days(rule.keep_days - 1)
+    :protected(price, until) => price < career.level.price and any promise in career.promises {
+      is_promised(promise, visit_days, rule, on)
+        and price == promise.price
+        and until == promise.date.plus_days(rule.keep_days - 1)
     }
   }
 }
@@ -251,13 +249,13 @@ spec fn days_in(by_stylist: Map<Text, Map<Text, List<Date>>>, stylist: Str, clie
 }
 
 pub spec fn is_promised(
-  promotion: Promotion,
+  promise: Promise,
   visit_days: [Date],
   rule: OldPriceRule,
   on: Date,
 ) -> Bool {
-  start = promotion.date.day_number()
+  start = promise.date.day_number()
   start <= on.day_number() < start + rule.keep_days
-    and visit_days.count(day => day < promotion.date) >= rule.min_visits
+    and visit_days.count(day => day < promise.date) >= rule.min_visits
     and any day in visit_days { day.day_number() + rule.min_days <= start }
 }

@@ -11,19 +11,17 @@ fn quote_after(
 ) -> Quote {
   var rules = chain_of([])
   for rank, price in prices { rules.levels[rank].price = price }
-  no_evidence = Evidence { months: [], tally: Tally {} }
   career = Career {
     level: rules.levels[promoted.size],
     since: date(promoted[promoted.size - 1]),
-    promotions: List.filled_by(promoted.size, step => Promotion {
-      date: date(promoted[step]),
-      from: rules.levels[step],
-      to: rules.levels[step + 1],
-      evidence: no_evidence,
-    }),
+    promotions: [],
     reviews: [],
     decisions: [],
-    evidence: no_evidence,
+    promises: List.filled_by(promoted.size, step => Promise {
+      date: date(promoted[step]),
+      price: prices[step],
+    }),
+    evidence: Evidence { months: [], tally: Tally {} },
     status: :top_level,
   }
 
