@@ -3,10 +3,11 @@
 import random
 import time { Date }
 import ./chain {
-  Chain, Days, Leave, Level, LevelChange, OldPriceRule, Price, Stylist, Transfer, Visit,
+  Chain, Days, Decision, Leave, Level, LevelChange, OldPriceRule, Price, Stylist, Transfer, Visit,
 }
 import ./evidence { Tally }
 import ./history { History, Standing }
+import ./levels { AppliedDecision }
 import ./prices { OldPrice }
 import ./reviews { ReviewResult }
 import ./samples { chain_of, date }
@@ -49,6 +50,19 @@ fn random_changes(edit rng: random.Rng) -> List<LevelChange> {
   }
 
   changes.values()
+}
+
+// Many are on a month's first day, when promotions and reviews come too.
+fn random_decisions(edit rng: random.Rng, since: Date, levels: [Level]) -> List<Decision> {
+  var decisions = Map<Date, Decision>()
+  for _ in 0..rng.below(5) {
+    near = later(since, 1 + rng.below(450))
+    first = near.year_month().first_day()
+    when = if rng.below(2) == 0 and since < first { first } else { near }
+    decisions[when] = Decision { date: when, level: levels[rng.below(levels.size)].name }
+  }
+
+  decisions.values()
 }
 
 fn random_window(edit rng: random.Rng) -> Days {
@@ -119,6 +133,11 @@ fn random_world(seed: u64) -> World {
   }
 
   if rng.below(4) > 0 { rules.review_days = random_window(edit rng) }
+  if rng.below(2) == 0 {
+    for edit stylist in rules.stylists {
+      stylist.decisions = random_decisions(edit rng, stylist.since, levels)
+    }
+  }
 
   World { rules, visits }
 }
@@ -192,12 +211,14 @@ fn cases(world: World, on: Date) -> List<Case> {
 }
 
 // Returns how many clients came back and how many were judged.
-fn score(world: World, name: Str, since: Date, on: Date) -> (Int, Int) {
+fn score(world: World, stylist: Stylist, since: Date, on: Date) -> (Int, Int) {
+  name = stylist.name
   counted = cases(world, on).filter(case => case.first >= since)
   var returned = 0, judged = 0, months = 0
   for month in reverse since.year_month().through(on.year_month()) {
     group = counted.filter(case => case.first.year_month() == month)
     if month == on.year_month() or months == world.rules.evidence_months { continue }
+    if since != stylist.since and month.first_day() < since { continue }
     if group.any(case => case.own == name and case.outcome == "waiting") { continue }
 
     earned = group.count(case => case.earner == name)
@@ -256,8 +277,10 @@ data Summary {
   level: Level,
   status: Text,
   score: (Int, Int),
+  since: Date,
   promoted: List<Date>,
   reviews: List<Hearing>,
+  decisions: List<AppliedDecision>,
   old_prices: List<OldPrice>,
 }
 
@@ -274,54 +297,78 @@ fn best_promises(promises: [OldPrice], regular: Price) -> List<OldPrice> {
   best.values().sorted_by(promise => promise.client)
 }
 
+// What a move up on `today` promises each longtime client, if that still runs on `on`.
+fn promises_made(world: World, name: Str, today: Date, price: Price, on: Date) -> List<OldPrice> {
+  rule = world.rules.old_price
+  until = later(today, rule.keep_days - 1)
+  before = world.visits.filter(visit => visit.stylist == name and visit.date < today)
+  var promises = List<OldPrice>()
+  for client, visits in before.group_by(visit => visit.client) {
+    is_longtime = Set.of(visits.map(visit => visit.date)).size >= rule.min_visits
+      and visits.any(visit => later(visit.date, rule.min_days) <= today)
+    if is_longtime and on <= until { promises.push(OldPrice { client, price, until }) }
+  }
+
+  promises
+}
+
 fn expected_summary(world: World, stylist: Stylist, on: Date) -> Summary {
   levels = levels_on(world, on)
   var rank = levels.find_where(level => level.name == stylist.level) else panic("known")
   var since = stylist.since, promoted = List<Date>(), promises = List<OldPrice>()
-  var closed = List<Hearing>(), open: Hearing? = none
-  for today in stylist.since.through(on) {
-    if today.day != 1 or today == stylist.since { continue }
+  var closed = List<Hearing>(), open: Hearing? = none, decisions = List<AppliedDecision>()
+  for today in later(stylist.since, 1).through(on) {
+    decision = stylist.decisions.first_where(one => one.date == today)
+    if today.day != 1 and decision is none { continue }
+
     yesterday = later(today, -1)
     earlier_levels = levels_on(world, yesterday)
-    earlier_score = score(world, stylist.name, since, yesterday)
-    verdict = status(earlier_levels, rank, earlier_score)
-    if verdict == "short" {
-      open = open else Hearing {
-        opened: today,
-        level: earlier_levels[rank],
-        score: earlier_score,
-        last_day: last_day_of_review(world.rules, stylist, today),
+    if today.day == 1 {
+      earlier_score = score(world, stylist, since, yesterday)
+      verdict = status(earlier_levels, rank, earlier_score)
+      if verdict == "short" {
+        open = open else Hearing {
+          opened: today,
+          level: earlier_levels[rank],
+          score: earlier_score,
+          last_day: last_day_of_review(world.rules, stylist, today),
+        }
+      } else if open.take() is some(review) {
+        closed.push(Hearing { ..review, result: :cleared(today) })
       }
-    } else if open.take() is some(review) {
-      closed.push(Hearing { ..review, result: :cleared(today) })
-    }
 
-    if verdict != "due" { continue }
-
-    rule = world.rules.old_price
-    until = later(today, rule.keep_days - 1)
-    before = world.visits.filter(visit => visit.stylist == stylist.name and visit.date < today)
-    for client, visits in before.group_by(visit => visit.client) {
-      is_longtime = Set.of(visits.map(visit => visit.date)).size >= rule.min_visits
-        and visits.any(visit => later(visit.date, rule.min_days) <= today)
-      if is_longtime and on <= until {
-        promises.push(OldPrice { client, price: earlier_levels[rank].price, until })
+      if verdict == "due" {
+        promises += promises_made(world, stylist.name, today, earlier_levels[rank].price, on)
+        rank += 1
+        since = today
+        promoted.push(today)
       }
     }
 
-    rank += 1
-    since = today
-    promoted.push(today)
+    if decision is some(made) {
+      if open.take() is some(review) { closed.push(Hearing { ..review, result: :decided(today) }) }
+
+      from = earlier_levels[rank]
+      if levels[rank + 1..].any(level => level.name == made.level) {
+        promises += promises_made(world, stylist.name, today, from.price, on)
+      }
+
+      rank = levels.find_where(level => level.name == made.level) else panic("known")
+      since = today
+      decisions.push(AppliedDecision { date: today, from, to: earlier_levels[rank] })
+    }
   }
 
-  tally = score(world, stylist.name, since, on)
+  tally = score(world, stylist, since, on)
   Summary {
     branch: base(stylist, on),
     level: levels[rank],
     status: status_with(open, status(levels, rank, tally), on),
     score: tally,
+    since,
     promoted,
     reviews: if open is some(review) { closed + [review] } else { closed },
+    decisions,
     old_prices: best_promises(promises, levels[rank].price),
   }
 }
@@ -346,6 +393,7 @@ fn summary(standing: Standing) -> Summary {
       :top_level => "top"
     },
     score: score_of(career.evidence.tally),
+    since: career.since,
     promoted: career.promotions.map(promotion => promotion.date),
     reviews: career.reviews.map(review => Hearing {
       opened: review.opened,
@@ -354,6 +402,7 @@ fn summary(standing: Standing) -> Summary {
       last_day: review.last_day,
       result: review.result,
     }),
+    decisions: career.decisions,
     old_prices: standing.old_prices,
   }
 }
@@ -453,6 +502,26 @@ fn oddities(standing: Standing, levels: [Level], rule: OldPriceRule, on: Date) -
   found
 }
 
+// Names what else has happened on the days of this stylist's decisions, and since.
+fn around_decisions(career: levels.Career) -> List<Text> {
+  var found = List<Text>()
+  for decision in career.decisions {
+    on = decision.date
+    if career.promotions.any(promotion => promotion.date == on) {
+      found.push("decided as promoted")
+    }
+
+    if career.promotions.any(promotion => promotion.date > on) { found.push("promoted afterward") }
+    for review in career.reviews {
+      if review.opened == on { found.push("decided as opened") }
+      if review.result == :cleared(on) { found.push("decided as cleared") }
+      if review.opened > on { found.push("reviewed afterward") }
+    }
+  }
+
+  found
+}
+
 test "the seeded chains reach every outcome and status" {
   var seen = Set<Text>()
   for seed in 0..300 {
@@ -465,6 +534,7 @@ test "the seeded chains reach every outcome and status" {
       if standing.career.promotions.size == 2 { seen.add("two promotions") }
       if standing.career.reviews.size == 2 { seen.add("two reviews") }
       if not standing.old_prices.is_empty() { seen.add("old price") }
+      seen.extend(around_decisions(standing.career))
       seen.extend(oddities(standing, levels_on(world, on), world.rules.old_price, on))
     }
   }
@@ -491,6 +561,11 @@ test "the seeded chains reach every outcome and status" {
       "cheaper level",
       "review holds back an easier level",
       "later promise is lower",
+      "decided as promoted",
+      "decided as opened",
+      "decided as cleared",
+      "promoted afterward",
+      "reviewed afterward",
     ].map(word => Text(word))
   )
 }
@@ -606,6 +681,72 @@ test "no change after a promotion costs a client more than their promise, or a s
           regular = history.quote(standing.name, "stranger", on) else panic("known")
           expect quote.price() <= promise.price and quote.price() <= regular.price()
         }
+      }
+    }
+  }
+}
+
+// The chain as it was before anyone had made a decision from `first_day` on.
+fn without_decisions_from(first_day: Date, world: World) -> History {
+  var rules = world.rules
+  for edit stylist in rules.stylists { stylist.decisions.retain(one => one.date < first_day) }
+  History.new(rules, world.visits)
+}
+
+test "a decision alters no answer before its date, and no promotion up to it" (seed: u64) {
+  world = random_world(seed)
+  history = History.new(world.rules, world.visits)
+  for decision in world.rules.stylists.flat_map(stylist => stylist.decisions) {
+    undecided = without_decisions_from(decision.date, world)
+    eve = later(decision.date, -1)
+    expect history.standings(eve) == undecided.standings(eve)
+    for name in names {
+      expect history.months(name, eve) == undecided.months(name, eve)
+    }
+
+    earlier = undecided.standings(decision.date)
+    for at, standing in history.standings(date("9999-12-31")) {
+      expect standing.career.promotions.filter(promotion => promotion.date <= decision.date)
+        == earlier[at].career.promotions
+    }
+  }
+}
+
+test "a decision never shortens or raises an old price that was promised by then" (seed: u64) {
+  world = random_world(seed)
+  history = History.new(world.rules, world.visits)
+  for decision in world.rules.stylists.flat_map(stylist => stylist.decisions) {
+    for standing in without_decisions_from(decision.date, world).standings(decision.date) {
+      for promise in standing.old_prices {
+        last_day = promise.until else panic("the date is near 2026")
+        for on in [decision.date, last_day] {
+          quote = history.quote(standing.name, promise.client, on) else panic("known")
+          expect quote.price() <= promise.price
+          if quote is :protected(price, some(until)) and price == promise.price {
+            expect until >= last_day
+          }
+        }
+      }
+    }
+  }
+}
+
+test "no client who first came before a decision is evidence from then on" (
+  seed: u64,
+  number: DayNumber,
+) {
+  world = random_world(seed)
+  on = day(number)
+  for at, standing in History.new(world.rules, world.visits).standings(on) {
+    career = standing.career
+    for decision in world.rules.stylists[at].decisions.filter(one => one.date <= on) {
+      used = [career.evidence]
+        + career.promotions.filter(one => one.date > decision.date).map(one => one.evidence)
+        + career.reviews.filter(one => one.opened > decision.date).map(one => one.evidence)
+      newer = cases(world, on).filter(case => case.first >= decision.date)
+      for one in used {
+        expect one.months.all(month => month.first_day() >= decision.date)
+        expect score_of(one.tally).1 <= newer.size
       }
     }
   }
