@@ -175,6 +175,17 @@ pub fn Stylist.branch_on(self, date: Date) -> Text {
   past.max_by(transfer => transfer.date)?.branch else @branch
 }
 
+// Returns the decisions that have taken effect by `on`, oldest first.
+pub fn Stylist.decisions_so_far(self, on: Date) -> List<Decision> {
+  claim every decision in result { @decisions.has(decision) and decision.date <= on }
+  claim every decision in @decisions { on < decision.date or result.has(decision) }
+  claim if @has_sound_decisions() {
+    result.strictly_sorted((one, other) => one.date < other.date)
+  }
+
+  @decisions.filter(decision => decision.date <= on).sorted_by(decision => decision.date)
+}
+
 // Whether `value` is what some change has set a term to by `date`, with none setting it since, or
 // else the level's `own` value, with no change having set it.
 pub spec fn is_in_force<T: Exact>(
@@ -207,6 +218,18 @@ pub spec fn Level.differs_by_changes(self, other: Level, day: Date) -> Bool {
 pub spec fn have_the_same_past(levels: [Level], others: [Level], day: Date) -> Bool {
   levels.size == others.size
     and every at, level in levels { level.has_the_past_of(others[at], day) }
+}
+
+pub spec fn Stylist.decision_on(self, date: Date) -> Decision? {
+  @decisions.first_where(decision => decision.date == date)
+}
+
+// Whether the chain gave two records of a stylist the same levels, on the same dates, through
+// `day`.
+pub spec fn Stylist.has_the_levels_of(self, other: Stylist, day: Date) -> Bool {
+  @level == other.level
+    and @since == other.since
+    and every date: Date { day < date or @decision_on(date) == other.decision_on(date) }
 }
 
 // Whether each decision has a day of its own, after `since`.

@@ -113,15 +113,19 @@ pub proof fn leave_never_costs_a_client(
 }
 
 // Whether these histories have the same visits, leave, branches and terms through `day`, and judge
-// the stylist called `name` by the same rules. Afterward they may differ in any way.
+// the stylist called `name` by the same rules and decisions. Afterward they may differ in any way.
 pub spec fn History.shares_a_past(self, other: History, name: Str, day: Date) -> Bool {
   clients.share_a_past(@rules, @visits, other.rules, other.visits, day)
     and chain.have_the_same_past(@rules.levels, other.rules.levels, day)
     and @rules.evidence_months == other.rules.evidence_months
     and @stylist_called(name) is some(stylist)
     and other.stylist_called(name) is some(same)
-    and stylist.level == same.level
-    and stylist.since == same.since
+    and stylist.has_the_levels_of(same, day)
+}
+
+// Whether no leave can give that stylist's reviews other last days in one than in the other.
+pub spec fn History.has_the_deadlines_of(self, other: History, name: Str) -> Bool {
+  @rules.review_days is none or @stylist_called(name)?.leave == other.stylist_called(name)?.leave
 }
 
 // Rule 7. A promotion keeps its date, its levels and its evidence, whatever happens from its first
@@ -159,7 +163,8 @@ pub proof fn a_promotion_never_changes(
   }
 }
 
-// Nothing that happens after `day` changes a stylist's level, evidence or review on that day.
+// Nothing that happens after `day` changes a stylist's level, evidence, reviews or status on that
+// day. All that later leave can do is move a review's last day that's still to come.
 pub proof fn a_career_depends_only_on_the_past(
   history: History,
   standing: Standing,
@@ -170,7 +175,9 @@ pub proof fn a_career_depends_only_on_the_past(
 ) {
   require history.standing(name, day) == standing and other.standing(name, day) == same
   require history.shares_a_past(other, name, day)
-  claim standing.career == same.career
+  require history.rules.review_days == other.rules.review_days
+  claim standing.career.is_the_same_so_far(same.career, day)
+  claim if history.has_the_deadlines_of(other, name) { standing.career == same.career }
 
   same_past_same_facts(history, other, name, day)
   if history.stylist_called(name) is some(stylist) and other.stylist_called(name) is some(twin) {
@@ -308,17 +315,35 @@ pub proof fn a_change_keeps_earlier_promotions(
     and promotion.date <= other_on
   claim same.career.promotions.get(rank) == standing.career.promotions[rank]
 
-  eve = levels.month_end(month_of(standing.career.promotions[rank].date) - 1)
+  eve = levels.eve_of(standing.career.promotions[rank].date)
   if history.stylist_called(name) is some(stylist) {
-    levels.is_earned_the_day_before(standing.career, history.facts(stylist), on, rank)
+    levels.comes_after_since(standing.career, history.facts(stylist), on)
   }
 
   changes_leave_the_past_alone(history, changed, name, from, eve)
   a_promotion_never_changes(history, on, standing, changed, other_on, same, name, eve, rank)
 }
 
-// Rule 6. Whatever changes follow a promotion, a client to whom it promised a price pays no more
-// than that while it runs, and no more than the level's present price, which a stranger pays.
+// Rule 6. Each promotion promises the price that the lower level had the day before.
+pub proof fn a_promotion_makes_a_promise(
+  history: History,
+  standing: Standing,
+  name: Str,
+  on: Date,
+  rank: Int,
+) {
+  require history.standing(name, on) == standing
+  claim if standing.career.promotions.get(rank) is some(promotion) {
+    standing.career.promises.has(Promise { date: promotion.date, price: promotion.from.price })
+  }
+
+  if history.stylist_called(name) is some(stylist) and 0 <= rank < standing.career.promotions.size {
+    levels.promotion_makes_a_promise(standing.career, history.facts(stylist), on, rank)
+  }
+}
+
+// Whatever changes follow a promotion or a move up, a client to whom it promised a price pays no
+// more than that while it runs, and no more than the level's present price, which a stranger pays.
 pub proof fn a_promise_outlasts_any_change(
   history: History,
   standing: Standing,
@@ -327,24 +352,34 @@ pub proof fn a_promise_outlasts_any_change(
   quote: Quote,
   name: Str,
   client: Str,
-  promotion: Promotion,
-  rank: Int,
+  promise: Promise,
   on: Date,
 ) {
-  require history.standing(name, promotion.date) == standing
-    and standing.career.promotions.get(rank) == promotion
+  require history.standing(name, promise.date) == standing and standing.career.promises.has(promise)
   require prices.is_promised(
-    levels.Promise { date: promotion.date, price: promotion.from.price },
+    promise,
     prices.days_seen(clients.by_date(history.visits), name, client),
     history.rules.old_price,
     on,
   )
-  require history.differs_by_changes(changed, promotion.date)
+  require history.differs_by_changes(changed, promise.date)
   require changed.standing(name, on) == same and changed.quote(name, client, on) == quote
-  claim quote.price() <= promotion.from.price and quote.price() <= same.career.level.price
+  claim quote.price() <= promise.price and quote.price() <= same.career.level.price
 
-  a_change_keeps_earlier_promotions(
-    history, promotion.date, standing, changed, on, same, name, promotion.date, rank,
-  )
+  if history.stylist_called(name) is some(stylist) and changed.stylist_called(name) is some(twin) {
+    levels.comes_after_since(standing.career, history.facts(stylist), promise.date)
+    changes_leave_the_past_alone(history, changed, name, promise.date, levels.eve_of(promise.date))
+    same_past_same_facts(history, changed, name, levels.eve_of(promise.date))
+    levels.same_facts_same_promise(
+      standing.career,
+      history.facts(stylist),
+      promise.date,
+      same.career,
+      changed.facts(twin),
+      on,
+      promise,
+    )
+  }
+
   quote_follows_standing(changed, same, quote, name, client, on)
 }

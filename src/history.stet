@@ -1,10 +1,10 @@
 // Puts the rules together. Make a History once, and then ask it about any date.
 import time { Date, YearMonth }
-import ./chain { Chain, Days, Level, Price, Stylist, Visit }
+import ./chain { Chain, Days, Price, Stylist, Visit }
 import ./checks
 import ./clients
 import ./evidence { Cohort, Cohorts, Tally, month_number, month_of }
-import ./levels { Career, Facts, Promotion }
+import ./levels { Career, Facts, Promise }
 import ./prices { OldPrice, Quote, VisitDays }
 import ./returns { NewClient, Outcome }
 import ./window
@@ -30,6 +30,7 @@ pub type History {
 
 // One stylist's part of the history, from every branch.
 type Book { stylist: Stylist, cohorts: Cohorts }
+  claim @stylist.has_sound_decisions()
 
 pub data Standing {
   name: Text,
@@ -182,6 +183,7 @@ fn month_so_far(cohort: Cohort, stylist: Str, on: Date) -> Month? {
 
 fn open_books(rules: Chain, everyone: [Frozen<NewClient>]) -> Map<Text, Book> {
   proved require rules.stylists.all_distinct(stylist => stylist.name)
+  proved require every stylist in rules.stylists { stylist.has_sound_decisions() }
   claim result.size == rules.stylists.size and every at, entry in result.entry_list() {
     entry.key == rules.stylists[at].name and entry.value.is_for(rules.stylists[at], everyone)
   }
@@ -200,6 +202,8 @@ fn open_books(rules: Chain, everyone: [Frozen<NewClient>]) -> Map<Text, Book> {
 }
 
 fn Book.new(stylist: Stylist, concerned: [Frozen<NewClient>]) -> Book {
+  proved require stylist.has_sound_decisions()
+
   counted = concerned.filter(client => client.first_visit.date >= stylist.since)
   Book { stylist, cohorts: evidence.group_by_month(counted) }
 }
@@ -238,18 +242,7 @@ pub spec fn History.is_standing(self, standing: Standing, stylist: Stylist, on: 
 }
 
 internal spec fn History.facts(self, stylist: Stylist) -> Facts {
-  Facts {
-    name: stylist.name,
-    since: stylist.since,
-    ladder: ladder_of(stylist, @rules.levels),
-    evidence_months: @rules.evidence_months,
-    clients: clients_of(stylist, @clients),
-  }
-}
-
-pub spec fn ladder_of(stylist: Stylist, all_levels: [Level]) -> [Level] {
-  start = all_levels.find_where(level => level.name == stylist.level) else return []
-  all_levels[start..]
+  Facts.of(stylist, clients_of(stylist, @clients), @rules)
 }
 
 pub spec fn clients_of(stylist: Stylist, everyone: [Frozen<NewClient>]) -> [Frozen<NewClient>] {

@@ -1,11 +1,11 @@
 // Turns a stylist's evidence into promotions and reviews, and applies the chain's decisions.
 import time { Date, YearMonth }
-import ./chain { Chain, Count, Decision, Level, Price, Stylist }
-import ./evidence { Cohorts, Evidence, Tally, month_number, month_of }
-import ./returns { NewClient }
-import ./reviews { Review }
+import ./chain { Chain, Count, Days, Decision, Level, Price, Stylist }
+import ./evidence { Cohorts, Evidence, Tally, first_month_from, month_of }
+import ./returns { NewClient, Outcome }
+import ./reviews { Review, ReviewResult }
 
-part proofs/levels
+part course, proofs/levels, proofs/course
 
 // A stylist falls short when too few clients return for the level that they hold. What's due comes
 // next month, if that's still so on the last day of this one.
@@ -75,10 +75,14 @@ pub fn status_of(tally: Tally, level: Level, next: Level?, review: Review?, on: 
 }
 
 fn is_short_of(tally: Tally, level: Level) -> Bool {
+  claim result == falls_short(tally, level)
+
   has_clients_for(tally, level) and not has_returns_for(tally, level)
 }
 
 fn is_enough_for(tally: Tally, level: Level) -> Bool {
+  claim result == earns(tally, level)
+
   has_clients_for(tally, level) and has_returns_for(tally, level)
 }
 
@@ -90,35 +94,24 @@ fn has_returns_for(tally: Tally, level: Level) -> Bool {
 
 // Follows a stylist from their `since` to `on`. The names have to have been checked.
 internal fn Career.of(stylist: Stylist, cohorts: Cohorts, rules: Chain, on: Date) -> Career {
-  spec ladder = rules.levels[rank_of(stylist.level, rules.levels)..]
+  spec facts = Facts.of(stylist, cohorts.clients, rules)
 
-  claim result.promotions.size < ladder.size
-    and result.level == ladder[result.promotions.size].on(on)
-  claim every step, promotion in result.promotions {
-    eve = month_end(month_of(promotion.date) - 1)
-    promotion.from == ladder[step].on(eve)
-      and promotion.to == ladder[step + 1].on(eve)
-      and earns(promotion.evidence.tally, promotion.to)
-  }
-
-  claim every promotion in result.promotions { promotion.evidence.tally.waiting == 0 }
+  proved require stylist.has_sound_decisions()
+  claim result.follows_from(facts, on)
+  claim if stylist.decisions.is_empty() { result.has_only_climbed(facts, on) }
   claim result.evidence.tally.waiting == 0
   claim (result.status is :review_due | :under_review | :decision_due)
     == falls_short(result.evidence.tally, result.level)
-  claim result.follows_from(
-    Facts {
-      name: stylist.name,
-      since: stylist.since,
-      ladder,
-      evidence_months: rules.evidence_months,
-      clients: cohorts.clients,
-    },
-    on,
-  )
 
   // A stylist who falls short isn't promoted, even to an easier level.
   claim every promotion in result.promotions {
-    not falls_short(promotion.evidence.tally, promotion.from)
+    earns(promotion.evidence.tally, promotion.to)
+      and not falls_short(promotion.evidence.tally, promotion.from)
+      and promotion.evidence.tally.waiting == 0
+  }
+
+  claim every review in result.reviews {
+    falls_short(review.evidence.tally, review.level) and review.evidence.tally.waiting == 0
   }
 
   sources = Sources.new(stylist, cohorts, rules, on)
@@ -128,19 +121,27 @@ internal fn Career.of(stylist: Stylist, cohorts: Cohorts, rules: Chain, on: Date
     evidence_from: stylist.since.year_month().first_day(),
   }
 
-  past = stylist.decisions.filter(decision => decision.date <= on)
-  for decision in past.sorted_by(decision => decision.date) {
+  decisions = stylist.decisions_so_far(on)
+  for at, decision in decisions {
+    invariant progress.since == (decisions.get(at - 1)?.date else stylist.since)
+    invariant progress.shows(facts.course(progress.since), facts)
+
+    proof one_day(facts, decision.date)
     progress.pass_months(sources, decision.date)
-    progress.decide(decision, rules.levels)
+    progress.decide(sources, decision)
   }
 
+  spec last_move = progress.since
   progress.pass_months(sources, on)
+  prove progress.shows(facts.course(on), facts) by {
+    if last_move < on { one_day(facts, on) }
+  }
 
   level = rules.levels[progress.rank].on(on)
   next = rules.levels.get(progress.rank + 1)?.on(on)
   evidence = sources.evidence(progress.evidence_from, on)
   status = status_of(evidence.tally, level, next, reviews.still_open(progress.reviews), on)
-  Career {
+  career = Career {
     level,
     since: progress.since,
     promotions: progress.promotions,
@@ -150,15 +151,27 @@ internal fn Career.of(stylist: Stylist, cohorts: Cohorts, rules: Chain, on: Date
     evidence,
     status,
   }
+
+  proof career_has_grounds(career, facts, on)
+  proof career_climbs(career, facts, on)
+  career
 }
 
 fn rank_of(name: Str, levels: [Level]) -> Size {
   levels.find_where(level => level.name == name) else panic("the names were checked")
 }
 
-// What a career is worked out from. No client's outcome changes from `last_event` up to the day
-// that was asked about.
-type Sources { stylist: read Stylist, cohorts: read Cohorts, rules: read Chain, last_event: Int? }
+// What a career is worked out from. No client's outcome changes between `last_event` and `on`.
+type Sources {
+  stylist: read Stylist,
+  cohorts: read Cohorts,
+  rules: read Chain,
+  last_event: Int?,
+  on: ProofOnly<Date>,
+}
+  claim every client in @cohorts.clients {
+    @last_event is some(day) and client.last_event(@on) <= day
+  }
 
 fn Sources.new(stylist: Stylist, cohorts: Cohorts, rules: Chain, on: Date) -> Sources {
   last_event =
@@ -168,7 +181,7 @@ fn Sources.new(stylist: Stylist, cohorts: Cohorts, rules: Chain, on: Date) -> So
   }
 
   proof cohorts.has_every_client()
-  Sources { stylist, cohorts, rules, last_event }
+  Sources { stylist, cohorts, rules, last_event, on: proof_only(on) }
 }
 
 fn Sources.evidence(self, from: Date, on: Date) -> Evidence {
@@ -188,15 +201,35 @@ type Progress {
 
 // Ends each month, from the one that `since` is in, whose last day is before `until`.
 fn Progress.pass_months(edit self, sources: Sources, until: Date) {
+  spec facts = sources.facts()
+
+  proved require sources.stylist.since <= @since and until <= sources.on
+  proved require facts.is_undecided(@since, until) and @shows(facts.course(@since), facts)
+  claim if old @since < until { @shows(facts.morning(until), facts) } else { self == old self }
+
+  spec start = @since
+  proof rest_of_month(facts, start, until)
   var month = @since.year_month()
   while month.last_day() < until {
+    invariant start <= month.last_day()
+    invariant if start < until {
+      @shows(facts.course_until(month.last_day(), until), facts)
+    } else {
+      self == old self
+    }
+
     next_month = month.plus_months(1) else panic("`until` is in a later month")
+    proof months_adjoin(month, next_month)
+    proof next_day(facts, month.last_day(), next_month.first_day(), until)
     @end_month(sources, month.last_day(), next_month.first_day())
     if sources.last_event is some(day) and month.first_day().day_number() <= day {
+      proof rest_of_month(facts, next_month.first_day(), until)
       month = next_month
     } else {
       // With nothing left to happen to a client, months are decided alike until a level changes.
-      month = next_change(sources.rules.levels[@rank..], month.last_day(), until).year_month()
+      change = next_change(sources.rules.levels[@rank..], month.last_day(), until)
+      proof quiet_until(facts, next_month.first_day(), change, until, sources.on)
+      month = change.year_month()
     }
   }
 }
@@ -204,8 +237,14 @@ fn Progress.pass_months(edit self, sources: Sources, until: Date) {
 // Goes by what was known on a month's last day, `eve`, and by that day's terms. What it decides
 // takes effect the next day, `date`.
 fn Progress.end_month(edit self, sources: Sources, eve: Date, date: Date) {
+  spec facts = sources.facts()
+
+  proved require date.day == 1 and eve == eve_of(date) and @shows(facts.course(eve), facts)
+  claim @shows(facts.morning(date), facts)
+
   level = sources.rules.levels[@rank].on(eve)
   evidence = sources.evidence(@evidence_from, eve)
+  proof verdicts_follow_evidence(facts, @rank, first_month_from(@evidence_from), eve, evidence)
   if is_short_of(evidence.tally, level) {
     if reviews.still_open(@reviews) is none {
       last_day = reviews.deadline(eve, sources.rules.review_days, sources.stylist.leave)
@@ -215,19 +254,38 @@ fn Progress.end_month(edit self, sources: Sources, eve: Date, date: Date) {
     return
   }
 
+  spec before = self
   reviews.close(edit @reviews, :cleared(date))
+  proof closes_alike(before, self, facts.course(eve), facts, :cleared(date))
+  spec cleared = self
+  spec course = facts.course(eve)
+  prove not facts.is_short(course.rank, course.first_month, eve)
+  proof stays_unless_enough(facts, course, date)
   next = sources.rules.levels.get(@rank + 1)?.on(eve) else return
+  prove facts.level_on(course.rank + 1, eve) == next
+  prove facts.is_enough(course.rank + 1, course.first_month, eve) == earns(evidence.tally, next)
   if is_enough_for(evidence.tally, next) {
     @promotions.push(Promotion { date, from: level, to: next, evidence })
     @move_to(@rank + 1, date, old_price: level.price)
+    proof promotes_alike(cleared, self, course, facts, @promotions[@promotions.size - 1])
   }
 }
 
-fn Progress.decide(edit self, decision: Decision, levels: [Level]) {
+fn Progress.decide(edit self, sources: Sources, decision: Decision) {
+  spec facts = sources.facts()
+
+  proved require sources.stylist.decision_on(decision.date) == decision
+  proved require @shows(facts.morning(decision.date), facts)
+  claim @shows(facts.after_decision(facts.morning(decision.date), decision.date), facts)
+  claim @since == decision.date
+
+  levels = sources.rules.levels[..]
   date = decision.date
   eve = date.plus_days(-1) else panic("a decision comes after `since`")
   rank = rank_of(decision.level, levels)
+  spec before = self
   reviews.close(edit @reviews, :decided(date))
+  proof closes_alike(before, self, facts.morning(date), facts, :decided(date))
   from = levels[@rank].on(eve)
   @decisions.push(AppliedDecision { date, from, to: levels[rank].on(eve) })
   @move_to(rank, date, old_price: from.price)
@@ -255,103 +313,4 @@ fn next_change(ladder: [Level], after: Date, limit: Date) -> Date {
   }
 
   next
-}
-
-// All that a career depends on.
-pub spec data Facts {
-  name: Text,
-  since: Date,
-  ladder: List<Level>,
-  evidence_months: Count,
-  clients: List<Frozen<NewClient>>,
-}
-
-// The level that's `rank` steps up the ladder, with its terms on `day`.
-pub spec fn Facts.level_on(self, rank: Int, day: Date) -> Level? { (try @ladder.get(rank)).on(day) }
-
-// Whether the stylist has had every promotion that was due by `on`, and no other, and is judged on
-// their own clients since the last.
-internal spec fn Career.follows_from(self, facts: Facts, on: Date) -> Bool {
-  opaque
-
-  rank = @promotions.size
-  rank < facts.ladder.size
-    and facts.were_earned(@promotions, on)
-    and (rank + 1 == facts.ladder.size or facts.is_never_due(rank, month_of(@since), month_of(on)))
-    and facts.level_on(rank, on) == @level
-    and @since == facts.start_of(@promotions, rank)
-    and @evidence.is_drawn_from(
-      facts.clients,
-      facts.name,
-      month_of(@since),
-      facts.evidence_months,
-      on,
-    )
-    and @status
-      == status_of(@evidence.tally, @level, facts.level_on(rank + 1, on), @open_review(), on)
-}
-
-pub spec fn Facts.were_earned(self, promotions: [Promotion], on: Date) -> Bool {
-  every rank, promotion in promotions {
-    promotion.date <= on and @was_earned(promotion, rank, month_of(@start_of(promotions, rank)))
-  }
-}
-
-// The first day at the level that's `rank` steps up the ladder.
-pub spec fn Facts.start_of(self, promotions: [Promotion], rank: Int) -> Date {
-  promotions.get(rank - 1)?.date else @since
-}
-
-// Whether this came the day after the first month, from `first` on, at whose end it was due.
-pub spec fn Facts.was_earned(self, promotion: Promotion, rank: Int, first: Int) -> Bool {
-  opaque
-
-  month = month_of(promotion.date) - 1
-  promotion.date.day == 1
-    and first <= month
-    and @level_on(rank, month_end(month)) == promotion.from
-    and @level_on(rank + 1, month_end(month)) == promotion.to
-    and @is_due(rank, first, month)
-    and @is_never_due(rank, first, month)
-    and promotion.evidence.is_drawn_from(@clients, @name, first, @evidence_months, month_end(month))
-}
-
-pub spec fn Facts.is_never_due(self, rank: Int, first: Int, until: Int) -> Bool {
-  every month in first..until { not @is_due(rank, first, month) }
-}
-
-// Whether, on the last day of `month`, the clients who came from `first` on earn the next level and
-// put the present one under no review.
-pub spec fn Facts.is_due(self, rank: Int, first: Int, month: Int) -> Bool {
-  opaque
-
-  on = month_end(month)
-  level = @level_on(rank, on) else return false
-  next = @level_on(rank + 1, on) else return false
-  months = evidence.evidence_months(@clients, @name, first, @evidence_months, on)
-  returned = evidence.total_with(:kept, @clients, months, @name, on)
-    + evidence.total_with(:won, @clients, months, @name, on)
-  judged = returned + evidence.total_with(:lost, @clients, months, @name, on)
-  meets(returned, judged, next) and (judged < level.min_clients or meets(returned, judged, level))
-}
-
-pub spec fn month_end(month: Int) -> Date {
-  opaque
-
-  claim if 1 <= month <= 120_000 { month_of(result) == month }
-
-  index = max(min(month, 120_000), 1) - 1  // The calendar has 120,000 months.
-  YearMonth { year: index / 12, month: index % 12 + 1 }.last_day()
-}
-
-spec fn meets(returned: Int, judged: Int, level: Level) -> Bool {
-  judged >= level.min_clients and 100 * returned >= level.min_return_percent * judged
-}
-
-spec fn earns(tally: Tally, level: Level) -> Bool {
-  meets(tally.kept + tally.won, tally.kept + tally.won + tally.lost, level)
-}
-
-spec fn falls_short(tally: Tally, level: Level) -> Bool {
-  tally.kept + tally.won + tally.lost >= level.min_clients and not earns(tally, level)
 }

@@ -45,6 +45,9 @@ pub fn Window.is_open(self, on: Date) -> Bool { on.day_number() <= @last_day }
 // Returns none if the stylist's leave has no end.
 pub fn Window.last_date(self) -> Date? {
   claim if result is some(date) { date.day_number() == @last_day }
+  claim every date: Date {
+    if date.day_number() == @last_day { result == date }
+  }
 
   Date.from_day_number(try time.DayNumber.of(@last_day))
 }
@@ -63,7 +66,7 @@ spec fn is_away(leave: [Leave], day: Int) -> Bool {
   any absence in leave { first_day_of(absence) <= day <= last_day_of(absence) }
 }
 
-spec fn days_at_work(leave: [Leave], after: Int, through: Int) -> Int {
+pub spec fn days_at_work(leave: [Leave], after: Int, through: Int) -> Int {
   decreases max(through - after, 0)
 
   if through <= after { return 0 }

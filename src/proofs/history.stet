@@ -216,25 +216,14 @@ proof fn same_past_same_counts(
   }
 }
 
-proof fn same_past_same_ladder(
-  stylist: Stylist,
-  all: [Level],
-  same: Stylist,
-  others: [Level],
-  day: Date,
-) {
-  require stylist.level == same.level and chain.have_the_same_past(all, others, day)
-  claim chain.have_the_same_past(ladder_of(stylist, all), ladder_of(same, others), day)
-}
-
 proof fn same_past_same_facts(history: History, other: History, name: Str, day: Date) {
   require history.shares_a_past(other, name, day)
   claim history.stylist_called(name) is some(stylist)
     and other.stylist_called(name) is some(same)
     and history.facts(stylist).agree_through(other.facts(same), day)
+    and stylist.has_the_past_of(same, day)
 
   if history.stylist_called(name) is some(stylist) and other.stylist_called(name) is some(same) {
-    same_past_same_ladder(stylist, history.rules.levels, same, other.rules.levels, day)
     prove every on: Date {
       if on <= day {
         evidence.count_alike(
@@ -263,7 +252,7 @@ proof fn namesakes_differ_by_transfers(stayed: History, moved: History, day: Dat
 proof fn transfers_leave_the_past_alone(stayed: History, moved: History, name: Str, day: Date) {
   require stayed.differs_by_transfers(moved, day)
   require stayed.stylist_called(name) is not none and moved.stylist_called(name) is not none
-  claim stayed.shares_a_past(moved, name, day)
+  claim stayed.shares_a_past(moved, name, day) and stayed.has_the_deadlines_of(moved, name)
 
   namesakes_differ_by_transfers(stayed, moved, day)
   prove every stylist in stayed.rules.stylists {

@@ -1,218 +1,295 @@
 // Lemmas for the claims in levels.stet.
 part of levels
 
-proof fn status_is_due(facts: Facts, rank: Int, first: Int, month: Int, found: Evidence) {
-  require 0 <= rank and rank + 1 < facts.ladder.size
-  require found.is_drawn_from(
-    facts.clients,
-    facts.name,
-    first,
-    facts.evidence_months,
-    month_end(month),
-  )
-  claim facts.is_due(rank, first, month)
-    == (earns(found.tally, facts.ladder[rank + 1].on(month_end(month)))
-      and not falls_short(found.tally, facts.ladder[rank].on(month_end(month))))
+spec fn Sources.facts(self) -> Facts { Facts.of(@stylist, @cohorts.clients, @rules) }
+
+spec fn Progress.shows(self, course: Course, facts: Facts) -> Bool {
+  opaque
+
+  @rank == course.rank
+    and @since == course.since
+    and first_month_from(@evidence_from) == course.first_month
+    and facts.are_the_promotions(@promotions, course.promotions)
+    and facts.are_the_reviews(@reviews, course.reviews)
+    and facts.are_the_decisions(@decisions, course.decisions)
+    and @promises == course.promises
 }
 
-proof fn one_more_earned(facts: Facts, before: [Promotion], after: [Promotion], on: Date) {
-  require after.size == before.size + 1 and identical(after[..before.size], before)
-  require facts.were_earned(before, on) and after[before.size].date <= on
-  require facts.was_earned(
-    after[before.size],
-    before.size,
-    month_of(facts.start_of(before, before.size)),
-  )
-  claim facts.were_earned(after, on)
+// The course on `date`, before any decision that day.
+spec fn Facts.morning(self, date: Date) -> Course { @after_turn(@course(eve_of(date)), date) }
+
+// The course on `day`, but going no further than the morning of `until`.
+spec fn Facts.course_until(self, day: Date, until: Date) -> Course {
+  if day < until { @course(day) } else { @morning(until) }
 }
 
-// This is why `Career.of` may skip from a month that starts after every client's last event to the
-// next in which a level changes.
-proof fn not_due_until(
+spec fn Facts.is_undecided(self, after: Date, until: Date) -> Bool {
+  every decision in @stylist.decisions { decision.date <= after or until <= decision.date }
+}
+
+proof fn one_day(facts: Facts, date: Date) {
+  require facts.stylist.since < date
+  claim facts.course(date) == facts.after_decision(facts.morning(date), date)
+  claim if facts.stylist.decision_on(date) is none { facts.course(date) == facts.morning(date) }
+  claim facts.stylist.since <= eve_of(date) < date
+}
+
+proof fn verdicts_follow_evidence(facts: Facts, rank: Int, first: Int, on: Date, found: Evidence) {
+  require facts.is_the_evidence(found, first, on)
+  claim facts.is_short(rank, first, on)
+    == (facts.level_on(rank, on) is some(level) and falls_short(found.tally, level))
+  claim facts.is_enough(rank + 1, first, on)
+    == (facts.level_on(rank + 1, on) is some(next) and earns(found.tally, next))
+}
+
+proof fn closes_alike(
+  before: Progress,
+  after: Progress,
+  course: Course,
   facts: Facts,
-  rank: Int,
-  first: Int,
-  quiet: YearMonth,
-  until: Date,
-  on: Date,
+  outcome: ReviewResult,
 ) {
-  require until <= on and every level in facts.ladder {
-    every change in level.changes { change.from <= quiet.last_day() or until <= change.from }
+  require before.shows(course, facts) and after == Progress { ..before, reviews: after.reviews }
+  require after.reviews == reviews.closed(before.reviews, outcome)
+  claim after.shows(course.closed(outcome), facts)
+}
+
+proof fn stays_unless_enough(facts: Facts, course: Course, date: Date) {
+  require date.day == 1 and not facts.is_short(course.rank, course.first_month, eve_of(date))
+  claim facts.is_enough(course.rank + 1, course.first_month, eve_of(date))
+    or facts.after_turn(course, date) == course.closed(:cleared(date))
+}
+
+proof fn promotes_alike(
+  before: Progress,
+  after: Progress,
+  course: Course,
+  facts: Facts,
+  promotion: Promotion,
+) {
+  spec date = promotion.date
+
+  require date.day == 1 and before.shows(course.closed(:cleared(date)), facts)
+  require not facts.is_short(course.rank, course.first_month, eve_of(date))
+  require facts.is_enough(course.rank + 1, course.first_month, eve_of(date))
+  require facts.is_promotion(promotion, Turn {
+    date,
+    rank: course.rank,
+    first_month: course.first_month,
+  })
+
+  require after.rank == before.rank + 1 and after.since == date and after.evidence_from == date
+  require after.promotions == before.promotions + [promotion]
+  require after.promises == before.promises + [Promise { date, price: promotion.from.price }]
+  require after.reviews == before.reviews and after.decisions == before.decisions
+
+  claim after.shows(facts.after_turn(course, date), facts)
+}
+
+// Between decisions, the course stays as it is while no month's turn changes it.
+proof fn idle_days(facts: Facts, from: Date, day: Date, until: Date) {
+  require facts.stylist.since <= from <= day and facts.is_undecided(from, until)
+  require every date: Date {
+    if from < date <= day and date <= until and date.day == 1 {
+      facts.after_turn(facts.course(from), date) == facts.course(from)
+    }
   }
 
-  require every client in facts.clients { client.last_event(on) < quiet.first_day().day_number() }
-  require facts.is_never_due(rank, first, month_number(quiet) + 1)
-  claim facts.is_never_due(rank, first, month_of(until))
+  claim facts.course_until(day, until) == facts.course_until(from, until)
+  decreases day.day_number() - from.day_number()
 
-  prove every month in month_number(quiet)..month_of(until) {
-    not facts.is_due(rank, first, month)
-  } by {
-    prove every level in facts.ladder {
-      level.on(quiet.last_day()) == level.on(month_end(month))
+  if from < day {
+    one_day(facts, day)
+    idle_days(facts, from, eve_of(day), until)
+  }
+}
+
+proof fn rest_of_month(facts: Facts, from: Date, until: Date) {
+  require facts.stylist.since <= from and facts.is_undecided(from, until)
+  claim facts.course_until(from.year_month().last_day(), until) == facts.course_until(from, until)
+
+  idle_days(facts, from, from.year_month().last_day(), until)
+}
+
+proof fn next_day(facts: Facts, eve: Date, date: Date, until: Date) {
+  require facts.stylist.since <= eve < until and eve.day_number() + 1 == date.day_number()
+  require facts.is_undecided(eve, until)
+  claim eve_of(date) == eve and facts.course_until(date, until) == facts.morning(date)
+
+  one_day(facts, date)
+}
+
+proof fn months_adjoin(month: YearMonth, next: YearMonth) {
+  require month.plus_months(1) == next
+  claim month.last_day().day_number() + 1 == next.first_day().day_number()
+}
+
+// This is why `pass_months` may skip from a month that starts after every client's last event to
+// the next in which a level changes.
+proof fn quiet_until(facts: Facts, date: Date, change: Date, until: Date, on: Date) {
+  require facts.stylist.since < date and date.day == 1 and date <= change <= until <= on
+  require facts.is_undecided(eve_of(date), until)
+  require every rank, level in facts.levels {
+    rank < facts.morning(date).rank
+      or every one in level.changes { one.from <= eve_of(date) or change <= one.from }
+  }
+
+  require every client in facts.clients {
+    client.last_event(on) < eve_of(date).year_month().first_day().day_number()
+  }
+
+  claim facts.course_until(change.year_month().last_day(), until) == facts.morning(date)
+
+  eve = eve_of(date)
+  course = facts.morning(date)
+  one_day(facts, date)
+  next_day(facts, eve, date, until)
+  if date < until {
+    prove every later: Date {
+      if date < later <= change and later.day == 1 { facts.after_turn(course, later) == course }
     } by {
-      level.stays_until_changed(quiet.last_day(), month_end(month))
+      quiet_days_are_alike(facts, course.rank, course.first_month, eve, eve_of(later), on)
+      turns_once(facts, facts.course(eve), date, later)
     }
 
-    quiet_months_are_alike(facts, rank, first, quiet, month, on)
+    idle_days(facts, date, change.year_month().last_day(), until)
   }
 }
 
-proof fn quiet_months_are_alike(
+// A turn that's judged just as the last one was has nothing left to do.
+proof fn turns_once(facts: Facts, before: Course, date: Date, later: Date) {
+  spec course = facts.after_turn(before, date)
+
+  require date.day == 1
+  require facts.is_short(course.rank, course.first_month, eve_of(later))
+    == facts.is_short(course.rank, course.first_month, eve_of(date))
+  require facts.is_enough(course.rank + 1, course.first_month, eve_of(later))
+    == facts.is_enough(course.rank + 1, course.first_month, eve_of(date))
+
+  claim facts.after_turn(course, later) == course
+
+  no_months_no_verdict(facts, before.rank + 1, first_month_from(date), eve_of(date))
+}
+
+proof fn no_months_no_verdict(facts: Facts, rank: Int, first: Int, on: Date) {
+  require month_of(on) <= first
+  claim not facts.is_short(rank, first, on) and not facts.is_enough(rank + 1, first, on)
+
+  prove facts.total(:kept, first, on) == 0
+    and facts.total(:won, first, on) == 0
+    and facts.total(:lost, first, on) == 0
+}
+
+proof fn quiet_days_are_alike(
   facts: Facts,
   rank: Int,
   first: Int,
-  quiet: YearMonth,
-  later: Int,
+  day: Date,
+  later: Date,
   on: Date,
 ) {
-  require every client in facts.clients { client.last_event(on) < quiet.first_day().day_number() }
-  require month_number(quiet) <= later < month_of(on)
-  require every level in facts.ladder {
-    level.on(month_end(month_number(quiet))) == level.on(month_end(later))
+  require day <= later <= on and every client in facts.clients {
+    client.last_event(on) < day.year_month().first_day().day_number()
   }
 
-  claim facts.is_due(rank, first, later) == facts.is_due(rank, first, month_number(quiet))
+  require every at, level in facts.levels {
+    at < rank or every change in level.changes { change.from <= day or later < change.from }
+  }
 
-  day = month_end(month_number(quiet))
-  later_day = month_end(later)
+  claim facts.is_short(rank, first, later) == facts.is_short(rank, first, day)
+  claim facts.is_enough(rank + 1, first, later) == facts.is_enough(rank + 1, first, day)
+
+  name = facts.stylist.name
+  if facts.levels.get(rank) is some(level) { level.stays_until_changed(day, later) }
+  if facts.levels.get(rank + 1) is some(next) { next.stays_until_changed(day, later) }
   prove every client in facts.clients {
-    client.outcome_by_rule(facts.name, day) == client.outcome_by_rule(facts.name, later_day)
+    client.outcome_by_rule(name, day) == client.outcome_by_rule(name, later)
   } by {
     // Both days are after the client's last event.
-    returns.nothing_changes_after_last_event(client.value, facts.name, day, later_day, on)
+    returns.nothing_changes_after_last_event(client.value, name, day, later, on)
   }
 
-  prove every client in facts.clients { month_of(client.first_visit.date) < month_number(quiet) }
+  prove every client in facts.clients { month_of(client.first_visit.date) < month_of(day) }
   evidence.same_counts_same_evidence(
-    facts.clients, day, facts.clients, later_day, facts.name, first, facts.evidence_months,
+    facts.clients, day, facts.clients, later, name, first, facts.evidence_months,
   )
+  prove every outcome: Outcome {
+    facts.total(outcome, first, day) == facts.total(outcome, first, later)
+  }
 }
 
-// Whether, on every date through `day`, the levels have the same terms, and each month has as many
-// clients with each outcome.
-pub spec fn Facts.agree_through(self, other: Facts, day: Date) -> Bool {
-  @name == other.name
-    and @since == other.since
-    and chain.have_the_same_past(@ladder, other.ladder, day)
-    and @evidence_months == other.evidence_months
-    and every on: Date {
-      day < on or evidence.count_alike(@clients, other.clients, @name, 0, on)
-    }
-}
-
-proof fn levels_alike(facts: Facts, other: Facts, day: Date, rank: Int, on: Date) {
-  require chain.have_the_same_past(facts.ladder, other.ladder, day) and on <= day
-  claim facts.level_on(rank, on) == other.level_on(rank, on)
-  claim facts.level_on(rank + 1, on) == other.level_on(rank + 1, on)
-}
-
-proof fn due_alike(facts: Facts, other: Facts, day: Date, rank: Int, first: Int, month: Int) {
-  require facts.agree_through(other, day) and 1 <= first <= month and month_end(month) <= day
-  claim facts.is_due(rank, first, month) == other.is_due(rank, first, month)
-
-  on = month_end(month)
-  levels_alike(facts, other, day, rank, on)
-  evidence.same_counts_same_evidence(
-    facts.clients, on, other.clients, on, facts.name, first, facts.evidence_months,
-  )
-}
-
-proof fn month_ends_before(date: Date, day: Date, month: Int) {
-  require 1 <= month < month_of(date) and date.day_number() <= day.day_number() + 1
-  claim month_end(month) <= day
-
-  prove month_end(month) < date
-}
-
-pub proof fn is_earned_the_day_before(career: Career, facts: Facts, on: Date, rank: Int) {
-  require career.follows_from(facts, on) and 0 <= rank < career.promotions.size
-  claim month_end(month_of(career.promotions[rank].date) - 1).day_number() + 1
-    == career.promotions[rank].date.day_number()
-
-  prove facts.was_earned(
-    career.promotions[rank],
-    rank,
-    month_of(facts.start_of(career.promotions, rank)),
-  )
-}
-
-// Careers that agree on the day before a promotion both have it, and all those before it.
-pub proof fn same_facts_same_promotion(
-  career: Career,
-  facts: Facts,
-  on: Date,
-  same: Career,
-  other: Facts,
-  other_on: Date,
-  day: Date,
-  rank: Int,
-) {
-  require career.follows_from(facts, on) and same.follows_from(other, other_on)
-  require facts.agree_through(other, day) and 0 <= rank < career.promotions.size
-  require career.promotions[rank].date <= other_on
-  require career.promotions[rank].date.day_number() <= day.day_number() + 1
-  claim same.promotions.get(rank) == career.promotions[rank]
-  decreases rank
-
-  promotion = career.promotions[rank]
-  first = month_of(facts.start_of(career.promotions, rank))
-  month = month_of(promotion.date) - 1
-  prove facts.was_earned(promotion, rank, first)
-  if rank > 0 {
-    same_facts_same_promotion(career, facts, on, same, other, other_on, day, rank - 1)
+// Each promotion and review in a course had its grounds.
+proof fn turns_have_grounds(facts: Facts, on: Date) {
+  claim every turn in facts.course(on).promotions {
+    facts.is_enough(turn.rank + 1, turn.first_month, eve_of(turn.date))
+      and not facts.is_short(turn.rank, turn.first_month, eve_of(turn.date))
   }
 
-  prove every past in first..month + 1 {
-    facts.is_due(rank, first, past) == other.is_due(rank, first, past)
+  claim every hearing in facts.course(on).reviews {
+    facts.is_short(hearing.opening.rank, hearing.opening.first_month, eve_of(hearing.opening.date))
+  }
+
+  decreases max(on.day_number() - facts.stylist.since.day_number(), 0)
+
+  if facts.stylist.since < on {
+    one_day(facts, on)
+    turns_have_grounds(facts, eve_of(on))
+  }
+}
+
+proof fn climbs_a_level_at_a_time(facts: Facts, on: Date) {
+  require facts.stylist.decisions.size == 0
+  claim facts.course(on).rank == facts.start().rank + facts.course(on).promotions.size
+  claim every step, turn in facts.course(on).promotions { turn.rank == facts.start().rank + step }
+  decreases max(on.day_number() - facts.stylist.since.day_number(), 0)
+
+  if facts.stylist.since < on {
+    one_day(facts, on)
+    climbs_a_level_at_a_time(facts, eve_of(on))
+  }
+}
+
+proof fn career_has_grounds(career: Career, facts: Facts, on: Date) {
+  require career.follows_from(facts, on)
+  claim every promotion in career.promotions {
+    earns(promotion.evidence.tally, promotion.to)
+      and not falls_short(promotion.evidence.tally, promotion.from)
+      and promotion.evidence.tally.waiting == 0
+  }
+
+  claim every review in career.reviews {
+    falls_short(review.evidence.tally, review.level) and review.evidence.tally.waiting == 0
+  }
+
+  course = facts.course(on)
+  turns_have_grounds(facts, on)
+  prove every at, promotion in career.promotions {
+    earns(promotion.evidence.tally, promotion.to)
+      and not falls_short(promotion.evidence.tally, promotion.from)
+      and promotion.evidence.tally.waiting == 0
   } by {
-    month_ends_before(promotion.date, day, past)
-    due_alike(facts, other, day, rank, first, past)
+    turn = course.promotions[at]
+    prove facts.is_promotion(promotion, turn)
+    verdicts_follow_evidence(
+      facts,
+      turn.rank,
+      turn.first_month,
+      eve_of(turn.date),
+      promotion.evidence,
+    )
   }
 
-  twin = same.promotions[rank]
-  prove other.was_earned(twin, rank, first)
-  prove twin.date == promotion.date
-  month_ends_before(promotion.date, day, month)
-  levels_alike(facts, other, day, rank, month_end(month))
-  evidence.evidence_is_unique(
-    promotion.evidence,
-    facts.clients,
-    twin.evidence,
-    other.clients,
-    facts.name,
-    first,
-    facts.evidence_months,
-    month_end(month),
-  )
+  prove every at, review in career.reviews {
+    falls_short(review.evidence.tally, review.level) and review.evidence.tally.waiting == 0
+  } by {
+    turn = course.reviews[at].opening
+    verdicts_follow_evidence(facts, turn.rank, turn.first_month, eve_of(turn.date), review.evidence)
+  }
 }
 
-pub proof fn same_facts_same_career(
-  career: Career,
-  facts: Facts,
-  same: Career,
-  other: Facts,
-  on: Date,
-) {
-  require career.follows_from(facts, on) and same.follows_from(other, on)
-  require facts.agree_through(other, on)
-  claim career == same
+proof fn career_climbs(career: Career, facts: Facts, on: Date) {
+  require career.follows_from(facts, on)
+  claim if facts.stylist.decisions.size == 0 { career.has_only_climbed(facts, on) }
 
-  prove every rank, promotion in career.promotions { same.promotions.get(rank) == promotion } by {
-    same_facts_same_promotion(career, facts, on, same, other, on, on, rank)
-  }
-
-  if same.promotions.size > career.promotions.size {
-    same_facts_same_promotion(same, other, on, career, facts, on, on, career.promotions.size)
-  }
-
-  evidence.evidence_is_unique(
-    career.evidence,
-    facts.clients,
-    same.evidence,
-    other.clients,
-    facts.name,
-    month_of(career.since),
-    facts.evidence_months,
-    on,
-  )
+  if facts.stylist.decisions.size == 0 { climbs_a_level_at_a_time(facts, on) }
 }
