@@ -260,3 +260,9 @@ pub spec fn Stylist.differs_by_transfers(self, other: Stylist, day: Date) -> Boo
     and @transfers.filter(transfer => transfer.date < day)
       == other.transfers.filter(transfer => transfer.date < day)
 }
+
+// Whether all that sets two records of a stylist apart is decisions on or after `day`.
+pub spec fn Stylist.differs_by_decisions(self, other: Stylist, day: Date) -> Bool {
+  other == Stylist { ..self, decisions: other.decisions }
+    and every date: Date { day <= date or @decision_on(date) == other.decision_on(date) }
+}

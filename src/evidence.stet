@@ -240,3 +240,7 @@ internal spec fn Evidence.is_drawn_from(
       == total_with(:excused_by_leave, clients, months, name, on)
         + total_with(:excused_by_transfer, clients, months, name, on)
 }
+
+pub spec fn Evidence.has_no_month_before(self, date: Date) -> Bool {
+  every month in @months { date <= month.first_day() }
+}

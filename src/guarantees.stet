@@ -383,3 +383,155 @@ pub proof fn a_promise_outlasts_any_change(
 
   quote_follows_standing(changed, same, quote, name, client, on)
 }
+
+// Rule 9. All of the review's days at work were over by the day before.
+pub proof fn no_decision_is_due_too_soon(
+  history: History,
+  stylist: Stylist,
+  standing: Standing,
+  on: Date,
+) {
+  require history.stylist_called(stylist.name) == stylist
+    and history.standing(stylist.name, on) == standing
+  require standing.career.status is :decision_due
+  claim levels.falls_short(standing.career.evidence.tally, standing.career.level)
+  claim standing.career.open_review() is some(review)
+    and history.rules.review_days is some(days)
+    and window.days_at_work(stylist.leave, review.opened.day_number() - 1, on.day_number() - 1)
+      >= days
+
+  levels.is_due_after_its_days(standing.career, history.facts(stylist), on)
+}
+
+// Whether all that sets these histories apart is decisions from `day` on.
+pub spec fn History.differs_by_decisions(self, other: History, day: Date) -> Bool {
+  identical(@visits, other.visits)
+    and other.rules == Chain { ..@rules, stylists: other.rules.stylists }
+    and @rules.stylists.size == other.rules.stylists.size
+    and every at, stylist in @rules.stylists {
+      stylist.differs_by_decisions(other.rules.stylists[at], day)
+    }
+}
+
+// Rule 10. Before a decision's date, every stylist has the career that they'd have had without it,
+// and any client pays what they would have.
+pub proof fn a_decision_keeps_earlier_days(
+  history: History,
+  standing: Standing,
+  quote: Quote,
+  decided: History,
+  same: Standing,
+  same_quote: Quote,
+  name: Str,
+  client: Str,
+  date: Date,
+  on: Date,
+) {
+  require history.standing(name, on) == standing and history.quote(name, client, on) == quote
+  require decided.standing(name, on) == same and decided.quote(name, client, on) == same_quote
+  require history.differs_by_decisions(decided, date) and on < date
+  claim standing.career == same.career and quote.price() == same_quote.price()
+
+  decisions_leave_the_past_alone(history, decided, name, date, on)
+  a_career_depends_only_on_the_past(history, standing, decided, same, name, on)
+  quote_follows_standing(history, standing, quote, name, client, on)
+  quote_follows_standing(decided, same, same_quote, name, client, on)
+}
+
+// Nor does it touch a promotion that's dated on or before it, whenever it's asked about.
+pub proof fn a_decision_keeps_earlier_promotions(
+  history: History,
+  on: Date,
+  standing: Standing,
+  decided: History,
+  other_on: Date,
+  same: Standing,
+  name: Str,
+  date: Date,
+  rank: Int,
+) {
+  require history.standing(name, on) == standing and decided.standing(name, other_on) == same
+  require history.differs_by_decisions(decided, date)
+  require standing.career.promotions.get(rank) is some(promotion)
+    and promotion.date <= date
+    and promotion.date <= other_on
+  claim same.career.promotions.get(rank) == standing.career.promotions[rank]
+
+  eve = levels.eve_of(standing.career.promotions[rank].date)
+  if history.stylist_called(name) is some(stylist) {
+    levels.comes_after_since(standing.career, history.facts(stylist), on)
+  }
+
+  decisions_leave_the_past_alone(history, decided, name, date, eve)
+  a_promotion_never_changes(history, on, standing, decided, other_on, same, name, eve, rank)
+}
+
+// A client who'd have had a promise by a decision's date without it, even from that day's
+// promotion, pays no more than they were promised on any day that it runs.
+pub proof fn a_promise_outlasts_any_decision(
+  history: History,
+  standing: Standing,
+  decided: History,
+  same: Standing,
+  quote: Quote,
+  name: Str,
+  client: Str,
+  promise: Promise,
+  date: Date,
+  on: Date,
+) {
+  require history.stylist_called(name) is some(stylist) and stylist.decision_on(date) is none
+  require history.standing(name, date) == standing and standing.career.promises.has(promise)
+  require prices.is_promised(
+    promise,
+    prices.days_seen(clients.by_date(history.visits), name, client),
+    history.rules.old_price,
+    on,
+  )
+  require history.differs_by_decisions(decided, date)
+  require decided.standing(name, on) == same and decided.quote(name, client, on) == quote
+  claim same.career.promises.has(promise) and quote.price() <= promise.price
+
+  if history.stylist_called(name) is some(stylist) and decided.stylist_called(name) is some(twin) {
+    levels.comes_after_since(standing.career, history.facts(stylist), date)
+    decisions_leave_the_past_alone(history, decided, name, date, levels.eve_of(promise.date))
+    same_past_same_facts(history, decided, name, levels.eve_of(promise.date))
+    namesakes_differ_by_decisions(history, decided, date)
+    levels.same_facts_same_promise(
+      standing.career,
+      history.facts(stylist),
+      date,
+      same.career,
+      decided.facts(twin),
+      on,
+      promise,
+    )
+  }
+
+  quote_follows_standing(decided, same, quote, name, client, on)
+}
+
+// Rule 11. Evidence counts just the clients who first came in its months, and from a decision on,
+// none of those months began before it.
+pub proof fn a_decision_starts_the_evidence_afresh(
+  history: History,
+  stylist: Stylist,
+  standing: Standing,
+  decision: Decision,
+  on: Date,
+) {
+  require history.stylist_called(stylist.name) == stylist
+    and history.standing(stylist.name, on) == standing
+  require stylist.decisions.has(decision) and decision.date <= on
+  claim standing.career.evidence.has_no_month_before(decision.date)
+  claim every promotion in standing.career.promotions {
+    promotion.date <= decision.date or promotion.evidence.has_no_month_before(decision.date)
+  }
+
+  claim every review in standing.career.reviews {
+    review.opened <= decision.date or review.evidence.has_no_month_before(decision.date)
+  }
+
+  history.finds_the_book(stylist.name)
+  levels.starts_afresh(standing.career, history.facts(stylist), decision, on)
+}

@@ -1,6 +1,6 @@
 // Puts the rules together. Make a History once, and then ask it about any date.
 import time { Date, YearMonth }
-import ./chain { Chain, Days, Price, Stylist, Visit }
+import ./chain { Chain, Days, Decision, Price, Stylist, Visit }
 import ./checks
 import ./clients
 import ./evidence { Cohort, Cohorts, Tally, month_number, month_of }
@@ -76,6 +76,15 @@ pub fn History.standings(self, on: Date) -> List<Standing> {
 // Returns the stylists who have an open review. The earliest last day comes first and those with no
 // end come last, with ties in the chain's order.
 pub fn History.open_reviews(self, on: Date) -> List<Standing> {
+  claim every standing in result {
+    standing.career.open_review() is not none
+      and any stylist in @rules.stylists { @is_standing(standing, stylist, on) }
+  }
+
+  claim every standing in @standings(on) {
+    standing.career.open_review() is none or result.has(standing)
+  }
+
   @standings(on)
     .filter(standing => standing.career.open_review() is not none)
     .sorted_by(standing => urgency(standing.career.open_review()?.last_day))

@@ -4,6 +4,7 @@ import ./chain { Chain, Count, Days, Decision, Level, Price, Stylist }
 import ./evidence { Cohorts, Evidence, Tally, first_month_from, month_of }
 import ./returns { NewClient, Outcome }
 import ./reviews { Review, ReviewResult }
+import ./window
 
 part course, proofs/levels, proofs/course
 

@@ -175,6 +175,76 @@ pub proof fn comes_after_since(career: Career, facts: Facts, on: Date) {
   is_in_the_past(facts, on)
 }
 
+pub proof fn is_due_after_its_days(career: Career, facts: Facts, on: Date) {
+  require career.follows_from(facts, on) and career.status is :decision_due
+  claim falls_short(career.evidence.tally, career.level)
+  claim career.open_review() is some(review)
+    and facts.review_days is some(days)
+    and window.days_at_work(
+      facts.stylist.leave,
+      review.opened.day_number() - 1,
+      on.day_number() - 1,
+    ) >= days
+
+  comes_after_since(career, facts, on)
+  if career.open_review() is some(review) and review.last_day is some(last_day) {
+    reviews.has_had_its_days(
+      last_day,
+      eve_of(review.opened),
+      facts.review_days,
+      facts.stylist.leave,
+      on,
+    )
+  }
+}
+
+proof fn is_fresh_evidence(
+  found: Evidence,
+  facts: Facts,
+  first: Int,
+  on: Date,
+  decision: Decision,
+) {
+  require facts.is_the_evidence(found, first, on) and facts.is_fresh(first, on)
+  require facts.stylist.decisions.has(decision) and facts.stylist.since < decision.date
+  claim on < decision.date or found.has_no_month_before(decision.date)
+
+  evidence.months_are_fresh(
+    found, facts.clients, facts.stylist.name, first, facts.evidence_months, on, decision.date,
+  )
+}
+
+pub proof fn starts_afresh(career: Career, facts: Facts, decision: Decision, on: Date) {
+  require career.follows_from(facts, on)
+  require facts.stylist.decisions.has(decision) and facts.stylist.since < decision.date <= on
+  claim career.evidence.has_no_month_before(decision.date)
+  claim every promotion in career.promotions {
+    promotion.date <= decision.date or promotion.evidence.has_no_month_before(decision.date)
+  }
+
+  claim every review in career.reviews {
+    review.opened <= decision.date or review.evidence.has_no_month_before(decision.date)
+  }
+
+  course = facts.course(on)
+  is_in_the_past(facts, on)
+  is_fresh_evidence(career.evidence, facts, course.first_month, on, decision)
+  prove every at, promotion in career.promotions {
+    promotion.date <= decision.date or promotion.evidence.has_no_month_before(decision.date)
+  } by {
+    turn = course.promotions[at]
+    prove facts.is_promotion(promotion, turn)
+    is_fresh_evidence(promotion.evidence, facts, turn.first_month, eve_of(turn.date), decision)
+  }
+
+  prove every at, review in career.reviews {
+    review.opened <= decision.date or review.evidence.has_no_month_before(decision.date)
+  } by {
+    turn = course.reviews[at].opening
+    is_fresh_evidence(review.evidence, facts, turn.first_month, eve_of(turn.date), decision)
+  }
+}
+
 pub proof fn promotion_makes_a_promise(career: Career, facts: Facts, on: Date, at: Int) {
   require career.follows_from(facts, on) and 0 <= at < career.promotions.size
   claim career.promises.has(Promise {

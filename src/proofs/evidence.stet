@@ -160,6 +160,23 @@ pub proof fn Cohorts.has_every_client(self) {
   }
 }
 
+internal proof fn months_are_fresh(
+  found: Evidence,
+  clients: [Frozen<NewClient>],
+  name: Str,
+  first: Int,
+  limit: Int,
+  on: Date,
+  date: Date,
+) {
+  require found.is_drawn_from(clients, name, first, limit, on)
+  claim if first_month_from(date) <= first { found.has_no_month_before(date) }
+
+  months = evidence_months(clients, name, first, limit, on)
+  prove every month in months { first <= month }
+  prove every at, month in found.months { month_number(month) == months[at] }
+}
+
 pub proof fn evidence_is_unique(
   one: Evidence,
   clients: [Frozen<NewClient>],

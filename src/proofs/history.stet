@@ -282,6 +282,29 @@ proof fn changes_leave_the_past_alone(
   }
 }
 
+proof fn namesakes_differ_by_decisions(history: History, decided: History, date: Date) {
+  require history.differs_by_decisions(decided, date)
+  claim every stylist in history.rules.stylists {
+    every same in decided.rules.stylists {
+      stylist.name != same.name or stylist.differs_by_decisions(same, date)
+    }
+  }
+}
+
+proof fn decisions_leave_the_past_alone(
+  history: History,
+  decided: History,
+  name: Str,
+  date: Date,
+  day: Date,
+) {
+  require history.differs_by_decisions(decided, date) and day < date
+  require history.stylist_called(name) is not none and decided.stylist_called(name) is not none
+  claim history.shares_a_past(decided, name, day) and history.has_the_deadlines_of(decided, name)
+
+  namesakes_differ_by_decisions(history, decided, date)
+}
+
 proof fn quote_follows_standing(
   history: History,
   standing: Standing,

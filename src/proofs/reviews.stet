@@ -31,3 +31,17 @@ pub proof fn deadlines_alike(
     }
   }
 }
+
+pub proof fn has_had_its_days(
+  last_day: Date,
+  eve: Date,
+  review_days: Days?,
+  leave: [Leave],
+  on: Date,
+) {
+  require is_deadline(last_day, eve, review_days, leave) and last_day < on
+  claim review_days is some(days)
+    and window.days_at_work(leave, eve.day_number(), on.day_number() - 1) >= days
+
+  window.work_adds_up(leave, eve.day_number(), last_day.day_number(), on.day_number() - 1)
+}
