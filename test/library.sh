@@ -13,14 +13,14 @@ cp "$project/examples/chain.json" "$project/examples/visits.csv" src/
 
 cat > src/main.stet <<'END'
 import time { Date }
-import salon/stylist_levels { History, LevelChange, read_chain, read_visits }
+import salon/stylist_levels { Decision, History, LevelChange, read_chain, read_visits }
 
 const example_chain: Str = embed "chain.json"
 const example_visits: Str = embed "visits.csv"
 
 fn under_review(chain_json: Str, visits_csv: Str, on: Date) -> List<Text> {
   history = History.new(read_chain(chain_json), read_visits(visits_csv))
-  history.standings(on).filter(one => one.career.status is :under_review).map(one => one.name)
+  history.open_reviews(on).map(one => one.name)
 }
 
 fn main() {
@@ -29,11 +29,20 @@ fn main() {
 
   var rules = read_chain(example_chain)
   rules.levels[1].changes.push(LevelChange { from: on, price: 42 })
+  rules.review_days = 90
+  rules.stylists[1].decisions.push(Decision { date: on, level: "Junior" })
   history = History.new(rules, read_visits(example_visits))
   Console.print("{history.standings(on)[0].career.level.price}")
+
+  ben = history.standings(on)[1].career
+  if ben.reviews[0].last_day is some(last_day) and ben.reviews[0].result == :decided(on) {
+    Console.print("{last_day} {ben.decisions[0].to.name}")
+  }
 }
 END
 
 answers=$(stet run src/main.stet)
-[ "$answers" = "Ben
-42.00" ] || { echo "expected Ben under review and a price of 42.00, but got '$answers'"; exit 1; }
+expected="Ben
+42.00
+2026-06-29 Junior"
+[ "$answers" = "$expected" ] || { echo "expected '$expected', but got '$answers'"; exit 1; }

@@ -47,6 +47,24 @@ if [ -w /dev/full ]; then
   expect 'exit code for lost output' 3 "$code"
 fi
 
+# With reviews of 90 days, and a decision for everyone in each of the century's last 600 months.
+monthly=$(awk 'BEGIN {
+  for (n = 0; n < 600; n++) {
+    printf "%s{\"date\": \"%d-%02d-15\", ", (n ? ", " : ""), 2099 - int(n / 12), 12 - n % 12
+    printf "\"level\": \"%s\"}", (n % 2 ? "Junior" : "Senior")
+  }
+}')
+sed -e 's/"evidence_months"/"review_days": 90, &/' \
+  -e "s/\"since\": \"2016-01-01\"/&, \"decisions\": [$monthly]/" chain.json > decided.json
+ask_decided() { "$PROGRAM" --chain decided.json --visits visits.csv "$@" 2> err; }
+
+ask_decided --on 2026-01-01 reviews > out
+expect 'decisions due' 500 "$(grep -c '2016-07-01  2016-09-28 .* DECISION DUE: Junior takes 30%' out)"
+
+ask_decided --on 2099-12-31 levels > out
+expect 'last decisions' 1000 "$(grep -c 'Senior  38.00  2099-12-15' out)"
+expect 'old prices from moves up' 200000 "$(grep -c '28.00  2100-06-12' out)"
+
 # Senior's price rises every January for a century. In the calendar's last year, both levels become
 # easy enough for the odd stylists, who have had no visits for millennia.
 easier='{"from": "9999-06-30", "min_return_percent": 0}'
