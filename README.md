@@ -16,7 +16,7 @@ Build it with `stet build`, and try the example chain:
     Stylist  Client  Price  Last day
     Ana      Dora    28.00  2026-09-27
 
-In place of `levels`, `stylist Ana` shows her promotions, her months and what became of each new client, and `price Ana Dora` shows what Dora pays her. `--on` has no default, because with an old export and today's date, clients who have since come back would count as lost. If it's more than 14 days after the file's latest visit, the answer and the exit code are as usual, and standard error gets `stylist-levels: warning: the visits stop on 2026-06-18`, or with no visits at all, `stylist-levels: warning: there are no visits`. A run that's refused gives no warning, and nor does the library.
+In place of `levels`, `stylist Ana` shows her promotions, reviews and decisions, her months and what became of each new client, `reviews` lists the open reviews, and `price Ana Dora` shows what Dora pays her. `--on` has no default, because with an old export and today's date, clients who have since come back would count as lost. If it's more than 14 days after the file's latest visit, the answer and the exit code are as usual, and standard error gets `stylist-levels: warning: the visits stop on 2026-06-18`, or with no visits at all, `stylist-levels: warning: there are no visits`. A run that's refused gives no warning, and nor does the library.
 
 It exits with 1 for a mistake in the data or an unknown stylist, 2 for a wrong or repeated option or an unreadable file, and 3 if the report couldn't be written, or 141 if its pipe was closed. A million visits take about 2 seconds and 500 MB.
 
@@ -30,7 +30,8 @@ It exits with 1 for a mistake in the data or an unknown stylist, 2 for a wrong o
 | `evidence_months` | How many months of new clients a stylist is judged on, at most. |
 | `levels` | Lowest first. Each has a `price`, and the `min_return_percent` that it takes to reach and to hold it, which is only judged on `min_clients` or more. It may have `changes`, as below. |
 | `old_price` | A client who saw the stylist on `min_visits` days before a promotion, the first at least `min_days` before it, keeps the old price for `keep_days`. That's the lower level's price on the day before the promotion. |
-| `stylists` | Each one's first `branch`, the `level` that the chain gave them on `since`, and any `leave` and `transfers`. Leave includes both its dates, and may have no `to`. |
+| `stylists` | Each one's first `branch`, the `level` that the chain gave them on `since`, and any `leave`, `transfers` and `decisions`. Leave includes both its dates, and may have no `to`. |
+| `review_days` | Optional. How many days a review lasts, outside the stylist's leave. |
 
 To change a level's terms, add to its `changes`. Editing its own fields would rewrite past promotions and old prices.
 
@@ -52,10 +53,46 @@ A client is new once, at their first visit to any branch. Their window is the lo
 
 If they weren't kept, the first other stylist that they asked for in the window has **won** them. A stylist's return rate is kept and won, out of kept, won and lost.
 
-New clients are grouped by the month of their first visit. A month closes when it's over and none of its clients is waiting, and the evidence is the latest closed months at the stylist's present level. If on the last day of a month it meets the next level's requirements for that day, the stylist moves up the next day. They face a review for as long as it falls short of their own level's. The price, review and status shown go by the terms in force on `--on`. [NOTES.md](NOTES.md) has the finer points and the open questions.
+New clients are grouped by the month of their first visit. A month closes when it's over and none of its clients is waiting, and the evidence is the latest closed months at the stylist's present level. If on the last day of a month it meets the next level's requirements for that day, the stylist moves up the next day. They fall short when it has enough clients for their own level, but too few returns. The price and status shown go by the terms in force on `--on`. [NOTES.md](NOTES.md) has the finer points and the open questions.
+
+## Reviews and decisions
+When a month ends with a stylist falling short, a review opens the next day, unless one is open. When a month ends without them falling short, it's cleared the next day, and they can be promoted that same day. It lasts for `review_days` outside their leave, counting the day that it opens, or has `no end` without `review_days` or if endless leave interrupts it. It stays open past its last day and through a transfer, and never changes a level by itself.
+
+**`review_days` must allow time for new clients' windows to close.** A month isn't evidence until then, so with too few days, a decision falls due before anything that the stylist did during the review can count. For its first month to count, allow 31 days more than the longest return window.
+
+Add `"review_days": 90` to the example chain, which is enough for April's cuts but not its colors, and follow Ben:
+
+| `--on` | His status |
+|-|-|
+| 2026-03-31 | `on course for review next month` |
+| 2026-04-01 to 2026-06-29 | `REVIEW: Senior takes 50%` |
+| From 2026-06-30 | `DECISION DUE: Senior takes 50%` |
+
+Had he stopped falling short, he'd be `on course to clear review`, or for promotion. `reviews` lists the earliest last day first:
+
+    $ tmp/main --chain examples/chain.json --visits examples/visits.csv --on 2026-06-30 reviews
+    Reviews on 2026-06-30
+    Stylist  Branch  Opened      Last day    Returned      Status
+    Ben      Harbor  2026-04-01  2026-06-29  1 of 3 (33%)  DECISION DUE: Senior takes 50%
+
+Record the chain's decision in Ben's entry. Editing his `level` and `since` would wipe his promotions and the old prices that they promised.
+
+    "decisions": [{"date": "2026-07-01", "level": "Junior"}]
+
+From that day he's a Junior, and `stylist Ben` includes:
+
+    Reviews
+    Opened      Level   Returned      Last day    Result
+    2026-04-01  Senior  1 of 3 (33%)  2026-06-29  decided 2026-07-01
+
+    Decisions
+    Date        From    To
+    2026-07-01  Senior  Junior
+
+A decision may give a lower level, the same one or a higher one, and needs no review or evidence. It closes any open review, and evidence starts afresh from the months that begin on or after it. On the first of a month, it comes after that day's promotion, opening or clearing. A move up gives old prices as a promotion would. Decisions may be in any order, but each needs a date of its own, after the stylist's `since`.
 
 ## What it can't record
-- **A review's result.** A review never lowers a level by itself. To demote a stylist, edit their `level` and `since`. That discards their earlier promotions, ends the old prices that those promised, and changes the answers for earlier days.
+- **A change to `review_days`.** It has no date, so editing it moves the last day of every review, including past ones.
 - **That a stylist has left.** Give them leave with no `to`. They're still listed, their last new clients wait forever, and no colleague can win those clients.
 
 ## Using the library
@@ -66,42 +103,46 @@ In your own Stet project, run `stet add DIR salon/stylist_levels`, where DIR is 
 
     fn under_review(chain_json: Str, visits_csv: Str, on: Date) -> List<Text> {
       history = History.new(read_chain(chain_json), read_visits(visits_csv))
-      history.standings(on).filter(one => one.career.status is :under_review).map(one => one.name)
+      history.open_reviews(on).map(one => one.name)
     }
 
-A History also has `standing`, `months` and `quote`, for one stylist, in [src/history.stet](src/history.stet). You can build the `Chain` and its `Visit`s as plain records, in place of reading them, with a `LevelChange` for each change. A `Level` in an answer has the terms of one day, and no `changes`: the day that you asked about, or in a `Promotion`, the day before it.
+A History also has `standings`, for everyone, and `standing`, `months` and `quote`, for one stylist, in [src/history.stet](src/history.stet). A standing's `career` has the stylist's `status`, `promotions`, `reviews` and `decisions`. You can build the `Chain` and its `Visit`s as plain records, in place of reading them, with a `LevelChange` for each change and a `Decision` for each decision. A `Level` in an answer has the terms of one day, and no `changes`: the day that you asked about, or in a `Promotion`, a `Review` or an `AppliedDecision`, the day before it.
 
 ## What's proved, and what's tested
 The proofs run from the `Chain` and `Visit`s that a History is given to the answers that it returns, for any chain and any date.
 
 Proved, of those answers:
-- Input is refused exactly when a name is unknown, a stylist or level is repeated, a stylist has two transfers on one day, or a level has two changes on one day.
+- Input is refused exactly when a name is unknown, a stylist or level is repeated, a stylist has two transfers or two decisions on one day, a decision isn't after their `since`, or a level has two changes on one day.
 - Each client is judged once, on all of their own visits, with the stylist of their first, and the longest window among that day's services. A window has exactly its number of days outside that stylist's leave.
 - Who is waiting, kept, won, excused or lost is exactly as "How it decides" says. `months` shows each of a stylist's clients in the month of their first visit, with the right counts.
-- Evidence is exactly the latest closed months, at the present level, in which a client counts. Its counts are those of the stylist's real clients.
+- Evidence is exactly the latest closed months, since the last promotion or decision, in which a client counts. Its counts are those of the stylist's real clients.
 - On any day, each of a level's terms is that of the latest change so far that gives it, or else the level's own.
-- A stylist moves up one level the day after each month that ends with them meeting its requirements and facing no review, by that last day's terms, and at no other time. They're under review exactly when their evidence has enough clients and falls short of their level's present terms.
-- A client pays the lowest of the level's present price and the old prices that they're still promised, going by the days on which they saw that stylist. Each is the lower level's price on the day before a promotion. The last day shown is that of a promise of that price. Everyone with an old price is listed, and nobody else. Promises are worked out from the chain as it is now, so a backdated change, or an edit to a level's own fields, `old_price` or a stylist's `since`, can change or end them.
+- A stylist is promoted one level the day after each month that ends with them meeting its requirements and not falling short, by that last day's terms, and at no other time. Otherwise their level changes only by a decision, on its date.
+- Reviews open, are cleared and are decided exactly as "Reviews and decisions" says, with the evidence that opened them and the right last day. So are the statuses for a review that's coming, open, overdue or about to clear. `open_reviews` lists everyone who has one, and nobody else.
+- A client pays the lowest of the level's present price and the old prices that they're still promised, going by the days on which they saw that stylist. Each is the price of the level that was left, on the day before a promotion or a move up. The last day shown is that of a promise of that price. Everyone with an old price is listed, and nobody else. Promises are worked out from the chain as it is now, so a backdated change or decision, or an edit to a level's own fields, `old_price` or a stylist's `since`, can change or end them.
 - A stylist is shown at the branch of their latest transfer, and as on leave exactly when they are.
 
 Also proved, in [src/guarantees.stet](src/guarantees.stet):
 - Nobody is shown as lost until the last day of their window has passed, and that of every service from their first day.
 - No client is shown as kept or won for two stylists.
 - A client who has seen someone else during a stylist's leave isn't shown as lost to that stylist. Excusing them can still delay a promotion or bring on a review, by changing which clients are evidence.
-- A promotion keeps its date, levels and evidence, whatever visits, leave, transfers or changes to levels are dated from its first day on. This doesn't cover backdated records, or an edit to the list of levels, their own fields, the windows, `evidence_months` or that stylist's `level` or `since`, any of which can change it.
-- On a day before a change's `from`, each stylist has the level, terms, promotions, evidence and review that they'd have had without it, and each client pays the same.
-- Whatever changes are dated from a promotion's first day on, a longtime client pays no more than it promised them while that runs, and no more than the level's present price.
-- On the day of a transfer, a stylist has the level, evidence and review that they'd have had by staying. Afterward, given the same visits, it can only decide whether a client whose window hadn't closed is lost or excused. Excused clients aren't counted, so that can bring a later promotion forward or put it off.
+- A promotion keeps its date, levels and evidence, whatever visits, leave, transfers, decisions or changes to levels are dated from its first day on. This doesn't cover backdated records, or an edit to the list of levels, their own fields, the windows, `evidence_months` or that stylist's `level` or `since`, any of which can change it.
+- On a day before a change's `from`, each stylist has the level, terms, promotions, evidence, reviews and status that they'd have had without it, and each client pays the same. So it is on a day before a decision.
+- Whatever changes are dated from the first day of a promotion or a move up on, a longtime client pays no more than it promised them while that runs, and no more than the level's present price.
+- A decision never takes away a promise that was made by its date, even by that day's promotion. The client pays no more than that on any day that it runs.
+- A decision is only due when the stylist falls short, and has had all of their `review_days` outside leave by the day before.
+- From a decision on, no month that began before it is evidence, whether for the status, a later promotion or a later review.
+- On the day of a transfer, a stylist has the level, evidence and reviews that they'd have had by staying. Afterward, given the same visits, it can only decide whether a client whose window hadn't closed is lost or excused. Excused clients aren't counted, so that can bring a later promotion forward or put it off.
 
 The proofs cover calls that return, and don't rule out a panic. They take Stet's own library as correct.
 
 Only tested:
 - Reading the two files and the command line, including the refusal of line breaks, and what the command prints, warns of and exits with.
-- That a change alters nothing else in the `standings` of an earlier day, such as an old price's last day.
+- That a change or a decision alters nothing else in the `standings` of an earlier day, such as an old price's last day.
 - That another project can add the library and call it.
-- The order of old prices and of a month's clients, that nobody's old price is listed twice, and that of two promises of one price, the longer is shown.
+- The order of open reviews, of old prices and of a month's clients, that nobody's review or old price is listed twice, and that of two promises of one price, the longer is shown.
 - That nothing panics, on generated chains, damaged files and a million visits.
 
-The tests also compare History with a day-by-day model that shares no code with it or its claims, on generated chains whose levels may be easier or cheaper than those below, and change over time.
+The tests also compare History with a day-by-day model that shares no code with it or its claims, on generated chains whose levels may be easier or cheaper than those below, and change over time, and whose stylists have reviews and decisions.
 
 Checked at run time: numbers' ranges and the order of a leave's dates, as they're read, and that the visits given to `NewClient.new` are in order.

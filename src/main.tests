@@ -457,6 +457,31 @@ test "a move up's old price takes over when a promotion's ends" with scenarios {
   })
 }
 
+test "Ben's review runs from opening to decision as README.md shows" with scenarios {
+  due = """
+    Reviews on 2026-06-30
+    Stylist  Branch  Opened      Last day    Returned      Status
+    Ben      Harbor  2026-04-01  2026-06-29  1 of 3 (33%)  DECISION DUE: Senior takes 50%
+
+    """
+  decided = """
+    Reviews
+    Opened      Level   Returned      Last day    Result
+    2026-04-01  Senior  1 of 3 (33%)  2026-06-29  decided 2026-07-01
+
+    Decisions
+    Date        From    To
+    2026-07-01  Senior  Junior
+
+    """
+  with_examples(() => {
+    write_file("chain.json", chain_with([("Ben", decisions([("2026-07-01", "Junior")]))]))
+    expect ask("reviews", on: each("2026-04-01", "2026-06-29")).stdout.contains("REVIEW: Senior")
+    expect ask("reviews", on: "2026-06-30") == CommandResult { stdout: due }
+    expect ask("stylist Ben").stdout.contains(decided)
+  })
+}
+
 test "bad input exits with 1, and says where it is" with scenarios {
   with_examples(() => {
     expect ask(each("stylist Zed", "price Zed Dora"))
