@@ -28,6 +28,11 @@ pub fn Review.is_overdue(self, on: Date) -> Bool { @last_day is some(day) and da
 
 // `reviews` are oldest first, and only the last can be open.
 pub fn still_open(reviews: [Review]) -> Review? {
+  // Claims about a status find the review through this, so a slip here would otherwise hide in
+  // both.
+  claim (result is not none) == (reviews.last()?.result == :open)
+  claim result is none or result == reviews.last()
+
   latest = try reviews.last()
   if latest.result is :open { latest } else { none }
 }
