@@ -141,7 +141,6 @@ fn fair_cohorts(cohorts: Cohorts, name: Str, from: Date, limit: Count, on: Date)
 
     if chosen.size == limit or cohort.month.first_day() < from { break }
 
-    proof usable_from(cohorts.months, at, name, first, on)
     if cohort.is_closed(name, on) and Tally.of(cohort.clients, name, on).judged() > 0 {
       chosen.push(cohort)
     }

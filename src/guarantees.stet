@@ -532,6 +532,5 @@ pub proof fn a_decision_starts_the_evidence_afresh(
     review.opened <= decision.date or review.evidence.has_no_month_before(decision.date)
   }
 
-  history.finds_the_book(stylist.name)
   levels.starts_afresh(standing.career, history.facts(stylist), decision, on)
 }

@@ -181,7 +181,6 @@ fn Sources.new(stylist: Stylist, cohorts: Cohorts, rules: Chain, on: Date) -> So
     every client in cohort.clients { last_event is some(day) and client.last_event(on) <= day }
   }
 
-  proof cohorts.has_every_client()
   Sources { stylist, cohorts, rules, last_event, on: proof_only(on) }
 }
 
@@ -260,11 +259,8 @@ fn Progress.end_month(edit self, sources: Sources, eve: Date, date: Date) {
   proof closes_alike(before, self, facts.course(eve), facts, :cleared(date))
   spec cleared = self
   spec course = facts.course(eve)
-  prove not facts.is_short(course.rank, course.first_month, eve)
   proof stays_unless_enough(facts, course, date)
   next = sources.rules.levels.get(@rank + 1)?.on(eve) else return
-  prove facts.level_on(course.rank + 1, eve) == next
-  prove facts.is_enough(course.rank + 1, course.first_month, eve) == earns(evidence.tally, next)
   if is_enough_for(evidence.tally, next) {
     @promotions.push(Promotion { date, from: level, to: next, evidence })
     @move_to(@rank + 1, date, old_price: level.price)

@@ -60,7 +60,6 @@ proof fn turns_alike(facts: Facts, other: Facts, day: Date, course: Course, date
   require facts.agree_through(other, day) and 0 <= course.first_month and eve_of(date) <= day
   claim facts.after_turn(course, date) == other.after_turn(course, date)
 
-  levels_alike(facts, other, day, course.rank, eve_of(date))
   verdicts_alike(facts, other, day, course.rank, course.first_month, eve_of(date))
 }
 
@@ -81,14 +80,10 @@ proof fn courses_alike(facts: Facts, other: Facts, day: Date, on: Date) {
   decreases max(on.day_number() - facts.stylist.since.day_number(), 0)
 
   if facts.stylist.since < on {
-    one_day(facts, on)
-    one_day(other, on)
     courses_alike(facts, other, day, eve_of(on))
     is_in_the_past(facts, eve_of(on))
     turns_alike(facts, other, day, facts.course(eve_of(on)), on)
     decisions_alike(facts, other, day, facts.morning(on), on)
-  } else {
-    ranks_alike(facts, other, day, facts.stylist.level)
   }
 }
 
@@ -186,7 +181,6 @@ pub proof fn is_due_after_its_days(career: Career, facts: Facts, on: Date) {
       on.day_number() - 1,
     ) >= days
 
-  comes_after_since(career, facts, on)
   if career.open_review() is some(review) and review.last_day is some(last_day) {
     reviews.has_had_its_days(
       last_day,
@@ -228,7 +222,6 @@ pub proof fn starts_afresh(career: Career, facts: Facts, decision: Decision, on:
 
   course = facts.course(on)
   is_in_the_past(facts, on)
-  is_fresh_evidence(career.evidence, facts, course.first_month, on, decision)
   prove every at, promotion in career.promotions {
     promotion.date <= decision.date or promotion.evidence.has_no_month_before(decision.date)
   } by {
@@ -280,10 +273,8 @@ pub proof fn same_facts_same_promotion(
   prove facts.is_promotion(career.promotions[at], turn)
   is_in_the_past(facts, on)
   is_promoted_that_morning(facts, on, at, turn)
-  one_day(facts, turn.date)
   mornings_alike(facts, other, day, turn.date)
   only_grows(other, turn.date, other_on)
-  prove other.course(other_on).promotions.get(at) == turn
   prove other.is_promotion(same.promotions[at], turn)
   eve = eve_of(turn.date)
   levels_alike(facts, other, day, turn.rank, eve)
@@ -317,8 +308,6 @@ pub proof fn same_facts_same_promise(
 
   date = promise.date
   is_promised_that_day(facts, on, promise)
-  one_day(facts, date)
-  one_day(other, date)
   mornings_alike(facts, other, eve_of(date), date)
   only_grows(other, date, other_on)
   if facts.stylist.decision_on(date) is not none {
@@ -346,7 +335,6 @@ proof fn reviews_alike(
   }
 
   eve = eve_of(turn.date)
-  levels_alike(facts, other, on, turn.rank, eve)
   evidence_alike(review.evidence, facts, same.evidence, other, on, turn.first_month, eve)
   reviews.deadlines_alike(
     review.last_day, facts.stylist, same.last_day, other.stylist, eve, facts.review_days, on,

@@ -29,15 +29,6 @@ spec fn usable(cohorts: [Cohort], name: Str, first: Int, on: Date) -> [Cohort] {
   cohorts.filter(cohort => is_usable(cohort, name, first, on))
 }
 
-proof fn usable_from(cohorts: [Cohort], at: Int, name: Str, first: Int, on: Date) {
-  require 0 <= at < cohorts.size
-  claim identical(
-    usable(cohorts[at..], name, first, on),
-    (if is_usable(cohorts[at], name, first, on) { [cohorts[at]] } else { [] })
-      + usable(cohorts[at + 1..], name, first, on),
-  )
-}
-
 proof fn fair_month_is_found(cohorts: Cohorts, name: Str, first: Int, month: Int, on: Date) {
   require first <= month < month_of(on)
   require can_be_judged(clients_of_month(cohorts.clients, month), name, on)
@@ -174,7 +165,6 @@ internal proof fn months_are_fresh(
 
   months = evidence_months(clients, name, first, limit, on)
   prove every month in months { first <= month }
-  prove every at, month in found.months { month_number(month) == months[at] }
 }
 
 pub proof fn evidence_is_unique(

@@ -174,10 +174,6 @@ proof fn turns_once(facts: Facts, before: Course, date: Date, later: Date) {
 proof fn no_months_no_verdict(facts: Facts, rank: Int, first: Int, on: Date) {
   require month_of(on) <= first
   claim not facts.is_short(rank, first, on) and not facts.is_enough(rank + 1, first, on)
-
-  prove facts.total(:kept, first, on) == 0
-    and facts.total(:won, first, on) == 0
-    and facts.total(:lost, first, on) == 0
 }
 
 proof fn quiet_days_are_alike(
@@ -209,7 +205,6 @@ proof fn quiet_days_are_alike(
     returns.nothing_changes_after_last_event(client.value, name, day, later, on)
   }
 
-  prove every client in facts.clients { month_of(client.first_visit.date) < month_of(day) }
   evidence.same_counts_same_evidence(
     facts.clients, day, facts.clients, later, name, first, facts.evidence_months,
   )
@@ -269,7 +264,6 @@ proof fn career_has_grounds(career: Career, facts: Facts, on: Date) {
       and promotion.evidence.tally.waiting == 0
   } by {
     turn = course.promotions[at]
-    prove facts.is_promotion(promotion, turn)
     verdicts_follow_evidence(
       facts,
       turn.rank,

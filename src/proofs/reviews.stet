@@ -25,9 +25,6 @@ pub proof fn deadlines_alike(
       }
     } by {
       window.later_leave_is_ignored(one, stylist, twin, same, eve, days, day)
-      if stylist.leave == same.leave {
-        window.ends_in_order(one, days, twin, days, eve, same.leave)
-      }
     }
   }
 }
@@ -42,6 +39,4 @@ pub proof fn has_had_its_days(
   require is_deadline(last_day, eve, review_days, leave) and last_day < on
   claim review_days is some(days)
     and window.days_at_work(leave, eve.day_number(), on.day_number() - 1) >= days
-
-  window.work_adds_up(leave, eve.day_number(), last_day.day_number(), on.day_number() - 1)
 }

@@ -91,7 +91,7 @@ proof fn same_leave_same_work(leave: [Leave], other: [Leave], after: Int, throug
   if through > after { same_leave_same_work(leave, other, after, through - 1) }
 }
 
-pub proof fn work_adds_up(leave: [Leave], start: Int, after: Int, through: Int) {
+proof fn work_adds_up(leave: [Leave], start: Int, after: Int, through: Int) {
   require after <= through
   claim days_at_work(leave, start, after) <= days_at_work(leave, start, through)
   decreases through - after
