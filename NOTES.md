@@ -1,7 +1,8 @@
 # Notes
 
 ## Open questions
-- **How is a stylist who has left the chain recorded?** Here it's as leave with no end, so their last new clients wait forever, and a colleague that they ask for never wins them. The alternative is a leaving date that lets those windows close.
+- **Should a colleague win a client that the leaver kept?** The ticket gives a leaver's client to the first colleague to see them again, and also leaves the leaver's outcome as it was. For a kept client that's two credits, against rule 2. Here they stay kept and nobody wins them, even if they were only kept by asking for the leaver after the last day. The alternative is to take them from the leaver.
+- **Should a handover beat a request for another colleague?** Only one of the two can win the client, by rule 2. Here it's the first to see them after the last day, as the ticket says, even if the client asked for the other before, then or later. The alternative is to hand over only the clients who asked for nobody.
 
 ## Rules that must always hold
 1. A client isn't counted as lost while their return window is open, which is while that of any service from their first day is.
@@ -15,11 +16,14 @@
 9. No decision is due until the stylist has had all of their `review_days` outside leave, nor while they don't fall short.
 10. A decision alters no answer for an earlier day, and no promotion dated on or before it. It never shortens or raises an old price promised by then.
 11. No client who first came before a decision is evidence for that stylist from then on.
+12. Giving a stylist a `left` that's accepted changes no answer for that day or an earlier one.
+13. Nobody is promoted, or has a review opened, after their last day.
+14. A chain in which nobody has `left` gets the answers that it got before a leaver could be recorded.
 
 ## Other rules
-- A review is opened or cleared only on the first of a month, by the day before's evidence and terms. It never changes a level by itself, and only a decision closes it at any other time.
+- A review is opened or cleared only on the first of a month, by the day before's evidence and terms. It never changes a level by itself, and only a decision or the stylist's leaving closes it at any other time.
 - A review is cleared whenever a month ends without the stylist falling short, even if that's only because too few clients now count. If they fall short again, the new review has all of its days.
-- A review's last day goes by all of the stylist's leave, including leave that's still to come or that began after the review closed. One past the end of the calendar is `no end`.
+- A review's last day goes by all of the stylist's leave, including leave that's still to come or that began after the review closed, and takes no account of their leaving. One past the end of the calendar is `no end`.
 - A review that opens on the day of a decision is listed, as decided that day.
 - A decision is a move up if its level is later in `levels`, whatever the prices. On the day of a promotion, the level that it leaves is the one just reached, and the promotion's old prices stand.
 - Clients who first came before a decision, or in the rest of its month, are still listed by `stylist`, though they aren't evidence.
@@ -32,19 +36,23 @@
 - An unknown stylist, branch, service, level or JSON field refuses the whole input, even in a visit or a decision after the report's date. So do a repeated stylist or level, two transfers or two decisions for one stylist on one day, and a decision on or before their `since`.
 - If a client has several visits on their first day, the first one listed decides their stylist, and so whose leave pauses the window. The others aren't returns.
 - If a client asks for two other stylists on one day, the first listed wins them.
+- If two colleagues see a leaver's client on one day, the first listed wins them.
+- A handover is shown as `won by request` if that colleague is also the first that the client asked for in the window, at any visit.
 - A new client belongs to the stylist who served them, whoever they asked for.
+- A visit to a stylist who has left, or one that asks for them, is accepted and counts as usual.
+- A leaver's evidence still changes as windows close, and their price still follows changes to their last level.
 - The branch that a stylist has left is the one that they were based at on the client's first day. A return to it is excused only while they're based elsewhere.
-- A client whose first visit was before a stylist's `since` never counts for or against that stylist.
+- A client whose first visit was before a stylist's `since` never counts for or against that stylist. So a newcomer who is the first to see a leaver's client gets no credit, and nor does the next colleague.
 - A won client joins the winner's month of their first visit when their window closes, and doesn't hold that month open until then.
 - A closed month in which no client counts doesn't use up one of the `evidence_months`. Months needn't close in order.
 - After a promotion, only clients who first came on or after it are evidence. A stylist who falls short isn't promoted, even to an easier level.
 - Spells of leave may overlap, and a visit to a stylist who is on leave is accepted.
-- Leave with no end keeps open every window that it interrupts. A stylist who has left the chain can be recorded that way.
+- Leave with no end keeps open every window that it interrupts.
 - A level has one price, whatever the service. An old price is only for the promoted stylist, at any branch.
 - After two promotions or moves up, a client pays the lowest price that's still promised, and then the next. Of two promises of one price, the longer is shown.
 - A level may be easier or cheaper than the one below it. An old price that's no lower than the present one isn't shown. It's still promised, so it appears if a change, a promotion or a decision takes the present price above it.
-- A change may give no terms at all, and a term that's `null` counts as left out, as does a `review_days` that's `null`.
-- Each "on course" status goes by the evidence and terms on `--on`, even if a change or a decision later that month will stop it.
+- A change may give no terms at all, and a term that's `null` counts as left out, as does a `review_days` or a `left` that's `null`.
+- Each "on course" status goes by the evidence and terms on `--on`, even if a change, a decision or the stylist's leaving will stop it.
 - Only promotions that the program works out, and moves up by a decision, give old prices, so moving a stylist's `since` past one ends them.
 - Before a stylist's `since`, they're shown at the level that the chain gave them.
 - Rates are compared exactly, and shown rounded down.
