@@ -53,6 +53,7 @@ pub data Stylist {
   leave: List<Leave> = [],
   transfers: List<Transfer> = [],
   decisions: List<Decision> = [],  // In any order.
+  left: Date? = none,              // Their last day with the chain.
 }
 
 // Both days are included. Leave with no `to` has no end yet.
@@ -236,6 +237,15 @@ pub spec fn Stylist.has_the_levels_of(self, other: Stylist, day: Date) -> Bool {
 pub spec fn Stylist.has_sound_decisions(self) -> Bool {
   @decisions.all_distinct(decision => decision.date)
     and every decision in @decisions { @since < decision.date }
+}
+
+// Whether nothing in their record comes after their last day, if they have one.
+pub spec fn Stylist.ends_by_last_day(self) -> Bool {
+  last_day = @left else return true
+  @since <= last_day
+    and (every transfer in @transfers { transfer.date <= last_day })
+    and (every decision in @decisions { decision.date <= last_day })
+    and every leave in @leave { leave.to is some(end) and end <= last_day }
 }
 
 // Reads the leave's own dates, so that it shares no helper with the code that it checks.

@@ -13,6 +13,10 @@ pub type Problem =
   | unknown_decision_level(stylist: Text, date: Date, level: Text)
   | two_decisions(stylist: Text, date: Date)
   | early_decision(stylist: Text, date: Date)
+  | since_after_leaving(stylist: Text, left: Date)
+  | transfer_after_leaving(stylist: Text, left: Date)
+  | decision_after_leaving(stylist: Text, left: Date)
+  | leave_after_leaving(stylist: Text, left: Date)
   | unknown_stylist(visit: Visit, name: Text)
   | unknown_visit_branch(Visit)
   | unknown_service(Visit)
@@ -31,6 +35,11 @@ Problem is Shown {
         "{stylist}'s decision on {date}: \"{level}\" isn't one of the levels"
       :two_decisions(stylist, date) => "{stylist} has two decisions on {date}"
       :early_decision(stylist, date) => "{stylist}'s decision on {date} isn't after their \"since\""
+      :since_after_leaving(stylist, left) => "{stylist} left on {left}, before their \"since\""
+      :transfer_after_leaving(stylist, left) => "{stylist} left on {left}, but has a later transfer"
+      :decision_after_leaving(stylist, left) => "{stylist} left on {left}, but has a later decision"
+      :leave_after_leaving(stylist, left) =>
+        "{stylist} left on {left}, but has leave that doesn't end by then"
       :unknown_stylist(visit, name) => "{describe(visit)}: \"{name}\" isn't one of the stylists"
       :unknown_visit_branch(visit) =>
         "{describe(visit)}: \"{visit.branch}\" isn't one of the branches"
@@ -77,6 +86,7 @@ pub fn check_names(rules: Chain, visits: [Visit]) {
     if not levels.has(stylist.level) { fail Problem.unknown_level(stylist.name, stylist.level) }
     check_branches(stylist, branches)
     check_decisions(stylist, levels)
+    check_last_day(stylist)
   }
 
   for at, visit in visits {
@@ -147,6 +157,24 @@ fn check_decisions(stylist: Stylist, levels: Set<Text>) {
   }
 }
 
+fn check_last_day(stylist: Stylist) {
+  claim succeeds == stylist.ends_by_last_day()
+
+  left = stylist.left else return
+  if left < stylist.since { fail Problem.since_after_leaving(stylist.name, left) }
+  if stylist.transfers.any(transfer => left < transfer.date) {
+    fail Problem.transfer_after_leaving(stylist.name, left)
+  }
+
+  if stylist.decisions.any(decision => left < decision.date) {
+    fail Problem.decision_after_leaving(stylist.name, left)
+  }
+
+  if stylist.leave.any(leave => leave.to is none or leave.to is some(end) and left < end) {
+    fail Problem.leave_after_leaving(stylist.name, left)
+  }
+}
+
 pub spec fn names_agree(rules: Chain, visits: [Visit]) -> Bool {
   rules.levels.all_distinct(level => level.name)
     and (every level in rules.levels { level.changes.all_distinct(change => change.from) })
@@ -164,6 +192,7 @@ spec fn stylist_agrees(rules: Chain, stylist: Stylist) -> Bool {
       any level in rules.levels { level.name == decision.level }
     })
     and stylist.has_sound_decisions()
+    and stylist.ends_by_last_day()
 }
 
 spec fn visit_agrees(rules: Chain, visit: Visit) -> Bool {

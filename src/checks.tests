@@ -1,5 +1,5 @@
-import ./chain { LevelChange, Transfer }
-import ./samples { asking_for, chain_of, date, junior, visit, with_decisions }
+import ./chain { Leave, LevelChange, Transfer }
+import ./samples { asking_for, chain_of, date, junior, leave, leaving_on, visit, with_decisions }
 
 fn refusal(rules: Chain, visits: [Visit] = []) -> Text {
   check_names(rules, visits) catch problem { return "{problem}" }
@@ -58,6 +58,28 @@ test "a decision has a known level, and a day of its own after the stylist's sin
   again = ("2026-03-01", each("Junior", "Senior"))
   expect refusal(deciding([("2026-03-01", "Junior"), ("2026-05-01", "Junior"), again]))
     == "Ann has two decisions on 2026-03-01"
+}
+
+test "a stylist's since, transfers, decisions and leave may reach their last day, but not pass it" {
+  ann = junior("Ann")
+  transfers: List<Transfer> = [Transfer { date: date("2026-03-01"), branch: "South" }]
+  absences: List<Leave> = [leave("2026-01-05", "2026-01-06"), leave("2026-02-01", "2026-03-01")]
+  (stylist, complaint) = each(
+    (Stylist { ..ann, since: date("2026-03-01") }, `before their "since"`),
+    (Stylist { ..ann, transfers }, "but has a later transfer"),
+    (with_decisions(ann, [("2026-03-01", "Senior")]), "but has a later decision"),
+    (Stylist { ..ann, leave: absences }, "but has leave that doesn't end by then"),
+  )
+  expect refusal(chain_of([leaving_on("2026-03-01", stylist)])) == "accepted"
+  expect refusal(chain_of([leaving_on("2026-02-28", stylist)]))
+    == "Ann left on 2026-02-28, {complaint}"
+}
+
+test "leave with no end passes any last day" {
+  away = Stylist { ..junior("Ann"), leave: [Leave { from: date("2026-02-01") }] }
+  left = each("2026-01-31", "2026-02-01", "9999-12-31")
+  expect refusal(chain_of([leaving_on(left, away)]))
+    == "Ann left on {left}, but has leave that doesn't end by then"
 }
 
 test "a visit names only what the chain has" {

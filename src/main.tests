@@ -482,6 +482,21 @@ test "Ben's review runs from opening to decision as README.md shows" with scenar
   })
 }
 
+// A stylist's field, with their last day.
+fn left(last_day: Str) -> Text { "\"left\": \"{last_day}\"" }
+
+test "a last day before the end of a leave is refused, and a null one is left out" with scenarios {
+  with_examples(() => {
+    expected = ask("levels")
+    write_file("chain.json", chain_with([("Cleo", left("2026-04-29"))]))
+    expect ask("levels")
+      == refused(1, "Cleo left on 2026-04-29, but has leave that doesn't end by then")
+
+    write_file("chain.json", example_chain.replace(`"Cleo"`, `"Cleo", "left": null`))
+    expect ask("levels") == expected
+  })
+}
+
 test "bad input exits with 1, and says where it is" with scenarios {
   with_examples(() => {
     expect ask(each("stylist Zed", "price Zed Dora"))

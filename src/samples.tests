@@ -29,6 +29,10 @@ pub fn with_decisions(stylist: Stylist, decisions: [(Str, Str)]) -> Stylist {
   }
 }
 
+pub fn leaving_on(last_day: Str, stylist: Stylist) -> Stylist {
+  Stylist { ..stylist, left: date(last_day) }
+}
+
 pub fn chain_of(stylists: [Stylist]) -> Chain {
   Chain {
     branches: ["North", "South"],
