@@ -160,6 +160,17 @@ pub fn Stylist.is_on_leave(self, date: Date) -> Bool {
   @leave.any(leave => leave.covers(date))
 }
 
+// Returns their last day, if that's before `date`. On the day itself they haven't left yet.
+pub fn Stylist.left_before(self, date: Date) -> Date? {
+  // Other claims use this too, so a slip here would otherwise hide in both.
+  claim (result is not none)
+    == (@left is some(last_day) and last_day.day_number() < date.day_number())
+  claim result is none or result == @left
+
+  last_day = try @left
+  if last_day < date { last_day } else { none }
+}
+
 pub fn Stylist.branch_on(self, date: Date) -> Text {
   // They're where their latest transfer took them, in whatever order the transfers are listed.
   claim if every transfer in @transfers { date < transfer.date } {

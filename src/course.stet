@@ -42,7 +42,7 @@ pub spec data Move { date: Date, from: Int, to: Int }
 internal spec fn Career.follows_from(self, facts: Facts, on: Date) -> Bool {
   opaque
 
-  course = facts.course(on)
+  course = facts.record(on)
   facts.level_on(course.rank, on) == @level
     and @since == course.since
     and facts.are_the_promotions(@promotions, course.promotions)
@@ -51,7 +51,11 @@ internal spec fn Career.follows_from(self, facts: Facts, on: Date) -> Bool {
     and @promises == course.promises
     and facts.is_the_evidence(@evidence, course.first_month, on)
     and @status
-      == status_of(@evidence.tally, @level, facts.level_on(course.rank + 1, on), @open_review(), on)
+      == if facts.stylist.left_before(on) is some(last_day) {
+        Status.left(last_day)
+      } else {
+        status_of(@evidence.tally, @level, facts.level_on(course.rank + 1, on), @open_review(), on)
+      }
 }
 
 // Without decisions, a stylist only ever moves by promotions, a level at a time.
@@ -70,7 +74,13 @@ pub spec fn Career.is_the_same_so_far(self, other: Career, day: Date) -> Bool {
     and every at, review in @reviews { review.is_the_same_so_far(other.reviews[at], day) }
 }
 
-// The course once everything on that day has happened.
+// Once a stylist has left, their course stops at their last day, and any open review is closed.
+pub spec fn Facts.record(self, on: Date) -> Course {
+  last_day = @stylist.left_before(on) else return @course(on)
+  @course(last_day).closed(:left(last_day))
+}
+
+// The course once everything on that day has happened, for a stylist who hasn't left.
 pub spec fn Facts.course(self, on: Date) -> Course {
   opaque
 

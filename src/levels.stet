@@ -19,6 +19,7 @@ pub type Status =
   | needs_clients(Level)  // Too few clients have been judged for this level, which is their next.
   | needs_returns(Level)  // Enough have been judged, but too few of them came back.
   | top_level
+  | left(Date)  // This was their last day, and it has passed.
 
 // `date` is the first day at the new level. Both levels have their terms of the day before.
 pub data Promotion { date: Date, from: Level, to: Level, evidence: Evidence }
@@ -45,7 +46,7 @@ pub data Career {
 
 pub fn Career.open_review(self) -> Review? { reviews.still_open(@reviews) }
 
-// `review` is the one that's open, if any.
+// For a stylist who hasn't left. `review` is the one that's open, if any.
 pub fn status_of(tally: Tally, level: Level, next: Level?, review: Review?, on: Date) -> Status {
   claim (result is :review_due) == (falls_short(tally, level) and review is none)
   claim (result is :under_review | :decision_due)
@@ -56,6 +57,7 @@ pub fn status_of(tally: Tally, level: Level, next: Level?, review: Review?, on: 
     == (not falls_short(tally, level) and next is some(above) and earns(tally, above))
   claim (result is :clearing_due)
     == (review is not none and not falls_short(tally, level) and result is not :promotion_due)
+  claim result is not :left(_)
   claim if result is :top_level { next is none }
   claim if result is :needs_clients(goal) { next == goal and tally.judged() < goal.min_clients }
   claim if result is :needs_returns(goal) { next == goal and falls_short(tally, goal) }
@@ -93,7 +95,8 @@ fn has_returns_for(tally: Tally, level: Level) -> Bool {
   tally.returns() * 100 >= level.min_return_percent * tally.judged()
 }
 
-// Follows a stylist from their `since` to `on`. The names have to have been checked.
+// Follows a stylist from their `since` to `on`, or to their last day if that's sooner. The names
+// have to have been checked.
 internal fn Career.of(stylist: Stylist, cohorts: Cohorts, rules: Chain, on: Date) -> Career {
   spec facts = Facts.of(stylist, cohorts.clients, rules)
 
@@ -102,7 +105,7 @@ internal fn Career.of(stylist: Stylist, cohorts: Cohorts, rules: Chain, on: Date
   claim if stylist.decisions.is_empty() { result.has_only_climbed(facts, on) }
   claim result.evidence.tally.waiting == 0
   claim (result.status is :review_due | :under_review | :decision_due)
-    == falls_short(result.evidence.tally, result.level)
+    == (stylist.left_before(on) is none and falls_short(result.evidence.tally, result.level))
 
   // A stylist who falls short isn't promoted, even to an easier level.
   claim every promotion in result.promotions {
@@ -122,7 +125,9 @@ internal fn Career.of(stylist: Stylist, cohorts: Cohorts, rules: Chain, on: Date
     evidence_from: stylist.since.year_month().first_day(),
   }
 
-  decisions = stylist.decisions_so_far(on)
+  left = stylist.left_before(on)
+  until = left else on
+  decisions = stylist.decisions_so_far(until)
   for at, decision in decisions {
     invariant progress.since == (decisions.get(at - 1)?.date else stylist.since)
     invariant progress.shows(facts.course(progress.since), facts)
@@ -133,15 +138,22 @@ internal fn Career.of(stylist: Stylist, cohorts: Cohorts, rules: Chain, on: Date
   }
 
   spec last_move = progress.since
-  progress.pass_months(sources, on)
-  prove progress.shows(facts.course(on), facts) by {
-    if last_move < on { one_day(facts, on) }
+  progress.pass_months(sources, until)
+  prove progress.shows(facts.course(until), facts) by {
+    if last_move < until { one_day(facts, until) }
   }
+
+  if left is some(last_day) { reviews.close(edit progress.reviews, :left(last_day)) }
 
   level = rules.levels[progress.rank].on(on)
   next = rules.levels.get(progress.rank + 1)?.on(on)
   evidence = sources.evidence(progress.evidence_from, on)
-  status = status_of(evidence.tally, level, next, reviews.still_open(progress.reviews), on)
+  status = if left is some(last_day) {
+    Status.left(last_day)
+  } else {
+    status_of(evidence.tally, level, next, reviews.still_open(progress.reviews), on)
+  }
+
   career = Career {
     level,
     since: progress.since,

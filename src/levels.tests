@@ -1,6 +1,6 @@
 import ./chain { Leave, LevelChange }
 import ./returns { NewClient }
-import ./samples { chain_of, date, junior, leave, new_clients, with_decisions }
+import ./samples { chain_of, date, junior, leave, leaving_on, new_clients, with_decisions }
 
 fn anns(day: Str, kept: Size, lost: Size) -> List<Frozen<NewClient>> {
   new_clients(junior("Ann"), day, kept, lost)
@@ -177,4 +177,37 @@ test "decisions may be in any order, and as late as the calendar's last day" {
   late = decided([("9999-12-31", "Junior"), ("9999-12-02", "Master")], a_bad_march(), "9999-12-31")
   expect late.decisions.map(one => (one.from.name[..], one.to.name[..]))
     == [("Senior", "Master"), ("Master", "Junior")]
+}
+
+fn leaving(last_day: Str, on: Str, decisions: [(Str, Str)] = []) -> Career {
+  ann = leaving_on(last_day, with_decisions(junior("Ann"), decisions))
+  Career.of(ann, evidence.group_by_month(a_bad_march()), chain_of([]), date(on))
+}
+
+test "a stylist's last day is like any other, and they have left from the next" {
+  last_day = each("2026-01-01", "2026-02-28", "2026-05-01", "2026-07-31", "9999-12-31")
+  expect leaving(last_day, on: last_day) == career(a_bad_march(), last_day)
+  expect leaving("2026-02-28", on: each("2026-03-01", "9999-12-31")).status
+    == :left(date("2026-02-28"))
+}
+
+test "a promotion can come on the last day, but not after it" {
+  (last_day, level) = each(("2026-02-28", "Junior"), ("2026-03-01", "Senior"))
+  expect leaving(last_day, on: each("2026-03-01", "9999-12-31")).level.name == level
+}
+
+test "a review can open or be cleared on the last day, and after it can only close" {
+  may = date("2026-05-01")
+  on = each("2026-08-01", "9999-12-31")
+  expect results(leaving("2026-04-30", on)) == []
+  expect results(leaving("2026-08-01", on)) == [(may, :cleared(date("2026-08-01")))]
+
+  last_day = each("2026-05-01", "2026-07-31")
+  expect results(leaving(last_day, on)) == [(may, :left(date(last_day)))]
+}
+
+test "a decision on the last day gives its level, and is what closes the review" {
+  gone = leaving("2026-05-20", "2026-05-21", [("2026-05-20", "Junior")])
+  expect gone.level.name == "Junior" and gone.status == :left(date("2026-05-20"))
+  expect results(gone) == [(date("2026-05-01"), :decided(date("2026-05-20")))]
 }

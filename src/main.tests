@@ -497,6 +497,49 @@ test "a last day before the end of a leave is refused, and a null one is left ou
   })
 }
 
+test "stylist shows a leaver's record, and reviews drops the review that closed" with scenarios {
+  expected = """
+    Levels on 2026-06-30
+    Stylist  Branch  Level   Price  Since       Returned      Status
+    Ben      Harbor  Senior  38.00  2026-01-01  1 of 3 (33%)  left 2026-06-15
+
+    Reviews
+    Opened      Level   Returned      Last day    Result
+    2026-04-01  Senior  1 of 3 (33%)  2026-06-29  left 2026-06-15
+
+    New clients by month
+    Month    State     Kept  Won  Lost  Excused  Waiting
+    2026-01  evidence     1    0     2        0        0
+
+    New clients
+    Client  First visit  Window ends  Outcome
+    Jon     2026-01-10   2026-03-11   kept
+    Kim     2026-01-17   2026-03-18   lost
+    Lou     2026-01-24   2026-03-25   lost
+
+    """
+  with_examples(() => {
+    write_file("chain.json", chain_with([("Ben", left("2026-06-15"))]))
+    expect ask("stylist Ben", on: "2026-06-30") == CommandResult { stdout: expected }
+    expect first_column(ask("reviews", on: "2026-06-15")) == ["Ben"]
+    expect ask("reviews", on: "2026-06-16")
+      == CommandResult { stdout: "No open reviews on 2026-06-16\n" }
+  })
+}
+
+test "price answers for a leaver, at their last level and with any old price" with scenarios {
+  dearer = `"changes": [{"from": "2026-07-01", "price": 42}]`
+  with_examples(() => {
+    write_file("chain.json", chain_with([("Ana", left("2026-06-30"))]))
+    expect ask("price Ana Dora")
+      == CommandResult { stdout: "28.00 (old price, last day: 2026-09-27)\n" }
+    expect ask("stylist Ana").stdout.contains("Ana      Dora    28.00  2026-09-27\n")
+
+    write_file("chain.json", chain_with([("Ana", left("2026-06-30")), ("Senior", dearer)]))
+    expect ask("price Ana Eli") == CommandResult { stdout: "42.00\n" }
+  })
+}
+
 test "bad input exits with 1, and says where it is" with scenarios {
   with_examples(() => {
     expect ask(each("stylist Zed", "price Zed Dora"))

@@ -391,6 +391,7 @@ fn summary(standing: Standing) -> Summary {
       :needs_clients(_) => "clients"
       :needs_returns(_) => "returns"
       :top_level => "top"
+      :left(last_day) => "left {last_day}"
     },
     score: score_of(career.evidence.tally),
     since: career.since,

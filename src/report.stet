@@ -87,6 +87,7 @@ fn status(career: Career) -> Text {
     :needs_clients(next) => "{next.name} takes {next.min_clients.with_noun("client", "clients")}"
     :needs_returns(next) => rate_needed(next)
     :top_level => "top level"
+    :left(date) => "left {date}"
   }
 }
 
@@ -148,6 +149,7 @@ fn review_result(outcome: ReviewResult) -> Text {
     :open => "open"
     :cleared(date) => "cleared {date}"
     :decided(date) => "decided {date}"
+    :left(date) => "left {date}"
   }
 }
 

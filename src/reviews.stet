@@ -6,7 +6,7 @@ import ./window { Window }
 
 part proofs/reviews
 
-pub type ReviewResult = open | cleared(Date) | decided(Date)
+pub type ReviewResult = open | cleared(Date) | decided(Date) | left(Date)
 
 // The level's terms and the evidence are those of the day before it opened.
 pub data Review {
