@@ -64,13 +64,15 @@ pub fn History.new(take rules: Chain, take visits: List<Visit>) -> History fails
   History { rules, books, visit_days, visits: proof_only(given), clients: proof_only(everyone) }
 }
 
-// Returns every stylist, in the order that the chain lists them. Here and below, visits after `on`
-// make no difference.
+// Returns every stylist who hasn't left, in the order that the chain lists them. Here and below,
+// visits after `on` make no difference.
 pub fn History.standings(self, on: Date) -> List<Standing> {
-  claim result.size == @rules.stylists.size
-  claim every at, standing in result { @is_standing(standing, @rules.stylists[at], on) }
+  claim result.size == @staff(on).size
+  claim every at, standing in result { @is_standing(standing, @staff(on)[at], on) }
 
-  @books.map((_, book) => book.standing(@rules, @visit_days, on))
+  @books.filter_map((_, book) => {
+    if book.stylist.left_before(on) is none { book.standing(@rules, @visit_days, on) } else { none }
+  })
 }
 
 // Returns the stylists who have an open review. The earliest last day comes first and those with no
@@ -94,7 +96,7 @@ fn urgency(last_day: Date?) -> Int {
   if last_day is some(day) { day.day_number() } else { Int.max_value() }
 }
 
-// Here and below, the result is none if the chain has no such stylist.
+// Here and below, the stylist may have left. The result is none if the chain never had them.
 pub fn History.standing(self, stylist: Str, on: Date) -> Standing? {
   claim (result is none) == (@stylist_called(stylist) is none)
   claim if result is some(standing) and @stylist_called(stylist) is some(found) {
@@ -233,6 +235,10 @@ fn Book.standing(self, rules: Chain, visit_days: VisitDays, on: Date) -> Standin
 
 pub spec fn History.stylist_called(self, name: Str) -> Stylist? {
   @rules.stylists.first_where(stylist => stylist.name == name)
+}
+
+pub spec fn History.staff(self, on: Date) -> [Stylist] {
+  @rules.stylists.filter(stylist => stylist.left_before(on) is none)
 }
 
 pub spec fn History.is_standing(self, standing: Standing, stylist: Stylist, on: Date) -> Bool {

@@ -1,5 +1,5 @@
 import ./chain { LevelChange, Transfer }
-import ./samples { asking_for, chain_of, date, junior, visit, with_decisions }
+import ./samples { asking_for, chain_of, date, junior, leaving_on, visit, with_decisions }
 
 // These earn Ann a promotion on April 1. Only Cy has known her for 60 days by then.
 fn two_returns() -> List<Visit> {
@@ -118,4 +118,12 @@ test "a promotion's old price outlasts a move down, and comes back with a move u
   expect history.quote("Ann", "cy", date(each("2026-04-20", "2026-07-09")))
     == :protected(30, date("2026-07-09"))
   expect history.quote("Ann", "cy", date("2026-07-10")) == :protected(35, date("2026-08-08"))
+}
+
+test "a chain that everyone has left lists nobody, but still answers for each of them" {
+  history = History.new(chain_of([leaving_on("2026-04-01", junior("Ann"))]), two_returns())
+  expect history.standings(date("2026-04-01")) == [standing_of(history, "Ann", "2026-04-01")]
+  expect history.standings(date("2026-04-02")) == []
+  expect standing_of(history, "Ann", "2026-04-02").old_prices
+    == [OldPrice { client: "cy", price: 30, until: date("2026-07-09") }]
 }

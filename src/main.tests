@@ -497,6 +497,30 @@ test "a last day before the end of a leave is refused, and a null one is left ou
   })
 }
 
+// Gives these stylists of the example chain their last days, and changes nothing else.
+fn write_leavers(leavers: [(Str, Str)]) {
+  var text = example_chain.list()
+  for (name, last_day) in leavers {
+    text = text.replace("\"{name}\"", "\"{name}\", {left(last_day)}")
+  }
+
+  write_file("chain.json", text)
+}
+
+test "levels drops a leaver and their old prices, from the day after their last" with scenarios {
+  expected = """
+    Levels on 2026-07-01
+    Stylist  Branch  Level   Price  Since       Returned       Status
+    Ben      Harbor  Senior  38.00  2026-01-01  1 of 3 (33%)   REVIEW: Senior takes 50%
+    Cleo     Market  Senior  38.00  2026-01-01  2 of 2 (100%)  Master takes 4 clients
+
+    """
+  with_examples(() => {
+    write_leavers([("Ana", "2026-06-30"), ("Ben", "2026-07-01")])
+    expect ask("levels") == CommandResult { stdout: expected }
+  })
+}
+
 test "stylist shows a leaver's record, and reviews drops the review that closed" with scenarios {
   expected = """
     Levels on 2026-06-30
