@@ -174,7 +174,7 @@ pub spec fn Facts.is_enough(self, rank: Int, first: Int, on: Date) -> Bool {
 }
 
 pub spec fn Facts.returned(self, first: Int, on: Date) -> Int {
-  @total(:kept, first, on) + @total(:won, first, on)
+  @total(:kept, first, on) + @total(:won, first, on) + @total(:won_by_handover, first, on)
 }
 
 pub spec fn Facts.judged(self, first: Int, on: Date) -> Int {

@@ -30,7 +30,7 @@ pub type Cohorts {
 pub data Tally {
   waiting: Size = 0,
   kept: Size = 0,
-  won: Size = 0,
+  won: Size = 0,  // By request or by handover.
   excused: Size = 0,
   lost: Size = 0,
 }
@@ -67,7 +67,7 @@ internal fn Tally.of(clients: [Frozen<NewClient>], name: Str, on: Date) -> Tally
     match client.outcome_for(name, on) else continue {
       :waiting => tally.waiting += 1
       :kept => tally.kept += 1
-      :won => tally.won += 1
+      :won | :won_by_handover => tally.won += 1
       :excused_by_leave | :excused_by_transfer => tally.excused += 1
       :lost => tally.lost += 1
     }
@@ -176,7 +176,8 @@ internal spec fn Tally.is_count_of(
 ) -> Bool {
   @waiting == count_with(:waiting, clients, name, on)
     and @kept == count_with(:kept, clients, name, on)
-    and @won == count_with(:won, clients, name, on)
+    and @won
+      == count_with(:won, clients, name, on) + count_with(:won_by_handover, clients, name, on)
     and @lost == count_with(:lost, clients, name, on)
     and @excused
       == count_with(:excused_by_leave, clients, name, on)
@@ -188,6 +189,7 @@ pub spec fn can_be_judged(clients: [Frozen<NewClient>], name: Str, on: Date) -> 
   count_with(:waiting, clients, name, on) == 0
     and count_with(:kept, clients, name, on)
         + count_with(:won, clients, name, on)
+        + count_with(:won_by_handover, clients, name, on)
         + count_with(:lost, clients, name, on)
       > 0
 }
@@ -233,7 +235,9 @@ internal spec fn Evidence.is_drawn_from(
   @months.map(month => month_number(month)) == months
     and @tally.waiting == 0
     and @tally.kept == total_with(:kept, clients, months, name, on)
-    and @tally.won == total_with(:won, clients, months, name, on)
+    and @tally.won
+      == total_with(:won, clients, months, name, on)
+        + total_with(:won_by_handover, clients, months, name, on)
     and @tally.lost == total_with(:lost, clients, months, name, on)
     and @tally.excused
       == total_with(:excused_by_leave, clients, months, name, on)

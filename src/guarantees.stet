@@ -83,7 +83,9 @@ pub proof fn no_return_is_credited_twice(
 
 spec fn credits(months: [Month], name: Str) -> Bool {
   any month in months {
-    any client in month.clients { client.name == name and client.outcome is :kept | :won }
+    any client in month.clients {
+      client.name == name and client.outcome is :kept | :won | :won_by_handover
+    }
   }
 }
 

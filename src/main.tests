@@ -564,6 +564,107 @@ test "price answers for a leaver, at their last level and with any old price" wi
   })
 }
 
+// Ben's January clients, of whom some see Ana or Cleo after he leaves on February 15.
+const handover_visits = """
+  date,client,stylist,branch,service,requested
+  2026-01-05,Eli,Ana,Harbor,cut,
+  2026-01-06,Fay,Ana,Harbor,cut,
+  2026-01-10,Jon,Ben,Harbor,cut,
+  2026-01-12,Kim,Ben,Harbor,cut,
+  2026-01-14,Lou,Ben,Harbor,cut,
+  2026-01-16,Max,Ben,Harbor,cut,
+  2026-01-18,Nia,Ben,Harbor,cut,
+  2026-02-09,Eli,Ana,Harbor,cut,
+  2026-02-15,Lou,Ana,Harbor,cut,
+  2026-02-16,Jon,Ana,Harbor,cut,
+  2026-02-20,Kim,Cleo,Market,cut,Cleo
+  2026-02-27,Jon,Cleo,Market,cut,
+  2026-03-17,Max,Ana,Market,cut,
+  2026-03-20,Nia,Ana,Market,cut,
+
+  """
+
+test "clients who are handed over count toward a colleague's promotion" with scenarios {
+  expected = """
+    Levels on 2026-04-01
+    Stylist  Branch  Level   Price  Since       Returned  Status
+    Ana      Market  Senior  38.00  2026-04-01  -         Master takes 4 clients
+
+    Promotions
+    Date        To      Returned      Months
+    2026-04-01  Senior  3 of 4 (75%)  2026-01
+
+    New clients by month
+    Month    State   Kept  Won  Lost  Excused  Waiting
+    2026-01  closed     1    2     1        0        0
+
+    New clients
+    Client  First visit  Window ends  Outcome
+    Eli     2026-01-05   2026-03-06   kept
+    Fay     2026-01-06   2026-03-07   lost
+    Jon     2026-01-10   2026-03-11   won by handover
+    Max     2026-01-16   2026-03-17   won by handover
+
+    """
+  with_examples(() => {
+    write_leavers([("Ben", "2026-02-15")])
+    write_file("visits.csv", handover_visits)
+    expect ask("stylist Ana", on: "2026-04-01") == CommandResult { stdout: expected }
+  })
+}
+
+test "a leaver's windows close as usual, and open no review" with scenarios {
+  expected = """
+    Levels on 2026-04-01
+    Stylist  Branch  Level   Price  Since       Returned     Status
+    Ben      Harbor  Senior  38.00  2026-01-01  0 of 5 (0%)  left 2026-02-15
+
+    New clients by month
+    Month    State     Kept  Won  Lost  Excused  Waiting
+    2026-01  evidence     0    0     5        0        0
+
+    New clients
+    Client  First visit  Window ends  Outcome
+    Jon     2026-01-10   2026-03-11   lost
+    Kim     2026-01-12   2026-03-13   lost
+    Lou     2026-01-14   2026-03-15   lost
+    Max     2026-01-16   2026-03-17   lost
+    Nia     2026-01-18   2026-03-19   lost
+
+    """
+  with_examples(() => {
+    write_leavers([("Ben", "2026-02-15")])
+    write_file("visits.csv", handover_visits)
+    expect ask("stylist Ben", on: "2026-04-01") == CommandResult { stdout: expected }
+  })
+}
+
+test "a colleague who leaves too keeps the clients they won, but isn't promoted" with scenarios {
+  expected = """
+    Levels on 2026-04-01
+    Stylist  Branch  Level   Price  Since       Returned      Status
+    Ana      Market  Junior  28.00  2026-01-01  4 of 5 (80%)  left 2026-03-31
+
+    New clients by month
+    Month    State     Kept  Won  Lost  Excused  Waiting
+    2026-01  evidence     1    3     1        0        0
+
+    New clients
+    Client  First visit  Window ends  Outcome
+    Eli     2026-01-05   2026-03-06   kept
+    Fay     2026-01-06   2026-03-07   lost
+    Jon     2026-01-10   2026-03-11   won by handover
+    Kim     2026-01-12   2026-03-13   won by request
+    Max     2026-01-16   2026-03-17   won by handover
+
+    """
+  with_examples(() => {
+    write_leavers([("Ana", "2026-03-31"), ("Ben", "2026-02-15")])
+    write_file("visits.csv", handover_visits.replace("Cleo,Market,cut,Cleo", "Ana,Harbor,cut,Ana"))
+    expect ask("stylist Ana", on: "2026-04-01") == CommandResult { stdout: expected }
+  })
+}
+
 test "bad input exits with 1, and says where it is" with scenarios {
   with_examples(() => {
     expect ask(each("stylist Zed", "price Zed Dora"))

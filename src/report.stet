@@ -206,6 +206,7 @@ table in_words(outcome: Outcome) -> Str {
   :waiting             => "waiting"
   :kept                => "kept"
   :won                 => "won by request"
+  :won_by_handover     => "won by handover"
   :excused_by_leave    => "excused by leave"
   :excused_by_transfer => "excused by transfer"
   :lost                => "lost"

@@ -10,6 +10,7 @@ pub type Outcome =
   | waiting              // Their window is open.
   | kept                 // They came back for the stylist of their first visit.
   | won                  // They started with someone else, and came back asking for this stylist.
+  | won_by_handover      // Their stylist left, and this one was the first to see them again.
   | excused_by_leave     // They saw someone else during the stylist's leave.
   | excused_by_transfer  // They came back to a branch that the stylist had left.
   | lost
@@ -50,7 +51,11 @@ pub fn NewClient.outcome_for(self, name: Str, on: Date) -> Outcome? {
   // Nothing is decided while the window is open, and everything is afterward.
   claim if on.day_number() <= @window.last_day { result is none or result == :waiting }
   claim if on.day_number() > @window.last_day { result != :waiting }
-  claim if name == @stylist.name { result is not none } else { result is none or result == :won }
+  claim if name == @stylist.name {
+    result is not none
+  } else {
+    result is none or result is some(:won | :won_by_handover)
+  }
 
   // Seeing someone else during the stylist's leave never counts against them.
   claim if @saw_someone_else_during_leave(on) { result != :lost }
@@ -71,6 +76,13 @@ pub fn NewClient.outcome_for(self, name: Str, on: Date) -> Outcome? {
     }
   }
 
+  // Only a colleague who served them in the window, after their stylist had left, takes them over.
+  claim if result == :won_by_handover {
+    name != @stylist.name and @stylist.left is some(last_day) and any visit in @visits {
+      @is_return(visit) and visit.stylist == name and last_day < visit.date
+    }
+  }
+
   // Nobody is let off for leave or a transfer that they never had.
   claim if @stylist.leave.is_empty() { result != :excused_by_leave }
   claim if @stylist.transfers.is_empty() { result != :excused_by_transfer }
@@ -81,7 +93,8 @@ pub fn NewClient.outcome_for(self, name: Str, on: Date) -> Outcome? {
   }
 
   if @earner() is some(earner) and earner == name {
-    return if is_own { :kept } else { :won }
+    if is_own { return :kept }
+    return if @first_asked_for() == name { :won } else { :won_by_handover }
   }
 
   if not is_own { return none }
@@ -99,13 +112,27 @@ pub fn NewClient.outcome_for(self, name: Str, on: Date) -> Outcome? {
 }
 
 // Who gets the credit once the window has closed: the client's own stylist if any return was for
-// them, or else the first other stylist that the client asked for.
+// them, or else the colleague who took them over, or else the first that the client asked for.
 pub fn NewClient.earner(self) -> Text? {
   claim result == @earner_by_rule()
 
   if @visits.any(visit => @is_return(visit) and came_for(visit) == @stylist.name) {
     return @stylist.name
   }
+
+  @taken_over_by() else @first_asked_for()
+}
+
+// The first colleague to see the client again in the window, after their stylist had left.
+fn NewClient.taken_over_by(self) -> Text? {
+  claim result == @handovers().first()?.stylist
+
+  if @stylist.left is none { return none }
+  @visits.first_where(visit => @is_return(visit) and @is_handover(visit))?.stylist
+}
+
+fn NewClient.first_asked_for(self) -> Text? {
+  claim result == @requests().first()?.requested
 
   proof first_of_two_filters(
     @visits,
@@ -135,6 +162,10 @@ fn NewClient.is_cover_for_leave(self, visit: Visit) -> Bool {
   visit.stylist != @stylist.name and @stylist.is_on_leave(visit.date)
 }
 
+fn NewClient.is_handover(self, visit: Visit) -> Bool {
+  visit.stylist != @stylist.name and @stylist.left_before(visit.date) is not none
+}
+
 fn NewClient.is_left_behind(self, visit: Visit) -> Bool {
   visit.branch == @stylist.branch_on(@first_visit.date)
     and visit.branch != @stylist.branch_on(visit.date)
@@ -144,14 +175,15 @@ pub spec fn is_in_order(visits: [Visit]) -> Bool {
   visits.sorted((one, other) => one.date.day_number() < other.date.day_number())
 }
 
-// The rules as README.md gives them. They share only `branch_on` with the code that they check, and
-// that has a claim of its own.
+// The rules as README.md gives them. They share only `branch_on` and `left_before` with the code
+// that they check, and those have claims of their own.
 pub spec fn NewClient.outcome_by_rule(self, name: Str, on: Date) -> Outcome? {
   opaque
 
   is_open = on.day_number() <= @window.last_day
   if name != @stylist.name {
-    return if not is_open and @earner_by_rule() == name { :won } else { none }
+    if is_open or @earner_by_rule() != name { return none }
+    return if @requests().first()?.requested == name { :won } else { :won_by_handover }
   }
 
   if is_open { return :waiting }
@@ -173,7 +205,19 @@ pub spec fn NewClient.earner_by_rule(self) -> Text? {
   }
 
   if came_back { return @stylist.name }
-  (try @returns().filter(visit => visit.requested is not none).first()).requested
+  if @handovers().first() is some(visit) { return visit.stylist }
+  @requests().first()?.requested
+}
+
+pub spec fn NewClient.requests(self) -> [Visit] {
+  @returns().filter(visit => visit.requested is not none)
+}
+
+// The returns to a colleague after the stylist's last day.
+pub spec fn NewClient.handovers(self) -> [Visit] {
+  @returns().filter(
+    visit => visit.stylist != @stylist.name and @stylist.left_before(visit.date) is not none
+  )
 }
 
 pub spec fn NewClient.saw_someone_else_during_leave(self, on: Date) -> Bool {
@@ -190,8 +234,8 @@ pub spec fn NewClient.came_back_to_old_branch(self) -> Bool {
 }
 
 pub proof fn at_most_one_is_credited(client: NewClient, one: Str, other: Str, on: Date) {
-  claim if client.outcome_for(one, on) is some(:kept | :won)
-      and client.outcome_for(other, on) is some(:kept | :won) {
+  claim if client.outcome_for(one, on) is some(:kept | :won | :won_by_handover)
+      and client.outcome_for(other, on) is some(:kept | :won | :won_by_handover) {
     one == other
   }
 }

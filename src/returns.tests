@@ -1,5 +1,5 @@
 import ./chain { Transfer }
-import ./samples { asking_for, date, junior, leave, visit }
+import ./samples { asking_for, date, junior, leave, leaving_on, visit }
 
 // Cy first saw this stylist on January 1, and has 30 days to come back.
 fn client_of(stylist: Stylist, later_visits: [Visit]) -> NewClient {
@@ -107,4 +107,58 @@ test "only the branch of the client's first day is left behind, and only until t
   expect outcomes(ann, [visit("2026-01-20", "cy", "Bo")]) == (:lost, none)
   expect outcomes(ann, [Visit { ..visit("2026-01-25", "cy", "Bo"), branch: "South" }])
     == (:lost, none)
+}
+
+fn gone_in_january() -> Stylist { leaving_on("2026-01-15", junior("Ann")) }
+
+test "a colleague wins a leaver's client at any branch, after the last day and inside the window" {
+  taken = Visit {
+    ..visit(each("2026-01-16", "2026-01-31"), "cy", "Bo"),
+    branch: each("North", "South"),
+  }
+
+  expect outcomes(gone_in_january(), [taken]) == (:lost, :won_by_handover)
+  expect client_of(gone_in_january(), [taken]).outcome_for("Bo", date("2026-01-31")) is none
+  expect outcomes(gone_in_january(), [visit(each("2026-01-15", "2026-02-01"), "cy", "Bo")])
+    == (:lost, none)
+}
+
+test "a leaver's client who was excused still is, and is handed over too" {
+  ann = leaving_on("2026-01-19", away_in_january())
+  expect outcomes(ann, [visit("2026-01-19", "cy", "Bo"), visit("2026-02-10", "cy", "Bo")])
+    == (:excused_by_leave, :won_by_handover)
+}
+
+test "a client that the leaver kept isn't credited to a colleague as well" {
+  visits: List<Visit> = each(
+    [visit("2026-01-10", "cy", "Ann"), visit("2026-01-20", "cy", "Bo")],
+    [visit("2026-01-20", "cy", "Bo"), visit("2026-01-25", "cy", "Ann")],
+    [asking_for("Ann", visit("2026-01-20", "cy", "Bo"))],
+  )
+  expect outcomes(gone_in_january(), visits) == (:kept, none)
+}
+
+test "only the first colleague to see a leaver's client wins them, whoever was asked for" {
+  bos = visit("2026-01-20", "cy", "Bo")
+  visits: List<Visit> = each(
+    [bos, visit("2026-01-20", "cy", "Di")],
+    [bos, asking_for("Di", visit("2026-01-25", "cy", "Di"))],
+    [asking_for("Di", visit("2026-01-10", "cy", "Di")), bos],
+    [asking_for("Di", bos)],
+  )
+  expect outcomes(gone_in_january(), visits) == (:lost, :won_by_handover)
+  expect client_of(gone_in_january(), visits).outcome_for("Di", date("2026-12-31")) is none
+}
+
+test "a leaver's client who asks for the colleague is still won by request" {
+  visits: List<Visit> = each(
+    [asking_for("Bo", visit(each("2026-01-10", "2026-01-20"), "cy", "Bo"))],
+    [visit("2026-01-20", "cy", "Bo"), asking_for("Bo", visit("2026-01-25", "cy", "Di"))],
+  )
+  expect outcomes(gone_in_january(), visits) == (:lost, :won)
+}
+
+test "a second service on the first day isn't a handover" {
+  ann = leaving_on("2025-12-31", Stylist { ..junior("Ann"), since: date("2025-01-01") })
+  expect outcomes(ann, [visit("2026-01-01", "cy", "Bo")]) == (:lost, none)
 }
