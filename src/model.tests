@@ -95,6 +95,22 @@ fn random_stylist(edit rng: random.Rng, name: Str, levels: [Level]) -> Stylist {
   stylist
 }
 
+// Many leave on a month's first or last day. Their record is cut off there, or it would be refused.
+fn give_last_day(edit rng: random.Rng, edit stylist: Stylist) {
+  near = later(stylist.since, rng.below(400))
+  month = near.year_month()
+  last_day = [near, month.first_day(), month.last_day()][rng.below(3)]
+  if last_day < stylist.since { return }
+
+  stylist.left = last_day
+  stylist.transfers.retain(transfer => transfer.date <= last_day)
+  stylist.decisions.retain(decision => decision.date <= last_day)
+  stylist.leave.retain(leave => leave.from <= last_day)
+  for edit leave in stylist.leave {
+    if (leave.to else last_day) >= last_day { leave.to = last_day }
+  }
+}
+
 fn random_world(seed: u64) -> World {
   var rng = random.new(seed), visits = List<Visit>()
   for client in 0..rng.below(80) {
@@ -139,6 +155,12 @@ fn random_world(seed: u64) -> World {
     }
   }
 
+  if rng.below(2) == 0 {
+    for edit stylist in rules.stylists {
+      if rng.below(2) == 0 { give_last_day(edit rng, edit stylist) }
+    }
+  }
+
   World { rules, visits }
 }
 
@@ -161,6 +183,8 @@ fn is_away(stylist: Stylist, on: Date) -> Bool {
   stylist.leave.any(leave => leave.from <= on <= (leave.to else on))
 }
 
+fn is_gone(stylist: Stylist, on: Date) -> Bool { on > (stylist.left else on) }
+
 fn base(stylist: Stylist, on: Date) -> Text {
   var branch = stylist.branch
   for transfer in stylist.transfers.sorted_by(transfer => transfer.date) {
@@ -171,7 +195,14 @@ fn base(stylist: Stylist, on: Date) -> Text {
 }
 
 // One new client, as known on some day.
-data Case { client: Text, first: Date, own: Text, outcome: Text, earner: Text? = none }
+data Case {
+  client: Text,
+  first: Date,
+  own: Text,
+  outcome: Text,
+  earner: Text? = none,
+  win: Text = "won",
+}
 
 fn judge(rules: Chain, visits: [Visit], on: Date) -> Case {
   first = visits[0]
@@ -202,7 +233,15 @@ fn judge(rules: Chain, visits: [Visit], on: Date) -> Case {
     "lost"
   }
 
-  Case { ..case, outcome, earner: returns.filter_map(visit => visit.requested).first() }
+  asked_for: Text? = returns.filter_map(visit => visit.requested).first()
+  for visit in returns {
+    if is_gone(own, visit.date) and visit.stylist != own.name {
+      win = if asked_for == visit.stylist { "won" } else { "won_by_handover" }
+      return Case { ..case, outcome, earner: visit.stylist, win }
+    }
+  }
+
+  Case { ..case, outcome, earner: asked_for }
 }
 
 fn cases(world: World, on: Date) -> List<Case> {
@@ -317,7 +356,15 @@ fn expected_summary(world: World, stylist: Stylist, on: Date) -> Summary {
   var rank = levels.find_where(level => level.name == stylist.level) else panic("known")
   var since = stylist.since, promoted = List<Date>(), promises = List<OldPrice>()
   var closed = List<Hearing>(), open: Hearing? = none, decisions = List<AppliedDecision>()
+  var gone: Text? = none
   for today in later(stylist.since, 1).through(on) {
+    if is_gone(stylist, today) {
+      last_day = later(today, -1)
+      if open.take() is some(review) { closed.push(Hearing { ..review, result: :left(last_day) }) }
+      gone = "left {last_day}"
+      break
+    }
+
     decision = stylist.decisions.first_where(one => one.date == today)
     if today.day != 1 and decision is none { continue }
 
@@ -363,7 +410,7 @@ fn expected_summary(world: World, stylist: Stylist, on: Date) -> Summary {
   Summary {
     branch: base(stylist, on),
     level: levels[rank],
-    status: status_with(open, status(levels, rank, tally), on),
+    status: gone else status_with(open, status(levels, rank, tally), on),
     score: tally,
     since,
     promoted,
@@ -428,7 +475,7 @@ fn expected_outcomes(world: World, on: Date) -> List<(Text, Text, Text)> {
       if case.own == stylist.name {
         all.push((case.client, stylist.name, case.outcome))
       } else if case.earner == stylist.name {
-        all.push((case.client, stylist.name, "won"))
+        all.push((case.client, stylist.name, case.win))
       }
     }
   }
@@ -436,13 +483,17 @@ fn expected_outcomes(world: World, on: Date) -> List<(Text, Text, Text)> {
   all.sorted()
 }
 
+// Every stylist's standing, in the chain's order, whether or not they have left.
+fn everyone(history: History, on: Date) -> List<Standing> {
+  names.map(name => history.standing(name, on) else panic("known"))
+}
+
 type DayNumber = Int where 0 <= it <= 850
 
 // A quote has to agree with the list of old prices, which is compared with the model's.
 fn compare_quotes(world: World, history: History, on: Date) {
   clients = Set.of(world.visits.map(visit => Text(visit.client)) + ["stranger"])
-  for standing in history.standings(on) {
-    expect history.standing(standing.name, on) == standing
+  for standing in everyone(history, on) {
     for client in clients {
       quote = history.quote(standing.name, client, on)
       if standing.old_prices.first_where(entry => entry.client == client) is some(entry) {
@@ -465,9 +516,13 @@ fn expected_open_reviews(standings: [Standing]) -> List<Standing> {
 fn compare(world: World, on: Date) -> History {
   history = History.new(world.rules, world.visits)
   expect outcomes(history, on) == expected_outcomes(world, on)
-  expect history.standings(on).map(standing => summary(standing))
+  all = everyone(history, on)
+  expect all.map(standing => summary(standing))
     == world.rules.stylists.map(stylist => expected_summary(world, stylist, on))
-  expect history.open_reviews(on) == expected_open_reviews(history.standings(on))
+
+  gone = world.rules.stylists.filter(stylist => is_gone(stylist, on))
+  expect history.standings(on) == all.filter(one => not gone.any(leaver => leaver.name == one.name))
+  expect history.open_reviews(on) == expected_open_reviews(all)
   history
 }
 
@@ -530,8 +585,9 @@ test "the seeded chains reach every outcome and status" {
     world = random_world(u64(seed))
     history = compare(world, on)
     for (_, _, outcome) in outcomes(history, on) { seen.add(outcome) }
-    for standing in history.standings(on) {
-      seen.add(summary(standing).status)
+    for standing in everyone(history, on) {
+      seen.add(if standing.career.status is :left(_) { "left" } else { summary(standing).status })
+      if standing.career.reviews.last()?.result is some(:left(_)) { seen.add("left under review") }
       if standing.career.promotions.size == 2 { seen.add("two promotions") }
       if standing.career.reviews.size == 2 { seen.add("two reviews") }
       if not standing.old_prices.is_empty() { seen.add("old price") }
@@ -545,6 +601,7 @@ test "the seeded chains reach every outcome and status" {
       "waiting",
       "kept",
       "won",
+      "won_by_handover",
       "excused_by_leave",
       "excused_by_transfer",
       "lost",
@@ -557,6 +614,8 @@ test "the seeded chains reach every outcome and status" {
       "clients",
       "returns",
       "top",
+      "left",
+      "left under review",
       "two promotions",
       "old price",
       "cheaper level",
@@ -575,7 +634,7 @@ test "no client is credited twice, anywhere in the chain" (seed: u64, number: Da
   world = random_world(seed)
   var credited = Set<Text>()
   for (client, _, outcome) in outcomes(History.new(world.rules, world.visits), day(number)) {
-    if outcome == "kept" or outcome == "won" { expect credited.add(client) }
+    if outcome == "kept" or outcome.starts_with("won") { expect credited.add(client) }
   }
 }
 
@@ -585,7 +644,7 @@ test "no decision is due before all of a review's days at work, or without falli
   world = random_world(seed)
   history = History.new(world.rules, world.visits)
   for number in 0..500 by 3 {
-    for at, standing in history.standings(day(number)) {
+    for at, standing in everyone(history, day(number)) {
       career = standing.career
       if career.status is not :decision_due { continue }
 
@@ -601,7 +660,7 @@ test "no decision is due before all of a review's days at work, or without falli
   }
 }
 
-test "later visits, leave and transfers never change a promotion" (
+test "later visits, leave, transfers and leaving never change a promotion" (
   seed: u64,
   number: DayNumber,
   is_end_unknown: Bool,
@@ -610,6 +669,7 @@ test "later visits, leave and transfers never change a promotion" (
   on = day(number)
   var known = world.rules
   for edit stylist in known.stylists {
+    if not is_gone(stylist, on) { stylist.left = none }
     stylist.leave.retain(leave => leave.from <= on)
     stylist.transfers.retain(transfer => transfer.date <= on)
 
@@ -619,8 +679,8 @@ test "later visits, leave and transfers never change a promotion" (
     }
   }
 
-  earlier = History.new(known, world.visits.filter(visit => visit.date <= on)).standings(on)
-  for at, standing in History.new(world.rules, world.visits).standings(date("9999-12-31")) {
+  earlier = everyone(History.new(known, world.visits.filter(visit => visit.date <= on)), on)
+  for at, standing in everyone(History.new(world.rules, world.visits), date("9999-12-31")) {
     expect standing.career.promotions.filter(promotion => promotion.date <= on)
       == earlier[at].career.promotions
   }
@@ -633,8 +693,8 @@ test "a stylist has the same career on the day of a transfer as if they had stay
     for transfer in stylist.transfers {
       var stayed = world.rules
       stayed.stylists[at].transfers.retain(earlier => earlier.date < transfer.date)
-      unmoved = History.new(stayed, world.visits).standings(transfer.date)[at]
-      expect history.standings(transfer.date)[at] == Standing { ..unmoved, branch: transfer.branch }
+      unmoved = everyone(History.new(stayed, world.visits), transfer.date)[at]
+      expect everyone(history, transfer.date)[at] == Standing { ..unmoved, branch: transfer.branch }
     }
   }
 }
@@ -652,10 +712,10 @@ test "a change alters no answer before its first day, and no promotion up to it"
   for change in world.rules.levels.flat_map(level => level.changes) {
     unchanged = without_changes_from(change.from, world)
     eve = later(change.from, -1)
-    expect history.standings(eve) == unchanged.standings(eve)
+    expect everyone(history, eve) == everyone(unchanged, eve)
 
-    earlier = unchanged.standings(change.from)
-    for at, standing in history.standings(date("9999-12-31")) {
+    earlier = everyone(unchanged, change.from)
+    for at, standing in everyone(history, date("9999-12-31")) {
       expect standing.career.promotions.filter(promotion => promotion.date <= change.from)
         == earlier[at].career.promotions
     }
@@ -667,7 +727,7 @@ test "no change after a promotion costs a client more than their promise, or a s
 ) {
   world = random_world(seed)
   history = History.new(world.rules, world.visits)
-  for standing in history.standings(date("9999-12-31")) {
+  for standing in everyone(history, date("9999-12-31")) {
     for promotion in standing.career.promotions {
       announced =
         without_changes_from(promotion.date, world).standing(standing.name, promotion.date)
@@ -700,13 +760,13 @@ test "a decision alters no answer before its date, and no promotion up to it" (s
   for decision in world.rules.stylists.flat_map(stylist => stylist.decisions) {
     undecided = without_decisions_from(decision.date, world)
     eve = later(decision.date, -1)
-    expect history.standings(eve) == undecided.standings(eve)
+    expect everyone(history, eve) == everyone(undecided, eve)
     for name in names {
       expect history.months(name, eve) == undecided.months(name, eve)
     }
 
-    earlier = undecided.standings(decision.date)
-    for at, standing in history.standings(date("9999-12-31")) {
+    earlier = everyone(undecided, decision.date)
+    for at, standing in everyone(history, date("9999-12-31")) {
       expect standing.career.promotions.filter(promotion => promotion.date <= decision.date)
         == earlier[at].career.promotions
     }
@@ -717,7 +777,7 @@ test "a decision never shortens or raises an old price that was promised by then
   world = random_world(seed)
   history = History.new(world.rules, world.visits)
   for decision in world.rules.stylists.flat_map(stylist => stylist.decisions) {
-    for standing in without_decisions_from(decision.date, world).standings(decision.date) {
+    for standing in everyone(without_decisions_from(decision.date, world), decision.date) {
       for promise in standing.old_prices {
         last_day = promise.until else panic("the date is near 2026")
         for on in [decision.date, last_day] {
@@ -738,7 +798,7 @@ test "no client who first came before a decision is evidence from then on" (
 ) {
   world = random_world(seed)
   on = day(number)
-  for at, standing in History.new(world.rules, world.visits).standings(on) {
+  for at, standing in everyone(History.new(world.rules, world.visits), on) {
     career = standing.career
     for decision in world.rules.stylists[at].decisions.filter(one => one.date <= on) {
       used = [career.evidence]
@@ -750,5 +810,36 @@ test "no client who first came before a decision is evidence from then on" (
         expect score_of(one.tally).1 <= newer.size
       }
     }
+  }
+}
+
+test "a last day alters no answer up to that day, for anyone" (seed: u64, days_before: u8) {
+  world = random_world(seed)
+  history = History.new(world.rules, world.visits)
+  for at, stylist in world.rules.stylists {
+    last_day = stylist.left else continue
+    var rules = world.rules
+    rules.stylists[at].left = none
+    stayed = History.new(rules, world.visits)
+    for on in [last_day, later(last_day, -Int(days_before))] {
+      expect everyone(history, on) == everyone(stayed, on)
+      expect history.standings(on) == stayed.standings(on)
+      expect history.open_reviews(on) == stayed.open_reviews(on)
+      for name in names { expect history.months(name, on) == stayed.months(name, on) }
+      compare_quotes(world, history, on)
+      compare_quotes(world, stayed, on)
+    }
+  }
+}
+
+test "nobody is promoted or reviewed after their last day, or loses a promise" (seed: u64) {
+  world = random_world(seed)
+  history = History.new(world.rules, world.visits)
+  for at, standing in everyone(history, date("9999-12-31")) {
+    last_day = world.rules.stylists[at].left else continue
+    career = standing.career
+    expect career.promotions.all(promotion => promotion.date <= last_day)
+    expect career.reviews.all(review => review.opened <= last_day and review.result is not :open)
+    expect career.promises == everyone(history, last_day)[at].career.promises
   }
 }
