@@ -38,11 +38,28 @@ fn main() {
   if ben.reviews[0].last_day is some(last_day) and ben.reviews[0].result == :decided(on) {
     Console.print("{last_day} {ben.decisions[0].to.name}")
   }
+
+  var smaller = read_chain(example_chain)
+  smaller.stylists[0].left = Date { year: 2026, month: 3, day: 1 }
+  without_ana = History.new(smaller, read_visits(example_visits))
+  Console.print(without_ana.standings(on).map(one => one.name).join(", "))
+  if without_ana.standing("Ana", on)?.career.status is some(:left(last_day)) {
+    Console.print("Ana left {last_day}")
+  }
+
+  for month in without_ana.months("Ben", on) else [] {
+    for client in month.clients {
+      if client.outcome is :won_by_handover { Console.print("Ben won {client.name}") }
+    }
+  }
 }
 END
 
 answers=$(stet run src/main.stet)
 expected="Ben
 42.00
-2026-06-29 Junior"
+2026-06-29 Junior
+Ben, Cleo
+Ana left 2026-03-01
+Ben won Hal"
 [ "$answers" = "$expected" ] || { echo "expected '$expected', but got '$answers'"; exit 1; }

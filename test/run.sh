@@ -65,6 +65,24 @@ ask_decided --on 2099-12-31 levels > out
 expect 'last decisions' 1000 "$(grep -c 'Senior  38.00  2099-12-15' out)"
 expect 'old prices from moves up' 200000 "$(grep -c '28.00  2100-06-12' out)"
 
+# The even stylists leave at the end of 2019. From then on, the next stylist sees their returns.
+sed -E 's/"name": "s[0-9]*[02468]"/&, "left": "2019-12-31"/' chain.json > left.json
+awk -F, -v OFS=, '{
+  s = substr($3, 2)
+  if (NR > 1 && s % 2 == 0 && $2 == previous && $1 >= "2020") $3 = "s" (s + 1)
+  previous = $2
+  print
+}' visits.csv > handed_over.csv
+ask_left() { "$PROGRAM" --chain left.json --visits handed_over.csv "$@" 2> err; }
+
+ask_left --on 9999-12-31 levels > out
+expect 'stylists who stayed' 500 "$(grep -c '^s[0-9]' out)"
+expect 'promotions from handovers' 500 "$(grep -c 'Senior  38.00  2020-08-01' out)"
+
+# They're the two clients of each month from December 2019 to April 2024.
+ask_left --on 2026-01-01 stylist s1 > out
+expect handovers 106 "$(grep -c 'won by handover$' out)"
+
 # Senior's price rises every January for a century. In the calendar's last year, both levels become
 # easy enough for the odd stylists, who have had no visits for millennia.
 easier='{"from": "9999-06-30", "min_return_percent": 0}'
