@@ -250,6 +250,9 @@ pub spec fn Stylist.has_sound_decisions(self) -> Bool {
     and every decision in @decisions { @since < decision.date }
 }
 
+// `on`, or their last day if that's sooner.
+pub spec fn Stylist.stays_until(self, on: Date) -> Date { @left_before(on) else on }
+
 // Whether nothing in their record comes after their last day, if they have one.
 pub spec fn Stylist.ends_by_last_day(self) -> Bool {
   last_day = @left else return true
@@ -267,10 +270,11 @@ pub spec fn Stylist.is_away(self, date: Date) -> Bool {
 }
 
 // Whether two records of a stylist have the same leave through `day`, and the same branch before
-// it.
+// it. If one has a last day before `day`, so has the other.
 pub spec fn Stylist.has_the_past_of(self, other: Stylist, day: Date) -> Bool {
   every date: Date {
     (day < date or @is_away(date) == other.is_away(date))
+      and (day < date or @left_before(date) == other.left_before(date))
       and (day <= date or @branch_on(date) == other.branch_on(date))
   }
 }

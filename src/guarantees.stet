@@ -114,8 +114,9 @@ pub proof fn leave_never_costs_a_client(
   }
 }
 
-// Whether these histories have the same visits, leave, branches and terms through `day`, and judge
-// the stylist called `name` by the same rules and decisions. Afterward they may differ in any way.
+// Whether these histories have the same visits, leave, branches, leavers and terms through `day`,
+// and judge the stylist called `name` by the same rules and decisions. Afterward they may differ in
+// any way.
 pub spec fn History.shares_a_past(self, other: History, name: Str, day: Date) -> Bool {
   clients.share_a_past(@rules, @visits, other.rules, other.visits, day)
     and chain.have_the_same_past(@rules.levels, other.rules.levels, day)
@@ -148,6 +149,7 @@ pub proof fn a_promotion_never_changes(
   require standing.career.promotions.get(rank) is some(promotion)
     and promotion.date.day_number() <= day.day_number() + 1
     and promotion.date <= other_on
+    and other.stylist_called(name)?.left_before(promotion.date) is none
   claim same.career.promotions.get(rank) == standing.career.promotions[rank]
 
   same_past_same_facts(history, other, name, day)

@@ -30,7 +30,7 @@ pub type History {
 
 // One stylist's part of the history, from every branch.
 type Book { stylist: Stylist, cohorts: Cohorts }
-  claim @stylist.has_sound_decisions()
+  claim @stylist.has_sound_decisions() and @stylist.ends_by_last_day()
 
 pub data Standing {
   name: Text,
@@ -67,12 +67,24 @@ pub fn History.new(take rules: Chain, take visits: List<Visit>) -> History fails
 // Returns every stylist who hasn't left, in the order that the chain lists them. Here and below,
 // visits after `on` make no difference.
 pub fn History.standings(self, on: Date) -> List<Standing> {
-  claim result.size == @staff(on).size
-  claim every at, standing in result { @is_standing(standing, @staff(on)[at], on) }
+  claim result.size == still_there(@rules.stylists, on).size
+  claim every at, standing in result {
+    @is_standing(standing, still_there(@rules.stylists, on)[at], on)
+  }
 
-  @books.filter_map((_, book) => {
-    if book.stylist.left_before(on) is none { book.standing(@rules, @visit_days, on) } else { none }
-  })
+  var standings = List<Standing>()
+  for at, stylist in @rules.stylists {
+    invariant standings.size == still_there(@rules.stylists[..at], on).size
+    invariant every done, standing in standings {
+      @is_standing(standing, still_there(@rules.stylists[..at], on)[done], on)
+    }
+
+    if stylist.left_before(on) is none {
+      standings.push(@books[stylist.name].standing(@rules, @visit_days, on))
+    }
+  }
+
+  standings
 }
 
 // Returns the stylists who have an open review. The earliest last day comes first and those with no
@@ -194,7 +206,10 @@ fn month_so_far(cohort: Cohort, stylist: Str, on: Date) -> Month? {
 
 fn open_books(rules: Chain, everyone: [Frozen<NewClient>]) -> Map<Text, Book> {
   proved require rules.stylists.all_distinct(stylist => stylist.name)
-  proved require every stylist in rules.stylists { stylist.has_sound_decisions() }
+  proved require every stylist in rules.stylists {
+    stylist.has_sound_decisions() and stylist.ends_by_last_day()
+  }
+
   claim result.size == rules.stylists.size and every at, entry in result.entry_list() {
     entry.key == rules.stylists[at].name and entry.value.is_for(rules.stylists[at], everyone)
   }
@@ -213,7 +228,7 @@ fn open_books(rules: Chain, everyone: [Frozen<NewClient>]) -> Map<Text, Book> {
 }
 
 fn Book.new(stylist: Stylist, concerned: [Frozen<NewClient>]) -> Book {
-  proved require stylist.has_sound_decisions()
+  proved require stylist.has_sound_decisions() and stylist.ends_by_last_day()
 
   counted = concerned.filter(client => client.first_visit.date >= stylist.since)
   Book { stylist, cohorts: evidence.group_by_month(counted) }
@@ -237,8 +252,8 @@ pub spec fn History.stylist_called(self, name: Str) -> Stylist? {
   @rules.stylists.first_where(stylist => stylist.name == name)
 }
 
-pub spec fn History.staff(self, on: Date) -> [Stylist] {
-  @rules.stylists.filter(stylist => stylist.left_before(on) is none)
+pub spec fn still_there(stylists: [Stylist], on: Date) -> [Stylist] {
+  stylists.filter(stylist => stylist.left_before(on) is none)
 }
 
 pub spec fn History.is_standing(self, standing: Standing, stylist: Stylist, on: Date) -> Bool {

@@ -262,11 +262,33 @@ proof fn later_events_are_ignored(
       client.window.last_day,
       day.day_number(),
     )
+    prove every visit in client.returns() {
+      client.stylist.left_before(visit.date) == same.stylist.left_before(visit.date)
+    }
+
+    same_returns_same_handovers(client, same)
     prove client.earner_by_rule() == same.earner_by_rule()
     prove client.came_back_to_old_branch() == same.came_back_to_old_branch()
     cover_is_known(client, day, on)
     cover_is_known(same, day, on)
   }
+}
+
+proof fn same_returns_same_handovers(client: NewClient, same: NewClient) {
+  require identical(client.returns(), same.returns()) and client.stylist.name == same.stylist.name
+  require every visit in client.returns() {
+    client.stylist.left_before(visit.date) == same.stylist.left_before(visit.date)
+  }
+
+  claim identical(client.handovers(), same.handovers())
+
+  filter_same(
+    client.returns(),
+    visit => visit.stylist != client.stylist.name
+      and client.stylist.left_before(visit.date) is not none,
+    visit => visit.stylist != same.stylist.name
+      and same.stylist.left_before(visit.date) is not none,
+  )
 }
 
 proof fn returns_are_known(visits: [Visit], first: Date, last_day: Int, day: Int) {

@@ -160,14 +160,17 @@ proof fn is_promised_that_day(facts: Facts, on: Date, promise: Promise) {
 }
 
 pub proof fn comes_after_since(career: Career, facts: Facts, on: Date) {
+  spec until = facts.stylist.stays_until(on)
+
   require career.follows_from(facts, on)
-  claim every promotion in career.promotions { facts.stylist.since < promotion.date <= on }
-  claim every review in career.reviews { facts.stylist.since < review.opened <= on }
-  claim every promise in career.promises { facts.stylist.since < promise.date <= on } by {
-    is_promised_that_day(facts, on, promise)
+
+  claim every promotion in career.promotions { facts.stylist.since < promotion.date <= until }
+  claim every review in career.reviews { facts.stylist.since < review.opened <= until }
+  claim every promise in career.promises { facts.stylist.since < promise.date <= until } by {
+    is_promised_that_day(facts, until, promise)
   }
 
-  is_in_the_past(facts, on)
+  is_in_the_past(facts, until)
 }
 
 pub proof fn is_due_after_its_days(career: Career, facts: Facts, on: Date) {
@@ -211,6 +214,7 @@ proof fn is_fresh_evidence(
 pub proof fn starts_afresh(career: Career, facts: Facts, decision: Decision, on: Date) {
   require career.follows_from(facts, on)
   require facts.stylist.decisions.has(decision) and facts.stylist.since < decision.date <= on
+  require facts.stylist.ends_by_last_day()
   claim career.evidence.has_no_month_before(decision.date)
   claim every promotion in career.promotions {
     promotion.date <= decision.date or promotion.evidence.has_no_month_before(decision.date)
@@ -220,8 +224,9 @@ pub proof fn starts_afresh(career: Career, facts: Facts, decision: Decision, on:
     review.opened <= decision.date or review.evidence.has_no_month_before(decision.date)
   }
 
-  course = facts.course(on)
-  is_in_the_past(facts, on)
+  course = facts.record(on)
+  is_in_the_past(facts, facts.stylist.stays_until(on))
+  is_fresh_evidence(career.evidence, facts, course.first_month, on, decision)
   prove every at, promotion in career.promotions {
     promotion.date <= decision.date or promotion.evidence.has_no_month_before(decision.date)
   } by {
@@ -245,11 +250,12 @@ pub proof fn promotion_makes_a_promise(career: Career, facts: Facts, on: Date, a
     price: career.promotions[at].from.price,
   })
 
-  turn = facts.course(on).promotions[at]
+  until = facts.stylist.stays_until(on)
+  turn = facts.course(until).promotions[at]
   prove facts.is_promotion(career.promotions[at], turn)
-  is_in_the_past(facts, on)
-  is_promoted_that_morning(facts, on, at, turn)
-  only_grows(facts, turn.date, on)
+  is_in_the_past(facts, until)
+  is_promoted_that_morning(facts, until, at, turn)
+  only_grows(facts, turn.date, until)
 }
 
 // Careers that agree on the day before a promotion both have it, and all those before it.
@@ -265,16 +271,17 @@ pub proof fn same_facts_same_promotion(
 ) {
   require career.follows_from(facts, on) and same.follows_from(other, other_on)
   require facts.agree_through(other, day) and 0 <= at < career.promotions.size
-  require career.promotions[at].date <= other_on
+  require career.promotions[at].date <= other.stylist.stays_until(other_on)
   require career.promotions[at].date.day_number() <= day.day_number() + 1
   claim same.promotions.get(at) == career.promotions[at]
 
-  turn = facts.course(on).promotions[at]
+  until = facts.stylist.stays_until(on)
+  turn = facts.course(until).promotions[at]
   prove facts.is_promotion(career.promotions[at], turn)
-  is_in_the_past(facts, on)
-  is_promoted_that_morning(facts, on, at, turn)
+  is_in_the_past(facts, until)
+  is_promoted_that_morning(facts, until, at, turn)
   mornings_alike(facts, other, day, turn.date)
-  only_grows(other, turn.date, other_on)
+  only_grows(other, turn.date, other.stylist.stays_until(other_on))
   prove other.is_promotion(same.promotions[at], turn)
   eve = eve_of(turn.date)
   levels_alike(facts, other, day, turn.rank, eve)
@@ -300,16 +307,16 @@ pub proof fn same_facts_same_promise(
   promise: Promise,
 ) {
   require career.follows_from(facts, on) and same.follows_from(other, other_on)
-  require career.promises.has(promise) and promise.date <= other_on
+  require career.promises.has(promise) and promise.date <= other.stylist.stays_until(other_on)
   require facts.agree_through(other, eve_of(promise.date))
   require facts.stylist.decision_on(promise.date) is none
     or facts.stylist.decision_on(promise.date) == other.stylist.decision_on(promise.date)
   claim same.promises.has(promise)
 
   date = promise.date
-  is_promised_that_day(facts, on, promise)
+  is_promised_that_day(facts, facts.stylist.stays_until(on), promise)
   mornings_alike(facts, other, eve_of(date), date)
-  only_grows(other, date, other_on)
+  only_grows(other, date, other.stylist.stays_until(other_on))
   if facts.stylist.decision_on(date) is not none {
     decisions_alike(facts, other, eve_of(date), facts.morning(date), date)
   }
@@ -357,9 +364,11 @@ pub proof fn same_facts_same_career(
     career == same
   }
 
-  course = facts.course(on)
-  courses_alike(facts, other, on, on)
-  is_in_the_past(facts, on)
+  course = facts.record(on)
+  prove facts.stylist.left_before(on) == other.stylist.left_before(on)
+  courses_alike(facts, other, on, facts.stylist.stays_until(on))
+  prove course == other.record(on)
+  is_in_the_past(facts, facts.stylist.stays_until(on))
   comes_after_since(career, facts, on)
   prove every at, promotion in career.promotions { same.promotions.get(at) == promotion } by {
     same_facts_same_promotion(career, facts, on, same, other, on, on, at)

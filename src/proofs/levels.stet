@@ -256,8 +256,8 @@ proof fn career_has_grounds(career: Career, facts: Facts, on: Date) {
     falls_short(review.evidence.tally, review.level) and review.evidence.tally.waiting == 0
   }
 
-  course = facts.course(on)
-  turns_have_grounds(facts, on)
+  course = facts.record(on)
+  turns_have_grounds(facts, facts.stylist.stays_until(on))
   prove every at, promotion in career.promotions {
     earns(promotion.evidence.tally, promotion.to)
       and not falls_short(promotion.evidence.tally, promotion.from)
@@ -285,5 +285,7 @@ proof fn career_climbs(career: Career, facts: Facts, on: Date) {
   require career.follows_from(facts, on)
   claim if facts.stylist.decisions.size == 0 { career.has_only_climbed(facts, on) }
 
-  if facts.stylist.decisions.size == 0 { climbs_a_level_at_a_time(facts, on) }
+  if facts.stylist.decisions.size == 0 {
+    climbs_a_level_at_a_time(facts, facts.stylist.stays_until(on))
+  }
 }
