@@ -291,3 +291,9 @@ pub spec fn Stylist.differs_by_decisions(self, other: Stylist, day: Date) -> Boo
   other == Stylist { ..self, decisions: other.decisions }
     and every date: Date { day <= date or @decision_on(date) == other.decision_on(date) }
 }
+
+// Whether all that sets two records of a stylist apart is a last day on or after `day`.
+pub spec fn Stylist.differs_by_leaving(self, other: Stylist, day: Date) -> Bool {
+  other == Stylist { ..self, left: other.left }
+    and (@left == other.left or @left_before(day) is none and other.left_before(day) is none)
+}

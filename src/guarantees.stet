@@ -538,3 +538,73 @@ pub proof fn a_decision_starts_the_evidence_afresh(
 
   levels.starts_afresh(standing.career, history.facts(stylist), decision, on)
 }
+
+// Whether all that sets these histories apart is last days on or after `day`.
+pub spec fn History.differs_by_leaving(self, other: History, day: Date) -> Bool {
+  identical(@visits, other.visits)
+    and other.rules == Chain { ..@rules, stylists: other.rules.stylists }
+    and @rules.stylists.size == other.rules.stylists.size
+    and every at, stylist in @rules.stylists {
+      stylist.differs_by_leaving(other.rules.stylists[at], day)
+    }
+}
+
+// Rule 12. Through a stylist's last day, they and each colleague have the career that they'd have
+// had without it, and any client pays what they would have.
+pub proof fn a_last_day_keeps_the_days_up_to_it(
+  history: History,
+  standing: Standing,
+  quote: Quote,
+  left: History,
+  same: Standing,
+  same_quote: Quote,
+  name: Str,
+  client: Str,
+  last_day: Date,
+  on: Date,
+) {
+  require history.standing(name, on) == standing and history.quote(name, client, on) == quote
+  require left.standing(name, on) == same and left.quote(name, client, on) == same_quote
+  require history.differs_by_leaving(left, last_day) and on <= last_day
+  claim standing.career == same.career and quote.price() == same_quote.price()
+
+  last_days_leave_the_past_alone(history, left, name, last_day, on)
+  a_career_depends_only_on_the_past(history, standing, left, same, name, on)
+  quote_follows_standing(history, standing, quote, name, client, on)
+  quote_follows_standing(left, same, same_quote, name, client, on)
+}
+
+// Rule 13. Nor is a review of theirs left open.
+pub proof fn nobody_is_judged_after_their_last_day(
+  history: History,
+  stylist: Stylist,
+  standing: Standing,
+  last_day: Date,
+  on: Date,
+) {
+  require history.stylist_called(stylist.name) == stylist and stylist.left == last_day
+  require history.standing(stylist.name, on) == standing
+  claim every promotion in standing.career.promotions { promotion.date <= last_day }
+  claim every review in standing.career.reviews { review.opened <= last_day }
+  claim if last_day < on {
+    standing.career.open_review() is none and standing.career.status == :left(last_day)
+  }
+
+  levels.comes_after_since(standing.career, history.facts(stylist), on)
+}
+
+// Rule 6 outlasts a stylist's leaving. They keep the level and the promises of their last day.
+pub proof fn a_promise_outlasts_the_last_day(
+  history: History,
+  stylist: Stylist,
+  final: Standing,
+  last_day: Date,
+  standing: Standing,
+  on: Date,
+) {
+  require history.stylist_called(stylist.name) == stylist and stylist.left == last_day
+  require history.standing(stylist.name, last_day) == final
+  require history.standing(stylist.name, on) == standing and last_day <= on
+  claim standing.career.promises == final.career.promises
+  claim standing.career.level.name == final.career.level.name
+}

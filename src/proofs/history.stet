@@ -305,6 +305,29 @@ proof fn decisions_leave_the_past_alone(
   namesakes_differ_by_decisions(history, decided, date)
 }
 
+proof fn namesakes_differ_by_leaving(history: History, left: History, day: Date) {
+  require history.differs_by_leaving(left, day)
+  claim every stylist in history.rules.stylists {
+    every same in left.rules.stylists {
+      stylist.name != same.name or stylist.differs_by_leaving(same, day)
+    }
+  }
+}
+
+proof fn last_days_leave_the_past_alone(
+  history: History,
+  left: History,
+  name: Str,
+  last_day: Date,
+  day: Date,
+) {
+  require history.differs_by_leaving(left, last_day) and day <= last_day
+  require history.stylist_called(name) is not none and left.stylist_called(name) is not none
+  claim history.shares_a_past(left, name, day) and history.has_the_deadlines_of(left, name)
+
+  namesakes_differ_by_leaving(history, left, last_day)
+}
+
 proof fn quote_follows_standing(
   history: History,
   standing: Standing,
