@@ -30,7 +30,7 @@ It exits with 1 for a mistake in the data or an unknown stylist, 2 for a wrong o
 | `evidence_months` | How many months of new clients a stylist is judged on, at most. |
 | `levels` | Lowest first. Each has a `price`, and the `min_return_percent` that it takes to reach and to hold it, which is only judged on `min_clients` or more. It may have `changes`, as below. |
 | `old_price` | A client who saw the stylist on `min_visits` days before a promotion, the first at least `min_days` before it, keeps the old price for `keep_days`. That's the lower level's price on the day before the promotion. |
-| `stylists` | Each one's first `branch`, the `level` that the chain gave them on `since`, and any `leave`, `transfers` and `decisions`. Leave includes both its dates, and may have no `to`. |
+| `stylists` | Each one's first `branch`, the `level` that the chain gave them on `since`, and any `leave`, `transfers` and `decisions`. Leave includes both its dates, and may have no `to`. One who has gone has `left`, their last day. |
 | `review_days` | Optional. How many days a review lasts, outside the stylist's leave. |
 
 To change a level's terms, add to its `changes`. Editing its own fields would rewrite past promotions and old prices.
@@ -51,7 +51,7 @@ A client is new once, at their first visit to any branch. Their window is the lo
 3. **Excused by transfer:** in the window, they came back to the branch that the stylist had left.
 4. **Lost.**
 
-If they weren't kept, the first other stylist that they asked for in the window has **won** them. A stylist's return rate is kept and won, out of kept, won and lost.
+If they weren't kept, the first other stylist that they asked for in the window has **won** them, unless they were handed over when their stylist left, as below. A stylist's return rate is kept and won, out of kept, won and lost.
 
 New clients are grouped by the month of their first visit. A month closes when it's over and none of its clients is waiting, and the evidence is the latest closed months at the stylist's present level. If on the last day of a month it meets the next level's requirements for that day, the stylist moves up the next day. They fall short when it has enough clients for their own level, but too few returns. The price and status shown go by the terms in force on `--on`. [NOTES.md](NOTES.md) has the finer points and the open questions.
 
@@ -91,9 +91,24 @@ From that day he's a Junior, and `stylist Ben` includes:
 
 A decision may give a lower level, the same one or a higher one, and needs no review or evidence. It closes any open review, and evidence starts afresh from the months that begin on or after it. On the first of a month, it comes after that day's promotion, opening or clearing. A move up gives old prices as a promotion would. Decisions may be in any order, but each needs a date of its own, after the stylist's `since`.
 
+## When a stylist leaves
+Keep their entry and their visits, and give them their last day with the chain:
+
+    "left": "2026-06-15"
+
+It's refused if their `since`, a transfer, a decision or any day of their leave comes after it, as leave with no end always does. So if you recorded a leaver with such leave, take it out. That lets the windows that it paused close, which can change answers from its first day on. `left` itself changes no answer for the last day or an earlier one. After it:
+
+- `levels` lists neither them nor their old prices.
+- They aren't promoted, and no review of theirs opens or is cleared. One that's open closes, with the Result `left 2026-06-15`, so `reviews` doesn't list it.
+- `stylist` still shows their whole record, with the Status `left 2026-06-15`. `price` still answers, at their last level and with any old price.
+- Their new clients' windows run on, and each is kept, excused or lost for them as usual.
+- The first colleague to see one of those clients again, after the last day and inside the window, at any branch, wins them. That's `won by handover`, or `won by request` if they're also the first that the client asked for. Like any won client, they count for the colleague once the window closes, in the month of their first visit.
+
+A return is only credited once. So a client that the leaver kept isn't handed over, and one who is handed over isn't won by another colleague that they asked for.
+
 ## What it can't record
 - **A change to `review_days`.** It has no date, so editing it moves the last day of every review, including past ones.
-- **That a stylist has left.** Give them leave with no `to`. They're still listed, their last new clients wait forever, and no colleague can win those clients.
+- **That a stylist left and came back.** They have one `left`, so record the time away as leave.
 
 ## Using the library
 In your own Stet project, run `stet add DIR salon/stylist_levels`, where DIR is this folder. [stylist_levels.stet](stylist_levels.stet) lists what you can import. The library reads no files and no clock.
@@ -106,32 +121,33 @@ In your own Stet project, run `stet add DIR salon/stylist_levels`, where DIR is 
       history.open_reviews(on).map(one => one.name)
     }
 
-A History also has `standings`, for everyone, and `standing`, `months` and `quote`, for one stylist, in [src/history.stet](src/history.stet). A standing's `career` has the stylist's `status`, `promotions`, `reviews` and `decisions`. You can build the `Chain` and its `Visit`s as plain records, in place of reading them, with a `LevelChange` for each change and a `Decision` for each decision. A `Level` in an answer has the terms of one day, and no `changes`: the day that you asked about, or in a `Promotion`, a `Review` or an `AppliedDecision`, the day before it.
+A History also has `standings`, for everyone who hasn't left, and `standing`, `months` and `quote`, for any one stylist, in [src/history.stet](src/history.stet). A standing's `career` has the stylist's `status`, `promotions`, `reviews` and `decisions`. A leaver's status is `:left(last_day)`, as is the result of a review that their leaving closed. A tally's `won` counts the outcomes `:won`, which is by request, and `:won_by_handover`. You can build the `Chain` and its `Visit`s as plain records, in place of reading them, with a `LevelChange` for each change and a `Decision` for each decision. A `Level` in an answer has the terms of one day, and no `changes`: the day that you asked about, or in a `Promotion`, a `Review` or an `AppliedDecision`, the day before it.
 
 ## What's proved, and what's tested
 The proofs run from the `Chain` and `Visit`s that a History is given to the answers that it returns, for any chain and any date.
 
 Proved, of those answers:
-- Input is refused exactly when a name is unknown, a stylist or level is repeated, a stylist has two transfers or two decisions on one day, a decision isn't after their `since`, or a level has two changes on one day.
+- Input is refused exactly when a name is unknown, a stylist or level is repeated, a stylist has two transfers or two decisions on one day, a decision isn't after their `since`, their `since`, a transfer, a decision or leave comes after their last day, or a level has two changes on one day.
 - Each client is judged once, on all of their own visits, with the stylist of their first, and the longest window among that day's services. A window has exactly its number of days outside that stylist's leave.
-- Who is waiting, kept, won, excused or lost is exactly as "How it decides" says. `months` shows each of a stylist's clients in the month of their first visit, with the right counts.
+- Who is waiting, kept, won, excused or lost is exactly as "How it decides" and "When a stylist leaves" say, and so is how they were won. `months` shows each of a stylist's clients in the month of their first visit, with the right counts.
 - Evidence is exactly the latest closed months, since the last promotion or decision, in which a client counts. Its counts are those of the stylist's real clients.
 - On any day, each of a level's terms is that of the latest change so far that gives it, or else the level's own.
-- A stylist is promoted one level the day after each month that ends with them meeting its requirements and not falling short, by that last day's terms, and at no other time. Otherwise their level changes only by a decision, on its date.
-- Reviews open, are cleared and are decided exactly as "Reviews and decisions" says, with the evidence that opened them and the right last day. So are the statuses for a review that's coming, open, overdue or about to clear. `open_reviews` lists everyone who has one, and nobody else.
+- A stylist is promoted one level the day after each month that ends with them meeting its requirements and not falling short, by that last day's terms, unless they have left by then, and at no other time. Otherwise their level changes only by a decision, on its date.
+- Reviews open, are cleared and are decided exactly as "Reviews and decisions" says, until the stylist leaves, with the evidence that opened them and the right last day. So are the statuses for a review that's coming, open, overdue or about to clear. `open_reviews` lists everyone who has one, and nobody else.
 - A client pays the lowest of the level's present price and the old prices that they're still promised, going by the days on which they saw that stylist. Each is the price of the level that was left, on the day before a promotion or a move up. The last day shown is that of a promise of that price. Everyone with an old price is listed, and nobody else. Promises are worked out from the chain as it is now, so a backdated change or decision, or an edit to a level's own fields, `old_price` or a stylist's `since`, can change or end them.
-- A stylist is shown at the branch of their latest transfer, and as on leave exactly when they are.
+- A stylist is shown at the branch of their latest transfer, and as on leave exactly when they are. `standings` lists each stylist through their last day, and not after it.
 
 Also proved, in [src/guarantees.stet](src/guarantees.stet):
 - Nobody is shown as lost until the last day of their window has passed, and that of every service from their first day.
 - No client is shown as kept or won for two stylists.
 - A client who has seen someone else during a stylist's leave isn't shown as lost to that stylist. Excusing them can still delay a promotion or bring on a review, by changing which clients are evidence.
-- A promotion keeps its date, levels and evidence, whatever visits, leave, transfers, decisions or changes to levels are dated from its first day on. This doesn't cover backdated records, or an edit to the list of levels, their own fields, the windows, `evidence_months` or that stylist's `level` or `since`, any of which can change it.
-- On a day before a change's `from`, each stylist has the level, terms, promotions, evidence, reviews and status that they'd have had without it, and each client pays the same. So it is on a day before a decision.
+- A promotion keeps its date, levels and evidence, whatever visits, leave, transfers, decisions, last days or changes to levels are dated from its first day on. This doesn't cover backdated records, or an edit to the list of levels, their own fields, the windows, `evidence_months` or that stylist's `level` or `since`, any of which can change it.
+- On a day before a change's `from`, each stylist has the level, terms, promotions, evidence, reviews and status that they'd have had without it, and each client pays the same. So it is on a day before a decision, and on or before anyone's last day.
 - Whatever changes are dated from the first day of a promotion or a move up on, a longtime client pays no more than it promised them while that runs, and no more than the level's present price.
 - A decision never takes away a promise that was made by its date, even by that day's promotion. The client pays no more than that on any day that it runs.
 - A decision is only due when the stylist falls short, and has had all of their `review_days` outside leave by the day before.
 - From a decision on, no month that began before it is evidence, whether for the status, a later promotion or a later review.
+- Nobody is promoted, or has a review opened, after their last day. From the next day they're shown as having left, with no open review, and keep the level and the promises that they had.
 - On the day of a transfer, a stylist has the level, evidence and reviews that they'd have had by staying. Afterward, given the same visits, it can only decide whether a client whose window hadn't closed is lost or excused. Excused clients aren't counted, so that can bring a later promotion forward or put it off.
 
 The proofs cover calls that return, and don't rule out a panic. They take Stet's own library as correct.
@@ -139,10 +155,12 @@ The proofs cover calls that return, and don't rule out a panic. They take Stet's
 Only tested:
 - Reading the two files and the command line, including the refusal of line breaks, and what the command prints, warns of and exits with.
 - That a change or a decision alters nothing else in the `standings` of an earlier day, such as an old price's last day.
+- That a last day alters nothing else in the `standings` or `months` of that day or an earlier one.
+- That a chain with no leavers gets the answers that it got before `left` was added.
 - That another project can add the library and call it.
 - The order of open reviews, of old prices and of a month's clients, that nobody's review or old price is listed twice, and that of two promises of one price, the longer is shown.
 - That nothing panics, on generated chains, damaged files and a million visits.
 
-The tests also compare History with a day-by-day model that shares no code with it or its claims, on generated chains whose levels may be easier or cheaper than those below, and change over time, and whose stylists have reviews and decisions.
+The tests also compare History with a day-by-day model that shares no code with it or its claims, on generated chains whose levels may be easier or cheaper than those below, and change over time, and whose stylists have reviews, decisions and last days.
 
 Checked at run time: numbers' ranges and the order of a leave's dates, as they're read, and that the visits given to `NewClient.new` are in order.
