@@ -262,9 +262,6 @@ proof fn later_events_are_ignored(
       client.window.last_day,
       day.day_number(),
     )
-    prove every visit in client.returns() {
-      client.stylist.left_before(visit.date) == same.stylist.left_before(visit.date)
-    }
 
     same_returns_same_handovers(client, same)
     prove client.earner_by_rule() == same.earner_by_rule()

@@ -226,7 +226,6 @@ pub proof fn starts_afresh(career: Career, facts: Facts, decision: Decision, on:
 
   course = facts.record(on)
   is_in_the_past(facts, facts.stylist.stays_until(on))
-  is_fresh_evidence(career.evidence, facts, course.first_month, on, decision)
   prove every at, promotion in career.promotions {
     promotion.date <= decision.date or promotion.evidence.has_no_month_before(decision.date)
   } by {
