@@ -51,7 +51,7 @@ A client is new once, at their first visit to any branch. Their window is the lo
 3. **Excused by transfer:** in the window, they came back to the branch that the stylist had left.
 4. **Lost.**
 
-If they weren't kept, the first other stylist that they asked for in the window has **won** them, unless they were handed over when their stylist left, as below. A stylist's return rate is kept and won, out of kept, won and lost.
+If they weren't kept, the first other stylist that they asked for in the window has **won** them, unless they were handed over when their stylist left, as below. A stylist's return rate is kept and won, out of kept, won and lost. A client who first came before a stylist's `since` never counts for or against that stylist, and isn't listed among their new clients.
 
 New clients are grouped by the month of their first visit. A month closes when it's over and none of its clients is waiting, and the evidence is the latest closed months at the stylist's present level. If on the last day of a month it meets the next level's requirements for that day, the stylist moves up the next day. They fall short when it has enough clients for their own level, but too few returns. The price and status shown go by the terms in force on `--on`. [NOTES.md](NOTES.md) has the finer points and the open questions.
 
@@ -104,11 +104,11 @@ It's refused if their `since`, a transfer, a decision or any day of their leave 
 - Their new clients' windows run on, and each is kept, excused or lost for them as usual.
 - The first colleague to see one of those clients again, after the last day and inside the window, at any branch, wins them. That's `won by handover`, or `won by request` if they're also the first that the client asked for. Like any won client, they count for the colleague once the window closes, in the month of their first visit.
 
-A return is only credited once. So a client that the leaver kept isn't handed over, and one who is handed over isn't won by another colleague that they asked for.
+A return is only credited once. So a client that the leaver kept isn't handed over, and one who is handed over isn't won by another colleague that they asked for. If the first colleague to see them has a `since` after the client's first visit, as a replacement may, nobody gets the credit.
 
 ## What it can't record
 - **A change to `review_days`.** It has no date, so editing it moves the last day of every review, including past ones.
-- **That a stylist left and came back.** They have one `left`, so record the time away as leave.
+- **That a stylist left and came back.** They have one `left`, so record the time away as leave. Taking out `left` undoes their handovers, and with them any colleague's promotion and old prices that rested on those.
 
 ## Using the library
 In your own Stet project, run `stet add DIR salon/stylist_levels`, where DIR is this folder. [stylist_levels.stet](stylist_levels.stet) lists what you can import. The library reads no files and no clock.
@@ -124,26 +124,32 @@ In your own Stet project, run `stet add DIR salon/stylist_levels`, where DIR is 
 A History also has `standings`, for everyone who hasn't left, and `standing`, `months` and `quote`, for any one stylist, in [src/history.stet](src/history.stet). A standing's `career` has the stylist's `status`, `promotions`, `reviews` and `decisions`. A leaver's status is `:left(last_day)`, as is the result of a review that their leaving closed. A tally's `won` counts the outcomes `:won`, which is by request, and `:won_by_handover`. You can build the `Chain` and its `Visit`s as plain records, in place of reading them, with a `LevelChange` for each change and a `Decision` for each decision. A `Level` in an answer has the terms of one day, and no `changes`: the day that you asked about, or in a `Promotion`, a `Review` or an `AppliedDecision`, the day before it.
 
 ## What's proved, and what's tested
-The proofs run from the `Chain` and `Visit`s that a History is given to the answers that it returns, for any chain and any date.
+The proofs cover the library's answers, for any chain, visits and date, once the two files have been read.
 
-Proved, of those answers:
-- Input is refused exactly when a name is unknown, a stylist or level is repeated, a stylist has two transfers or two decisions on one day, a decision isn't after their `since`, their `since`, a transfer, a decision or leave comes after their last day, or a level has two changes on one day.
+Every answer is worked out afresh from the records as they are now. So nothing below protects a past promotion or an old price from a backdated record, such as a visit or a last day that's entered late, or from taking a record out. The same goes for editing what has no date of its own: the list of levels, their own fields, the windows, `evidence_months`, `old_price`, or a stylist's first `branch`, `level` or `since`.
+
+Proved:
+- Records that have been read are refused for these mistakes, and no others:
+  - a stylist, branch, service or level that's unknown, or a stylist or level that's listed twice
+  - two changes to a level on one day, or two transfers or two decisions for a stylist on one day
+  - a decision on or before the stylist's `since`
+  - a `since`, a transfer, a decision or leave after the stylist's last day
 - Each client is judged once, on all of their own visits, with the stylist of their first, and the longest window among that day's services. A window has exactly its number of days outside that stylist's leave.
-- Who is waiting, kept, won, excused or lost is exactly as "How it decides" and "When a stylist leaves" say, and so is how they were won. `months` shows each of a stylist's clients in the month of their first visit, with the right counts.
-- Evidence is exactly the latest closed months, since the last promotion or decision, in which a client counts. Its counts are those of the stylist's real clients.
+- Who is waiting, kept, won, excused or lost is exactly as "How it decides" and "When a stylist leaves" say, and so is how they were won. `months` shows each client who first came on or after the stylist's `since`, in the month of that visit, with the right counts. Earlier clients don't count for the stylist, even by request or handover.
+- Evidence is exactly the latest closed months in which a client counts, up to `evidence_months` of them, since the last promotion or decision. Its counts are right.
 - On any day, each of a level's terms is that of the latest change so far that gives it, or else the level's own.
-- A stylist is promoted one level the day after each month that ends with them meeting its requirements and not falling short, by that last day's terms, unless they have left by then, and at no other time. Otherwise their level changes only by a decision, on its date.
+- When a month ends with a stylist meeting the next level's requirements and not falling short, by that day's terms, they move up one level the next day, unless they have left. Otherwise their level changes only by a decision, on its date.
 - Reviews open, are cleared and are decided exactly as "Reviews and decisions" says, until the stylist leaves, with the evidence that opened them and the right last day. So are the statuses for a review that's coming, open, overdue or about to clear. `open_reviews` lists everyone who has one, and nobody else.
-- A client pays the lowest of the level's present price and the old prices that they're still promised, going by the days on which they saw that stylist. Each is the price of the level that was left, on the day before a promotion or a move up. The last day shown is that of a promise of that price. Everyone with an old price is listed, and nobody else. Promises are worked out from the chain as it is now, so a backdated change or decision, or an edit to a level's own fields, `old_price` or a stylist's `since`, can change or end them.
+- A client pays the lowest of the level's present price and the old prices that they're still promised, going by the days on which they saw that stylist. Each is the price of the level that was left, on the day before a promotion or a move up. The last day shown is that of a promise of that price. A stylist's standing lists every client who has an old price, and nobody else.
 - A stylist is shown at the branch of their latest transfer, and as on leave exactly when they are. `standings` lists each stylist through their last day, and not after it.
 
 Also proved, in [src/guarantees.stet](src/guarantees.stet):
 - Nobody is shown as lost until the last day of their window has passed, and that of every service from their first day.
 - No client is shown as kept or won for two stylists.
-- A client who has seen someone else during a stylist's leave isn't shown as lost to that stylist. Excusing them can still delay a promotion or bring on a review, by changing which clients are evidence.
-- A promotion keeps its date, levels and evidence, whatever visits, leave, transfers, decisions, last days or changes to levels are dated from its first day on. This doesn't cover backdated records, or an edit to the list of levels, their own fields, the windows, `evidence_months` or that stylist's `level` or `since`, any of which can change it.
-- On a day before a change's `from`, each stylist has the level, terms, promotions, evidence, reviews and status that they'd have had without it, and each client pays the same. So it is on a day before a decision, and on or before anyone's last day.
-- Whatever changes are dated from the first day of a promotion or a move up on, a longtime client pays no more than it promised them while that runs, and no more than the level's present price.
+- From the day that a client sees someone else during a stylist's leave, they aren't shown as lost to that stylist. A review that opened earlier still counts them as it did. Excusing them can still delay a promotion or bring on a review, by changing which clients are evidence.
+- A promotion keeps its date, levels and evidence, whatever visits, leave, transfers, decisions, last days or changes to levels are dated from its first day on.
+- Before its date, a change to a level or a decision alters nobody's level, terms, promotions, evidence, reviews or status, and no price that a client pays. Nor does a `left`, up to and including that last day.
+- While an old price runs, the client pays no more than that, and no more than the level's present price. No change to a level undoes this, if it's dated on or after the promotion or move up.
 - A decision never takes away a promise that was made by its date, even by that day's promotion. The client pays no more than that on any day that it runs.
 - A decision is only due when the stylist falls short, and has had all of their `review_days` outside leave by the day before.
 - From a decision on, no month that began before it is evidence, whether for the status, a later promotion or a later review.
