@@ -665,6 +665,100 @@ test "a colleague who leaves too keeps the clients they won, but isn't promoted"
   })
 }
 
+const cleos_leave = `"leave": [{"from": "2026-03-01", "to": "2026-04-30"}]`
+
+test "a client who asks for a leaver and sees their own stylist is kept" with scenarios {
+  visits = """
+    date,client,stylist,branch,service,requested
+    2026-01-10,Jon,Ben,Harbor,cut,
+    2026-01-10,Kim,Ben,Harbor,cut,
+    2026-01-10,Lou,Ben,Harbor,cut,
+    2026-02-10,Jon,Ben,Harbor,cut,Cleo
+    2026-02-10,Kim,Ben,Harbor,cut,Cleo
+    2026-02-10,Lou,Ben,Harbor,cut,Cleo
+    2026-03-25,Ivy,Ana,Market,cut,
+
+    """
+  expected = """
+    Levels on 2026-04-01
+    Stylist  Branch  Level   Price  Since       Returned       Status
+    Ana      Market  Junior  28.00  2026-01-01  -              Senior takes 3 clients
+    Ben      Harbor  Senior  38.00  2026-01-01  3 of 3 (100%)  Master takes 4 clients
+
+    """
+  with_examples(() => {
+    write_file("chain.json", example_chain.replace(cleos_leave, left("2026-01-31")))
+    write_file("visits.csv", visits)
+    expect ask("levels", on: "2026-04-01") == CommandResult { stdout: expected }
+  })
+}
+
+test "a request for a leaver counts on their last day, and not on the next" with scenarios {
+  visits = """
+    date,client,stylist,branch,service,requested
+    2026-01-10,Jon,Ben,Harbor,cut,
+    2026-01-12,Kim,Ben,Harbor,cut,
+    2026-01-14,Lou,Ben,Harbor,cut,
+    2026-01-16,Eli,Ana,Harbor,cut,
+    2026-01-18,Fay,Ana,Harbor,cut,
+    2026-01-31,Kim,Ana,Harbor,cut,Ben
+    2026-01-31,Fay,Ana,Harbor,cut,Ben
+    2026-02-01,Jon,Ana,Harbor,cut,Ben
+    2026-02-01,Eli,Ana,Harbor,cut,Ben
+    2026-02-10,Kim,Ana,Harbor,cut,
+    2026-02-10,Lou,Ana,Harbor,cut,Ben
+    2026-03-05,Lou,Ana,Market,cut,Ana
+    2026-03-25,Ivy,Ana,Market,cut,
+
+    """
+  anas = """
+    Levels on 2026-04-01
+    Stylist  Branch  Level   Price  Since       Returned  Status
+    Ana      Market  Senior  38.00  2026-04-01  -         Master takes 4 clients
+
+    Promotions
+    Date        To      Returned      Months
+    2026-04-01  Senior  3 of 4 (75%)  2026-01
+
+    New clients by month
+    Month    State   Kept  Won  Lost  Excused  Waiting
+    2026-01  closed     1    2     1        0        0
+    2026-03  open       0    0     0        0        1
+
+    New clients
+    Client  First visit  Window ends  Outcome
+    Jon     2026-01-10   2026-03-11   won by handover
+    Lou     2026-01-14   2026-03-15   won by request
+    Eli     2026-01-16   2026-03-17   kept
+    Fay     2026-01-18   2026-03-19   lost
+    Ivy     2026-03-25   2026-05-24   waiting
+
+    """
+  bens = """
+    Levels on 2026-04-01
+    Stylist  Branch  Level   Price  Since       Returned      Status
+    Ben      Harbor  Senior  38.00  2026-01-01  2 of 4 (50%)  left 2026-01-31
+
+    New clients by month
+    Month    State     Kept  Won  Lost  Excused  Waiting
+    2026-01  evidence     1    1     2        0        0
+
+    New clients
+    Client  First visit  Window ends  Outcome
+    Jon     2026-01-10   2026-03-11   lost
+    Kim     2026-01-12   2026-03-13   kept
+    Lou     2026-01-14   2026-03-15   lost
+    Fay     2026-01-18   2026-03-19   won by request
+
+    """
+  with_examples(() => {
+    write_leavers([("Ben", "2026-01-31")])
+    write_file("visits.csv", visits)
+    expect ask("stylist Ana", on: "2026-04-01") == CommandResult { stdout: anas }
+    expect ask("stylist Ben", on: "2026-04-01") == CommandResult { stdout: bens }
+  })
+}
+
 test "bad input exits with 1, and says where it is" with scenarios {
   with_examples(() => {
     expect ask(each("stylist Zed", "price Zed Dora"))
