@@ -19,6 +19,7 @@
 12. Giving a stylist a `left` that's accepted changes no answer for that day or an earlier one.
 13. Nobody is promoted, or has a review opened, after their last day.
 14. A chain in which nobody has `left` gets the answers that it got before a leaver could be recorded.
+15. Nobody keeps or wins a client by a request made after their last day.
 
 ## Other rules
 - A review is opened or cleared only on the first of a month, by the day before's evidence and terms. It never changes a level by itself, and only a decision or the stylist's leaving closes it at any other time.

@@ -608,3 +608,29 @@ pub proof fn a_promise_outlasts_the_last_day(
   claim standing.career.promises == final.career.promises
   claim standing.career.level.name == final.career.level.name
 }
+
+// Rule 15. Whoever is credited with a client served them at a return, or was asked for at one
+// before they had left. To win by request, it has to be the latter.
+pub proof fn no_late_request_earns_a_client(
+  history: History,
+  stylist: Stylist,
+  months: [Month],
+  on: Date,
+) {
+  require history.stylist_called(stylist.name) == stylist
+    and history.months(stylist.name, on) == months
+  claim every month in months {
+    every client in month.clients { client.is_earned_by(stylist, history.visits) }
+  }
+
+  rows_are_clients(history, stylist, months, on)
+}
+
+spec fn Client.is_earned_by(self, stylist: Stylist, visits: [Visit]) -> Bool {
+  @outcome is not (:kept | :won | :won_by_handover) or any visit in visits {
+    visit.client == @name
+      and @first_visit < visit.date
+      and (visit.stylist == stylist.name and @outcome is not :won
+        or visit.requested == stylist.name and stylist.left_before(visit.date) is none)
+  }
+}

@@ -204,9 +204,19 @@ data Case {
   win: Text = "won",
 }
 
+fn called(rules: Chain, name: Str) -> Stylist {
+  rules.stylists.first_where(stylist => stylist.name == name) else panic("known")
+}
+
+// Who the client asked for, unless they had gone.
+fn request(rules: Chain, visit: Visit) -> Text? {
+  name = try visit.requested
+  if is_gone(called(rules, name), visit.date) { none } else { name }
+}
+
 fn judge(rules: Chain, visits: [Visit], on: Date) -> Case {
   first = visits[0]
-  own = rules.stylists.first_where(stylist => stylist.name == first.stylist) else panic("known")
+  own = called(rules, first.stylist)
   case = Case { client: first.client, first: first.date, own: own.name, outcome: "waiting" }
 
   // Each service of the first day has its own window, and the client waits while any is open.
@@ -219,7 +229,7 @@ fn judge(rules: Chain, visits: [Visit], on: Date) -> Case {
   }
 
   returns = visits.filter(visit => first.date < visit.date <= last)
-  if returns.any(visit => (visit.requested else visit.stylist) == own.name) {
+  if returns.any(visit => (request(rules, visit) else visit.stylist) == own.name) {
     return Case { ..case, outcome: "kept", earner: own.name }
   }
 
@@ -233,7 +243,7 @@ fn judge(rules: Chain, visits: [Visit], on: Date) -> Case {
     "lost"
   }
 
-  asked_for: Text? = returns.filter_map(visit => visit.requested).first()
+  asked_for: Text? = returns.filter_map(visit => request(rules, visit)).first()
   for visit in returns {
     if is_gone(own, visit.date) and visit.stylist != own.name {
       win = if asked_for == visit.stylist { "won" } else { "won_by_handover" }
@@ -842,4 +852,21 @@ test "nobody is promoted or reviewed after their last day, or loses a promise" (
     expect career.reviews.all(review => review.opened <= last_day and review.result is not :open)
     expect career.promises == everyone(history, last_day)[at].career.promises
   }
+}
+
+test "asking for anyone who has gone changes no answer" (seed: u64, number: DayNumber) {
+  world = random_world(seed)
+  var rng = random.new(seed), asking = world.visits
+  for edit visit in asking {
+    gone = world.rules.stylists.filter(stylist => is_gone(stylist, visit.date))
+    if visit.requested is none and rng.choice(gone) is some(leaver) {
+      visit.requested = leaver.name
+    }
+  }
+
+  on = day(number)
+  history = History.new(world.rules, world.visits)
+  asked = History.new(world.rules, asking)
+  expect everyone(asked, on) == everyone(history, on)
+  for name in names { expect asked.months(name, on) == history.months(name, on) }
 }
