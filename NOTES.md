@@ -1,7 +1,6 @@
 # Notes
 
 ## Open questions
-- **Should a colleague win a client that the leaver kept?** The ticket gives a leaver's client to the first colleague to see them again, and also leaves the leaver's outcome as it was. For a kept client that's two credits, against rule 2. Here they stay kept and nobody wins them, even if they were only kept by asking for the leaver after the last day. The alternative is to take them from the leaver.
 - **Should a handover beat a request for another colleague?** Only one of the two can win the client, by rule 2. Here it's the first to see them after the last day, as the ticket says, even if the client asked for the other before, then or later. The alternative is to hand over only the clients who asked for nobody.
 
 ## Rules that must always hold
@@ -40,7 +39,7 @@
 - If two colleagues see a leaver's client on one day, the first listed wins them.
 - A handover is shown as `won by request` if that colleague is also the first that the client asked for in the window, at any visit.
 - A new client belongs to the stylist who served them, whoever they asked for.
-- A visit to a stylist who has left, or one that asks for them, is accepted and counts as usual.
+- A visit to a stylist who has left is accepted and counts as usual, so they can still keep or take over a client by seeing them.
 - A leaver's evidence still changes as windows close, and their price still follows changes to their last level.
 - The branch that a stylist has left is the one that they were based at on the client's first day. A return to it is excused only while they're based elsewhere.
 - A client whose first visit was before a stylist's `since` never counts for or against that stylist. So a newcomer who is the first to see a leaver's client gets no credit, and nor does the next colleague.

@@ -101,6 +101,7 @@ It's refused if their `since`, a transfer, a decision or any day of their leave 
 - `levels` lists neither them nor their old prices.
 - They aren't promoted, and no review of theirs opens or is cleared. One that's open closes, with the Result `left 2026-06-15`, so `reviews` doesn't list it.
 - `stylist` still shows their whole record, with the Status `left 2026-06-15`. `price` still answers, at their last level and with any old price.
+- A request for them counts as no request, for every rule. One made on their last day or earlier still counts.
 - Their new clients' windows run on, and each is kept, excused or lost for them as usual.
 - The first colleague to see one of those clients again, after the last day and inside the window, at any branch, wins them. That's `won by handover`, or `won by request` if they're also the first that the client asked for. Like any won client, they count for the colleague once the window closes, in the month of their first visit.
 

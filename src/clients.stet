@@ -6,6 +6,22 @@ import ./window
 
 part proofs/clients
 
+// A request for a stylist after their last day counts as no request. It's dropped before any rule
+// can see it.
+pub fn drop_late_requests(edit visits: List<Visit>, stylists: [Stylist]) {
+  proved require stylists.all_distinct(stylist => stylist.name)
+  claim identical(visits, without_late_requests(old visits, stylists))
+
+  last_days = Map.of(stylists, stylist => (Text(stylist.name), stylist.left))
+  for edit visit in visits {
+    if visit.requested is some(name)
+        and last_days.get(name) is some(some(last_day))
+        and last_day < visit.date {
+      visit.requested = none
+    }
+  }
+}
+
 // Of the visits on one day, the first listed stays first.
 pub fn sort_by_date(edit visits: List<Visit>) {
   claim identical(visits, by_date(old visits))
@@ -196,6 +212,18 @@ pub spec fn share_a_past(
         stylist.name != same.name or stylist.has_the_past_of(same, day)
       }
     }
+}
+
+pub spec fn without_late_requests(visits: [Visit], stylists: [Stylist]) -> [Visit] {
+  visits.map(visit => without_late_request(visit, stylists))
+}
+
+pub spec fn without_late_request(visit: Visit, stylists: [Stylist]) -> Visit {
+  is_late = any stylist in stylists {
+    visit.requested == stylist.name and stylist.left_before(visit.date) is not none
+  }
+
+  if is_late { Visit { ..visit, requested: none } } else { visit }
 }
 
 // Puts each visit after those that are on the same day or earlier, and were listed before it.

@@ -21,8 +21,8 @@ pub type History {
   claim @rules.stylists.all_distinct(stylist => stylist.name)
 
   // Each client is here once, with all of their visits, their stylist and their window.
-  claim clients.are_the_clients(@clients, @rules, clients.by_date(@visits))
-  claim identical(@visit_days.visits, clients.by_date(@visits))
+  claim clients.are_the_clients(@clients, @rules, clients.by_date(as_judged(@visits, @rules)))
+  claim identical(@visit_days.visits, clients.by_date(as_judged(@visits, @rules)))
 
   claim @books.size == @rules.stylists.size and every at, entry in @books.entry_list() {
     entry.key == @rules.stylists[at].name and entry.value.is_for(@rules.stylists[at], @clients)
@@ -55,6 +55,7 @@ pub fn History.new(take rules: Chain, take visits: List<Visit>) -> History fails
 
   checks.check_names(rules, visits)
   spec given = visits
+  clients.drop_late_requests(edit visits, rules.stylists)
   clients.sort_by_date(edit visits)
   spec ordered = visits
   everyone = clients.from_visits(rules, visits)
@@ -246,6 +247,11 @@ fn Book.standing(self, rules: Chain, visit_days: VisitDays, on: Date) -> Standin
     career,
     old_prices,
   }
+}
+
+// The visits as the rules see them.
+pub spec fn as_judged(visits: [Visit], rules: Chain) -> [Visit] {
+  clients.without_late_requests(visits, rules.stylists)
 }
 
 pub spec fn History.stylist_called(self, name: Str) -> Stylist? {

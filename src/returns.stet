@@ -24,7 +24,8 @@ pub type NewClient {
   claim @visits.size > 0 and @first_visit == @visits[0] and is_in_order(@visits)
   claim @first_visit.date.day_number() < @window.last_day
 
-// `visits` are all of one client's, in order of date, and `stylist` gave the first.
+// `visits` are all of one client's, in order of date and with only the requests that count.
+// `stylist` gave the first.
 pub fn NewClient.new(
   take visits: List<Visit>,
   take stylist: Frozen<Stylist>,

@@ -133,7 +133,7 @@ test "a client that the leaver kept isn't credited to a colleague as well" {
   visits: List<Visit> = each(
     [visit("2026-01-10", "cy", "Ann"), visit("2026-01-20", "cy", "Bo")],
     [visit("2026-01-20", "cy", "Bo"), visit("2026-01-25", "cy", "Ann")],
-    [asking_for("Ann", visit("2026-01-20", "cy", "Bo"))],
+    [asking_for("Ann", visit("2026-01-15", "cy", "Bo")), visit("2026-01-20", "cy", "Bo")],
   )
   expect outcomes(gone_in_january(), visits) == (:kept, none)
 }
