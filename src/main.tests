@@ -759,6 +759,86 @@ test "a request for a leaver counts on their last day, and not on the next" with
   })
 }
 
+// Ben leaves on January 31, and the chain gets one more entry.
+fn write_hire(name: Str, level: Str, since: Str) {
+  entry = "\"name\": \"{name}\", \"level\": \"{level}\", \"since\": \"{since}\""
+  rules = example_chain.replace(`"Ben"`, "\"Ben\", {left("2026-01-31")}")
+  write_file("chain.json", rules.replace("\n  ]\n}", ", \{\"branch\": \"Harbor\", {entry}}]}"))
+}
+
+test "a leaver's replacement wins the clients that they take over" with scenarios {
+  visits = """
+    date,client,stylist,branch,service,requested
+    2026-01-10,Jon,Ben,Harbor,cut,
+    2026-01-10,Kim,Ben,Harbor,cut,
+    2026-01-10,Lou,Ben,Harbor,cut,
+    2026-02-10,Jon,Dee,Harbor,cut,
+    2026-02-10,Kim,Dee,Harbor,cut,
+    2026-02-10,Lou,Dee,Harbor,cut,
+    2026-03-05,Jon,Ana,Market,cut,Ana
+    2026-03-05,Kim,Ana,Market,cut,Ana
+    2026-03-05,Lou,Ana,Market,cut,Ana
+    2026-03-25,Ivy,Ana,Market,cut,
+
+    """
+  expected = """
+    Levels on 2026-04-01
+    Stylist          Branch  Level   Price  Since       Returned  Status
+    Ana              Market  Junior  28.00  2026-01-01  -         Senior takes 3 clients
+    Cleo (on leave)  Market  Senior  38.00  2026-01-01  -         Master takes 4 clients
+    Dee              Harbor  Senior  38.00  2026-04-01  -         Master takes 4 clients
+
+    """
+  with_examples(() => {
+    write_hire("Dee", "Junior", since: "2026-02-01")
+    write_file("visits.csv", visits)
+    expect ask("levels", on: "2026-04-01") == CommandResult { stdout: expected }
+  })
+}
+
+test "only clients handed over from a newcomer's first day on join that month" with scenarios {
+  visits = """
+    date,client,stylist,branch,service,requested
+    2026-01-10,Jon,Ben,Harbor,cut,
+    2026-01-12,Kim,Ben,Harbor,cut,
+    2026-01-16,Eli,Ana,Harbor,cut,
+    2026-01-24,Lou,Ben,Harbor,cut,
+    2026-02-14,Kim,Dee,Harbor,cut,
+    2026-02-15,Jon,Dee,Harbor,cut,
+    2026-02-16,Max,Dee,Harbor,cut,
+    2026-02-20,Eli,Dee,Harbor,cut,Dee
+    2026-02-28,Kim,Dee,Harbor,cut,
+    2026-03-20,Lou,Dee,Harbor,cut,Dee
+    2026-04-25,Ivy,Ana,Market,cut,
+
+    """
+  expected = """
+    Levels on 2026-05-01
+    Stylist  Branch  Level   Price  Since       Returned  Status
+    Dee      Harbor  Senior  38.00  2026-05-01  -         Master takes 4 clients
+
+    Promotions
+    Date        To      Returned      Months
+    2026-05-01  Senior  2 of 3 (66%)  2026-02
+
+    New clients by month
+    Month    State   Kept  Won  Lost  Excused  Waiting
+    2026-02  closed     0    2     1        0        0
+
+    New clients
+    Client  First visit  Window ends  Outcome
+    Jon     2026-01-10   2026-03-11   won by handover
+    Lou     2026-01-24   2026-03-25   won by request
+    Max     2026-02-16   2026-04-17   lost
+
+    """
+  with_examples(() => {
+    write_hire("Dee", "Junior", since: "2026-02-15")
+    write_file("visits.csv", visits)
+    expect ask("stylist Dee", on: "2026-05-01") == CommandResult { stdout: expected }
+  })
+}
+
 test "bad input exits with 1, and says where it is" with scenarios {
   with_examples(() => {
     expect ask(each("stylist Zed", "price Zed Dora"))
