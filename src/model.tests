@@ -1,7 +1,7 @@
 // Compares History with a slow, plain reading of the rules, on small chains made from a seed. The
 // model steps through the calendar a day at a time, and calls none of the library's functions.
 import random
-import time { Date }
+import time { Date, YearMonth }
 import ./chain {
   Chain, Days, Decision, Leave, Level, LevelChange, OldPriceRule, Price, Stylist, Transfer, Visit,
 }
@@ -111,6 +111,24 @@ fn give_last_day(edit rng: random.Rng, edit stylist: Stylist) {
   }
 }
 
+// They start within a few weeks of a leaver's last day, and see many of the leaver's clients.
+fn make_replacement(
+  edit rng: random.Rng,
+  edit stylist: Stylist,
+  leaver: Stylist,
+  edit visits: List<Visit>,
+) {
+  last_day = leaver.left else return
+  since = later(last_day, rng.below(40) - 20)
+  stylist.since = since
+  stylist.decisions.retain(decision => decision.date > since)
+  for edit visit in visits {
+    if visit.stylist == leaver.name and visit.date > last_day and rng.below(4) > 0 {
+      visit.stylist = stylist.name
+    }
+  }
+}
+
 fn random_world(seed: u64) -> World {
   var rng = random.new(seed), visits = List<Visit>()
   for client in 0..rng.below(80) {
@@ -159,6 +177,13 @@ fn random_world(seed: u64) -> World {
     for edit stylist in rules.stylists {
       if rng.below(2) == 0 { give_last_day(edit rng, edit stylist) }
     }
+
+    if rng.below(2) == 0
+        and rules.stylists.find_where(stylist => stylist.left is not none) is some(gone)
+        and rules.stylists.find_where(stylist => stylist.left is none) is some(hired) {
+      leaver = copy rules.stylists[gone]
+      make_replacement(edit rng, edit rules.stylists[hired], leaver, edit visits)
+    }
   }
 
   World { rules, visits }
@@ -202,6 +227,17 @@ data Case {
   outcome: Text,
   earner: Text? = none,
   win: Text = "won",
+  handed_over: Date? = none,
+}
+
+// The day by which a client is put in one of this stylist's months, if they can be in any.
+fn joined(case: Case, stylist: Stylist) -> Date? {
+  if case.first >= stylist.since { return case.first }
+  if case.earner == stylist.name and (try case.handed_over) >= stylist.since {
+    return stylist.since
+  }
+
+  none
 }
 
 fn called(rules: Chain, name: Str) -> Stylist {
@@ -247,7 +283,7 @@ fn judge(rules: Chain, visits: [Visit], on: Date) -> Case {
   for visit in returns {
     if is_gone(own, visit.date) and visit.stylist != own.name {
       win = if asked_for == visit.stylist { "won" } else { "won_by_handover" }
-      return Case { ..case, outcome, earner: visit.stylist, win }
+      return Case { ..case, outcome, earner: visit.stylist, win, handed_over: visit.date }
     }
   }
 
@@ -262,10 +298,10 @@ fn cases(world: World, on: Date) -> List<Case> {
 // Returns how many clients came back and how many were judged.
 fn score(world: World, stylist: Stylist, since: Date, on: Date) -> (Int, Int) {
   name = stylist.name
-  counted = cases(world, on).filter(case => case.first >= since)
+  counted = cases(world, on).filter(case => joined(case, stylist) is some(when) and when >= since)
   var returned = 0, judged = 0, months = 0
   for month in reverse since.year_month().through(on.year_month()) {
-    group = counted.filter(case => case.first.year_month() == month)
+    group = counted.filter(case => joined(case, stylist)?.year_month() == month)
     if month == on.year_month() or months == world.rules.evidence_months { continue }
     if since != stylist.since and month.first_day() < since { continue }
     if group.any(case => case.own == name and case.outcome == "waiting") { continue }
@@ -465,32 +501,49 @@ fn summary(standing: Standing) -> Summary {
   }
 }
 
-// Lists every outcome that any stylist is shown, as (client, stylist, outcome).
-fn outcomes(history: History, on: Date) -> List<(Text, Text, Text)> {
-  var all = List<(Text, Text, Text)>()
+// One client, as a stylist is shown them.
+data Row { client: Text, stylist: Text, outcome: Text, first: Date, month: YearMonth }
+
+fn in_order(rows: [Row]) -> List<Row> { rows.sorted_by(row => (row.client[..], row.stylist[..])) }
+
+// Lists every outcome that any stylist is shown.
+fn outcomes(history: History, on: Date) -> List<Row> {
+  var all = List<Row>()
   for name in names {
     for month in history.months(name, on) else panic("known") {
-      for client in month.clients { all.push((client.name, name, client.outcome.name)) }
-    }
-  }
-
-  all.sorted()
-}
-
-fn expected_outcomes(world: World, on: Date) -> List<(Text, Text, Text)> {
-  var all = List<(Text, Text, Text)>()
-  for case in cases(world, on) {
-    for stylist in world.rules.stylists {
-      if case.first < stylist.since { continue }
-      if case.own == stylist.name {
-        all.push((case.client, stylist.name, case.outcome))
-      } else if case.earner == stylist.name {
-        all.push((case.client, stylist.name, case.win))
+      for client in month.clients {
+        all.push(Row {
+          client: client.name,
+          stylist: name,
+          outcome: client.outcome.name,
+          first: client.first_visit,
+          month: month.month,
+        })
       }
     }
   }
 
-  all.sorted()
+  in_order(all)
+}
+
+fn expected_outcomes(world: World, on: Date) -> List<Row> {
+  var all = List<Row>()
+  for case in cases(world, on) {
+    for stylist in world.rules.stylists {
+      if case.own != stylist.name and case.earner != stylist.name { continue }
+      month = joined(case, stylist)?.year_month() else continue
+      outcome = if case.own == stylist.name { case.outcome } else { case.win }
+      all.push(Row {
+        client: case.client,
+        stylist: stylist.name,
+        outcome,
+        first: case.first,
+        month,
+      })
+    }
+  }
+
+  in_order(all)
 }
 
 // Every stylist's standing, in the chain's order, whether or not they have left.
@@ -594,7 +647,11 @@ test "the seeded chains reach every outcome and status" {
     on = day(150 + seed)
     world = random_world(u64(seed))
     history = compare(world, on)
-    for (_, _, outcome) in outcomes(history, on) { seen.add(outcome) }
+    for row in outcomes(history, on) {
+      seen.add(row.outcome)
+      if row.first.year_month() < row.month { seen.add("{row.outcome} from an earlier month") }
+    }
+
     for standing in everyone(history, on) {
       seen.add(if standing.career.status is :left(_) { "left" } else { summary(standing).status })
       if standing.career.reviews.last()?.result is some(:left(_)) { seen.add("left under review") }
@@ -612,6 +669,8 @@ test "the seeded chains reach every outcome and status" {
       "kept",
       "won",
       "won_by_handover",
+      "won from an earlier month",
+      "won_by_handover from an earlier month",
       "excused_by_leave",
       "excused_by_transfer",
       "lost",
@@ -643,8 +702,8 @@ test "the seeded chains reach every outcome and status" {
 test "no client is credited twice, anywhere in the chain" (seed: u64, number: DayNumber) {
   world = random_world(seed)
   var credited = Set<Text>()
-  for (client, _, outcome) in outcomes(History.new(world.rules, world.visits), day(number)) {
-    if outcome == "kept" or outcome.starts_with("won") { expect credited.add(client) }
+  for row in outcomes(History.new(world.rules, world.visits), day(number)) {
+    if row.outcome == "kept" or row.outcome.starts_with("won") { expect credited.add(row.client) }
   }
 }
 
@@ -869,4 +928,22 @@ test "asking for anyone who has gone changes no answer" (seed: u64, number: DayN
   asked = History.new(world.rules, asking)
   expect everyone(asked, on) == everyone(history, on)
   for name in names { expect asked.months(name, on) == history.months(name, on) }
+}
+
+test "being new to the chain costs nobody a client that they took over since" (seed: u64) {
+  world = random_world(seed)
+  var veterans = world.rules
+  for edit stylist in veterans.stylists { stylist.since = date("2025-01-01") }
+
+  on = date("9999-12-31")
+  shown = outcomes(History.new(world.rules, world.visits), on)
+  for row in outcomes(History.new(veterans, world.visits), on) {
+    since = called(world.rules, row.stylist).since
+    met_too_soon = world.visits.any(
+      visit => visit.client == row.client and visit.stylist == row.stylist and visit.date < since
+    )
+    if row.outcome == "won_by_handover" and not met_too_soon {
+      expect shown.has(Row { ..row, month: max(row.first, since).year_month() })
+    }
+  }
 }
