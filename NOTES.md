@@ -42,8 +42,8 @@
 - A visit to a stylist who has left is accepted and counts as usual, so they can still keep or take over a client by seeing them.
 - A leaver's evidence still changes as windows close, and their price still follows changes to their last level.
 - The branch that a stylist has left is the one that they were based at on the client's first day. A return to it is excused only while they're based elsewhere.
-- A client whose first visit was before a stylist's `since` never counts for or against that stylist. So a newcomer who is the first to see a leaver's client gets no credit, and nor does the next colleague.
-- A won client joins the winner's month of their first visit when their window closes, and doesn't hold that month open until then.
+- Only the visit that hands a client over has to be on or after a newcomer's `since`. If it's earlier, seeing them again afterward doesn't make the client count.
+- A won client joins one of the winner's months when their window closes, and doesn't hold that month open until then.
 - A closed month in which no client counts doesn't use up one of the `evidence_months`. Months needn't close in order.
 - After a promotion, only clients who first came on or after it are evidence. A stylist who falls short isn't promoted, even to an easier level.
 - Spells of leave may overlap, and a visit to a stylist who is on leave is accepted.

@@ -51,7 +51,7 @@ A client is new once, at their first visit to any branch. Their window is the lo
 3. **Excused by transfer:** in the window, they came back to the branch that the stylist had left.
 4. **Lost.**
 
-If they weren't kept, the first other stylist that they asked for in the window has **won** them, unless they were handed over when their stylist left, as below. A stylist's return rate is kept and won, out of kept, won and lost. A client who first came before a stylist's `since` never counts for or against that stylist, and isn't listed among their new clients.
+If they weren't kept, the first other stylist that they asked for in the window has **won** them, unless they were handed over when their stylist left, as below. A stylist's return rate is kept and won, out of kept, won and lost. A client who first came before a stylist's `since` doesn't count for or against that stylist, and isn't listed among their new clients, unless they were handed over to them on or after it.
 
 New clients are grouped by the month of their first visit. A month closes when it's over and none of its clients is waiting, and the evidence is the latest closed months at the stylist's present level. If on the last day of a month it meets the next level's requirements for that day, the stylist moves up the next day. They fall short when it has enough clients for their own level, but too few returns. The price and status shown go by the terms in force on `--on`. [NOTES.md](NOTES.md) has the finer points and the open questions.
 
@@ -104,8 +104,9 @@ It's refused if their `since`, a transfer, a decision or any day of their leave 
 - A request for them counts as no request, for every rule. One made on their last day or earlier still counts.
 - Their new clients' windows run on, and each is kept, excused or lost for them as usual.
 - The first colleague to see one of those clients again, after the last day and inside the window, at any branch, wins them. That's `won by handover`, or `won by request` if they're also the first that the client asked for. Like any won client, they count for the colleague once the window closes, in the month of their first visit.
+- If that first visit was before the colleague's `since`, as with a replacement, the client joins the month of that `since`, and is listed with their real first visit. The visit that handed them over has to be on or after `since`. If it's earlier, they don't count for the colleague, and aren't passed on to anyone else.
 
-A return is only credited once. So a client that the leaver kept isn't handed over, and one who is handed over isn't won by another colleague that they asked for. If the first colleague to see them has a `since` after the client's first visit, as a replacement may, nobody gets the credit.
+A return is only credited once. So a client that the leaver kept isn't handed over, and one who is handed over isn't won by another colleague that they asked for.
 
 ## What it can't record
 - **A change to `review_days`.** It has no date, so editing it moves the last day of every review, including past ones.

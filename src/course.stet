@@ -184,12 +184,13 @@ pub spec fn Facts.judged(self, first: Int, on: Date) -> Int {
 pub spec fn Facts.total(self, outcome: Outcome, first: Int, on: Date) -> Int {
   opaque
 
-  months = evidence.evidence_months(@clients, @stylist.name, first, @evidence_months, on)
-  evidence.total_with(outcome, @clients, months, @stylist.name, on)
+  months =
+    evidence.evidence_months(@clients, @stylist.since, @stylist.name, first, @evidence_months, on)
+  evidence.total_with(outcome, @clients, @stylist.since, months, @stylist.name, on)
 }
 
 internal spec fn Facts.is_the_evidence(self, found: Evidence, first: Int, on: Date) -> Bool {
-  found.is_drawn_from(@clients, @stylist.name, first, @evidence_months, on)
+  found.is_drawn_from(@clients, @stylist.since, @stylist.name, first, @evidence_months, on)
 }
 
 internal spec fn Facts.are_the_promotions(self, shown: [Promotion], turns: [Turn]) -> Bool {

@@ -5,13 +5,15 @@ import ./returns { NewClient, Outcome }
 
 part proofs/evidence
 
-// The clients whose first visit was in one month.
+// The clients whose first visit was in one month. The month of the stylist's `since` also has those
+// who first came before it.
 pub data Cohort { month: YearMonth, clients: List<Frozen<NewClient>> }
 
 // Each of `clients` is in exactly one cohort, and the oldest month comes first.
 pub type Cohorts {
   pub readonly months: List<Cohort>,
   pub readonly clients: ProofOnly<List<Frozen<NewClient>>>,
+  pub readonly since: ProofOnly<Date>,
 }
   claim every later in 0..@months.size {
     every at in 0..later {
@@ -19,11 +21,11 @@ pub type Cohorts {
     }
   }
   claim every cohort in @months {
-    identical(cohort.clients, clients_of_month(@clients, month_number(cohort.month)))
+    identical(cohort.clients, clients_of_month(@clients, @since, month_number(cohort.month)))
   }
   claim every client in @clients {
     any cohort in @months {
-      month_number(cohort.month) == month_of(client.first_visit.date)
+      month_number(cohort.month) == month_joined(client.value, @since)
     }
   }
 
@@ -38,15 +40,15 @@ pub data Tally {
 // The months are listed oldest first.
 pub data Evidence { months: List<YearMonth>, tally: Tally }
 
-pub fn group_by_month(clients: [Frozen<NewClient>]) -> Cohorts {
-  claim identical(result.clients, clients)
+pub fn group_by_month(clients: [Frozen<NewClient>], since: Date) -> Cohorts {
+  claim identical(result.clients, clients) and result.since == since
 
-  by_month = clients.group_by(client => client.first_visit.date.year_month())
-  proof groups_are_months(clients)
+  by_month = clients.group_by(client => max(client.first_visit.date, since).year_month())
+  proof groups_are_months(clients, since)
   months = by_month
     .map((month, group) => Cohort { month, clients: group })
     .sorted_by(cohort => cohort.month.first_day())
-  Cohorts { months, clients: proof_only(clients) }
+  Cohorts { months, clients: proof_only(clients), since: proof_only(since) }
 }
 
 // Counts what these clients mean for the stylist called `name`.
@@ -103,11 +105,25 @@ internal fn Evidence.of(
   on: Date,
 ) -> Evidence {
   claim result.tally.waiting == 0 and result.months.size <= limit
-  claim result.is_drawn_from(cohorts.clients, name, first_month_from(from), limit, on)
+  claim result.is_drawn_from(
+    cohorts.clients,
+    cohorts.since,
+    name,
+    first_month_from(from),
+    limit,
+    on,
+  )
 
   chosen = fair_cohorts(cohorts, name, from, limit, on)
-  proof totals_of_cohorts(cohorts.clients, chosen, name, on)
-  proof nobody_waits_in_evidence(cohorts.clients, name, first_month_from(from), limit, on)
+  proof totals_of_cohorts(cohorts.clients, cohorts.since, chosen, name, on)
+  proof nobody_waits_in_evidence(
+    cohorts.clients,
+    cohorts.since,
+    name,
+    first_month_from(from),
+    limit,
+    on,
+  )
   Evidence {
     months: chosen.map(cohort => cohort.month),
     tally: Tally.of(chosen.flat_map(cohort => cohort.clients), name, on),
@@ -128,9 +144,12 @@ fn fair_cohorts(cohorts: Cohorts, name: Str, from: Date, limit: Count, on: Date)
   }
 
   claim result.map(cohort => month_number(cohort.month))
-    == evidence_months(cohorts.clients, name, first_month_from(from), limit, on)
+    == evidence_months(cohorts.clients, cohorts.since, name, first_month_from(from), limit, on)
   claim every cohort in result {
-    identical(cohort.clients, clients_of_month(cohorts.clients, month_number(cohort.month)))
+    identical(
+      cohort.clients,
+      clients_of_month(cohorts.clients, cohorts.since, month_number(cohort.month)),
+    )
   }
 
   spec first = first_month_from(from)
@@ -160,8 +179,16 @@ pub spec fn first_month_from(date: Date) -> Int {
   month_of(date) + if date.day == 1 { 0 } else { 1 }
 }
 
-pub spec fn clients_of_month(clients: [Frozen<NewClient>], month: Int) -> [Frozen<NewClient>] {
-  clients.filter(client => month_of(client.first_visit.date) == month)
+pub spec fn month_joined(client: NewClient, since: Date) -> Int {
+  max(month_of(client.first_visit.date), month_of(since))
+}
+
+pub spec fn clients_of_month(
+  clients: [Frozen<NewClient>],
+  since: Date,
+  month: Int,
+) -> [Frozen<NewClient>] {
+  clients.filter(client => month_joined(client.value, since) == month)
 }
 
 pub spec fn count_with(outcome: Outcome, clients: [Frozen<NewClient>], name: Str, on: Date) -> Int {
@@ -201,29 +228,35 @@ pub spec fn latest<T: Exact>(items: [T], limit: Int) -> [T] {
 // The latest `limit` months, from `first` on, that are over and can be judged.
 pub spec fn evidence_months(
   clients: [Frozen<NewClient>],
+  since: Date,
   name: Str,
   first: Int,
   limit: Int,
   on: Date,
 ) -> [Int] {
   past = range_list(first, month_of(on))
-  latest(past.filter(month => can_be_judged(clients_of_month(clients, month), name, on)), limit)
+  latest(
+    past.filter(month => can_be_judged(clients_of_month(clients, since, month), name, on)),
+    limit,
+  )
 }
 
 pub spec fn total_with(
   outcome: Outcome,
   clients: [Frozen<NewClient>],
+  since: Date,
   months: [Int],
   name: Str,
   on: Date,
 ) -> Int {
-  months.sum(month => count_with(outcome, clients_of_month(clients, month), name, on))
+  months.sum(month => count_with(outcome, clients_of_month(clients, since, month), name, on))
 }
 
 // Whether this has just the right months, and counts each of their clients once.
 internal spec fn Evidence.is_drawn_from(
   self,
   clients: [Frozen<NewClient>],
+  since: Date,
   name: Str,
   first: Int,
   limit: Int,
@@ -231,17 +264,17 @@ internal spec fn Evidence.is_drawn_from(
 ) -> Bool {
   opaque
 
-  months = evidence_months(clients, name, first, limit, on)
+  months = evidence_months(clients, since, name, first, limit, on)
   @months.map(month => month_number(month)) == months
     and @tally.waiting == 0
-    and @tally.kept == total_with(:kept, clients, months, name, on)
+    and @tally.kept == total_with(:kept, clients, since, months, name, on)
     and @tally.won
-      == total_with(:won, clients, months, name, on)
-        + total_with(:won_by_handover, clients, months, name, on)
-    and @tally.lost == total_with(:lost, clients, months, name, on)
+      == total_with(:won, clients, since, months, name, on)
+        + total_with(:won_by_handover, clients, since, months, name, on)
+    and @tally.lost == total_with(:lost, clients, since, months, name, on)
     and @tally.excused
-      == total_with(:excused_by_leave, clients, months, name, on)
-        + total_with(:excused_by_transfer, clients, months, name, on)
+      == total_with(:excused_by_leave, clients, since, months, name, on)
+        + total_with(:excused_by_transfer, clients, since, months, name, on)
 }
 
 pub spec fn Evidence.has_no_month_before(self, date: Date) -> Bool {

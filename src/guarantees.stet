@@ -515,8 +515,8 @@ pub proof fn a_promise_outlasts_any_decision(
   quote_follows_standing(decided, same, quote, name, client, on)
 }
 
-// Rule 11. Evidence counts just the clients who first came in its months, and from a decision on,
-// none of those months began before it.
+// Rule 11. From a decision on, no month of evidence began before it. So that of `since` isn't one,
+// and any other has just the clients who first came in it.
 pub proof fn a_decision_starts_the_evidence_afresh(
   history: History,
   stylist: Stylist,

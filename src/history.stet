@@ -3,7 +3,7 @@ import time { Date, YearMonth }
 import ./chain { Chain, Days, Decision, Price, Stylist, Visit }
 import ./checks
 import ./clients
-import ./evidence { Cohort, Cohorts, Tally, month_number, month_of }
+import ./evidence { Cohort, Cohorts, Tally, month_joined, month_number, month_of }
 import ./levels { Career, Facts, Promise }
 import ./prices { OldPrice, Quote, VisitDays }
 import ./returns { NewClient, Outcome }
@@ -31,6 +31,7 @@ pub type History {
 // One stylist's part of the history, from every branch.
 type Book { stylist: Stylist, cohorts: Cohorts }
   claim @stylist.has_sound_decisions() and @stylist.ends_by_last_day()
+  claim @cohorts.since == @stylist.since
 
 pub data Standing {
   name: Text,
@@ -143,14 +144,14 @@ pub fn History.quote(self, stylist: Str, client: Str, on: Date) -> Quote? {
 pub fn History.months(self, stylist: Str, on: Date) -> List<Month>? {
   claim (result is none) == (@stylist_called(stylist) is none)
   claim if result is some(months) and @stylist_called(stylist) is some(found) {
-    are_the_months(months, clients_of(found, @clients), stylist, on)
+    are_the_months(months, clients_of(found, @clients), found.since, stylist, on)
   }
 
   months_so_far((try @books.get(stylist)).cohorts, stylist, on)
 }
 
 fn months_so_far(cohorts: Cohorts, stylist: Str, on: Date) -> List<Month> {
-  claim are_the_months(result, cohorts.clients, stylist, on)
+  claim are_the_months(result, cohorts.clients, cohorts.since, stylist, on)
 
   var months = List<Month>()
   for at, cohort in cohorts.months {
@@ -231,8 +232,8 @@ fn open_books(rules: Chain, everyone: [Frozen<NewClient>]) -> Map<Text, Book> {
 fn Book.new(stylist: Stylist, concerned: [Frozen<NewClient>]) -> Book {
   proved require stylist.has_sound_decisions() and stylist.ends_by_last_day()
 
-  counted = concerned.filter(client => client.first_visit.date >= stylist.since)
-  Book { stylist, cohorts: evidence.group_by_month(counted) }
+  counted = concerned.filter(client => client.counts_for(stylist))
+  Book { stylist, cohorts: evidence.group_by_month(counted, stylist.since) }
 }
 
 fn Book.career(self, rules: Chain, on: Date) -> Career { Career.of(@stylist, @cohorts, rules, on) }
@@ -282,25 +283,31 @@ internal spec fn History.facts(self, stylist: Stylist) -> Facts {
 }
 
 pub spec fn clients_of(stylist: Stylist, everyone: [Frozen<NewClient>]) -> [Frozen<NewClient>] {
-  clients.concerning(everyone, stylist.name)
-    .filter(client => client.first_visit.date >= stylist.since)
+  clients.concerning(everyone, stylist.name).filter(client => client.counts_by_rule(stylist))
 }
 
 spec fn Book.is_for(self, stylist: Stylist, everyone: [Frozen<NewClient>]) -> Bool {
   identical(@stylist, stylist) and identical(@cohorts.clients, clients_of(stylist, everyone))
 }
 
-// Whether these show each of `own` who has an outcome once, in the month of their first visit.
-pub spec fn are_the_months(months: [Month], own: [Frozen<NewClient>], name: Str, on: Date) -> Bool {
+// Whether these show each of `own` who has an outcome once, in the month of their first visit,
+// or that of `since` if it's later.
+pub spec fn are_the_months(
+  months: [Month],
+  own: [Frozen<NewClient>],
+  since: Date,
+  name: Str,
+  on: Date,
+) -> Bool {
   opaque
 
   months.strictly_sorted((one, other) => month_number(one.month) < month_number(other.month))
     and (every month in months {
-      month.shows(evidence.clients_of_month(own, month_number(month.month)), name, on)
+      month.shows(evidence.clients_of_month(own, since, month_number(month.month)), name, on)
     })
     and every client in known_to(own, name, on) {
       any month in months {
-        month_number(month.month) == month_of(client.first_visit.date)
+        month_number(month.month) == month_joined(client.value, since)
       }
     }
 }

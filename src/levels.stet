@@ -100,7 +100,7 @@ fn has_returns_for(tally: Tally, level: Level) -> Bool {
 internal fn Career.of(stylist: Stylist, cohorts: Cohorts, rules: Chain, on: Date) -> Career {
   spec facts = Facts.of(stylist, cohorts.clients, rules)
 
-  proved require stylist.has_sound_decisions()
+  proved require stylist.has_sound_decisions() and cohorts.since == stylist.since
   claim result.follows_from(facts, on)
   claim if stylist.decisions.is_empty() { result.has_only_climbed(facts, on) }
   claim result.evidence.tally.waiting == 0

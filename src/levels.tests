@@ -6,8 +6,12 @@ fn anns(day: Str, kept: Size, lost: Size) -> List<Frozen<NewClient>> {
   new_clients(junior("Ann"), day, kept, lost)
 }
 
+fn by_month(clients: [Frozen<NewClient>]) -> Cohorts {
+  evidence.group_by_month(clients, junior("Ann").since)
+}
+
 fn career(clients: [Frozen<NewClient>], on: Str) -> Career {
-  Career.of(junior("Ann"), evidence.group_by_month(clients), chain_of([]), date(on))
+  Career.of(junior("Ann"), by_month(clients), chain_of([]), date(on))
 }
 
 test "a senior's status depends on how many were judged, and how many came back" {
@@ -71,7 +75,7 @@ test "a review is cleared after a month that ends with the returns recovered" {
 fn with_deadline(absences: [Leave], on: Str) -> Career {
   ann = Stylist { ..junior("Ann"), leave: absences.list() }
   rules = Chain { ..chain_of([]), review_days: 10 }
-  Career.of(ann, evidence.group_by_month(a_bad_march()), rules, date(on))
+  Career.of(ann, by_month(a_bad_march()), rules, date(on))
 }
 
 test "a decision is due after the last day, for as long as the stylist falls short" {
@@ -115,7 +119,7 @@ test "the top level is reviewed too, however long after the last visit its terms
     LevelChange { from: date("2040-01-01"), min_clients: 5 },
     LevelChange { from: date("9999-11-01"), min_clients: 4 },
   ]
-  cohorts = evidence.group_by_month(anns("2026-01-10", 1, 3))
+  cohorts = by_month(anns("2026-01-10", 1, 3))
   expect results(Career.of(junior("Ann"), cohorts, rules, date("9999-12-31")))
     == [(date("2031-07-01"), :cleared(date("2040-02-01"))), (date("9999-12-01"), :open)]
 }
@@ -130,7 +134,7 @@ test "an easier requirement promotes on the old evidence, however long after the
   var rules = chain_of([])
   rules.levels[0].changes = [LevelChange { from: date("2026-02-01"), price: 31 }]
   rules.levels[1].changes = [LevelChange { from: date(from), min_return_percent: 25 }]
-  cohorts = evidence.group_by_month(anns("2026-01-10", 1, 3))
+  cohorts = by_month(anns("2026-01-10", 1, 3))
   promoted = Career.of(junior("Ann"), cohorts, rules, date("9999-12-31"))
   expect promoted.level.name == "Senior" and promoted.since == date(promoted_on)
 }
@@ -142,7 +146,7 @@ test "a stylist with no clients stays where they are" {
 
 fn decided(decisions: [(Str, Str)], clients: [Frozen<NewClient>], on: Str) -> Career {
   ann = with_decisions(junior("Ann"), decisions)
-  Career.of(ann, evidence.group_by_month(clients), chain_of([]), date(on))
+  Career.of(ann, by_month(clients), chain_of([]), date(on))
 }
 
 test "a decision gives any level from its date, closes a review, and isn't a promotion" {
@@ -181,7 +185,7 @@ test "decisions may be in any order, and as late as the calendar's last day" {
 
 fn leaving(last_day: Str, on: Str, decisions: [(Str, Str)] = []) -> Career {
   ann = leaving_on(last_day, with_decisions(junior("Ann"), decisions))
-  Career.of(ann, evidence.group_by_month(a_bad_march()), chain_of([]), date(on))
+  Career.of(ann, by_month(a_bad_march()), chain_of([]), date(on))
 }
 
 test "a stylist's last day is like any other, and they have left from the next" {

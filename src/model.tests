@@ -125,6 +125,27 @@ fn make_replacement(
   for edit visit in visits {
     if visit.stylist == leaver.name and visit.date > last_day and rng.below(4) > 0 {
       visit.stylist = stylist.name
+      if rng.below(3) == 0 { visit.requested = stylist.name }
+    }
+  }
+}
+
+// They're new in the leaver's last weeks, and then see and ask for anyone, around the last day.
+fn add_last_clients(edit rng: random.Rng, leaver: Stylist, edit visits: List<Visit>) {
+  last_day = leaver.left else return
+  for client in 0..rng.below(10) {
+    var when = later(last_day, -rng.below(20))
+    for number in 0..=rng.below(4) {
+      visits.push(Visit {
+        date: when,
+        client: "{leaver.name}{client}",
+        stylist: if number == 0 { leaver.name } else { pick(edit rng, names) },
+        branch: pick(edit rng, branches),
+        service: pick(edit rng, services),
+        requested: if rng.below(2) == 0 { pick(edit rng, names) } else { none },
+      })
+
+      when = later(when, rng.below(15))
     }
   }
 }
@@ -178,7 +199,9 @@ fn random_world(seed: u64) -> World {
       if rng.below(2) == 0 { give_last_day(edit rng, edit stylist) }
     }
 
-    if rng.below(2) == 0
+    for stylist in rules.stylists { add_last_clients(edit rng, stylist, edit visits) }
+
+    if rng.below(4) > 0
         and rules.stylists.find_where(stylist => stylist.left is not none) is some(gone)
         and rules.stylists.find_where(stylist => stylist.left is none) is some(hired) {
       leaver = copy rules.stylists[gone]

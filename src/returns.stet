@@ -121,15 +121,24 @@ pub fn NewClient.earner(self) -> Text? {
     return @stylist.name
   }
 
-  @taken_over_by() else @first_asked_for()
+  if @handover() is some(visit) { visit.stylist } else { @first_asked_for() }
 }
 
-// The first colleague to see the client again in the window, after their stylist had left.
-fn NewClient.taken_over_by(self) -> Text? {
-  claim result == @handovers().first()?.stylist
+// For the client's own stylist, or the one who earned them. A client from before their `since` only
+// counts if they have been handed over since.
+pub fn NewClient.counts_for(self, stylist: Stylist) -> Bool {
+  claim result == @counts_by_rule(stylist)
+
+  stylist.since <= @first_visit.date
+    or @handover() is some(visit) and visit.stylist == stylist.name and stylist.since <= visit.date
+}
+
+// The client's first return to a colleague after their stylist had left.
+fn NewClient.handover(self) -> read Visit? {
+  claim result == @handover_by_rule()
 
   if @stylist.left is none { return none }
-  @visits.first_where(visit => @is_return(visit) and @is_handover(visit))?.stylist
+  @visits.first_where(visit => @is_return(visit) and @is_handover(visit))
 }
 
 fn NewClient.first_asked_for(self) -> Text? {
@@ -206,8 +215,16 @@ pub spec fn NewClient.earner_by_rule(self) -> Text? {
   }
 
   if came_back { return @stylist.name }
-  if @handovers().first() is some(visit) { return visit.stylist }
+  if @handover_by_rule() is some(visit) { return visit.stylist }
   @requests().first()?.requested
+}
+
+pub spec fn NewClient.handover_by_rule(self) -> Visit? { @handovers().first() }
+
+pub spec fn NewClient.counts_by_rule(self, stylist: Stylist) -> Bool {
+  if @first_visit.date >= stylist.since { return true }
+  visit = @handover_by_rule() else return false
+  visit.stylist == stylist.name and visit.date >= stylist.since
 }
 
 pub spec fn NewClient.requests(self) -> [Visit] {

@@ -9,7 +9,8 @@ pub spec fn Facts.agree_through(self, other: Facts, day: Date) -> Bool {
     and chain.have_the_same_past(@levels, other.levels, day)
     and @evidence_months == other.evidence_months
     and every on: Date {
-      day < on or evidence.count_alike(@clients, other.clients, @stylist.name, 0, on)
+      day < on
+        or evidence.count_alike(@clients, other.clients, @stylist.since, @stylist.name, 0, on)
     }
 }
 
@@ -31,7 +32,8 @@ proof fn verdicts_alike(facts: Facts, other: Facts, day: Date, rank: Int, first:
 
   levels_alike(facts, other, day, rank, on)
   evidence.same_counts_same_evidence(
-    facts.clients, on, other.clients, on, facts.stylist.name, first, facts.evidence_months,
+    facts.clients, on, other.clients, on, facts.stylist.since, facts.stylist.name, first,
+    facts.evidence_months,
   )
   prove every outcome: Outcome {
     facts.total(outcome, first, on) == other.total(outcome, first, on)
@@ -52,7 +54,8 @@ proof fn evidence_alike(
   claim one == same
 
   evidence.evidence_is_unique(
-    one, facts.clients, same, other.clients, facts.stylist.name, first, facts.evidence_months, on,
+    one, facts.clients, same, other.clients, facts.stylist.since, facts.stylist.name, first,
+    facts.evidence_months, on,
   )
 }
 
@@ -207,7 +210,8 @@ proof fn is_fresh_evidence(
   claim on < decision.date or found.has_no_month_before(decision.date)
 
   evidence.months_are_fresh(
-    found, facts.clients, facts.stylist.name, first, facts.evidence_months, on, decision.date,
+    found, facts.clients, facts.stylist.since, facts.stylist.name, first, facts.evidence_months, on,
+    decision.date,
   )
 }
 

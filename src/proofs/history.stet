@@ -11,7 +11,7 @@ proof fn History.finds_the_book(self, name: Str) {
 proof fn known_clients_have_a_cohort(cohorts: Cohorts, name: Str, on: Date) {
   claim every client in known_to(cohorts.clients, name, on) {
     any cohort in cohorts.months {
-      month_number(cohort.month) == month_of(client.first_visit.date)
+      month_number(cohort.month) == month_joined(client.value, cohorts.since)
         and known_to(cohort.clients, name, on).size > 0
     }
   }
@@ -24,7 +24,13 @@ spec fn History.has_client(self, row: Client, name: Str, on: Date) -> Bool {
 }
 
 proof fn rows_are_clients(history: History, stylist: Stylist, months: [Month], on: Date) {
-  require are_the_months(months, clients_of(stylist, history.clients), stylist.name, on)
+  require are_the_months(
+    months,
+    clients_of(stylist, history.clients),
+    stylist.since,
+    stylist.name,
+    on,
+  )
   claim every month in months {
     every row in month.clients { history.has_client(row, stylist.name, on) }
   }
@@ -33,7 +39,7 @@ proof fn rows_are_clients(history: History, stylist: Stylist, months: [Month], o
   prove every month in months {
     every row in month.clients { history.has_client(row, stylist.name, on) }
   } by {
-    cohort = evidence.clients_of_month(own, month_number(month.month))
+    cohort = evidence.clients_of_month(own, stylist.since, month_number(month.month))
     prove month.shows(cohort, stylist.name, on)
   }
 }
@@ -86,8 +92,8 @@ spec fn is_counted(
   outcome: Outcome,
   on: Date,
 ) -> Bool {
-  client.first_visit.date >= stylist.since
-    and month_of(client.first_visit.date) == month
+  client.counts_by_rule(stylist)
+    and month_joined(client, stylist.since) == month
     and client.outcome_by_rule(stylist.name, on) == outcome
 }
 
@@ -103,7 +109,7 @@ proof fn count_among_those_met(
   require month < month_of(on)
   claim evidence.count_with(
     outcome,
-    evidence.clients_of_month(clients_of(stylist, everyone), month),
+    evidence.clients_of_month(clients_of(stylist, everyone), stylist.since, month),
     stylist.name,
     on,
   )
@@ -112,7 +118,7 @@ proof fn count_among_those_met(
 
   if everyone.last() is some(last) {
     count_among_those_met(everyone[..everyone.size - 1], stylist, month, outcome, on)
-    prove if month_of(last.first_visit.date) == month {
+    prove if month_joined(last.value, stylist.since) == month {
       last.first_visit.date.day_number() <= on.day_number()
     }
 
@@ -166,6 +172,7 @@ proof fn same_past_same_counts(
   claim evidence.count_alike(
     clients_of(stylist, history.clients),
     clients_of(same, other.clients),
+    stylist.since,
     stylist.name,
     0,
     on,
@@ -198,13 +205,13 @@ proof fn same_past_same_counts(
     every outcome: Outcome {
       evidence.count_with(
         outcome,
-        evidence.clients_of_month(clients_of(stylist, history.clients), month),
+        evidence.clients_of_month(clients_of(stylist, history.clients), stylist.since, month),
         stylist.name,
         on,
       )
         == evidence.count_with(
           outcome,
-          evidence.clients_of_month(clients_of(same, other.clients), month),
+          evidence.clients_of_month(clients_of(same, other.clients), stylist.since, month),
           stylist.name,
           on,
         )
@@ -229,6 +236,7 @@ proof fn same_past_same_facts(history: History, other: History, name: Str, day: 
         evidence.count_alike(
           clients_of(stylist, history.clients),
           clients_of(same, other.clients),
+          stylist.since,
           stylist.name,
           0,
           on,

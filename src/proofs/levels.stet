@@ -206,7 +206,8 @@ proof fn quiet_days_are_alike(
   }
 
   evidence.same_counts_same_evidence(
-    facts.clients, day, facts.clients, later, name, first, facts.evidence_months,
+    facts.clients, day, facts.clients, later, facts.stylist.since, name, first,
+    facts.evidence_months,
   )
   prove every outcome: Outcome {
     facts.total(outcome, first, day) == facts.total(outcome, first, later)
