@@ -40,6 +40,7 @@
 - A handover is shown as `won by request` if that colleague is also the first that the client asked for in the window, at any visit.
 - A new client belongs to the stylist who served them, whoever they asked for.
 - A visit to a stylist who has left is accepted and counts as usual, so they can still keep or take over a client by seeing them.
+- A rehire's second entry is a colleague of their first, so it can take over the first's clients whose windows are still open.
 - A leaver's evidence still changes as windows close, and their price still follows changes to their last level.
 - The branch that a stylist has left is the one that they were based at on the client's first day. A return to it is excused only while they're based elsewhere.
 - Only the visit that hands a client over has to be on or after a newcomer's `since`. If it's earlier, seeing them again afterward doesn't make the client count.

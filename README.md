@@ -108,9 +108,15 @@ It's refused if their `since`, a transfer, a decision or any day of their leave 
 
 A return is only credited once. So a client that the leaver kept isn't handed over, and one who is handed over isn't won by another colleague that they asked for.
 
+To rehire a leaver, keep their entry and its `left`, and add a second entry under a new name, with their first day back as its `since`:
+
+    {"name": "Ben 2", "branch": "Harbor", "level": "Senior", "since": "2026-07-01"}
+
+Their later visits use the new name, in `requested` too. Don't take out `left` or replace it with leave. That undoes their handovers, and with them any colleague's promotion and old prices that rested on those.
+
 ## What it can't record
 - **A change to `review_days`.** It has no date, so editing it moves the last day of every review, including past ones.
-- **That a stylist left and came back.** They have one `left`, so record the time away as leave. Taking out `left` undoes their handovers, and with them any colleague's promotion and old prices that rested on those.
+- **That a rehire's two entries are one person.** Their evidence and old prices don't carry over to the new name.
 
 ## Using the library
 In your own Stet project, run `stet add DIR salon/stylist_levels`, where DIR is this folder. [stylist_levels.stet](stylist_levels.stet) lists what you can import. The library reads no files and no clock.

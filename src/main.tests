@@ -839,6 +839,40 @@ test "only clients handed over from a newcomer's first day on join that month" w
   })
 }
 
+test "a rehire under a new name leaves a colleague's promotion and old price" with scenarios {
+  visits = """
+    date,client,stylist,branch,service,requested
+    2025-09-12,Dora,Ana,Harbor,cut,
+    2025-11-20,Dora,Ana,Harbor,cut,Ana
+    2026-01-10,Jon,Ben,Harbor,cut,
+    2026-01-10,Kim,Ben,Harbor,cut,
+    2026-01-10,Lou,Ben,Harbor,cut,
+    2026-01-22,Dora,Ana,Harbor,cut,Ana
+    2026-02-10,Jon,Ana,Harbor,cut,
+    2026-02-10,Kim,Ana,Harbor,cut,
+    2026-02-10,Lou,Ana,Harbor,cut,
+    2026-07-01,Ivy,Ben 2,Harbor,cut,
+
+    """
+  expected = """
+    Levels on 2026-07-01
+    Stylist  Branch  Level   Price  Since       Returned  Status
+    Ana      Market  Senior  38.00  2026-04-01  -         Master takes 4 clients
+    Cleo     Market  Senior  38.00  2026-01-01  -         Master takes 4 clients
+    Ben 2    Harbor  Senior  38.00  2026-07-01  -         Master takes 4 clients
+
+    Old prices
+    Stylist  Client  Price  Last day
+    Ana      Dora    28.00  2026-09-27
+
+    """
+  with_examples(() => {
+    write_hire("Ben 2", "Senior", since: "2026-07-01")
+    write_file("visits.csv", visits)
+    expect ask("levels") == CommandResult { stdout: expected }
+  })
+}
+
 test "bad input exits with 1, and says where it is" with scenarios {
   with_examples(() => {
     expect ask(each("stylist Zed", "price Zed Dora"))

@@ -970,3 +970,36 @@ test "being new to the chain costs nobody a client that they took over since" (s
     }
   }
 }
+
+test "a rehire under a new name takes away nobody's promotion or promise" (
+  seed: u64,
+  days_away: u8,
+) {
+  world = random_world(seed)
+  for leaver in world.rules.stylists {
+    eve = later(leaver.left else continue, Int(days_away))
+    name = "{leaver.name} 2"
+    var rehired = copy world
+    rehired.rules.stylists.push(Stylist {
+      name,
+      branch: leaver.branch,
+      level: leaver.level,
+      since: later(eve, 1),
+    })
+
+    for edit visit in rehired.visits {
+      if visit.date <= eve { continue }
+      if visit.stylist == leaver.name { visit.stylist = name }
+      if visit.requested == leaver.name { visit.requested = name }
+    }
+
+    earlier = everyone(History.new(world.rules, world.visits), eve)
+    history = History.new(rehired.rules, rehired.visits)
+    expect everyone(history, eve) == earlier
+    for at, standing in everyone(history, date("9999-12-31")) {
+      expect standing.career.promotions.filter(one => one.date <= eve)
+        == earlier[at].career.promotions
+      expect standing.career.promises.filter(one => one.date <= eve) == earlier[at].career.promises
+    }
+  }
+}
