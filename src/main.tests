@@ -873,6 +873,95 @@ test "a rehire under a new name leaves a colleague's promotion and old price" wi
   })
 }
 
+test "a request made by the leaver's last day isn't lost to a handover" with scenarios {
+  visits = """
+    date,client,stylist,branch,service,requested
+    2026-01-10,Jon,Ben,Harbor,cut,
+    2026-01-12,Kim,Ben,Harbor,cut,
+    2026-01-14,Lou,Ben,Harbor,cut,
+    2026-01-16,Max,Ben,Harbor,cut,
+    2026-01-18,Nia,Ben,Harbor,cut,
+    2026-01-25,Jon,Ana,Harbor,cut,Ana
+    2026-01-28,Max,Cleo,Market,cut,Cleo
+    2026-01-29,Nia,Cleo,Market,cut,
+    2026-01-31,Kim,Ana,Harbor,cut,Ana
+    2026-02-01,Lou,Cleo,Market,cut,
+    2026-02-10,Max,Ana,Harbor,cut,
+    2026-02-10,Nia,Ana,Harbor,cut,
+    2026-02-20,Jon,Cleo,Market,cut,
+    2026-02-20,Kim,Cleo,Market,cut,Cleo
+    2026-02-20,Lou,Ana,Harbor,cut,Ana
+    2026-03-25,Ivy,Ana,Market,cut,
+
+    """
+  expected = """
+    Levels on 2026-04-01
+    Stylist  Branch  Level   Price  Since       Returned  Status
+    Ana      Market  Senior  38.00  2026-04-01  -         Master takes 4 clients
+
+    Promotions
+    Date        To      Returned       Months
+    2026-04-01  Senior  3 of 3 (100%)  2026-01
+
+    New clients by month
+    Month    State   Kept  Won  Lost  Excused  Waiting
+    2026-01  closed     0    3     0        0        0
+    2026-03  open       0    0     0        0        1
+
+    New clients
+    Client  First visit  Window ends  Outcome
+    Jon     2026-01-10   2026-03-11   won by request
+    Kim     2026-01-12   2026-03-13   won by request
+    Nia     2026-01-18   2026-03-19   won by handover
+    Ivy     2026-03-25   2026-05-24   waiting
+
+    """
+  with_examples(() => {
+    write_leavers([("Ben", "2026-01-31")])
+    write_file("visits.csv", visits)
+    expect ask("stylist Ana", on: "2026-04-01") == CommandResult { stdout: expected }
+  })
+}
+
+test "a newcomer who was asked for still needs a handover to win an earlier client" with scenarios {
+  visits = """
+    date,client,stylist,branch,service,requested
+    2026-01-10,Jon,Ben,Harbor,cut,
+    2026-01-12,Kim,Ben,Harbor,cut,
+    2026-01-14,Lou,Ben,Harbor,cut,
+    2026-01-22,Max,Ben,Harbor,cut,
+    2026-01-25,Jon,Dee,Harbor,cut,Dee
+    2026-01-26,Kim,Dee,Harbor,cut,Dee
+    2026-01-27,Lou,Ana,Harbor,cut,Ana
+    2026-01-30,Max,Dee,Harbor,cut,Dee
+    2026-02-20,Jon,Dee,Harbor,cut,
+    2026-02-20,Lou,Dee,Harbor,cut,
+    2026-02-20,Max,Ana,Harbor,cut,
+    2026-03-25,Ivy,Ana,Market,cut,
+
+    """
+  expected = """
+    Levels on 2026-04-01
+    Stylist  Branch  Level   Price  Since       Returned       Status
+    Dee      Harbor  Junior  28.00  2026-01-20  2 of 2 (100%)  Senior takes 3 clients
+
+    New clients by month
+    Month    State     Kept  Won  Lost  Excused  Waiting
+    2026-01  evidence     0    2     0        0        0
+
+    New clients
+    Client  First visit  Window ends  Outcome
+    Jon     2026-01-10   2026-03-11   won by request
+    Max     2026-01-22   2026-03-23   won by request
+
+    """
+  with_examples(() => {
+    write_hire("Dee", "Junior", since: "2026-01-20")
+    write_file("visits.csv", visits)
+    expect ask("stylist Dee", on: "2026-04-01") == CommandResult { stdout: expected }
+  })
+}
+
 test "bad input exits with 1, and says where it is" with scenarios {
   with_examples(() => {
     expect ask(each("stylist Zed", "price Zed Dora"))
