@@ -303,8 +303,12 @@ fn judge(rules: Chain, visits: [Visit], on: Date) -> Case {
   }
 
   asked_for: Text? = returns.filter_map(visit => request(rules, visit)).first()
+  is_spoken_for =
+    returns.any(visit => request(rules, visit) is not none and not is_gone(own, visit.date))
   for visit in returns {
     if is_gone(own, visit.date) and visit.stylist != own.name {
+      if is_spoken_for and asked_for != visit.stylist { break }
+
       win = if asked_for == visit.stylist { "won" } else { "won_by_handover" }
       return Case { ..case, outcome, earner: visit.stylist, win, handed_over: visit.date }
     }
@@ -1000,6 +1004,26 @@ test "a rehire under a new name takes away nobody's promotion or promise" (
       expect standing.career.promotions.filter(one => one.date <= eve)
         == earlier[at].career.promotions
       expect standing.career.promises.filter(one => one.date <= eve) == earlier[at].career.promises
+    }
+  }
+}
+
+test "a client who was won by request before their stylist left is still won after it" (seed: u64) {
+  world = random_world(seed)
+  on = date("9999-12-31")
+  shown = outcomes(History.new(world.rules, world.visits), on)
+  for at, leaver in world.rules.stylists {
+    last_day = leaver.left else continue
+    var stayed = world.rules
+    stayed.stylists[at].left = none
+
+    // What had been earned by the last day, which only the leaver could still take back.
+    known = world.visits.filter(visit => visit.date <= last_day)
+    earned = outcomes(History.new(stayed, known), on)
+    for row in earned.filter(row => row.outcome == "won") {
+      is_kept = shown.any(other => other.client == row.client and other.outcome == "kept")
+      is_theirs = earned.any(other => other.client == row.client and other.stylist == leaver.name)
+      if is_theirs and not is_kept { expect shown.has(row) }
     }
   }
 }

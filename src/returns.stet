@@ -84,6 +84,11 @@ pub fn NewClient.outcome_for(self, name: Str, on: Date) -> Outcome? {
     }
   }
 
+  // Once a client has asked for someone before their stylist left, no handover takes them away.
+  claim if result == :won_by_handover {
+    every visit in @requests() { @stylist.left_before(visit.date) is not none }
+  }
+
   // Nobody is let off for leave or a transfer that they never had.
   claim if @stylist.leave.is_empty() { result != :excused_by_leave }
   claim if @stylist.transfers.is_empty() { result != :excused_by_transfer }
