@@ -1,7 +1,7 @@
 # Notes
 
 ## Open questions
-- **Should a handover beat a request for another colleague?** Only one of the two can win the client, by rule 2. Here it's the first to see them after the last day, as the ticket says, even if the client asked for the other before, then or later. The alternative is to hand over only the clients who asked for nobody.
+None.
 
 ## Rules that must always hold
 1. A client isn't counted as lost while their return window is open, which is while that of any service from their first day is.
@@ -36,7 +36,8 @@
 - An unknown stylist, branch, service, level or JSON field refuses the whole input, even in a visit or a decision after the report's date. So do a repeated stylist or level, two transfers or two decisions for one stylist on one day, and a decision on or before their `since`.
 - If a client has several visits on their first day, the first one listed decides their stylist, and so whose leave pauses the window. The others aren't returns.
 - If a client asks for two other stylists on one day, the first listed wins them.
-- If two colleagues see a leaver's client on one day, the first listed wins them.
+- If two colleagues see a leaver's client on one day, the first listed is the first to see them. A visit to the leaver after their last day doesn't stand in the way of a handover.
+- A request on a client's first day isn't in their window, so it neither wins them nor stops a handover.
 - A handover is shown as `won by request` if that colleague is also the first that the client asked for in the window, at any visit.
 - A new client belongs to the stylist who served them, whoever they asked for.
 - A visit to a stylist who has left is accepted and counts as usual, so they can still keep or take over a client by seeing them.

@@ -104,9 +104,10 @@ It's refused if their `since`, a transfer, a decision or any day of their leave 
 - A request for them counts as no request, for every rule. One made on their last day or earlier still counts.
 - Their new clients' windows run on, and each is kept, excused or lost for them as usual.
 - The first colleague to see one of those clients again, after the last day and inside the window, at any branch, wins them. That's `won by handover`, or `won by request` if they're also the first that the client asked for. Like any won client, they count for the colleague once the window closes, in the month of their first visit.
-- If that first visit was before the colleague's `since`, as with a replacement, the client joins the month of that `since`, and is listed with their real first visit. The visit that handed them over has to be on or after `since`. If it's earlier, they don't count for the colleague, and aren't passed on to anyone else.
+- If the client's first request in the window came on or before the last day, they can be handed over only to the colleague they asked for. If another is first to see them after it, there's no handover, and the request wins as usual. A handover beats a request made after the last day.
+- If a handed-over client's first visit was before the colleague's `since`, as with a replacement, the client joins the month of that `since`, and is listed with their real first visit. The visit that handed them over has to be on or after `since`. If it's earlier, they don't count for the colleague, and aren't passed on to anyone else.
 
-A return is only credited once. So a client that the leaver kept isn't handed over, and one who is handed over isn't won by another colleague that they asked for.
+A return is only credited once. So a client that the leaver kept isn't handed over, and one who is handed over isn't won by another colleague that they went on to ask for.
 
 To rehire a leaver, keep their entry and its `left`, and add a second entry under a new name, with their first day back as its `since`:
 

@@ -100,7 +100,7 @@ pub fn NewClient.outcome_for(self, name: Str, on: Date) -> Outcome? {
 
   if @earner() is some(earner) and earner == name {
     if is_own { return :kept }
-    return if @first_asked_for() == name { :won } else { :won_by_handover }
+    return if @first_request()?.requested == name { :won } else { :won_by_handover }
   }
 
   if not is_own { return none }
@@ -126,7 +126,7 @@ pub fn NewClient.earner(self) -> Text? {
     return @stylist.name
   }
 
-  if @handover() is some(visit) { visit.stylist } else { @first_asked_for() }
+  if @handover() is some(visit) { visit.stylist } else { @first_request()?.requested }
 }
 
 // For the client's own stylist, or the one who earned them. A client from before their `since` only
@@ -138,23 +138,27 @@ pub fn NewClient.counts_for(self, stylist: Stylist) -> Bool {
     or @handover() is some(visit) and visit.stylist == stylist.name and stylist.since <= visit.date
 }
 
-// The client's first return to a colleague after their stylist had left.
+// The client's first return to a colleague after their stylist had left. If they had asked for
+// someone by the last day, it's only a handover if it was to the first that they asked for.
 fn NewClient.handover(self) -> read Visit? {
   claim result == @handover_by_rule()
 
   if @stylist.left is none { return none }
-  @visits.first_where(visit => @is_return(visit) and @is_handover(visit))
+  seen = try @visits.first_where(visit => @is_return(visit) and @is_cover_for_leaver(visit))
+  asked = @first_request() else return seen
+  is_too_late = @stylist.left_before(asked.date) is not none
+  if is_too_late or asked.requested == seen.stylist { seen } else { none }
 }
 
-fn NewClient.first_asked_for(self) -> Text? {
-  claim result == @requests().first()?.requested
+fn NewClient.first_request(self) -> read Visit? {
+  claim result == @requests().first()
 
   proof first_of_two_filters(
     @visits,
     visit => @first_visit.date < visit.date and visit.date.day_number() <= @window.last_day,
     visit => visit.requested is not none,
   )
-  @visits.first_where(visit => @is_return(visit) and visit.requested is not none)?.requested
+  @visits.first_where(visit => @is_return(visit) and visit.requested is not none)
 }
 
 // A day number after which this client's outcome stays the same, at least until `on`.
@@ -177,7 +181,7 @@ fn NewClient.is_cover_for_leave(self, visit: Visit) -> Bool {
   visit.stylist != @stylist.name and @stylist.is_on_leave(visit.date)
 }
 
-fn NewClient.is_handover(self, visit: Visit) -> Bool {
+fn NewClient.is_cover_for_leaver(self, visit: Visit) -> Bool {
   visit.stylist != @stylist.name and @stylist.left_before(visit.date) is not none
 }
 
@@ -224,7 +228,13 @@ pub spec fn NewClient.earner_by_rule(self) -> Text? {
   @requests().first()?.requested
 }
 
-pub spec fn NewClient.handover_by_rule(self) -> Visit? { @handovers().first() }
+pub spec fn NewClient.handover_by_rule(self) -> Visit? {
+  visit = try @returns_to_colleagues().first()
+  is_spoken_for = @requests().first() is some(request)
+    and @stylist.left_before(request.date) is none
+    and request.requested != visit.stylist
+  if is_spoken_for { none } else { visit }
+}
 
 pub spec fn NewClient.counts_by_rule(self, stylist: Stylist) -> Bool {
   if @first_visit.date >= stylist.since { return true }
@@ -237,7 +247,7 @@ pub spec fn NewClient.requests(self) -> [Visit] {
 }
 
 // The returns to a colleague after the stylist's last day.
-pub spec fn NewClient.handovers(self) -> [Visit] {
+pub spec fn NewClient.returns_to_colleagues(self) -> [Visit] {
   @returns().filter(
     visit => visit.stylist != @stylist.name and @stylist.left_before(visit.date) is not none
   )

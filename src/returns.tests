@@ -138,16 +138,28 @@ test "a client that the leaver kept isn't credited to a colleague as well" {
   expect outcomes(gone_in_january(), visits) == (:kept, none)
 }
 
-test "only the first colleague to see a leaver's client wins them, whoever was asked for" {
+test "only the first colleague to see a leaver's client wins them, over a later request" {
   bos = visit("2026-01-20", "cy", "Bo")
   visits: List<Visit> = each(
     [bos, visit("2026-01-20", "cy", "Di")],
     [bos, asking_for("Di", visit("2026-01-25", "cy", "Di"))],
-    [asking_for("Di", visit("2026-01-10", "cy", "Di")), bos],
+    [asking_for("Di", visit("2026-01-16", "cy", "Bo")), bos],
     [asking_for("Di", bos)],
   )
   expect outcomes(gone_in_january(), visits) == (:lost, :won_by_handover)
   expect client_of(gone_in_january(), visits).outcome_for("Di", date("2026-12-31")) is none
+}
+
+test "a request by the last day beats a handover, even on that day" {
+  asked = asking_for("Di", visit(each("2026-01-10", "2026-01-15"), "cy", "Di"))
+  bos = visit("2026-01-20", "cy", "Bo")
+  visits = [asked, each(bos, asking_for("Bo", bos)), visit("2026-01-25", "cy", "Di")]
+  client = client_of(gone_in_january(), visits)
+  expect outcomes(gone_in_january(), visits) == (:lost, none)
+  expect client.outcome_for("Di", date("2026-12-31")) == :won
+
+  // So Di wouldn't get them as a newcomer, though they did see Di in the end.
+  expect not client.counts_for(Stylist { ..junior("Di"), since: date("2026-01-05") })
 }
 
 test "a leaver's client who asks for the colleague is still won by request" {

@@ -277,7 +277,7 @@ proof fn same_returns_same_handovers(client: NewClient, same: NewClient) {
     client.stylist.left_before(visit.date) == same.stylist.left_before(visit.date)
   }
 
-  claim identical(client.handovers(), same.handovers())
+  claim identical(client.returns_to_colleagues(), same.returns_to_colleagues())
 
   filter_same(
     client.returns(),
