@@ -1,7 +1,10 @@
 // Checks a year's bills through the library, on a million visits from 50 stylists over ten years.
 // That has to take about as long as loading them, on whatever machine.
+import random
 import time { Date, YearMonth }
-import ../stylist_levels { Chain, History, Level, Money, OldPriceRule, Stylist, Visit }
+import ../stylist_levels {
+  Chain, Decision, History, Leave, Level, LevelChange, Money, OldPriceRule, Stylist, Visit,
+}
 
 data Failed { message: Text }
 
@@ -32,6 +35,31 @@ fn plain_chain() -> Chain {
   }
 }
 
+// It has all else that makes a career long to work out: two years of evidence, and every year
+// leave, a rise in prices and, for some, a decision. One stylist in five leaves in 2025.
+fn eventful_chain() -> Chain {
+  var rules = Chain { ..plain_chain(), evidence_months: 24, review_days: 90 }
+  for year in 0..9 {
+    for edit level in rules.levels {
+      level.changes.push(LevelChange {
+        from: date(12 * year + 9, 0),
+        price: level.price + Money(year + 1),
+      })
+    }
+
+    for number, edit stylist in rules.stylists {
+      stylist.leave.push(Leave { from: date(12 * year + 7, 0), to: date(12 * year + 7, 20) })
+      if number % 2 == 0 {
+        stylist.decisions.push(Decision { date: date(12 * year + 10, number), level: "Junior" })
+      }
+
+      if number % 5 == 0 { stylist.left = date(114, number) }
+    }
+  }
+
+  rules
+}
+
 // Each stylist has 40 new clients a month, of whom two in three come for six months.
 fn million_visits() -> List<Visit> {
   var visits = List<Visit>()
@@ -53,30 +81,46 @@ fn million_visits() -> List<Visit> {
   visits
 }
 
-// Prices each of a year's visits on its own date, and checks what they come to.
-fn check_bills(label: Str, rules: Chain, year: Int, expected: Money) {
+// Prices each of a year's visits on its own date, in no order, and returns what they come to.
+fn check_bills(label: Str, rules: Chain, year: Int) -> Money {
   visits = million_visits()
-  bills = visits.filter(visit => visit.date.year == year)
+  var bills = visits.filter(visit => visit.date.year == year), rng = random.new(1)
+  rng.shuffle(edit bills)
+
   start = Clock.monotonic()
   history = History.new(rules, visits)
   loaded = Clock.monotonic()
   deadline = loaded + (loaded - start) * 5
-  var total: Money = 0
+  var prices = List<Money>()
   for done, bill in bills {
     quote = history.quote(bill.stylist, bill.client, bill.date) else panic("the stylist is known")
-    total += quote.price()
+    prices.push(quote.price())
     if Clock.monotonic() > deadline {
       fail Failed { message: "{label}: only {done} of {bills.size} prices in 5 times the load" }
     }
   }
 
   Console.print("{label}: loaded in {loaded - start}, priced in {Clock.monotonic() - loaded}")
-  if total != expected {
-    fail Failed { message: "{label}: expected {expected}, but got {total}" }
+  for at in 0..bills.size by 1000 {
+    if prices[at] != price_in_standing(history, bills[at]) {
+      fail Failed { message: "{label}: {bills[at].client} is mispriced on {bills[at].date}" }
+    }
   }
+
+  prices.sum()
+}
+
+fn price_in_standing(history: History, bill: Visit) -> Money {
+  standing = history.standing(bill.stylist, bill.date) else panic("the stylist is known")
+  old_price = standing.old_prices.first_where(entry => entry.client == bill.client)
+  old_price?.price else standing.career.level.price
 }
 
 fn main() {
   // Everyone is a Senior by then, and no old price is left.
-  check_bills("plain", plain_chain(), 2025, 104_000 * 38)
+  if check_bills("plain", plain_chain(), 2025) != 104_000 * 38 {
+    fail Failed { message: "plain: the total is wrong" }
+  }
+
+  for year in [2016, 2025] { _ = check_bills("eventful {year}", eventful_chain(), year) }
 }
