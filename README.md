@@ -132,6 +132,8 @@ In your own Stet project, run `stet add DIR salon/stylist_levels`, where DIR is 
 
 A History also has `standings`, for everyone who hasn't left, and `standing`, `months` and `quote`, for any one stylist, in [src/history.stet](src/history.stet). A standing's `career` has the stylist's `status`, `promotions`, `reviews` and `decisions`. A leaver's status is `:left(last_day)`, as is the result of a review that their leaving closed. A tally's `won` counts the outcomes `:won`, which is by request, and `:won_by_handover`. You can build the `Chain` and its `Visit`s as plain records, in place of reading them, with a `LevelChange` for each change and a `Decision` for each decision. A `Level` in an answer has the terms of one day, and no `changes`: the day that you asked about, or in a `Promotion`, a `Review` or an `AppliedDecision`, the day before it.
 
+`History.new` follows every stylist's career once, so that a `quote` for any date only takes a microsecond or two. To price many visits, make one History and call `quote` for each. Preparing takes about as long as a call of `standings` for a date after all of the visits. If you'll ask for few quotes or none, pass `prepare_quotes: false`, as the command does. The answers are the same, and each quote then takes milliseconds.
+
 ## What's proved, and what's tested
 The proofs cover the library's answers, for any chain, visits and date, once the two files have been read.
 

@@ -28,10 +28,15 @@ pub type History {
     entry.key == @rules.stylists[at].name and entry.value.is_for(@rules.stylists[at], @clients)
   }
 
-// One stylist's part of the history, from every branch.
-type Book { stylist: Stylist, cohorts: Cohorts }
+  claim every _, book in @books { book.is_up_to_date(@rules) }
+
+// One stylist's part of the history, from every branch. `whole_career` goes to the end of the
+// calendar, so any day's prices can be read from it.
+type Book { stylist: Stylist, cohorts: Cohorts, whole_career: Career? }
   claim @stylist.has_sound_decisions() and @stylist.ends_by_last_day()
   claim @cohorts.since == @stylist.since
+
+const end_of_calendar = Date { year: 9999, month: 12, day: 31 }
 
 pub data Standing {
   name: Text,
@@ -47,8 +52,13 @@ pub data Month { month: YearMonth, is_closed: Bool, tally: Tally, clients: List<
 pub data Client { name: Text, first_visit: Date, window_ends: Date?, outcome: Outcome }
 
 // The visits may be in any order, though of a client's visits on one day, the first listed is
-// taken as the earliest.
-pub fn History.new(take rules: Chain, take visits: List<Visit>) -> History fails checks.Problem {
+// taken as the earliest. `prepare_quotes` follows every stylist's career once, here, so that no
+// quote has to. It changes no answer.
+pub fn History.new(
+  take rules: Chain,
+  take visits: List<Visit>,
+  prepare_quotes: Bool = true,
+) -> History fails checks.Problem {
   claim succeeds == checks.names_agree(old rules, old visits)
   claim if succeeds {
     identical(result.rules, old rules) and identical(result.visits, old visits)
@@ -62,7 +72,7 @@ pub fn History.new(take rules: Chain, take visits: List<Visit>) -> History fails
   everyone = clients.from_visits(rules, visits)
   proof clients.no_visit_is_lost_or_shared(everyone, rules, ordered)
   visit_days = VisitDays.of(everyone, proof_only(ordered))
-  books = open_books(rules, everyone)
+  books = open_books(rules, everyone, prepare_quotes)
   History { rules, books, visit_days, visits: proof_only(given), clients: proof_only(everyone) }
 }
 
@@ -124,20 +134,22 @@ pub fn History.standing(self, stylist: Str, on: Date) -> Standing? {
 pub fn History.quote(self, stylist: Str, client: Str, on: Date) -> Quote? {
   claim (result is none) == (@stylist_called(stylist) is none)
   claim if result is some(quote) and @stylist_called(stylist) is some(found) {
-    any career: Career {
-      career.follows_from(@facts(found), on)
-        and quote.keeps_promises(
-          career,
-          prices.days_seen(clients.by_date(@visits), stylist, client),
-          @rules.old_price,
-          on,
-        )
-    }
+    course = @facts(found).record(on)
+    @facts(found).level_on(course.rank, on) is some(level)
+      and quote.keeps_promises(
+        level.price,
+        course.promises,
+        prices.days_seen(clients.by_date(@visits), stylist, client),
+        @rules.old_price,
+        on,
+      )
   }
 
   proof @finds_the_book(stylist)
-  career = (try @books.get(stylist)).career(@rules, on)
-  @visit_days.quote(stylist, client, career, @rules.old_price, on)
+  book = try @books.get(stylist)
+  career = book.whole_career else book.career(@rules, on)
+  regular = career.price_on(book.stylist, @rules.levels, on)
+  @visit_days.quote(stylist, client, regular, career.promises, @rules.old_price, on)
 }
 
 // Returns the stylist's new clients, oldest first.
@@ -206,7 +218,11 @@ fn month_so_far(cohort: Cohort, stylist: Str, on: Date) -> Month? {
   }
 }
 
-fn open_books(rules: Chain, everyone: [Frozen<NewClient>]) -> Map<Text, Book> {
+fn open_books(
+  rules: Chain,
+  everyone: [Frozen<NewClient>],
+  prepare_quotes: Bool,
+) -> Map<Text, Book> {
   proved require rules.stylists.all_distinct(stylist => stylist.name)
   proved require every stylist in rules.stylists {
     stylist.has_sound_decisions() and stylist.ends_by_last_day()
@@ -216,6 +232,8 @@ fn open_books(rules: Chain, everyone: [Frozen<NewClient>]) -> Map<Text, Book> {
     entry.key == rules.stylists[at].name and entry.value.is_for(rules.stylists[at], everyone)
   }
 
+  claim every _, book in result { book.is_up_to_date(rules) }
+
   lists = clients.by_stylist(everyone)
   var books = Map<Text, Book>()
   for at, stylist in rules.stylists {
@@ -223,7 +241,9 @@ fn open_books(rules: Chain, everyone: [Frozen<NewClient>]) -> Map<Text, Book> {
       entry.key == rules.stylists[done].name and entry.value.is_for(rules.stylists[done], everyone)
     }
 
-    books[stylist.name] = Book.new(stylist, lists.get(stylist.name) else [])
+    var book = Book.new(stylist, lists.get(stylist.name) else [])
+    if prepare_quotes { book.whole_career = book.career(rules, end_of_calendar) }
+    books[stylist.name] = book
   }
 
   books
@@ -233,14 +253,15 @@ fn Book.new(stylist: Stylist, concerned: [Frozen<NewClient>]) -> Book {
   proved require stylist.has_sound_decisions() and stylist.ends_by_last_day()
 
   counted = concerned.filter(client => client.counts_for(stylist))
-  Book { stylist, cohorts: evidence.group_by_month(counted, stylist.since) }
+  Book { stylist, cohorts: evidence.group_by_month(counted, stylist.since), whole_career: none }
 }
 
 fn Book.career(self, rules: Chain, on: Date) -> Career { Career.of(@stylist, @cohorts, rules, on) }
 
 fn Book.standing(self, rules: Chain, visit_days: VisitDays, on: Date) -> Standing {
   career = @career(rules, on)
-  old_prices = visit_days.old_prices(@stylist.name, career, rules.old_price, on)
+  old_prices =
+    visit_days.old_prices(@stylist.name, career.level.price, career.promises, rules.old_price, on)
   Standing {
     name: @stylist.name,
     branch: @stylist.branch_on(on),
@@ -272,7 +293,8 @@ pub spec fn History.is_standing(self, standing: Standing, stylist: Stylist, on: 
       standing.old_prices,
       clients.by_date(@visits),
       stylist.name,
-      standing.career,
+      standing.career.level.price,
+      standing.career.promises,
       @rules.old_price,
       on,
     )
@@ -288,6 +310,11 @@ pub spec fn clients_of(stylist: Stylist, everyone: [Frozen<NewClient>]) -> [Froz
 
 spec fn Book.is_for(self, stylist: Stylist, everyone: [Frozen<NewClient>]) -> Bool {
   identical(@stylist, stylist) and identical(@cohorts.clients, clients_of(stylist, everyone))
+}
+
+spec fn Book.is_up_to_date(self, rules: Chain) -> Bool {
+  career = @whole_career else return true
+  career.follows_from(Facts.of(@stylist, @cohorts.clients, rules), end_of_calendar)
 }
 
 // Whether these show each of `own` who has an outcome once, in the month of their first visit,

@@ -46,6 +46,22 @@ pub data Career {
 
 pub fn Career.open_review(self) -> Review? { reviews.still_open(@reviews) }
 
+// What a stranger paid on `on`, from a career that was followed at least that far.
+internal fn Career.price_on(self, stylist: Stylist, levels: [Level], on: Date) -> Price {
+  promoted = @promotions.last_where(promotion => promotion.date <= on)
+  decided = @decisions.last_where(decision => decision.date <= on)
+
+  // A decision comes after a promotion on the same day.
+  name = match (promoted, decided) {
+    (some(promotion), some(decision)) if decision.date < promotion.date => promotion.to.name
+    (_, some(decision)) => decision.to.name
+    (some(promotion), none) => promotion.to.name
+    (none, none) => stylist.level
+  }
+
+  levels[rank_of(name, levels)].on(on).price
+}
+
 // For a stylist who hasn't left. `review` is the one that's open, if any.
 pub fn status_of(tally: Tally, level: Level, next: Level?, review: Review?, on: Date) -> Status {
   claim (result is :review_due) == (falls_short(tally, level) and review is none)

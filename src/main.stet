@@ -45,7 +45,12 @@ fn load(options: Options) -> (History, Date?) {
   visits_text = read_file(options.visits)
   visits = chain.read_visits(visits_text) catch e { fail bad_input("{options.visits.text()}: {e}") }
   last_visit = visits.max_by(visit => visit.date)?.date
-  history = History.new(rules, visits) catch problem { fail bad_input(problem.text()) }
+
+  // A run gives one quote at most, so preparing for many would only slow it.
+  history = History.new(rules, visits, prepare_quotes: false) catch problem {
+    fail bad_input(problem.text())
+  }
+
   (history, last_visit)
 }
 

@@ -1027,3 +1027,22 @@ test "a client who was won by request before their stylist left is still won aft
     }
   }
 }
+
+test "a quote is the same whether or not it was prepared, on either side of each move" (seed: u64) {
+  world = random_world(seed)
+  prepared = History.new(world.rules, world.visits)
+  unprepared = History.new(world.rules, world.visits, prepare_quotes: false)
+  for standing in everyone(prepared, date("9999-12-31")) {
+    career = standing.career
+    moves = career.promotions.map(one => one.date) + career.decisions.map(one => one.date)
+    for on in moves
+        + moves.map(move => later(move, -1))
+        + [date("0000-01-01"), date("9999-12-31")] {
+      compare_quotes(world, prepared, on)
+      for visit in world.visits.filter(visit => visit.stylist == standing.name).first_items(10) {
+        expect unprepared.quote(standing.name, visit.client, on)
+          == prepared.quote(standing.name, visit.client, on)
+      }
+    }
+  }
+}

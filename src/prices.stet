@@ -2,7 +2,7 @@
 import time { Date }
 import ./chain { OldPriceRule, Price, Visit }
 import ./clients
-import ./levels { Career, Promise }
+import ./levels { Promise }
 import ./returns { NewClient }
 
 part proofs/prices
@@ -97,26 +97,28 @@ pub fn VisitDays.quote(
   self,
   stylist: Str,
   client: Str,
-  career: Career,
+  regular: Price,
+  promises: [Promise],
   rule: OldPriceRule,
   on: Date,
 ) -> Quote {
-  claim result.keeps_promises(career, days_seen(@visits, stylist, client), rule, on)
+  claim result.keeps_promises(regular, promises, days_seen(@visits, stylist, client), rule, on)
 
-  by_client = @by_stylist.get(stylist) else return :regular(career.level.price)
-  days = by_client.get(client) else return :regular(career.level.price)
-  quote(career, days, rule, on)
+  by_client = @by_stylist.get(stylist) else return :regular(regular)
+  days = by_client.get(client) else return :regular(regular)
+  quote(regular, promises, days, rule, on)
 }
 
 // Returns them in order of the client's name.
 pub fn VisitDays.old_prices(
   self,
   stylist: Str,
-  career: Career,
+  regular: Price,
+  promises: [Promise],
   rule: OldPriceRule,
   on: Date,
 ) -> List<OldPrice> {
-  claim are_the_old_prices(result, @visits, stylist, career, rule, on)
+  claim are_the_old_prices(result, @visits, stylist, regular, promises, rule, on)
 
   prove every client: Text {
     days_in(@by_stylist, stylist, client) == days_seen(@visits, stylist, client)
@@ -127,16 +129,16 @@ pub fn VisitDays.old_prices(
   for client, days in by_client {
     invariant every entry in found {
       Quote.protected(entry.price, entry.until)
-        .keeps_promises(career, days_in(@by_stylist, stylist, entry.client), rule, on)
+        .keeps_promises(regular, promises, days_in(@by_stylist, stylist, entry.client), rule, on)
     }
 
     invariant every done, its_days in by_client {
       _rest.has(done)
         or (any entry in found { entry.client == done })
-        or Quote.regular(career.level.price).keeps_promises(career, its_days, rule, on)
+        or Quote.regular(regular).keeps_promises(regular, promises, its_days, rule, on)
     }
 
-    if quote(career, days, rule, on) is :protected(price, until) {
+    if quote(regular, promises, days, rule, on) is :protected(price, until) {
       found.push(OldPrice { client, price, until })
     }
   }
@@ -155,14 +157,21 @@ pub fn Quote.price(self) -> Price {
   }
 }
 
+// `regular` is what a stranger pays on `on`. `promises` are oldest first, and may go on past it.
 // `visit_days` are the days on which the client saw this stylist, with none repeated.
-pub fn quote(career: Career, visit_days: [Date], rule: OldPriceRule, on: Date) -> Quote {
-  claim result.keeps_promises(career, visit_days, rule, on)
+pub fn quote(
+  regular: Price,
+  promises: [Promise],
+  visit_days: [Date],
+  rule: OldPriceRule,
+  on: Date,
+) -> Quote {
+  claim result.keeps_promises(regular, promises, visit_days, rule, on)
 
-  var best = Quote.regular(career.level.price)
+  var best = Quote.regular(regular)
 
   // The newest comes first, so that of two promises of one price, the longer is quoted.
-  for promise in reverse career.promises {
+  for promise in reverse promises {
     is_running = 0 <= time.days_between(promise.date, on) < rule.keep_days
     if is_running and promise.price < best.price() and is_longtime(visit_days, rule, promise.date) {
       best = :protected(promise.price, promise.date.plus_days(rule.keep_days - 1))
@@ -179,20 +188,21 @@ fn is_longtime(visit_days: [Date], rule: OldPriceRule, on: Date) -> Bool {
 
 pub spec fn Quote.keeps_promises(
   self,
-  career: Career,
+  regular: Price,
+  promises: [Promise],
   visit_days: [Date],
   rule: OldPriceRule,
   on: Date,
 ) -> Bool {
   // Nobody pays more than a stranger, or more than any price that they were promised.
-  is_low_enough = @price() <= career.level.price and every promise in career.promises {
+  is_low_enough = @price() <= regular and every promise in promises {
     if is_promised(promise, visit_days, rule, on) { @price() <= promise.price }
   }
 
   // Nobody gets a lower price without a promise, and the last day shown is that promise's.
   is_low_enough and match self {
-    :regular(price) => price == career.level.price
-    :protected(price, until) => price < career.level.price and any promise in career.promises {
+    :regular(price) => price == regular
+    :protected(price, until) => price < regular and any promise in promises {
       is_promised(promise, visit_days, rule, on)
         and price == promise.price
         and until == promise.date.plus_days(rule.keep_days - 1)
@@ -205,7 +215,8 @@ pub spec fn are_the_old_prices(
   listed: [OldPrice],
   visits: [Visit],
   stylist: Str,
-  career: Career,
+  regular: Price,
+  promises: [Promise],
   rule: OldPriceRule,
   on: Date,
 ) -> Bool {
@@ -213,12 +224,12 @@ pub spec fn are_the_old_prices(
 
   (every entry in listed {
     Quote.protected(entry.price, entry.until)
-      .keeps_promises(career, days_seen(visits, stylist, entry.client), rule, on)
+      .keeps_promises(regular, promises, days_seen(visits, stylist, entry.client), rule, on)
   })
     and every client: Text {
       (any entry in listed { entry.client == client })
-        or Quote.regular(career.level.price)
-          .keeps_promises(career, days_seen(visits, stylist, client), rule, on)
+        or Quote.regular(regular)
+          .keeps_promises(regular, promises, days_seen(visits, stylist, client), rule, on)
     }
 }
 

@@ -1,4 +1,3 @@
-import ./evidence { Evidence, Tally }
 import ./samples { chain_of, date }
 
 // What a client pays a stylist who went through `prices` on these dates. It takes two visits, one
@@ -9,23 +8,13 @@ fn quote_after(
   on: Str,
   prices: [Price; 3] = [30, 40, 55],
 ) -> Quote {
-  var rules = chain_of([])
-  for rank, price in prices { rules.levels[rank].price = price }
-  career = Career {
-    level: rules.levels[promoted.size],
-    since: date(promoted[promoted.size - 1]),
-    promotions: [],
-    reviews: [],
-    decisions: [],
-    promises: List.filled_by(promoted.size, step => Promise {
-      date: date(promoted[step]),
-      price: prices[step],
-    }),
-    evidence: Evidence { months: [], tally: Tally {} },
-    status: :top_level,
-  }
+  promises = List.filled_by(promoted.size, step => Promise {
+    date: date(promoted[step]),
+    price: prices[step],
+  })
 
-  quote(career, visit_days.map(day => date(day)), rules.old_price, date(on))
+  days = visit_days.map(day => date(day))
+  quote(prices[promoted.size], promises, days, chain_of([]).old_price, date(on))
 }
 
 test "a longtime client keeps the old price through its last day" {

@@ -346,7 +346,8 @@ proof fn quote_follows_standing(
 ) {
   require history.standing(name, on) == standing and history.quote(name, client, on) == quote
   claim quote.keeps_promises(
-    standing.career,
+    standing.career.level.price,
+    standing.career.promises,
     prices.days_seen(clients.by_date(history.visits), name, client),
     history.rules.old_price,
     on,
