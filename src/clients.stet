@@ -214,11 +214,25 @@ pub spec fn share_a_past(
     }
 }
 
+pub spec fn requests_are_known(visits: [Visit], stylists: [Stylist]) -> Bool {
+  opaque
+
+  every visit in visits { asks_for_one_of(visit, stylists) }
+}
+
+spec fn asks_for_one_of(visit: Visit, stylists: [Stylist]) -> Bool {
+  visit.requested is none or any stylist in stylists { visit.requested == stylist.name }
+}
+
 pub spec fn without_late_requests(visits: [Visit], stylists: [Stylist]) -> [Visit] {
   visits.map(visit => without_late_request(visit, stylists))
 }
 
 pub spec fn without_late_request(visit: Visit, stylists: [Stylist]) -> Visit {
+  opaque
+
+  claim result == Visit { ..visit, requested: result.requested }
+
   is_late = any stylist in stylists {
     visit.requested == stylist.name and stylist.left_before(visit.date) is not none
   }

@@ -45,7 +45,8 @@ pub proof fn every_first_service_has_its_window(
   }
 
   rows_are_clients(history, stylist, months, on)
-  clients.by_date_has_every_visit(history.visits)
+  history.judges_every_visit(visit)
+  judged = clients.without_late_request(visit, history.rules.stylists)
   prove every client in history.clients {
     if client.first_visit.client == visit.client
         and client.first_visit.date == visit.date
@@ -53,7 +54,7 @@ pub proof fn every_first_service_has_its_window(
       its_window.last_day <= client.window.last_day
     }
   } by {
-    no_service_outlasts_the_window(history, client.value, stylist, visit, its_window)
+    no_service_outlasts_the_window(history, client.value, stylist, judged, its_window)
   }
 }
 
@@ -74,11 +75,7 @@ pub proof fn no_return_is_credited_twice(
 
   rows_are_clients(history, one, months, on)
   rows_are_clients(history, other, other_months, on)
-  clients.no_visit_is_lost_or_shared(
-    history.clients,
-    history.rules,
-    clients.by_date(history.visits),
-  )
+  clients.no_visit_is_lost_or_shared(history.clients, history.rules, history.judged_visits())
 }
 
 spec fn credits(months: [Month], name: Str) -> Bool {
@@ -106,11 +103,12 @@ pub proof fn leave_never_costs_a_client(
   }
 
   rows_are_clients(history, stylist, months, on)
-  clients.by_date_has_every_visit(history.visits)
+  history.judges_every_visit(visit)
+  judged = clients.without_late_request(visit, history.rules.stylists)
   prove every client in history.clients {
     client.first_visit.client != visit.client or client.outcome_by_rule(stylist.name, on) != :lost
   } by {
-    cover_excuses(history, client.value, stylist, visit, on)
+    cover_excuses(history, client.value, stylist, judged, on)
   }
 }
 
@@ -243,8 +241,9 @@ pub proof fn a_transfer_keeps_the_returns(
       and client.outcome_by_rule(name, on) is some(:lost | :excused_by_transfer)
       and same.outcome_by_rule(name, on) is some(:lost | :excused_by_transfer)
 
-  prove clients.is_a_client(client, stayed.rules, clients.by_date(stayed.visits))
-  prove clients.is_a_client(same, moved.rules, clients.by_date(stayed.visits))
+  transfers_make_no_request_late(stayed, moved, day)
+  prove clients.is_a_client(client, stayed.rules, stayed.judged_visits())
+  prove clients.is_a_client(same, moved.rules, stayed.judged_visits())
   prove identical(client.visits, same.visits) and client.first_visit == same.first_visit
 
   client.stylist.keeps_the_past(same.stylist.value, day)
@@ -624,6 +623,11 @@ pub proof fn no_late_request_earns_a_client(
   }
 
   rows_are_clients(history, stylist, months, on)
+  prove every month in months {
+    every row in month.clients { row.is_earned_by(stylist, history.visits) }
+  } by {
+    row_is_earned(history, stylist, row, on)
+  }
 }
 
 spec fn Client.is_earned_by(self, stylist: Stylist, visits: [Visit]) -> Bool {

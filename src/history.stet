@@ -19,10 +19,12 @@ pub type History {
   internal readonly clients: ProofOnly<List<Frozen<NewClient>>>,
 }
   claim @rules.stylists.all_distinct(stylist => stylist.name)
+  claim @rules.levels.all_distinct(level => level.name)
+  claim clients.requests_are_known(@visits, @rules.stylists)
 
   // Each client is here once, with all of their visits, their stylist and their window.
   claim clients.are_the_clients(@clients, @rules, clients.by_date(as_judged(@visits, @rules)))
-  claim identical(@visit_days.visits, clients.by_date(as_judged(@visits, @rules)))
+  claim identical(@visit_days.visits, clients.by_date(@visits))
 
   claim @books.size == @rules.stylists.size and every at, entry in @books.entry_list() {
     entry.key == @rules.stylists[at].name and entry.value.is_for(@rules.stylists[at], @clients)
@@ -66,12 +68,14 @@ pub fn History.new(
 
   checks.check_names(rules, visits)
   spec given = visits
-  clients.drop_late_requests(edit visits, rules.stylists)
   clients.sort_by_date(edit visits)
   spec ordered = visits
+  clients.drop_late_requests(edit visits, rules.stylists)
+  spec judged = visits
+  proof clients.dropping_commutes_with_sorting(given, rules.stylists)
   everyone = clients.from_visits(rules, visits)
-  proof clients.no_visit_is_lost_or_shared(everyone, rules, ordered)
-  visit_days = VisitDays.of(everyone, proof_only(ordered))
+  proof clients.no_visit_is_lost_or_shared(everyone, rules, judged)
+  visit_days = VisitDays.of(everyone, proof_only(ordered), proof_only(rules.stylists))
   books = open_books(rules, everyone, prepare_quotes)
   History { rules, books, visit_days, visits: proof_only(given), clients: proof_only(everyone) }
 }
@@ -148,6 +152,13 @@ pub fn History.quote(self, stylist: Str, client: Str, on: Date) -> Quote? {
   proof @finds_the_book(stylist)
   book = try @books.get(stylist)
   career = book.whole_career else book.career(@rules, on)
+  spec until = if book.whole_career is none { on } else { end_of_calendar }
+  proof levels.shows_earlier_days(
+    career,
+    Facts.of(book.stylist, book.cohorts.clients, @rules),
+    until,
+    on,
+  )
   regular = career.price_on(book.stylist, @rules.levels, on)
   @visit_days.quote(stylist, client, regular, career.promises, @rules.old_price, on)
 }

@@ -48,18 +48,19 @@ pub fn Career.open_review(self) -> Review? { reviews.still_open(@reviews) }
 
 // What a stranger paid on `on`, from a career that was followed at least that far.
 internal fn Career.price_on(self, stylist: Stylist, levels: [Level], on: Date) -> Price {
+  levels[rank_of(@level_name_on(stylist, on), levels)].on(on).price
+}
+
+// Goes by the latest move so far. A decision comes after a promotion on the same day.
+internal fn Career.level_name_on(self, stylist: Stylist, on: Date) -> Text {
   promoted = @promotions.last_where(promotion => promotion.date <= on)
   decided = @decisions.last_where(decision => decision.date <= on)
-
-  // A decision comes after a promotion on the same day.
-  name = match (promoted, decided) {
+  match (promoted, decided) {
     (some(promotion), some(decision)) if decision.date < promotion.date => promotion.to.name
     (_, some(decision)) => decision.to.name
     (some(promotion), none) => promotion.to.name
     (none, none) => stylist.level
   }
-
-  levels[rank_of(name, levels)].on(on).price
 }
 
 // For a stylist who hasn't left. `review` is the one that's open, if any.
@@ -190,25 +191,29 @@ fn rank_of(name: Str, levels: [Level]) -> Size {
   levels.find_where(level => level.name == name) else panic("the names were checked")
 }
 
-// What a career is worked out from. No client's outcome changes between `last_event` and `on`.
+// What a career is worked out from. No client joins a month or changes their outcome between
+// `last_event` and `on`.
 type Sources {
   stylist: read Stylist,
   cohorts: read Cohorts,
   rules: read Chain,
-  last_event: Int?,
+  last_event: Int,
   on: ProofOnly<Date>,
 }
-  claim every client in @cohorts.clients {
-    @last_event is some(day) and client.last_event(@on) <= day
-  }
+  claim @cohorts.since == @stylist.since and @stylist.since.day_number() <= @last_event
+  claim every client in @cohorts.clients { client.last_event(@on) <= @last_event }
 
 fn Sources.new(stylist: Stylist, cohorts: Cohorts, rules: Chain, on: Date) -> Sources {
-  last_event =
+  proved require cohorts.since == stylist.since
+
+  latest =
     cohorts.months.flat_map(cohort => cohort.clients.map(client => client.last_event(on))).max()
   prove every cohort in cohorts.months {
-    every client in cohort.clients { last_event is some(day) and client.last_event(on) <= day }
+    every client in cohort.clients { latest is some(day) and client.last_event(on) <= day }
   }
 
+  since = stylist.since.day_number()
+  last_event = max(latest else since, since)
   Sources { stylist, cohorts, rules, last_event, on: proof_only(on) }
 }
 
@@ -250,7 +255,7 @@ fn Progress.pass_months(edit self, sources: Sources, until: Date) {
     proof months_adjoin(month, next_month)
     proof next_day(facts, month.last_day(), next_month.first_day(), until)
     @end_month(sources, month.last_day(), next_month.first_day())
-    if sources.last_event is some(day) and month.first_day().day_number() <= day {
+    if month.first_day().day_number() <= sources.last_event {
       proof rest_of_month(facts, next_month.first_day(), until)
       month = next_month
     } else {

@@ -1,6 +1,6 @@
 // What a client pays a stylist who has been promoted or moved up.
 import time { Date }
-import ./chain { OldPriceRule, Price, Visit }
+import ./chain { OldPriceRule, Price, Stylist, Visit }
 import ./clients
 import ./levels { Promise }
 import ./returns { NewClient }
@@ -29,8 +29,11 @@ pub type VisitDays {
 internal fn VisitDays.of(
   all_clients: [Frozen<NewClient>],
   visits: ProofOnly<List<Visit>>,
+  stylists: ProofOnly<List<Stylist>>,
 ) -> VisitDays {
-  proved require returns.is_in_order(visits) and clients.share_out(all_clients, visits)
+  spec judged = clients.without_late_requests(visits, stylists)
+
+  proved require returns.is_in_order(visits) and clients.share_out(all_clients, judged)
   claim identical(result.visits, visits)
 
   var by_stylist = Map<Text, Map<Text, List<Date>>>()
@@ -39,15 +42,23 @@ internal fn VisitDays.of(
       every client: Text {
         days_in(by_stylist, stylist, client)
           == if is_among(client, all_clients[..at]) {
-            days_seen(visits, stylist, client)
+            days_seen(judged, stylist, client)
           } else {
             []
           }
       }
     }
 
-    proof one_more_client(all_clients, visits, at)
+    proof one_more_client(all_clients, judged, at)
     add_client(edit by_stylist, next.first_visit.client, next.visits)
+  }
+
+  prove every stylist: Text {
+    every client: Text {
+      days_seen(judged, stylist, client) == days_seen(visits, stylist, client)
+    }
+  } by {
+    requests_change_no_day(visits, stylists, stylist, client)
   }
 
   VisitDays { by_stylist, visits }

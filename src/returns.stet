@@ -93,6 +93,7 @@ pub fn NewClient.outcome_for(self, name: Str, on: Date) -> Outcome? {
   claim if @stylist.leave.is_empty() { result != :excused_by_leave }
   claim if @stylist.transfers.is_empty() { result != :excused_by_transfer }
 
+  proof first_request_is_earliest(self)
   is_own = name == @stylist.name
   if @window.is_open(on) {
     return if is_own { :waiting } else { none }
@@ -143,6 +144,11 @@ pub fn NewClient.counts_for(self, stylist: Stylist) -> Bool {
 fn NewClient.handover(self) -> read Visit? {
   claim result == @handover_by_rule()
 
+  proof first_of_two_filters(
+    @visits,
+    visit => @first_visit.date < visit.date and visit.date.day_number() <= @window.last_day,
+    visit => visit.stylist != @stylist.name and @stylist.left_before(visit.date) is not none,
+  )
   if @stylist.left is none { return none }
   seen = try @visits.first_where(visit => @is_return(visit) and @is_cover_for_leaver(visit))
   asked = @first_request() else return seen

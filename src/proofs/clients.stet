@@ -204,6 +204,8 @@ pub proof fn same_past_same_outcome(
     and is_a_client(same, other, by_date(other_visits))
   require client.first_visit == same.first_visit and client.first_visit.date <= day
   claim client.outcome_by_rule(name, on) == same.outcome_by_rule(name, on)
+  claim on.day_number() <= client.window.last_day
+    or client.handover_by_rule() == same.handover_by_rule()
 
   number = day.day_number()
   by_date_up_to(visits, number)
@@ -248,6 +250,8 @@ proof fn later_events_are_ignored(
   require client.window.last_day == same.window.last_day
     or day.day_number() < min(client.window.last_day, same.window.last_day)
   claim client.outcome_by_rule(name, on) == same.outcome_by_rule(name, on)
+  claim on.day_number() <= client.window.last_day
+    or client.handover_by_rule() == same.handover_by_rule()
 
   if client.window.last_day < on.day_number() {
     returns_are_known(
@@ -264,6 +268,7 @@ proof fn later_events_are_ignored(
     )
 
     same_returns_same_handovers(client, same)
+    prove client.handover_by_rule() == same.handover_by_rule()
     prove client.earner_by_rule() == same.earner_by_rule()
     prove client.came_back_to_old_branch() == same.came_back_to_old_branch()
     cover_is_known(client, day, on)
@@ -304,4 +309,96 @@ proof fn cover_is_known(client: NewClient, day: Date, on: Date) {
         and visit.stylist != client.stylist.name
         and client.stylist.is_away(visit.date)
     }
+}
+
+pub proof fn dropping_commutes_with_cuts(visits: [Visit], stylists: [Stylist], day: Int) {
+  claim identical(
+    up_to(without_late_requests(visits, stylists), day),
+    without_late_requests(up_to(visits, day), stylists),
+  )
+  claim identical(
+    beyond(without_late_requests(visits, stylists), day),
+    without_late_requests(beyond(visits, day), stylists),
+  )
+
+  if visits.size > 0 {
+    dropping_commutes_with_cuts(visits[..visits.size - 1], stylists, day)
+  }
+}
+
+pub proof fn dropping_commutes_with_sorting(visits: [Visit], stylists: [Stylist]) {
+  claim identical(
+    by_date(without_late_requests(visits, stylists)),
+    without_late_requests(by_date(visits), stylists),
+  )
+
+  if visits.last() is some(last) {
+    before = visits[..visits.size - 1]
+    dropping_commutes_with_sorting(before, stylists)
+    dropping_commutes_with_cuts(by_date(before), stylists, last.date.day_number())
+    prove identical(
+      without_late_requests(visits, stylists)[..visits.size - 1],
+      without_late_requests(before, stylists),
+    )
+  }
+}
+
+proof fn same_past_same_request(visit: Visit, rules: Chain, other: Chain, day: Date) {
+  require visit.date <= day
+  require asks_for_one_of(visit, rules.stylists) and asks_for_one_of(visit, other.stylists)
+  require every stylist in rules.stylists {
+    every same in other.stylists {
+      stylist.name != same.name or stylist.has_the_past_of(same, day)
+    }
+  }
+
+  claim without_late_request(visit, rules.stylists) == without_late_request(visit, other.stylists)
+}
+
+// Whether a request is late only depends on who had left by its day.
+pub proof fn dropping_keeps_the_past(
+  rules: Chain,
+  visits: [Visit],
+  other: Chain,
+  other_visits: [Visit],
+  day: Date,
+) {
+  require share_a_past(rules, visits, other, other_visits, day)
+  require requests_are_known(visits, rules.stylists)
+    and requests_are_known(other_visits, other.stylists)
+  claim share_a_past(
+    rules,
+    without_late_requests(visits, rules.stylists),
+    other,
+    without_late_requests(other_visits, other.stylists),
+    day,
+  )
+
+  past = up_to(visits, day.day_number())
+  dropping_commutes_with_cuts(visits, rules.stylists, day.day_number())
+  dropping_commutes_with_cuts(other_visits, other.stylists, day.day_number())
+  prove every visit in past { asks_for_one_of(visit, rules.stylists) }
+  prove every visit in up_to(other_visits, day.day_number()) {
+    asks_for_one_of(visit, other.stylists)
+  }
+
+  prove every visit in past {
+    without_late_request(visit, rules.stylists) == without_late_request(visit, other.stylists)
+  } by {
+    same_past_same_request(visit, rules, other, day)
+  }
+}
+
+pub proof fn by_date_has_no_other_visit(visits: [Visit]) {
+  claim every visit in by_date(visits) { visits.has(visit) }
+
+  by_date_is_stable(visits)
+}
+
+pub proof fn same_leavers_same_request(visit: Visit, stylists: [Stylist], others: [Stylist]) {
+  require stylists.size == others.size and every at, stylist in stylists {
+    stylist.name == others[at].name and stylist.left == others[at].left
+  }
+
+  claim without_late_request(visit, stylists) == without_late_request(visit, others)
 }

@@ -8,6 +8,15 @@ proof fn History.finds_the_book(self, name: Str) {
   }
 }
 
+spec fn History.judged_visits(self) -> [Visit] { clients.by_date(as_judged(@visits, @rules)) }
+
+proof fn History.judges_every_visit(self, visit: Visit) {
+  require @visits.has(visit)
+  claim @judged_visits().has(clients.without_late_request(visit, @rules.stylists))
+
+  clients.by_date_has_every_visit(as_judged(@visits, @rules))
+}
+
 proof fn known_clients_have_a_cohort(cohorts: Cohorts, name: Str, on: Date) {
   claim every client in known_to(cohorts.clients, name, on) {
     any cohort in cohorts.months {
@@ -41,7 +50,33 @@ proof fn rows_are_clients(history: History, stylist: Stylist, months: [Month], o
   } by {
     cohort = evidence.clients_of_month(own, stylist.since, month_number(month.month))
     prove month.shows(cohort, stylist.name, on)
+    cohort_is_among(history.clients, stylist, month_number(month.month))
+    month_shows_clients(history, month, cohort, stylist.name, on)
   }
+}
+
+spec fn are_among(some_clients: [Frozen<NewClient>], everyone: [Frozen<NewClient>]) -> Bool {
+  every client in some_clients {
+    any one in everyone { identical(one, client) }
+  }
+}
+
+proof fn cohort_is_among(everyone: [Frozen<NewClient>], stylist: Stylist, month: Int) {
+  claim are_among(
+    evidence.clients_of_month(clients_of(stylist, everyone), stylist.since, month),
+    everyone,
+  )
+}
+
+proof fn month_shows_clients(
+  history: History,
+  month: Month,
+  cohort: [Frozen<NewClient>],
+  name: Str,
+  on: Date,
+) {
+  require month.shows(cohort, name, on) and are_among(cohort, history.clients)
+  claim every row in month.clients { history.has_client(row, name, on) }
 }
 
 proof fn no_service_outlasts_the_window(
@@ -51,9 +86,9 @@ proof fn no_service_outlasts_the_window(
   visit: Visit,
   its_window: window.Window,
 ) {
-  require clients.is_a_client(client, history.rules, clients.by_date(history.visits))
+  require clients.is_a_client(client, history.rules, history.judged_visits())
   require history.stylist_called(stylist.name) == stylist and client.stylist.name == stylist.name
-  require clients.by_date(history.visits).has(visit)
+  require history.judged_visits().has(visit)
   require client.first_visit.client == visit.client and client.first_visit.date == visit.date
   require history.rules.return_windows.get(visit.service) is some(days)
     and its_window.lasts(days, visit.date, stylist.leave)
@@ -77,9 +112,9 @@ proof fn cover_excuses(
   visit: Visit,
   on: Date,
 ) {
-  require clients.is_a_client(client, history.rules, clients.by_date(history.visits))
+  require clients.is_a_client(client, history.rules, history.judged_visits())
   require history.stylist_called(stylist.name) == stylist
-  require clients.by_date(history.visits).has(visit) and visit.date <= on
+  require history.judged_visits().has(visit) and visit.date <= on
   require visit.stylist != stylist.name and stylist.is_away(visit.date)
   claim client.first_visit.client != visit.client
     or client.outcome_by_rule(stylist.name, on) != :lost
@@ -141,6 +176,8 @@ proof fn alike_clients_count_alike(
   require every at, client in met {
     client.first_visit == others[at].first_visit
       and client.outcome_by_rule(stylist.name, on) == others[at].outcome_by_rule(stylist.name, on)
+      and (client.outcome_by_rule(stylist.name, on) is none
+        or client.counts_by_rule(stylist) == others[at].counts_by_rule(same))
   }
 
   claim met.count(client => is_counted(client.value, stylist, month, outcome, on))
@@ -157,6 +194,22 @@ proof fn alike_clients_count_alike(
       on,
     )
   }
+}
+
+// A handover only matters to a colleague, who has no outcome until the window has closed.
+proof fn counts_alike(
+  client: NewClient,
+  twin: NewClient,
+  stylist: Stylist,
+  same: Stylist,
+  on: Date,
+) {
+  require client.first_visit == twin.first_visit and client.stylist.name == twin.stylist.name
+  require stylist.name == same.name and stylist.since == same.since
+  require on.day_number() <= client.window.last_day
+    or client.handover_by_rule() == twin.handover_by_rule()
+  claim client.outcome_by_rule(stylist.name, on) is none
+    or client.counts_by_rule(stylist) == twin.counts_by_rule(same)
 }
 
 proof fn same_past_same_counts(
@@ -178,27 +231,33 @@ proof fn same_past_same_counts(
     on,
   )
 
+  visits = as_judged(history.visits, history.rules)
+  other_visits = as_judged(other.visits, other.rules)
+  clients.dropping_keeps_the_past(history.rules, history.visits, other.rules, other.visits, day)
   number = on.day_number()
   met = clients.met_by(history.clients, number)
   others = clients.met_by(other.clients, number)
-  clients.first_visits_of_those_met(history.clients, history.rules, history.visits, number)
-  clients.first_visits_of_those_met(other.clients, other.rules, other.visits, number)
-  clients.up_to_twice(history.visits, day.day_number(), number)
-  clients.up_to_twice(other.visits, day.day_number(), number)
+  clients.first_visits_of_those_met(history.clients, history.rules, visits, number)
+  clients.first_visits_of_those_met(other.clients, other.rules, other_visits, number)
+  clients.up_to_twice(visits, day.day_number(), number)
+  clients.up_to_twice(other_visits, day.day_number(), number)
   prove every at, client in met {
     client.outcome_by_rule(stylist.name, on) == others[at].outcome_by_rule(stylist.name, on)
+      and (client.outcome_by_rule(stylist.name, on) is none
+        or client.counts_by_rule(stylist) == others[at].counts_by_rule(same))
   } by {
     clients.same_past_same_outcome(
       client.value,
       history.rules,
-      history.visits,
+      visits,
       others[at].value,
       other.rules,
-      other.visits,
+      other_visits,
       day,
       stylist.name,
       on,
     )
+    counts_alike(client.value, others[at].value, stylist, same, on)
   }
 
   prove every month in 0..month_of(on) {
@@ -254,6 +313,18 @@ proof fn namesakes_differ_by_transfers(stayed: History, moved: History, day: Dat
     every same in moved.rules.stylists {
       stylist.name != same.name or stylist.differs_by_transfers(same, day)
     }
+  }
+}
+
+proof fn transfers_make_no_request_late(stayed: History, moved: History, day: Date) {
+  require stayed.differs_by_transfers(moved, day)
+  claim identical(as_judged(stayed.visits, stayed.rules), as_judged(moved.visits, moved.rules))
+
+  prove every visit in stayed.visits {
+    clients.without_late_request(visit, stayed.rules.stylists)
+      == clients.without_late_request(visit, moved.rules.stylists)
+  } by {
+    clients.same_leavers_same_request(visit, stayed.rules.stylists, moved.rules.stylists)
   }
 }
 
@@ -352,4 +423,38 @@ proof fn quote_follows_standing(
     history.rules.old_price,
     on,
   )
+}
+
+proof fn row_is_earned(history: History, stylist: Stylist, row: Client, on: Date) {
+  require history.stylist_called(stylist.name) == stylist
+    and history.has_client(row, stylist.name, on)
+  claim row.is_earned_by(stylist, history.visits)
+
+  prove every client in history.clients {
+    if row.shows(client.value, stylist.name, on) { row.is_earned_by(stylist, history.visits) }
+  } by {
+    prove clients.is_a_client(client.value, history.rules, history.judged_visits())
+    returns.credit_has_a_return(client.value, stylist.name, on)
+    prove every visit in client.visits {
+      history.has_visit_behind(visit, stylist) and visit.client == row.name
+    } by {
+      history.judges_no_other_visit(visit, stylist)
+    }
+  }
+}
+
+// Whether this visit was given, and any request in it for the stylist was made in time.
+spec fn History.has_visit_behind(self, judged: Visit, stylist: Stylist) -> Bool {
+  any visit in @visits {
+    judged == Visit { ..visit, requested: judged.requested }
+      and (judged.requested != stylist.name
+        or visit.requested == stylist.name and stylist.left_before(visit.date) is none)
+  }
+}
+
+proof fn History.judges_no_other_visit(self, judged: Visit, stylist: Stylist) {
+  require @judged_visits().has(judged) and @stylist_called(stylist.name) == stylist
+  claim @has_visit_behind(judged, stylist)
+
+  clients.by_date_has_no_other_visit(as_judged(@visits, @rules))
 }

@@ -134,6 +134,7 @@ proof fn quiet_until(facts: Facts, date: Date, change: Date, until: Date, on: Da
       or every one in level.changes { one.from <= eve_of(date) or change <= one.from }
   }
 
+  require facts.stylist.since < eve_of(date).year_month().first_day()
   require every client in facts.clients {
     client.last_event(on) < eve_of(date).year_month().first_day().day_number()
   }
@@ -184,6 +185,7 @@ proof fn quiet_days_are_alike(
   later: Date,
   on: Date,
 ) {
+  require facts.stylist.since < day.year_month().first_day()
   require day <= later <= on and every client in facts.clients {
     client.last_event(on) < day.year_month().first_day().day_number()
   }

@@ -52,3 +52,16 @@ proof fn only_own_visits_matter(visits: [Visit], stylist: Str, client: Str) {
     visits.filter(visit => visit.stylist == stylist and visit.client == client),
   )
 }
+
+proof fn requests_change_no_day(visits: [Visit], stylists: [Stylist], stylist: Str, client: Str) {
+  claim clients.without_late_requests(visits, stylists)
+      .filter(visit => visit.stylist == stylist and visit.client == client)
+      .map(visit => visit.date)
+    == visits
+      .filter(visit => visit.stylist == stylist and visit.client == client)
+      .map(visit => visit.date)
+
+  if visits.size > 0 {
+    requests_change_no_day(visits[..visits.size - 1], stylists, stylist, client)
+  }
+}

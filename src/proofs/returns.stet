@@ -23,3 +23,19 @@ proof fn neighbors_put_all_in_order(visits: [Visit]) {
 
   if visits.size > 1 { neighbors_put_all_in_order(visits[..visits.size - 1]) }
 }
+
+proof fn first_request_is_earliest(client: NewClient) {
+  claim every visit in client.requests() { client.requests()[0].date <= visit.date }
+
+  prove is_in_order(client.returns())
+  prove is_in_order(client.requests())
+}
+
+pub proof fn credit_has_a_return(client: NewClient, name: Str, on: Date) {
+  spec outcome = client.outcome_by_rule(name, on)
+
+  claim outcome is not some(:kept | :won | :won_by_handover) or any visit in client.visits {
+    client.first_visit.date < visit.date
+      and (visit.stylist == name and outcome != :won or visit.requested == name)
+  }
+}
