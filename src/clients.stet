@@ -12,6 +12,8 @@ pub fn drop_late_requests(edit visits: List<Visit>, stylists: [Stylist]) {
   proved require stylists.all_distinct(stylist => stylist.name)
   claim identical(visits, without_late_requests(old visits, stylists))
 
+  if stylists.all(stylist => stylist.left is none) { return }
+
   last_days = Map.of(stylists, stylist => (Text(stylist.name), stylist.left))
   for edit visit in visits {
     if visit.requested is some(name)
