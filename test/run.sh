@@ -83,6 +83,18 @@ expect 'promotions from handovers' 500 "$(grep -c 'Senior  38.00  2020-08-01' ou
 ask_left --on 2026-01-01 stylist s1 > out
 expect handovers 106 "$(grep -c 'won by handover$' out)"
 
+# It makes no difference if they all ask for the leaver, and each odd stylist is a replacement who
+# starts in 2020, except that December's two clients then join January.
+sed -E '/"name": "s[0-9]*[13579]"/s/2016-01-01/2020-01-01/' left.json > replaced.json
+awk -F, -v OFS=, '{
+  split($2, id, /[c-]/)
+  if (NR > 1 && id[2] % 2 == 0 && $1 >= "2020") $6 = "s" id[2]
+  print
+}' handed_over.csv > asking.csv
+"$PROGRAM" --chain replaced.json --visits asking.csv --on 2026-01-01 stylist s1 > out 2> err
+expect 'handovers to a replacement' 106 "$(grep -c 'won by handover$' out)"
+expect 'their first month' '2020-01 0 4 2' "$(awk '/^[0-9]+-[0-9]+ / { print $1, $3, $4, $5; exit }' out)"
+
 # Senior's price rises every January for a century. In the calendar's last year, both levels become
 # easy enough for the odd stylists, who have had no visits for millennia.
 easier='{"from": "9999-06-30", "min_return_percent": 0}'
