@@ -132,7 +132,7 @@ In your own Stet project, run `stet add DIR salon/stylist_levels`, where DIR is 
 
 A History also has `standings`, for everyone who hasn't left, and `standing`, `months` and `quote`, for any one stylist, in [src/history.stet](src/history.stet). A standing's `career` has the stylist's `status`, `promotions`, `reviews` and `decisions`. A leaver's status is `:left(last_day)`, as is the result of a review that their leaving closed. A tally's `won` counts the outcomes `:won`, which is by request, and `:won_by_handover`. You can build the `Chain` and its `Visit`s as plain records, in place of reading them, with a `LevelChange` for each change and a `Decision` for each decision. A `Level` in an answer has the terms of one day, and no `changes`: the day that you asked about, or in a `Promotion`, a `Review` or an `AppliedDecision`, the day before it.
 
-`History.new` follows every stylist's career once, so that a `quote` for any date only takes a microsecond or two. To price many visits, make one History and call `quote` for each. Preparing takes about as long as a call of `standings` for a date after all of the visits. If you'll ask for few quotes or none, pass `prepare_quotes: false`, as the command does. The answers are the same, and each quote then takes milliseconds.
+`History.new` follows every stylist's career once, so that a `quote` for any date takes about a microsecond. To price many visits, make one History and call `quote` for each. Preparing adds about 0.2 seconds for a million visits over ten years, and more if `evidence_months` is large or a record is dated centuries away. If you'll ask for few quotes or none, pass `prepare_quotes: false`, as the command does. The answers are the same, and each quote then takes milliseconds.
 
 ## What's proved, and what's tested
 The proofs cover the library's answers, for any chain, visits and date, once the two files have been read.
@@ -145,18 +145,20 @@ Proved:
   - two changes to a level on one day, or two transfers or two decisions for a stylist on one day
   - a decision on or before the stylist's `since`
   - a `since`, a transfer, a decision or leave after the stylist's last day
+- A request is dropped if it was made after that stylist's last day, and otherwise never.
 - Each client is judged once, on all of their own visits, with the stylist of their first, and the longest window among that day's services. A window has exactly its number of days outside that stylist's leave.
-- Who is waiting, kept, won, excused or lost is exactly as "How it decides" and "When a stylist leaves" say, and so is how they were won. `months` shows each client who first came on or after the stylist's `since`, in the month of that visit, with the right counts. Earlier clients don't count for the stylist, even by request or handover.
+- Who is waiting, kept, won, excused or lost is exactly as "How it decides" and "When a stylist leaves" say, and so is how they were won. `months` shows each client who first came on or after the stylist's `since`, in the month of that visit, with the right counts. An earlier client counts only if they were handed over on or after `since`, and is then in that month.
 - Evidence is exactly the latest closed months in which a client counts, up to `evidence_months` of them, since the last promotion or decision. Its counts are right.
 - On any day, each of a level's terms is that of the latest change so far that gives it, or else the level's own.
 - When a month ends with a stylist meeting the next level's requirements and not falling short, by that day's terms, they move up one level the next day, unless they have left. Otherwise their level changes only by a decision, on its date.
 - Reviews open, are cleared and are decided exactly as "Reviews and decisions" says, until the stylist leaves, with the evidence that opened them and the right last day. So are the statuses for a review that's coming, open, overdue or about to clear. `open_reviews` lists everyone who has one, and nobody else.
-- A client pays the lowest of the level's present price and the old prices that they're still promised, going by the days on which they saw that stylist. Each is the price of the level that was left, on the day before a promotion or a move up. The last day shown is that of a promise of that price. A stylist's standing lists every client who has an old price, and nobody else.
+- A client pays the lowest of the level's present price and the old prices that they're still promised, going by the days on which they saw that stylist. Each is the price of the level that was left, on the day before a promotion or a move up. The last day shown is that of a promise of that price. This holds with or without `prepare_quotes`. A stylist's standing lists every client who has an old price, and nobody else.
 - A stylist is shown at the branch of their latest transfer, and as on leave exactly when they are. `standings` lists each stylist through their last day, and not after it.
 
 Also proved, in [src/guarantees.stet](src/guarantees.stet):
 - Nobody is shown as lost until the last day of their window has passed, and that of every service from their first day.
 - No client is shown as kept or won for two stylists.
+- A stylist who keeps or wins a client either served them at a later visit, or was asked for at one by their own last day. To win by request, it has to be the second.
 - From the day that a client sees someone else during a stylist's leave, they aren't shown as lost to that stylist. A review that opened earlier still counts them as it did. Excusing them can still delay a promotion or bring on a review, by changing which clients are evidence.
 - A promotion keeps its date, levels and evidence, whatever visits, leave, transfers, decisions, last days or changes to levels are dated from its first day on.
 - Before its date, a change to a level or a decision alters nobody's level, terms, promotions, evidence, reviews or status, and no price that a client pays. Nor does a `left`, up to and including that last day.
@@ -174,10 +176,12 @@ Only tested:
 - That a change or a decision alters nothing else in the `standings` of an earlier day, such as an old price's last day.
 - That a last day alters nothing else in the `standings` or `months` of that day or an earlier one.
 - That a chain with no leavers gets the answers that it got before `left` was added.
-- That another project can add the library and call it.
+- That a colleague's win by request, from before a last day, still stands after it, unless the leaver kept the client.
+- That a rehire's second entry takes away nobody's promotion or promise.
+- That another project can add the library and call it, and that a year's quotes from a million visits take no more than five times as long as making the History.
 - The order of open reviews, of old prices and of a month's clients, that nobody's review or old price is listed twice, and that of two promises of one price, the longer is shown.
 - That nothing panics, on generated chains, damaged files and a million visits.
 
-The tests also compare History with a day-by-day model that shares no code with it or its claims, on generated chains whose levels may be easier or cheaper than those below, and change over time, and whose stylists have reviews, decisions and last days.
+The tests also compare History with a day-by-day model that shares no code with it or its claims, on generated chains whose levels may be easier or cheaper than those below, and change over time, and whose stylists have reviews, decisions, last days and replacements.
 
 Checked at run time: numbers' ranges and the order of a leave's dates, as they're read, and that the visits given to `NewClient.new` are in order.

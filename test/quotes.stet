@@ -1,5 +1,5 @@
 // Checks a year's bills through the library, on a million visits from 50 stylists over ten years.
-// That has to take about as long as loading them, on whatever machine.
+// The time allowed goes by how long they took to load, so that it suits any machine.
 import random
 import time { Date, YearMonth }
 import ../stylist_levels {
