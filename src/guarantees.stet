@@ -383,8 +383,6 @@ pub proof fn a_promise_outlasts_any_change(
       promise,
     )
   }
-
-  quote_follows_standing(changed, same, quote, name, client, on)
 }
 
 // Rule 9. All of the review's days at work were over by the day before.
@@ -510,8 +508,6 @@ pub proof fn a_promise_outlasts_any_decision(
       promise,
     )
   }
-
-  quote_follows_standing(decided, same, quote, name, client, on)
 }
 
 // Rule 11. From a decision on, no month of evidence began before it. So that of `since` isn't one,

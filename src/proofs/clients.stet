@@ -377,10 +377,6 @@ pub proof fn dropping_keeps_the_past(
   past = up_to(visits, day.day_number())
   dropping_commutes_with_cuts(visits, rules.stylists, day.day_number())
   dropping_commutes_with_cuts(other_visits, other.stylists, day.day_number())
-  prove every visit in past { asks_for_one_of(visit, rules.stylists) }
-  prove every visit in up_to(other_visits, day.day_number()) {
-    asks_for_one_of(visit, other.stylists)
-  }
 
   prove every visit in past {
     without_late_request(visit, rules.stylists) == without_late_request(visit, other.stylists)

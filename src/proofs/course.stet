@@ -480,20 +480,8 @@ proof fn names_the_latest_move(career: Career, facts: Facts, course: Course, on:
     promotion.date == course.promotions[at].date
       and facts.rank_called(promotion.to.name) == course.promotions[at].rank + 1
   } by {
-    prove facts.is_promotion(promotion, course.promotions[at])
     names_its_rank(facts, course.promotions[at].rank + 1, eve_of(promotion.date))
   }
-
-  prove every at, decision in career.decisions {
-    facts.rank_called(decision.to.name) == course.decisions[at].to
-  } by {
-    names_its_rank(facts, course.decisions[at].to, eve_of(decision.date))
-  }
-
-  prove career.promotions.find_last_where(promotion => promotion.date <= on)
-    == course.promotions.find_last_where(turn => turn.date <= on)
-  prove career.decisions.find_last_where(decision => decision.date <= on)
-    == course.decisions.find_last_where(move => move.date <= on)
 }
 
 // This is why a quote may be read from a career that was followed past its day.
@@ -517,12 +505,10 @@ pub proof fn shows_earlier_days(career: Career, facts: Facts, until: Date, on: D
   prove every promise in career.promises {
     if promise.date <= on { facts.course(day).promises.has(promise) }
   } by {
-    is_promised_that_day(facts, end, promise)
     keeps_earlier_promises(facts, end, day, promise)
   }
 
   prove every promise in facts.course(day).promises { career.promises.has(promise) } by {
     is_promised_that_day(facts, day, promise)
-    keeps_earlier_promises(facts, end, day, promise)
   }
 }

@@ -49,7 +49,6 @@ proof fn rows_are_clients(history: History, stylist: Stylist, months: [Month], o
     every row in month.clients { history.has_client(row, stylist.name, on) }
   } by {
     cohort = evidence.clients_of_month(own, stylist.since, month_number(month.month))
-    prove month.shows(cohort, stylist.name, on)
     cohort_is_among(history.clients, stylist, month_number(month.month))
     month_shows_clients(history, month, cohort, stylist.name, on)
   }
@@ -196,22 +195,6 @@ proof fn alike_clients_count_alike(
   }
 }
 
-// A handover only matters to a colleague, who has no outcome until the window has closed.
-proof fn counts_alike(
-  client: NewClient,
-  twin: NewClient,
-  stylist: Stylist,
-  same: Stylist,
-  on: Date,
-) {
-  require client.first_visit == twin.first_visit and client.stylist.name == twin.stylist.name
-  require stylist.name == same.name and stylist.since == same.since
-  require on.day_number() <= client.window.last_day
-    or client.handover_by_rule() == twin.handover_by_rule()
-  claim client.outcome_by_rule(stylist.name, on) is none
-    or client.counts_by_rule(stylist) == twin.counts_by_rule(same)
-}
-
 proof fn same_past_same_counts(
   history: History,
   stylist: Stylist,
@@ -241,6 +224,8 @@ proof fn same_past_same_counts(
   clients.first_visits_of_those_met(other.clients, other.rules, other_visits, number)
   clients.up_to_twice(visits, day.day_number(), number)
   clients.up_to_twice(other_visits, day.day_number(), number)
+
+  // A handover only matters to a colleague, who has no outcome until the window has closed.
   prove every at, client in met {
     client.outcome_by_rule(stylist.name, on) == others[at].outcome_by_rule(stylist.name, on)
       and (client.outcome_by_rule(stylist.name, on) is none
@@ -257,7 +242,6 @@ proof fn same_past_same_counts(
       stylist.name,
       on,
     )
-    counts_alike(client.value, others[at].value, stylist, same, on)
   }
 
   prove every month in 0..month_of(on) {
