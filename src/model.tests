@@ -1020,7 +1020,7 @@ test "a client who was won by request before their stylist left is still won aft
     // What had been earned by the last day, which only the leaver could still take back.
     known = world.visits.filter(visit => visit.date <= last_day)
     earned = outcomes(History.new(stayed, known), on)
-    for row in earned.filter(row => row.outcome == "won") {
+    for row in earned.filter(row => row.outcome == "won" and row.stylist != leaver.name) {
       is_kept = shown.any(other => other.client == row.client and other.outcome == "kept")
       is_theirs = earned.any(other => other.client == row.client and other.stylist == leaver.name)
       if is_theirs and not is_kept { expect shown.has(row) }
