@@ -274,7 +274,7 @@ pub spec fn History.differs_by_changes(self, other: History, day: Date) -> Bool 
     and every at, level in @rules.levels { level.differs_by_changes(other.rules.levels[at], day) }
 }
 
-// Rule 8. Before a change's first day, a stylist has the career that they'd have had without it,
+// Rule 7. Before a change's first day, a stylist has the career that they'd have had without it,
 // and any client pays what they would have.
 pub proof fn a_change_keeps_earlier_days(
   history: History,
@@ -385,7 +385,7 @@ pub proof fn a_promise_outlasts_any_change(
   }
 }
 
-// Rule 9. All of the review's days at work were over by the day before.
+// Rule 8. All of the review's days at work were over by the day before.
 pub proof fn no_decision_is_due_too_soon(
   history: History,
   stylist: Stylist,
@@ -414,7 +414,7 @@ pub spec fn History.differs_by_decisions(self, other: History, day: Date) -> Boo
     }
 }
 
-// Rule 10. Before a decision's date, every stylist has the career that they'd have had without it,
+// Rule 7. Before a decision's date, every stylist has the career that they'd have had without it,
 // and any client pays what they would have.
 pub proof fn a_decision_keeps_earlier_days(
   history: History,
@@ -510,7 +510,7 @@ pub proof fn a_promise_outlasts_any_decision(
   }
 }
 
-// Rule 11. From a decision on, no month of evidence began before it. So that of `since` isn't one,
+// Rule 9. From a decision on, no month of evidence began before it. So that of `since` isn't one,
 // and any other has just the clients who first came in it.
 pub proof fn a_decision_starts_the_evidence_afresh(
   history: History,
@@ -544,7 +544,7 @@ pub spec fn History.differs_by_leaving(self, other: History, day: Date) -> Bool 
     }
 }
 
-// Rule 12. Through a stylist's last day, they and each colleague have the career that they'd have
+// Rule 7. Through a stylist's last day, they and each colleague have the career that they'd have
 // had without it, and any client pays what they would have.
 pub proof fn a_last_day_keeps_the_days_up_to_it(
   history: History,
@@ -569,7 +569,7 @@ pub proof fn a_last_day_keeps_the_days_up_to_it(
   quote_follows_standing(left, same, same_quote, name, client, on)
 }
 
-// Rule 13. Nor is a review of theirs left open.
+// Rule 10. Nor is a review of theirs left open.
 pub proof fn nobody_is_judged_after_their_last_day(
   history: History,
   stylist: Stylist,
@@ -604,7 +604,7 @@ pub proof fn a_promise_outlasts_the_last_day(
   claim standing.career.level.name == final.career.level.name
 }
 
-// Rule 15. Whoever is credited with a client served them at a return, or was asked for at one
+// Rule 11. Whoever is credited with a client served them at a return, or was asked for at one
 // before they had left. To win by request, it has to be the latter.
 pub proof fn no_late_request_earns_a_client(
   history: History,
