@@ -220,13 +220,6 @@ pub spec fn Level.has_the_past_of(self, other: Level, day: Date) -> Bool {
   @name == other.name and every date: Date { day < date or @on(date) == other.on(date) }
 }
 
-// Whether all that sets two records of a level apart is changes from `day` on.
-pub spec fn Level.differs_by_changes(self, other: Level, day: Date) -> Bool {
-  other == Level { ..self, changes: other.changes }
-    and @changes.filter(change => change.from < day)
-      == other.changes.filter(change => change.from < day)
-}
-
 pub spec fn have_the_same_past(levels: [Level], others: [Level], day: Date) -> Bool {
   levels.size == others.size
     and every at, level in levels { level.has_the_past_of(others[at], day) }
@@ -279,21 +272,35 @@ pub spec fn Stylist.has_the_past_of(self, other: Stylist, day: Date) -> Bool {
   }
 }
 
-// Whether all that sets two records of a stylist apart is transfers on or after `day`.
-pub spec fn Stylist.differs_by_transfers(self, other: Stylist, day: Date) -> Bool {
-  other == Stylist { ..self, transfers: other.transfers }
-    and @transfers.filter(transfer => transfer.date < day)
-      == other.transfers.filter(transfer => transfer.date < day)
+// The kinds of record that a chain adds as time goes on, each of which has a date.
+pub spec type RecordKind = change | transfer | decision | last_day
+
+// Whether a record that's dated `date` has yet to affect any career or price on `day`.
+pub spec fn RecordKind.comes_after(self, date: Date, day: Date) -> Bool {
+  match self {
+    :change | :decision => day < date
+    :transfer | :last_day => day <= date
+  }
 }
 
-// Whether all that sets two records of a stylist apart is decisions on or after `day`.
-pub spec fn Stylist.differs_by_decisions(self, other: Stylist, day: Date) -> Bool {
-  other == Stylist { ..self, decisions: other.decisions }
-    and every date: Date { day <= date or @decision_on(date) == other.decision_on(date) }
+// Whether all that sets two versions of a level apart is records of this kind from `date` on.
+internal spec fn Level.differs_by(self, kind: RecordKind, other: Level, date: Date) -> Bool {
+  if kind is not :change { return other == self }
+  other == Level { ..self, changes: other.changes }
+    and @changes.filter(change => change.from < date)
+      == other.changes.filter(change => change.from < date)
 }
 
-// Whether all that sets two records of a stylist apart is a last day on or after `day`.
-pub spec fn Stylist.differs_by_leaving(self, other: Stylist, day: Date) -> Bool {
-  other == Stylist { ..self, left: other.left }
-    and (@left == other.left or @left_before(day) is none and other.left_before(day) is none)
+// The same, for a stylist.
+internal spec fn Stylist.differs_by(self, kind: RecordKind, other: Stylist, date: Date) -> Bool {
+  match kind {
+    :change => other == self
+    :transfer => other == Stylist { ..self, transfers: other.transfers }
+      and @transfers.filter(transfer => transfer.date < date)
+        == other.transfers.filter(transfer => transfer.date < date)
+    :decision => other == Stylist { ..self, decisions: other.decisions }
+      and every day: Date { date <= day or @decision_on(day) == other.decision_on(day) }
+    :last_day => other == Stylist { ..self, left: other.left }
+      and (@left == other.left or @left_before(date) is none and other.left_before(date) is none)
+  }
 }

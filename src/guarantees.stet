@@ -193,14 +193,16 @@ pub proof fn a_career_depends_only_on_the_past(
   }
 }
 
-// Whether all that sets these histories apart is transfers on or after `day`.
-pub spec fn History.differs_by_transfers(self, other: History, day: Date) -> Bool {
+// Whether all that sets these histories apart is records of this kind from `date` on.
+internal spec fn History.differs_by(self, kind: RecordKind, other: History, date: Date) -> Bool {
+  levels = other.rules.levels
+  stylists = other.rules.stylists
   identical(@visits, other.visits)
-    and other.rules == Chain { ..@rules, stylists: other.rules.stylists }
-    and @rules.stylists.size == other.rules.stylists.size
-    and every at, stylist in @rules.stylists {
-      stylist.differs_by_transfers(other.rules.stylists[at], day)
-    }
+    and other.rules == Chain { ..@rules, levels, stylists }
+    and @rules.levels.size == levels.size
+    and @rules.stylists.size == stylists.size
+    and (every at, level in @rules.levels { level.differs_by(kind, levels[at], date) })
+    and every at, stylist in @rules.stylists { stylist.differs_by(kind, stylists[at], date) }
 }
 
 // Rule 5. On their first day at a new branch, a stylist has the level, promotions, evidence and
@@ -214,10 +216,10 @@ pub proof fn a_transfer_keeps_the_career(
   day: Date,
 ) {
   require stayed.standing(name, day) == standing and moved.standing(name, day) == same
-  require stayed.differs_by_transfers(moved, day)
+  require stayed.differs_by(:transfer, moved, day)
   claim standing.career == same.career and stayed.shares_a_past(moved, name, day)
 
-  transfers_leave_the_past_alone(stayed, moved, name, day)
+  records_leave_the_past_alone(stayed, :transfer, moved, day, name, day)
   a_career_depends_only_on_the_past(stayed, standing, moved, same, name, day)
 }
 
@@ -232,7 +234,7 @@ pub proof fn a_transfer_keeps_the_returns(
   name: Str,
   on: Date,
 ) {
-  require stayed.differs_by_transfers(moved, day)
+  require stayed.differs_by(:transfer, moved, day)
   require any one in stayed.clients { identical(one.value, client) }
   require any one in moved.clients { identical(one.value, same) }
   require client.first_visit.client == same.first_visit.client
@@ -246,7 +248,8 @@ pub proof fn a_transfer_keeps_the_returns(
   prove clients.is_a_client(same, moved.rules, stayed.judged_visits())
   prove identical(client.visits, same.visits) and client.first_visit == same.first_visit
 
-  client.stylist.keeps_the_past(same.stylist.value, day)
+  namesakes_differ_by(stayed, :transfer, moved, day)
+  client.stylist.keeps_the_past(:transfer, same.stylist.value, day, day)
 
   // A window depends on leave, and not on transfers.
   prove every days: Days {
@@ -266,55 +269,49 @@ pub proof fn a_transfer_keeps_the_returns(
   }
 }
 
-// Whether all that sets these histories apart is changes to levels from `day` on.
-pub spec fn History.differs_by_changes(self, other: History, day: Date) -> Bool {
-  identical(@visits, other.visits)
-    and other.rules == Chain { ..@rules, levels: other.rules.levels }
-    and @rules.levels.size == other.rules.levels.size
-    and every at, level in @rules.levels { level.differs_by_changes(other.rules.levels[at], day) }
-}
-
-// Rule 7. Before a change's first day, a stylist has the career that they'd have had without it,
-// and any client pays what they would have.
-pub proof fn a_change_keeps_earlier_days(
+// Rule 7. Until a record takes effect, every stylist has the career that they'd have had without
+// it, and any client pays what they would have.
+pub proof fn a_record_keeps_earlier_days(
   history: History,
   standing: Standing,
   quote: Quote,
-  changed: History,
+  other: History,
   same: Standing,
   same_quote: Quote,
+  kind: RecordKind,
+  date: Date,
   name: Str,
   client: Str,
-  from: Date,
   on: Date,
 ) {
   require history.standing(name, on) == standing and history.quote(name, client, on) == quote
-  require changed.standing(name, on) == same and changed.quote(name, client, on) == same_quote
-  require history.differs_by_changes(changed, from) and on < from
+  require other.standing(name, on) == same and other.quote(name, client, on) == same_quote
+  require history.differs_by(kind, other, date) and kind.comes_after(date, on)
   claim standing.career == same.career and quote.price() == same_quote.price()
 
-  changes_leave_the_past_alone(history, changed, name, from, on)
-  a_career_depends_only_on_the_past(history, standing, changed, same, name, on)
+  records_leave_the_past_alone(history, kind, other, date, name, on)
+  a_career_depends_only_on_the_past(history, standing, other, same, name, on)
   quote_follows_standing(history, standing, quote, name, client, on)
-  quote_follows_standing(changed, same, same_quote, name, client, on)
+  quote_follows_standing(other, same, same_quote, name, client, on)
 }
 
-// Nor does it touch a promotion that's dated on or before that day, whenever it's asked about.
-pub proof fn a_change_keeps_earlier_promotions(
+// Nor does a record touch a promotion that's dated on or before it, whenever it's asked about.
+pub proof fn a_record_keeps_earlier_promotions(
   history: History,
   on: Date,
   standing: Standing,
-  changed: History,
+  other: History,
   other_on: Date,
   same: Standing,
+  kind: RecordKind,
+  date: Date,
   name: Str,
-  from: Date,
   rank: Int,
 ) {
-  require history.standing(name, on) == standing and changed.standing(name, other_on) == same
-  require history.differs_by_changes(changed, from)
+  require history.standing(name, on) == standing and other.standing(name, other_on) == same
+  require history.differs_by(kind, other, date)
   require standing.career.promotions.get(rank) is some(promotion)
-    and promotion.date <= from
+    and promotion.date <= date
     and promotion.date <= other_on
   claim same.career.promotions.get(rank) == standing.career.promotions[rank]
 
@@ -323,8 +320,9 @@ pub proof fn a_change_keeps_earlier_promotions(
     levels.comes_after_since(standing.career, history.facts(stylist), on)
   }
 
-  changes_leave_the_past_alone(history, changed, name, from, eve)
-  a_promotion_never_changes(history, on, standing, changed, other_on, same, name, eve, rank)
+  namesakes_differ_by(history, kind, other, date)
+  records_leave_the_past_alone(history, kind, other, date, name, eve)
+  a_promotion_never_changes(history, on, standing, other, other_on, same, name, eve, rank)
 }
 
 // Rule 6. Each promotion promises the price that the lower level had the day before.
@@ -345,40 +343,49 @@ pub proof fn a_promotion_makes_a_promise(
   }
 }
 
-// Whatever changes follow a promotion or a move up, a client to whom it promised a price pays no
-// more than that while it runs, and no more than the level's present price, which a stranger pays.
-pub proof fn a_promise_outlasts_any_change(
+// No record takes away a promise that was made by its date, even by that day's promotion. While the
+// promise runs, the client pays no more than that, and no more than the level's present price,
+// which a stranger pays.
+pub proof fn a_promise_outlasts_any_record(
   history: History,
   standing: Standing,
-  changed: History,
+  other: History,
   same: Standing,
   quote: Quote,
+  kind: RecordKind,
+  date: Date,
   name: Str,
   client: Str,
   promise: Promise,
   on: Date,
 ) {
-  require history.standing(name, promise.date) == standing and standing.career.promises.has(promise)
+  require history.standing(name, date) == standing and standing.career.promises.has(promise)
   require prices.is_promised(
     promise,
     prices.days_seen(clients.by_date(history.visits), name, client),
     history.rules.old_price,
     on,
   )
-  require history.differs_by_changes(changed, promise.date)
-  require changed.standing(name, on) == same and changed.quote(name, client, on) == quote
+  require history.differs_by(kind, other, date)
+
+  // Taking out or replacing a decision would take back the promise that it made.
+  require kind is not :decision or history.stylist_called(name)?.decision_on(date) is none
+  require other.standing(name, on) == same and other.quote(name, client, on) == quote
+  claim same.career.promises.has(promise)
   claim quote.price() <= promise.price and quote.price() <= same.career.level.price
 
-  if history.stylist_called(name) is some(stylist) and changed.stylist_called(name) is some(twin) {
-    levels.comes_after_since(standing.career, history.facts(stylist), promise.date)
-    changes_leave_the_past_alone(history, changed, name, promise.date, levels.eve_of(promise.date))
-    same_past_same_facts(history, changed, name, levels.eve_of(promise.date))
+  if history.stylist_called(name) is some(stylist) and other.stylist_called(name) is some(twin) {
+    eve = levels.eve_of(promise.date)
+    levels.comes_after_since(standing.career, history.facts(stylist), date)
+    records_leave_the_past_alone(history, kind, other, date, name, eve)
+    same_past_same_facts(history, other, name, eve)
+    namesakes_differ_by(history, kind, other, date)
     levels.same_facts_same_promise(
       standing.career,
       history.facts(stylist),
-      promise.date,
+      date,
       same.career,
-      changed.facts(twin),
+      other.facts(twin),
       on,
       promise,
     )
@@ -404,112 +411,6 @@ pub proof fn no_decision_is_due_too_soon(
   levels.is_due_after_its_days(standing.career, history.facts(stylist), on)
 }
 
-// Whether all that sets these histories apart is decisions from `day` on.
-pub spec fn History.differs_by_decisions(self, other: History, day: Date) -> Bool {
-  identical(@visits, other.visits)
-    and other.rules == Chain { ..@rules, stylists: other.rules.stylists }
-    and @rules.stylists.size == other.rules.stylists.size
-    and every at, stylist in @rules.stylists {
-      stylist.differs_by_decisions(other.rules.stylists[at], day)
-    }
-}
-
-// Rule 7. Before a decision's date, every stylist has the career that they'd have had without it,
-// and any client pays what they would have.
-pub proof fn a_decision_keeps_earlier_days(
-  history: History,
-  standing: Standing,
-  quote: Quote,
-  decided: History,
-  same: Standing,
-  same_quote: Quote,
-  name: Str,
-  client: Str,
-  date: Date,
-  on: Date,
-) {
-  require history.standing(name, on) == standing and history.quote(name, client, on) == quote
-  require decided.standing(name, on) == same and decided.quote(name, client, on) == same_quote
-  require history.differs_by_decisions(decided, date) and on < date
-  claim standing.career == same.career and quote.price() == same_quote.price()
-
-  decisions_leave_the_past_alone(history, decided, name, date, on)
-  a_career_depends_only_on_the_past(history, standing, decided, same, name, on)
-  quote_follows_standing(history, standing, quote, name, client, on)
-  quote_follows_standing(decided, same, same_quote, name, client, on)
-}
-
-// Nor does it touch a promotion that's dated on or before it, whenever it's asked about.
-pub proof fn a_decision_keeps_earlier_promotions(
-  history: History,
-  on: Date,
-  standing: Standing,
-  decided: History,
-  other_on: Date,
-  same: Standing,
-  name: Str,
-  date: Date,
-  rank: Int,
-) {
-  require history.standing(name, on) == standing and decided.standing(name, other_on) == same
-  require history.differs_by_decisions(decided, date)
-  require standing.career.promotions.get(rank) is some(promotion)
-    and promotion.date <= date
-    and promotion.date <= other_on
-  claim same.career.promotions.get(rank) == standing.career.promotions[rank]
-
-  eve = levels.eve_of(standing.career.promotions[rank].date)
-  if history.stylist_called(name) is some(stylist) {
-    levels.comes_after_since(standing.career, history.facts(stylist), on)
-  }
-
-  decisions_leave_the_past_alone(history, decided, name, date, eve)
-  a_promotion_never_changes(history, on, standing, decided, other_on, same, name, eve, rank)
-}
-
-// A client who'd have had a promise by a decision's date without it, even from that day's
-// promotion, pays no more than they were promised on any day that it runs.
-pub proof fn a_promise_outlasts_any_decision(
-  history: History,
-  standing: Standing,
-  decided: History,
-  same: Standing,
-  quote: Quote,
-  name: Str,
-  client: Str,
-  promise: Promise,
-  date: Date,
-  on: Date,
-) {
-  require history.stylist_called(name) is some(stylist) and stylist.decision_on(date) is none
-  require history.standing(name, date) == standing and standing.career.promises.has(promise)
-  require prices.is_promised(
-    promise,
-    prices.days_seen(clients.by_date(history.visits), name, client),
-    history.rules.old_price,
-    on,
-  )
-  require history.differs_by_decisions(decided, date)
-  require decided.standing(name, on) == same and decided.quote(name, client, on) == quote
-  claim same.career.promises.has(promise) and quote.price() <= promise.price
-
-  if history.stylist_called(name) is some(stylist) and decided.stylist_called(name) is some(twin) {
-    levels.comes_after_since(standing.career, history.facts(stylist), date)
-    decisions_leave_the_past_alone(history, decided, name, date, levels.eve_of(promise.date))
-    same_past_same_facts(history, decided, name, levels.eve_of(promise.date))
-    namesakes_differ_by_decisions(history, decided, date)
-    levels.same_facts_same_promise(
-      standing.career,
-      history.facts(stylist),
-      date,
-      same.career,
-      decided.facts(twin),
-      on,
-      promise,
-    )
-  }
-}
-
 // Rule 9. From a decision on, no month of evidence began before it. So that of `since` isn't one,
 // and any other has just the clients who first came in it.
 pub proof fn a_decision_starts_the_evidence_afresh(
@@ -532,41 +433,6 @@ pub proof fn a_decision_starts_the_evidence_afresh(
   }
 
   levels.starts_afresh(standing.career, history.facts(stylist), decision, on)
-}
-
-// Whether all that sets these histories apart is last days on or after `day`.
-pub spec fn History.differs_by_leaving(self, other: History, day: Date) -> Bool {
-  identical(@visits, other.visits)
-    and other.rules == Chain { ..@rules, stylists: other.rules.stylists }
-    and @rules.stylists.size == other.rules.stylists.size
-    and every at, stylist in @rules.stylists {
-      stylist.differs_by_leaving(other.rules.stylists[at], day)
-    }
-}
-
-// Rule 7. Through a stylist's last day, they and each colleague have the career that they'd have
-// had without it, and any client pays what they would have.
-pub proof fn a_last_day_keeps_the_days_up_to_it(
-  history: History,
-  standing: Standing,
-  quote: Quote,
-  left: History,
-  same: Standing,
-  same_quote: Quote,
-  name: Str,
-  client: Str,
-  last_day: Date,
-  on: Date,
-) {
-  require history.standing(name, on) == standing and history.quote(name, client, on) == quote
-  require left.standing(name, on) == same and left.quote(name, client, on) == same_quote
-  require history.differs_by_leaving(left, last_day) and on <= last_day
-  claim standing.career == same.career and quote.price() == same_quote.price()
-
-  last_days_leave_the_past_alone(history, left, name, last_day, on)
-  a_career_depends_only_on_the_past(history, standing, left, same, name, on)
-  quote_follows_standing(history, standing, quote, name, client, on)
-  quote_follows_standing(left, same, same_quote, name, client, on)
 }
 
 // Rule 10. Nor is a review of theirs left open.

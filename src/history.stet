@@ -1,6 +1,6 @@
 // Puts the rules together. Make a History once, and then ask it about any date.
 import time { Date, YearMonth }
-import ./chain { Chain, Days, Decision, Price, Stylist, Visit }
+import ./chain { Chain, Days, Decision, Price, RecordKind, Stylist, Visit }
 import ./checks
 import ./clients
 import ./evidence { Cohort, Cohorts, Tally, month_joined, month_number, month_of }

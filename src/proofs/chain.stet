@@ -1,15 +1,21 @@
 // Lemmas for the claims in chain.stet.
 part of chain
 
-pub proof fn Stylist.keeps_the_past(self, other: Stylist, day: Date) {
-  require @differs_by_transfers(other, day)
-  claim @has_the_past_of(other, day)
+internal proof fn Stylist.keeps_the_past(
+  self,
+  kind: RecordKind,
+  other: Stylist,
+  from: Date,
+  day: Date,
+) {
+  require @differs_by(kind, other, from) and kind.comes_after(from, day)
+  claim @has_the_past_of(other, day) and @has_the_levels_of(other, day)
 
   prove every date: Date {
     if date < day { @branch_on(date) == other.branch_on(date) }
   } by {
-    earlier_transfers(@transfers, date, day)
-    earlier_transfers(other.transfers, date, day)
+    earlier_transfers(@transfers, date, from)
+    earlier_transfers(other.transfers, date, from)
   }
 }
 
@@ -28,15 +34,23 @@ pub proof fn Level.stays_until_changed(self, day: Date, later: Date) {
   filter_same(@changes, change => change.from <= day, change => change.from <= later)
 }
 
-pub proof fn Level.keeps_the_past(self, other: Level, from: Date, day: Date) {
-  require @differs_by_changes(other, from) and day < from
+internal proof fn Level.keeps_the_past(
+  self,
+  kind: RecordKind,
+  other: Level,
+  from: Date,
+  day: Date,
+) {
+  require @differs_by(kind, other, from) and kind.comes_after(from, day)
   claim @has_the_past_of(other, day)
 
-  prove every date: Date {
-    if date <= day { @on(date) == other.on(date) }
-  } by {
-    earlier_changes(@changes, date, from)
-    earlier_changes(other.changes, date, from)
+  if kind is :change {
+    prove every date: Date {
+      if date <= day { @on(date) == other.on(date) }
+    } by {
+      earlier_changes(@changes, date, from)
+      earlier_changes(other.changes, date, from)
+    }
   }
 }
 

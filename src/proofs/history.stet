@@ -291,17 +291,17 @@ proof fn same_past_same_facts(history: History, other: History, name: Str, day: 
   }
 }
 
-proof fn namesakes_differ_by_transfers(stayed: History, moved: History, day: Date) {
-  require stayed.differs_by_transfers(moved, day)
-  claim every stylist in stayed.rules.stylists {
-    every same in moved.rules.stylists {
-      stylist.name != same.name or stylist.differs_by_transfers(same, day)
+proof fn namesakes_differ_by(history: History, kind: RecordKind, other: History, date: Date) {
+  require history.differs_by(kind, other, date)
+  claim every stylist in history.rules.stylists {
+    every same in other.rules.stylists {
+      stylist.name != same.name or stylist.differs_by(kind, same, date)
     }
   }
 }
 
 proof fn transfers_make_no_request_late(stayed: History, moved: History, day: Date) {
-  require stayed.differs_by_transfers(moved, day)
+  require stayed.differs_by(:transfer, moved, day)
   claim identical(as_judged(stayed.visits, stayed.rules), as_judged(moved.visits, moved.rules))
 
   prove every visit in stayed.visits {
@@ -312,83 +312,34 @@ proof fn transfers_make_no_request_late(stayed: History, moved: History, day: Da
   }
 }
 
-proof fn transfers_leave_the_past_alone(stayed: History, moved: History, name: Str, day: Date) {
-  require stayed.differs_by_transfers(moved, day)
-  require stayed.stylist_called(name) is not none and moved.stylist_called(name) is not none
-  claim stayed.shares_a_past(moved, name, day) and stayed.has_the_deadlines_of(moved, name)
-
-  namesakes_differ_by_transfers(stayed, moved, day)
-  prove every stylist in stayed.rules.stylists {
-    every same in moved.rules.stylists {
-      if stylist.name == same.name { stylist.has_the_past_of(same, day) }
-    }
-  } by {
-    stylist.keeps_the_past(same, day)
-  }
-}
-
-proof fn changes_leave_the_past_alone(
+proof fn records_leave_the_past_alone(
   history: History,
-  changed: History,
+  kind: RecordKind,
+  other: History,
+  date: Date,
   name: Str,
-  from: Date,
   day: Date,
 ) {
-  require history.differs_by_changes(changed, from) and day < from
-  require history.stylist_called(name) is not none
-  claim history.shares_a_past(changed, name, day)
+  require history.differs_by(kind, other, date) and kind.comes_after(date, day)
+  require history.stylist_called(name) is not none and other.stylist_called(name) is not none
+  claim history.shares_a_past(other, name, day) and history.has_the_deadlines_of(other, name)
+
+  namesakes_differ_by(history, kind, other, date)
+  prove every stylist in history.rules.stylists {
+    every same in other.rules.stylists {
+      if stylist.name == same.name {
+        stylist.has_the_past_of(same, day) and stylist.has_the_levels_of(same, day)
+      }
+    }
+  } by {
+    stylist.keeps_the_past(kind, same, date, day)
+  }
 
   prove every at, level in history.rules.levels {
-    level.has_the_past_of(changed.rules.levels[at], day)
+    level.has_the_past_of(other.rules.levels[at], day)
   } by {
-    level.keeps_the_past(changed.rules.levels[at], from, day)
+    level.keeps_the_past(kind, other.rules.levels[at], date, day)
   }
-}
-
-proof fn namesakes_differ_by_decisions(history: History, decided: History, date: Date) {
-  require history.differs_by_decisions(decided, date)
-  claim every stylist in history.rules.stylists {
-    every same in decided.rules.stylists {
-      stylist.name != same.name or stylist.differs_by_decisions(same, date)
-    }
-  }
-}
-
-proof fn decisions_leave_the_past_alone(
-  history: History,
-  decided: History,
-  name: Str,
-  date: Date,
-  day: Date,
-) {
-  require history.differs_by_decisions(decided, date) and day < date
-  require history.stylist_called(name) is not none and decided.stylist_called(name) is not none
-  claim history.shares_a_past(decided, name, day) and history.has_the_deadlines_of(decided, name)
-
-  namesakes_differ_by_decisions(history, decided, date)
-}
-
-proof fn namesakes_differ_by_leaving(history: History, left: History, day: Date) {
-  require history.differs_by_leaving(left, day)
-  claim every stylist in history.rules.stylists {
-    every same in left.rules.stylists {
-      stylist.name != same.name or stylist.differs_by_leaving(same, day)
-    }
-  }
-}
-
-proof fn last_days_leave_the_past_alone(
-  history: History,
-  left: History,
-  name: Str,
-  last_day: Date,
-  day: Date,
-) {
-  require history.differs_by_leaving(left, last_day) and day <= last_day
-  require history.stylist_called(name) is not none and left.stylist_called(name) is not none
-  claim history.shares_a_past(left, name, day) and history.has_the_deadlines_of(left, name)
-
-  namesakes_differ_by_leaving(history, left, last_day)
 }
 
 proof fn quote_follows_standing(
