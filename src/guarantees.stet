@@ -1,7 +1,9 @@
-// What follows from History's claims, for any chain and any visits.
+// The rules that must always hold, in the order of NOTES.md. Each follows from History's claims,
+// for any chain and any visits.
 part of history
 
-// Rule 1 of NOTES.md.
+// Rule 1. A client isn't lost while their return window is open.
+
 pub proof fn nobody_is_lost_too_soon(
   history: History,
   stylist: Stylist,
@@ -58,7 +60,8 @@ pub proof fn every_first_service_has_its_window(
   }
 }
 
-// Rule 2.
+// Rule 2. Each return is credited to at most one stylist.
+
 pub proof fn no_return_is_credited_twice(
   history: History,
   one: Stylist,
@@ -86,7 +89,8 @@ spec fn credits(months: [Month], name: Str) -> Bool {
   }
 }
 
-// Rule 3.
+// Rule 3. Seeing someone else during a stylist's leave never counts against them.
+
 pub proof fn leave_never_costs_a_client(
   history: History,
   stylist: Stylist,
@@ -112,101 +116,12 @@ pub proof fn leave_never_costs_a_client(
   }
 }
 
-// Whether these histories have the same visits, leave, branches, leavers and terms through `day`,
-// and judge the stylist called `name` by the same rules and decisions. Afterward they may differ in
-// any way.
-pub spec fn History.shares_a_past(self, other: History, name: Str, day: Date) -> Bool {
-  clients.share_a_past(@rules, @visits, other.rules, other.visits, day)
-    and chain.have_the_same_past(@rules.levels, other.rules.levels, day)
-    and @rules.evidence_months == other.rules.evidence_months
-    and @stylist_called(name) is some(stylist)
-    and other.stylist_called(name) is some(same)
-    and stylist.has_the_levels_of(same, day)
-}
+// Rule 4, on enough clients and closed months, is claimed by `Career.of` and `Evidence.of`.
 
-// Whether no leave can give that stylist's reviews other last days in one than in the other.
-pub spec fn History.has_the_deadlines_of(self, other: History, name: Str) -> Bool {
-  @rules.review_days is none or @stylist_called(name)?.leave == other.stylist_called(name)?.leave
-}
+// Rule 5. A stylist who transfers keeps their level and their evidence.
 
-// Rule 7. A promotion keeps its date, its levels and its evidence, whatever happens from its first
-// day on, and whenever it's asked about.
-pub proof fn a_promotion_never_changes(
-  history: History,
-  on: Date,
-  standing: Standing,
-  other: History,
-  other_on: Date,
-  same: Standing,
-  name: Str,
-  day: Date,
-  rank: Int,
-) {
-  require history.standing(name, on) == standing and other.standing(name, other_on) == same
-  require history.shares_a_past(other, name, day)
-  require standing.career.promotions.get(rank) is some(promotion)
-    and promotion.date.day_number() <= day.day_number() + 1
-    and promotion.date <= other_on
-    and other.stylist_called(name)?.left_before(promotion.date) is none
-  claim same.career.promotions.get(rank) == standing.career.promotions[rank]
-
-  same_past_same_facts(history, other, name, day)
-  if history.stylist_called(name) is some(stylist) and other.stylist_called(name) is some(twin) {
-    levels.same_facts_same_promotion(
-      standing.career,
-      history.facts(stylist),
-      on,
-      same.career,
-      other.facts(twin),
-      other_on,
-      day,
-      rank,
-    )
-  }
-}
-
-// Nothing that happens after `day` changes a stylist's level, evidence, reviews or status on that
-// day. All that later leave can do is move a review's last day that's still to come.
-pub proof fn a_career_depends_only_on_the_past(
-  history: History,
-  standing: Standing,
-  other: History,
-  same: Standing,
-  name: Str,
-  day: Date,
-) {
-  require history.standing(name, day) == standing and other.standing(name, day) == same
-  require history.shares_a_past(other, name, day)
-  require history.rules.review_days == other.rules.review_days
-  claim standing.career.is_the_same_so_far(same.career, day)
-  claim if history.has_the_deadlines_of(other, name) { standing.career == same.career }
-
-  same_past_same_facts(history, other, name, day)
-  if history.stylist_called(name) is some(stylist) and other.stylist_called(name) is some(twin) {
-    levels.same_facts_same_career(
-      standing.career,
-      history.facts(stylist),
-      same.career,
-      other.facts(twin),
-      day,
-    )
-  }
-}
-
-// Whether all that sets these histories apart is records of this kind from `date` on.
-internal spec fn History.differs_by(self, kind: RecordKind, other: History, date: Date) -> Bool {
-  levels = other.rules.levels
-  stylists = other.rules.stylists
-  identical(@visits, other.visits)
-    and other.rules == Chain { ..@rules, levels, stylists }
-    and @rules.levels.size == levels.size
-    and @rules.stylists.size == stylists.size
-    and (every at, level in @rules.levels { level.differs_by(kind, levels[at], date) })
-    and every at, stylist in @rules.stylists { stylist.differs_by(kind, stylists[at], date) }
-}
-
-// Rule 5. On their first day at a new branch, a stylist has the level, promotions, evidence and
-// review that they'd have had by staying. By rule 7, they keep those promotions from then on.
+// On their first day at a new branch, a stylist has the level, promotions, evidence and review that
+// they'd have had by staying. By rule 7, they keep those promotions from then on.
 pub proof fn a_transfer_keeps_the_career(
   stayed: History,
   standing: Standing,
@@ -269,63 +184,9 @@ pub proof fn a_transfer_keeps_the_returns(
   }
 }
 
-// Rule 7. Until a record takes effect, every stylist has the career that they'd have had without
-// it, and any client pays what they would have.
-pub proof fn a_record_keeps_earlier_days(
-  history: History,
-  standing: Standing,
-  quote: Quote,
-  other: History,
-  same: Standing,
-  same_quote: Quote,
-  kind: RecordKind,
-  date: Date,
-  name: Str,
-  client: Str,
-  on: Date,
-) {
-  require history.standing(name, on) == standing and history.quote(name, client, on) == quote
-  require other.standing(name, on) == same and other.quote(name, client, on) == same_quote
-  require history.differs_by(kind, other, date) and kind.comes_after(date, on)
-  claim standing.career == same.career and quote.price() == same_quote.price()
+// Rule 6. A longtime client keeps the old price for the whole time promised.
 
-  records_leave_the_past_alone(history, kind, other, date, name, on)
-  a_career_depends_only_on_the_past(history, standing, other, same, name, on)
-  quote_follows_standing(history, standing, quote, name, client, on)
-  quote_follows_standing(other, same, same_quote, name, client, on)
-}
-
-// Nor does a record touch a promotion that's dated on or before it, whenever it's asked about.
-pub proof fn a_record_keeps_earlier_promotions(
-  history: History,
-  on: Date,
-  standing: Standing,
-  other: History,
-  other_on: Date,
-  same: Standing,
-  kind: RecordKind,
-  date: Date,
-  name: Str,
-  rank: Int,
-) {
-  require history.standing(name, on) == standing and other.standing(name, other_on) == same
-  require history.differs_by(kind, other, date)
-  require standing.career.promotions.get(rank) is some(promotion)
-    and promotion.date <= date
-    and promotion.date <= other_on
-  claim same.career.promotions.get(rank) == standing.career.promotions[rank]
-
-  eve = levels.eve_of(standing.career.promotions[rank].date)
-  if history.stylist_called(name) is some(stylist) {
-    levels.comes_after_since(standing.career, history.facts(stylist), on)
-  }
-
-  namesakes_differ_by(history, kind, other, date)
-  records_leave_the_past_alone(history, kind, other, date, name, eve)
-  a_promotion_never_changes(history, on, standing, other, other_on, same, name, eve, rank)
-}
-
-// Rule 6. Each promotion promises the price that the lower level had the day before.
+// Each promotion promises the price that the lower level had the day before.
 pub proof fn a_promotion_makes_a_promise(
   history: History,
   standing: Standing,
@@ -392,7 +253,176 @@ pub proof fn a_promise_outlasts_any_record(
   }
 }
 
-// Rule 8. All of the review's days at work were over by the day before.
+// A stylist who has left keeps the level and the promises of their last day.
+pub proof fn a_promise_outlasts_the_last_day(
+  history: History,
+  stylist: Stylist,
+  final: Standing,
+  last_day: Date,
+  standing: Standing,
+  on: Date,
+) {
+  require history.stylist_called(stylist.name) == stylist and stylist.left == last_day
+  require history.standing(stylist.name, last_day) == final
+  require history.standing(stylist.name, on) == standing and last_day <= on
+  claim standing.career.promises == final.career.promises
+  claim standing.career.level.name == final.career.level.name
+}
+
+// Rule 7. A later record leaves the past alone.
+
+// Until a record takes effect, every stylist has the career that they'd have had without it, and
+// any client pays what they would have.
+pub proof fn a_record_keeps_earlier_days(
+  history: History,
+  standing: Standing,
+  quote: Quote,
+  other: History,
+  same: Standing,
+  same_quote: Quote,
+  kind: RecordKind,
+  date: Date,
+  name: Str,
+  client: Str,
+  on: Date,
+) {
+  require history.standing(name, on) == standing and history.quote(name, client, on) == quote
+  require other.standing(name, on) == same and other.quote(name, client, on) == same_quote
+  require history.differs_by(kind, other, date) and kind.comes_after(date, on)
+  claim standing.career == same.career and quote.price() == same_quote.price()
+
+  records_leave_the_past_alone(history, kind, other, date, name, on)
+  a_career_depends_only_on_the_past(history, standing, other, same, name, on)
+  quote_follows_standing(history, standing, quote, name, client, on)
+  quote_follows_standing(other, same, same_quote, name, client, on)
+}
+
+// Nor does a record touch a promotion that's dated on or before it, whenever it's asked about.
+pub proof fn a_record_keeps_earlier_promotions(
+  history: History,
+  on: Date,
+  standing: Standing,
+  other: History,
+  other_on: Date,
+  same: Standing,
+  kind: RecordKind,
+  date: Date,
+  name: Str,
+  rank: Int,
+) {
+  require history.standing(name, on) == standing and other.standing(name, other_on) == same
+  require history.differs_by(kind, other, date)
+  require standing.career.promotions.get(rank) is some(promotion)
+    and promotion.date <= date
+    and promotion.date <= other_on
+  claim same.career.promotions.get(rank) == standing.career.promotions[rank]
+
+  eve = levels.eve_of(standing.career.promotions[rank].date)
+  if history.stylist_called(name) is some(stylist) {
+    levels.comes_after_since(standing.career, history.facts(stylist), on)
+  }
+
+  namesakes_differ_by(history, kind, other, date)
+  records_leave_the_past_alone(history, kind, other, date, name, eve)
+  a_promotion_never_changes(history, on, standing, other, other_on, same, name, eve, rank)
+}
+
+// Nothing that happens after `day` changes a stylist's level, evidence, reviews or status on that
+// day. All that later leave can do is move a review's last day that's still to come.
+pub proof fn a_career_depends_only_on_the_past(
+  history: History,
+  standing: Standing,
+  other: History,
+  same: Standing,
+  name: Str,
+  day: Date,
+) {
+  require history.standing(name, day) == standing and other.standing(name, day) == same
+  require history.shares_a_past(other, name, day)
+  require history.rules.review_days == other.rules.review_days
+  claim standing.career.is_the_same_so_far(same.career, day)
+  claim if history.has_the_deadlines_of(other, name) { standing.career == same.career }
+
+  same_past_same_facts(history, other, name, day)
+  if history.stylist_called(name) is some(stylist) and other.stylist_called(name) is some(twin) {
+    levels.same_facts_same_career(
+      standing.career,
+      history.facts(stylist),
+      same.career,
+      other.facts(twin),
+      day,
+    )
+  }
+}
+
+// A promotion keeps its date, its levels and its evidence, whatever happens from its first day on,
+// and whenever it's asked about.
+pub proof fn a_promotion_never_changes(
+  history: History,
+  on: Date,
+  standing: Standing,
+  other: History,
+  other_on: Date,
+  same: Standing,
+  name: Str,
+  day: Date,
+  rank: Int,
+) {
+  require history.standing(name, on) == standing and other.standing(name, other_on) == same
+  require history.shares_a_past(other, name, day)
+  require standing.career.promotions.get(rank) is some(promotion)
+    and promotion.date.day_number() <= day.day_number() + 1
+    and promotion.date <= other_on
+    and other.stylist_called(name)?.left_before(promotion.date) is none
+  claim same.career.promotions.get(rank) == standing.career.promotions[rank]
+
+  same_past_same_facts(history, other, name, day)
+  if history.stylist_called(name) is some(stylist) and other.stylist_called(name) is some(twin) {
+    levels.same_facts_same_promotion(
+      standing.career,
+      history.facts(stylist),
+      on,
+      same.career,
+      other.facts(twin),
+      other_on,
+      day,
+      rank,
+    )
+  }
+}
+
+// Whether all that sets these histories apart is records of this kind from `date` on.
+internal spec fn History.differs_by(self, kind: RecordKind, other: History, date: Date) -> Bool {
+  levels = other.rules.levels
+  stylists = other.rules.stylists
+  identical(@visits, other.visits)
+    and other.rules == Chain { ..@rules, levels, stylists }
+    and @rules.levels.size == levels.size
+    and @rules.stylists.size == stylists.size
+    and (every at, level in @rules.levels { level.differs_by(kind, levels[at], date) })
+    and every at, stylist in @rules.stylists { stylist.differs_by(kind, stylists[at], date) }
+}
+
+// Whether these histories have the same visits, leave, branches, leavers and terms through `day`,
+// and judge the stylist called `name` by the same rules and decisions. Afterward they may differ in
+// any way.
+pub spec fn History.shares_a_past(self, other: History, name: Str, day: Date) -> Bool {
+  clients.share_a_past(@rules, @visits, other.rules, other.visits, day)
+    and chain.have_the_same_past(@rules.levels, other.rules.levels, day)
+    and @rules.evidence_months == other.rules.evidence_months
+    and @stylist_called(name) is some(stylist)
+    and other.stylist_called(name) is some(same)
+    and stylist.has_the_levels_of(same, day)
+}
+
+// Whether no leave can give that stylist's reviews other last days in one than in the other.
+pub spec fn History.has_the_deadlines_of(self, other: History, name: Str) -> Bool {
+  @rules.review_days is none or @stylist_called(name)?.leave == other.stylist_called(name)?.leave
+}
+
+// Rule 8. No decision is due too soon.
+
+// All of the review's days at work were over by the day before.
 pub proof fn no_decision_is_due_too_soon(
   history: History,
   stylist: Stylist,
@@ -411,8 +441,10 @@ pub proof fn no_decision_is_due_too_soon(
   levels.is_due_after_its_days(standing.career, history.facts(stylist), on)
 }
 
-// Rule 9. From a decision on, no month of evidence began before it. So that of `since` isn't one,
-// and any other has just the clients who first came in it.
+// Rule 9. A decision starts the evidence afresh.
+
+// From a decision on, no month of evidence began before it. So that of `since` isn't one, and any
+// other has just the clients who first came in it.
 pub proof fn a_decision_starts_the_evidence_afresh(
   history: History,
   stylist: Stylist,
@@ -435,7 +467,9 @@ pub proof fn a_decision_starts_the_evidence_afresh(
   levels.starts_afresh(standing.career, history.facts(stylist), decision, on)
 }
 
-// Rule 10. Nor is a review of theirs left open.
+// Rule 10. Nobody is promoted, or has a review opened, after their last day.
+
+// Nor is a review of theirs left open.
 pub proof fn nobody_is_judged_after_their_last_day(
   history: History,
   stylist: Stylist,
@@ -454,24 +488,10 @@ pub proof fn nobody_is_judged_after_their_last_day(
   levels.comes_after_since(standing.career, history.facts(stylist), on)
 }
 
-// Rule 6 outlasts a stylist's leaving. They keep the level and the promises of their last day.
-pub proof fn a_promise_outlasts_the_last_day(
-  history: History,
-  stylist: Stylist,
-  final: Standing,
-  last_day: Date,
-  standing: Standing,
-  on: Date,
-) {
-  require history.stylist_called(stylist.name) == stylist and stylist.left == last_day
-  require history.standing(stylist.name, last_day) == final
-  require history.standing(stylist.name, on) == standing and last_day <= on
-  claim standing.career.promises == final.career.promises
-  claim standing.career.level.name == final.career.level.name
-}
+// Rule 11. Nobody keeps or wins a client by a request made after their last day.
 
-// Rule 11. Whoever is credited with a client served them at a return, or was asked for at one
-// before they had left. To win by request, it has to be the latter.
+// Whoever is credited with a client served them at a return, or was asked for at one before they
+// had left. To win by request, it has to be the latter.
 pub proof fn no_late_request_earns_a_client(
   history: History,
   stylist: Stylist,
