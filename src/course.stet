@@ -10,14 +10,20 @@ pub spec data Facts {
   clients: List<Frozen<NewClient>>,
 }
 
-pub spec fn Facts.of(stylist: Stylist, clients: [Frozen<NewClient>], rules: Chain) -> Facts {
+pub spec fn Facts.of(roster: Roster, rules: Chain) -> Facts {
   Facts {
-    stylist,
+    stylist: roster.stylist,
     levels: rules.levels,
     evidence_months: rules.evidence_months,
     review_days: rules.review_days,
-    clients,
+    clients: roster.clients,
   }
+}
+
+pub spec fn Facts.roster(self) -> Roster { Roster.of(@stylist, @clients) }
+
+pub spec fn Facts.period(self, first: Int, on: Date) -> Period {
+  Period { first, limit: @evidence_months, on }
 }
 
 // Where a stylist stands, and what has happened to them. A rank is a place in the list of levels.
@@ -184,13 +190,11 @@ pub spec fn Facts.judged(self, first: Int, on: Date) -> Int {
 pub spec fn Facts.total(self, outcome: Outcome, first: Int, on: Date) -> Int {
   opaque
 
-  months =
-    evidence.evidence_months(@clients, @stylist.since, @stylist.name, first, @evidence_months, on)
-  evidence.total_with(outcome, @clients, @stylist.since, months, @stylist.name, on)
+  @roster().total(outcome, @period(first, on))
 }
 
 internal spec fn Facts.is_the_evidence(self, found: Evidence, first: Int, on: Date) -> Bool {
-  found.is_drawn_from(@clients, @stylist.since, @stylist.name, first, @evidence_months, on)
+  found.is_drawn_from(@roster(), @period(first, on))
 }
 
 internal spec fn Facts.are_the_promotions(self, shown: [Promotion], turns: [Turn]) -> Bool {

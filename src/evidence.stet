@@ -1,6 +1,6 @@
 // Groups a stylist's new clients by month, and picks the months that it's fair to judge them on.
 import time { Date, YearMonth }
-import ./chain { Count }
+import ./chain { Count, Stylist }
 import ./returns { NewClient, Outcome }
 
 part proofs/evidence
@@ -9,23 +9,22 @@ part proofs/evidence
 // who first came before it.
 pub data Cohort { month: YearMonth, clients: List<Frozen<NewClient>> }
 
-// Each of `clients` is in exactly one cohort, and the oldest month comes first.
+// A stylist, and the clients who count for or against them. Each of `clients` is in exactly one
+// cohort, and the oldest month comes first.
 pub type Cohorts {
+  pub readonly stylist: Stylist,
   pub readonly months: List<Cohort>,
   pub readonly clients: ProofOnly<List<Frozen<NewClient>>>,
-  pub readonly since: ProofOnly<Date>,
 }
   claim every later in 0..@months.size {
     every at in 0..later {
       month_number(@months[at].month) < month_number(@months[later].month)
     }
   }
-  claim every cohort in @months {
-    identical(cohort.clients, clients_of_month(@clients, @since, month_number(cohort.month)))
-  }
+  claim every cohort in @months { Roster.of(@stylist, @clients).has_cohort(cohort) }
   claim every client in @clients {
     any cohort in @months {
-      month_number(cohort.month) == month_joined(client.value, @since)
+      month_number(cohort.month) == month_joined(client.value, @stylist)
     }
   }
 
@@ -40,15 +39,20 @@ pub data Tally {
 // The months are listed oldest first.
 pub data Evidence { months: List<YearMonth>, tally: Tally }
 
-pub fn group_by_month(clients: [Frozen<NewClient>], since: Date) -> Cohorts {
-  claim identical(result.clients, clients) and result.since == since
+// `concerned` are the clients who started with this stylist, or whose return they earned. One who
+// first came before the stylist's `since` counts only by a handover, and joins the month of
+// `since`.
+pub fn Cohorts.of(stylist: Stylist, concerned: [Frozen<NewClient>]) -> Cohorts {
+  claim identical(result.stylist, stylist)
+  claim identical(result.clients, concerned.filter(client => client.counts_by_rule(stylist)))
 
-  by_month = clients.group_by(client => max(client.first_visit.date, since).year_month())
-  proof groups_are_months(clients, since)
+  clients = concerned.filter(client => client.counts_for(stylist))
+  by_month = clients.group_by(client => max(client.first_visit.date, stylist.since).year_month())
+  proof groups_are_months(Roster.of(stylist, clients))
   months = by_month
     .map((month, group) => Cohort { month, clients: group })
     .sorted_by(cohort => cohort.month.first_day())
-  Cohorts { months, clients: proof_only(clients), since: proof_only(since) }
+  Cohorts { stylist, months, clients: proof_only(clients) }
 }
 
 // Counts what these clients mean for the stylist called `name`.
@@ -97,40 +101,24 @@ pub fn Cohort.is_closed(self, name: Str, on: Date) -> Bool {
 
 // Returns the latest `limit` closed months that begin on or after `from`. A month in which no
 // client counts is passed over, so that excused clients can't push a good month out.
-internal fn Evidence.of(
-  cohorts: Cohorts,
-  name: Str,
-  from: Date,
-  limit: Count,
-  on: Date,
-) -> Evidence {
-  claim result.tally.waiting == 0 and result.months.size <= limit
-  claim result.is_drawn_from(
-    cohorts.clients,
-    cohorts.since,
-    name,
-    first_month_from(from),
-    limit,
-    on,
-  )
+internal fn Evidence.of(cohorts: Cohorts, from: Date, limit: Count, on: Date) -> Evidence {
+  spec period = Period { first: first_month_from(from), limit, on }
 
-  chosen = fair_cohorts(cohorts, name, from, limit, on)
-  proof totals_of_cohorts(cohorts.clients, cohorts.since, chosen, name, on)
-  proof nobody_waits_in_evidence(
-    cohorts.clients,
-    cohorts.since,
-    name,
-    first_month_from(from),
-    limit,
-    on,
-  )
+  claim result.tally.waiting == 0 and result.months.size <= limit
+  claim result.is_drawn_from(cohorts.roster(), period)
+
+  chosen = fair_cohorts(cohorts, from, limit, on)
+  proof totals_of_cohorts(cohorts.roster(), chosen, on)
+  proof nobody_waits_in_evidence(cohorts.roster(), period)
   Evidence {
     months: chosen.map(cohort => cohort.month),
-    tally: Tally.of(chosen.flat_map(cohort => cohort.clients), name, on),
+    tally: Tally.of(chosen.flat_map(cohort => cohort.clients), cohorts.stylist.name, on),
   }
 }
 
-fn fair_cohorts(cohorts: Cohorts, name: Str, from: Date, limit: Count, on: Date) -> List<Cohort> {
+fn fair_cohorts(cohorts: Cohorts, from: Date, limit: Count, on: Date) -> List<Cohort> {
+  spec period = Period { first: first_month_from(from), limit, on }
+
   claim result.size <= limit
   claim every cohort in result {
     from <= cohort.month.first_day() and cohort.month.last_day() < on
@@ -139,24 +127,18 @@ fn fair_cohorts(cohorts: Cohorts, name: Str, from: Date, limit: Count, on: Date)
   // No month is used while one of the stylist's clients from it can still return.
   claim every cohort in result {
     every client in cohort.clients {
-      client.stylist.name != name or client.window.last_day < on.day_number()
+      client.stylist.name != cohorts.stylist.name or client.window.last_day < on.day_number()
     }
   }
 
-  claim result.map(cohort => month_number(cohort.month))
-    == evidence_months(cohorts.clients, cohorts.since, name, first_month_from(from), limit, on)
-  claim every cohort in result {
-    identical(
-      cohort.clients,
-      clients_of_month(cohorts.clients, cohorts.since, month_number(cohort.month)),
-    )
-  }
+  claim result.map(cohort => month_number(cohort.month)) == cohorts.roster().evidence_months(period)
+  claim every cohort in result { cohorts.roster().has_cohort(cohort) }
 
-  spec first = first_month_from(from)
+  name = cohorts.stylist.name
   var chosen = List<Cohort>()
   for at, cohort in reverse cohorts.months {
     // Every usable month so far has been chosen, newest first.
-    invariant identical(chosen.reversed(), usable(cohorts.months[at..], name, first, on))
+    invariant identical(chosen.reversed(), usable(cohorts.months[at..], name, period))
 
     if chosen.size == limit or cohort.month.first_day() < from { break }
 
@@ -165,11 +147,23 @@ fn fair_cohorts(cohorts: Cohorts, name: Str, from: Date, limit: Count, on: Date)
     }
   }
 
-  proof latest_usable_are_evidence(cohorts, chosen.reversed(), name, first, limit, on)
+  proof latest_usable_are_evidence(cohorts, chosen.reversed(), period)
   chosen.reversed()
 }
 
 // The rest says what evidence is, from a plain list of clients. It numbers the months in order.
+
+// A stylist, and the clients who count for or against them.
+pub spec data Roster { stylist: Stylist, clients: List<Frozen<NewClient>> }
+
+// Evidence on the day `on` comes from up to `limit` months that are over, from month `first` on.
+pub spec data Period { first: Int, limit: Int, on: Date }
+
+pub spec fn Roster.of(stylist: Stylist, clients: [Frozen<NewClient>]) -> Roster {
+  Roster { stylist, clients }
+}
+
+pub spec fn Cohorts.roster(self) -> Roster { Roster.of(@stylist, @clients) }
 
 pub spec fn month_number(month: YearMonth) -> Int { 12 * month.year + month.month }
 pub spec fn month_of(date: Date) -> Int { 12 * date.year + date.month }
@@ -179,16 +173,17 @@ pub spec fn first_month_from(date: Date) -> Int {
   month_of(date) + if date.day == 1 { 0 } else { 1 }
 }
 
-pub spec fn month_joined(client: NewClient, since: Date) -> Int {
-  max(month_of(client.first_visit.date), month_of(since))
+// The month of a client's first visit, or that of the stylist's `since` if it's later.
+pub spec fn month_joined(client: NewClient, stylist: Stylist) -> Int {
+  max(month_of(client.first_visit.date), month_of(stylist.since))
 }
 
-pub spec fn clients_of_month(
-  clients: [Frozen<NewClient>],
-  since: Date,
-  month: Int,
-) -> [Frozen<NewClient>] {
-  clients.filter(client => month_joined(client.value, since) == month)
+pub spec fn Roster.clients_of(self, month: Int) -> [Frozen<NewClient>] {
+  @clients.filter(client => month_joined(client.value, @stylist) == month)
+}
+
+pub spec fn Roster.has_cohort(self, cohort: Cohort) -> Bool {
+  identical(cohort.clients, @clients_of(month_number(cohort.month)))
 }
 
 pub spec fn count_with(outcome: Outcome, clients: [Frozen<NewClient>], name: Str, on: Date) -> Int {
@@ -225,56 +220,35 @@ pub spec fn latest<T: Exact>(items: [T], limit: Int) -> [T] {
   items[items.size - max(min(limit, items.size), 0)..]
 }
 
-// The latest `limit` months, from `first` on, that are over and can be judged.
-pub spec fn evidence_months(
-  clients: [Frozen<NewClient>],
-  since: Date,
-  name: Str,
-  first: Int,
-  limit: Int,
-  on: Date,
-) -> [Int] {
-  past = range_list(first, month_of(on))
-  latest(
-    past.filter(month => can_be_judged(clients_of_month(clients, since, month), name, on)),
-    limit,
-  )
+pub spec fn Roster.count(self, outcome: Outcome, month: Int, on: Date) -> Int {
+  count_with(outcome, @clients_of(month), @stylist.name, on)
 }
 
-pub spec fn total_with(
-  outcome: Outcome,
-  clients: [Frozen<NewClient>],
-  since: Date,
-  months: [Int],
-  name: Str,
-  on: Date,
-) -> Int {
-  months.sum(month => count_with(outcome, clients_of_month(clients, since, month), name, on))
+pub spec fn Roster.is_fair(self, month: Int, on: Date) -> Bool {
+  can_be_judged(@clients_of(month), @stylist.name, on)
+}
+
+// The period's latest months that can be judged.
+pub spec fn Roster.evidence_months(self, period: Period) -> [Int] {
+  past = range_list(period.first, month_of(period.on))
+  latest(past.filter(month => @is_fair(month, period.on)), period.limit)
+}
+
+pub spec fn Roster.total(self, outcome: Outcome, period: Period) -> Int {
+  @evidence_months(period).sum(month => @count(outcome, month, period.on))
 }
 
 // Whether this has just the right months, and counts each of their clients once.
-internal spec fn Evidence.is_drawn_from(
-  self,
-  clients: [Frozen<NewClient>],
-  since: Date,
-  name: Str,
-  first: Int,
-  limit: Int,
-  on: Date,
-) -> Bool {
+internal spec fn Evidence.is_drawn_from(self, roster: Roster, period: Period) -> Bool {
   opaque
 
-  months = evidence_months(clients, since, name, first, limit, on)
-  @months.map(month => month_number(month)) == months
+  @months.map(month => month_number(month)) == roster.evidence_months(period)
     and @tally.waiting == 0
-    and @tally.kept == total_with(:kept, clients, since, months, name, on)
-    and @tally.won
-      == total_with(:won, clients, since, months, name, on)
-        + total_with(:won_by_handover, clients, since, months, name, on)
-    and @tally.lost == total_with(:lost, clients, since, months, name, on)
+    and @tally.kept == roster.total(:kept, period)
+    and @tally.won == roster.total(:won, period) + roster.total(:won_by_handover, period)
+    and @tally.lost == roster.total(:lost, period)
     and @tally.excused
-      == total_with(:excused_by_leave, clients, since, months, name, on)
-        + total_with(:excused_by_transfer, clients, since, months, name, on)
+      == roster.total(:excused_by_leave, period) + roster.total(:excused_by_transfer, period)
 }
 
 pub spec fn Evidence.has_no_month_before(self, date: Date) -> Bool {

@@ -8,7 +8,7 @@ fn anns(day: Str, kept: Size, lost: Size) -> List<Frozen<NewClient>> {
 }
 
 fn evidence(clients: [Frozen<NewClient>], on: Str, from: Str = "2026-01-01") -> Evidence {
-  Evidence.of(group_by_month(clients, junior("Ann").since), "Ann", date(from), 2, date(on))
+  Evidence.of(Cohorts.of(junior("Ann"), clients), date(from), 2, date(on))
 }
 
 test "a month waits for its last client's window" {

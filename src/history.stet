@@ -3,7 +3,7 @@ import time { Date, YearMonth }
 import ./chain { Chain, Days, Decision, Price, RecordKind, Stylist, Visit }
 import ./checks
 import ./clients
-import ./evidence { Cohort, Cohorts, Tally, month_joined, month_number, month_of }
+import ./evidence { Cohort, Cohorts, Roster, Tally, month_joined, month_number, month_of }
 import ./levels { Career, Facts, Promise }
 import ./prices { OldPrice, Quote, VisitDays }
 import ./returns { NewClient, Outcome }
@@ -34,9 +34,8 @@ pub type History {
 
 // One stylist's part of the history, from every branch. `whole_career` goes to the end of the
 // calendar, so any day's prices can be read from it.
-type Book { stylist: Stylist, cohorts: Cohorts, whole_career: Career? }
-  claim @stylist.has_sound_decisions() and @stylist.ends_by_last_day()
-  claim @cohorts.since == @stylist.since
+type Book { cohorts: Cohorts, whole_career: Career? }
+  claim @cohorts.stylist.has_sound_decisions() and @cohorts.stylist.ends_by_last_day()
 
 const end_of_calendar = Date { year: 9999, month: 12, day: 31 }
 
@@ -153,13 +152,8 @@ pub fn History.quote(self, stylist: Str, client: Str, on: Date) -> Quote? {
   book = try @books.get(stylist)
   career = book.whole_career else book.career(@rules, on)
   spec until = if book.whole_career is none { on } else { end_of_calendar }
-  proof levels.shows_earlier_days(
-    career,
-    Facts.of(book.stylist, book.cohorts.clients, @rules),
-    until,
-    on,
-  )
-  regular = career.price_on(book.stylist, @rules.levels, on)
+  proof levels.shows_earlier_days(career, Facts.of(book.cohorts.roster(), @rules), until, on)
+  regular = career.price_on(book.cohorts.stylist, @rules.levels, on)
   @visit_days.quote(stylist, client, regular, career.promises, @rules.old_price, on)
 }
 
@@ -167,15 +161,16 @@ pub fn History.quote(self, stylist: Str, client: Str, on: Date) -> Quote? {
 pub fn History.months(self, stylist: Str, on: Date) -> List<Month>? {
   claim (result is none) == (@stylist_called(stylist) is none)
   claim if result is some(months) and @stylist_called(stylist) is some(found) {
-    are_the_months(months, clients_of(found, @clients), found.since, stylist, on)
+    are_the_months(months, roster_of(found, @clients), on)
   }
 
-  months_so_far((try @books.get(stylist)).cohorts, stylist, on)
+  months_so_far((try @books.get(stylist)).cohorts, on)
 }
 
-fn months_so_far(cohorts: Cohorts, stylist: Str, on: Date) -> List<Month> {
-  claim are_the_months(result, cohorts.clients, cohorts.since, stylist, on)
+fn months_so_far(cohorts: Cohorts, on: Date) -> List<Month> {
+  claim are_the_months(result, cohorts.roster(), on)
 
+  stylist = cohorts.stylist.name
   var months = List<Month>()
   for at, cohort in cohorts.months {
     invariant every month in months {
@@ -190,7 +185,7 @@ fn months_so_far(cohorts: Cohorts, stylist: Str, on: Date) -> List<Month> {
     if month_so_far(cohort, stylist, on) is some(month) { months.push(month) }
   }
 
-  proof known_clients_have_a_cohort(cohorts, stylist, on)
+  proof known_clients_have_a_cohort(cohorts, on)
   months
 }
 
@@ -252,7 +247,8 @@ fn open_books(
       entry.key == rules.stylists[done].name and entry.value.is_for(rules.stylists[done], everyone)
     }
 
-    var book = Book.new(stylist, lists.get(stylist.name) else [])
+    cohorts = Cohorts.of(stylist, lists.get(stylist.name) else [])
+    var book = Book { cohorts, whole_career: none }
     if prepare_quotes { book.whole_career = book.career(rules, end_of_calendar) }
     books[stylist.name] = book
   }
@@ -260,23 +256,17 @@ fn open_books(
   books
 }
 
-fn Book.new(stylist: Stylist, concerned: [Frozen<NewClient>]) -> Book {
-  proved require stylist.has_sound_decisions() and stylist.ends_by_last_day()
-
-  counted = concerned.filter(client => client.counts_for(stylist))
-  Book { stylist, cohorts: evidence.group_by_month(counted, stylist.since), whole_career: none }
-}
-
-fn Book.career(self, rules: Chain, on: Date) -> Career { Career.of(@stylist, @cohorts, rules, on) }
+fn Book.career(self, rules: Chain, on: Date) -> Career { Career.of(@cohorts, rules, on) }
 
 fn Book.standing(self, rules: Chain, visit_days: VisitDays, on: Date) -> Standing {
+  stylist = @cohorts.stylist
   career = @career(rules, on)
   old_prices =
-    visit_days.old_prices(@stylist.name, career.level.price, career.promises, rules.old_price, on)
+    visit_days.old_prices(stylist.name, career.level.price, career.promises, rules.old_price, on)
   Standing {
-    name: @stylist.name,
-    branch: @stylist.branch_on(on),
-    is_on_leave: @stylist.is_on_leave(on),
+    name: stylist.name,
+    branch: stylist.branch_on(on),
+    is_on_leave: stylist.is_on_leave(on),
     career,
     old_prices,
   }
@@ -312,40 +302,36 @@ pub spec fn History.is_standing(self, standing: Standing, stylist: Stylist, on: 
 }
 
 internal spec fn History.facts(self, stylist: Stylist) -> Facts {
-  Facts.of(stylist, clients_of(stylist, @clients), @rules)
+  Facts.of(roster_of(stylist, @clients), @rules)
 }
 
-pub spec fn clients_of(stylist: Stylist, everyone: [Frozen<NewClient>]) -> [Frozen<NewClient>] {
-  clients.concerning(everyone, stylist.name).filter(client => client.counts_by_rule(stylist))
+pub spec fn roster_of(stylist: Stylist, everyone: [Frozen<NewClient>]) -> Roster {
+  concerned = clients.concerning(everyone, stylist.name)
+  Roster.of(stylist, concerned.filter(client => client.counts_by_rule(stylist)))
 }
 
 spec fn Book.is_for(self, stylist: Stylist, everyone: [Frozen<NewClient>]) -> Bool {
-  identical(@stylist, stylist) and identical(@cohorts.clients, clients_of(stylist, everyone))
+  identical(@cohorts.roster(), roster_of(stylist, everyone))
 }
 
 spec fn Book.is_up_to_date(self, rules: Chain) -> Bool {
   career = @whole_career else return true
-  career.follows_from(Facts.of(@stylist, @cohorts.clients, rules), end_of_calendar)
+  career.follows_from(Facts.of(@cohorts.roster(), rules), end_of_calendar)
 }
 
-// Whether these show each of `own` who has an outcome once, in the month of their first visit,
-// or that of `since` if it's later.
-pub spec fn are_the_months(
-  months: [Month],
-  own: [Frozen<NewClient>],
-  since: Date,
-  name: Str,
-  on: Date,
-) -> Bool {
+// Whether these show each of the roster's clients who has an outcome once, in the month that they
+// joined.
+pub spec fn are_the_months(months: [Month], roster: Roster, on: Date) -> Bool {
   opaque
 
+  name = roster.stylist.name
   months.strictly_sorted((one, other) => month_number(one.month) < month_number(other.month))
     and (every month in months {
-      month.shows(evidence.clients_of_month(own, since, month_number(month.month)), name, on)
+      month.shows(roster.clients_of(month_number(month.month)), name, on)
     })
-    and every client in known_to(own, name, on) {
+    and every client in known_to(roster.clients, name, on) {
       any month in months {
-        month_number(month.month) == month_joined(client.value, since)
+        month_number(month.month) == month_joined(client.value, roster.stylist)
       }
     }
 }

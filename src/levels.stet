@@ -1,7 +1,7 @@
 // Turns a stylist's evidence into promotions and reviews, and applies the chain's decisions.
 import time { Date, YearMonth }
 import ./chain { Chain, Count, Days, Decision, Level, Price, Stylist }
-import ./evidence { Cohorts, Evidence, Tally, first_month_from, month_of }
+import ./evidence { Cohorts, Evidence, Period, Roster, Tally, first_month_from, month_of }
 import ./returns { NewClient, Outcome }
 import ./reviews { Review, ReviewResult }
 import ./window
@@ -114,15 +114,16 @@ fn has_returns_for(tally: Tally, level: Level) -> Bool {
 
 // Follows a stylist from their `since` to `on`, or to their last day if that's sooner. The names
 // have to have been checked.
-internal fn Career.of(stylist: Stylist, cohorts: Cohorts, rules: Chain, on: Date) -> Career {
-  spec facts = Facts.of(stylist, cohorts.clients, rules)
+internal fn Career.of(cohorts: Cohorts, rules: Chain, on: Date) -> Career {
+  spec facts = Facts.of(cohorts.roster(), rules)
 
-  proved require stylist.has_sound_decisions() and cohorts.since == stylist.since
+  proved require cohorts.stylist.has_sound_decisions()
   claim result.follows_from(facts, on)
-  claim if stylist.decisions.is_empty() { result.has_only_climbed(facts, on) }
+  claim if cohorts.stylist.decisions.is_empty() { result.has_only_climbed(facts, on) }
   claim result.evidence.tally.waiting == 0
   claim (result.status is :review_due | :under_review | :decision_due)
-    == (stylist.left_before(on) is none and falls_short(result.evidence.tally, result.level))
+    == (cohorts.stylist.left_before(on) is none
+      and falls_short(result.evidence.tally, result.level))
 
   // A stylist who falls short isn't promoted, even to an easier level.
   claim every promotion in result.promotions {
@@ -135,7 +136,8 @@ internal fn Career.of(stylist: Stylist, cohorts: Cohorts, rules: Chain, on: Date
     falls_short(review.evidence.tally, review.level) and review.evidence.tally.waiting == 0
   }
 
-  sources = Sources.new(stylist, cohorts, rules, on)
+  stylist = cohorts.stylist
+  sources = Sources.new(cohorts, rules, on)
   var progress = Progress {
     rank: rank_of(stylist.level, rules.levels),
     since: stylist.since,
@@ -193,32 +195,24 @@ fn rank_of(name: Str, levels: [Level]) -> Size {
 
 // What a career is worked out from. No client joins a month or changes their outcome between
 // `last_event` and `on`.
-type Sources {
-  stylist: read Stylist,
-  cohorts: read Cohorts,
-  rules: read Chain,
-  last_event: Int,
-  on: ProofOnly<Date>,
-}
-  claim @cohorts.since == @stylist.since and @stylist.since.day_number() <= @last_event
+type Sources { cohorts: read Cohorts, rules: read Chain, last_event: Int, on: ProofOnly<Date> }
+  claim @cohorts.stylist.since.day_number() <= @last_event
   claim every client in @cohorts.clients { client.last_event(@on) <= @last_event }
 
-fn Sources.new(stylist: Stylist, cohorts: Cohorts, rules: Chain, on: Date) -> Sources {
-  proved require cohorts.since == stylist.since
-
+fn Sources.new(cohorts: Cohorts, rules: Chain, on: Date) -> Sources {
   latest =
     cohorts.months.flat_map(cohort => cohort.clients.map(client => client.last_event(on))).max()
   prove every cohort in cohorts.months {
     every client in cohort.clients { latest is some(day) and client.last_event(on) <= day }
   }
 
-  since = stylist.since.day_number()
+  since = cohorts.stylist.since.day_number()
   last_event = max(latest else since, since)
-  Sources { stylist, cohorts, rules, last_event, on: proof_only(on) }
+  Sources { cohorts, rules, last_event, on: proof_only(on) }
 }
 
 fn Sources.evidence(self, from: Date, on: Date) -> Evidence {
-  Evidence.of(@cohorts, @stylist.name, from, @rules.evidence_months, on)
+  Evidence.of(@cohorts, from, @rules.evidence_months, on)
 }
 
 // A career so far.
@@ -236,7 +230,7 @@ type Progress {
 fn Progress.pass_months(edit self, sources: Sources, until: Date) {
   spec facts = sources.facts()
 
-  proved require sources.stylist.since <= @since and until <= sources.on
+  proved require sources.cohorts.stylist.since <= @since and until <= sources.on
   proved require facts.is_undecided(@since, until) and @shows(facts.course(@since), facts)
   claim if old @since < until { @shows(facts.morning(until), facts) } else { self == old self }
 
@@ -280,7 +274,7 @@ fn Progress.end_month(edit self, sources: Sources, eve: Date, date: Date) {
   proof verdicts_follow_evidence(facts, @rank, first_month_from(@evidence_from), eve, evidence)
   if is_short_of(evidence.tally, level) {
     if reviews.still_open(@reviews) is none {
-      last_day = reviews.deadline(eve, sources.rules.review_days, sources.stylist.leave)
+      last_day = reviews.deadline(eve, sources.rules.review_days, sources.cohorts.stylist.leave)
       @reviews.push(Review { opened: date, level, evidence, last_day, result: :open })
     }
 
@@ -304,7 +298,7 @@ fn Progress.end_month(edit self, sources: Sources, eve: Date, date: Date) {
 fn Progress.decide(edit self, sources: Sources, decision: Decision) {
   spec facts = sources.facts()
 
-  proved require sources.stylist.decision_on(decision.date) == decision
+  proved require sources.cohorts.stylist.decision_on(decision.date) == decision
   proved require @shows(facts.morning(decision.date), facts)
   claim @shows(facts.after_decision(facts.morning(decision.date), decision.date), facts)
   claim @since == decision.date

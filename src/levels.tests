@@ -6,12 +6,8 @@ fn anns(day: Str, kept: Size, lost: Size) -> List<Frozen<NewClient>> {
   new_clients(junior("Ann"), day, kept, lost)
 }
 
-fn by_month(clients: [Frozen<NewClient>]) -> Cohorts {
-  evidence.group_by_month(clients, junior("Ann").since)
-}
-
 fn career(clients: [Frozen<NewClient>], on: Str) -> Career {
-  Career.of(junior("Ann"), by_month(clients), chain_of([]), date(on))
+  Career.of(Cohorts.of(junior("Ann"), clients), chain_of([]), date(on))
 }
 
 test "a senior's status depends on how many were judged, and how many came back" {
@@ -75,7 +71,7 @@ test "a review is cleared after a month that ends with the returns recovered" {
 fn with_deadline(absences: [Leave], on: Str) -> Career {
   ann = Stylist { ..junior("Ann"), leave: absences.list() }
   rules = Chain { ..chain_of([]), review_days: 10 }
-  Career.of(ann, by_month(a_bad_march()), rules, date(on))
+  Career.of(Cohorts.of(ann, a_bad_march()), rules, date(on))
 }
 
 test "a decision is due after the last day, for as long as the stylist falls short" {
@@ -119,8 +115,8 @@ test "the top level is reviewed too, however long after the last visit its terms
     LevelChange { from: date("2040-01-01"), min_clients: 5 },
     LevelChange { from: date("9999-11-01"), min_clients: 4 },
   ]
-  cohorts = by_month(anns("2026-01-10", 1, 3))
-  expect results(Career.of(junior("Ann"), cohorts, rules, date("9999-12-31")))
+  cohorts = Cohorts.of(junior("Ann"), anns("2026-01-10", 1, 3))
+  expect results(Career.of(cohorts, rules, date("9999-12-31")))
     == [(date("2031-07-01"), :cleared(date("2040-02-01"))), (date("9999-12-01"), :open)]
 }
 
@@ -134,8 +130,8 @@ test "an easier requirement promotes on the old evidence, however long after the
   var rules = chain_of([])
   rules.levels[0].changes = [LevelChange { from: date("2026-02-01"), price: 31 }]
   rules.levels[1].changes = [LevelChange { from: date(from), min_return_percent: 25 }]
-  cohorts = by_month(anns("2026-01-10", 1, 3))
-  promoted = Career.of(junior("Ann"), cohorts, rules, date("9999-12-31"))
+  cohorts = Cohorts.of(junior("Ann"), anns("2026-01-10", 1, 3))
+  promoted = Career.of(cohorts, rules, date("9999-12-31"))
   expect promoted.level.name == "Senior" and promoted.since == date(promoted_on)
 }
 
@@ -146,7 +142,7 @@ test "a stylist with no clients stays where they are" {
 
 fn decided(decisions: [(Str, Str)], clients: [Frozen<NewClient>], on: Str) -> Career {
   ann = with_decisions(junior("Ann"), decisions)
-  Career.of(ann, by_month(clients), chain_of([]), date(on))
+  Career.of(Cohorts.of(ann, clients), chain_of([]), date(on))
 }
 
 test "a decision gives any level from its date, closes a review, and isn't a promotion" {
@@ -185,7 +181,7 @@ test "decisions may be in any order, and as late as the calendar's last day" {
 
 fn leaving(last_day: Str, on: Str, decisions: [(Str, Str)] = []) -> Career {
   ann = leaving_on(last_day, with_decisions(junior("Ann"), decisions))
-  Career.of(ann, by_month(a_bad_march()), chain_of([]), date(on))
+  Career.of(Cohorts.of(ann, a_bad_march()), chain_of([]), date(on))
 }
 
 test "a stylist's last day is like any other, and they have left from the next" {

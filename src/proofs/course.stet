@@ -8,10 +8,7 @@ pub spec fn Facts.agree_through(self, other: Facts, day: Date) -> Bool {
     and @stylist.name == other.stylist.name
     and chain.have_the_same_past(@levels, other.levels, day)
     and @evidence_months == other.evidence_months
-    and every on: Date {
-      day < on
-        or evidence.count_alike(@clients, other.clients, @stylist.since, @stylist.name, 0, on)
-    }
+    and every on: Date { day < on or @roster().counts_like(other.roster(), 0, on) }
 }
 
 proof fn levels_alike(facts: Facts, other: Facts, day: Date, rank: Int, on: Date) {
@@ -31,10 +28,7 @@ proof fn verdicts_alike(facts: Facts, other: Facts, day: Date, rank: Int, first:
   claim facts.is_enough(rank + 1, first, on) == other.is_enough(rank + 1, first, on)
 
   levels_alike(facts, other, day, rank, on)
-  evidence.same_counts_same_evidence(
-    facts.clients, on, other.clients, on, facts.stylist.since, facts.stylist.name, first,
-    facts.evidence_months,
-  )
+  evidence.same_counts_same_evidence(facts.roster(), facts.period(first, on), other.roster(), on)
   prove every outcome: Outcome {
     facts.total(outcome, first, on) == other.total(outcome, first, on)
   }
@@ -53,10 +47,7 @@ proof fn evidence_alike(
   require facts.is_the_evidence(one, first, on) and other.is_the_evidence(same, first, on)
   claim one == same
 
-  evidence.evidence_is_unique(
-    one, facts.clients, same, other.clients, facts.stylist.since, facts.stylist.name, first,
-    facts.evidence_months, on,
-  )
+  evidence.evidence_is_unique(one, facts.roster(), same, other.roster(), facts.period(first, on))
 }
 
 proof fn turns_alike(facts: Facts, other: Facts, day: Date, course: Course, date: Date) {
@@ -209,10 +200,7 @@ proof fn is_fresh_evidence(
   require facts.stylist.decisions.has(decision) and facts.stylist.since < decision.date
   claim on < decision.date or found.has_no_month_before(decision.date)
 
-  evidence.months_are_fresh(
-    found, facts.clients, facts.stylist.since, facts.stylist.name, first, facts.evidence_months, on,
-    decision.date,
-  )
+  evidence.months_are_fresh(found, facts.roster(), facts.period(first, on), decision.date)
 }
 
 pub proof fn starts_afresh(career: Career, facts: Facts, decision: Decision, on: Date) {

@@ -1,11 +1,13 @@
 // Lemmas for the claims in evidence.stet.
 part of evidence
 
-proof fn groups_are_months(clients: [Frozen<NewClient>], since: Date) {
+proof fn groups_are_months(roster: Roster) {
   claim every month: YearMonth {
     identical(
-      clients.filter(client => max(client.first_visit.date, since).year_month() == month),
-      clients_of_month(clients, since, month_number(month)),
+      roster.clients.filter(
+        client => max(client.first_visit.date, roster.stylist.since).year_month() == month
+      ),
+      roster.clients_of(month_number(month)),
     )
   }
 }
@@ -21,163 +23,91 @@ proof fn losses_are_fair(clients: [Frozen<NewClient>], name: Str, on: Date) {
   )
 }
 
-spec fn is_usable(cohort: Cohort, name: Str, first: Int, on: Date) -> Bool {
-  first <= month_number(cohort.month) < month_of(on) and can_be_judged(cohort.clients, name, on)
+spec fn is_usable(cohort: Cohort, name: Str, period: Period) -> Bool {
+  period.first <= month_number(cohort.month) < month_of(period.on)
+    and can_be_judged(cohort.clients, name, period.on)
 }
 
-spec fn usable(cohorts: [Cohort], name: Str, first: Int, on: Date) -> [Cohort] {
-  cohorts.filter(cohort => is_usable(cohort, name, first, on))
+spec fn usable(cohorts: [Cohort], name: Str, period: Period) -> [Cohort] {
+  cohorts.filter(cohort => is_usable(cohort, name, period))
 }
 
-proof fn fair_month_is_found(cohorts: Cohorts, name: Str, first: Int, month: Int, on: Date) {
-  require first <= month < month_of(on)
-  require can_be_judged(clients_of_month(cohorts.clients, cohorts.since, month), name, on)
-  claim usable(cohorts.months, name, first, on).map(cohort => month_number(cohort.month)).has(month)
+proof fn fair_month_is_found(cohorts: Cohorts, period: Period, month: Int) {
+  require period.first <= month < month_of(period.on) and cohorts.roster().is_fair(month, period.on)
+  claim usable(cohorts.months, cohorts.stylist.name, period)
+    .map(cohort => month_number(cohort.month))
+    .has(month)
 }
 
-proof fn usable_are_the_fair_months(cohorts: Cohorts, name: Str, first: Int, on: Date) {
-  claim usable(cohorts.months, name, first, on).map(cohort => month_number(cohort.month))
-    == range_list(first, month_of(on)).filter(
-      month => can_be_judged(clients_of_month(cohorts.clients, cohorts.since, month), name, on)
-    )
+proof fn usable_are_the_fair_months(cohorts: Cohorts, period: Period) {
+  spec chosen = usable(cohorts.months, cohorts.stylist.name, period)
+  spec found = chosen.map(cohort => month_number(cohort.month))
+  spec past = range_list(period.first, month_of(period.on))
+  spec fair = past.filter(month => cohorts.roster().is_fair(month, period.on))
 
-  chosen = usable(cohorts.months, name, first, on)
-  found = chosen.map(cohort => month_number(cohort.month))
-  past = range_list(first, month_of(on))
-  fair = past.filter(
-    month => can_be_judged(clients_of_month(cohorts.clients, cohorts.since, month), name, on)
-  )
+  claim found == fair
+
   prove every cohort in chosen { fair.has(month_number(cohort.month)) } by {
-    prove past[month_number(cohort.month) - first] == month_number(cohort.month)
+    prove past[month_number(cohort.month) - period.first] == month_number(cohort.month)
   }
 
   prove every month in found { fair.has(month) }
-  prove every month in fair { found.has(month) } by {
-    fair_month_is_found(cohorts, name, first, month, on)
-  }
+  prove every month in fair { found.has(month) } by { fair_month_is_found(cohorts, period, month) }
 
   same_members_sorted(found, fair, (a, b) => a < b)
 }
 
-proof fn latest_usable_are_evidence(
-  cohorts: Cohorts,
-  chosen: [Cohort],
-  name: Str,
-  first: Int,
-  limit: Int,
-  on: Date,
-) {
-  require identical(chosen, latest(usable(cohorts.months, name, first, on), limit))
-  claim chosen.map(cohort => month_number(cohort.month))
-    == evidence_months(cohorts.clients, cohorts.since, name, first, limit, on)
-  claim every cohort in chosen {
-    identical(
-      cohort.clients,
-      clients_of_month(cohorts.clients, cohorts.since, month_number(cohort.month)),
-    )
-  }
+proof fn latest_usable_are_evidence(cohorts: Cohorts, chosen: [Cohort], period: Period) {
+  spec name = cohorts.stylist.name
 
-  claim every cohort in chosen { is_usable(cohort, name, first, on) }
+  require identical(chosen, latest(usable(cohorts.months, name, period), period.limit))
 
-  usable_are_the_fair_months(cohorts, name, first, on)
+  claim chosen.map(cohort => month_number(cohort.month)) == cohorts.roster().evidence_months(period)
+  claim every cohort in chosen { cohorts.roster().has_cohort(cohort) }
+  claim every cohort in chosen { is_usable(cohort, name, period) }
+
+  usable_are_the_fair_months(cohorts, period)
 }
 
-proof fn totals_of_cohorts(
-  clients: [Frozen<NewClient>],
-  since: Date,
-  chosen: [Cohort],
-  name: Str,
-  on: Date,
-) {
-  require every cohort in chosen {
-    identical(cohort.clients, clients_of_month(clients, since, month_number(cohort.month)))
-  }
-
+proof fn totals_of_cohorts(roster: Roster, chosen: [Cohort], on: Date) {
+  require every cohort in chosen { roster.has_cohort(cohort) }
   claim every outcome: Outcome {
-    count_with(outcome, chosen.flat_map(cohort => cohort.clients), name, on) == total_with(
-      outcome,
-      clients,
-      since,
-      chosen.map(cohort => month_number(cohort.month)),
-      name,
-      on,
-    )
+    count_with(outcome, chosen.flat_map(cohort => cohort.clients), roster.stylist.name, on)
+      == chosen
+        .map(cohort => month_number(cohort.month))
+        .sum(month => roster.count(outcome, month, on))
   }
 }
 
-proof fn nobody_waits_in_evidence(
-  clients: [Frozen<NewClient>],
-  since: Date,
-  name: Str,
-  first: Int,
-  limit: Int,
-  on: Date,
-) {
-  claim total_with(
-    :waiting,
-    clients,
-    since,
-    evidence_months(clients, since, name, first, limit, on),
-    name,
-    on,
-  ) == 0
+proof fn nobody_waits_in_evidence(roster: Roster, period: Period) {
+  claim roster.total(:waiting, period) == 0
 }
 
 // Evidence depends only on how many clients of each month have each outcome.
-pub proof fn same_counts_same_evidence(
-  clients: [Frozen<NewClient>],
-  on: Date,
-  others: [Frozen<NewClient>],
-  later: Date,
-  since: Date,
-  name: Str,
-  first: Int,
-  limit: Int,
-) {
+pub proof fn same_counts_same_evidence(roster: Roster, period: Period, other: Roster, later: Date) {
+  spec on = period.on
+  spec longer = Period { ..period, on: later }
+
   require month_of(on) <= month_of(later)
-  require every month in first..month_of(on) {
+  require every month in period.first..month_of(on) {
     every outcome: Outcome {
-      count_with(outcome, clients_of_month(clients, since, month), name, on)
-        == count_with(outcome, clients_of_month(others, since, month), name, later)
+      roster.count(outcome, month, on) == other.count(outcome, month, later)
     }
   }
 
-  require every month in month_of(on)..month_of(later) {
-    clients_of_month(others, since, month).size == 0
-  }
+  require every month in month_of(on)..month_of(later) { other.clients_of(month).size == 0 }
 
-  claim evidence_months(clients, since, name, first, limit, on)
-    == evidence_months(others, since, name, first, limit, later)
+  claim roster.evidence_months(period) == other.evidence_months(longer)
   claim every outcome: Outcome {
-    total_with(
-      outcome,
-      clients,
-      since,
-      evidence_months(clients, since, name, first, limit, on),
-      name,
-      on,
-    )
-      == total_with(
-        outcome,
-        others,
-        since,
-        evidence_months(others, since, name, first, limit, later),
-        name,
-        later,
-      )
+    roster.total(outcome, period) == other.total(outcome, longer)
   }
 
-  past = range_list(first, month_of(on))
-  filter_same(
-    past,
-    month => can_be_judged(clients_of_month(clients, since, month), name, on),
-    month => can_be_judged(clients_of_month(others, since, month), name, later),
-  )
-  rest = range_list(max(first, month_of(on)), month_of(later))
-  prove identical(range_list(first, month_of(later)), past + rest)
-  filter_none(rest, month => can_be_judged(clients_of_month(others, since, month), name, later))
-  months = evidence_months(clients, since, name, first, limit, on)
-  prove every month in months { first <= month < month_of(on) }
+  past = range_list(period.first, month_of(on))
+  filter_same(past, month => roster.is_fair(month, on), month => other.is_fair(month, later))
+  rest = range_list(max(period.first, month_of(on)), month_of(later))
+  prove identical(range_list(period.first, month_of(later)), past + rest)
+  filter_none(rest, month => other.is_fair(month, later))
+  prove every month in roster.evidence_months(period) { period.first <= month < month_of(on) }
 }
 
 pub proof fn Cohorts.has_every_client(self) {
@@ -188,54 +118,32 @@ pub proof fn Cohorts.has_every_client(self) {
   }
 }
 
-internal proof fn months_are_fresh(
-  found: Evidence,
-  clients: [Frozen<NewClient>],
-  since: Date,
-  name: Str,
-  first: Int,
-  limit: Int,
-  on: Date,
-  date: Date,
-) {
-  require found.is_drawn_from(clients, since, name, first, limit, on)
-  claim if first_month_from(date) <= first { found.has_no_month_before(date) }
+internal proof fn months_are_fresh(found: Evidence, roster: Roster, period: Period, date: Date) {
+  require found.is_drawn_from(roster, period)
+  claim if first_month_from(date) <= period.first { found.has_no_month_before(date) }
 
-  months = evidence_months(clients, since, name, first, limit, on)
-  prove every month in months { first <= month }
+  prove every month in roster.evidence_months(period) { period.first <= month }
 }
 
 pub proof fn evidence_is_unique(
   one: Evidence,
-  clients: [Frozen<NewClient>],
-  other: Evidence,
-  others: [Frozen<NewClient>],
-  since: Date,
-  name: Str,
-  first: Int,
-  limit: Int,
-  on: Date,
+  roster: Roster,
+  same: Evidence,
+  other: Roster,
+  period: Period,
 ) {
-  require one.is_drawn_from(clients, since, name, first, limit, on)
-  require other.is_drawn_from(others, since, name, first, limit, on)
-  require count_alike(clients, others, since, name, first, on)
-  claim one == other
+  require one.is_drawn_from(roster, period) and same.is_drawn_from(other, period)
+  require roster.counts_like(other, period.first, period.on)
+  claim one == same
 
-  same_counts_same_evidence(clients, on, others, on, since, name, first, limit)
+  same_counts_same_evidence(roster, period, other, period.on)
 }
 
-pub spec fn count_alike(
-  clients: [Frozen<NewClient>],
-  others: [Frozen<NewClient>],
-  since: Date,
-  name: Str,
-  first: Int,
-  on: Date,
-) -> Bool {
+// Whether each month that's over, from `first` on, has as many clients with each outcome in both.
+pub spec fn Roster.counts_like(self, other: Roster, first: Int, on: Date) -> Bool {
   every month in first..month_of(on) {
     every outcome: Outcome {
-      count_with(outcome, clients_of_month(clients, since, month), name, on)
-        == count_with(outcome, clients_of_month(others, since, month), name, on)
+      @count(outcome, month, on) == other.count(outcome, month, on)
     }
   }
 }

@@ -17,10 +17,12 @@ proof fn History.judges_every_visit(self, visit: Visit) {
   clients.by_date_has_every_visit(as_judged(@visits, @rules))
 }
 
-proof fn known_clients_have_a_cohort(cohorts: Cohorts, name: Str, on: Date) {
+proof fn known_clients_have_a_cohort(cohorts: Cohorts, on: Date) {
+  spec name = cohorts.stylist.name
+
   claim every client in known_to(cohorts.clients, name, on) {
     any cohort in cohorts.months {
-      month_number(cohort.month) == month_joined(client.value, cohorts.since)
+      month_number(cohort.month) == month_joined(client.value, cohorts.stylist)
         and known_to(cohort.clients, name, on).size > 0
     }
   }
@@ -33,22 +35,15 @@ spec fn History.has_client(self, row: Client, name: Str, on: Date) -> Bool {
 }
 
 proof fn rows_are_clients(history: History, stylist: Stylist, months: [Month], on: Date) {
-  require are_the_months(
-    months,
-    clients_of(stylist, history.clients),
-    stylist.since,
-    stylist.name,
-    on,
-  )
+  require are_the_months(months, roster_of(stylist, history.clients), on)
   claim every month in months {
     every row in month.clients { history.has_client(row, stylist.name, on) }
   }
 
-  own = clients_of(stylist, history.clients)
   prove every month in months {
     every row in month.clients { history.has_client(row, stylist.name, on) }
   } by {
-    cohort = evidence.clients_of_month(own, stylist.since, month_number(month.month))
+    cohort = roster_of(stylist, history.clients).clients_of(month_number(month.month))
     cohort_is_among(history.clients, stylist, month_number(month.month))
     month_shows_clients(history, month, cohort, stylist.name, on)
   }
@@ -61,10 +56,7 @@ spec fn are_among(some_clients: [Frozen<NewClient>], everyone: [Frozen<NewClient
 }
 
 proof fn cohort_is_among(everyone: [Frozen<NewClient>], stylist: Stylist, month: Int) {
-  claim are_among(
-    evidence.clients_of_month(clients_of(stylist, everyone), stylist.since, month),
-    everyone,
-  )
+  claim are_among(roster_of(stylist, everyone).clients_of(month), everyone)
 }
 
 proof fn month_shows_clients(
@@ -127,7 +119,7 @@ spec fn is_counted(
   on: Date,
 ) -> Bool {
   client.counts_by_rule(stylist)
-    and month_joined(client, stylist.since) == month
+    and month_joined(client, stylist) == month
     and client.outcome_by_rule(stylist.name, on) == outcome
 }
 
@@ -141,18 +133,13 @@ proof fn count_among_those_met(
   on: Date,
 ) {
   require month < month_of(on)
-  claim evidence.count_with(
-    outcome,
-    evidence.clients_of_month(clients_of(stylist, everyone), stylist.since, month),
-    stylist.name,
-    on,
-  )
+  claim roster_of(stylist, everyone).count(outcome, month, on)
     == clients.met_by(everyone, on.day_number())
       .count(client => is_counted(client.value, stylist, month, outcome, on))
 
   if everyone.last() is some(last) {
     count_among_those_met(everyone[..everyone.size - 1], stylist, month, outcome, on)
-    prove if month_joined(last.value, stylist.since) == month {
+    prove if month_joined(last.value, stylist) == month {
       last.first_visit.date.day_number() <= on.day_number()
     }
 
@@ -205,14 +192,7 @@ proof fn same_past_same_counts(
 ) {
   require clients.share_a_past(history.rules, history.visits, other.rules, other.visits, day)
   require on <= day and stylist.name == same.name and stylist.since == same.since
-  claim evidence.count_alike(
-    clients_of(stylist, history.clients),
-    clients_of(same, other.clients),
-    stylist.since,
-    stylist.name,
-    0,
-    on,
-  )
+  claim roster_of(stylist, history.clients).counts_like(roster_of(same, other.clients), 0, on)
 
   visits = as_judged(history.visits, history.rules)
   other_visits = as_judged(other.visits, other.rules)
@@ -246,18 +226,8 @@ proof fn same_past_same_counts(
 
   prove every month in 0..month_of(on) {
     every outcome: Outcome {
-      evidence.count_with(
-        outcome,
-        evidence.clients_of_month(clients_of(stylist, history.clients), stylist.since, month),
-        stylist.name,
-        on,
-      )
-        == evidence.count_with(
-          outcome,
-          evidence.clients_of_month(clients_of(same, other.clients), stylist.since, month),
-          stylist.name,
-          on,
-        )
+      roster_of(stylist, history.clients).count(outcome, month, on)
+        == roster_of(same, other.clients).count(outcome, month, on)
     }
   } by {
     count_among_those_met(history.clients, stylist, month, outcome, on)
@@ -276,14 +246,7 @@ proof fn same_past_same_facts(history: History, other: History, name: Str, day: 
   if history.stylist_called(name) is some(stylist) and other.stylist_called(name) is some(same) {
     prove every on: Date {
       if on <= day {
-        evidence.count_alike(
-          clients_of(stylist, history.clients),
-          clients_of(same, other.clients),
-          stylist.since,
-          stylist.name,
-          0,
-          on,
-        )
+        roster_of(stylist, history.clients).counts_like(roster_of(same, other.clients), 0, on)
       }
     } by {
       same_past_same_counts(history, stylist, other, same, day, on)

@@ -1,7 +1,7 @@
 // Lemmas for the claims in levels.stet.
 part of levels
 
-spec fn Sources.facts(self) -> Facts { Facts.of(@stylist, @cohorts.clients, @rules) }
+spec fn Sources.facts(self) -> Facts { Facts.of(@cohorts.roster(), @rules) }
 
 spec fn Progress.shows(self, course: Course, facts: Facts) -> Bool {
   opaque
@@ -208,8 +208,10 @@ proof fn quiet_days_are_alike(
   }
 
   evidence.same_counts_same_evidence(
-    facts.clients, day, facts.clients, later, facts.stylist.since, name, first,
-    facts.evidence_months,
+    facts.roster(),
+    facts.period(first, day),
+    facts.roster(),
+    later,
   )
   prove every outcome: Outcome {
     facts.total(outcome, first, day) == facts.total(outcome, first, later)
