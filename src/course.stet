@@ -29,7 +29,7 @@ pub spec fn Facts.period(self, first: Int, on: Date) -> Period {
 // Where a stylist stands, and what has happened to them. A rank is a place in the list of levels.
 pub spec data Course {
   rank: Int,
-  since: Date,
+  last_move: Date,
   first_month: Int,  // The earliest that can be evidence.
   promotions: List<Turn>,
   reviews: List<Hearing>,
@@ -50,7 +50,7 @@ internal spec fn Career.follows_from(self, facts: Facts, on: Date) -> Bool {
 
   course = facts.record(on)
   facts.level_on(course.rank, on) == @level
-    and @since == course.since
+    and @since == course.last_move
     and facts.are_the_promotions(@promotions, course.promotions)
     and facts.are_the_reviews(@reviews, course.reviews)
     and facts.are_the_decisions(@decisions, course.decisions)
@@ -99,7 +99,7 @@ pub spec fn Facts.course(self, on: Date) -> Course {
 pub spec fn Facts.start(self) -> Course {
   Course {
     rank: @rank_called(@stylist.level),
-    since: @stylist.since,
+    last_move: @stylist.since,
     first_month: month_of(@stylist.since),
     promotions: [],
     reviews: [],
@@ -142,7 +142,7 @@ pub spec fn Facts.moved(self, course: Course, rank: Int, date: Date) -> Course {
     course.promises
   }
 
-  Course { ..course, rank, since: date, first_month: first_month_from(date), promises }
+  Course { ..course, rank, last_move: date, first_month: first_month_from(date), promises }
 }
 
 pub spec fn Course.has_open_review(self) -> Bool {

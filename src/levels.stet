@@ -35,7 +35,7 @@ pub data Promise { date: Date, price: Price }
 // oldest first.
 pub data Career {
   level: Level,
-  since: Date,
+  since: Date,  // The date of the latest promotion or decision, or else the stylist's `since`.
   promotions: List<Promotion>,
   reviews: List<Review>,
   decisions: List<AppliedDecision>,
@@ -140,7 +140,7 @@ internal fn Career.of(cohorts: Cohorts, rules: Chain, on: Date) -> Career {
   sources = Sources.new(cohorts, rules, on)
   var progress = Progress {
     rank: rank_of(stylist.level, rules.levels),
-    since: stylist.since,
+    last_move: stylist.since,
     evidence_from: stylist.since.year_month().first_day(),
   }
 
@@ -148,15 +148,15 @@ internal fn Career.of(cohorts: Cohorts, rules: Chain, on: Date) -> Career {
   until = left else on
   decisions = stylist.decisions_so_far(until)
   for at, decision in decisions {
-    invariant progress.since == (decisions.get(at - 1)?.date else stylist.since)
-    invariant progress.shows(facts.course(progress.since), facts)
+    invariant progress.last_move == (decisions.get(at - 1)?.date else stylist.since)
+    invariant progress.shows(facts.course(progress.last_move), facts)
 
     proof one_day(facts, decision.date)
     progress.pass_months(sources, decision.date)
     progress.decide(sources, decision)
   }
 
-  spec last_move = progress.since
+  spec last_move = progress.last_move
   progress.pass_months(sources, until)
   prove progress.shows(facts.course(until), facts) by {
     if last_move < until { one_day(facts, until) }
@@ -175,7 +175,7 @@ internal fn Career.of(cohorts: Cohorts, rules: Chain, on: Date) -> Career {
 
   career = Career {
     level,
-    since: progress.since,
+    since: progress.last_move,
     promotions: progress.promotions,
     reviews: progress.reviews,
     decisions: progress.decisions,
@@ -194,7 +194,8 @@ fn rank_of(name: Str, levels: [Level]) -> Size {
 }
 
 // What a career is worked out from. No client joins a month or changes their outcome between
-// `last_event` and `on`.
+// `last_event` and `on`, so `pass_months` may skip those months. It's never before the stylist's
+// `since`, because a newcomer's handed-over clients join that month, however early they came.
 type Sources { cohorts: read Cohorts, rules: read Chain, last_event: Int, on: ProofOnly<Date> }
   claim @cohorts.stylist.since.day_number() <= @last_event
   claim every client in @cohorts.clients { client.last_event(@on) <= @last_event }
@@ -215,28 +216,30 @@ fn Sources.evidence(self, from: Date, on: Date) -> Evidence {
   Evidence.of(@cohorts, from, @rules.evidence_months, on)
 }
 
-// A career so far.
+// A career so far. A month that begins before `evidence_from` isn't evidence. After a move, that's
+// the same day as `last_move`. At the start it's earlier, on the first of the month, because the
+// month of the stylist's `since` is evidence even if they had only part of it.
 type Progress {
-  rank: Size,  // The level's place in the chain's list.
-  since: Date,
-  evidence_from: Date,  // A month that begins before this isn't evidence.
+  rank: Size,       // The level's place in the chain's list.
+  last_move: Date,  // The latest promotion or decision, or else the stylist's `since`.
+  evidence_from: Date,
   promotions: List<Promotion> = [],
   reviews: List<Review> = [],
   decisions: List<AppliedDecision> = [],
   promises: List<Promise> = [],
 }
 
-// Ends each month, from the one that `since` is in, whose last day is before `until`.
+// Ends each month, from that of the last move, whose last day is before `until`.
 fn Progress.pass_months(edit self, sources: Sources, until: Date) {
   spec facts = sources.facts()
 
-  proved require sources.cohorts.stylist.since <= @since and until <= sources.on
-  proved require facts.is_undecided(@since, until) and @shows(facts.course(@since), facts)
-  claim if old @since < until { @shows(facts.morning(until), facts) } else { self == old self }
+  proved require sources.cohorts.stylist.since <= @last_move and until <= sources.on
+  proved require facts.is_undecided(@last_move, until) and @shows(facts.course(@last_move), facts)
+  claim if old @last_move < until { @shows(facts.morning(until), facts) } else { self == old self }
 
-  spec start = @since
+  spec start = @last_move
   proof rest_of_month(facts, start, until)
-  var month = @since.year_month()
+  var month = @last_move.year_month()
   while month.last_day() < until {
     invariant start <= month.last_day()
     invariant if start < until {
@@ -301,11 +304,11 @@ fn Progress.decide(edit self, sources: Sources, decision: Decision) {
   proved require sources.cohorts.stylist.decision_on(decision.date) == decision
   proved require @shows(facts.morning(decision.date), facts)
   claim @shows(facts.after_decision(facts.morning(decision.date), decision.date), facts)
-  claim @since == decision.date
+  claim @last_move == decision.date
 
   levels = sources.rules.levels[..]
   date = decision.date
-  eve = date.plus_days(-1) else panic("a decision comes after `since`")
+  eve = date.plus_days(-1) else panic("a decision comes after the stylist's `since`")
   rank = rank_of(decision.level, levels)
   spec before = self
   reviews.close(edit @reviews, :decided(date))
@@ -318,7 +321,7 @@ fn Progress.decide(edit self, sources: Sources, decision: Decision) {
 fn Progress.move_to(edit self, rank: Size, date: Date, old_price: Price) {
   if rank > @rank { @promises.push(Promise { date, price: old_price }) }
   @rank = rank
-  @since = date
+  @last_move = date
   @evidence_from = date
 }
 

@@ -7,7 +7,7 @@ spec fn Progress.shows(self, course: Course, facts: Facts) -> Bool {
   opaque
 
   @rank == course.rank
-    and @since == course.since
+    and @last_move == course.last_move
     and first_month_from(@evidence_from) == course.first_month
     and facts.are_the_promotions(@promotions, course.promotions)
     and facts.are_the_reviews(@reviews, course.reviews)
@@ -78,7 +78,7 @@ proof fn promotes_alike(
     first_month: course.first_month,
   })
 
-  require after.rank == before.rank + 1 and after.since == date and after.evidence_from == date
+  require after.rank == before.rank + 1 and after.last_move == date and after.evidence_from == date
   require after.promotions == before.promotions + [promotion]
   require after.promises == before.promises + [Promise { date, price: promotion.from.price }]
   require after.reviews == before.reviews and after.decisions == before.decisions
