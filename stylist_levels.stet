@@ -9,6 +9,7 @@ import ./src/checks
 import ./src/evidence
 import ./src/history
 import ./src/levels
+import ./src/month_rows
 import ./src/prices
 import ./src/returns
 import ./src/reviews
@@ -50,8 +51,8 @@ pub type Review = reviews.Review
 pub type ReviewResult = reviews.ReviewResult
 pub type Evidence = evidence.Evidence
 pub type Tally = evidence.Tally
-pub type Month = history.Month
-pub type Client = history.Client
+pub type Month = month_rows.Month
+pub type Client = month_rows.Client
 pub type Outcome = returns.Outcome
 pub type Quote = prices.Quote
 pub type OldPrice = prices.OldPrice

@@ -501,22 +501,22 @@ pub proof fn no_late_request_earns_a_client(
   require history.stylist_called(stylist.name) == stylist
     and history.months(stylist.name, on) == months
   claim every month in months {
-    every client in month.clients { client.is_earned_by(stylist, history.visits) }
+    every client in month.clients { is_earned(client, stylist, history.visits) }
   }
 
   rows_are_clients(history, stylist, months, on)
   prove every month in months {
-    every row in month.clients { row.is_earned_by(stylist, history.visits) }
+    every row in month.clients { is_earned(row, stylist, history.visits) }
   } by {
     row_is_earned(history, stylist, row, on)
   }
 }
 
-spec fn Client.is_earned_by(self, stylist: Stylist, visits: [Visit]) -> Bool {
-  @outcome is not (:kept | :won | :won_by_handover) or any visit in visits {
-    visit.client == @name
-      and @first_visit < visit.date
-      and (visit.stylist == stylist.name and @outcome is not :won
+spec fn is_earned(row: Client, stylist: Stylist, visits: [Visit]) -> Bool {
+  row.outcome is not (:kept | :won | :won_by_handover) or any visit in visits {
+    visit.client == row.name
+      and row.first_visit < visit.date
+      and (visit.stylist == stylist.name and row.outcome is not :won
         or visit.requested == stylist.name and stylist.left_before(visit.date) is none)
   }
 }

@@ -1,10 +1,11 @@
 // Puts the rules together. Make a History once, and then ask it about any date.
-import time { Date, YearMonth }
+import time { Date }
 import ./chain { Chain, Days, Decision, Price, RecordKind, Stylist, Visit }
 import ./checks
 import ./clients
-import ./evidence { Cohort, Cohorts, Roster, Tally, month_joined, month_number, month_of }
+import ./evidence { Cohorts, Roster, month_joined, month_number, month_of }
 import ./levels { Career, Facts, Promise }
+import ./month_rows { Client, Month, are_the_months }
 import ./prices { OldPrice, Quote, VisitDays }
 import ./returns { NewClient, Outcome }
 import ./window
@@ -46,11 +47,6 @@ pub data Standing {
   career: Career,
   old_prices: List<OldPrice>,  // In order of the client's name.
 }
-
-pub data Month { month: YearMonth, is_closed: Bool, tally: Tally, clients: List<Client> }
-
-// `window_ends` is none during leave that has no end.
-pub data Client { name: Text, first_visit: Date, window_ends: Date?, outcome: Outcome }
 
 // The visits may be in any order, though of a client's visits on one day, the first listed is
 // taken as the earliest. `prepare_quotes` follows every stylist's career once, here, so that no
@@ -164,64 +160,7 @@ pub fn History.months(self, stylist: Str, on: Date) -> List<Month>? {
     are_the_months(months, roster_of(found, @clients), on)
   }
 
-  months_so_far((try @books.get(stylist)).cohorts, on)
-}
-
-fn months_so_far(cohorts: Cohorts, on: Date) -> List<Month> {
-  claim are_the_months(result, cohorts.roster(), on)
-
-  stylist = cohorts.stylist.name
-  var months = List<Month>()
-  for at, cohort in cohorts.months {
-    invariant every month in months {
-      any done in cohorts.months[..at] { done.month == month.month }
-    }
-
-    invariant every done in cohorts.months[..at] {
-      known_to(done.clients, stylist, on).size == 0
-        or any month in months { month.month == done.month }
-    }
-
-    if month_so_far(cohort, stylist, on) is some(month) { months.push(month) }
-  }
-
-  proof known_clients_have_a_cohort(cohorts, on)
-  months
-}
-
-fn month_so_far(cohort: Cohort, stylist: Str, on: Date) -> Month? {
-  claim (result is none) == (known_to(cohort.clients, stylist, on).size == 0)
-  claim if result is some(month) {
-    month.month == cohort.month and month.shows(cohort.clients, stylist, on)
-  }
-
-  var shown = List<Client>()
-  for at, client in cohort.clients {
-    invariant shown.size == known_to(cohort.clients[..at], stylist, on).size
-    invariant every done, row in shown {
-      row.shows(known_to(cohort.clients[..at], stylist, on)[done].value, stylist, on)
-    }
-
-    if client.first_visit.date <= on and client.outcome_for(stylist, on) is some(outcome) {
-      first = client.first_visit
-      shown.push(Client {
-        name: first.client,
-        first_visit: first.date,
-        window_ends: client.window.last_date(),
-        outcome,
-      })
-    }
-  }
-
-  if shown.is_empty() { return none }
-
-  met = cohort.clients.filter(client => client.first_visit.date <= on)
-  Month {
-    month: cohort.month,
-    is_closed: cohort.is_closed(stylist, on),
-    tally: Tally.of(met, stylist, on),
-    clients: shown,
-  }
+  month_rows.months_so_far((try @books.get(stylist)).cohorts, on)
 }
 
 fn open_books(
@@ -317,46 +256,4 @@ spec fn Book.is_for(self, stylist: Stylist, everyone: [Frozen<NewClient>]) -> Bo
 spec fn Book.is_up_to_date(self, rules: Chain) -> Bool {
   career = @whole_career else return true
   career.follows_from(Facts.of(@cohorts.roster(), rules), end_of_calendar)
-}
-
-// Whether these show each of the roster's clients who has an outcome once, in the month that they
-// joined.
-pub spec fn are_the_months(months: [Month], roster: Roster, on: Date) -> Bool {
-  opaque
-
-  name = roster.stylist.name
-  months.strictly_sorted((one, other) => month_number(one.month) < month_number(other.month))
-    and (every month in months {
-      month.shows(roster.clients_of(month_number(month.month)), name, on)
-    })
-    and every client in known_to(roster.clients, name, on) {
-      any month in months {
-        month_number(month.month) == month_joined(client.value, roster.stylist)
-      }
-    }
-}
-
-internal spec fn Month.shows(self, cohort: [Frozen<NewClient>], name: Str, on: Date) -> Bool {
-  opaque
-
-  known = known_to(cohort, name, on)
-  @clients.size == known.size
-    and (every at, client in @clients { client.shows(known[at].value, name, on) })
-    and @tally.is_count_of(cohort.filter(client => client.first_visit.date <= on), name, on)
-    and @is_closed
-      == (month_number(@month) < month_of(on)
-        and evidence.count_with(:waiting, cohort, name, on) == 0)
-}
-
-internal spec fn Client.shows(self, client: NewClient, name: Str, on: Date) -> Bool {
-  @name == client.first_visit.client
-    and @first_visit == client.first_visit.date
-    and @window_ends == client.window.last_date()
-    and client.outcome_by_rule(name, on) == @outcome
-}
-
-pub spec fn known_to(own: [Frozen<NewClient>], name: Str, on: Date) -> [Frozen<NewClient>] {
-  own.filter(
-    client => client.first_visit.date <= on and client.outcome_by_rule(name, on) is not none
-  )
 }

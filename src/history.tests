@@ -1,4 +1,6 @@
+import time { YearMonth }
 import ./chain { LevelChange, Transfer }
+import ./evidence { Tally }
 import ./samples { asking_for, chain_of, date, junior, leaving_on, visit, with_decisions }
 
 // These earn Ann a promotion on April 1. Only Cy has known her for 60 days by then.

@@ -3,8 +3,9 @@ import time { Date }
 import unicode
 import ./chain { Level }
 import ./evidence { Tally }
-import ./history { Month, Standing }
+import ./history { Standing }
 import ./levels { Career }
+import ./month_rows { Month }
 import ./prices { Quote }
 import ./returns { Outcome }
 import ./reviews { ReviewResult }

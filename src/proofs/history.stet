@@ -17,19 +17,6 @@ proof fn History.judges_every_visit(self, visit: Visit) {
   clients.by_date_has_every_visit(as_judged(@visits, @rules))
 }
 
-proof fn known_clients_have_a_cohort(cohorts: Cohorts, on: Date) {
-  spec name = cohorts.stylist.name
-
-  claim every client in known_to(cohorts.clients, name, on) {
-    any cohort in cohorts.months {
-      month_number(cohort.month) == month_joined(client.value, cohorts.stylist)
-        and known_to(cohort.clients, name, on).size > 0
-    }
-  }
-
-  cohorts.has_every_client()
-}
-
 spec fn History.has_client(self, row: Client, name: Str, on: Date) -> Bool {
   any client in @clients { row.shows(client.value, name, on) }
 }
@@ -326,10 +313,10 @@ proof fn quote_follows_standing(
 proof fn row_is_earned(history: History, stylist: Stylist, row: Client, on: Date) {
   require history.stylist_called(stylist.name) == stylist
     and history.has_client(row, stylist.name, on)
-  claim row.is_earned_by(stylist, history.visits)
+  claim is_earned(row, stylist, history.visits)
 
   prove every client in history.clients {
-    if row.shows(client.value, stylist.name, on) { row.is_earned_by(stylist, history.visits) }
+    if row.shows(client.value, stylist.name, on) { is_earned(row, stylist, history.visits) }
   } by {
     prove clients.is_a_client(client.value, history.rules, history.judged_visits())
     returns.credit_has_a_return(client.value, stylist.name, on)
