@@ -35,6 +35,7 @@ pub spec data Course {
   reviews: List<Hearing>,
   decisions: List<Move>,
   promises: List<Promise>,
+  steps: List<Rung>,
 }
 
 // The first day of a month, with the rank and first month that the stylist had the day before.
@@ -42,6 +43,7 @@ pub spec data Turn { date: Date, rank: Int, first_month: Int }
 
 pub spec data Hearing { opening: Turn, result: ReviewResult }
 pub spec data Move { date: Date, from: Int, to: Int }
+pub spec data Rung { date: Date, rank: Int }  // Where a promotion or a decision led.
 
 // Whether this career is the course that the rules give by `on`, and is judged on the stylist's own
 // clients since their last promotion or decision.
@@ -105,6 +107,7 @@ pub spec fn Facts.start(self) -> Course {
     reviews: [],
     decisions: [],
     promises: [],
+    steps: [],
   }
 }
 
@@ -142,7 +145,8 @@ pub spec fn Facts.moved(self, course: Course, rank: Int, date: Date) -> Course {
     course.promises
   }
 
-  Course { ..course, rank, last_move: date, first_month: first_month_from(date), promises }
+  steps = course.steps + [Rung { date, rank }]
+  Course { ..course, rank, last_move: date, first_month: first_month_from(date), promises, steps }
 }
 
 pub spec fn Course.has_open_review(self) -> Bool {
@@ -231,6 +235,11 @@ pub spec fn Facts.are_the_decisions(self, shown: [AppliedDecision], moves: [Move
       and @level_on(moves[at].from, eve_of(decision.date)) == decision.from
       and @level_on(moves[at].to, eve_of(decision.date)) == decision.to
   }
+}
+
+spec fn are_the_steps(steps: [Step], rungs: [Rung]) -> Bool {
+  steps.size == rungs.size
+    and every at, step in steps { step.date == rungs[at].date and step.rank == rungs[at].rank }
 }
 
 pub spec fn eve_of(date: Date) -> Date {

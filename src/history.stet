@@ -4,7 +4,7 @@ import ./chain { Chain, Days, Decision, Price, RecordKind, Stylist, Visit }
 import ./checks
 import ./clients
 import ./evidence { Cohorts, Roster, month_joined, month_number, month_of }
-import ./levels { Career, Facts, Promise }
+import ./levels { Career, Facts, Pricing, Promise }
 import ./month_rows { Client, Month, are_the_months }
 import ./prices { OldPrice, Quote, VisitDays }
 import ./returns { NewClient, Outcome }
@@ -33,9 +33,8 @@ pub type History {
 
   claim every _, book in @books { book.is_up_to_date(@rules) }
 
-// One stylist's part of the history, from every branch. `whole_career` goes to the end of the
-// calendar, so any day's prices can be read from it.
-type Book { cohorts: Cohorts, whole_career: Career? }
+// One stylist's part of the history, from every branch. `prepared` goes to the end of the calendar.
+type Book { cohorts: Cohorts, prepared: Pricing? }
   claim @cohorts.stylist.has_sound_decisions() and @cohorts.stylist.ends_by_last_day()
 
 const end_of_calendar = Date { year: 9999, month: 12, day: 31 }
@@ -145,12 +144,7 @@ pub fn History.quote(self, stylist: Str, client: Str, on: Date) -> Quote? {
   }
 
   proof @finds_the_book(stylist)
-  book = try @books.get(stylist)
-  career = book.whole_career else book.career(@rules, on)
-  spec until = if book.whole_career is none { on } else { end_of_calendar }
-  proof levels.shows_earlier_days(career, Facts.of(book.cohorts.roster(), @rules), until, on)
-  regular = career.price_on(book.cohorts.stylist, @rules.levels, on)
-  @visit_days.quote(stylist, client, regular, career.promises, @rules.old_price, on)
+  (try @books.get(stylist)).quote(@rules, @visit_days, client, on)
 }
 
 // Returns the stylist's new clients, oldest first.
@@ -187,8 +181,11 @@ fn open_books(
     }
 
     cohorts = Cohorts.of(stylist, lists.get(stylist.name) else [])
-    var book = Book { cohorts, whole_career: none }
-    if prepare_quotes { book.whole_career = book.career(rules, end_of_calendar) }
+    var book = Book { cohorts, prepared: none }
+    if prepare_quotes {
+      book.prepared = Pricing.of(book.cohorts, rules, end_of_calendar)
+    }
+
     books[stylist.name] = book
   }
 
@@ -196,6 +193,19 @@ fn open_books(
 }
 
 fn Book.career(self, rules: Chain, on: Date) -> Career { Career.of(@cohorts, rules, on) }
+
+fn Book.quote(self, rules: Chain, visit_days: VisitDays, client: Str, on: Date) -> Quote {
+  spec facts = Facts.of(@cohorts.roster(), rules)
+  spec days = prices.days_seen(visit_days.visits, @cohorts.stylist.name, client)
+
+  proved require @is_up_to_date(rules)
+  claim facts.level_on(facts.record(on).rank, on) is some(level)
+    and result.keeps_promises(level.price, facts.record(on).promises, days, rules.old_price, on)
+
+  pricing = @prepared else Pricing.of(@cohorts, rules, on)
+  regular = pricing.price_on(on, rules.levels)
+  visit_days.quote(@cohorts.stylist.name, client, regular, pricing.promises, rules.old_price, on)
+}
 
 fn Book.standing(self, rules: Chain, visit_days: VisitDays, on: Date) -> Standing {
   stylist = @cohorts.stylist
@@ -254,6 +264,6 @@ spec fn Book.is_for(self, stylist: Stylist, everyone: [Frozen<NewClient>]) -> Bo
 }
 
 spec fn Book.is_up_to_date(self, rules: Chain) -> Bool {
-  career = @whole_career else return true
-  career.follows_from(Facts.of(@cohorts.roster(), rules), end_of_calendar)
+  pricing = @prepared else return true
+  every on: Date { pricing.is_right_on(on, Facts.of(@cohorts.roster(), rules)) }
 }

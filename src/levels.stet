@@ -6,7 +6,7 @@ import ./returns { NewClient, Outcome }
 import ./reviews { Review, ReviewResult }
 import ./window
 
-part course, proofs/levels, proofs/course
+part course, pricing, proofs/levels, proofs/course, proofs/pricing
 
 // A stylist falls short when too few clients return for the level that they hold. What's due comes
 // next month, if that's still so on the last day of this one.
@@ -45,23 +45,6 @@ pub data Career {
 }
 
 pub fn Career.open_review(self) -> Review? { reviews.still_open(@reviews) }
-
-// What a stranger paid on `on`, from a career that was followed at least that far.
-internal fn Career.price_on(self, stylist: Stylist, levels: [Level], on: Date) -> Price {
-  levels[rank_of(@level_name_on(stylist, on), levels)].on(on).price
-}
-
-// Goes by the latest move so far. A decision comes after a promotion on the same day.
-internal fn Career.level_name_on(self, stylist: Stylist, on: Date) -> Text {
-  promoted = @promotions.last_where(promotion => promotion.date <= on)
-  decided = @decisions.last_where(decision => decision.date <= on)
-  match (promoted, decided) {
-    (some(promotion), some(decision)) if decision.date < promotion.date => promotion.to.name
-    (_, some(decision)) => decision.to.name
-    (some(promotion), none) => promotion.to.name
-    (none, none) => stylist.level
-  }
-}
 
 // For a stylist who hasn't left. `review` is the one that's open, if any.
 pub fn status_of(tally: Tally, level: Level, next: Level?, review: Review?, on: Date) -> Status {
@@ -112,8 +95,7 @@ fn has_returns_for(tally: Tally, level: Level) -> Bool {
   tally.returns() * 100 >= level.min_return_percent * tally.judged()
 }
 
-// Follows a stylist from their `since` to `on`, or to their last day if that's sooner. The names
-// have to have been checked.
+// The names have to have been checked.
 internal fn Career.of(cohorts: Cohorts, rules: Chain, on: Date) -> Career {
   spec facts = Facts.of(cohorts.roster(), rules)
 
@@ -136,32 +118,9 @@ internal fn Career.of(cohorts: Cohorts, rules: Chain, on: Date) -> Career {
     falls_short(review.evidence.tally, review.level) and review.evidence.tally.waiting == 0
   }
 
-  stylist = cohorts.stylist
   sources = Sources.new(cohorts, rules, on)
-  var progress = Progress {
-    rank: rank_of(stylist.level, rules.levels),
-    last_move: stylist.since,
-    evidence_from: stylist.since.year_month().first_day(),
-  }
-
-  left = stylist.left_before(on)
-  until = left else on
-  decisions = stylist.decisions_so_far(until)
-  for at, decision in decisions {
-    invariant progress.last_move == (decisions.get(at - 1)?.date else stylist.since)
-    invariant progress.shows(facts.course(progress.last_move), facts)
-
-    proof one_day(facts, decision.date)
-    progress.pass_months(sources, decision.date)
-    progress.decide(sources, decision)
-  }
-
-  spec last_move = progress.last_move
-  progress.pass_months(sources, until)
-  prove progress.shows(facts.course(until), facts) by {
-    if last_move < until { one_day(facts, until) }
-  }
-
+  var progress = Progress.of(sources, on)
+  left = cohorts.stylist.left_before(on)
   if left is some(last_day) { reviews.close(edit progress.reviews, :left(last_day)) }
 
   level = rules.levels[progress.rank].on(on)
@@ -227,6 +186,44 @@ type Progress {
   reviews: List<Review> = [],
   decisions: List<AppliedDecision> = [],
   promises: List<Promise> = [],
+  steps: List<Step> = [],
+}
+
+// A promotion or a decision put the stylist at `rank` from `date`.
+data Step { date: Date, rank: Size }
+
+// Follows a stylist from their `since` to `on`, or to their last day if that's sooner.
+fn Progress.of(sources: Sources, on: Date) -> Progress {
+  spec facts = sources.facts()
+
+  proved require facts.stylist.has_sound_decisions() and on <= sources.on
+  claim result.shows(facts.course(facts.stylist.stays_until(on)), facts)
+
+  stylist = sources.cohorts.stylist
+  var progress = Progress {
+    rank: rank_of(stylist.level, sources.rules.levels),
+    last_move: stylist.since,
+    evidence_from: stylist.since.year_month().first_day(),
+  }
+
+  until = stylist.left_before(on) else on
+  decisions = stylist.decisions_so_far(until)
+  for at, decision in decisions {
+    invariant progress.last_move == (decisions.get(at - 1)?.date else stylist.since)
+    invariant progress.shows(facts.course(progress.last_move), facts)
+
+    proof one_day(facts, decision.date)
+    progress.pass_months(sources, decision.date)
+    progress.decide(sources, decision)
+  }
+
+  spec last_decided = progress.last_move
+  progress.pass_months(sources, until)
+  prove progress.shows(facts.course(until), facts) by {
+    if last_decided < until { one_day(facts, until) }
+  }
+
+  progress
 }
 
 // Ends each month, from that of the last move, whose last day is before `until`.
@@ -320,6 +317,7 @@ fn Progress.decide(edit self, sources: Sources, decision: Decision) {
 
 fn Progress.move_to(edit self, rank: Size, date: Date, old_price: Price) {
   if rank > @rank { @promises.push(Promise { date, price: old_price }) }
+  @steps.push(Step { date, rank })
   @rank = rank
   @last_move = date
   @evidence_from = date

@@ -203,6 +203,15 @@ proof fn is_fresh_evidence(
   evidence.months_are_fresh(found, facts.roster(), facts.period(first, on), decision.date)
 }
 
+proof fn is_fresh_turn(found: Evidence, facts: Facts, turn: Turn, on: Date, decision: Decision) {
+  require facts.is_the_evidence(found, turn.first_month, eve_of(turn.date))
+  require facts.is_past_turn(turn, on)
+  require facts.stylist.decisions.has(decision) and facts.stylist.since < decision.date
+  claim turn.date <= decision.date or found.has_no_month_before(decision.date)
+
+  is_fresh_evidence(found, facts, turn.first_month, eve_of(turn.date), decision)
+}
+
 pub proof fn starts_afresh(career: Career, facts: Facts, decision: Decision, on: Date) {
   require career.follows_from(facts, on)
   require facts.stylist.decisions.has(decision) and facts.stylist.since < decision.date <= on
@@ -217,20 +226,24 @@ pub proof fn starts_afresh(career: Career, facts: Facts, decision: Decision, on:
   }
 
   course = facts.record(on)
-  is_in_the_past(facts, facts.stylist.stays_until(on))
+  until = facts.stylist.stays_until(on)
+  is_in_the_past(facts, until)
+  is_fresh_evidence(career.evidence, facts, course.first_month, on, decision)
   prove every at, promotion in career.promotions {
     promotion.date <= decision.date or promotion.evidence.has_no_month_before(decision.date)
   } by {
     turn = course.promotions[at]
     prove facts.is_promotion(promotion, turn)
-    is_fresh_evidence(promotion.evidence, facts, turn.first_month, eve_of(turn.date), decision)
+    is_fresh_turn(promotion.evidence, facts, turn, until, decision)
   }
 
   prove every at, review in career.reviews {
     review.opened <= decision.date or review.evidence.has_no_month_before(decision.date)
   } by {
     turn = course.reviews[at].opening
-    is_fresh_evidence(review.evidence, facts, turn.first_month, eve_of(turn.date), decision)
+    prove facts.is_opening(review, turn)
+    prove turn == facts.course(until).reviews[at].opening
+    is_fresh_turn(review.evidence, facts, turn, until, decision)
   }
 }
 
@@ -382,121 +395,4 @@ pub proof fn same_facts_same_career(
   levels_alike(facts, other, on, course.rank, on)
   evidence_alike(career.evidence, facts, same.evidence, other, on, course.first_month, on)
   prove career.status == same.status
-}
-
-// The rank that the latest of a course's moves by `on` gave.
-spec fn Facts.rank_by(self, course: Course, on: Date) -> Int {
-  promoted = course.promotions.last_where(turn => turn.date <= on)
-  decided = course.decisions.last_where(move => move.date <= on)
-  match (promoted, decided) {
-    (some(turn), some(move)) if move.date < turn.date => turn.rank + 1
-    (_, some(move)) => move.to
-    (some(turn), none) => turn.rank + 1
-    (none, none) => @start().rank
-  }
-}
-
-proof fn turn_adds_its_move(facts: Facts, course: Course, date: Date, on: Date) {
-  spec after = facts.after_turn(course, date)
-
-  require every move in course.decisions { move.date < date }
-
-  claim if on < date or after.promotions == course.promotions {
-    facts.rank_by(after, on) == facts.rank_by(course, on)
-  } else {
-    facts.rank_by(after, on) == after.rank
-  }
-
-  claim after.promotions != course.promotions or after.rank == course.rank
-  claim every turn in after.promotions { turn.date == date or course.promotions.has(turn) }
-}
-
-proof fn decision_adds_its_move(facts: Facts, course: Course, date: Date, on: Date) {
-  spec after = facts.after_decision(course, date)
-
-  require every turn in course.promotions { turn.date <= date }
-
-  claim if on < date or facts.stylist.decision_on(date) is none {
-    facts.rank_by(after, on) == facts.rank_by(course, on)
-  } else {
-    facts.rank_by(after, on) == after.rank
-  }
-
-  claim facts.stylist.decision_on(date) is not none or after == course
-}
-
-proof fn keeps_earlier_ranks(facts: Facts, until: Date, on: Date) {
-  claim facts.rank_by(facts.course(until), on) == facts.course(min(on, until)).rank
-  decreases max(until.day_number() - facts.stylist.since.day_number(), 0)
-
-  if facts.stylist.since < until {
-    one_day(facts, until)
-    keeps_earlier_ranks(facts, eve_of(until), on)
-    is_in_the_past(facts, eve_of(until))
-    turn_adds_its_move(facts, facts.course(eve_of(until)), until, on)
-    decision_adds_its_move(facts, facts.morning(until), until, on)
-  }
-}
-
-proof fn keeps_earlier_promises(facts: Facts, until: Date, on: Date, promise: Promise) {
-  require promise.date <= on <= until
-  claim facts.course(until).promises.has(promise) == facts.course(on).promises.has(promise)
-
-  if facts.course(until).promises.has(promise) {
-    is_promised_that_day(facts, until, promise)
-    only_grows(facts, promise.date, on)
-  }
-
-  if facts.course(on).promises.has(promise) {
-    is_promised_that_day(facts, on, promise)
-    only_grows(facts, promise.date, until)
-  }
-}
-
-proof fn names_its_rank(facts: Facts, rank: Int, on: Date) {
-  require facts.levels.all_distinct(level => level.name)
-  claim if facts.level_on(rank, on) is some(level) { facts.rank_called(level.name) == rank }
-}
-
-proof fn names_the_latest_move(career: Career, facts: Facts, course: Course, on: Date) {
-  require facts.levels.all_distinct(level => level.name)
-  require facts.are_the_promotions(career.promotions, course.promotions)
-  require facts.are_the_decisions(career.decisions, course.decisions)
-  claim facts.rank_called(career.level_name_on(facts.stylist, on)) == facts.rank_by(course, on)
-
-  prove every at, promotion in career.promotions {
-    promotion.date == course.promotions[at].date
-      and facts.rank_called(promotion.to.name) == course.promotions[at].rank + 1
-  } by {
-    names_its_rank(facts, course.promotions[at].rank + 1, eve_of(promotion.date))
-  }
-}
-
-// This is why a quote may be read from a career that was followed past its day.
-pub proof fn shows_earlier_days(career: Career, facts: Facts, until: Date, on: Date) {
-  require career.follows_from(facts, until) and on <= until
-  require facts.levels.all_distinct(level => level.name)
-  claim facts.rank_called(career.level_name_on(facts.stylist, on)) == facts.record(on).rank
-  claim every promise in career.promises {
-    on < promise.date or facts.record(on).promises.has(promise)
-  }
-
-  claim every promise in facts.record(on).promises {
-    on < promise.date or career.promises.has(promise)
-  }
-
-  end = facts.stylist.stays_until(until)
-  day = facts.stylist.stays_until(on)
-  prove day == min(on, end)
-  names_the_latest_move(career, facts, facts.record(until), on)
-  keeps_earlier_ranks(facts, end, on)
-  prove every promise in career.promises {
-    if promise.date <= on { facts.course(day).promises.has(promise) }
-  } by {
-    keeps_earlier_promises(facts, end, day, promise)
-  }
-
-  prove every promise in facts.course(day).promises { career.promises.has(promise) } by {
-    is_promised_that_day(facts, day, promise)
-  }
 }

@@ -13,6 +13,7 @@ spec fn Progress.shows(self, course: Course, facts: Facts) -> Bool {
     and facts.are_the_reviews(@reviews, course.reviews)
     and facts.are_the_decisions(@decisions, course.decisions)
     and @promises == course.promises
+    and are_the_steps(@steps, course.steps)
 }
 
 // The course on `date`, before any decision that day.
@@ -81,6 +82,7 @@ proof fn promotes_alike(
   require after.rank == before.rank + 1 and after.last_move == date and after.evidence_from == date
   require after.promotions == before.promotions + [promotion]
   require after.promises == before.promises + [Promise { date, price: promotion.from.price }]
+  require after.steps == before.steps + [Step { date, rank: after.rank }]
   require after.reviews == before.reviews and after.decisions == before.decisions
 
   claim after.shows(facts.after_turn(course, date), facts)
