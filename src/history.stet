@@ -1,10 +1,11 @@
 // Puts the rules together. Make a History once, and then ask it about any date.
 import time { Date }
+import ./books { Book, open_books, roster_of }
 import ./chain { Chain, Days, Decision, Price, RecordKind, Stylist, Visit }
 import ./checks
 import ./clients
-import ./evidence { Cohorts, Roster, month_joined, month_number, month_of }
-import ./levels { Career, Facts, Pricing, Promise }
+import ./evidence { month_joined, month_number, month_of }
+import ./levels { Career, Facts, Promise }
 import ./month_rows { Client, Month, are_the_months }
 import ./prices { OldPrice, Quote, VisitDays }
 import ./returns { NewClient, Outcome }
@@ -32,12 +33,6 @@ pub type History {
   }
 
   claim every _, book in @books { book.is_up_to_date(@rules) }
-
-// One stylist's part of the history, from every branch. `prepared` goes to the end of the calendar.
-type Book { cohorts: Cohorts, prepared: Pricing? }
-  claim @cohorts.stylist.has_sound_decisions() and @cohorts.stylist.ends_by_last_day()
-
-const end_of_calendar = Date { year: 9999, month: 12, day: 31 }
 
 pub data Standing {
   name: Text,
@@ -89,9 +84,7 @@ pub fn History.standings(self, on: Date) -> List<Standing> {
       @is_standing(standing, still_there(@rules.stylists[..at], on)[done], on)
     }
 
-    if stylist.left_before(on) is none {
-      standings.push(@books[stylist.name].standing(@rules, @visit_days, on))
-    }
+    if stylist.left_before(on) is none { standings.push(@standing_from(@books[stylist.name], on)) }
   }
 
   standings
@@ -125,7 +118,21 @@ pub fn History.standing(self, stylist: Str, on: Date) -> Standing? {
     @is_standing(standing, found, on)
   }
 
-  (try @books.get(stylist)).standing(@rules, @visit_days, on)
+  @standing_from(try @books.get(stylist), on)
+}
+
+fn History.standing_from(self, book: Book, on: Date) -> Standing {
+  stylist = book.cohorts.stylist
+  career = book.career(@rules, on)
+  old_prices =
+    @visit_days.old_prices(stylist.name, career.level.price, career.promises, @rules.old_price, on)
+  Standing {
+    name: stylist.name,
+    branch: stylist.branch_on(on),
+    is_on_leave: stylist.is_on_leave(on),
+    career,
+    old_prices,
+  }
 }
 
 // A client who isn't in the history pays the regular price.
@@ -155,70 +162,6 @@ pub fn History.months(self, stylist: Str, on: Date) -> List<Month>? {
   }
 
   month_rows.months_so_far((try @books.get(stylist)).cohorts, on)
-}
-
-fn open_books(
-  rules: Chain,
-  everyone: [Frozen<NewClient>],
-  prepare_quotes: Bool,
-) -> Map<Text, Book> {
-  proved require rules.stylists.all_distinct(stylist => stylist.name)
-  proved require every stylist in rules.stylists {
-    stylist.has_sound_decisions() and stylist.ends_by_last_day()
-  }
-
-  claim result.size == rules.stylists.size and every at, entry in result.entry_list() {
-    entry.key == rules.stylists[at].name and entry.value.is_for(rules.stylists[at], everyone)
-  }
-
-  claim every _, book in result { book.is_up_to_date(rules) }
-
-  lists = clients.by_stylist(everyone)
-  var books = Map<Text, Book>()
-  for at, stylist in rules.stylists {
-    invariant books.size == at and every done, entry in books.entry_list() {
-      entry.key == rules.stylists[done].name and entry.value.is_for(rules.stylists[done], everyone)
-    }
-
-    cohorts = Cohorts.of(stylist, lists.get(stylist.name) else [])
-    var book = Book { cohorts, prepared: none }
-    if prepare_quotes {
-      book.prepared = Pricing.of(book.cohorts, rules, end_of_calendar)
-    }
-
-    books[stylist.name] = book
-  }
-
-  books
-}
-
-fn Book.career(self, rules: Chain, on: Date) -> Career { Career.of(@cohorts, rules, on) }
-
-fn Book.quote(self, rules: Chain, visit_days: VisitDays, client: Str, on: Date) -> Quote {
-  spec facts = Facts.of(@cohorts.roster(), rules)
-  spec days = prices.days_seen(visit_days.visits, @cohorts.stylist.name, client)
-
-  proved require @is_up_to_date(rules)
-  claim facts.level_on(facts.record(on).rank, on) is some(level)
-    and result.keeps_promises(level.price, facts.record(on).promises, days, rules.old_price, on)
-
-  pricing = @prepared else Pricing.of(@cohorts, rules, on)
-  regular = pricing.price_on(on, rules.levels)
-  visit_days.quote(@cohorts.stylist.name, client, regular, pricing.promises, rules.old_price, on)
-}
-
-fn Book.standing(self, rules: Chain, visit_days: VisitDays, on: Date) -> Standing {
-  stylist = @cohorts.stylist
-  career = @career(rules, on)
-  old_prices =
-    visit_days.old_prices(stylist.name, career.level.price, career.promises, rules.old_price, on)
-  Standing {
-    name: stylist.name,
-    branch: stylist.branch_on(on),
-    is_on_leave: stylist.is_on_leave(on),
-    career,
-    old_prices,
-  }
 }
 
 // The visits as the rules see them.
@@ -252,18 +195,4 @@ pub spec fn History.is_standing(self, standing: Standing, stylist: Stylist, on: 
 
 internal spec fn History.facts(self, stylist: Stylist) -> Facts {
   Facts.of(roster_of(stylist, @clients), @rules)
-}
-
-pub spec fn roster_of(stylist: Stylist, everyone: [Frozen<NewClient>]) -> Roster {
-  concerned = clients.concerning(everyone, stylist.name)
-  Roster.of(stylist, concerned.filter(client => client.counts_by_rule(stylist)))
-}
-
-spec fn Book.is_for(self, stylist: Stylist, everyone: [Frozen<NewClient>]) -> Bool {
-  identical(@cohorts.roster(), roster_of(stylist, everyone))
-}
-
-spec fn Book.is_up_to_date(self, rules: Chain) -> Bool {
-  pricing = @prepared else return true
-  every on: Date { pricing.is_right_on(on, Facts.of(@cohorts.roster(), rules)) }
 }
