@@ -47,8 +47,6 @@ pub proof fn every_first_service_has_its_window(
   }
 
   rows_are_clients(history, stylist, months, on)
-  history.judges_every_visit(visit)
-  judged = clients.without_late_request(visit, history.rules.stylists)
   prove every client in history.clients {
     if client.first_visit.client == visit.client
         and client.first_visit.date == visit.date
@@ -56,7 +54,7 @@ pub proof fn every_first_service_has_its_window(
       its_window.last_day <= client.window.last_day
     }
   } by {
-    no_service_outlasts_the_window(history, client.value, stylist, judged, its_window)
+    no_service_outlasts_the_window(history, client.value, stylist, visit, its_window)
   }
 }
 
@@ -78,7 +76,8 @@ pub proof fn no_return_is_credited_twice(
 
   rows_are_clients(history, one, months, on)
   rows_are_clients(history, other, other_months, on)
-  clients.no_visit_is_lost_or_shared(history.clients, history.rules, history.judged_visits())
+  visits = clients.without_late_requests(history.visits, history.rules.stylists)
+  clients.no_visit_is_lost_or_shared(history.clients, history.rules, clients.by_date(visits))
 }
 
 spec fn credits(months: [Month], name: Str) -> Bool {
@@ -107,12 +106,10 @@ pub proof fn leave_never_costs_a_client(
   }
 
   rows_are_clients(history, stylist, months, on)
-  history.judges_every_visit(visit)
-  judged = clients.without_late_request(visit, history.rules.stylists)
   prove every client in history.clients {
     client.first_visit.client != visit.client or client.outcome_by_rule(stylist.name, on) != :lost
   } by {
-    cover_excuses(history, client.value, stylist, judged, on)
+    cover_excuses(history, client.value, stylist, visit, on)
   }
 }
 
@@ -159,8 +156,7 @@ pub proof fn a_transfer_keeps_the_returns(
       and same.outcome_by_rule(name, on) is some(:lost | :excused_by_transfer)
 
   transfers_make_no_request_late(stayed, moved, day)
-  prove clients.is_a_client(client, stayed.rules, stayed.judged_visits())
-  prove clients.is_a_client(same, moved.rules, stayed.judged_visits())
+  prove stayed.is_a_client(client) and moved.is_a_client(same)
   prove identical(client.visits, same.visits) and client.first_visit == same.first_visit
 
   namesakes_differ_by(stayed, :transfer, moved, day)

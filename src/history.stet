@@ -25,7 +25,11 @@ pub type History {
   claim clients.requests_are_known(@visits, @rules.stylists)
 
   // Each client is here once, with all of their visits, their stylist and their window.
-  claim clients.are_the_clients(@clients, @rules, clients.by_date(as_judged(@visits, @rules)))
+  claim clients.are_the_clients(
+    @clients,
+    @rules,
+    clients.by_date(clients.without_late_requests(@visits, @rules.stylists)),
+  )
   claim identical(@visit_days.visits, clients.by_date(@visits))
 
   claim @books.size == @rules.stylists.size and every at, entry in @books.entry_list() {
@@ -60,11 +64,10 @@ pub fn History.new(
   clients.sort_by_date(edit visits)
   spec ordered = visits
   clients.drop_late_requests(edit visits, rules.stylists)
-  spec judged = visits
   proof clients.dropping_commutes_with_sorting(given, rules.stylists)
   everyone = clients.from_visits(rules, visits)
-  proof clients.no_visit_is_lost_or_shared(everyone, rules, judged)
-  visit_days = VisitDays.of(everyone, proof_only(ordered), proof_only(rules.stylists))
+  proof prices.clients_keep_their_days(everyone, rules, ordered)
+  visit_days = VisitDays.of(everyone, proof_only(ordered))
   books = open_books(rules, everyone, prepare_quotes)
   History { rules, books, visit_days, visits: proof_only(given), clients: proof_only(everyone) }
 }
@@ -162,11 +165,6 @@ pub fn History.months(self, stylist: Str, on: Date) -> List<Month>? {
   }
 
   month_rows.months_so_far((try @books.get(stylist)).cohorts, on)
-}
-
-// The visits as the rules see them.
-pub spec fn as_judged(visits: [Visit], rules: Chain) -> [Visit] {
-  clients.without_late_requests(visits, rules.stylists)
 }
 
 pub spec fn History.stylist_called(self, name: Str) -> Stylist? {

@@ -1,6 +1,6 @@
 // What a client pays a stylist who has been promoted or moved up.
 import time { Date }
-import ./chain { OldPriceRule, Price, Stylist, Visit }
+import ./chain { Chain, OldPriceRule, Price, Stylist, Visit }
 import ./clients
 import ./levels { Promise }
 import ./returns { NewClient }
@@ -29,11 +29,8 @@ pub type VisitDays {
 internal fn VisitDays.of(
   all_clients: [Frozen<NewClient>],
   visits: ProofOnly<List<Visit>>,
-  stylists: ProofOnly<List<Stylist>>,
 ) -> VisitDays {
-  spec judged = clients.without_late_requests(visits, stylists)
-
-  proved require returns.is_in_order(visits) and clients.share_out(all_clients, judged)
+  proved require returns.is_in_order(visits) and have_the_days_of(all_clients, visits)
   claim identical(result.visits, visits)
 
   var by_stylist = Map<Text, Map<Text, List<Date>>>()
@@ -42,23 +39,15 @@ internal fn VisitDays.of(
       every client: Text {
         days_in(by_stylist, stylist, client)
           == if is_among(client, all_clients[..at]) {
-            days_seen(judged, stylist, client)
+            days_seen(visits, stylist, client)
           } else {
             []
           }
       }
     }
 
-    proof one_more_client(all_clients, judged, at)
+    proof one_more_client(all_clients, visits, at)
     add_client(edit by_stylist, next.first_visit.client, next.visits)
-  }
-
-  prove every stylist: Text {
-    every client: Text {
-      days_seen(judged, stylist, client) == days_seen(visits, stylist, client)
-    }
-  } by {
-    requests_change_no_day(visits, stylists, stylist, client)
   }
 
   VisitDays { by_stylist, visits }
@@ -249,6 +238,20 @@ pub spec fn days_seen(visits: [Visit], stylist: Str, client: Str) -> [Date] {
     .filter(visit => visit.stylist == stylist and visit.client == client)
     .map(visit => visit.date)
     .deduped()
+}
+
+// Whether each client of `visits` is here once, and saw each stylist on the same days as there.
+pub spec fn have_the_days_of(all_clients: [Frozen<NewClient>], visits: [Visit]) -> Bool {
+  all_clients.all_distinct(client => client.first_visit.client)
+    and (every visit in visits { is_among(visit.client, all_clients) })
+    and every client in all_clients { has_the_days_of(client.value, visits) }
+}
+
+spec fn has_the_days_of(client: NewClient, visits: [Visit]) -> Bool {
+  name = client.first_visit.client
+  (every visit in client.visits { visit.client == name }) and every stylist: Text {
+    days_seen(client.visits, stylist, name) == days_seen(visits, stylist, name)
+  }
 }
 
 // Two services on one day are one visit toward an old price.

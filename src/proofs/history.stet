@@ -8,13 +8,17 @@ proof fn History.finds_the_book(self, name: Str) {
   }
 }
 
-spec fn History.judged_visits(self) -> [Visit] { clients.by_date(as_judged(@visits, @rules)) }
+spec fn History.is_a_client(self, client: NewClient) -> Bool {
+  visits = clients.without_late_requests(@visits, @rules.stylists)
+  clients.is_a_client(client, @rules, clients.by_date(visits))
+}
 
-proof fn History.judges_every_visit(self, visit: Visit) {
-  require @visits.has(visit)
-  claim @judged_visits().has(clients.without_late_request(visit, @rules.stylists))
+proof fn History.keeps_every_visit(self, client: NewClient, visit: Visit) {
+  require @is_a_client(client) and @visits.has(visit)
+  claim client.first_visit.client != visit.client
+    or client.visits.has(clients.without_late_request(visit, @rules.stylists))
 
-  clients.by_date_has_every_visit(as_judged(@visits, @rules))
+  clients.by_date_has_every_visit(clients.without_late_requests(@visits, @rules.stylists))
 }
 
 spec fn History.has_client(self, row: Client, name: Str, on: Date) -> Bool {
@@ -64,14 +68,15 @@ proof fn no_service_outlasts_the_window(
   visit: Visit,
   its_window: window.Window,
 ) {
-  require clients.is_a_client(client, history.rules, history.judged_visits())
+  require history.is_a_client(client)
   require history.stylist_called(stylist.name) == stylist and client.stylist.name == stylist.name
-  require history.judged_visits().has(visit)
+  require history.visits.has(visit)
   require client.first_visit.client == visit.client and client.first_visit.date == visit.date
   require history.rules.return_windows.get(visit.service) is some(days)
     and its_window.lasts(days, visit.date, stylist.leave)
   claim its_window.last_day <= client.window.last_day
 
+  history.keeps_every_visit(client, visit)
   if history.rules.return_windows.get(visit.service) is some(days) {
     prove every longest: Days {
       if days <= longest and client.window.lasts(longest, visit.date, stylist.leave) {
@@ -90,12 +95,14 @@ proof fn cover_excuses(
   visit: Visit,
   on: Date,
 ) {
-  require clients.is_a_client(client, history.rules, history.judged_visits())
+  require history.is_a_client(client)
   require history.stylist_called(stylist.name) == stylist
-  require history.judged_visits().has(visit) and visit.date <= on
+  require history.visits.has(visit) and visit.date <= on
   require visit.stylist != stylist.name and stylist.is_away(visit.date)
   claim client.first_visit.client != visit.client
     or client.outcome_by_rule(stylist.name, on) != :lost
+
+  history.keeps_every_visit(client, visit)
 }
 
 spec fn is_counted(
@@ -181,8 +188,8 @@ proof fn same_past_same_counts(
   require on <= day and stylist.name == same.name and stylist.since == same.since
   claim roster_of(stylist, history.clients).counts_like(roster_of(same, other.clients), 0, on)
 
-  visits = as_judged(history.visits, history.rules)
-  other_visits = as_judged(other.visits, other.rules)
+  visits = clients.without_late_requests(history.visits, history.rules.stylists)
+  other_visits = clients.without_late_requests(other.visits, other.rules.stylists)
   clients.dropping_keeps_the_past(history.rules, history.visits, other.rules, other.visits, day)
   number = on.day_number()
   met = clients.met_by(history.clients, number)
@@ -252,7 +259,10 @@ proof fn namesakes_differ_by(history: History, kind: RecordKind, other: History,
 
 proof fn transfers_make_no_request_late(stayed: History, moved: History, day: Date) {
   require stayed.differs_by(:transfer, moved, day)
-  claim identical(as_judged(stayed.visits, stayed.rules), as_judged(moved.visits, moved.rules))
+  claim identical(
+    clients.without_late_requests(stayed.visits, stayed.rules.stylists),
+    clients.without_late_requests(moved.visits, moved.rules.stylists),
+  )
 
   prove every visit in stayed.visits {
     clients.without_late_request(visit, stayed.rules.stylists)
@@ -318,28 +328,32 @@ proof fn row_is_earned(history: History, stylist: Stylist, row: Client, on: Date
   prove every client in history.clients {
     if row.shows(client.value, stylist.name, on) { is_earned(row, stylist, history.visits) }
   } by {
-    prove clients.is_a_client(client.value, history.rules, history.judged_visits())
+    prove history.is_a_client(client.value)
     returns.credit_has_a_return(client.value, stylist.name, on)
     prove every visit in client.visits {
       history.has_visit_behind(visit, stylist) and visit.client == row.name
     } by {
-      history.judges_no_other_visit(visit, stylist)
+      history.adds_no_visit(client.value, visit, stylist)
     }
   }
 }
 
 // Whether this visit was given, and any request in it for the stylist was made in time.
-spec fn History.has_visit_behind(self, judged: Visit, stylist: Stylist) -> Bool {
-  any visit in @visits {
-    judged == Visit { ..visit, requested: judged.requested }
-      and (judged.requested != stylist.name
-        or visit.requested == stylist.name and stylist.left_before(visit.date) is none)
+spec fn History.has_visit_behind(self, visit: Visit, stylist: Stylist) -> Bool {
+  any given in @visits {
+    visit == Visit { ..given, requested: visit.requested }
+      and (visit.requested != stylist.name
+        or given.requested == stylist.name and stylist.left_before(given.date) is none)
   }
 }
 
-proof fn History.judges_no_other_visit(self, judged: Visit, stylist: Stylist) {
-  require @judged_visits().has(judged) and @stylist_called(stylist.name) == stylist
-  claim @has_visit_behind(judged, stylist)
+proof fn History.adds_no_visit(self, client: NewClient, visit: Visit, stylist: Stylist) {
+  require @is_a_client(client) and client.visits.has(visit)
+  require @stylist_called(stylist.name) == stylist
+  claim @has_visit_behind(visit, stylist)
 
-  clients.by_date_has_no_other_visit(as_judged(@visits, @rules))
+  visits = clients.without_late_requests(@visits, @rules.stylists)
+  prove clients.by_date(visits).has(visit)
+  clients.by_date_has_no_other_visit(visits)
+  prove visits.has(visit)
 }

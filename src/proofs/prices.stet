@@ -29,19 +29,37 @@ spec fn is_among(name: Str, some_clients: [Frozen<NewClient>]) -> Bool {
 }
 
 proof fn one_more_client(all_clients: [Frozen<NewClient>], visits: [Visit], at: Int) {
-  require clients.share_out(all_clients, visits) and 0 <= at < all_clients.size
+  require have_the_days_of(all_clients, visits) and 0 <= at < all_clients.size
   claim not is_among(all_clients[at].first_visit.client, all_clients[..at])
-  claim every visit in all_clients[at].visits { visit.client == all_clients[at].first_visit.client }
-  claim every stylist: Text {
-    days_seen(all_clients[at].visits, stylist, all_clients[at].first_visit.client)
-      == days_seen(visits, stylist, all_clients[at].first_visit.client)
+  claim has_the_days_of(all_clients[at].value, visits)
+}
+
+// The clients are made without the late requests, but who was asked for doesn't change who was
+// seen, or when.
+pub proof fn clients_keep_their_days(
+  all_clients: [Frozen<NewClient>],
+  rules: Chain,
+  visits: [Visit],
+) {
+  spec without = clients.without_late_requests(visits, rules.stylists)
+
+  require clients.are_the_clients(all_clients, rules, without)
+
+  claim have_the_days_of(all_clients, visits)
+
+  clients.no_visit_is_lost_or_shared(all_clients, rules, without)
+  prove every at, visit in visits { is_among(visit.client, all_clients) } by {
+    prove without[at].client == visit.client
   }
 
-  name = all_clients[at].first_visit.client
-  prove every stylist: Text {
-    days_seen(clients.visits_of(visits, name), stylist, name) == days_seen(visits, stylist, name)
-  } by {
-    only_own_visits_matter(visits, stylist, name)
+  prove every client in all_clients { has_the_days_of(client.value, visits) } by {
+    name = client.first_visit.client
+    prove every stylist: Text {
+      days_seen(client.visits, stylist, name) == days_seen(visits, stylist, name)
+    } by {
+      only_own_visits_matter(without, stylist, name)
+      requests_change_no_day(visits, rules.stylists, stylist, name)
+    }
   }
 }
 
