@@ -1,4 +1,5 @@
 // These tests run the real main on a simulated machine, with the files in examples/.
+import json
 import server/scenarios { CommandResult, run_command, write_file }
 import ./samples { date, every_space }
 
@@ -22,6 +23,67 @@ fn refused(exit_code: u8, message: Str) -> CommandResult {
 }
 
 fn warning(message: Str) -> Text { "stylist-levels: warning: {message}\n" }
+
+// Puts these rows after the example's visits.
+fn add_visits(rows: Str) { write_file("visits.csv", concat([example_visits, rows])) }
+
+// One edit to the example chain. Its fields are JSON, without the braces around them.
+type Edit = to_chain(fields: Text) | to_entry(name: Text, fields: Text) | new_stylist(fields: Text)
+
+// Writes the example chain with these edits, in order, and no others.
+fn write_chain(edits: [Edit]) {
+  var rules = json.parse(example_chain).tree()
+  for one in edits {
+    match one {
+      :to_chain(fields) => put_fields(edit rules, fields)
+      :to_entry(name, fields) => {
+        (list, position) = find_entry(rules, name) else panic("the chain has no \"{name}\"")
+        _ = rules.edit_at([list, "{position}"], (edit entry) => put_fields(edit entry, fields))
+      }
+      :new_stylist(fields) => { _ = rules.push_at(["stylists"], object_of(fields)) }
+    }
+  }
+
+  write_file("chain.json", rules.json())
+}
+
+// Gives the level or the stylist called `name` these fields, in place of any that it has.
+fn set(name: Str, fields: Str) -> Edit { :to_entry(name, fields) }
+
+fn review_days(days: Int) -> Edit { :to_chain("\"review_days\": {days}") }
+fn changes(level: Str, list: [Str]) -> Edit { set(level, "\"changes\": [{list.join(", ")}]") }
+fn left(stylist: Str, last_day: Str) -> Edit { set(stylist, "\"left\": \"{last_day}\"") }
+
+// Gives the stylist a decision for each date and level.
+fn decisions(stylist: Str, list: [(Str, Str)]) -> Edit {
+  entries = list.map(((day, level)) => "\{\"date\": \"{day}\", \"level\": \"{level}\"}")
+  set(stylist, "\"decisions\": [{entries.join(", ")}]")
+}
+
+// Adds a stylist at Harbor, at the end of the list.
+fn hire(name: Str, level: Str, since: Str) -> Edit {
+  :new_stylist(
+    "\"name\": \"{name}\", \"branch\": \"Harbor\", \"level\": \"{level}\", \"since\": \"{since}\""
+  )
+}
+
+fn find_entry(rules: json.Tree, name: Str) -> (Text, Size)? {
+  for list in ["levels", "stylists"] {
+    entries = try rules.list_at(list)
+    if entries.find_where(entry => entry.get("name")?.as_text() == name) is some(position) {
+      return (list, position)
+    }
+  }
+
+  none
+}
+
+fn object_of(fields: Str) -> json.Tree { json.parse("\{{fields}}").tree() }
+
+fn put_fields(edit object: json.Tree, fields: Str) {
+  :object(given) = object_of(fields) else panic("it has braces")
+  for at, name in given.names { _ = object.put(name, given.values[at]) }
+}
 
 test "levels shows every level, review and old price" with scenarios {
   expected = """
@@ -92,16 +154,11 @@ test "leave, a coming promotion and a coming review are shown" with scenarios {
 
 test "a rate that's too low, the top level and leave with no end are shown" with scenarios {
   with_examples(() => {
-    write_file(
-      "chain.json",
-      example_chain
-        .replace(`"min_clients": 4`, `"min_clients": 2`)
-        .replace(`"min_return_percent": 50`, `"min_return_percent": 30`),
-    )
+    write_chain([set("Master", `"min_clients": 2`), set("Senior", `"min_return_percent": 30`)])
     expect ask("stylist Ben").stdout.contains("1 of 3 (33%)  Master takes 75%\n")
     expect ask("stylist Cleo", on: "2026-08-01").stdout.contains("top level\n")
 
-    write_file("chain.json", example_chain.replace(`, "to": "2026-04-30"`, ""))
+    write_chain([set("Cleo", `"leave": [{"from": "2026-03-01"}]`)])
     expect ask("stylist Cleo").stdout.contains("Mia     2026-02-06   no end       waiting\n")
   })
 }
@@ -179,16 +236,6 @@ test "a client with two services on their first day has the longer window" with 
   })
 }
 
-// Gives these levels of the example chain their changes.
-fn write_changes(junior: Str = "", senior: Str = "") {
-  write_file(
-    "chain.json",
-    example_chain
-      .replace(`"name": "Junior"`, `"name": "Junior", "changes": [` + junior + "]")
-      .replace(`"name": "Senior"`, `"name": "Senior", "changes": [` + senior + "]"),
-  )
-}
-
 test "changes from a promotion's first day on leave it and its old price alone" with scenarios {
   expected = """
     Levels on 2026-07-01
@@ -203,11 +250,14 @@ test "changes from a promotion's first day on leave it and its old price alone" 
 
     """
   with_examples(() => {
-    write_changes(
-      junior: `{"from": "2026-07-01", "price": 31}`,
-      senior: `{"from": "2026-07-02", "price": 45}, {"from": "2026-07-01", "price": 42}, `
-        + `{"from": "2026-04-01", "min_return_percent": 80}`,
-    )
+    write_chain([
+      changes("Junior", [`{"from": "2026-07-01", "price": 31}`]),
+      changes("Senior", [
+        `{"from": "2026-07-02", "price": 45}`,
+        `{"from": "2026-07-01", "price": 42}`,
+        `{"from": "2026-04-01", "min_return_percent": 80}`,
+      ]),
+    ])
     expect ask("levels") == CommandResult { stdout: expected }
   })
 }
@@ -222,19 +272,24 @@ test "a promotion is judged on its month's last day, and a status on --on" with 
 
     """
   with_examples(() => {
-    write_changes(
-      senior: `{"from": "2026-03-31", "min_return_percent": 80}, `
-        + `{"from": "2026-07-01", "min_clients": 4}`
-    )
+    write_chain([
+      changes("Senior", [
+        `{"from": "2026-03-31", "min_return_percent": 80}`,
+        `{"from": "2026-07-01", "min_clients": 4}`,
+      ]),
+    ])
     expect ask("levels") == CommandResult { stdout: expected }
   })
 }
 
 test "an old price is the lower level's on the day before the promotion" with scenarios {
   with_examples(() => {
-    write_changes(
-      junior: `{"from": "2026-04-01", "price": 33}, {"from": "2026-03-31", "price": 30}`
-    )
+    write_chain([
+      changes("Junior", [
+        `{"from": "2026-04-01", "price": 33}`,
+        `{"from": "2026-03-31", "price": 30}`,
+      ]),
+    ])
     expect ask("price Ana Dora")
       == CommandResult { stdout: "30.00 (old price, last day: 2026-09-27)\n" }
   })
@@ -242,40 +297,32 @@ test "an old price is the lower level's on the day before the promotion" with sc
 
 test "a longtime client gets a present price that's below their old one" with scenarios {
   with_examples(() => {
-    write_changes(senior: `{"from": "2026-06-01", "price": 26.5}`)
+    write_chain([changes("Senior", [`{"from": "2026-06-01", "price": 26.5}`])])
     expect ask("price Ana Dora") == CommandResult { stdout: "26.50\n" }
   })
 }
 
 test "two changes of one level on one date are refused" with scenarios {
   with_examples(() => {
-    write_changes(
-      senior: `{"from": "2027-01-01", "price": 42}, {"from": "2027-01-01", "min_clients": 5}`
-    )
+    write_chain([
+      changes("Senior", [
+        `{"from": "2027-01-01", "price": 42}`,
+        `{"from": "2027-01-01", "min_clients": 5}`,
+      ]),
+    ])
     expect ask("levels") == refused(1, `the level "Senior" has two changes on 2027-01-01`)
   })
 }
 
-// Gives the example chain reviews of 90 days, and these stylists or levels more fields.
-fn chain_with(extras: [(Str, Str)]) -> List<u8> {
-  var text = example_chain.replace(`"levels"`, `"review_days": 90, "levels"`)
-  for (name, fields) in extras {
-    text = text.replace("\"name\": \"{name}\"", "\"name\": \"{name}\", {fields}")
-  }
+// Dev is a Senior from January, whose three clients of that month never come back.
+fn dev() -> Edit { hire("Dev", "Senior", since: "2026-01-01") }
 
-  text
-}
+const devs_visits = """
+  2026-01-10,Uma,Dev,Harbor,cut,
+  2026-01-11,Vic,Dev,Harbor,cut,
+  2026-01-12,Wes,Dev,Harbor,cut,
 
-// Adds Dev at the end of the chain, with three January clients who never come back.
-fn write_with_dev(rules: [u8], leave: Str = "") {
-  dev = `{"name": "Dev", "branch": "Harbor", "level": "Senior", "since": "2026-01-01", "leave": [`
-  write_file("chain.json", rules.replace("\n  ]\n}", ", {dev}{leave}]}]}"))
-  add_visits(
-    "2026-01-10,Uma,Dev,Harbor,cut,\n2026-01-11,Vic,Dev,Harbor,cut,\n2026-01-12,Wes,Dev,Harbor,cut,\n"
-  )
-}
-
-fn add_visits(rows: Str) { write_file("visits.csv", concat([example_visits, rows])) }
+  """
 
 const pia_returns = "2026-03-02,Pia,Ben,Harbor,cut,\n2026-03-30,Pia,Ben,Harbor,cut,Ben\n"
 
@@ -288,10 +335,13 @@ test "reviews lists the earliest last day first, through leave and a transfer" w
 
     """
   with_examples(() => {
-    write_with_dev(chain_with([
-      ("Ben", `"leave": [{"from": "2026-05-01", "to": "2026-05-01"}]`),
-      ("Ben", `"transfers": [{"date": "2026-06-01", "branch": "Market"}]`),
-    ]))
+    write_chain([
+      review_days(90),
+      set("Ben", `"leave": [{"from": "2026-05-01", "to": "2026-05-01"}]`),
+      set("Ben", `"transfers": [{"date": "2026-06-01", "branch": "Market"}]`),
+      dev(),
+    ])
+    add_visits(devs_visits)
     expect ask("reviews", on: "2026-06-30") == CommandResult { stdout: expected }
   })
 }
@@ -301,16 +351,16 @@ fn first_column(answer: CommandResult) -> List<Text> {
 }
 
 test "reviews lists no end last, and ties in the chain's order" with scenarios {
-  endless = `{"from": "2026-05-01"}`
-  ben_away = chain_with([("Ben", `"leave": [` + endless + "]")])
+  endless = `"leave": [{"from": "2026-05-01"}]`
   with_examples(() => {
-    write_with_dev(chain_with([]))
+    add_visits(devs_visits)
+    write_chain([review_days(90), dev()])
     expect first_column(ask("reviews")) == ["Ben", "Dev"]
 
-    write_with_dev(ben_away)
+    write_chain([review_days(90), dev(), set("Ben", endless)])
     expect first_column(ask("reviews")) == ["Dev", "Ben (on leave)"]
 
-    write_with_dev(ben_away, leave: endless)
+    write_chain([review_days(90), dev(), set("Ben", endless), set("Dev", endless)])
     expect first_column(ask("reviews")) == ["Ben (on leave)", "Dev (on leave)"]
   })
 }
@@ -341,22 +391,16 @@ test "stylist shows each review, with the evidence that opened it" with scenario
     New clients by month
     """
   with_examples(() => {
-    write_file("chain.json", chain_with([]))
+    write_chain([review_days(90)])
     add_visits(pia_returns + "2026-04-20,Quinn,Ben,Harbor,cut,\n")
     expect ask("stylist Ben").stdout.contains(expected)
   })
 }
 
-// A stylist's field, with a decision for each date and level.
-fn decisions(list: [(Str, Str)]) -> Text {
-  entries = list.map(((day, level)) => "\{\"date\": \"{day}\", \"level\": \"{level}\"}")
-  "\"decisions\": [{entries.join(", ")}]"
-}
-
 test "two decisions on one date are refused, even after --on" with scenarios {
-  twice = decisions([("2026-08-14", "Junior"), ("2026-08-14", "Senior")])
+  twice = decisions("Ben", [("2026-08-14", "Junior"), ("2026-08-14", "Senior")])
   with_examples(() => {
-    write_file("chain.json", chain_with([("Ben", twice)]))
+    write_chain([review_days(90), twice])
     expect ask("reviews") == refused(1, "Ben has two decisions on 2026-08-14")
   })
 }
@@ -402,9 +446,9 @@ test "stylist shows a review's decision, and the evidence that starts after it" 
     2026-09-30,Sam,Ben,Harbor,cut,Ben
 
     """
-  bens = decisions([("2026-11-01", "Master"), ("2026-07-10", "Junior")])
+  bens = decisions("Ben", [("2026-11-01", "Master"), ("2026-07-10", "Junior")])
   with_examples(() => {
-    write_file("chain.json", chain_with([("Ben", bens)]))
+    write_chain([review_days(90), bens])
     add_visits(pia_returns + later_visits)
     expect ask("stylist Ben", on: "2026-10-05") == CommandResult { stdout: expected }
   })
@@ -423,21 +467,22 @@ test "decisions down, level and up show in Since, and leave an old price alone" 
     Ana      Dora    28.00  2026-09-27
 
     """
-  rules = chain_with([
-    ("Junior", `"changes": [{"from": "2026-06-01", "price": 31}]`),
-    ("Ana", decisions([("2026-04-01", "Junior")])),
-    ("Ben", decisions([("2026-06-30", "Senior")])),
-    ("Cleo", decisions([("2026-07-01", "Master")])),
-  ])
+  edits = [
+    review_days(90),
+    changes("Junior", [`{"from": "2026-06-01", "price": 31}`]),
+    decisions("Ana", [("2026-04-01", "Junior")]),
+    decisions("Ben", [("2026-06-30", "Senior")]),
+    decisions("Cleo", [("2026-07-01", "Master")]),
+  ]
   with_examples(() => {
-    write_file("chain.json", rules)
+    write_chain(edits)
     expect ask("levels") == CommandResult { stdout: expected }
   })
 }
 
 test "a review that's decided on the day that it opens doesn't come back" with scenarios {
   with_examples(() => {
-    write_file("chain.json", chain_with([("Ben", decisions([("2026-04-01", "Senior")]))]))
+    write_chain([review_days(90), decisions("Ben", [("2026-04-01", "Senior")])])
     expect ask("reviews", on: "2026-07-03") == CommandResult {
       stdout: "No open reviews on 2026-07-03\n",
       stderr: warning("the visits stop on 2026-06-18"),
@@ -447,7 +492,7 @@ test "a review that's decided on the day that it opens doesn't come back" with s
 
 test "a move up's old price takes over when a promotion's ends" with scenarios {
   with_examples(() => {
-    write_file("chain.json", chain_with([("Ana", decisions([("2026-07-10", "Master")]))]))
+    write_chain([review_days(90), decisions("Ana", [("2026-07-10", "Master")])])
     expect ask("price Ana Dora", on: "2026-09-27").stdout
       == "28.00 (old price, last day: 2026-09-27)\n"
     expect ask("price Ana Dora", on: "2026-09-28") == CommandResult {
@@ -475,36 +520,23 @@ test "Ben's review runs from opening to decision as README.md shows" with scenar
 
     """
   with_examples(() => {
-    write_file("chain.json", chain_with([("Ben", decisions([("2026-07-01", "Junior")]))]))
+    write_chain([review_days(90), decisions("Ben", [("2026-07-01", "Junior")])])
     expect ask("reviews", on: each("2026-04-01", "2026-06-29")).stdout.contains("REVIEW: Senior")
     expect ask("reviews", on: "2026-06-30") == CommandResult { stdout: due }
     expect ask("stylist Ben").stdout.contains(decided)
   })
 }
 
-// A stylist's field, with their last day.
-fn left(last_day: Str) -> Text { "\"left\": \"{last_day}\"" }
-
 test "a last day before the end of a leave is refused, and a null one is left out" with scenarios {
   with_examples(() => {
     expected = ask("levels")
-    write_file("chain.json", chain_with([("Cleo", left("2026-04-29"))]))
+    write_chain([review_days(90), left("Cleo", "2026-04-29")])
     expect ask("levels")
       == refused(1, "Cleo left on 2026-04-29, but has leave that doesn't end by then")
 
-    write_file("chain.json", example_chain.replace(`"Cleo"`, `"Cleo", "left": null`))
+    write_chain([set("Cleo", `"left": null`)])
     expect ask("levels") == expected
   })
-}
-
-// Gives these stylists of the example chain their last days, and changes nothing else.
-fn write_leavers(leavers: [(Str, Str)]) {
-  var text = example_chain.list()
-  for (name, last_day) in leavers {
-    text = text.replace("\"{name}\"", "\"{name}\", {left(last_day)}")
-  }
-
-  write_file("chain.json", text)
 }
 
 test "levels drops a leaver and their old prices, from the day after their last" with scenarios {
@@ -516,7 +548,7 @@ test "levels drops a leaver and their old prices, from the day after their last"
 
     """
   with_examples(() => {
-    write_leavers([("Ana", "2026-06-30"), ("Ben", "2026-07-01")])
+    write_chain([left("Ana", "2026-06-30"), left("Ben", "2026-07-01")])
     expect ask("levels") == CommandResult { stdout: expected }
   })
 }
@@ -543,7 +575,7 @@ test "stylist shows a leaver's record, and reviews drops the review that closed"
 
     """
   with_examples(() => {
-    write_file("chain.json", chain_with([("Ben", left("2026-06-15"))]))
+    write_chain([review_days(90), left("Ben", "2026-06-15")])
     expect ask("stylist Ben", on: "2026-06-30") == CommandResult { stdout: expected }
     expect first_column(ask("reviews", on: "2026-06-15")) == ["Ben"]
     expect ask("reviews", on: "2026-06-16")
@@ -552,14 +584,14 @@ test "stylist shows a leaver's record, and reviews drops the review that closed"
 }
 
 test "price answers for a leaver, at their last level and with any old price" with scenarios {
-  dearer = `"changes": [{"from": "2026-07-01", "price": 42}]`
+  dearer = changes("Senior", [`{"from": "2026-07-01", "price": 42}`])
   with_examples(() => {
-    write_file("chain.json", chain_with([("Ana", left("2026-06-30"))]))
+    write_chain([review_days(90), left("Ana", "2026-06-30")])
     expect ask("price Ana Dora")
       == CommandResult { stdout: "28.00 (old price, last day: 2026-09-27)\n" }
     expect ask("stylist Ana").stdout.contains("Ana      Dora    28.00  2026-09-27\n")
 
-    write_file("chain.json", chain_with([("Ana", left("2026-06-30")), ("Senior", dearer)]))
+    write_chain([review_days(90), left("Ana", "2026-06-30"), dearer])
     expect ask("price Ana Eli") == CommandResult { stdout: "42.00\n" }
   })
 }
@@ -607,7 +639,7 @@ test "clients who are handed over count toward a colleague's promotion" with sce
 
     """
   with_examples(() => {
-    write_leavers([("Ben", "2026-02-15")])
+    write_chain([left("Ben", "2026-02-15")])
     write_file("visits.csv", handover_visits)
     expect ask("stylist Ana", on: "2026-04-01") == CommandResult { stdout: expected }
   })
@@ -633,7 +665,7 @@ test "a leaver's windows close as usual, and open no review" with scenarios {
 
     """
   with_examples(() => {
-    write_leavers([("Ben", "2026-02-15")])
+    write_chain([left("Ben", "2026-02-15")])
     write_file("visits.csv", handover_visits)
     expect ask("stylist Ben", on: "2026-04-01") == CommandResult { stdout: expected }
   })
@@ -659,13 +691,11 @@ test "a colleague who leaves too keeps the clients they won, but isn't promoted"
 
     """
   with_examples(() => {
-    write_leavers([("Ana", "2026-03-31"), ("Ben", "2026-02-15")])
+    write_chain([left("Ana", "2026-03-31"), left("Ben", "2026-02-15")])
     write_file("visits.csv", handover_visits.replace("Cleo,Market,cut,Cleo", "Ana,Harbor,cut,Ana"))
     expect ask("stylist Ana", on: "2026-04-01") == CommandResult { stdout: expected }
   })
 }
-
-const cleos_leave = `"leave": [{"from": "2026-03-01", "to": "2026-04-30"}]`
 
 test "a client who asks for a leaver and sees their own stylist is kept" with scenarios {
   visits = """
@@ -687,7 +717,7 @@ test "a client who asks for a leaver and sees their own stylist is kept" with sc
 
     """
   with_examples(() => {
-    write_file("chain.json", example_chain.replace(cleos_leave, left("2026-01-31")))
+    write_chain([set("Cleo", `"leave": []`), left("Cleo", "2026-01-31")])
     write_file("visits.csv", visits)
     expect ask("levels", on: "2026-04-01") == CommandResult { stdout: expected }
   })
@@ -752,18 +782,11 @@ test "a request for a leaver counts on their last day, and not on the next" with
 
     """
   with_examples(() => {
-    write_leavers([("Ben", "2026-01-31")])
+    write_chain([left("Ben", "2026-01-31")])
     write_file("visits.csv", visits)
     expect ask("stylist Ana", on: "2026-04-01") == CommandResult { stdout: anas }
     expect ask("stylist Ben", on: "2026-04-01") == CommandResult { stdout: bens }
   })
-}
-
-// Ben leaves on January 31, and the chain gets one more entry.
-fn write_hire(name: Str, level: Str, since: Str) {
-  entry = "\"name\": \"{name}\", \"level\": \"{level}\", \"since\": \"{since}\""
-  rules = example_chain.replace(`"Ben"`, "\"Ben\", {left("2026-01-31")}")
-  write_file("chain.json", rules.replace("\n  ]\n}", ", \{\"branch\": \"Harbor\", {entry}}]}"))
 }
 
 test "a leaver's replacement wins the clients that they take over" with scenarios {
@@ -790,7 +813,7 @@ test "a leaver's replacement wins the clients that they take over" with scenario
 
     """
   with_examples(() => {
-    write_hire("Dee", "Junior", since: "2026-02-01")
+    write_chain([left("Ben", "2026-01-31"), hire("Dee", "Junior", since: "2026-02-01")])
     write_file("visits.csv", visits)
     expect ask("levels", on: "2026-04-01") == CommandResult { stdout: expected }
   })
@@ -833,7 +856,7 @@ test "only clients handed over from a newcomer's first day on join that month" w
 
     """
   with_examples(() => {
-    write_hire("Dee", "Junior", since: "2026-02-15")
+    write_chain([left("Ben", "2026-01-31"), hire("Dee", "Junior", since: "2026-02-15")])
     write_file("visits.csv", visits)
     expect ask("stylist Dee", on: "2026-05-01") == CommandResult { stdout: expected }
   })
@@ -867,7 +890,7 @@ test "a rehire under a new name leaves a colleague's promotion and old price" wi
 
     """
   with_examples(() => {
-    write_hire("Ben 2", "Senior", since: "2026-07-01")
+    write_chain([left("Ben", "2026-01-31"), hire("Ben 2", "Senior", since: "2026-07-01")])
     write_file("visits.csv", visits)
     expect ask("levels") == CommandResult { stdout: expected }
   })
@@ -917,7 +940,7 @@ test "a request made by the leaver's last day isn't lost to a handover" with sce
 
     """
   with_examples(() => {
-    write_leavers([("Ben", "2026-01-31")])
+    write_chain([left("Ben", "2026-01-31")])
     write_file("visits.csv", visits)
     expect ask("stylist Ana", on: "2026-04-01") == CommandResult { stdout: expected }
   })
@@ -956,7 +979,7 @@ test "a newcomer who was asked for still needs a handover to win an earlier clie
 
     """
   with_examples(() => {
-    write_hire("Dee", "Junior", since: "2026-01-20")
+    write_chain([left("Ben", "2026-01-31"), hire("Dee", "Junior", since: "2026-01-20")])
     write_file("visits.csv", visits)
     expect ask("stylist Dee", on: "2026-04-01") == CommandResult { stdout: expected }
   })
@@ -975,7 +998,7 @@ test "bad input exits with 1, and says where it is" with scenarios {
     expect ask("levels")
       == refused(1, "visits.csv: date: must be a date, such as 2026-01-02, on line 24")
 
-    write_file("chain.json", example_chain.replace("75", "175"))
+    write_chain([set("Master", `"min_return_percent": 175`)])
     expect ask("levels")
       == refused(1, `chain.json: "levels[2].min_return_percent": must be 0 to 100`)
   })
@@ -1051,7 +1074,7 @@ test "a run that's refused gives no warning" with scenarios {
     expect ask(each("stylist Zed", "price Zed Dora"))
       == refused(1, `"Zed" isn't one of the stylists`)
 
-    write_file("chain.json", example_chain.replace("Cleo", "Ben"))
+    write_chain([set("Cleo", `"name": "Ben"`)])
     expect ask("levels") == refused(1, `two stylists are called "Ben"`)
   })
 }
