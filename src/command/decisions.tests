@@ -109,3 +109,10 @@ test "a move up's old price takes over when a promotion's ends" with scenarios {
     }
   })
 }
+
+test "a decision on the day of a promotion sets that day's price" with scenarios {
+  with_examples(() => {
+    write_chain([decisions("Ana", [("2026-04-01", "Master"), ("2026-04-02", "Junior")])])
+    expect ask("price Ana Eli", on: "2026-04-01") == CommandResult { stdout: "52.00\n" }
+  })
+}

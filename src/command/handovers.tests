@@ -298,3 +298,41 @@ test "a newcomer who was asked for still needs a handover to win an earlier clie
     expect ask("stylist Dee", on: "2026-04-01") == CommandResult { stdout: expected }
   })
 }
+
+test "a rehire takes over the clients of their first entry whom they see first" with scenarios {
+  visits = """
+    date,client,stylist,branch,service,requested
+    2026-01-10,Jon,Ben,Harbor,cut,Ana
+    2026-01-12,Kim,Ben,Harbor,cut,
+    2026-01-14,Lou,Ben,Harbor,cut,
+    2026-01-16,Max,Ben,Harbor,cut,
+    2026-02-05,Kim,Ben,Harbor,cut,Ana
+    2026-02-06,Max,Ben,Harbor,cut,
+    2026-02-20,Jon,Ben 2,Harbor,cut,
+    2026-02-20,Kim,Ben 2,Harbor,cut,
+    2026-02-20,Lou,Ana,Harbor,color,
+    2026-02-20,Lou,Ben 2,Harbor,cut,
+    2026-03-20,Max,Ben 2,Harbor,cut,
+
+    """
+  expected = """
+    Levels on 2026-04-01
+    Stylist  Branch  Level   Price  Since       Returned       Status
+    Ben 2    Harbor  Senior  38.00  2026-02-16  2 of 2 (100%)  Master takes 4 clients
+
+    New clients by month
+    Month    State     Kept  Won  Lost  Excused  Waiting
+    2026-02  evidence     0    2     0        0        0
+
+    New clients
+    Client  First visit  Window ends  Outcome
+    Jon     2026-01-10   2026-03-11   won by handover
+    Kim     2026-01-12   2026-03-13   won by handover
+
+    """
+  with_examples(() => {
+    write_chain([left("Ben", "2026-01-31"), hire("Ben 2", "Senior", since: "2026-02-16")])
+    write_file("visits.csv", visits)
+    expect ask("stylist 'Ben 2'", on: "2026-04-01") == CommandResult { stdout: expected }
+  })
+}

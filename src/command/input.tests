@@ -3,7 +3,9 @@ import time { Date }
 import server/scenarios { run_command, write_file }
 import ../chain
 import ../history { History }
-import ../main { ask, example_chain, example_visits, refused, set, with_examples, write_chain }
+import ../main {
+  add_visits, ask, example_chain, example_visits, refused, set, with_examples, write_chain,
+}
 import ../report
 
 test "a no-break space after a client's name doesn't make them someone else" with scenarios {
@@ -93,4 +95,12 @@ test "a damaged file is read or refused, with no panic" (
   history = History.new(rules, visits) catch _ { return }
   on = Date { year: 9999, month: 12, day: 31 }
   expect report.all_stylists(history.standings(on), on).starts_with("Levels on")
+}
+
+test "a request for an unknown stylist is refused, even after --on" with scenarios {
+  with_examples(() => {
+    add_visits("2026-08-03,Eli,Ana,Market,cut,Anna\n")
+    expect ask("levels")
+      == refused(1, `Eli's visit on 2026-08-03: "Anna" isn't one of the stylists`)
+  })
 }

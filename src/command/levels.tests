@@ -117,3 +117,73 @@ test "a client with two services on their first day has the longer window" with 
     expect ask("stylist Ben", on: "2026-04-06") == CommandResult { stdout: expected }
   })
 }
+
+test "a transfer excuses only a return to the old branch, from its first day" with scenarios {
+  visits = """
+    date,client,stylist,branch,service,requested
+    2026-02-10,Eli,Ana,Harbor,cut,
+    2026-02-11,Fay,Ana,Harbor,cut,
+    2026-02-12,Gus,Ana,Harbor,cut,
+    2026-02-13,Hal,Ana,Harbor,cut,
+    2026-02-14,Ivy,Ana,Harbor,cut,
+    2026-02-28,Eli,Ben,Harbor,cut,
+    2026-03-01,Fay,Ben,Harbor,cut,
+    2026-03-05,Gus,Ana,Market,cut,
+    2026-04-10,Hal,Ben,Market,cut,
+
+    """
+  expected = """
+    Levels on 2026-04-20
+    Stylist  Branch  Level   Price  Since       Returned      Status
+    Ana      Market  Junior  28.00  2026-01-01  1 of 4 (25%)  Senior takes 50%
+
+    New clients by month
+    Month    State     Kept  Won  Lost  Excused  Waiting
+    2026-02  evidence     1    0     3        1        0
+
+    New clients
+    Client  First visit  Window ends  Outcome
+    Eli     2026-02-10   2026-04-11   lost
+    Fay     2026-02-11   2026-04-12   excused by transfer
+    Gus     2026-02-12   2026-04-13   kept
+    Hal     2026-02-13   2026-04-14   lost
+    Ivy     2026-02-14   2026-04-15   lost
+
+    """
+  with_examples(() => {
+    write_file("visits.csv", visits)
+    expect ask("stylist Ana", on: "2026-04-20") == CommandResult { stdout: expected }
+  })
+}
+
+test "a window that ends past the end of the calendar has no end" with scenarios {
+  visits = """
+    date,client,stylist,branch,service,requested
+    9999-10-31,Jon,Ben,Harbor,cut,
+    9999-11-01,Kim,Ben,Harbor,cut,
+    9999-11-02,Lou,Ben,Harbor,cut,
+    9999-12-30,Jon,Ben,Harbor,cut,
+
+    """
+  expected = """
+    Levels on 9999-12-31
+    Stylist  Branch  Level   Price  Since       Returned       Status
+    Ben      Harbor  Senior  38.00  2026-01-01  1 of 1 (100%)  Master takes 4 clients
+
+    New clients by month
+    Month    State     Kept  Won  Lost  Excused  Waiting
+    9999-10  evidence     1    0     0        0        0
+    9999-11  open         0    0     0        0        2
+
+    New clients
+    Client  First visit  Window ends  Outcome
+    Jon     9999-10-31   9999-12-30   kept
+    Kim     9999-11-01   9999-12-31   waiting
+    Lou     9999-11-02   no end       waiting
+
+    """
+  with_examples(() => {
+    write_file("visits.csv", visits)
+    expect ask("stylist Ben", on: "9999-12-31") == CommandResult { stdout: expected }
+  })
+}

@@ -1,5 +1,5 @@
 // Reviews, and the reviews command.
-import server/scenarios { CommandResult }
+import server/scenarios { CommandResult, write_file }
 import ../main {
   Edit, add_visits, ask, decisions, first_column, hire, pia_returns, review_days, set,
   with_examples, write_chain,
@@ -104,5 +104,50 @@ test "Ben's review runs from opening to decision as README.md shows" with scenar
     expect ask("reviews", on: each("2026-04-01", "2026-06-29")).stdout.contains("REVIEW: Senior")
     expect ask("reviews", on: "2026-06-30") == CommandResult { stdout: due }
     expect ask("stylist Ben").stdout.contains(decided)
+  })
+}
+
+test "a later leave excuses a lost client, but the review that they opened stands" with scenarios {
+  visits = """
+    date,client,stylist,branch,service,requested
+    2026-02-06,Mia,Cleo,Market,cut,
+    2026-02-13,Ned,Cleo,Market,cut,
+    2026-02-20,Oda,Cleo,Market,cut,
+    2026-02-21,Pia,Cleo,Market,cut,
+    2026-03-27,Mia,Ana,Market,cut,
+    2026-06-14,Ned,Cleo,Market,cut,
+    2026-06-20,Rae,Cleo,Market,cut,
+    2026-07-05,Oda,Ben,Harbor,cut,
+
+    """
+  expected = """
+    Levels on 2026-07-05
+    Stylist          Branch  Level   Price  Since       Returned      Status
+    Cleo (on leave)  Market  Senior  38.00  2026-01-01  1 of 2 (50%)  on course to clear review
+
+    Reviews
+    Opened      Level   Returned      Last day  Result
+    2026-07-01  Senior  1 of 3 (33%)  no end    open
+
+    New clients by month
+    Month    State     Kept  Won  Lost  Excused  Waiting
+    2026-02  evidence     1    0     1        2        0
+    2026-06  open         0    0     0        0        1
+
+    New clients
+    Client  First visit  Window ends  Outcome
+    Mia     2026-02-06   2026-06-07   excused by leave
+    Ned     2026-02-13   2026-06-14   kept
+    Oda     2026-02-20   2026-06-21   excused by leave
+    Pia     2026-02-21   2026-06-22   lost
+    Rae     2026-06-20   no end       waiting
+
+    """
+  with_examples(() => {
+    write_chain([
+      set("Cleo", `"leave": [{"from": "2026-03-01", "to": "2026-04-30"}, {"from": "2026-07-01"}]`),
+    ])
+    write_file("visits.csv", visits)
+    expect ask("stylist Cleo", on: "2026-07-05") == CommandResult { stdout: expected }
   })
 }

@@ -65,3 +65,19 @@ test "a run that's refused gives no warning" with scenarios {
     expect ask("levels") == refused(1, `two stylists are called "Ben"`)
   })
 }
+
+test "with no visits, everyone is at the level that the chain gave them" with scenarios {
+  expected = """
+    Levels on 2026-07-01
+    Stylist  Branch  Level   Price  Since       Returned  Status
+    Ana      Market  Junior  28.00  2026-01-01  -         Senior takes 3 clients
+    Ben      Harbor  Senior  38.00  2026-01-01  -         Master takes 4 clients
+    Cleo     Market  Senior  38.00  2026-01-01  -         Master takes 4 clients
+
+    """
+  with_examples(() => {
+    write_visits([])
+    expect ask("levels")
+      == CommandResult { stdout: expected, stderr: warning("there are no visits") }
+  })
+}
