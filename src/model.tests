@@ -1,216 +1,13 @@
-// Compares History with a slow, plain reading of the rules, on small chains made from a seed. The
-// model steps through the calendar a day at a time, and calls none of the library's functions.
-import random
-import time { Date, YearMonth }
-import ./chain {
-  Chain, Days, Decision, Leave, Level, LevelChange, OldPriceRule, Price, Stylist, Transfer, Visit,
-}
-import ./evidence { Tally }
+// Compares History with a slow, plain reading of the rules, on the worlds that worlds.tests draws.
+// The model steps through the calendar a day at a time, and calls none of the library's functions.
+import time { Date }
+import ./answers { Row, compare_quotes, everyone, in_order, outcomes, score_of }
+import ./chain { Chain, Level, OldPriceRule, Price, Stylist, Visit }
 import ./history { History, Standing }
 import ./levels { AppliedDecision }
 import ./prices { OldPrice }
 import ./reviews { ReviewResult }
-import ./samples { chain_of, date }
-
-data World { rules: Chain, visits: List<Visit> }
-
-const names: List<Text> = ["Ann", "Bo", "Di"]
-const branches: List<Text> = ["North", "South"]
-const services: List<Text> = ["cut", "color", "trim"]
-const level_prices: List<Price> = [0, 30, 40, 55]
-const days_of_visits = 300
-
-fn later(day: Date, days: Int) -> Date { day.plus_days(days) else panic("the date is near 2026") }
-fn day(number: Int) -> Date { later(date("2026-01-01"), number) }
-fn pick(edit rng: random.Rng, choices: [Text]) -> Text { choices[rng.below(choices.size)] }
-
-// Any level may be easier or cheaper than the one below it, or just the same.
-fn random_levels(edit rng: random.Rng) -> List<Level> {
-  if rng.below(4) == 0 { return chain_of([]).levels }
-
-  List.filled_by(1 + rng.below(5), rank => Level {
-    name: "level {rank}",
-    price: level_prices[rng.below(level_prices.size)],
-    min_clients: 1 + rng.below(4),
-    min_return_percent: [0, 25 * rng.below(5), rng.below(101)][rng.below(3)],
-  })
-}
-
-// Most are on a month's first or last day, and some are long after the last visit.
-fn random_changes(edit rng: random.Rng) -> List<LevelChange> {
-  var changes = Map<Date, LevelChange>()
-  for _ in 0..rng.below(6) {
-    near = day(rng.below(800) - 30)
-    from = [near, near.year_month().first_day(), near.year_month().last_day()][rng.below(3)]
-    var change = LevelChange { from }
-    if rng.below(2) == 0 { change.price = level_prices[rng.below(level_prices.size)] }
-    if rng.below(2) == 0 { change.min_clients = 1 + rng.below(4) }
-    if rng.below(2) == 0 { change.min_return_percent = 25 * rng.below(5) }
-    changes[from] = change
-  }
-
-  changes.values()
-}
-
-// Many are on a month's first day, when promotions and reviews come too.
-fn random_decisions(edit rng: random.Rng, since: Date, levels: [Level]) -> List<Decision> {
-  var decisions = Map<Date, Decision>()
-  for _ in 0..rng.below(5) {
-    near = later(since, 1 + rng.below(450))
-    first = near.year_month().first_day()
-    when = if rng.below(2) == 0 and since < first { first } else { near }
-    decisions[when] = Decision { date: when, level: levels[rng.below(levels.size)].name }
-  }
-
-  decisions.values()
-}
-
-fn random_window(edit rng: random.Rng) -> Days {
-  if rng.below(2) == 0 { [1, 7, 30, 60][rng.below(4)] } else { 1 + rng.below(100) }
-}
-
-fn random_stylist(edit rng: random.Rng, name: Str, levels: [Level]) -> Stylist {
-  var stylist = Stylist {
-    name,
-    branch: pick(edit rng, branches),
-    level: levels[if rng.below(2) == 0 { 0 } else { rng.below(levels.size) }].name,
-    since: day(rng.below(50)),
-  }
-
-  for _ in 0..rng.below(4) {
-    from = day(rng.below(days_of_visits))
-    stylist.leave.push(Leave {
-      from,
-      to: if rng.below(12) == 0 { none } else { later(from, rng.below(30)) },
-    })
-  }
-
-  for number in reverse 0..rng.below(3) {
-    stylist.transfers.push(Transfer {
-      date: day(number * 150 + rng.below(150)),
-      branch: pick(edit rng, branches),
-    })
-  }
-
-  stylist
-}
-
-// Many leave on a month's first or last day. Their record is cut off there, or it would be refused.
-fn give_last_day(edit rng: random.Rng, edit stylist: Stylist) {
-  near = later(stylist.since, rng.below(400))
-  month = near.year_month()
-  last_day = [near, month.first_day(), month.last_day()][rng.below(3)]
-  if last_day < stylist.since { return }
-
-  stylist.left = last_day
-  stylist.transfers.retain(transfer => transfer.date <= last_day)
-  stylist.decisions.retain(decision => decision.date <= last_day)
-  stylist.leave.retain(leave => leave.from <= last_day)
-  for edit leave in stylist.leave {
-    if (leave.to else last_day) >= last_day { leave.to = last_day }
-  }
-}
-
-// They start within a few weeks of a leaver's last day, and see many of the leaver's clients.
-fn make_replacement(
-  edit rng: random.Rng,
-  edit stylist: Stylist,
-  leaver: Stylist,
-  edit visits: List<Visit>,
-) {
-  last_day = leaver.left else return
-  since = later(last_day, rng.below(40) - 20)
-  stylist.since = since
-  stylist.decisions.retain(decision => decision.date > since)
-  for edit visit in visits {
-    if visit.stylist == leaver.name and visit.date > last_day and rng.below(4) > 0 {
-      visit.stylist = stylist.name
-      if rng.below(3) == 0 { visit.requested = stylist.name }
-    }
-  }
-}
-
-// They're new in the leaver's last weeks, and then see and ask for anyone, around the last day.
-fn add_last_clients(edit rng: random.Rng, leaver: Stylist, edit visits: List<Visit>) {
-  last_day = leaver.left else return
-  for client in 0..rng.below(10) {
-    var when = later(last_day, -rng.below(20))
-    for number in 0..=rng.below(4) {
-      visits.push(Visit {
-        date: when,
-        client: "{leaver.name}{client}",
-        stylist: if number == 0 { leaver.name } else { pick(edit rng, names) },
-        branch: pick(edit rng, branches),
-        service: pick(edit rng, services),
-        requested: if rng.below(2) == 0 { pick(edit rng, names) } else { none },
-      })
-
-      when = later(when, rng.below(15))
-    }
-  }
-}
-
-fn random_world(seed: u64) -> World {
-  var rng = random.new(seed), visits = List<Visit>()
-  for client in 0..rng.below(80) {
-    usual = pick(edit rng, names)
-    var number = rng.below(days_of_visits)
-    for _ in 0..=rng.below(5) {
-      visits.push(Visit {
-        date: day(number),
-        client: "c{client}",
-        stylist: if rng.below(4) == 0 { pick(edit rng, names) } else { usual },
-        branch: pick(edit rng, branches),
-        service: pick(edit rng, services),
-        requested: if rng.below(5) == 0 { pick(edit rng, names) } else { none },
-      })
-
-      number += rng.below(45)
-    }
-  }
-
-  rng.shuffle(edit visits)
-  levels = random_levels(edit rng)
-  var rules = Chain {
-    ..chain_of(names.map(name => random_stylist(edit rng, name, levels))),
-    levels,
-    return_windows: Map.of(services, service => (service, random_window(edit rng))),
-    evidence_months: 1 + rng.below(3),
-    old_price: OldPriceRule {
-      min_visits: 1 + rng.below(3),
-      min_days: 1 + rng.below(60),
-      keep_days: 1 + rng.below(400),
-    },
-  }
-
-  if rng.below(4) > 0 {
-    for edit level in rules.levels { level.changes = random_changes(edit rng) }
-  }
-
-  if rng.below(4) > 0 { rules.review_days = random_window(edit rng) }
-  if rng.below(2) == 0 {
-    for edit stylist in rules.stylists {
-      stylist.decisions = random_decisions(edit rng, stylist.since, levels)
-    }
-  }
-
-  if rng.below(2) == 0 {
-    for edit stylist in rules.stylists {
-      if rng.below(2) == 0 { give_last_day(edit rng, edit stylist) }
-    }
-
-    for stylist in rules.stylists { add_last_clients(edit rng, stylist, edit visits) }
-
-    if rng.below(4) > 0
-        and rules.stylists.find_where(stylist => stylist.left is not none) is some(gone)
-        and rules.stylists.find_where(stylist => stylist.left is none) is some(hired) {
-      leaver = copy rules.stylists[gone]
-      make_replacement(edit rng, edit rules.stylists[hired], leaver, edit visits)
-    }
-  }
-
-  World { rules, visits }
-}
+import ./worlds { DayNumber, World, day, later, random_world }
 
 // Makes each change in turn, up to `on`.
 fn levels_on(world: World, on: Date) -> List<Level> {
@@ -227,11 +24,11 @@ fn levels_on(world: World, on: Date) -> List<Level> {
   levels
 }
 
-fn is_away(stylist: Stylist, on: Date) -> Bool {
+pub fn is_away(stylist: Stylist, on: Date) -> Bool {
   stylist.leave.any(leave => leave.from <= on <= (leave.to else on))
 }
 
-fn is_gone(stylist: Stylist, on: Date) -> Bool { on > (stylist.left else on) }
+pub fn is_gone(stylist: Stylist, on: Date) -> Bool { on > (stylist.left else on) }
 
 fn base(stylist: Stylist, on: Date) -> Text {
   var branch = stylist.branch
@@ -243,7 +40,7 @@ fn base(stylist: Stylist, on: Date) -> Text {
 }
 
 // One new client, as known on some day.
-data Case {
+pub data Case {
   client: Text,
   first: Date,
   own: Text,
@@ -263,7 +60,7 @@ fn joined(case: Case, stylist: Stylist) -> Date? {
   none
 }
 
-fn called(rules: Chain, name: Str) -> Stylist {
+pub fn called(rules: Chain, name: Str) -> Stylist {
   rules.stylists.first_where(stylist => stylist.name == name) else panic("known")
 }
 
@@ -317,7 +114,7 @@ fn judge(rules: Chain, visits: [Visit], on: Date) -> Case {
   Case { ..case, outcome, earner: asked_for }
 }
 
-fn cases(world: World, on: Date) -> List<Case> {
+pub fn cases(world: World, on: Date) -> List<Case> {
   known = world.visits.filter(visit => visit.date <= on).sorted_by(visit => visit.date)
   known.group_by(visit => visit.client).map((_, visits) => judge(world.rules, visits, on))
 }
@@ -493,10 +290,6 @@ fn expected_summary(world: World, stylist: Stylist, on: Date) -> Summary {
   }
 }
 
-fn score_of(tally: Tally) -> (Int, Int) {
-  (tally.kept + tally.won, tally.kept + tally.won + tally.lost)
-}
-
 fn summary(standing: Standing) -> Summary {
   career = standing.career
   Summary {
@@ -528,31 +321,6 @@ fn summary(standing: Standing) -> Summary {
   }
 }
 
-// One client, as a stylist is shown them.
-data Row { client: Text, stylist: Text, outcome: Text, first: Date, month: YearMonth }
-
-fn in_order(rows: [Row]) -> List<Row> { rows.sorted_by(row => (row.client[..], row.stylist[..])) }
-
-// Lists every outcome that any stylist is shown.
-fn outcomes(history: History, on: Date) -> List<Row> {
-  var all = List<Row>()
-  for name in names {
-    for month in history.months(name, on) else panic("known") {
-      for client in month.clients {
-        all.push(Row {
-          client: client.name,
-          stylist: name,
-          outcome: client.outcome.name,
-          first: client.first_visit,
-          month: month.month,
-        })
-      }
-    }
-  }
-
-  in_order(all)
-}
-
 fn expected_outcomes(world: World, on: Date) -> List<Row> {
   var all = List<Row>()
   for case in cases(world, on) {
@@ -571,28 +339,6 @@ fn expected_outcomes(world: World, on: Date) -> List<Row> {
   }
 
   in_order(all)
-}
-
-// Every stylist's standing, in the chain's order, whether or not they have left.
-fn everyone(history: History, on: Date) -> List<Standing> {
-  names.map(name => history.standing(name, on) else panic("known"))
-}
-
-type DayNumber = Int where 0 <= it <= 850
-
-// A quote has to agree with the list of old prices, which is compared with the model's.
-fn compare_quotes(world: World, history: History, on: Date) {
-  clients = Set.of(world.visits.map(visit => Text(visit.client)) + ["stranger"])
-  for standing in everyone(history, on) {
-    for client in clients {
-      quote = history.quote(standing.name, client, on)
-      if standing.old_prices.first_where(entry => entry.client == client) is some(entry) {
-        expect quote == :protected(entry.price, entry.until)
-      } else {
-        expect quote == :regular(standing.career.level.price)
-      }
-    }
-  }
 }
 
 // Goes through the last days in order, and through the chain for each.
@@ -724,325 +470,4 @@ test "the seeded chains reach every outcome and status" {
       "reviewed afterward",
     ].map(word => Text(word))
   )
-}
-
-test "no client is credited twice, anywhere in the chain" (seed: u64, number: DayNumber) {
-  world = random_world(seed)
-  var credited = Set<Text>()
-  for row in outcomes(History.new(world.rules, world.visits), day(number)) {
-    if row.outcome == "kept" or row.outcome.starts_with("won") { expect credited.add(row.client) }
-  }
-}
-
-test "no decision is due before all of a review's days at work, or without falling short" (
-  seed: u64,
-) {
-  world = random_world(seed)
-  history = History.new(world.rules, world.visits)
-  for number in 0..500 by 3 {
-    for at, standing in everyone(history, day(number)) {
-      career = standing.career
-      if career.status is not :decision_due { continue }
-
-      review = career.open_review() else panic("a decision is due on a review")
-      days_at_work = review.opened.through(day(number - 1))
-        .count(today => not is_away(world.rules.stylists[at], today))
-      expect world.rules.review_days is some(days) and days_at_work >= days
-
-      (returned, judged) = score_of(career.evidence.tally)
-      expect judged >= career.level.min_clients
-      expect returned * 100 < career.level.min_return_percent * judged
-    }
-  }
-}
-
-test "later visits, leave, transfers and leaving never change a promotion" (
-  seed: u64,
-  number: DayNumber,
-  is_end_unknown: Bool,
-) {
-  world = random_world(seed)
-  on = day(number)
-  var known = world.rules
-  for edit stylist in known.stylists {
-    if not is_gone(stylist, on) { stylist.left = none }
-    stylist.leave.retain(leave => leave.from <= on)
-    stylist.transfers.retain(transfer => transfer.date <= on)
-
-    // The end of a leave may not have been known yet.
-    for edit leave in stylist.leave {
-      if is_end_unknown and leave.to is some(last) and last >= on { leave.to = none }
-    }
-  }
-
-  earlier = everyone(History.new(known, world.visits.filter(visit => visit.date <= on)), on)
-  for at, standing in everyone(History.new(world.rules, world.visits), date("9999-12-31")) {
-    expect standing.career.promotions.filter(promotion => promotion.date <= on)
-      == earlier[at].career.promotions
-  }
-}
-
-test "a stylist has the same career on the day of a transfer as if they had stayed" (seed: u64) {
-  world = random_world(seed)
-  history = History.new(world.rules, world.visits)
-  for at, stylist in world.rules.stylists {
-    for transfer in stylist.transfers {
-      var stayed = world.rules
-      stayed.stylists[at].transfers.retain(earlier => earlier.date < transfer.date)
-      unmoved = everyone(History.new(stayed, world.visits), transfer.date)[at]
-      expect everyone(history, transfer.date)[at] == Standing { ..unmoved, branch: transfer.branch }
-    }
-  }
-}
-
-// The chain as it was before anyone had planned a change from `first_day` on.
-fn without_changes_from(first_day: Date, world: World) -> History {
-  var rules = world.rules
-  for edit level in rules.levels { level.changes.retain(change => change.from < first_day) }
-  History.new(rules, world.visits)
-}
-
-test "a change alters no answer before its first day, and no promotion up to it" (seed: u64) {
-  world = random_world(seed)
-  history = History.new(world.rules, world.visits)
-  for change in world.rules.levels.flat_map(level => level.changes) {
-    unchanged = without_changes_from(change.from, world)
-    eve = later(change.from, -1)
-    expect everyone(history, eve) == everyone(unchanged, eve)
-
-    earlier = everyone(unchanged, change.from)
-    for at, standing in everyone(history, date("9999-12-31")) {
-      expect standing.career.promotions.filter(promotion => promotion.date <= change.from)
-        == earlier[at].career.promotions
-    }
-  }
-}
-
-test "no change after a promotion costs a client more than their promise, or a stranger" (
-  seed: u64,
-) {
-  world = random_world(seed)
-  history = History.new(world.rules, world.visits)
-  for standing in everyone(history, date("9999-12-31")) {
-    for promotion in standing.career.promotions {
-      announced =
-        without_changes_from(promotion.date, world).standing(standing.name, promotion.date)
-      for promise in (announced else panic("known")).old_prices {
-        last_day = promise.until else panic("the date is near 2026")
-        for on in [
-          promotion.date,
-          later(promotion.date, time.days_between(promotion.date, last_day) / 2),
-          last_day,
-        ] {
-          quote = history.quote(standing.name, promise.client, on) else panic("known")
-          regular = history.quote(standing.name, "stranger", on) else panic("known")
-          expect quote.price() <= promise.price and quote.price() <= regular.price()
-        }
-      }
-    }
-  }
-}
-
-// The chain as it was before anyone had made a decision from `first_day` on.
-fn without_decisions_from(first_day: Date, world: World) -> History {
-  var rules = world.rules
-  for edit stylist in rules.stylists { stylist.decisions.retain(one => one.date < first_day) }
-  History.new(rules, world.visits)
-}
-
-test "a decision alters no answer before its date, and no promotion up to it" (seed: u64) {
-  world = random_world(seed)
-  history = History.new(world.rules, world.visits)
-  for decision in world.rules.stylists.flat_map(stylist => stylist.decisions) {
-    undecided = without_decisions_from(decision.date, world)
-    eve = later(decision.date, -1)
-    expect everyone(history, eve) == everyone(undecided, eve)
-    for name in names {
-      expect history.months(name, eve) == undecided.months(name, eve)
-    }
-
-    earlier = everyone(undecided, decision.date)
-    for at, standing in everyone(history, date("9999-12-31")) {
-      expect standing.career.promotions.filter(promotion => promotion.date <= decision.date)
-        == earlier[at].career.promotions
-    }
-  }
-}
-
-test "a decision never shortens or raises an old price that was promised by then" (seed: u64) {
-  world = random_world(seed)
-  history = History.new(world.rules, world.visits)
-  for decision in world.rules.stylists.flat_map(stylist => stylist.decisions) {
-    for standing in everyone(without_decisions_from(decision.date, world), decision.date) {
-      for promise in standing.old_prices {
-        last_day = promise.until else panic("the date is near 2026")
-        for on in [decision.date, last_day] {
-          quote = history.quote(standing.name, promise.client, on) else panic("known")
-          expect quote.price() <= promise.price
-          if quote is :protected(price, some(until)) and price == promise.price {
-            expect until >= last_day
-          }
-        }
-      }
-    }
-  }
-}
-
-test "no client who first came before a decision is evidence from then on" (
-  seed: u64,
-  number: DayNumber,
-) {
-  world = random_world(seed)
-  on = day(number)
-  for at, standing in everyone(History.new(world.rules, world.visits), on) {
-    career = standing.career
-    for decision in world.rules.stylists[at].decisions.filter(one => one.date <= on) {
-      used = [career.evidence]
-        + career.promotions.filter(one => one.date > decision.date).map(one => one.evidence)
-        + career.reviews.filter(one => one.opened > decision.date).map(one => one.evidence)
-      newer = cases(world, on).filter(case => case.first >= decision.date)
-      for one in used {
-        expect one.months.all(month => month.first_day() >= decision.date)
-        expect score_of(one.tally).1 <= newer.size
-      }
-    }
-  }
-}
-
-test "a last day alters no answer up to that day, for anyone" (seed: u64, days_before: u8) {
-  world = random_world(seed)
-  history = History.new(world.rules, world.visits)
-  for at, stylist in world.rules.stylists {
-    last_day = stylist.left else continue
-    var rules = world.rules
-    rules.stylists[at].left = none
-    stayed = History.new(rules, world.visits)
-    for on in [last_day, later(last_day, -Int(days_before))] {
-      expect everyone(history, on) == everyone(stayed, on)
-      expect history.standings(on) == stayed.standings(on)
-      expect history.open_reviews(on) == stayed.open_reviews(on)
-      for name in names { expect history.months(name, on) == stayed.months(name, on) }
-      compare_quotes(world, history, on)
-      compare_quotes(world, stayed, on)
-    }
-  }
-}
-
-test "nobody is promoted or reviewed after their last day, or loses a promise" (seed: u64) {
-  world = random_world(seed)
-  history = History.new(world.rules, world.visits)
-  for at, standing in everyone(history, date("9999-12-31")) {
-    last_day = world.rules.stylists[at].left else continue
-    career = standing.career
-    expect career.promotions.all(promotion => promotion.date <= last_day)
-    expect career.reviews.all(review => review.opened <= last_day and review.result is not :open)
-    expect career.promises == everyone(history, last_day)[at].career.promises
-  }
-}
-
-test "asking for anyone who has gone changes no answer" (seed: u64, number: DayNumber) {
-  world = random_world(seed)
-  var rng = random.new(seed), asking = world.visits
-  for edit visit in asking {
-    gone = world.rules.stylists.filter(stylist => is_gone(stylist, visit.date))
-    if visit.requested is none and rng.choice(gone) is some(leaver) {
-      visit.requested = leaver.name
-    }
-  }
-
-  on = day(number)
-  history = History.new(world.rules, world.visits)
-  asked = History.new(world.rules, asking)
-  expect everyone(asked, on) == everyone(history, on)
-  for name in names { expect asked.months(name, on) == history.months(name, on) }
-}
-
-test "being new to the chain costs nobody a client that they took over since" (seed: u64) {
-  world = random_world(seed)
-  var veterans = world.rules
-  for edit stylist in veterans.stylists { stylist.since = date("2025-01-01") }
-
-  on = date("9999-12-31")
-  shown = outcomes(History.new(world.rules, world.visits), on)
-  for row in outcomes(History.new(veterans, world.visits), on) {
-    since = called(world.rules, row.stylist).since
-    met_too_soon = world.visits.any(
-      visit => visit.client == row.client and visit.stylist == row.stylist and visit.date < since
-    )
-    if row.outcome == "won_by_handover" and not met_too_soon {
-      expect shown.has(Row { ..row, month: max(row.first, since).year_month() })
-    }
-  }
-}
-
-test "a rehire under a new name takes away nobody's promotion or promise" (
-  seed: u64,
-  days_away: u8,
-) {
-  world = random_world(seed)
-  for leaver in world.rules.stylists {
-    eve = later(leaver.left else continue, Int(days_away))
-    name = "{leaver.name} 2"
-    var rehired = copy world
-    rehired.rules.stylists.push(Stylist {
-      name,
-      branch: leaver.branch,
-      level: leaver.level,
-      since: later(eve, 1),
-    })
-
-    for edit visit in rehired.visits {
-      if visit.date <= eve { continue }
-      if visit.stylist == leaver.name { visit.stylist = name }
-      if visit.requested == leaver.name { visit.requested = name }
-    }
-
-    earlier = everyone(History.new(world.rules, world.visits), eve)
-    history = History.new(rehired.rules, rehired.visits)
-    expect everyone(history, eve) == earlier
-    for at, standing in everyone(history, date("9999-12-31")) {
-      expect standing.career.promotions.filter(one => one.date <= eve)
-        == earlier[at].career.promotions
-      expect standing.career.promises.filter(one => one.date <= eve) == earlier[at].career.promises
-    }
-  }
-}
-
-test "a client who was won by request before their stylist left is still won after it" (seed: u64) {
-  world = random_world(seed)
-  on = date("9999-12-31")
-  shown = outcomes(History.new(world.rules, world.visits), on)
-  for at, leaver in world.rules.stylists {
-    last_day = leaver.left else continue
-    var stayed = world.rules
-    stayed.stylists[at].left = none
-
-    // What had been earned by the last day, which only the leaver could still take back.
-    known = world.visits.filter(visit => visit.date <= last_day)
-    earned = outcomes(History.new(stayed, known), on)
-    for row in earned.filter(row => row.outcome == "won" and row.stylist != leaver.name) {
-      is_kept = shown.any(other => other.client == row.client and other.outcome == "kept")
-      is_theirs = earned.any(other => other.client == row.client and other.stylist == leaver.name)
-      if is_theirs and not is_kept { expect shown.has(row) }
-    }
-  }
-}
-
-test "a quote is the same whether or not it was prepared, on either side of each move" (seed: u64) {
-  world = random_world(seed)
-  prepared = History.new(world.rules, world.visits)
-  unprepared = History.new(world.rules, world.visits, prepare_quotes: false)
-  for standing in everyone(prepared, date("9999-12-31")) {
-    career = standing.career
-    moves = career.promotions.map(one => one.date) + career.decisions.map(one => one.date)
-    for on in moves
-        + moves.map(move => later(move, -1))
-        + [date("0000-01-01"), date("9999-12-31")] {
-      compare_quotes(world, prepared, on)
-      for visit in world.visits.filter(visit => visit.stylist == standing.name).first_items(10) {
-        expect unprepared.quote(standing.name, visit.client, on)
-          == prepared.quote(standing.name, visit.client, on)
-      }
-    }
-  }
 }
