@@ -1,11 +1,7 @@
 import ./chain { Stylist }
-import ./samples { asking_for, date, junior, leave, new_clients, visit }
+import ./samples { anns, asking_for, date, junior, leave, visit }
 
 fn month(number: time.Month) -> YearMonth { YearMonth { year: 2026, month: number } }
-
-fn anns(day: Str, kept: Size, lost: Size) -> List<Frozen<NewClient>> {
-  new_clients(junior("Ann"), day, kept, lost)
-}
 
 fn evidence(clients: [Frozen<NewClient>], on: Str, from: Str = "2026-01-01") -> Evidence {
   Evidence.of(Cohorts.of(junior("Ann"), clients), date(from), 2, date(on))

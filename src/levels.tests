@@ -1,10 +1,6 @@
 import ./chain { Leave, LevelChange }
 import ./returns { NewClient }
-import ./samples { chain_of, date, junior, leave, leaving_on, new_clients, with_decisions }
-
-fn anns(day: Str, kept: Size, lost: Size) -> List<Frozen<NewClient>> {
-  new_clients(junior("Ann"), day, kept, lost)
-}
+import ./samples { anns, chain_of, date, junior, leave, leaving_on, with_decisions }
 
 fn career(clients: [Frozen<NewClient>], on: Str) -> Career {
   Career.of(Cohorts.of(junior("Ann"), clients), chain_of([]), date(on))

@@ -3,9 +3,10 @@
 import random
 import time { Date }
 import ./answers { Row, compare_quotes, everyone, outcomes, score_of }
-import ./chain { Stylist }
+import ./chain { Chain, Stylist }
 import ./history { History, Standing }
 import ./model { called, cases, is_away, is_gone }
+import ./prices { OldPrice }
 import ./samples { date }
 import ./worlds { DayNumber, World, day, later, names, random_world }
 
@@ -78,95 +79,77 @@ test "a stylist has the same career on the day of a transfer as if they had stay
   }
 }
 
-// The chain as it was before anyone had planned a change from `first_day` on.
-fn without_changes_from(first_day: Date, world: World) -> History {
-  var rules = world.rules
-  for edit level in rules.levels { level.changes.retain(change => change.from < first_day) }
-  History.new(rules, world.visits)
-}
+type RecordKind = change | decision
 
-test "a change alters no answer before its first day, and no promotion up to it" (seed: u64) {
-  world = random_world(seed)
-  history = History.new(world.rules, world.visits)
-  for change in world.rules.levels.flat_map(level => level.changes) {
-    unchanged = without_changes_from(change.from, world)
-    eve = later(change.from, -1)
-    expect everyone(history, eve) == everyone(unchanged, eve)
-
-    earlier = everyone(unchanged, change.from)
-    for at, standing in everyone(history, date("9999-12-31")) {
-      expect standing.career.promotions.filter(promotion => promotion.date <= change.from)
-        == earlier[at].career.promotions
-    }
+fn dates_of(kind: RecordKind, rules: Chain) -> List<Date> {
+  match kind {
+    :change => rules.levels.flat_map(level => level.changes.map(change => change.from))
+    :decision => rules.stylists.flat_map(stylist => stylist.decisions.map(one => one.date))
   }
 }
 
-test "no change after a promotion costs a client more than their promise, or a stranger" (
+// The chain as it was before anyone had made a record of this kind from `first_day` on.
+fn without(kind: RecordKind, first_day: Date, world: World) -> History {
+  var rules = world.rules
+  match kind {
+    :change => {
+      for edit level in rules.levels { level.changes.retain(change => change.from < first_day) }
+    }
+    :decision => {
+      for edit stylist in rules.stylists { stylist.decisions.retain(one => one.date < first_day) }
+    }
+  }
+
+  History.new(rules, world.visits)
+}
+
+test "a change or a decision alters no answer before its date, and no promotion up to it" (
   seed: u64,
 ) {
   world = random_world(seed)
   history = History.new(world.rules, world.visits)
-  for standing in everyone(history, date("9999-12-31")) {
-    for promotion in standing.career.promotions {
-      announced =
-        without_changes_from(promotion.date, world).standing(standing.name, promotion.date)
-      for promise in (announced else panic("known")).old_prices {
-        last_day = promise.until else panic("the date is near 2026")
-        for on in [
-          promotion.date,
-          later(promotion.date, time.days_between(promotion.date, last_day) / 2),
-          last_day,
-        ] {
-          quote = history.quote(standing.name, promise.client, on) else panic("known")
-          regular = history.quote(standing.name, "stranger", on) else panic("known")
-          expect quote.price() <= promise.price and quote.price() <= regular.price()
+  final = everyone(history, date("9999-12-31"))
+  for kind in RecordKind.all {
+    for first_day in dates_of(kind, world.rules) {
+      before = without(kind, first_day, world)
+      eve = later(first_day, -1)
+      expect everyone(history, eve) == everyone(before, eve)
+      for name in names { expect history.months(name, eve) == before.months(name, eve) }
+
+      earlier = everyone(before, first_day)
+      for at, standing in final {
+        expect standing.career.promotions.filter(promotion => promotion.date <= first_day)
+          == earlier[at].career.promotions
+      }
+    }
+  }
+}
+
+test "no change or decision shortens or raises an old price that was promised by then" (seed: u64) {
+  world = random_world(seed)
+  history = History.new(world.rules, world.visits)
+  promoted = everyone(history, date("9999-12-31"))
+    .flat_map(standing => standing.career.promotions.map(promotion => promotion.date))
+  for kind in RecordKind.all {
+    for first_day in Set.of(promoted + dates_of(kind, world.rules)) {
+      for standing in everyone(without(kind, first_day, world), first_day) {
+        for promise in standing.old_prices {
+          expect_kept(promise, history, standing.name, from: first_day)
         }
       }
     }
   }
 }
 
-// The chain as it was before anyone had made a decision from `first_day` on.
-fn without_decisions_from(first_day: Date, world: World) -> History {
-  var rules = world.rules
-  for edit stylist in rules.stylists { stylist.decisions.retain(one => one.date < first_day) }
-  History.new(rules, world.visits)
-}
-
-test "a decision alters no answer before its date, and no promotion up to it" (seed: u64) {
-  world = random_world(seed)
-  history = History.new(world.rules, world.visits)
-  for decision in world.rules.stylists.flat_map(stylist => stylist.decisions) {
-    undecided = without_decisions_from(decision.date, world)
-    eve = later(decision.date, -1)
-    expect everyone(history, eve) == everyone(undecided, eve)
-    for name in names {
-      expect history.months(name, eve) == undecided.months(name, eve)
-    }
-
-    earlier = everyone(undecided, decision.date)
-    for at, standing in everyone(history, date("9999-12-31")) {
-      expect standing.career.promotions.filter(promotion => promotion.date <= decision.date)
-        == earlier[at].career.promotions
-    }
-  }
-}
-
-test "a decision never shortens or raises an old price that was promised by then" (seed: u64) {
-  world = random_world(seed)
-  history = History.new(world.rules, world.visits)
-  for decision in world.rules.stylists.flat_map(stylist => stylist.decisions) {
-    for standing in everyone(without_decisions_from(decision.date, world), decision.date) {
-      for promise in standing.old_prices {
-        last_day = promise.until else panic("the date is near 2026")
-        for on in [decision.date, last_day] {
-          quote = history.quote(standing.name, promise.client, on) else panic("known")
-          expect quote.price() <= promise.price
-          if quote is :protected(price, some(until)) and price == promise.price {
-            expect until >= last_day
-          }
-        }
-      }
+// Tries the promise on `from`, on its last day, and halfway between.
+fn expect_kept(promise: OldPrice, history: History, name: Str, from: Date) {
+  last_day = promise.until else panic("the date is near 2026")
+  for on in [from, later(from, time.days_between(from, last_day) / 2), last_day] {
+    quote = history.quote(name, promise.client, on) else panic("known")
+    regular = history.quote(name, "stranger", on) else panic("known")
+    expect quote.price() <= promise.price and quote.price() <= regular.price()
+    if quote is :protected(price, some(until)) and price == promise.price {
+      expect until >= last_day
     }
   }
 }

@@ -54,12 +54,13 @@ pub fn visit(day: Str, client: Str, stylist: Str) -> Visit {
 
 pub fn asking_for(name: Str, take visit: Visit) -> Visit { Visit { ..visit, requested: name } }
 
-// New clients with 30 days to return, of whom `kept` come back the next day and `lost` never do.
-pub fn new_clients(stylist: Stylist, day: Str, kept: Size, lost: Size) -> List<Frozen<NewClient>> {
+// Ann's new clients on `day`, with 30 days to return. Of them, `kept` come back the next day, and
+// `lost` never do.
+pub fn anns(day: Str, kept: Size, lost: Size) -> List<Frozen<NewClient>> {
   List.filled_by(kept + lost, number => {
-    var visits: List<Visit> = [visit(day, "{day}/{number}", stylist.name)]
+    var visits: List<Visit> = [visit(day, "{day}/{number}", "Ann")]
     next_day = date(day).plus_days(1) else panic("a test's date isn't the last")
     if number < kept { visits.push(Visit { ..visits[0], date: next_day }) }
-    Frozen.of(NewClient.new(visits, Frozen.of(stylist), 30))
+    Frozen.of(NewClient.new(visits, Frozen.of(junior("Ann")), 30))
   })
 }
