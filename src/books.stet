@@ -1,6 +1,6 @@
 // Keeps each stylist's part of the history, from every branch.
 import time { Date }
-import ./chain { Chain, Stylist }
+import ./chain { Chain, Stylist, end_of_calendar }
 import ./clients
 import ./evidence { Cohorts, Roster }
 import ./levels { Career, Facts, Pricing }
@@ -10,8 +10,6 @@ import ./returns { NewClient }
 // `prepared` goes to the end of the calendar, so any day's quote can be read from it.
 pub type Book { pub readonly cohorts: Cohorts, prepared: Pricing? }
   claim @cohorts.stylist.has_sound_decisions() and @cohorts.stylist.ends_by_last_day()
-
-const end_of_calendar = Date { year: 9999, month: 12, day: 31 }
 
 // Returns each stylist's book, by name and in the chain's order.
 pub fn open_books(

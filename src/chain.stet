@@ -13,6 +13,8 @@ pub type Percent = Int where 0 <= it <= 100
 pub type Count = Int where it >= 1
 pub type Days = Int where 1 <= it <= 3_652_425  // The calendar has this many, in 10,000 years.
 
+pub const end_of_calendar = Date { year: 9999, month: 12, day: 31 }
+
 pub data Chain {
   branches: List<Name>,
   return_windows: Map<Text, Days>,  // By service. The longest of a client's first day is theirs.

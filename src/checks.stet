@@ -1,5 +1,5 @@
-// Refuses a chain and visits that don't agree. A misspelled name would otherwise cost a stylist a
-// return, with nothing to show for it.
+// Refuses a chain and visits whose names or dates don't agree. A misspelled name would otherwise
+// cost a stylist a return, with nothing to show for it.
 import time { Date }
 import ./chain { Chain, Level, Stylist, Visit }
 
@@ -50,8 +50,8 @@ Problem is Shown {
 
 fn describe(visit: Visit) -> Text { "{visit.client}'s visit on {visit.date}" }
 
-pub fn check_names(rules: Chain, visits: [Visit]) {
-  claim succeeds == names_agree(rules, visits)
+pub fn check_records(rules: Chain, visits: [Visit]) {
+  claim succeeds == records_agree(rules, visits)
 
   var levels = Set<Text>(), stylists = Set<Text>(), branches = Set<Text>()
   for at, branch in rules.branches {
@@ -175,7 +175,7 @@ fn check_last_day(stylist: Stylist) {
   }
 }
 
-pub spec fn names_agree(rules: Chain, visits: [Visit]) -> Bool {
+pub spec fn records_agree(rules: Chain, visits: [Visit]) -> Bool {
   rules.levels.all_distinct(level => level.name)
     and (every level in rules.levels { level.changes.all_distinct(change => change.from) })
     and rules.stylists.all_distinct(stylist => stylist.name)

@@ -2,7 +2,7 @@ import ./chain { Leave, LevelChange, Transfer }
 import ./samples { asking_for, chain_of, date, junior, leave, leaving_on, visit, with_decisions }
 
 fn refusal(rules: Chain, visits: [Visit] = []) -> Text {
-  check_names(rules, visits) catch problem { return "{problem}" }
+  check_records(rules, visits) catch problem { return "{problem}" }
   "accepted"
 }
 

@@ -35,7 +35,7 @@ pub fn sort_by_date(edit visits: List<Visit>) {
 }
 
 // Returns every client once, in order of their first visit. The visits have to be in order of date,
-// and their names have to have been checked.
+// and have to have been checked.
 pub fn from_visits(rules: Chain, take visits: List<Visit>) -> List<Frozen<NewClient>> {
   claim are_the_clients(result, rules, old visits)
 

@@ -54,12 +54,12 @@ pub fn History.new(
   take visits: List<Visit>,
   prepare_quotes: Bool = true,
 ) -> History fails checks.Problem {
-  claim succeeds == checks.names_agree(old rules, old visits)
+  claim succeeds == checks.records_agree(old rules, old visits)
   claim if succeeds {
     identical(result.rules, old rules) and identical(result.visits, old visits)
   }
 
-  checks.check_names(rules, visits)
+  checks.check_records(rules, visits)
   spec given = visits
   clients.sort_by_date(edit visits)
   spec ordered = visits

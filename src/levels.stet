@@ -95,7 +95,7 @@ fn has_returns_for(tally: Tally, level: Level) -> Bool {
   tally.returns() * 100 >= level.min_return_percent * tally.judged()
 }
 
-// The names have to have been checked.
+// Returns the career as it stands on `on`. The records have to have been checked.
 internal fn Career.of(cohorts: Cohorts, rules: Chain, on: Date) -> Career {
   spec facts = Facts.of(cohorts.roster(), rules)
 
@@ -149,7 +149,7 @@ internal fn Career.of(cohorts: Cohorts, rules: Chain, on: Date) -> Career {
 }
 
 fn rank_of(name: Str, levels: [Level]) -> Size {
-  levels.find_where(level => level.name == name) else panic("the names were checked")
+  levels.find_where(level => level.name == name) else panic("the records were checked")
 }
 
 // What a career is worked out from. No client joins a month or changes their outcome between

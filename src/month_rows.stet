@@ -7,7 +7,7 @@ part proofs/month_rows
 
 pub data Month { month: YearMonth, is_closed: Bool, tally: Tally, clients: List<Client> }
 
-// `window_ends` is none during leave that has no end.
+// `window_ends` is none if it's past the end of the calendar, as when endless leave interrupts it.
 pub data Client { name: Text, first_visit: Date, window_ends: Date?, outcome: Outcome }
 
 pub fn months_so_far(cohorts: Cohorts, on: Date) -> List<Month> {

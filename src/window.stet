@@ -1,6 +1,6 @@
 // How long a new client has to come back, or a stylist under review has to recover.
 import time { Date }
-import ./chain { Days, Leave, Stylist }
+import ./chain { Days, Leave, Stylist, end_of_calendar }
 
 part proofs/window
 
@@ -42,7 +42,7 @@ pub fn Window.new(eve: Date, days: Days, leave: [Leave]) -> Window {
 // A window is still open on its last day.
 pub fn Window.is_open(self, on: Date) -> Bool { on.day_number() <= @last_day }
 
-// Returns none if the stylist's leave has no end.
+// Returns none if it's past the end of the calendar, as it does when endless leave interrupts it.
 pub fn Window.last_date(self) -> Date? {
   claim if result is some(date) { date.day_number() == @last_day }
   claim every date: Date {
@@ -52,10 +52,8 @@ pub fn Window.last_date(self) -> Date? {
   Date.from_day_number(try time.DayNumber.of(@last_day))
 }
 
-const last_calendar_day = 2_932_896  // 9999-12-31
-
 fn first_day_of(absence: Leave) -> Int { absence.from.day_number() }
-fn last_day_of(absence: Leave) -> Int { absence.to?.day_number() else last_calendar_day }
+fn last_day_of(absence: Leave) -> Int { absence.to?.day_number() else end_of_calendar.day_number() }
 
 // Whether this window ends on the stylist's `days`th day at work after `eve`.
 pub spec fn Window.lasts(self, days: Int, eve: Date, leave: [Leave]) -> Bool {

@@ -1,5 +1,4 @@
 // Reading the two files and the command line, and refusing them.
-import time { Date }
 import server/scenarios { run_command, write_file }
 import ../chain
 import ../history { History }
@@ -93,7 +92,7 @@ test "a damaged file is read or refused, with no panic" (
   rules = chain.read_chain(chain_bytes.utf8_lossy()) catch _ { return }
   visits = chain.read_visits(visit_bytes.utf8_lossy()) catch _ { return }
   history = History.new(rules, visits) catch _ { return }
-  on = Date { year: 9999, month: 12, day: 31 }
+  on = chain.end_of_calendar
   expect report.all_stylists(history.standings(on), on).starts_with("Levels on")
 }
 

@@ -31,15 +31,15 @@ pub proof fn later_leave_is_ignored(
   stylist: Stylist,
   other: Window,
   same: Stylist,
-  first_visit: Date,
+  eve: Date,
   days: Days,
   day: Date,
 ) {
-  require one.lasts(days, first_visit, stylist.leave) and other.lasts(days, first_visit, same.leave)
+  require one.lasts(days, eve, stylist.leave) and other.lasts(days, eve, same.leave)
   require stylist.has_the_past_of(same, day)
   claim one.last_day == other.last_day or day.day_number() < min(one.last_day, other.last_day)
 
-  start = first_visit.day_number()
+  start = eve.day_number()
   end = min(one.last_day, other.last_day)
   if end <= day.day_number() {
     prove every number in start + 1..end + 1 {
@@ -62,17 +62,17 @@ pub proof fn ends_in_order(
   days: Days,
   other: Window,
   other_days: Days,
-  first_visit: Date,
+  eve: Date,
   leave: [Leave],
 ) {
-  require one.lasts(days, first_visit, leave) and other.lasts(other_days, first_visit, leave)
+  require one.lasts(days, eve, leave) and other.lasts(other_days, eve, leave)
   claim (one.last_day < other.last_day) == (days < other_days)
   claim (one.last_day == other.last_day) == (days == other_days)
 
   if one.last_day != other.last_day {
     work_adds_up(
       leave,
-      first_visit.day_number(),
+      eve.day_number(),
       min(one.last_day, other.last_day),
       max(one.last_day, other.last_day) - 1,
     )
