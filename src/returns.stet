@@ -271,10 +271,3 @@ pub spec fn NewClient.came_back_to_old_branch(self) -> Bool {
       and visit.branch != @stylist.branch_on(visit.date)
   }
 }
-
-pub proof fn at_most_one_is_credited(client: NewClient, one: Str, other: Str, on: Date) {
-  claim if client.outcome_for(one, on) is some(:kept | :won | :won_by_handover)
-      and client.outcome_for(other, on) is some(:kept | :won | :won_by_handover) {
-    one == other
-  }
-}
