@@ -159,7 +159,6 @@ pub proof fn a_transfer_keeps_the_returns(
   prove stayed.is_a_client(client) and moved.is_a_client(same)
   prove identical(client.visits, same.visits) and client.first_visit == same.first_visit
 
-  namesakes_differ_by(stayed, :transfer, moved, day)
   client.stylist.keeps_the_past(:transfer, same.stylist.value, day, day)
 
   // A window depends on leave, and not on transfers.
@@ -175,7 +174,6 @@ pub proof fn a_transfer_keeps_the_returns(
 
   prove client.saw_someone_else_during_leave(on) == same.saw_someone_else_during_leave(on)
   if client.window.last_day < day.day_number() {
-    prove client.first_visit.date < day and every visit in client.returns() { visit.date < day }
     prove client.came_back_to_old_branch() == same.came_back_to_old_branch()
   }
 }

@@ -153,7 +153,6 @@ pub fn History.quote(self, stylist: Str, client: Str, on: Date) -> Quote? {
       )
   }
 
-  proof @finds_the_book(stylist)
   (try @books.get(stylist)).quote(@rules, @visit_days, client, on)
 }
 

@@ -242,6 +242,8 @@ pub proof fn starts_afresh(career: Career, facts: Facts, decision: Decision, on:
   } by {
     turn = course.reviews[at].opening
     prove facts.is_opening(review, turn)
+
+    // Closing a leaver's review doesn't change how it opened.
     prove turn == facts.course(until).reviews[at].opening
     is_fresh_turn(review.evidence, facts, turn, until, decision)
   }

@@ -1,13 +1,6 @@
 // Lemmas for the claims in history.stet.
 part of history
 
-proof fn History.finds_the_book(self, name: Str) {
-  claim @books.has(name) == (@stylist_called(name) is not none)
-  claim if @books.get(name) is some(book) and @stylist_called(name) is some(stylist) {
-    stylist.name == name and book.is_for(stylist, @clients)
-  }
-}
-
 spec fn History.is_a_client(self, client: NewClient) -> Bool {
   visits = clients.without_late_requests(@visits, @rules.stylists)
   clients.is_a_client(client, @rules, clients.by_date(visits))
@@ -140,6 +133,11 @@ proof fn count_among_those_met(
     prove if last.outcome_by_rule(stylist.name, on) == outcome {
       last.stylist.name == stylist.name or last.earner_by_rule() == stylist.name
     }
+
+    // The last client adds one to the count or nothing, which the prover is slow to find alone.
+    prove roster_of(stylist, everyone).count(outcome, month, on)
+      == roster_of(stylist, everyone[..everyone.size - 1]).count(outcome, month, on)
+        + if is_counted(last.value, stylist, month, outcome, on) { 1 } else { 0 }
   }
 }
 
@@ -328,7 +326,6 @@ proof fn row_is_earned(history: History, stylist: Stylist, row: Client, on: Date
   prove every client in history.clients {
     if row.shows(client.value, stylist.name, on) { is_earned(row, stylist, history.visits) }
   } by {
-    prove history.is_a_client(client.value)
     returns.credit_has_a_return(client.value, stylist.name, on)
     prove every visit in client.visits {
       history.has_visit_behind(visit, stylist) and visit.client == row.name

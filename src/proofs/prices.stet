@@ -48,9 +48,6 @@ pub proof fn clients_keep_their_days(
   claim have_the_days_of(all_clients, visits)
 
   clients.no_visit_is_lost_or_shared(all_clients, rules, without)
-  prove every at, visit in visits { is_among(visit.client, all_clients) } by {
-    prove without[at].client == visit.client
-  }
 
   prove every client in all_clients { has_the_days_of(client.value, visits) } by {
     name = client.first_visit.client

@@ -56,19 +56,16 @@ proof fn shows_earlier_day(pricing: Pricing, facts: Facts, until: Date, on: Date
   claim pricing.is_right_on(on, facts)
 
   day = facts.stylist.stays_until(on)
-  prove day == min(on, end)
   prove pricing.rank_on(on) == facts.rank_by(facts.course(end), on)
   keeps_earlier_ranks(facts, end, on)
   prove every promise in pricing.promises {
     if promise.date <= on { facts.course(day).promises.has(promise) }
   } by {
-    is_promised_that_day(facts, end, promise)
     keeps_earlier_promises(facts, end, day, promise)
   }
 
   prove every promise in facts.course(day).promises { pricing.promises.has(promise) } by {
     is_promised_that_day(facts, day, promise)
-    keeps_earlier_promises(facts, end, day, promise)
   }
 }
 
